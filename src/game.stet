@@ -1,0 +1,149 @@
+// One game: a case of type, and the lines that have been set from it. Only this file can change a
+// Game, and it doesn't know who may ask for what, which is left to access.stet.
+import ../share/letters { Word, letter_count, needed, occurrences }
+import ../share/scoring { Score }
+import ../share/setup { Setup }
+import ../share/spacing { is_justified, is_level }
+import ../share/stage { Stage }
+import ../share/type_case { Counts, Shortage }
+
+pub data Line {
+  printer_id: Text,
+  words: List<Word>,
+  spaces: List<Int>,
+  score: Score,
+  set_at: Moment,
+}
+
+// The lines are in the order that they were accepted. The first `printed` of them are on the page,
+// and the rest are the queue.
+pub type Game {
+  pub readonly setup: Setup,
+  pub readonly in_case: Counts,
+  pub readonly lines: List<Line> = [],
+  pub readonly printed: Size = 0,
+  pub readonly is_started: Bool = false,
+  pub readonly is_time_called: Bool = false,
+}
+  claim @printed <= @lines.size <= @setup.page_length
+  claim @is_started or @lines.is_empty()
+  // Every letter is in the case or in exactly one waiting line.
+  claim every letter in 0..letter_count {
+    @in_case[letter] + held(@lines[@printed..], letter) == @setup.sorts[letter].supply
+  }
+  // No letter is promised to two lines at once.
+  claim every letter in 0..letter_count { @in_case[letter] >= 0 }
+  claim every line in @lines {
+    is_justified(@setup, line.words, line.spaces) and is_level(line.spaces)
+  }
+  claim every line in @lines { line.words.all(word => @setup.words.has(word)) }
+
+spec fn held(lines: [Line], letter: Int) -> Int {
+  lines.sum(line => occurrences(line.words, letter))
+}
+
+pub type Refusal =
+  | not_started
+  | already_started
+  | closed
+  | allowance_used
+  | unlisted(word: Text)
+  | too_short(by: Int)
+  | too_long(by: Int)
+  | out_of_sorts(shortages: List<Shortage>)
+  | worth(points: Int)
+  | not_next
+
+pub fn Game.new(setup: Setup) -> Game { Game { setup, in_case: type_case.full(setup) } }
+
+pub fn Game.stage(self) -> Stage {
+  if not @is_started { return :preparing }
+  if not @is_time_called and @lines.size < @setup.page_length { return :playing }
+  if @printed < @lines.size { :last_call } else { :over }
+}
+
+pub fn Game.waiting(self) -> [Line] { @lines[@printed..] }
+
+pub fn Game.used_words(self) -> List<Word> { @lines.flat_map(line => line.words) }
+
+pub fn Game.change_setup(edit self, setup: Setup) {
+  if @is_started { fail Refusal.already_started }
+  self = Game(setup)
+}
+
+pub fn Game.start(edit self) { @is_started = true }
+
+pub fn Game.call_time(edit self) {
+  if not @is_started { fail Refusal.not_started }
+  @is_time_called = true
+}
+
+// Puts a line at the back of the queue, and takes its letters from the case. `points` is what its
+// printer was shown, which is out of date if a rival has just used one of its words.
+pub fn Game.set_line(edit self, printer_id: Str, words: [Word], points: Int, now: Moment) {
+  // A line that's refused takes nothing.
+  claim if fails { identical(self, old self) }
+  claim if succeeds {
+    @lines.last() is some(added)
+      and @lines == old @lines + [added]
+      and added.printer_id == printer_id
+      and added.words == words
+      and added.score.for_words + added.score.for_spacing == points
+  }
+
+  claim identical(self, Game { ..old self, lines: @lines, in_case: @in_case })
+
+  line = @compose(printer_id, words, now)
+  if line.score.total() != points { fail Refusal.worth(line.score.total()) }
+  @in_case = List.filled_by(letter_count, letter => @in_case[letter] - needed(words, letter))
+  @lines.push(line)
+}
+
+fn Game.compose(self, printer_id: Str, words: [Word], now: Moment) -> Line {
+  // The type's claims would all hold if every line were refused, so this says when one isn't.
+  claim succeeds
+    == (@stage() == :playing
+      and @waiting().count(line => line.printer_id == printer_id) < @setup.allowance
+      and words.all(word => @setup.words.has(word))
+      and spacing.justify(@setup, words) is :fits(_)
+      and every letter in 0..letter_count { occurrences(words, letter) <= @in_case[letter] })
+
+  if not @is_started { fail Refusal.not_started }
+  if @stage() != :playing { fail Refusal.closed }
+  if @waiting().count(line => line.printer_id == printer_id) >= @setup.allowance {
+    fail Refusal.allowance_used
+  }
+
+  if words.first_where(word => not @setup.words.has(word)) is some(word) {
+    fail Refusal.unlisted(word)
+  }
+
+  spaces = match spacing.justify(@setup, words) {
+    :fits(spread) => spread
+    :too_short(by) => fail Refusal.too_short(by)
+    :too_long(by) => fail Refusal.too_long(by)
+  }
+
+  shortages = type_case.shortages(@in_case, words)
+  if not shortages.is_empty() { fail Refusal.out_of_sorts(shortages) }
+  Line {
+    printer_id,
+    words,
+    spaces,
+    score: scoring.score(words, spaces, @used_words()),
+    set_at: now,
+  }
+}
+
+// Prints the oldest waiting line, and returns its letters to the case. The host says which line
+// they mean, counting from 1, so that a second press doesn't print the one behind it.
+pub fn Game.print(edit self, number: Int) {
+  claim succeeds == (number == old @printed + 1 and number <= old @lines.size)
+  claim if fails { identical(self, old self) } else { @printed == number }
+  claim identical(self, Game { ..old self, printed: @printed, in_case: @in_case })
+
+  if number != @printed + 1 or number > @lines.size { fail Refusal.not_next }
+  words = @lines[@printed].words
+  @in_case = List.filled_by(letter_count, letter => @in_case[letter] + needed(words, letter))
+  @printed += 1
+}
