@@ -1,0 +1,69 @@
+// A shop as its host types it in, and how that's read.
+import calls
+import ./letters { Word, longest_word }
+import ./setup { Allowance, LineWidth, PageLength, Setup, Sorts, SpaceWidth, WordList, most_words }
+
+pub type Title = Text
+  where not it.is_blank() and it.char_count() <= 60, "Enter a name of up to 60 characters."
+
+pub type WordText = Text where it.size <= 30_000, "That's too much text for a word list."
+
+pub data Plan {
+  title: Title,
+  words: WordText,
+  sorts: Sorts,
+  line_width: LineWidth,
+  min_space: SpaceWidth,
+  max_space: SpaceWidth,
+  page_length: PageLength,
+  allowance: Allowance,
+}
+
+pub fn from_setup(title: Title, setup: Setup) -> Plan {
+  Setup { words, sorts, line_width, min_space, max_space, page_length, allowance } = setup
+  text: Text = words.join(" ")
+  Plan { title, words: text, sorts, line_width, min_space, max_space, page_length, allowance }
+}
+
+// A refusal names the field that's wrong.
+pub fn Plan.to_setup(self) -> Setup {
+  Plan { title: _, words, sorts, line_width, min_space, max_space, page_length, allowance } = self
+  if min_space > max_space {
+    fail calls.invalid("The widest space can't be less than the narrowest.", field: "max_space")
+  }
+
+  Setup {
+    words: read_words(words),
+    sorts,
+    line_width,
+    min_space,
+    max_space,
+    page_length,
+    allowance,
+  }
+}
+
+// Punctuation counts as a space, so that a host can paste in a poem.
+const separators: [Str] = [",", ";", ":", ".", "!", "?", "\"", "“", "”", "(", ")", "—", "\u{a0}"]
+
+// Gives each word once, in lower case and in the order of the alphabet.
+pub fn read_words(text: Str) -> WordList {
+  var plain = text.lower_ascii(), found = Set<Word>()
+  for separator in separators { plain = plain.replace(separator, " ") }
+  for piece in plain.words() { found.add(Word.of(piece) else fail not_a_word(piece)) }
+
+  if found.size == 0 { fail calls.invalid("Enter some words.", field: "words") }
+  var words = List<Word>()
+  for word in found { words.push(word) }
+  WordList.of(words.sorted()) else fail calls.invalid(
+    "That's {words.size.with_commas()} words, and the most is {most_words.with_commas()}.",
+    field: "words",
+  )
+}
+
+fn not_a_word(piece: Str) -> calls.CallError {
+  calls.invalid(
+    "“{piece.first_bytes(40)}” can't be set. A word is up to {longest_word} letters from a to z.",
+    field: "words",
+  )
+}
