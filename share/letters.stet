@@ -23,7 +23,7 @@ pub fn needed(words: [Word], letter: Letter) -> Int {
 
 // What the claims mean by a count of letters. It's kept apart from `needed`, which it checks.
 pub spec fn occurrences(words: [Word], letter: Int) -> Int {
-  words.sum(word => word.bytes.count(byte => Int(byte) == 97 + letter))
+  words.sum(word => word.bytes.count(byte => Int(byte) - 97 == letter))
 }
 
 expect name(0) == "a" and name(25) == "z"

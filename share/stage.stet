@@ -1,4 +1,5 @@
-// How far a game has got. At the last call it takes no more lines, but some are still to be printed.
+// How far a game has got. At the last call it takes no more lines, but some are still to be
+// printed.
 pub table Stage | label: Str {
   preparing     | "Getting ready"
   playing       | "In play"

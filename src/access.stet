@@ -1,15 +1,54 @@
 // Who may see and do what. Queries and mutations get their rows from these functions, and don't
 // test the user themselves.
+import calls
 import server/backend { User }
 import server/private_rows
-import ./state { Shop, State }
+import ../share/stage { Stage }
+import ./codes
+import ./state { Seat, Shop, State }
 
-pub fn own_shops(db: State, user: User) -> List<(Text, Shop)> {
-  var found = List<(Text, Shop)>()
-  for row in db.shops.all() {
-    stored = row.value()
-    if stored.read(private_rows.read_as(user.id)) is some(shop) { found.push((row.key(), shop)) }
-  }
+pub type Action = see | set_line | leave | run
 
-  found
+// The first row that matches wins.
+table refusal(seat: Seat, action: Action) -> Str? {
+  :host    | :leave => "A host can't leave their own shop."
+  :printer | :run   => "Only the host can do that."
+  _        | _      => none
+}
+
+pub fn may(db: State, user: User, shop_id: Str, action: Action) -> Bool {
+  db.seats.get((shop_id, user.id)) is some(seat) and refusal(seat, action) is none
+}
+
+// Returns the shop if `user` may do `action` there. A stranger can't tell that it exists.
+pub fn shop(db: State, user: User, id: Str, action: Action) -> Shop {
+  claim if succeeds { db.seats.row((id, user.id)) is not none }
+  claim if succeeds and action is :run { db.seats.row((id, user.id)) == some(:host) }
+
+  seat = db.seats.get((id, user.id)) else fail not_in_shop()
+  if refusal(seat, action) is some(reason) { fail calls.forbidden(reason) }
+  stored = db.shops.get(id) else fail not_in_shop()
+  stored.read(private_rows.read_as(id)) else fail not_in_shop()
+}
+
+fn not_in_shop() -> calls.CallError {
+  calls.not_found("You aren't in this shop, or it has been deleted.")
+}
+
+// Newest first.
+pub fn shop_ids(db: State, user: User) -> List<Text> {
+  db.seats.all_with_key(it => it.user, user.id).reversed().map(row => row.key().0)
+}
+
+// All that a code shows of its shop to someone who hasn't joined.
+pub data Invitation { shop_id: Text, title: Text, stage: Stage }
+
+pub fn invitation(db: State, code: Str) -> Invitation {
+  (shop_id, stored) = db.shops.find(it => it.code, codes.fingerprint(code)) else fail unknown_code()
+  found = stored.read(private_rows.read_as(shop_id)) else fail unknown_code()
+  Invitation { shop_id, title: found.title, stage: found.game.stage() }
+}
+
+fn unknown_code() -> calls.CallError {
+  calls.not_found("No shop has that code. Check it, or ask the host for a new one.")
 }

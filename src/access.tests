@@ -1,18 +1,24 @@
 import server/access_test { Customer }
 import server/scenarios { anonymous }
 import server/two_worlds
+import ../share/plan { small_plan }
 import ./account { joined, signed_in }
 import ./main { play }
 import ./people { invited }
+import ./seats { code_of, take_seat }
+import ./shops
 
 // This fails if a user can see or change what's another's, or use what's only for staff. It finds
-// each export by itself, so keep it when you replace the example. If the app is meant to share
-// something, list that here.
+// each export by itself. What the app is meant to share is listed here.
 test "each route keeps users apart" with scenarios {
   set_time_limit(5m)
   access_test.run(play, set_up_users, [
     :shared("/_calls/account/join"),
     :shared("/_calls/reset/*"),
+    // A code works for whoever has it.
+    :shared_input("/_calls/seats/invitation", "code"),
+    :shared_input("/_calls/seats/join", "code"),
+    :grants_access("/_calls/seats/join"),
   ])
 }
 
@@ -29,6 +35,7 @@ test "only staff can tell what a member's email address is" with scenarios {
       () => admin.post_call(Server.people.invite("Ann", "ann@example.com", :member)),
       () => admin.post_call(Server.people.invite("Ann", "amy@example.com", :member)),
     )
+    _ = bo.send(Server.shops.open(small_plan()))
   })
 }
 
@@ -45,9 +52,12 @@ fn set_up_users(name: Str) -> Customer {
   expect signed_out.post("/_calls/sign_out", "").status() == 204
   ((clerk, _), (leaver, leaver_id)) =
     (invited("clerk-{name}", :staff), invited("left-{name}", :staff))
+  (printer, id) = (joined("printer-{name}"), user.send(Server.shops.open(small_plan(name))))
+  _ = printer.send(Server.seats.invitation(code_of(user, id)))
+  for newcomer in [copy printer, copy leaver] { take_seat(newcomer, user, id) }
   Customer {
-    people: [user],
-    staff: [copy admin, copy clerk],  // They may see every user's data.
+    people: [user, printer],
+    staff: [copy admin, copy clerk],
     staff_only: ["/_calls/people/*"],
     refused: [(signed_out, "/_calls/account/my_name"), (clerk, only_for_admins)],
     leavers: [(leaver, admin.new_call(Server.people.set_disabled(leaver_id, true)))],

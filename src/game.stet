@@ -1,5 +1,6 @@
 // One game: a case of type, and the lines that have been set from it. Only this file can change a
 // Game, and it doesn't know who may ask for what, which is left to access.stet.
+import server/store
 import ../share/letters { Word, letter_count, needed, occurrences }
 import ../share/scoring { Score }
 import ../share/setup { Setup }
@@ -37,6 +38,9 @@ pub type Game {
     is_justified(@setup, line.words, line.spaces) and is_level(line.spaces)
   }
   claim every line in @lines { line.words.all(word => @setup.words.has(word)) }
+
+// A saved game is tested against those claims as it's read back.
+pub Game is store.Row
 
 spec fn held(lines: [Line], letter: Int) -> Int {
   lines.sum(line => occurrences(line.words, letter))

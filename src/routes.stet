@@ -5,6 +5,7 @@ import ./account
 import ./account_mail
 import ./people
 import ./reset
+import ./seats
 import ./shops
 import ./state { database }
 
@@ -20,6 +21,7 @@ pub fn add(edit router: backend.Router) {
   account.add_routes(edit router)
   people.add_routes(edit router)
   reset.add_routes(edit router)
+  seats.add_routes(edit router)
   shops.add_routes(edit router)
   backend.add_sign_out(edit router, database)
   router.background(() => account_mail.send_codes(database))

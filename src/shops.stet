@@ -1,10 +1,40 @@
-// Listing a printer's shops.
-import server/backend { User }
+// Opening a shop, and listing someone's shops.
+import server/backend { After, Tx, User }
+import server/private_rows { Private }
+import ../share/plan { Plan }
+import ../share/stage { Stage }
 import ./access
-import ./state { State }
+import ./codes
+import ./game { Game }
+import ./state { Shop, State }
 
-pub data ListedShop { key id: Text, title: Text }
+pub data ListedShop { key id: Text, title: Text, stage: Stage, is_host: Bool }
 
 export query mine(user: User, db: State) -> List<ListedShop> {
-  access.own_shops(db, user).map(((id, shop)) => ListedShop { id, title: shop.title })
+  access.shop_ids(db, user).map(id => listed(db, user, id))
+}
+
+fn listed(db: State, user: User, id: Str) -> ListedShop {
+  Shop { title, game, .. } = access.shop(db, user, id, :see)
+  ListedShop { id, title, stage: game.stage(), is_host: access.may(db, user, id, :run) }
+}
+
+export query code(user: User, db: State, id: Text) -> Text { access.shop(db, user, id, :see).code }
+
+// Returns the new shop's id. A transaction can't draw a random code, so that's done before it.
+export mutation open(_user: User, plan: Plan) -> After<Opening, Text> {
+  After(Opening {
+    shop: Shop { title: plan.title, code: codes.new_code(), game: Game(plan.to_setup()) },
+  })
+}
+
+data Opening { shop: Shop }
+
+Opening is backend.Change {
+  fn save(self, user: User, edit db: State, edit tx: Tx) -> Text {
+    id = tx.new_id()
+    db.shops.insert(id, Private(id, @shop))
+    db.seats.insert((id, user.id), :host)
+    id
+  }
 }

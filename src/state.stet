@@ -4,25 +4,50 @@ import server/members
 import server/private_rows { Private }
 import server/saved_state
 import server/store
+import ../share/plan { Title }
+import ./codes
+import ./game { Game }
 import ./roles { Role }
 
 // A form shows the message that follows each `where`.
 pub type UserName = Text
   where not it.is_blank() and it.char_count() <= 100, "Enter a name of up to 100 characters."
 
-pub type Title = Text
-  where not it.is_blank() and it.char_count() <= 60, "Enter a name of up to 60 characters."
-
 // A shop is one game, and the place where its printers meet.
-pub data Shop { title: Title }
+pub data Shop { title: Title, code: Text, game: Game }
+
+pub data ShopIndexes { code: store.Index<[u8; 32]> }
+
+pub ShopIndexes is store.Indexes<Text, Private<Shop>> {
+  fn add_keys(edit self, _id: Text, stored: Private<Shop>) {
+    fingerprint = codes.fingerprint(stored.read_for_index(@code).code)
+    @code.add_unique(fingerprint)
+  }
+}
+
+// What someone is in a shop.
+pub type Seat = host | printer
+
+pub data SeatIndexes { user: store.Index<Text> }
+
+pub SeatIndexes is store.Indexes<(Text, Text), Seat> {
+  fn add_keys(edit self, key: (Text, Text), _seat: Seat) { @user.add(key.1) }
+}
 
 pub type State {
   // By user id. Show these to others, and not email addresses.
   pub names: store.Table<Text, UserName> = store.Table(),
-  pub shops: store.Table<Text, Private<Shop>> = store.Table(),  // by id
+
+  // By id. Each row's owner is that id, and access.stet opens it for whoever has a seat there.
+  pub shops: store.Table<Text, Private<Shop>, store.InMemory, ShopIndexes> = store.Table(),
+
+  // By shop id and user id.
+  pub seats: store.Table<(Text, Text), Seat, store.InMemory, SeatIndexes> = store.Table(),
 }
 
 pub State is store.Tables
+
+pub fn State.save_shop(edit self, id: Str, take shop: Shop) { @shops.put(id, Private(id, shop)) }
 
 pub const database = saved_state.Database<State>.new()
 
@@ -44,12 +69,24 @@ pub State is saved_state.Stored {
   // This runs after every change, whichever mutation, job or sign-up made it. If a rule is broken,
   // nothing is saved.
   fn rules(before: State, after: State, edit tx: saved_state.Tx) {
-    State { names, shops: _ } = after
+    State { names, shops: _, seats } = after
 
     only_own_name = names.all_changes(before.names, (member_id, _, _) => member_id == tx.user_id)
     tx.guard_rule(
       "only staff can set someone else's name",
       only_own_name or tx.role >= Role.staff.rank(),
     )
+
+    seats_are_fair = seats.all_changes(before.seats, ((shop_id, user_id), was, now) => {
+      match (was, now) {
+        (none, some(:host)) => user_id == tx.user_id and not before.shops.has(shop_id)
+        (none, some(:printer)) => user_id == tx.user_id
+        else => false
+      }
+    })
+
+    kept_seats =
+      tx.keeps_rule("people seat themselves, and only a shop's founder is its host", seats_are_fair)
+    proved require kept_seats
   }
 }
