@@ -24,6 +24,11 @@ pub fn shortages(in_case: Counts, words: [Word]) -> List<Shortage> {
   found
 }
 
+// Says what's missing, as in "1 more q and 2 more e".
+pub fn describe(missing: [Shortage]) -> Text {
+  missing.map(it => "{it.wanted - it.left} more {letters.name(it.letter)}").join(" and ")
+}
+
 pub type Stock = plenty | short | out | never_cast
 
 pub fn stock(left: Int, supply: Int) -> Stock {
@@ -42,3 +47,8 @@ test "a shortage counts a letter across all the words" {
   expect shortages(one_of_each, ["ink", "mat"]).is_empty()
   expect shortages(one_of_each, ["a", "mat"]) == [Shortage { letter: 0, wanted: 2, left: 1 }]
 }
+
+expect describe([
+  Shortage { letter: 16, wanted: 1, left: 0 },
+  Shortage { letter: 4, wanted: 5, left: 3 },
+]) == "1 more q and 2 more e"

@@ -7,6 +7,7 @@ import ./main { play }
 import ./people { invited }
 import ./seats { code_of, take_seat }
 import ./shops
+import ./press
 
 // This fails if a user can see or change what's another's, or use what's only for staff. It finds
 // each export by itself. What the app is meant to share is listed here.
@@ -45,6 +46,8 @@ const only_for_admins = """
   /_calls/people/set_disabled
   """
 
+const only_for_hosts = "/_calls/press/* except /_calls/press/set_line"
+
 // This is called for each of two users, on one server. If the test can't make an export work, it
 // prints a line to add here, and a release waits for that.
 fn set_up_users(name: Str) -> Customer {
@@ -55,11 +58,19 @@ fn set_up_users(name: Str) -> Customer {
   (printer, id) = (joined("printer-{name}"), user.send(Server.shops.open(small_plan(name))))
   _ = printer.send(Server.seats.invitation(code_of(user, id)))
   for newcomer in [copy printer, copy leaver] { take_seat(newcomer, user, id) }
+  user.send(Server.press.start(id))
+  printer.send(Server.press.set_line(id, ["type", "type", "type"], 24))
+  printer.send(Server.press.set_line(id, ["type", "type", "type"], 0))
+  user.send(Server.press.print(id, 1))
   Customer {
-    people: [user, printer],
+    people: [user, copy printer],
     staff: [copy admin, copy clerk],
     staff_only: ["/_calls/people/*"],
-    refused: [(signed_out, "/_calls/account/my_name"), (clerk, only_for_admins)],
+    refused: [
+      (signed_out, "/_calls/account/my_name"),
+      (clerk, only_for_admins),
+      (copy printer, only_for_hosts),
+    ],
     leavers: [(leaver, admin.new_call(Server.people.set_disabled(leaver_id, true)))],
   }
 }

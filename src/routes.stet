@@ -4,6 +4,7 @@ import server/http
 import ./account
 import ./account_mail
 import ./people
+import ./press
 import ./reset
 import ./seats
 import ./shops
@@ -20,6 +21,7 @@ pub fn config() -> http.Config {
 pub fn add(edit router: backend.Router) {
   account.add_routes(edit router)
   people.add_routes(edit router)
+  press.add_routes(edit router)
   reset.add_routes(edit router)
   seats.add_routes(edit router)
   shops.add_routes(edit router)

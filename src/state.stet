@@ -69,7 +69,7 @@ pub State is saved_state.Stored {
   // This runs after every change, whichever mutation, job or sign-up made it. If a rule is broken,
   // nothing is saved.
   fn rules(before: State, after: State, edit tx: saved_state.Tx) {
-    State { names, shops: _, seats } = after
+    State { names, shops, seats } = after
 
     only_own_name = names.all_changes(before.names, (member_id, _, _) => member_id == tx.user_id)
     tx.guard_rule(
@@ -88,5 +88,65 @@ pub State is saved_state.Stored {
     kept_seats =
       tx.keeps_rule("people seat themselves, and only a shop's founder is its host", seats_are_fair)
     proved require kept_seats
+
+    only_seated = shops.all_changes(before.shops, (id, _, _) => {
+      before.seats.has((id, tx.user_id)) or not before.shops.has(id)
+    })
+
+    kept_only_seated = tx.keeps_rule("only the people in a shop can change it", only_seated)
+    proved require kept_only_seated
+
+    only_host = all_edits(before, after, (id, was, now) => {
+      before.seats.get((id, tx.user_id)) == some(:host) or differ_only_in_lines(was, now)
+    })
+
+    kept_only_host = tx.keeps_rule("all that a printer can do to a shop is set lines", only_host)
+    proved require kept_only_host
+
+    own_lines =
+      all_edits(before, after, (_, was, now) => only_adds_lines_by(tx.user_id, was.game, now.game))
+    kept_own_lines =
+      tx.keeps_rule("a line is set in its printer's own name, and never changes", own_lines)
+    proved require kept_own_lines
+
+    goes_forward = all_edits(before, after, (_, was, now) => moves_on(was.game, now.game))
+    kept_goes_forward =
+      tx.keeps_rule("a game that has started keeps its setup, and never goes back", goes_forward)
+    proved require kept_goes_forward
   }
+}
+
+// Tests each shop that was edited, and not those that were opened or deleted.
+fn all_edits(before: State, after: State, rule: fn(Str, Shop, Shop) -> Bool) -> Bool {
+  after.shops.all_changes(before.shops, (id, old_row, new_row) => {
+    (some(old_stored), some(new_stored)) = (old_row, new_row) else return true
+    was = old_stored.read(private_rows.read_as(old_stored.owner)) else return false
+    now = new_stored.read(private_rows.read_as(new_stored.owner)) else return false
+    rule(id, was, now)
+  })
+}
+
+// The case isn't compared, since a Game's own claims tie it to the lines.
+fn differ_only_in_lines(was: Shop, now: Shop) -> Bool {
+  was.title == now.title
+    and was.code == now.code
+    and was.game.setup == now.game.setup
+    and was.game.printed == now.game.printed
+    and was.game.is_started == now.game.is_started
+    and was.game.is_time_called == now.game.is_time_called
+}
+
+fn only_adds_lines_by(user_id: Str, was: Game, now: Game) -> Bool {
+  kept = was.lines.size
+  kept <= now.lines.size
+    and now.lines[..kept] == was.lines
+    and now.lines[kept..].all(line => line.printer_id == user_id)
+}
+
+fn moves_on(was: Game, now: Game) -> Bool {
+  not was.is_started
+    or (now.is_started
+      and now.setup == was.setup
+      and now.printed >= was.printed
+      and (now.is_time_called or not was.is_time_called))
 }

@@ -1,15 +1,38 @@
 // These tests break each rule in `State.rules` on purpose. The mutations never do, so nothing else
 // would notice if a rule were weakened or removed.
 
-import ../share/setup { small_setup }
+import ../share/setup { Setup, small_setup }
 
-// Ann hosts the shop "s", and Bo is a printer there.
+// Ann hosts the shop "s", and Bo is a printer there, with one line printed and one waiting.
 fn sample_state() -> State {
-  var sample = State {}
-  sample.save_shop("s", Shop { title: "Shop", code: "CODE", game: Game(small_setup()) })
+  var sample = State {}, game = game_with(["bo", "bo"])
+  game.print(1)
+  sample.save_shop("s", Shop { title: "Shop", code: "CODE", game })
   sample.seats.put(("s", "ann"), :host)
   sample.seats.put(("s", "bo"), :printer)
   sample
+}
+
+// A game in which these printers have each set a line, in this order.
+fn game_with(printer_ids: [Str], setup: Setup = small_setup()) -> Game {
+  var game = Game(setup)
+  game.start()
+  for id in printer_ids {
+    game.set_line(
+      id,
+      ["type", "type", "type"],
+      if game.lines.is_empty() { 24 } else { 0 },
+      Moment.epoch(),
+    )
+  }
+
+  game
+}
+
+// Whether `user_id` may replace the sample's game with this one, once its first lines are printed.
+fn may_save(user_id: Str, take game: Game, printed: Int = 1) -> Bool {
+  for number in 1..=printed { game.print(number) }
+  is_allowed(user_id, current => current.save_shop("s", Shop { title: "Shop", code: "CODE", game }))
 }
 
 fn is_allowed(user_id: Str, role: Int = 0, make_edit: fn(edit State)) -> Bool {
@@ -31,4 +54,33 @@ test "people seat themselves, and only a shop's founder is its host" {
   expect not is_allowed("ann", current => current.seats.put(("s", "cy"), :printer))
   expect not is_allowed("cy", current => current.seats.put(("s", "cy"), :host))
   expect not is_allowed("bo", current => current.seats.put(("s", "bo"), :host))
+}
+
+test "only the people in a shop can change it" {
+  expect may_save("ann", game_with(["bo", "bo", "ann"]))
+  expect not may_save("cy", game_with(["bo", "bo", "cy"]))
+}
+
+test "all that a printer can do to a shop is set lines" {
+  expect may_save("ann", game_with(["bo", "bo"]), printed: 2)
+  expect not may_save("bo", game_with(["bo", "bo"]), printed: 2)
+
+  var stopped = game_with(["bo", "bo"])
+  stopped.call_time()
+  expect may_save("ann", stopped) and not may_save("bo", stopped)
+}
+
+test "a line is set in its printer's own name, and never changes" {
+  expect not may_save("bo", game_with(["bo", "bo", "ann"]))
+  expect not may_save("ann", game_with(["bo", "ann"]))
+  expect not may_save("ann", game_with(["bo"]))
+}
+
+test "a game that has started keeps its setup, and never goes back" {
+  expect not may_save("ann", game_with(["bo", "bo"], setup: Setup {
+    ..small_setup(),
+    page_length: 9,
+  }))
+
+  expect not may_save("ann", game_with(["bo", "bo"]), printed: 0)
 }

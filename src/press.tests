@@ -1,0 +1,102 @@
+// These scenes call the server directly, as anyone could.
+import calls { ExportCall }
+import tasks
+import server/scenarios { TestClient, anonymous }
+import ../share/plan { Plan, small_plan }
+import ./account { joined, signed_in }
+import ./main { play }
+import ./seats { code_of, take_seat }
+import ./shops
+
+pub data Table { id: Text, ann: TestClient, bo: TestClient, cy: TestClient }
+
+// Ann hosts, and Bo and Cy have joined.
+pub fn gathered(plan: Plan = small_plan()) -> Table {
+  (ann, bo, cy) = (joined("ann"), joined("bo"), joined("cy"))
+  id = ann.send(Server.shops.open(plan))
+  take_seat(bo, ann, id)
+  take_seat(cy, ann, id)
+  Table { id, ann, bo, cy }
+}
+
+pub fn started(plan: Plan = small_plan()) -> Table {
+  table = gathered(plan)
+  table.ann.send(Server.press.start(table.id))
+  table
+}
+
+// Two lines that both need the only q, and one that doesn't.
+pub fn quoin_line(id: Str) -> ExportCall<()> {
+  Server.press.set_line(id, ["quoin", "ink", "mat"], 64)
+}
+
+pub fn quad_line(id: Str) -> ExportCall<()> {
+  Server.press.set_line(id, ["quad", "type", "type"], 48)
+}
+
+pub fn long_line(id: Str) -> ExportCall<()> { Server.press.set_line(id, ["letterpressmen"], 196) }
+
+test "of three printers who reach for the only q at once, just one gets it" with scenarios {
+  play(() => {
+    Table { id, ann, bo, cy } = started()
+    simulate(only: [], () => {
+      tries = [(copy ann, quoin_line(id)), (copy bo, quad_line(id)), (copy cy, quoin_line(id))]
+      replies = tasks.map_index(3, i => tries[i].0.post_call(tries[i].1))
+      expect replies.count(reply => reply.status() == 200) == 1
+      expect replies.count(reply => reply.contains("Out of sorts! Your line needs 1 more q")) == 2
+    })
+  })
+}
+
+test "a line that the page wouldn't offer is refused, with the reason" with scenarios {
+  play(() => {
+    Table { id, ann, bo, .. } = gathered()
+    expect bo.send(long_line(id)) fails e and e.message == "The game hasn't started yet."
+    ann.send(Server.press.start(id))
+    expect bo.send(Server.press.set_line(id, ["galley", "press"], 61)) fails e
+      and e.message == "That line is 4 units too short."
+    expect bo.send(Server.press.set_line(id, ["quoin", "kin", "mat"], 64)) fails e
+      and e.message == "“kin” isn't on this shop's word list."
+    expect bo.send(Server.press.set_line(id, ["letterpressmen"], 9_000)) fails e
+      and e.message.contains("now worth 196 points")
+    ann.send(Server.press.call_time(id))
+    expect bo.send(long_line(id)) fails e and e.message == "This game isn't taking any more lines."
+  })
+}
+
+test "only the host runs the game, and a stranger can't play, even an admin" with scenarios {
+  play(() => {
+    Table { id, bo, .. } = started()
+    bo.send(long_line(id))
+    for call in [Server.press.start(id), Server.press.print(id, 1), Server.press.call_time(id)] {
+      expect bo.send(call) fails e and e.message == "Only the host can do that."
+    }
+
+    for stranger in [joined("mal"), signed_in("admin")] {
+      expect stranger.send(quoin_line(id)) fails e and e.kind is :not_found
+      expect stranger.send(Server.press.print(id, 1)) fails e and e.kind is :not_found
+    }
+
+    expect anonymous().send(quoin_line(id)) fails e and e.kind is :signed_out
+  })
+}
+
+test "a host who presses Print in two tabs prints one line" with scenarios {
+  play(() => {
+    Table { id, ann, bo, cy } = started()
+    bo.send(long_line(id))
+    cy.send(quoin_line(id))
+    replies = tasks.map_index(2, _ => ann.post_call(Server.press.print(id, 1)))
+    expect replies.count(reply => reply.status() == 200) == 1
+    expect bo.send(quad_line(id)) fails e and e.message.starts_with("Out of sorts!")
+  })
+}
+
+test "nobody joins a game that's over" with scenarios {
+  play(() => {
+    Table { id, ann, .. } = started()
+    ann.send(Server.press.call_time(id))
+    expect joined("di").send(Server.seats.join(code_of(ann, id))) fails e
+      and e.message == "That game has finished."
+  })
+}
