@@ -35,6 +35,15 @@ fn not_in_shop() -> calls.CallError {
   calls.not_found("You aren't in this shop, or it has been deleted.")
 }
 
+// The people in a shop, by user id.
+pub fn seats(db: State, user: User, shop_id: Str) -> Map<Text, Seat> {
+  if not may(db, user, shop_id, :see) { fail not_in_shop() }
+
+  var found = Map<Text, Seat>()
+  for row in db.seats.all().under(shop_id) { found[row.key().1] = row.value() }
+  found
+}
+
 // Newest first.
 pub fn shop_ids(db: State, user: User) -> List<Text> {
   db.seats.all_with_key(it => it.user, user.id).reversed().map(row => row.key().0)

@@ -7,7 +7,7 @@ import ./main { play }
 import ./people { invited }
 import ./seats { code_of, take_seat }
 import ./shops
-import ./press
+import ./press { Table, quad_line, quoin_line, started }
 
 // This fails if a user can see or change what's another's, or use what's only for staff. It finds
 // each export by itself. What the app is meant to share is listed here.
@@ -38,6 +38,25 @@ test "only staff can tell what a member's email address is" with scenarios {
     )
     _ = bo.send(Server.shops.open(small_plan()))
   })
+}
+
+// The outsiders are given every word in the scene, including the code, so they could simply join.
+test "nobody outside a shop can tell what's set there, even an admin" with scenarios {
+  set_time_limit(5m)
+  two_worlds.run(
+    play,
+    worlds => {
+      (Table { id, bo, .. }, mal) = (started(), joined("mal"))
+      _ = worlds.secretly(
+        owner: bo,
+        outsiders: [copy mal, signed_in("admin"), anonymous()],
+        () => bo.post_call(quoin_line(id)),
+      )
+      _ = mal.send(Server.shops.open(small_plan()))
+      _ = mal.post_call(quad_line(id))
+    },
+    except: ["POST /_calls/seats/join"],
+  )
 }
 
 // List what a lower role may use after `except`, so that a route that's added later is refused too.

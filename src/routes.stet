@@ -7,6 +7,7 @@ import ./people
 import ./press
 import ./reset
 import ./seats
+import ./shop_view
 import ./shops
 import ./state { database }
 
@@ -24,6 +25,7 @@ pub fn add(edit router: backend.Router) {
   press.add_routes(edit router)
   reset.add_routes(edit router)
   seats.add_routes(edit router)
+  shop_view.add_routes(edit router)
   shops.add_routes(edit router)
   backend.add_sign_out(edit router, database)
   router.background(() => account_mail.send_codes(database))

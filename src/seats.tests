@@ -2,9 +2,10 @@ import server/scenarios { TestClient, anonymous }
 import ../share/plan { small_plan }
 import ./account { joined }
 import ./main { play }
+import ./shop_view
 import ./shops
 
-pub fn code_of(member: TestClient, id: Str) -> Text { member.send(Server.shops.code(id)) }
+pub fn code_of(member: TestClient, id: Str) -> Text { member.send(Server.shop_view.get(id)).code }
 
 pub fn take_seat(newcomer: TestClient, host: TestClient, id: Str) {
   expect newcomer.send(Server.seats.join(code_of(host, id))) == id

@@ -6,9 +6,19 @@ import ../share/stage { Stage }
 import ./access
 import ./codes
 import ./game { Game }
+import ./shop_view { Printer }
 import ./state { Shop, State }
 
-pub data ListedShop { key id: Text, title: Text, stage: Stage, is_host: Bool }
+pub data ListedShop {
+  key id: Text,
+  title: Text,
+  stage: Stage,
+  is_host: Bool,
+  lines_printed: Int,
+  page_length: Int,
+  lines_waiting: Int,
+  printers: List<Printer>,
+}
 
 export query mine(user: User, db: State) -> List<ListedShop> {
   access.shop_ids(db, user).map(id => listed(db, user, id))
@@ -16,10 +26,17 @@ export query mine(user: User, db: State) -> List<ListedShop> {
 
 fn listed(db: State, user: User, id: Str) -> ListedShop {
   Shop { title, game, .. } = access.shop(db, user, id, :see)
-  ListedShop { id, title, stage: game.stage(), is_host: access.may(db, user, id, :run) }
+  ListedShop {
+    id,
+    title,
+    stage: game.stage(),
+    is_host: access.may(db, user, id, :run),
+    lines_printed: game.printed,
+    page_length: game.setup.page_length,
+    lines_waiting: game.waiting().size,
+    printers: shop_view.printers(db, user, id, game),
+  }
 }
-
-export query code(user: User, db: State, id: Text) -> Text { access.shop(db, user, id, :see).code }
 
 // Returns the new shop's id. A transaction can't draw a random code, so that's done before it.
 export mutation open(_user: User, plan: Plan) -> After<Opening, Text> {

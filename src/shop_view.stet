@@ -1,0 +1,98 @@
+// All that a printer sees of a shop. It's one query, so that the case always agrees with the queue.
+import server/backend { User }
+import ../share/letters { Word }
+import ../share/plan { Title }
+import ../share/scoring { Score }
+import ../share/setup { Setup }
+import ../share/stage { Stage }
+import ../share/type_case { Counts }
+import ./access
+import ./account
+import ./game { Game }
+import ./standings
+import ./state { Shop, State }
+
+// `number` is the line's place on the page, counting from 1.
+pub data ShownLine {
+  key number: Int,
+  printer: Text,
+  is_mine: Bool,
+  words: List<Word>,
+  spaces: List<Int>,
+  score: Score,
+  set_at: Moment,
+}
+
+pub data Printer {
+  key id: Text,
+  name: Text,
+  is_me: Bool,
+  is_host: Bool,
+  has_left: Bool,
+  place: Int,
+  lines: Int,
+  points: Int,
+  points_waiting: Int,
+}
+
+pub data ShopView {
+  id: Text,
+  title: Title,
+  code: Text,
+  may_run: Bool,
+  stage: Stage,
+  setup: Setup,
+  in_case: Counts,
+  printed: List<ShownLine>,
+  waiting: List<ShownLine>,  // oldest first
+  printers: List<Printer>,   // best first
+}
+
+export query get(user: User, db: State, id: Text) -> ShopView {
+  Shop { title, code, game } = access.shop(db, user, id, :see)
+  lines = shown_lines(db, user, game)
+  ShopView {
+    id,
+    title,
+    code,
+    may_run: access.may(db, user, id, :run),
+    stage: game.stage(),
+    setup: game.setup,
+    in_case: game.in_case,
+    printed: lines[..game.printed],
+    waiting: lines[game.printed..],
+    printers: printers(db, user, id, game),
+  }
+}
+
+fn shown_lines(db: State, user: User, game: Game) -> List<ShownLine> {
+  var shown = List<ShownLine>()
+  for at, line in game.lines {
+    shown.push(ShownLine {
+      number: at + 1,
+      printer: account.name_of(db, line.printer_id),
+      is_mine: line.printer_id == user.id,
+      words: line.words,
+      spaces: line.spaces,
+      score: line.score,
+      set_at: line.set_at,
+    })
+  }
+
+  shown
+}
+
+pub fn printers(db: State, user: User, shop_id: Str, game: Game) -> List<Printer> {
+  seats = access.seats(db, user, shop_id)
+  standings.standings(game, seats.keys()).map(row => Printer {
+    id: row.printer_id,
+    name: account.name_of(db, row.printer_id),
+    is_me: row.printer_id == user.id,
+    is_host: seats.get(row.printer_id) == some(:host),
+    has_left: not seats.has(row.printer_id),
+    place: row.place,
+    lines: row.lines,
+    points: row.points,
+    points_waiting: row.points_waiting,
+  })
+}
