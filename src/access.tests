@@ -5,7 +5,7 @@ import ../share/plan { small_plan }
 import ./account { joined, signed_in }
 import ./main { play }
 import ./people { invited }
-import ./seats { code_of, take_seat }
+import ./seats { code_of, id_of, take_seat }
 import ./shops
 import ./press { Table, quad_line, quoin_line, started }
 
@@ -36,7 +36,9 @@ test "only staff can tell what a member's email address is" with scenarios {
       () => admin.post_call(Server.people.invite("Ann", "ann@example.com", :member)),
       () => admin.post_call(Server.people.invite("Ann", "amy@example.com", :member)),
     )
-    _ = bo.send(Server.shops.open(small_plan()))
+    id = bo.send(Server.shops.open(small_plan()))
+    bo.send(Server.press.start(id))
+    bo.send(quad_line(id))
   })
 }
 
@@ -54,6 +56,7 @@ test "nobody outside a shop can tell what's set there, even an admin" with scena
       )
       _ = mal.send(Server.shops.open(small_plan()))
       _ = mal.post_call(quad_line(id))
+      _ = invited("di")  // so that the test learns how to call reset.set_password
     },
     except: ["POST /_calls/seats/join"],
   )
@@ -65,7 +68,10 @@ const only_for_admins = """
   /_calls/people/set_disabled
   """
 
-const only_for_hosts = "/_calls/press/* except /_calls/press/set_line"
+const only_for_hosts = """
+  /_calls/seats/dismiss /_calls/shops/change_plan /_calls/shops/delete
+  /_calls/press/* except /_calls/press/set_line
+  """
 
 // This is called for each of two users, on one server. If the test can't make an export work, it
 // prints a line to add here, and a release waits for that.
@@ -76,7 +82,9 @@ fn set_up_users(name: Str) -> Customer {
     (invited("clerk-{name}", :staff), invited("left-{name}", :staff))
   (printer, id) = (joined("printer-{name}"), user.send(Server.shops.open(small_plan(name))))
   _ = printer.send(Server.seats.invitation(code_of(user, id)))
-  for newcomer in [copy printer, copy leaver] { take_seat(newcomer, user, id) }
+  spare = joined("spare-{name}")
+  for newcomer in [copy printer, copy leaver, copy spare] { take_seat(newcomer, user, id) }
+  dismissal = user.new_call(Server.seats.dismiss(id, id_of("spare-{name}", user, id)))
   user.send(Server.press.start(id))
   printer.send(Server.press.set_line(id, ["type", "type", "type"], 24))
   printer.send(Server.press.set_line(id, ["type", "type", "type"], 0))
@@ -90,6 +98,9 @@ fn set_up_users(name: Str) -> Customer {
       (clerk, only_for_admins),
       (copy printer, only_for_hosts),
     ],
-    leavers: [(leaver, admin.new_call(Server.people.set_disabled(leaver_id, true)))],
+    leavers: [
+      (leaver, admin.new_call(Server.people.set_disabled(leaver_id, true))),
+      (spare, dismissal),
+    ],
   }
 }

@@ -1,7 +1,8 @@
-// Joining a shop by its code.
+// Joining a shop by its code, and leaving it.
 import calls
-import server/backend { User }
+import server/backend { After, Tx, User }
 import ./access
+import ./codes
 import ./state { State }
 
 pub type Invitation = access.Invitation
@@ -17,4 +18,29 @@ export mutation join(user: User, edit db: State, code: Text) -> Text {
   if stage is :over { fail calls.invalid("That game has finished.") }
   db.seats.insert((shop_id, user.id), :printer)
   shop_id
+}
+
+export mutation leave(user: User, edit db: State, id: Text) {
+  _ = access.shop(db, user, id, :leave)
+  db.seats.remove((id, user.id))
+}
+
+// The printer's lines stay. The shop gets a new code, since they know the old one.
+export mutation dismiss(_user: User, id: Text, printer_id: Text) -> After<Dismissal, ()> {
+  After(Dismissal { shop_id: id, printer_id, new_code: codes.new_code() })
+}
+
+data Dismissal { shop_id: Text, printer_id: Text, new_code: Text }
+
+Dismissal is backend.Change {
+  fn save(self, user: User, edit db: State, edit _tx: Tx) {
+    var shop = access.shop(db, user, @shop_id, :run)
+    if db.seats.get((@shop_id, @printer_id)) == some(:host) {
+      fail calls.invalid("A host can't leave their own shop.")
+    }
+
+    shop.code = @new_code
+    db.save_shop(@shop_id, shop)
+    db.seats.remove((@shop_id, @printer_id))
+  }
 }

@@ -2,7 +2,8 @@ import server/scenarios { TestClient, anonymous }
 import ../share/plan { small_plan }
 import ./account { joined }
 import ./main { play }
-import ./shop_view
+import ./press { Table, quoin_line, started }
+import ./shop_view { seen_by }
 import ./shops
 
 pub fn code_of(member: TestClient, id: Str) -> Text { member.send(Server.shop_view.get(id)).code }
@@ -28,5 +29,38 @@ test "a host who follows their own invitation is still the host" with scenarios 
     ann = joined("ann")
     take_seat(ann, ann, ann.send(Server.shops.open(small_plan())))
     expect ann.send(Server.shops.mine())[0].is_host
+  })
+}
+
+pub fn id_of(name: Str, host: TestClient, shop_id: Str) -> Text {
+  (seen_by(host, shop_id).printers.first_where(it => it.name == name) else panic("not listed")).id
+}
+
+test "someone who is removed can't look or come back, and their line is still printed"
+    with scenarios {
+  play(() => {
+    Table { id, ann, bo, cy } = started()
+    (old_code, removing) = (code_of(bo, id), Server.seats.dismiss(id, id_of("bo", ann, id)))
+    bo.send(quoin_line(id))
+    expect cy.send(removing) fails e and e.message == "Only the host can do that."
+    ann.send(removing)
+    expect bo.send(Server.shop_view.get(id)) fails e and e.kind is :not_found
+    expect bo.send(Server.seats.join(old_code)) fails e and e.kind is :not_found
+
+    ann.send(Server.press.print(id, 1))
+    leader = copy seen_by(cy, id).printers[0]
+    expect (leader.name, leader.points, leader.has_left) == ("bo", 64, true)
+  })
+}
+
+test "a printer can leave and come back, but a host has to stay" with scenarios {
+  play(() => {
+    Table { id, ann, bo, .. } = started()
+    bo.send(Server.seats.leave(id))
+    expect bo.send(Server.shops.mine()).is_empty() and seen_by(ann, id).printers.size == 2
+    take_seat(bo, ann, id)
+    for call in [Server.seats.leave(id), Server.seats.dismiss(id, id_of("ann", ann, id))] {
+      expect ann.send(call) fails e and e.message == "A host can't leave their own shop."
+    }
   })
 }

@@ -1,4 +1,5 @@
-// Opening a shop, and listing someone's shops.
+// Listing someone's shops, and opening, changing or deleting one.
+import calls { Edit }
 import server/backend { After, Tx, User }
 import server/private_rows { Private }
 import ../share/plan { Plan }
@@ -6,6 +7,7 @@ import ../share/stage { Stage }
 import ./access
 import ./codes
 import ./game { Game }
+import ./press
 import ./shop_view { Printer }
 import ./state { Shop, State }
 
@@ -54,4 +56,33 @@ Opening is backend.Change {
     db.seats.insert((id, user.id), :host)
     id
   }
+}
+
+// For the host to edit, or to begin another shop from.
+export query plan_of(user: User, db: State, id: Text) -> Plan {
+  as_plan(access.shop(db, user, id, :see))
+}
+
+fn as_plan(shop: Shop) -> Plan { plan.from_setup(shop.title, shop.game.setup) }
+
+export mutation change_plan(user: User, edit db: State, id: Text, change: Edit<Plan>) -> Plan {
+  var shop = access.shop(db, user, id, :run)
+  typed = change.over(as_plan(shop))
+  shop.game.change_setup(typed.to_setup()) catch game.Refusal(refusal) {
+    fail press.explain(refusal)
+  }
+
+  shop.title = typed.title
+  saved = as_plan(shop)
+  db.save_shop(id, shop)
+  saved
+}
+
+export mutation delete(user: User, edit db: State, id: Text) {
+  if access.shop(db, user, id, :run).game.stage() is :playing | :last_call {
+    fail calls.invalid("This game is under way. Call time, and print the last lines first.")
+  }
+
+  db.shops.remove(id)
+  for key in db.seats.all().under(id).keys() { db.seats.remove(key) }
 }

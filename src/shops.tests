@@ -3,7 +3,9 @@ import server/scenarios
 import ../share/plan { small_plan }
 import ./account { join_by_form, joined }
 import ./main { play }
-import ./seats { take_seat }
+import ./press { Table, gathered, long_line, started }
+import ./seats { code_of, take_seat }
+import ./shop_view { seen_by }
 
 test "a newcomer has no shops, and a sign-out clears every tab" with scenarios, test_tabs {
   play(() => {
@@ -33,5 +35,36 @@ test "a plan that can't be read opens no shop" with scenarios {
     expect ann.send(Server.shops.open(Plan { ..small_plan(), words: "naïve" })) fails e
       and e.message.starts_with("“naïve” can't be set.")
     expect ann.send(Server.shops.mine()).is_empty()
+  })
+}
+
+test "only the host changes the plan, and only until the game starts" with scenarios {
+  play(() => {
+    Table { id, ann, bo, .. } = gathered()
+    first = ann.send(Server.shops.plan_of(id))
+    widening = Server.shops.change_plan(id, Edit.of(first, Plan { ..first, line_width: 40 }))
+    expect bo.send(widening) fails e and e.message == "Only the host can do that."
+    wider = ann.send(widening)
+    expect seen_by(bo, id).setup.line_width == 40
+
+    ann.send(Server.press.start(id))
+    expect ann.send(Server.shops.change_plan(id, Edit.of(wider, first))) fails e
+      and e.message == "The game has started, so its setup can't change."
+  })
+}
+
+test "only the host deletes a shop, and not while its game is under way" with scenarios {
+  play(() => {
+    Table { id, ann, bo, .. } = started()
+    (code, deleting) = (code_of(ann, id), Server.shops.delete(id))
+    expect ann.send(deleting) fails e and e.message.starts_with("This game is under way.")
+    bo.send(long_line(id))
+    ann.send(Server.press.call_time(id))
+    expect ann.send(deleting) fails e and e.message.starts_with("This game is under way.")
+    ann.send(Server.press.print(id, 1))
+    expect bo.send(deleting) fails e and e.message == "Only the host can do that."
+    ann.send(deleting)
+    expect bo.send(Server.shops.mine()).is_empty()
+    expect bo.send(Server.seats.join(code)) fails e and e.kind is :not_found
   })
 }

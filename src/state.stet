@@ -81,12 +81,16 @@ pub State is saved_state.Stored {
       match (was, now) {
         (none, some(:host)) => user_id == tx.user_id and not before.shops.has(shop_id)
         (none, some(:printer)) => user_id == tx.user_id
+        (some(:printer), none) => user_id == tx.user_id or before.is_host(tx.user_id, shop_id)
+        (some(:host), none) => not shops.has(shop_id)
         else => false
       }
     })
 
-    kept_seats =
-      tx.keeps_rule("people seat themselves, and only a shop's founder is its host", seats_are_fair)
+    kept_seats = tx.keeps_rule(
+      "a shop's founder is its one host, and only they can remove someone else",
+      seats_are_fair,
+    )
     proved require kept_seats
 
     only_seated = shops.all_changes(before.shops, (id, _, _) => {
@@ -97,11 +101,16 @@ pub State is saved_state.Stored {
     proved require kept_only_seated
 
     only_host = all_edits(before, after, (id, was, now) => {
-      before.seats.get((id, tx.user_id)) == some(:host) or differ_only_in_lines(was, now)
+      before.is_host(tx.user_id, id) or differ_only_in_lines(was, now)
     })
 
     kept_only_host = tx.keeps_rule("all that a printer can do to a shop is set lines", only_host)
     proved require kept_only_host
+
+    host_deletes =
+      shops.all_changes(before.shops, (id, _, _) => shops.has(id) or before.is_host(tx.user_id, id))
+    kept_host_deletes = tx.keeps_rule("only its host can delete a shop", host_deletes)
+    proved require kept_host_deletes
 
     own_lines =
       all_edits(before, after, (_, was, now) => only_adds_lines_by(tx.user_id, was.game, now.game))
@@ -114,6 +123,10 @@ pub State is saved_state.Stored {
       tx.keeps_rule("a game that has started keeps its setup, and never goes back", goes_forward)
     proved require kept_goes_forward
   }
+}
+
+fn State.is_host(self, user_id: Str, shop_id: Str) -> Bool {
+  @seats.get((shop_id, user_id)) == some(:host)
 }
 
 // Tests each shop that was edited, and not those that were opened or deleted.

@@ -49,11 +49,15 @@ test "only staff can set someone else's name" {
   expect is_allowed("bo", Role.staff.rank(), current => current.names.put("ann", "Ann"))
 }
 
-test "people seat themselves, and only a shop's founder is its host" {
+test "a shop's founder is its one host, and only they can remove someone else" {
   expect is_allowed("cy", current => current.seats.put(("s", "cy"), :printer))
   expect not is_allowed("ann", current => current.seats.put(("s", "cy"), :printer))
   expect not is_allowed("cy", current => current.seats.put(("s", "cy"), :host))
   expect not is_allowed("bo", current => current.seats.put(("s", "bo"), :host))
+
+  expect is_allowed(each("ann", "bo"), current => current.seats.remove(("s", "bo")))
+  expect not is_allowed("cy", current => current.seats.remove(("s", "bo")))
+  expect not is_allowed("ann", current => current.seats.remove(("s", "ann")))
 }
 
 test "only the people in a shop can change it" {
@@ -83,4 +87,9 @@ test "a game that has started keeps its setup, and never goes back" {
   }))
 
   expect not may_save("ann", game_with(["bo", "bo"]), printed: 0)
+}
+
+test "only its host can delete a shop" {
+  expect is_allowed("ann", current => current.shops.remove("s"))
+  expect not is_allowed("bo", current => current.shops.remove("s"))
 }
