@@ -16,7 +16,7 @@ pub fn sample_plan(sample: Sample) -> Plan {
   words = plan.read_words(sample.text()) catch _ { panic("the samples are plain words") }
   line_width = 120
   Plan {
-    title: sample.label,
+    title: "The Midnight Press",
     words: sample.text(),
     sorts: cast(words, book_widths, line_width),
     line_width,
@@ -32,7 +32,7 @@ pub fn sample_plan(sample: Sample) -> Plan {
 pub fn cast(words: [Word], widths: [LetterWidth], line_width: Int) -> Sorts {
   list_width = alphabet.sum(letter => needed(words, letter) * widths[letter])
   alphabet.map(letter => {
-    share = needed(words, letter) * line_width * lines_of_type / list_width
+    share = (needed(words, letter) * line_width * lines_of_type).ceil_div(list_width)
     Sort {
       width: widths[letter],
       supply: Supply(min(max(share, most_in_a_word(words, letter)), 99)),

@@ -1,9 +1,9 @@
 // Word lists that a host can start from. Each has plenty of short words, which make a line fit.
 
 pub table Sample | label: Str {
-  print_shop | "Print shop"
-  harbor | "Harbor"
-  night_garden | "Night garden"
+  print_shop     | "Print shop"
+  harbor         | "Harbor"
+  night_garden   | "Night garden"
 }
 
 pub fn Sample.text(self) -> Text {
