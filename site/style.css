@@ -25,3 +25,27 @@
 .sign-in-again > .row { order: -1 }
 .sign-in-again::backdrop { background: var(--background) }
 fieldset[name=code] { display: contents }
+
+/* A shop has the printer's own work on the bench, and what everyone shares on the wall. */
+.shop { display: grid; gap: 1rem; width: 100%; max-width: 84rem; margin-inline: auto; padding: 1rem clamp(0.75rem, 2vw, 1.5rem) 3rem }
+.floor { display: grid; grid-template-columns: minmax(0, 1fr) 26rem; gap: 1rem; align-items: start }
+.bench, .wall { display: grid; grid-template-columns: minmax(0, 1fr); gap: 1rem }
+
+.panel {
+  display: grid;
+  grid-template-columns: minmax(0, 1fr);
+  gap: 0.6rem;
+  padding: 0.85rem 1rem;
+  border: 1px solid var(--border);
+  border-radius: calc(var(--radius) * 1.5);
+  background: var(--card);
+}
+.panel > header { display: flex; flex-wrap: wrap; gap: 0.5rem 1rem; align-items: center; justify-content: space-between }
+.panel > header small { color: var(--muted-foreground) }
+.panel h2 { font: 700 1.15rem var(--font-heading) }
+
+@media (width < 60rem) {
+  .floor { grid-template-columns: minmax(0, 1fr) }
+  .bench, .wall { display: contents }
+  .floor .sheet { order: 1 }
+}

@@ -1,0 +1,67 @@
+// The shared case, with a compartment for each letter.
+import ../../share/letters { Letter, Word, alphabet, needed }
+import ../../share/type_case { Stock }
+import ../../src/shop_view { ShopView }
+
+// `line` is what this printer is composing, which has no letters until it's accepted.
+pub view CasePanel(shop: ShopView, line: [Word]) {
+  live out = names_with(shop, :out)
+  live short = names_with(shop, :short)
+
+  <section class="panel" aria-label="The case">
+    <header>
+      <h2>"The case"</h2>
+      <small class="case-total">
+        "{shop.in_case.sum()} of {type_case.full(shop.setup).sum()} pieces free"
+      </small>
+    </header>
+    <ul class="case">
+      for letter in alphabet { <Compartment shop={shop} letter={letter} wanted={needed(line, letter)}/> }
+    </ul>
+    <p class="row shortages" role="status">
+      if not @out.is_empty() { <span class="badge danger">"Out of {@out}"</span> }
+      if not @short.is_empty() { <span class="badge warning">"Short of {@short}"</span> }
+      if @out.is_empty() and @short.is_empty() { <span class="muted">"No letter is running short."</span> }
+    </p>
+  </section>
+}
+
+view Compartment(shop: ShopView, letter: Letter, wanted: Int) {
+  live left = shop.in_case[letter]
+  live supply = shop.setup.sorts[letter].supply
+  live summary = describe(shop, letter)
+
+  <li
+    class="compartment"
+    data-stock={stock_of(shop, letter).name}
+    data-tip={@summary}
+    aria-label={@summary}
+    style.--filled="{@left * 100 / max(@supply, 1)}%"
+  >
+    <b>{letters.name(letter)}</b>
+    <span class="left">"{@left}/{@supply}"</span>
+    if wanted > 0 {
+      <span class="wanted" class.over={wanted > @left}>"{wanted}"</span>
+    }
+  </li>
+}
+
+fn stock_of(shop: ShopView, letter: Letter) -> Stock {
+  type_case.stock(shop.in_case[letter], shop.setup.sorts[letter].supply)
+}
+
+fn names_with(shop: ShopView, stock: Stock) -> Text {
+  alphabet.filter(letter => stock_of(shop, letter) == stock).map(letters.name).join(", ")
+}
+
+// Says where each piece of a letter is.
+fn describe(shop: ShopView, letter: Letter) -> Text {
+  width = shop.setup.sorts[letter].width
+  var text = "{letters.name(letter)}, {width} wide: {shop.in_case[letter]} in the case"
+  for line in shop.waiting {
+    held = needed(line.words, letter)
+    if held > 0 { text.add(", {held} in line {line.number} ({line.printer})") }
+  }
+
+  text
+}

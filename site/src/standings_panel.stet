@@ -1,0 +1,46 @@
+// Who is in the shop, and how they're doing.
+import fields
+import extra/data_table
+import ../../src/shop_view { Printer, ShopView }
+
+data Row { id: Text, place: Int, name: Text, lines: Int, waiting: Int, points: Int }
+
+Row is fields.Fields
+
+// The table has no footer to turn pages with.
+const everyone = data_table.Query { page_size: 1_000 }
+
+pub view StandingsPanel(shop: ShopView) {
+  live columns = [
+    data_table.column("place", "Place", sortable: false),
+    data_table.column("name", "Printer", sortable: false, cell_class: "wrap"),
+    data_table.column("lines", "Lines", sortable: false),
+    data_table.column("waiting", "In queue", sortable: false, hidden: shop.stage is :over),
+    data_table.column("points", "Points", sortable: false),
+  ]
+  live table = data_table.table(shop.printers.map(as_row), row => row.id, @columns, everyone)
+
+  <section class="panel standings" aria-label="Standings">
+    <h2>"Standings"</h2>
+    <data_table.Table table={@table} label="Standings" cards={false}>
+      view cell(row, field) {
+        match field {
+          "waiting" => if row.waiting > 0 { <span class="muted">"+{row.waiting}"</span> }
+          "points" => <b>"{row.points}"</b>
+          else => "{@table.cell_text(row, field)}"
+        }
+      }
+    </data_table.Table>
+  </section>
+}
+
+fn as_row(printer: Printer) -> Row {
+  Printer { id, place, lines, points, points_waiting, .. } = printer
+  Row { id, place, name: label(printer), lines, waiting: points_waiting, points }
+}
+
+pub fn label(printer: Printer) -> Text {
+  if printer.is_me { return "{printer.name} (you)" }
+  if printer.has_left { return "{printer.name} (left)" }
+  if printer.is_host { "{printer.name} (host)" } else { printer.name }
+}

@@ -1,0 +1,77 @@
+// What everyone sees of the case, the queue, the page and the standings.
+import test_tabs { BrowserTab, css }
+import server/scenarios { becomes_true, wait }
+import ../account { joined }
+import ../main { play }
+import ../press { Table, long_line, quoin_line, started }
+
+with scenarios, test_tabs
+
+fn compartment(name: Str) -> Text { css(".compartment[aria-label^='{name},']") }
+
+fn each_attribute(tab: BrowserTab, selector: Str, name: Str) -> List<Text> {
+  count = tab.count(css(selector))
+  List.filled_by(count, at => tab.attribute(css("{selector}:nth-of-type({at + 1})"), name) else "")
+}
+
+test "a rival's lines lock up their letters on everyone's screen" {
+  play(() => {
+    Table { id, ann, bo, cy } = started()
+    tab = cy.open_tab("/shops/{id}")
+    expect tab.is_visible("No letter is running short.")
+      and tab.is_visible("226 of 226 pieces free")
+
+    // These take 5 of the 9 e's, 6 of the 9 t's, and the only q.
+    bo.send(quoin_line(id))
+    ann.send(long_line(id))
+    ann.send(Server.press.set_line(id, ["type", "mat", "mat"], 24))
+    expect becomes_true(2s, () => tab.is_visible("191 of 226 pieces free"))
+    expect tab.texts(css(".shortages .badge")) == ["Out of q", "Short of t"]
+    expect tab.texts(css("[aria-label^='e,'] .left")) == ["4/9"]
+    expect tab.attribute(compartment("t"), "aria-label")
+      == "t, 2 wide: 3 in the case, 1 in line 1 (bo), 2 in line 2 (ann), 3 in line 3 (ann)"
+    expect tab.texts(css(".byline"))
+      == ["Line 1, by bo, for 64", "Line 2, by ann, for 196", "Line 3, by ann, for 24"]
+    expect not tab.is_visible("Print line 1")
+  })
+}
+
+test "printing moves the oldest line to the page, frees its letters and counts its points" {
+  play(() => {
+    Table { id, ann, bo, cy } = started()
+    bo.send(quoin_line(id))
+    cy.send(long_line(id))
+    tab = ann.open_tab("/shops/{id}")
+    tab.double_click("Print line 1")
+    wait(2s)
+    expect tab.texts(css(".ink text")) == ["quoin", "ink", "mat"]
+    expect tab.texts(css(".credit")) == ["bo 64"] and tab.is_visible("1 of 4 lines printed")
+    expect tab.texts(css(".byline")) == ["Line 2, by cy, for 196"]
+    expect tab.is_visible("212 of 226 pieces free")
+    expect tab.texts(css(".standings td"))
+      == ["1", "bo", "1", "", "64", "2", "ann (you)", "0", "", "0", "2", "cy", "0", "+196", "0"]
+  })
+}
+
+test "a line is drawn to scale, from margin to margin" {
+  play(() => {
+    Table { id, ann, bo, .. } = started()
+    bo.send(Server.press.set_line(id, ["a", "ink", "ink", "press"], 35))
+    tab = ann.open_tab("/shops/{id}")
+    expect tab.texts(css(".queue .space")) == ["3", "3", "2"]
+    expect tab.texts(css(".queue .piece")).join("") == "ainkinkpress"
+    last_piece = css(".queue .piece:last-of-type rect")
+    expect tab.attribute(last_piece, "x") == "28" and tab.attribute(last_piece, "width") == "2"
+
+    tab.click("Print line 1")
+    expect each_attribute(tab, ".ink text", "x") == ["0", "5", "13", "20"]
+    expect each_attribute(tab, ".ink text", "textLength") == ["2", "5", "5", "10"]
+  })
+}
+
+test "a stranger who has a shop's address sees nothing of it" {
+  play(() => {
+    tab = joined("mal").open_tab("/shops/{started().id}")
+    expect tab.is_visible("You aren't in this shop, or it has been deleted.")
+  })
+}
