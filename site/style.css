@@ -11,6 +11,7 @@
   --ink: #221c18;
 }
 
+.shell > header { padding-inline: max(clamp(0.75rem, 2vw, 1.5rem), 50% - 40.5rem) }
 .brand { font-family: var(--font-heading); font-size: 1.25rem }
 .account { display: flex; gap: 0.5rem; align-items: center; color: inherit; text-decoration: none }
 
@@ -42,6 +43,7 @@ fieldset[name=code] { display: contents }
 }
 .panel > header { display: flex; flex-wrap: wrap; gap: 0.5rem 1rem; align-items: center; justify-content: space-between }
 .panel > header small { color: var(--muted-foreground) }
+.shop :is(h1, p), .panel h2 { margin-block: 0 }
 .panel h2 { font: 700 1.15rem var(--font-heading) }
 
 @media (width < 60rem) {

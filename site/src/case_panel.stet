@@ -16,13 +16,20 @@ pub view CasePanel(shop: ShopView, line: [Word]) {
       </small>
     </header>
     <ul class="case">
-      for letter in alphabet { <Compartment shop={shop} letter={letter} wanted={needed(line, letter)}/> }
+      for letter in alphabet {
+        <Compartment shop={shop} letter={letter} wanted={needed(line, letter)}/>
+      }
     </ul>
     <p class="row shortages" role="status">
       if not @out.is_empty() { <span class="badge danger">"Out of {@out}"</span> }
       if not @short.is_empty() { <span class="badge warning">"Short of {@short}"</span> }
-      if @out.is_empty() and @short.is_empty() { <span class="muted">"No letter is running short."</span> }
+      if @out.is_empty() and @short.is_empty() {
+        <span class="muted">"No letter is running short."</span>
+      }
     </p>
+    if shop.stage is :playing {
+      <small class="muted">"A number in a corner is how many your line needs."</small>
+    }
   </section>
 }
 

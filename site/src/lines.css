@@ -9,4 +9,4 @@ svg { display: block; width: 100%; font-family: var(--font-type) }
 .space rect { fill: #b38b3c }
 .space text { fill: #241a05; font-family: var(--font-sans); font-weight: 600 }
 
-.ink { max-height: 4rem; overflow: visible; fill: var(--ink) }
+.ink { max-height: 5rem; overflow: visible; fill: var(--ink) }

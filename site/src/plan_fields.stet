@@ -24,7 +24,8 @@ pub view PlanFields(edit draft: Draft<Plan>) {
   fn recast() {
     words = plan.read_words(@draft.words.text()) catch _ { return }
     line_width = @draft.line_width.value() else return
-    widths = alphabet.map(letter => @draft.sorts[letter].width.value() else founding.book_widths[letter])
+    widths =
+      alphabet.map(letter => @draft.sorts[letter].width.value() else founding.book_widths[letter])
     @draft.sorts.set(founding.cast(words, widths, line_width))
   }
 

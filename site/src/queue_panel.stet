@@ -11,7 +11,11 @@ pub view QueuePanel(shop: ShopView) {
       <h2>"The queue"</h2>
       // The key gives each line a button of its own, so that a double click prints only one.
       if shop.may_run and shop.waiting.first() is some(oldest) {
-        <button key={oldest.number} class="primary small" on.click={await Server.press.print(shop.id, oldest.number)}>
+        <button
+          key={oldest.number}
+          class="primary small"
+          on.click={await Server.press.print(shop.id, oldest.number)}
+        >
           <Icon name={icons.stamp}/>
           "Print line {oldest.number}"
         </button>

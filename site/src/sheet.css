@@ -1,5 +1,5 @@
 .sheet {
-  --credit: 6.5rem;
+  --credit: 8.5rem;
   padding: clamp(1rem, 3vw, 2.5rem);
   border-radius: 2px;
   background: var(--paper);

@@ -1,11 +1,14 @@
 // A shop, as its host and its printers see it.
 import widgets/tooltips
+import ../../share/letters { Word }
 import ../../src/shop_view { ShopView }
 import ./case_panel { CasePanel }
 import ./layout { Shell }
 import ./queue_panel { QueuePanel }
 import ./sheet { Sheet }
 import ./standings_panel { StandingsPanel }
+import ./stick { Pick, Stick }
+import ./word_panel { WordPanel }
 
 view ShopScreen(id: Text) at "/shops/{id}" in Shell {
   live shop = await Server.shop_view.get(id)
@@ -19,10 +22,25 @@ view ShopScreen(id: Text) at "/shops/{id}" in Shell {
 }
 
 view Floor(shop: ShopView) {
+  var picks: List<Pick> = []
+  var next_id = 0
+  live line = if shop.stage is :playing { @picks.map(pick => pick.word) } else { [] }
+
+  fn add(word: Word) {
+    @picks.push(Pick { id: @next_id, word })
+    @next_id += 1
+  }
+
   <div class="floor">
-    <div class="bench"><Sheet shop={shop}/></div>
+    <div class="bench">
+      if shop.stage is :playing {
+        <Stick shop={shop} picks={edit @picks}/>
+        <WordPanel shop={shop} line={@line} on.pick={add(value)} on.take_back={_ = @picks.pop()}/>
+      }
+      <Sheet shop={shop}/>
+    </div>
     <div class="wall">
-      <CasePanel shop={shop} line={[]}/>
+      <CasePanel shop={shop} line={@line}/>
       <QueuePanel shop={shop}/>
       <StandingsPanel shop={shop}/>
     </div>

@@ -1,0 +1,120 @@
+// The composing stick, in which a printer builds a line and sends it to the press.
+import icons { Icon }
+import extra/sortable { Sortable }
+import widgets/toasts
+import ../../share/letters { Word }
+import ../../share/scoring { Score }
+import ../../share/spacing
+import ../../share/type_case
+import ../../src/press
+import ../../src/shop_view { ShopView }
+import ./lines { MetalLine }
+import ./placing
+
+// A word in the stick. It has an id because a line may use a word twice.
+pub data Pick { key id: Int, word: Word }
+
+pub fn used_words(shop: ShopView) -> List<Word> {
+  (shop.printed + shop.waiting).flat_map(line => line.words)
+}
+
+pub view Stick(shop: ShopView, edit picks: List<Pick>) {
+  live words = @picks.map(pick => pick.word)
+  live spaces = placing.spaces_for(shop.setup, @words)
+  live fits = spacing.justify(shop.setup, @words) is :fits(_)
+  live score = scoring.score(@words, if @fits { @spaces } else { List<Int>() }, used_words(shop))
+  live obstacle = obstacle_to(shop, @words)
+
+  fn send() {
+    (sent, points) = (copy @picks, @score.total())
+    await Server.press.set_line(shop.id, @words, points)
+    @picks.retain(pick => not sent.has(pick))
+    toasts.show(
+      "Your line is in the queue, for {points.with_noun("point", "points")}.",
+      kind: :success,
+    )
+  }
+
+  <section class="panel stick" aria-label="Your line">
+    <header>
+      <h2>"Your line"</h2>
+      <small>"{shop.setup.line_width} units wide, with spaces of {space_range(shop)}"</small>
+    </header>
+    <div class="tray">
+      <MetalLine setup={shop.setup} words={@words} spaces={@spaces} in_case={copy shop.in_case}/>
+    </div>
+    <div class="row picked">
+      <Sortable
+        items={@picks}
+        id={pick => pick.id}
+        name={pick => pick.word}
+        label="The words in your line"
+        flow={:across}
+        class="picks"
+        on.move={value.apply(edit @picks, pick => pick.id)}
+      >
+        view row(pick) {
+          <span class="pick-word">{pick.word}</span>
+          <button
+            class="plain"
+            aria-label="Take out {pick.word}"
+            on.click={@picks.retain(it => it.id != pick.id)}
+          >
+            <Icon name={icons.x}/>
+          </button>
+        }
+      </Sortable>
+      if not @picks.is_empty() {
+        <button class="ghost small end" on.click={@picks.clear()}>"Clear"</button>
+      }
+    </div>
+    <footer>
+      <div role="status">
+        <p class="verdict" class.success={@obstacle is none}>
+          {@obstacle else describe_fit(@spaces)}
+        </p>
+        <p class="worth muted">
+          if not @picks.is_empty() { {describe_score(@score)} }
+        </p>
+      </div>
+      <button class="primary" disabled={@obstacle is not none} on.click={await send()}>
+        "Send to the press"
+      </button>
+    </footer>
+  </section>
+}
+
+pub fn space_range(shop: ShopView) -> Text {
+  (least, most) = (shop.setup.min_space, shop.setup.max_space)
+  if least == most { "{least}" } else { "{least} to {most}" }
+}
+
+// Says why the server would refuse this line, or none if it's ready.
+fn obstacle_to(shop: ShopView, words: [Word]) -> Text? {
+  if words.is_empty() { return "Pick words from the list until they fill the line." }
+
+  missing = type_case.shortages(shop.in_case, words)
+  if not missing.is_empty() {
+    return "Out of sorts: this needs {type_case.describe(missing)} than the case has."
+  }
+
+  match spacing.justify(shop.setup, words) {
+    :too_short(by) => return "{by.with_noun("unit", "units")} short, even with the widest spaces."
+    :too_long(by) =>
+      return "{by.with_noun("unit", "units")} too long, even with the narrowest spaces."
+    :fits(_) => {}
+  }
+
+  if shop.waiting.count(line => line.is_mine) < shop.setup.allowance { return none }
+  "It fits. You can send it once one of your waiting lines has been printed."
+}
+
+fn describe_fit(spaces: [Int]) -> Text {
+  if scoring.is_even(spaces) { "It fits, with even spaces of {spaces[0]}." } else { "It fits." }
+}
+
+fn describe_score(score: Score) -> Text {
+  total = score.total().with_noun("point", "points")
+  if score.for_spacing == 0 { return "{total} for words" }
+  "{total}: {score.for_words} for words and {score.for_spacing} for even spacing"
+}

@@ -1,0 +1,135 @@
+// The word list, marked with what each word would do for the line in the stick.
+import ../../share/letters { Word }
+import ../../share/scoring
+import ../../share/type_case
+import ../../src/shop_view { ShopView }
+import ./composing { Choice }
+import ./stick
+
+pub view WordPanel(shop: ShopView, line: [Word], on.pick: Word, on.take_back) {
+  var typed = ""
+  var only_finishers = false
+  live choices = composing.choices(shop.setup, shop.in_case, line)
+  live finishers = @choices.count(choice => choice.is_finisher())
+  live sought = @typed.trim().lower_ascii()
+  live shown = @choices.filter(choice => {
+    choice.word.starts_with(@sought) and (choice.is_finisher() or not @only_finishers)
+  })
+
+  live used = Set.of(stick.used_words(shop) + line)
+
+  fn pick(word: Word) {
+    on.pick(word)
+    (@typed, @only_finishers) = ("", false)
+  }
+
+  // Takes the word that's typed in full, or else the only one that begins that way.
+  fn pick_typed() {
+    if @sought.is_empty() { return }
+    found = @choices.first_where(choice => choice.word == @sought) else only(@shown) else return
+    if found.effect is not :too_wide { pick(found.word) }
+  }
+
+  <section class="panel" aria-label="The words">
+    <header>
+      <h2>"The words"</h2>
+      <input
+        type="search"
+        aria-label="Type a word"
+        placeholder="Type a word, and press Enter"
+        autocomplete="off"
+        autocapitalize="none"
+        spellcheck="false"
+        data-never-store=""
+        value={edit @typed}
+        on.input={if value.ends_with(" ") { pick_typed() }}
+        on.keydown={
+          if event.key == "Enter" { pick_typed() }
+          if event.key == "Backspace" and @typed.is_empty() and not event.repeat { on.take_back() }
+        }
+      />
+      <label class="filter">
+        <input type="checkbox" role="switch" checked={edit @only_finishers}/>
+        "Only finishers ({@finishers})"
+      </label>
+    </header>
+    <div class="shelves">
+      for length in reverse 1..=letters.longest_word {
+        shelf = @shown.filter(choice => choice.word.size == length)
+        first = shelf.first() else continue
+        <div class="shelf">
+          <small>{scoring.word_points(first.word).with_noun("pt", "pts")}</small>
+          <div>
+            for choice in shelf {
+              <WordButton
+                choice={choice}
+                is_used={@used.has(choice.word)}
+                on.click={pick(choice.word)}
+              />
+            }
+          </div>
+        </div>
+      }
+      if @shown.is_empty() {
+        <p class="muted">
+          if @only_finishers {
+            "No such word would finish your line."
+          } else {
+            "No word on the list begins that way."
+          }
+        </p>
+      }
+    </div>
+    <p class="legend" aria-hidden="true">
+      <span class="word finishes">"finishes the line"</span>
+      <span class="word finishes evenly">"with even spaces"</span>
+      <span class="word lacking"><span>"short of a " <u>"letter"</u></span></span>
+      <span class="word used">"used, so scores 0"</span>
+    </p>
+  </section>
+}
+
+fn only(choices: [Choice]) -> Choice? {
+  if choices.size == 1 { choices[0] } else { none }
+}
+
+// A word that's short of letters can still be picked, so that a line is ready when they come back.
+view WordButton(choice: Choice, is_used: Bool, on.click) {
+  <button
+    class="plain word"
+    class.finishes={choice.is_finisher()}
+    class.evenly={choice.is_finisher() and choice.effect is :finishes_evenly}
+    class.lacking={not choice.missing.is_empty()}
+    class.used={is_used}
+    disabled={choice.effect is :too_wide}
+    aria-label="Add {choice.word}"
+    aria-description={describe(choice, is_used)}
+    title={describe(choice, is_used)}
+    on.click={on.click()}
+  >
+    <span>
+      for at, letter in letters.spell(choice.word) key at {
+        if choice.missing.any(shortage => shortage.letter == letter) {
+          <u>{letters.name(letter)}</u>
+        } else {
+          {letters.name(letter)}
+        }
+      }
+    </span>
+    <small>"{choice.width}"</small>
+  </button>
+}
+
+fn describe(choice: Choice, is_used: Bool) -> Text {
+  var text = "{choice.width} wide."
+  text.add(match choice.effect {
+    :too_wide => " Too wide for your line."
+    :leaves_room => ""
+    :finishes => " Finishes your line."
+    :finishes_evenly => " Finishes your line, with even spaces."
+  })
+
+  if not choice.missing.is_empty() { text.add(" Needs {type_case.describe(choice.missing)}.") }
+  if is_used { text.add(" Used already, so it scores nothing.") }
+  text
+}

@@ -1,0 +1,133 @@
+// Building a line in the stick, and sending it.
+import test_tabs { BrowserTab, css }
+import server/scenarios { TestClient, becomes_true, wait }
+import ../../share/plan { Plan, small_plan }
+import ../main { play }
+import ../press { Table, long_line, quad_line, quoin_line, started }
+import ../shop_view { seen_by }
+
+with scenarios, test_tabs
+
+fn composed(printer: TestClient, id: Str, words: [Str]) -> BrowserTab {
+  tab = printer.open_tab("/shops/{id}")
+  for word in words { tab.click("Add {word}") }
+  tab
+}
+
+fn picked(tab: BrowserTab) -> List<Text> { tab.texts(css(".pick-word")) }
+
+test "a printer is told how far they have to go, and what their line is worth" {
+  play(() => {
+    Table { id, bo, .. } = started()
+    tab = composed(bo, id, ["quoin", "ink"])
+    expect tab.is_visible("12 units short, even with the widest spaces.")
+    expect tab.is_visible("34 points for words") and tab.is_disabled("Send to the press")
+    expect tab.is_disabled("Add letterpressmen")
+    expect tab.texts(css(".wanted")) == ["2", "1", "2", "1", "1", "1"]  // i, k, n, o, q and u
+
+    tab.click("Add mat")
+    expect tab.is_visible("It fits, with even spaces of 4.")
+    expect tab.is_visible("64 points: 43 for words and 21 for even spacing")
+    tab.click("Send to the press")
+    expect picked(tab).is_empty() and tab.texts(css(".byline")) == ["Line 1, by you, for 64"]
+    expect tab.texts(css("button.used > span")) == ["quoin", "ink", "mat"]
+  })
+}
+
+test "the list marks the words that would finish the line, and the letters that are lacking" {
+  play(() => {
+    Table { id, bo, .. } = started()
+    tab = composed(bo, id, ["quoin", "ink"])
+    expect tab.texts(css("button.lacking > span")) == ["quoin", "quad"]
+    expect tab.texts(css("button u")) == ["q", "q"]
+    tab.click("Only finishers (4)")
+    expect tab.texts(css("button.word > span")) == ["galley", "press", "type", "mat"]
+    expect tab.texts(css(".shelf > small")) == ["36 pts", "25 pts", "16 pts", "9 pts"]
+    expect tab.texts(css("button.word > small")) == ["12", "10", "8", "8"]
+  })
+}
+
+test "a line can be typed, and words taken out again" {
+  play(() => {
+    Table { id, bo, .. } = started()
+    tab = composed(bo, id, [])
+    tab.type("Type a word", "Ink ")
+    tab.type("Type a word", "gal")
+    tab.press_in("Type a word", "enter")
+    tab.type("Type a word", "a ")
+    expect picked(tab) == ["ink", "galley", "a"]
+    tab.press_in("Type a word", "backspace")
+    tab.click("Take out ink")
+    expect picked(tab) == ["galley"]
+
+    tab.type("Type a word", each("qu ", "zebra ", "letterpressmen "))
+    expect picked(tab) == ["galley"]
+  })
+}
+
+test "the printer who loses the race for a letter keeps their words, and can send them later" {
+  play(() => {
+    Table { id, ann, bo, cy } = started()
+    tab = composed(cy, id, ["quad", "type", "type"])
+
+    // Cy's page would disable the button as soon as Bo had the q. So Cy presses first, on a slow
+    // connection, and Bo's line overtakes theirs.
+    tab.set_network(:late_request(2s))
+    tab.click("Send to the press")
+    bo.send(quoin_line(id))
+    expect becomes_true(10s, () => tab.has_text(css("body"), "so it took no letters"))
+    tab.set_network(:ok)
+    expect tab.is_visible("Out of sorts: this needs 1 more q than the case has.")
+    expect tab.texts(css(".stick .missing")) == ["q"] and tab.is_visible("215 of 226 pieces free")
+
+    ann.send(Server.press.print(id, 1))
+    wait(10s)
+    tab.click("Send to the press")
+    expect tab.texts(css(".byline")) == ["Line 2, by you, for 48"]
+  })
+}
+
+test "a line's worth drops when a rival uses one of its words" {
+  play(() => {
+    Table { id, bo, cy, .. } = started()
+    tab = composed(cy, id, ["press", "ink", "type"])
+    expect tab.is_visible("It fits.") and tab.is_visible("50 points for words")
+    bo.send(quoin_line(id))
+    expect becomes_true(2s, () => tab.is_visible("41 points for words"))
+  })
+}
+
+test "a line is set once, whatever the network does" {
+  play(() => {
+    Table { id, bo, .. } = started()
+    tab = composed(bo, id, ["letterpressmen"])
+    tab.set_network(each(:lost_request(1), :lost_reply(1), :repeat(5s)))
+    tab.click("Send to the press")
+    wait(45s)
+    expect seen_by(bo, id).waiting.size == 1 and picked(tab).is_empty()
+  })
+}
+
+test "a printer who has used their allowance has to wait for the press" {
+  play(() => {
+    Table { id, ann, bo, cy } = started(Plan { ..small_plan(), allowance: 1 })
+    cy.send(quad_line(id))
+    tab = composed(bo, id, ["press", "ink", "mat"])
+    expect tab.is_enabled("Send to the press")
+    bo.send(long_line(id))
+    expect becomes_true(2s, () => tab.is_disabled("Send to the press"))
+    for number in 1..=2 { ann.send(Server.press.print(id, number)) }
+    expect becomes_true(2s, () => tab.is_enabled("Send to the press"))
+  })
+}
+
+test "words are sent in the order that they've been moved to" {
+  play(() => {
+    Table { id, bo, .. } = started()
+    tab = composed(bo, id, ["quoin", "ink", "mat"])
+    tab.focus(css(".picks li:first-child button:first-child"))
+    for key in ["space", "right", "space"] { tab.press(key) }
+    tab.click("Send to the press")
+    expect seen_by(bo, id).waiting[0].words == ["ink", "quoin", "mat"]
+  })
+}
