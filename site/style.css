@@ -49,5 +49,5 @@ fieldset[name=code] { display: contents }
 @media (width < 60rem) {
   .floor { grid-template-columns: minmax(0, 1fr) }
   .bench, .wall { display: contents }
-  .floor .sheet { order: 1 }
+  .sheet, .after-wall { order: 1 }
 }

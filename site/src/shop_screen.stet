@@ -4,8 +4,11 @@ import ../../share/letters { Word }
 import ../../src/shop_view { ShopView }
 import ./case_panel { CasePanel }
 import ./layout { Shell }
+import ./lobby { Lobby }
 import ./queue_panel { QueuePanel }
+import ./results { Results }
 import ./sheet { Sheet }
+import ./shop_header { ShopHeader }
 import ./standings_panel { StandingsPanel }
 import ./stick { Pick, Stick }
 import ./word_panel { WordPanel }
@@ -15,12 +18,17 @@ view ShopScreen(id: Text) at "/shops/{id}" in Shell {
 
   <title>{@shop.title}</title>
   <main class="shop">
-    <h1>{@shop.title}</h1>
-    <Floor shop={@shop}/>
+    <ShopHeader shop={@shop}/>
+    match @shop.stage {
+      :preparing => <Lobby shop={@shop}/>
+      :playing | :last_call => <Floor shop={@shop}/>
+      :over => <Results shop={@shop}/>
+    }
   </main>
   <tooltips.Tooltips/>
 }
 
+// A game that's under way.
 view Floor(shop: ShopView) {
   var picks: List<Pick> = []
   var next_id = 0
@@ -36,6 +44,10 @@ view Floor(shop: ShopView) {
       if shop.stage is :playing {
         <Stick shop={shop} picks={edit @picks}/>
         <WordPanel shop={shop} line={@line} on.pick={add(value)} on.take_back={_ = @picks.pop()}/>
+      } else {
+        <p class="alert">
+          "No more lines can be set. The game ends when the host has printed the queue."
+        </p>
       }
       <Sheet shop={shop}/>
     </div>

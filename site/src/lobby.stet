@@ -1,0 +1,46 @@
+// A shop before its game starts, while the printers gather.
+import ../../src/press
+import ../../src/shop_view { ShopView }
+import ./case_panel { CasePanel }
+import ./how_to_play { HowToPlay }
+import ./roster { Roster }
+import ./stick
+
+pub view Lobby(shop: ShopView) {
+  live setup = shop.setup
+
+  <div class="floor">
+    <div class="bench">
+      <section class="panel">
+        <header>
+          if shop.may_run {
+            <h2>"Invite your rivals, and start when they're here"</h2>
+            <div class="row">
+              <a class="button" href="/shops/{shop.id}/setup">"Change the setup"</a>
+              <button class="primary" on.click={await Server.press.start(shop.id)}>
+                "Start the game"
+              </button>
+            </div>
+          } else {
+            <h2>"Waiting for the host to start"</h2>
+          }
+        </header>
+        <dl class="stats">
+          <div><dt>"Line width"</dt><dd>"{@setup.line_width}"</dd></div>
+          <div><dt>"Spaces"</dt><dd>{stick.space_range(shop)}</dd></div>
+          <div><dt>"Lines on the page"</dt><dd>"{@setup.page_length}"</dd></div>
+          <div><dt>"Waiting lines each"</dt><dd>"{@setup.allowance}"</dd></div>
+        </dl>
+      </section>
+      <section class="panel after-wall"><h2>"How to play"</h2><HowToPlay/></section>
+      <section class="panel after-wall">
+        <h2>{@setup.words.size.with_noun("word", "words")}</h2>
+        <p class="word-list">{@setup.words.join(" ")}</p>
+      </section>
+    </div>
+    <div class="wall">
+      <section class="panel"><h2>"Printers"</h2><Roster shop={shop}/></section>
+      <CasePanel shop={shop} line={[]}/>
+    </div>
+  </div>
+}

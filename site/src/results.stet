@@ -1,0 +1,36 @@
+// A shop whose game is over.
+import icons { Icon }
+import ../../src/shop_view { Printer, ShopView }
+import ./sheet { Sheet }
+import ./standings_panel { StandingsPanel }
+
+pub view Results(shop: ShopView) {
+  live best = shop.printed.max_by(line => (line.score.total(), -line.number))
+
+  <div class="floor">
+    <div class="bench"><Sheet shop={shop}/></div>
+    <div class="wall">
+      <section class="panel winner">
+        <Icon name={icons.trophy}/>
+        <h2>{outcome(shop.printers)}</h2>
+        if @best is some(line) {
+          <p class="muted">
+            "The best line was {line.printer}'s “{line.words.join(" ")}”, for {line.score.total()}."
+          </p>
+        }
+        <div class="row">
+          <a class="button primary" href="/shops/{shop.id}/again">"Host a rematch"</a>
+          <button on.click={Window.print()}><Icon name={icons.printer}/>"Print the page"</button>
+        </div>
+      </section>
+      <StandingsPanel shop={shop}/>
+    </div>
+  </div>
+}
+
+pub fn outcome(printers: [Printer]) -> Text {
+  winners = printers.filter(printer => printer.place == 1 and printer.points > 0)
+  first = winners.first() else return "Nobody scored"
+  names = winners.map(printer => printer.name).join(" and ")
+  "{names} {if winners.size == 1 { "won" } else { "tied" }} with {first.points.with_noun("point", "points")}"
+}

@@ -1,0 +1,4 @@
+.roster { display: grid; gap: 0.6rem }
+.roster > * { margin: 0 }
+.code { font: 700 1.5rem ui-monospace, monospace; letter-spacing: 0.08em; user-select: all }
+.name { overflow-wrap: anywhere }

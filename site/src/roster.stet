@@ -1,0 +1,56 @@
+// The shop's invitation, and the people who have taken it up.
+import avatar { Avatar }
+import browser
+import icons { Icon }
+import widgets/dialog
+import widgets/toasts
+import ../../src/seats
+import ../../src/shop_view { Printer, ShopView }
+import ./standings_panel
+
+pub view Roster(shop: ShopView) {
+  fn copy_link() {
+    if await Clipboard.write("{window.origin}/join/{shop.code}") {
+      toasts.show("The link has been copied.", kind: :success)
+    } else {
+      toasts.show("The link couldn't be copied. Pass on the code instead.", kind: :warning)
+    }
+  }
+
+  <div class="roster">
+    <p class="muted">"Anyone who has this code can join."</p>
+    <div class="row">
+      <output class="code" aria-label="Invitation code">{shop.code}</output>
+      <button class="end" on.click={await copy_link()}><Icon name={icons.link}/>"Copy link"</button>
+    </div>
+    <ul class="list">
+      for printer in shop.printers if not printer.has_left {
+        <PrinterRow shop={shop} printer={printer}/>
+      }
+    </ul>
+  </div>
+}
+
+view PrinterRow(shop: ShopView, printer: Printer) {
+  fn dismiss() {
+    detail = "Their lines stay, and the shop gets a new code."
+    if await dialog.confirm(
+      "Remove {printer.name}?",
+      detail: detail,
+      accept: "Remove",
+      is_destructive: true,
+    ) {
+      await Server.seats.dismiss(shop.id, printer.id)
+    }
+  }
+
+  <li>
+    <Avatar name={printer.name}/>
+    <div class="name">{standings_panel.label(printer)}</div>
+    if shop.may_run and not printer.is_host {
+      <button class="ghost small" aria-label="Remove {printer.name}" on.click={await dismiss()}>
+        "Remove"
+      </button>
+    }
+  </li>
+}

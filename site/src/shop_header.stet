@@ -1,0 +1,92 @@
+// A shop's name, and the things to do there besides playing.
+import icons { Icon }
+import router
+import widgets/dialog
+import widgets/menus
+import ../../share/stage { Stage }
+import ../../src/press
+import ../../src/seats
+import ../../src/shop_view { ShopView }
+import ../../src/shops
+import ./how_to_play { HowToPlay }
+import ./roster { Roster }
+
+type Popup = rules | printers
+
+pub view ShopHeader(shop: ShopView) {
+  var popup: Popup? = none
+
+  <header class="row">
+    <h1>{shop.title}</h1>
+    <StageBadge stage={shop.stage}/>
+    <div class="row end tools">
+      if shop.stage is not :preparing {
+        <button class="ghost" on.click={@popup = :printers}>
+          <Icon name={icons.users}/>"Printers"
+        </button>
+        <button class="ghost" on.click={@popup = :rules}>
+          <Icon name={icons.book_open}/>"How to play"
+        </button>
+      }
+      <ShopMenu shop={shop}/>
+    </div>
+  </header>
+  if @popup is some(shown) {
+    title = if shown is :rules { "How to play" } else { "Printers" }
+    <dialog.Dialog aria-label={title} on.close={@popup = none}>
+      <div class="stack">
+        <h2>{title}</h2>
+        if shown is :rules { <HowToPlay/> } else { <Roster shop={shop}/> }
+        <button class="end" on.click={@popup = none}>"Close"</button>
+      </div>
+    </dialog.Dialog>
+  }
+}
+
+pub view StageBadge(stage: Stage) {
+  <span class="badge" class.success={stage is :playing} class.warning={stage is :last_call}>
+    {stage.label}
+  </span>
+}
+
+view ShopMenu(shop: ShopView) {
+  fn call_time() {
+    detail = "Nobody can set another line. The game ends once you've printed the queue."
+    if await dialog.confirm("Call time?", detail: detail, accept: "Call time") {
+      await Server.press.call_time(shop.id)
+    }
+  }
+
+  fn delete() {
+    detail = "Its page and its scores go too, for everyone."
+    if await dialog.confirm(
+      "Delete this shop?",
+      detail: detail,
+      accept: "Delete",
+      is_destructive: true,
+    ) {
+      await Server.shops.delete(shop.id)
+      router.replace("/")
+    }
+  }
+
+  fn leave() {
+    detail = "Your lines stay. You'll need the code to come back."
+    if await dialog.confirm("Leave this shop?", detail: detail, accept: "Leave") {
+      await Server.seats.leave(shop.id)
+      router.replace("/")
+    }
+  }
+
+  <menus.Menu class="ghost icon" aria-label="More">
+    view label() { <Icon name={icons.ellipsis}/> }
+    <menus.MenuLink href="/shops/{shop.id}/again">"Open a shop like this"</menus.MenuLink>
+    if not shop.may_run {
+      <menus.MenuItem on.click={await leave()}>"Leave this shop"</menus.MenuItem>
+    } else if shop.stage is :playing {
+      <menus.MenuItem on.click={await call_time()}>"End the game early"</menus.MenuItem>
+    } else if shop.stage is not :last_call {
+      <menus.MenuItem on.click={await delete()}>"Delete this shop"</menus.MenuItem>
+    }
+  </menus.Menu>
+}

@@ -1,0 +1,85 @@
+// Gathering the printers, and running a game from its start to its end.
+import test_tabs { css }
+import server/scenarios { becomes_true, wait }
+import ../../share/plan { Plan, small_plan }
+import ../main { play }
+import ../press { Table, gathered, long_line, quoin_line, started }
+import ../seats { code_of }
+
+with scenarios, test_tabs
+
+test "the lobby shows the setup, and gives way to the game when the host starts it" {
+  play(() => {
+    Table { id, ann, bo, .. } = gathered()
+    (host, printer) = (ann.open_tab("/shops/{id}"), bo.open_tab("/shops/{id}"))
+    expect printer.texts(css("dd")) == ["30", "2 to 4", "4", "2"] and printer.is_visible("9 words")
+    expect printer.texts(css(".roster .name")) == ["ann (host)", "bo (you)", "cy"]
+    expect not printer.is_visible("Start the game") and not printer.is_visible("Remove cy")
+
+    printer.click("Copy link")
+    expect printer.copied() is some(link) and link.ends_with("/join/{code_of(ann, id)}")
+    host.click("Start the game")
+    expect becomes_true(2s, () => printer.is_visible("Your line"))
+  })
+}
+
+test "a full page ends the game, and names the winner and the best line" {
+  play(() => {
+    Table { id, ann, bo, cy } = started(Plan { ..small_plan(), page_length: 3 })
+    cy.send(quoin_line(id))
+    bo.send(long_line(id))
+    cy.send(Server.press.set_line(id, ["press", "ink", "type"], 41))
+    tab = ann.open_tab("/shops/{id}")
+    expect tab.is_visible("Printing the last lines") and not tab.is_visible("Your line")
+    for number in 1..=3 {
+      wait(2s)
+      tab.click("Print line {number}")
+    }
+
+    expect tab.is_visible("bo won with 196 points") and tab.is_visible("Finished in 3 lines")
+    expect tab.is_visible("The best line was bo's “letterpressmen”, for 196.")
+    expect tab.texts(css(".standings td"))
+      == ["1", "bo", "1", "196", "2", "cy", "2", "105", "3", "ann (you)", "0", "0"]
+    tab.click("Host a rematch")
+    expect tab.value("Lines on the page") == "3"
+  })
+}
+
+test "printers with equal points tie" {
+  play(() => {
+    Table { id, ann, bo, cy } =
+      started(Plan { ..small_plan(), words: "type quad", line_width: 18, page_length: 2 })
+    bo.send(Server.press.set_line(id, ["type", "type"], 16))
+    cy.send(Server.press.set_line(id, ["quad", "type"], 16))
+    for number in 1..=2 { ann.send(Server.press.print(id, number)) }
+    expect ann.open_tab("/shops/{id}").is_visible("bo and cy tied with 16 points")
+  })
+}
+
+test "a host ends a game early, and deletes the shop" {
+  play(() => {
+    Table { id, ann, bo, .. } = started()
+    (host, printer) = (ann.open_tab("/shops/{id}"), bo.open_tab("/shops/{id}"))
+    for target in ["More", "End the game early", "Call time"] { host.click(target) }
+    expect becomes_true(2s, () => printer.is_visible("Nobody scored"))
+    wait(2s)
+    for target in ["More", "Delete this shop", "Delete"] { host.click(target) }
+    expect host.address() == "/"
+    expect becomes_true(
+      5s,
+      () => printer.is_visible("You aren't in this shop, or it has been deleted."),
+    )
+  })
+}
+
+test "a host removes one printer, and another leaves" {
+  play(() => {
+    Table { id, ann, cy, .. } = started()
+    (host, leaver) = (ann.open_tab("/shops/{id}"), cy.open_tab("/shops/{id}"))
+    for target in ["Printers", "Remove bo", css("dialog.confirm .danger")] { host.click(target) }
+    expect host.texts(css(".code")) == [code_of(ann, id)]
+    for target in ["More", "Leave this shop", "Leave"] { leaver.click(target) }
+    expect leaver.address() == "/"
+    expect becomes_true(2s, () => host.texts(css(".roster .name")) == ["ann (you)"])
+  })
+}
