@@ -1,21 +1,10 @@
-import test_tabs { open_tab }
 import server/scenarios
 import ../share/plan { small_plan }
-import ./account { join_by_form, joined }
+import ./account { joined }
 import ./main { play }
 import ./press { Table, gathered, long_line, started }
 import ./seats { code_of, take_seat }
 import ./shop_view { seen_by }
-
-test "a newcomer has no shops, and a sign-out clears every tab" with scenarios, test_tabs {
-  play(() => {
-    tab = open_tab("/")
-    join_by_form(tab, "ann")
-    expect tab.is_visible("You aren't in any shop yet.")
-    open_tab("/").click("Sign out")
-    expect tab.is_visible("Sign in") and not tab.is_visible("Your shops")
-  })
-}
 
 test "someone's list has just their own shops, newest first" with scenarios {
   play(() => {

@@ -1,0 +1,59 @@
+// Finding a shop: by a link, by a code, or in one's own list.
+import test_tabs { css, open_tab }
+import server/scenarios
+import ../account { join_by_form, joined }
+import ../main { play }
+import ../press { Table, gathered, long_line, quoin_line, started }
+import ../seats { code_of }
+
+with scenarios, test_tabs
+
+test "a newcomer has no shops, and a sign-out clears every tab" {
+  play(() => {
+    tab = open_tab("/")
+    join_by_form(tab, "ann")
+    expect tab.is_visible("You aren't in any shop yet.")
+    open_tab("/").click("Sign out")
+    expect tab.is_visible("Sign in") and not tab.is_visible("Your shops")
+  })
+}
+
+test "a visitor follows a link, creates an account, and lands in the shop" {
+  play(() => {
+    Table { id, ann, .. } = gathered()
+    tab = open_tab("/join/{code_of(ann, id)}")
+    expect not tab.has_text(css("body"), "Test Press")
+    join_by_form(tab, "di")
+    expect tab.is_visible("You're invited to Test Press")
+    tab.click("Join this shop")
+    expect tab.address() == "/shops/{id}" and tab.is_visible("di (you)")
+  })
+}
+
+test "a mistyped code is explained, and the right one joins" {
+  play(() => {
+    Table { id, ann, .. } = gathered()
+    tab = joined("di").open_tab("/")
+    tab.type("Invitation code", "ABCDE")
+    tab.click("Join a shop")
+    expect tab.is_visible("No shop has that code. Check it, or ask the host for a new one.")
+    tab.type("Invitation code", code_of(ann, id).lower_ascii())
+    tab.click("Join a shop")
+    expect tab.address() == "/shops/{id}"
+  })
+}
+
+test "a shop's card has one's own points, and tells the host what's waiting" {
+  play(() => {
+    Table { id, ann, bo, cy } = started()
+    bo.send(long_line(id))
+    cy.send(quoin_line(id))
+    bo.send(Server.press.set_line(id, ["press", "ink", "type"], 41))
+    for number in 1..=2 { ann.send(Server.press.print(id, number)) }
+    (host, printer) = (ann.open_tab("/"), cy.open_tab("/"))
+    expect host.texts(css(".card .badge")) == ["In play", "1 line for you to print"]
+    expect printer.texts(css(".card .badge")) == ["In play"]
+    expect printer.is_visible("2 of 4 lines printed. You have 64 points.")
+    expect printer.is_visible("Hosted by ann · 3 printers")
+  })
+}
