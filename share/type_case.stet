@@ -1,6 +1,7 @@
 // Reading a type case, which is a count of each letter that's free to use.
 import ./letters { Letter, Word, alphabet, letter_count, needed, occurrences }
 import ./setup { Setup }
+import ./wording
 
 pub type Counts = List<Int> where it.size == letter_count
 
@@ -26,7 +27,7 @@ pub fn shortages(in_case: Counts, words: [Word]) -> List<Shortage> {
 
 // Says what's missing, as in "1 more q and 2 more e".
 pub fn describe(missing: [Shortage]) -> Text {
-  missing.map(it => "{it.wanted - it.left} more {letters.name(it.letter)}").join(" and ")
+  wording.listed(missing.map(it => "{it.wanted - it.left} more {letters.name(it.letter)}"))
 }
 
 pub type Stock = plenty | short | out | never_cast

@@ -12,6 +12,7 @@
 }
 
 .shell > header { padding-inline: max(clamp(0.75rem, 2vw, 1.5rem), 50% - 40.5rem) }
+h2 { font-family: var(--font-heading); font-size: 1.2rem }
 .brand { font-family: var(--font-heading); font-size: 1.25rem }
 .account { display: flex; gap: 0.5rem; align-items: center; color: inherit; text-decoration: none }
 
@@ -33,6 +34,7 @@ fieldset[name=code] { display: contents }
 .bench, .wall { display: grid; grid-template-columns: minmax(0, 1fr); gap: 1rem }
 
 .panel {
+  --step-width: 20rem;
   display: grid;
   grid-template-columns: minmax(0, 1fr);
   gap: 0.6rem;
@@ -45,6 +47,9 @@ fieldset[name=code] { display: contents }
 .panel > header small { color: var(--muted-foreground) }
 .shop :is(h1, p), .panel h2 { margin-block: 0 }
 .panel h2 { font: 700 1.15rem var(--font-heading) }
+
+.standings :is(th, td) { padding-inline: 0.4rem; background: var(--card) }
+.standings td.wrap { width: 100%; min-width: 0; overflow-wrap: anywhere }
 
 @media (width < 60rem) {
   .floor { grid-template-columns: minmax(0, 1fr) }

@@ -1,6 +1,7 @@
 svg { display: block; width: 100%; font-family: var(--font-type) }
 
-.metal { max-height: 7rem; background: #2a2420; border-radius: 3px }
+.metal { max-height: 7rem; border-radius: 3px }
+.bed { fill: #2a2420 }
 .metal text { text-anchor: middle }
 .piece rect { fill: #cdd1d5; stroke: #2a2420; stroke-width: 1px; vector-effect: non-scaling-stroke }
 .piece text { fill: #1d2024 }

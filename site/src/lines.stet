@@ -17,6 +17,7 @@ pub view MetalLine(setup: Setup, words: [Word], spaces: [Int], in_case: Counts? 
     role="img"
     aria-label={words.join(" ")}
   >
+    <rect class="bed" width={setup.line_width} height={@height}/>
     for at, space in spaces key at {
       before = @placed.get(at) else continue
       <g class="space">

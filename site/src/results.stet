@@ -1,5 +1,6 @@
 // A shop whose game is over.
 import icons { Icon }
+import ../../share/wording
 import ../../src/shop_view { Printer, ShopView }
 import ./sheet { Sheet }
 import ./standings_panel { StandingsPanel }
@@ -20,7 +21,7 @@ pub view Results(shop: ShopView) {
         }
         <div class="row">
           <a class="button primary" href="/shops/{shop.id}/again">"Host a rematch"</a>
-          <button on.click={Window.print()}><Icon name={icons.printer}/>"Print the page"</button>
+          <button on.click={Window.print()}><Icon name={icons.printer}/>"Take a paper copy"</button>
         </div>
       </section>
       <StandingsPanel shop={shop}/>
@@ -31,6 +32,6 @@ pub view Results(shop: ShopView) {
 pub fn outcome(printers: [Printer]) -> Text {
   winners = printers.filter(printer => printer.place == 1 and printer.points > 0)
   first = winners.first() else return "Nobody scored"
-  names = winners.map(printer => printer.name).join(" and ")
+  names = wording.listed(winners.map(printer => printer.name))
   "{names} {if winners.size == 1 { "won" } else { "tied" }} with {first.points.with_noun("point", "points")}"
 }

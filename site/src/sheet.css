@@ -19,7 +19,7 @@ h2 {
   text-transform: uppercase;
   overflow-wrap: anywhere;
 }
-.progress { margin-top: 1rem; color: #6a5c4c; font-size: 1rem; font-style: italic }
+.progress { padding-top: 1rem; color: #6a5c4c; font-size: 1rem; font-style: italic }
 
 ol { margin: 0; padding: 0; list-style: none }
 li { display: grid; grid-template-columns: minmax(0, 1fr) var(--credit); align-items: center; margin: 0 }

@@ -12,7 +12,7 @@ const everyone = data_table.Query { page_size: 1_000 }
 
 pub view StandingsPanel(shop: ShopView) {
   live columns = [
-    data_table.column("place", "Place", sortable: false, width: 56),
+    data_table.column("place", "#", sortable: false),
     data_table.column("name", "Printer", sortable: false, cell_class: "wrap"),
     data_table.column("lines", "Lines", sortable: false),
     data_table.column("waiting", "In queue", sortable: false, hidden: shop.stage is :over),

@@ -20,9 +20,10 @@ pub fn used_words(shop: ShopView) -> List<Word> {
 
 pub view Stick(shop: ShopView, edit picks: List<Pick>) {
   live words = @picks.map(pick => pick.word)
+  live used = used_words(shop)
   live spaces = placing.spaces_for(shop.setup, @words)
   live fits = spacing.justify(shop.setup, @words) is :fits(_)
-  live score = scoring.score(@words, if @fits { @spaces } else { List<Int>() }, used_words(shop))
+  live score = scoring.score(@words, if @fits { @spaces } else { List<Int>() }, @used)
   live obstacle = obstacle_to(shop, @words)
 
   fn send() {
@@ -54,7 +55,7 @@ pub view Stick(shop: ShopView, edit picks: List<Pick>) {
         on.move={value.apply(edit @picks, pick => pick.id)}
       >
         view row(pick) {
-          <span class="pick-word">{pick.word}</span>
+          <span class="pick-word" class.used={@used.has(pick.word)}>{pick.word}</span>
           <button
             class="plain"
             aria-label="Take out {pick.word}"

@@ -4,6 +4,7 @@ input[type=search] { flex: 1 1 11rem; width: auto; min-width: 0 }
 .shelves { display: grid; align-content: start; height: min(27rem, 55vh); overflow-y: auto }
 .shelf { display: grid; grid-template-columns: 3.25rem minmax(0, 1fr); padding-block: 0.3rem; border-top: 1px solid var(--border) }
 .shelf > small { padding-top: 0.4rem; color: var(--muted-foreground); font-size: 0.75rem }
+.left-out { padding-block: 0.5rem; font-size: 0.875rem }
 .shelf > div { display: flex; flex-wrap: wrap; gap: 0.25rem }
 
 .word {
@@ -20,7 +21,6 @@ input[type=search] { flex: 1 1 11rem; width: auto; min-width: 0 }
 }
 .word small { color: inherit; font: 0.68rem var(--font-sans); opacity: 0.75 }
 button.word:enabled:hover { border-color: var(--foreground) }
-.word:disabled { opacity: 0.3 }
 .finishes { border-color: light-dark(#2c7a4b, #6fcf97); background: light-dark(#e2f4e7, #17382a) }
 .evenly { background: light-dark(#23683f, #7ddba4); color: light-dark(#fff, #0d2417) }
 .lacking { border: 1px dashed var(--border); background: none; color: var(--muted-foreground) }

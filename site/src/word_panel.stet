@@ -12,10 +12,9 @@ pub view WordPanel(shop: ShopView, line: [Word], on.pick: Word, on.take_back) {
   live choices = composing.choices(shop.setup, shop.in_case, line)
   live finishers = @choices.count(choice => choice.is_finisher())
   live sought = @typed.trim().lower_ascii()
-  live shown = @choices.filter(choice => {
-    choice.word.starts_with(@sought) and (choice.is_finisher() or not @only_finishers)
-  })
-
+  live matching = @choices.filter(choice => choice.word.starts_with(@sought))
+  live fitting = @matching.filter(choice => choice.effect is not :too_wide)
+  live shown = @fitting.filter(choice => choice.is_finisher() or not @only_finishers)
   live used = Set.of(stick.used_words(shop) + line)
 
   fn pick(word: Word) {
@@ -26,8 +25,8 @@ pub view WordPanel(shop: ShopView, line: [Word], on.pick: Word, on.take_back) {
   // Takes the word that's typed in full, or else the only one that begins that way.
   fn pick_typed() {
     if @sought.is_empty() { return }
-    found = @choices.first_where(choice => choice.word == @sought) else only(@shown) else return
-    if found.effect is not :too_wide { pick(found.word) }
+    found = @fitting.first_where(choice => choice.word == @sought) else only(@shown) else return
+    pick(found.word)
   }
 
   <section class="panel" aria-label="The words">
@@ -36,7 +35,7 @@ pub view WordPanel(shop: ShopView, line: [Word], on.pick: Word, on.take_back) {
       <input
         type="search"
         aria-label="Type a word"
-        placeholder="Type a word, and press Enter"
+        placeholder="Type a word"
         autocomplete="off"
         autocapitalize="none"
         spellcheck="false"
@@ -53,7 +52,7 @@ pub view WordPanel(shop: ShopView, line: [Word], on.pick: Word, on.take_back) {
         "Only finishers ({@finishers})"
       </label>
     </header>
-    <div class="shelves">
+    <div class="shelves" tabindex="-1">
       for length in reverse 1..=letters.longest_word {
         shelf = @shown.filter(choice => choice.word.size == length)
         first = shelf.first() else continue
@@ -70,15 +69,15 @@ pub view WordPanel(shop: ShopView, line: [Word], on.pick: Word, on.take_back) {
           </div>
         </div>
       }
-      if @shown.is_empty() {
-        <p class="muted">
-          if @only_finishers {
-            "No such word would finish your line."
-          } else {
-            "No word on the list begins that way."
-          }
-        </p>
-      }
+      <p class="muted left-out">
+        if @matching.is_empty() {
+          "No word on the list begins that way."
+        } else if @only_finishers and @shown.is_empty() {
+          "No such word would finish your line."
+        } else if @fitting.size < @matching.size {
+          "There's no room in your line for {(@matching.size - @fitting.size).with_noun("word", "words")}."
+        }
+      </p>
     </div>
     <p class="legend" aria-hidden="true">
       <span class="word finishes">"finishes the line"</span>
@@ -101,7 +100,6 @@ view WordButton(choice: Choice, is_used: Bool, on.click) {
     class.evenly={choice.is_finisher() and choice.effect is :finishes_evenly}
     class.lacking={not choice.missing.is_empty()}
     class.used={is_used}
-    disabled={choice.effect is :too_wide}
     aria-label="Add {choice.word}"
     aria-description={describe(choice, is_used)}
     title={describe(choice, is_used)}
@@ -123,8 +121,7 @@ view WordButton(choice: Choice, is_used: Bool, on.click) {
 fn describe(choice: Choice, is_used: Bool) -> Text {
   var text = "{choice.width} wide."
   text.add(match choice.effect {
-    :too_wide => " Too wide for your line."
-    :leaves_room => ""
+    :too_wide | :leaves_room => ""
     :finishes => " Finishes your line."
     :finishes_evenly => " Finishes your line, with even spaces."
   })

@@ -22,7 +22,8 @@ test "a printer is told how far they have to go, and what their line is worth" {
     tab = composed(bo, id, ["quoin", "ink"])
     expect tab.is_visible("12 units short, even with the widest spaces.")
     expect tab.is_visible("34 points for words") and tab.is_disabled("Send to the press")
-    expect tab.is_disabled("Add letterpressmen")
+    expect not tab.is_visible("Add letterpressmen")
+      and tab.is_visible("There's no room in your line for 1 word.")
     expect tab.texts(css(".wanted")) == ["2", "1", "2", "1", "1", "1"]  // i, k, n, o, q and u
 
     tab.click("Add mat")
@@ -94,6 +95,7 @@ test "a line's worth drops when a rival uses one of its words" {
     expect tab.is_visible("It fits.") and tab.is_visible("50 points for words")
     bo.send(quoin_line(id))
     expect becomes_true(2s, () => tab.is_visible("41 points for words"))
+    expect tab.texts(css(".pick-word.used")) == ["ink"]
   })
 }
 
