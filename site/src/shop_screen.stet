@@ -1,4 +1,5 @@
 // A shop, as its host and its printers see it.
+import widgets/toasts
 import widgets/tooltips
 import ../../share/letters { Word }
 import ../../src/shop_view { ShopView }
@@ -15,6 +16,22 @@ import ./word_panel { WordPanel }
 
 view ShopScreen(id: Text) at "/shops/{id}" in Shell {
   live shop = await Server.shop_view.get(id)
+  var lines_announced = @shop.printed.size
+
+  // The page may be scrolled out of sight, so a printer is told when their line reaches it.
+  task announce {
+    restart on @shop.printed.size
+
+    for line in @shop.printed {
+      if not line.is_mine or line.number <= @lines_announced { continue }
+      toasts.show(
+        "Line {line.number} is printed, and you've banked {line.score.total()}.",
+        kind: :success,
+      )
+    }
+
+    @lines_announced = @shop.printed.size
+  }
 
   <title>{@shop.title}</title>
   <main class="shop">

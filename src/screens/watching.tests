@@ -75,3 +75,17 @@ test "a stranger who has a shop's address sees nothing of it" {
     expect tab.is_visible("You aren't in this shop, or it has been deleted.")
   })
 }
+
+test "a printer is told when their own line is printed, and not of older ones" {
+  play(() => {
+    Table { id, ann, bo, cy } = started()
+    bo.send(long_line(id))
+    cy.send(quoin_line(id))
+    bo.send(Server.press.set_line(id, ["press", "ink", "type"], 41))
+    ann.send(Server.press.print(id, 1))
+    tab = bo.open_tab("/shops/{id}")
+    for number in 2..=3 { ann.send(Server.press.print(id, number)) }
+    expect becomes_true(2s, () => tab.is_visible("Line 3 is printed, and you've banked 41."))
+    expect tab.count(css(".toast")) == 1
+  })
+}
