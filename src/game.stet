@@ -118,14 +118,15 @@ fn Game.compose(self, printer_id: Str, words: [Word], now: Moment) -> Line {
     fail Refusal.allowance_used
   }
 
-  if words.first_where(word => not @setup.words.has(word)) is some(word) {
-    fail Refusal.unlisted(word)
-  }
-
+  // The width comes first, since it bounds the work for a caller who sends thousands of words.
   spaces = match spacing.justify(@setup, words) {
     :fits(spread) => spread
     :too_short(by) => fail Refusal.too_short(by)
     :too_long(by) => fail Refusal.too_long(by)
+  }
+
+  if words.first_where(word => not @setup.words.has(word)) is some(word) {
+    fail Refusal.unlisted(word)
   }
 
   shortages = type_case.shortages(@in_case, words)

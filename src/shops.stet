@@ -2,7 +2,8 @@
 import calls { Edit }
 import server/backend { After, Tx, User }
 import server/private_rows { Private }
-import ../share/plan { Plan }
+import ../share/plan { Plan, Title }
+import ../share/setup { Setup }
 import ../share/stage { Stage }
 import ./access
 import ./codes
@@ -42,17 +43,15 @@ fn listed(db: State, user: User, id: Str) -> ListedShop {
 
 // Returns the new shop's id. A transaction can't draw a random code, so that's done before it.
 export mutation open(_user: User, plan: Plan) -> After<Opening, Text> {
-  After(Opening {
-    shop: Shop { title: plan.title, code: codes.new_code(), game: Game(plan.to_setup()) },
-  })
+  After(Opening { title: plan.title, code: codes.new_code(), setup: plan.to_setup() })
 }
 
-data Opening { shop: Shop }
+data Opening { title: Title, code: Text, setup: Setup }
 
 Opening is backend.Change {
   fn save(self, user: User, edit db: State, edit tx: Tx) -> Text {
     id = tx.new_id()
-    db.shops.insert(id, Private(id, @shop))
+    db.shops.insert(id, Private(id, Shop { title: @title, code: @code, game: Game(@setup) }))
     db.seats.insert((id, user.id), :host)
     id
   }

@@ -93,3 +93,12 @@ test "only its host can delete a shop" {
   expect is_allowed("ann", current => current.shops.remove("s"))
   expect not is_allowed("bo", current => current.shops.remove("s"))
 }
+
+test "a new shop has no lines" {
+  shop = Shop { title: "New", code: "OTHER", game: Game(small_setup()) }
+  expect is_allowed("cy", current => current.save_shop("t", shop))
+  expect not is_allowed("cy", current => current.save_shop("t", Shop {
+    ..shop,
+    game: game_with(["bo"]),
+  }))
+}

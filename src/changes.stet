@@ -1,0 +1,62 @@
+// What the rules in state.stet mean. These don't call the code that makes a change, so that a
+// mistake there can't excuse itself.
+part of state
+
+fn seats_change_fairly(before: State, after: State, actor_id: Str) -> Bool {
+  after.seats.all_changes(before.seats, ((shop_id, user_id), was, now) => {
+    match (was, now) {
+      (none, some(:host)) => user_id == actor_id and not before.shops.has(shop_id)
+      (none, some(:printer)) => user_id == actor_id
+      (some(:printer), none) => user_id == actor_id or before.is_host(actor_id, shop_id)
+      (some(:host), none) => not after.shops.has(shop_id)
+      else => false
+    }
+  })
+}
+
+fn shops_change_fairly(before: State, after: State, actor_id: Str) -> Bool {
+  after.shops.all_changes(before.shops, (id, was, now) => {
+    stored = now else return before.is_host(actor_id, id)
+    if was is not none { return before.seats.has((id, actor_id)) }
+    stored.read(private_rows.read_as(stored.owner)) is some(shop) and shop.game.lines.is_empty()
+  })
+}
+
+fn State.is_host(self, user_id: Str, shop_id: Str) -> Bool {
+  @seats.get((shop_id, user_id)) == some(:host)
+}
+
+// Tests each shop that was edited, and not those that were opened or deleted.
+fn all_edits(before: State, after: State, rule: fn(Str, Shop, Shop) -> Bool) -> Bool {
+  after.shops.all_changes(before.shops, (id, old_row, new_row) => {
+    (some(old_stored), some(new_stored)) = (old_row, new_row) else return true
+    was = old_stored.read(private_rows.read_as(old_stored.owner)) else return false
+    now = new_stored.read(private_rows.read_as(new_stored.owner)) else return false
+    rule(id, was, now)
+  })
+}
+
+// The case isn't compared, since a Game's own claims tie it to the lines.
+fn differ_only_in_lines(was: Shop, now: Shop) -> Bool {
+  was.title == now.title
+    and was.code == now.code
+    and was.game.setup == now.game.setup
+    and was.game.printed == now.game.printed
+    and was.game.is_started == now.game.is_started
+    and was.game.is_time_called == now.game.is_time_called
+}
+
+fn only_adds_lines_by(user_id: Str, was: Game, now: Game) -> Bool {
+  kept = was.lines.size
+  kept <= now.lines.size
+    and now.lines[..kept] == was.lines
+    and now.lines[kept..].all(line => line.printer_id == user_id)
+}
+
+fn moves_on(was: Game, now: Game) -> Bool {
+  not was.is_started
+    or (now.is_started
+      and now.setup == was.setup
+      and now.printed >= was.printed
+      and (now.is_time_called or not was.is_time_called))
+}
