@@ -1,0 +1,98 @@
+#!/usr/bin/env python3
+"""Plays the largest game that a host can set up against the built server, and then restarts it."""
+import json
+import os
+import string
+import subprocess
+import time
+import urllib.error
+import urllib.request
+import uuid
+
+URL = os.environ["URL"]
+ACCOUNT = {"email": "host@example.com", "password": "a-long-password"}
+LETTERS = string.ascii_lowercase
+cookie = ""
+
+
+def call(name, **arguments):
+    global cookie
+    headers = {
+        "Content-Type": "application/json",
+        "Cookie": cookie,
+        "Idempotency-Key": str(uuid.uuid4()),
+        "Origin": URL,
+    }
+    request = urllib.request.Request(f"{URL}/_calls/{name}", json.dumps(arguments).encode(), headers)
+    with urllib.request.urlopen(request, timeout=30) as reply:
+        if "Set-Cookie" in reply.headers:
+            cookie = "; ".join(it.split(";")[0] for it in reply.headers.get_all("Set-Cookie"))
+        return json.loads(reply.read() or "null")
+
+
+def start_server():
+    admin = {"ADMIN_EMAIL": ACCOUNT["email"], "ADMIN_PASSWORD": ACCOUNT["password"]}
+    server = subprocess.Popen([os.environ["PROGRAM"]], env=os.environ | admin)
+    for _ in range(300):
+        try:
+            urllib.request.urlopen(f"{URL}/healthz", timeout=5).close()
+            return server
+        except OSError:
+            time.sleep(0.1)
+    server.kill()
+    raise SystemExit("the server didn't start")
+
+
+def open_shop():
+    long_words = [LETTERS[n // 676] + LETTERS[n // 26 % 26] + LETTERS[n % 26] * 18 for n in range(974)]
+    plan = {
+        "title": "Largest",
+        "words": " ".join(long_words + list(LETTERS)),
+        "sorts": [{"width": 1, "supply": 99}] * 26,
+        "line_width": 300,
+        "min_space": 1,
+        "max_space": 2,
+        "page_length": 60,
+        "allowance": 9,
+    }
+    shop = call("shops/open", plan=plan)
+    call("press/start", id=shop)
+    return shop
+
+
+def refuses_a_huge_line(shop):
+    try:
+        call("press/set_line", id=shop, words=["z"] * 20_000, points=0)
+    except urllib.error.HTTPError as refusal:
+        return b"units too long" in refusal.read()
+    return False
+
+
+def play(shop):
+    """Sets 60 lines of 150 words, and leaves the last 8 waiting."""
+    line = [LETTERS[n % 26] for n in range(150)]
+    for number in range(1, 61):
+        call("press/set_line", id=shop, words=line, points=26 if number == 1 else 0)
+        if number > 8:
+            call("press/print", id=shop, number=number - 8)
+
+
+server = start_server()
+try:
+    call("account/sign_in", **ACCOUNT)
+    shop = open_shop()
+    assert refuses_a_huge_line(shop)
+    play(shop)
+    before = call("shop_view/get", id=shop)
+
+    # Each line has six of the letters from a to t, and five of the rest.
+    assert before["in_case"] == [99 - 8 * 6] * 20 + [99 - 8 * 5] * 6
+    assert (len(before["printed"]), len(before["waiting"])) == (52, 8)
+
+    server.kill()
+    server.wait()
+    server = start_server()
+    assert call("shop_view/get", id=shop) == before
+finally:
+    server.kill()
+    server.wait()
