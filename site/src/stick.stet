@@ -55,7 +55,7 @@ pub view Stick(shop: ShopView, edit picks: List<Pick>) {
         on.move={value.apply(edit @picks, pick => pick.id)}
       >
         view row(pick) {
-          <span class="pick-word" class.used={@used.has(pick.word)}>{pick.word}</span>
+          <span class="pick-word" class.used={is_repeat(pick, @picks, @used)}>{pick.word}</span>
           <button
             class="plain"
             aria-label="Take out {pick.word}"
@@ -83,6 +83,10 @@ pub view Stick(shop: ShopView, edit picks: List<Pick>) {
       </button>
     </footer>
   </section>
+}
+
+fn is_repeat(pick: Pick, picks: [Pick], used: [Word]) -> Bool {
+  used.has(pick.word) or picks.first_where(other => other.word == pick.word)?.id != pick.id
 }
 
 pub fn space_range(shop: ShopView) -> Text {

@@ -1,7 +1,7 @@
 input[type=search] { flex: 1 1 11rem; width: auto; min-width: 0 }
 .filter { font-size: 0.875rem; font-weight: 400; white-space: nowrap }
 
-.shelves { display: grid; align-content: start; height: min(27rem, 55vh); overflow-y: auto }
+.shelves { display: grid; align-content: start; max-height: min(27rem, 55vh); overflow-y: auto }
 .shelf { display: grid; grid-template-columns: 3.25rem minmax(0, 1fr); padding-block: 0.3rem; border-top: 1px solid var(--border) }
 .shelf > small { padding-top: 0.4rem; color: var(--muted-foreground); font-size: 0.75rem }
 .left-out { padding-block: 0.5rem; font-size: 0.875rem }

@@ -72,6 +72,8 @@ pub view WordPanel(shop: ShopView, line: [Word], on.pick: Word, on.take_back) {
       <p class="muted left-out">
         if @matching.is_empty() {
           "No word on the list begins that way."
+        } else if @fitting.is_empty() {
+          "There's no room left in your line. Take a word out to try another."
         } else if @only_finishers and @shown.is_empty() {
           "No such word would finish your line."
         } else if @fitting.size < @matching.size {

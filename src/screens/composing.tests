@@ -70,6 +70,8 @@ test "the printer who loses the race for a letter keeps their words, and can sen
   play(() => {
     Table { id, ann, bo, cy } = started()
     tab = composed(cy, id, ["quad", "type", "type"])
+    expect tab.texts(css(".pick-word.used")) == ["type"]
+    expect tab.is_visible("There's no room left in your line. Take a word out to try another.")
 
     // Cy's page would disable the button as soon as Bo had the q. So Cy presses first, on a slow
     // connection, and Bo's line overtakes theirs.
