@@ -44,6 +44,8 @@ test "a line is refused if a rival's has made it worth less" {
   var game = started()
   game.set("ann", ["quoin", "ink", "mat"], 64)
   expect game.set("bo", ["press", "ink", "type"], 50) fails Refusal.worth(41)
+  game.print(1)
+  expect game.set("bo", ["press", "ink", "type"], 50) fails Refusal.worth(41)
 }
 
 test "a printer can't have more than their allowance waiting" {

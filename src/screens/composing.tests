@@ -25,6 +25,10 @@ test "a printer is told how far they have to go, and what their line is worth" {
     expect not tab.is_visible("Add letterpressmen")
       and tab.is_visible("There's no room in your line for 1 word.")
     expect tab.texts(css(".wanted")) == ["2", "1", "2", "1", "1", "1"]  // i, k, n, o, q and u
+    expect tab.texts(css(".stick .space")) == ["4"]
+
+    // The line needs the only q, which is just enough.
+    expect tab.count(css(".missing")) == 0 and tab.count(css(".wanted.over")) == 0
 
     tab.click("Add mat")
     expect tab.is_visible("It fits, with even spaces of 4.")
@@ -41,6 +45,7 @@ test "the list marks the words that would finish the line, and the letters that 
     tab = composed(bo, id, ["quoin", "ink"])
     expect tab.texts(css("button.lacking > span")) == ["quoin", "quad"]
     expect tab.texts(css("button u")) == ["q", "q"]
+    expect tab.count(css("button.evenly")) == 4
     tab.click("Only finishers (4)")
     expect tab.texts(css("button.word > span")) == ["galley", "press", "type", "mat"]
     expect tab.texts(css(".shelf > small")) == ["36 pts", "25 pts", "16 pts", "9 pts"]
@@ -80,6 +85,7 @@ test "the printer who loses the race for a letter keeps their words, and can sen
     bo.send(quoin_line(id))
     expect becomes_true(10s, () => tab.has_text(css("body"), "so it took no letters"))
     tab.set_network(:ok)
+    expect tab.texts(css(".wanted.over")) == ["1"]
     expect tab.is_visible("Out of sorts: this needs 1 more q than the case has.")
     expect tab.texts(css(".stick .missing")) == ["q"] and tab.is_visible("215 of 226 pieces free")
 
@@ -92,12 +98,17 @@ test "the printer who loses the race for a letter keeps their words, and can sen
 
 test "a line's worth drops when a rival uses one of its words" {
   play(() => {
-    Table { id, bo, cy, .. } = started()
+    Table { id, ann, bo, cy } = started()
     tab = composed(cy, id, ["press", "ink", "type"])
     expect tab.is_visible("It fits.") and tab.is_visible("50 points for words")
     bo.send(quoin_line(id))
     expect becomes_true(2s, () => tab.is_visible("41 points for words"))
     expect tab.texts(css(".pick-word.used")) == ["ink"]
+
+    // Printing gives back a word's letters, but not its points.
+    ann.send(Server.press.print(id, 1))
+    expect becomes_true(2s, () => tab.is_visible("1 of 4 lines printed"))
+    expect tab.is_visible("41 points for words")
   })
 }
 
