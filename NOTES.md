@@ -18,7 +18,7 @@ The lines
 4. An accepted line fills the width exactly, and every space is inside the allowed limits.
 5. The spaces in a line differ by one unit at most.
 6. A line has only words from the host's list.
-7. Lines are printed oldest first, and once accepted, a line is never changed or removed.
+7. Lines are printed oldest first, and once accepted, a line is never changed or taken back.
 8. A line is accepted only for the points that its printer was shown.
 9. The words, the widths and the supply can't change once the game has started.
 
@@ -44,7 +44,9 @@ The people
 - When the spaces can't be equal, the wider ones come first. A line of one word has to fill the width by itself.
 - Points count in the standings once their line is printed. Printers with equal points share a place.
 - The host limits how many lines each printer may have waiting.
-- A letter is running short when some of it is locked up, and a third or less of its supply is left.
+- A word list has up to 1,000 words of up to 20 letters. Capitals are lowered, repeats are dropped, and punctuation between words is ignored.
+- A host is warned if some words or every line seem impossible to set, but may start anyway.
+- A letter is running short when a third or less of its supply is left in the case.
 - People can join until the game is over. Someone who leaves or is removed keeps their lines and their points.
 - Removing someone changes the shop's code, so that they can't come straight back.
 - A shop can't be deleted while its game is under way.
