@@ -6,13 +6,33 @@ test "a pasted poem becomes a sorted list with no repeats" {
   expect read_words("Tyger, tyger,\n\tburning bright!\u{a0}") == ["bright", "burning", "tyger"]
 }
 
+test "dashes, quotes and other marks only part the words" {
+  text =
+    each("ink - mat", "ink -- mat", "‘ink’ mat", "'ink' mat", "ink… mat", "ink/mat", "[ink] mat")
+  expect read_words(text) == ["ink", "mat"]
+  expect read_words("* ink") == ["ink"]
+  expect read_words("‘Beware the Jabberwock, my son!’ … snicker-snack")
+    == ["beware", "jabberwock", "my", "snack", "snicker", "son", "the"]
+  expect read_words("’Twas the printers' ink") == ["ink", "printers", "the", "twas"]
+}
+
+test "a word is named without the punctuation around it" {
+  (text, word) = each(
+    ("a ‘summer’s’ day", "summer’s"),
+    ("ink - don't", "don't"),
+    ("ink – [café]", "café"),
+    ("ink/r2d2", "r2d2"),
+  )
+  expect read_words(text) fails e and e.message.starts_with("“{word}” can't be set.")
+}
+
 test "a word that can't be set is named" {
   word = each("café", "don't", "r2d2", "a".repeat(21))
   expect read_words("ink {word} mat") fails e and e.message.starts_with("“{word}” can't be set.")
 }
 
 test "a list has from one word to a thousand" {
-  expect read_words(each("", " , ")) fails e and e.message == "Enter some words."
+  expect read_words(each("", " , ", "– … * '")) fails e and e.message == "Enter some words."
 
   words = List.filled_by(1_001, n => [n / 676, n / 26 % 26, n % 26].map(letters.name).join(""))
   expect read_words(words[..1_000].join(" ")).size == 1_000

@@ -21,8 +21,9 @@ test "someone's list has just their own shops, newest first" with scenarios {
 test "a plan that can't be read opens no shop" with scenarios {
   play(() => {
     ann = joined("ann")
-    expect ann.send(Server.shops.open(Plan { ..small_plan(), words: "naïve" })) fails e
-      and e.message.starts_with("“naïve” can't be set.")
+    (words, named) = each(("naïve", "naïve"), ("ink - don't", "don't"))
+    expect ann.send(Server.shops.open(Plan { ..small_plan(), words })) fails e
+      and e.message.starts_with("“{named}” can't be set.")
     expect ann.send(Server.shops.mine()).is_empty()
   })
 }

@@ -33,11 +33,40 @@ test "a host's words, widths and supply are what the shop gets" {
   })
 }
 
+test "a pasted poem is counted, and opens a shop with its words" {
+  play(() => {
+    ann = joined("ann")
+    tab = ann.open_tab("/new")
+    tab.type("Word list", "Because I could not stop for Death –\nHe kindly stopped for me –")
+    expect tab.has_text(css("main"), "11 words.")
+    tab.click("Open the shop")
+
+    words = seen_by(ann, ann.send(Server.shops.mine())[0].id).setup.words
+    expect words.join(" ") == "because could death for he i kindly me not stop stopped"
+  })
+}
+
+test "the trial line and the supply go by the words between the punctuation" {
+  play(() => {
+    tab = joined("ann").open_tab("/new")
+    tab.type("Word list", "‘ink’—/ink…")
+    tab.type("Line width", "13")
+    tab.click("Suit the supply to the words")
+
+    // An ink is 13 wide, so it fills a line, and the case gets four lines' worth.
+    expect ["i", "n", "k", "e"].map(letter => tab.value("Supply of {letter}"))
+      == ["4", "4", "4", "0"]
+    expect tab.attribute(css("figure svg"), "aria-label") == "ink" and tab.count(css(".alert")) == 0
+  })
+}
+
 test "a mistake in the plan is explained, and what was typed stays" {
   play(() => {
     tab = joined("ann").open_tab("/new")
     (field, typed, reason) = each(
       ("Word list", "ink café", "“café” can't be set."),
+      ("Word list", "a ‘summer’s’ day", "“summer’s” can't be set."),
+      ("Word list", "– … * '", "Enter some words."),
       ("Supply of e", "100", "Choose a supply from 0 to 99."),
       ("Widest space", "1", "The widest space can't be less than the narrowest."),
     )
@@ -76,5 +105,17 @@ test "a host changes the setup before the game" {
     tab.type("Supply of q", "3")
     tab.click("Save")
     expect tab.address() == "/shops/{id}" and seen_by(bo, id).in_case[16] == 3
+  })
+}
+
+test "a host pastes punctuated words into the setup of a waiting shop" {
+  play(() => {
+    Table { id, ann, bo, .. } = gathered()
+    tab = ann.open_tab("/shops/{id}/setup")
+    tab.type("Word list", "* ink/mat -- [quad] & «type» • _ink_")
+    expect tab.has_text(css("main"), "4 words.")
+    tab.click("Save")
+    expect tab.address() == "/shops/{id}"
+    expect seen_by(bo, id).setup.words == ["ink", "mat", "quad", "type"]
   })
 }
