@@ -49,3 +49,88 @@ test "a plan keeps all of its setup" {
   sorted = Setup { ..small_setup(), words: small_setup().words.sorted() }
   expect small_plan().to_setup() == sorted
 }
+
+// All that should count as a space. This is written apart from the reader's own list, to check it.
+const spacers: List<Char> = """
+   \t\r\n\u{c}\u{a0}`~!@#$%^&*()-_=+[\{]}\\|;:'",<.>/?£€¬¦
+  \u{2010}\u{2011}\u{2012}\u{2013}\u{2014}\u{2015}\u{2212}\u{2e3a}\u{2e3b}‘’“”«»…•
+  """.char_list()
+
+const apostrophes: List<Text> = ["'", "’", "‘"]
+
+type Spacer = Int where 0 <= it < spacers.size
+type Gap = List<Spacer> where 1 <= it.size <= 4
+
+table Typed  | text: Str               | can_be_set: Bool {
+  short      | "I"                     | true
+  plain      | "ink"                   | true
+  capitals   | "INK"                   | true
+  longest    | "uncharacteristically"  | true
+  too_long   | "electroencephalograph" | false
+  accented   | "café"                  | false
+  numbered   | "r2d2"                  | false
+  contracted | "don't"                 | false
+  possessive | "summer’s"              | false
+}
+
+test "whatever punctuation is around them, the words are all kept or the first bad one is named" (
+  opening: Gap,
+  poem: List<(Typed, Gap)>,
+) {
+  var text = written(opening), expected = List<Text>()
+  for (word, gap) in poem {
+    // An apostrophe that's alone between two words would join them, which is tested below.
+    text.add("{word.text}{written(gap)}{if apostrophes.has(written(gap)) { " " } else { "" }}")
+    if not expected.has(word.text.lower_ascii()) { expected.push(word.text.lower_ascii()) }
+  }
+
+  if poem.first_where(((word, _)) => not word.can_be_set) is some((bad, _)) {
+    expect is_named(text, bad.text)
+  } else if poem.is_empty() {
+    expect read_words(text) fails e and e.message == "Enter some words."
+  } else {
+    expect read_words(text).join(" ") == expected.sorted().join(" ")
+  }
+}
+
+test "every mark, and every pair of marks, parts two words as a space does" {
+  for first in spacers {
+    if not apostrophes.has("{first}") { expect read_words("ink{first}mat") == ["ink", "mat"] }
+    expect read_words("{first}ink{first}") == ["ink"]
+    for second in spacers { expect read_words("ink{first}{second}mat") == ["ink", "mat"] }
+  }
+}
+
+test "an apostrophe belongs to its word just when it has a letter on each side" {
+  mark = each("'", "’", "‘")
+  for left in ["don", "café", "cafe\u{301}", "я"] {
+    for right in ["t", "été", "n{mark}roll"] {
+      expect is_named("ink {mark}{left}{mark}{right}{mark} mat", "{left}{mark}{right}")
+    }
+  }
+
+  expect is_named("DON{mark}T", "don{mark}t")
+  expect is_named("the 1990{mark}s", "1990") and is_named("summer{mark}69", "69")
+}
+
+test "no other character is dropped, or cuts a word short" {
+  for code in 0..0x3000 { check_kept(Char.of(u32(code)) else continue) }
+}
+
+test "a character from anywhere in Unicode stays in its word" (character: Char) {
+  check_kept(character)
+}
+
+fn check_kept(character: Char) {
+  if spacers.has(character) or character is 'a'..='z' | 'A'..='Z' { return }
+  for word in ["{character}", "{character}ink", "in{character}k", "ink{character}"] {
+    expect is_named("type {word} mat", word)
+  }
+}
+
+fn written(gap: Gap) -> Text { gap.map(spacer => "{spacers[spacer]}").join("") }
+
+fn is_named(text: Str, word: Str) -> Bool {
+  _ = read_words(text) catch e { return e.message.starts_with("“{word}” can't be set.") }
+  false
+}
