@@ -1,11 +1,14 @@
 # Notes
 
 ## Open questions
-The brief is silent on these, so each is a decision that the owner may want to change.
+The brief and the tickets don't settle these, so each is a decision that the owner may want to change.
 - **Who hosts?** Whoever opens a shop, which is one game, hosts it, and may play in it too. The site's admins only look after accounts.
 - **What if the host walks away?** Only the host prints, so the queue waits until they're back.
 - **Can a line be taken back?** No. The brief says that letters stay locked up until they're printed.
 - **Which letters?** The 26 from a to z, with no capitals, accents or punctuation.
+- **Is ‘ an apostrophe?** Between two letters it is, so don‘t is refused, and doesn't become "don" and "t".
+- **Which English keyboard?** Both the American and the British, so £, €, ¬ and ¦ count as spaces too.
+- **Does punctuation count toward the size of a paste?** Yes. A word list's text is at most 30,000 bytes, so marks that take it past that get it refused, in spite of rule 13.
 
 ## Rules that always hold
 The type
@@ -28,6 +31,11 @@ The people
 11. Only the people in a shop can set lines there, and only in their own name.
 12. Only the host can change the setup, start the game, print, call time, remove someone else or delete the shop.
 
+The word list
+
+13. Punctuation in place of a space, or beside one, never changes the list or gets it refused. The exception is an apostrophe with a letter directly on each side, which belongs to its word.
+14. No word is dropped or cut short without the host being told.
+
 ## Who may do what
 | Who | May |
 |-|-|
@@ -44,7 +52,9 @@ The people
 - When the spaces can't be equal, the wider ones come first. A line of one word has to fill the width by itself.
 - Points count in the standings once their line is printed. Printers with equal points share a place.
 - The host limits how many lines each printer may have waiting.
-- A word list has up to 1,000 words of up to 20 letters. Capitals are lowered, repeats are dropped, and punctuation between words is ignored.
+- A word list has up to 1,000 words of up to 20 letters. Capitals are lowered and repeats are dropped. README.md says what counts as punctuation.
+- A refusal names the first word that can't be set, without the punctuation around it, and shows up to 40 bytes of it.
+- The form's count of words, its trial line and "Suit the supply to the words" go by the list that the shop would get.
 - A host is warned if some words or every line seem impossible to set, but may start anyway.
 - A letter is running short when a third or less of its supply is left in the case.
 - People can join until the game is over. Someone who leaves or is removed keeps their lines and their points.

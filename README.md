@@ -9,6 +9,16 @@ A word game for rival printers who share one case of metal type. A host opens a 
 
 Create an account with the code that `stet run` prints in place of an email, and press "Open a shop". The form starts with a game that's ready to play, and a host can play alone. It needs Node 22.15 or later. NOTES.md has the rules.
 
+## The word list
+A host can paste in a poem. Every punctuation mark or symbol on an English keyboard counts as a space, and so do typeset hyphens and dashes, curly quotes, « and », the ellipsis and the bullet. So "snicker-snack" gives two words.
+
+A word can't be set if it has:
+- an apostrophe, straight or curly, with a letter directly on each side, as in "don't". The ones in "’twas" and "printers'" count as spaces.
+- a digit, an accented letter or any other character that isn't from a to z, as in "r2d2" and "café".
+- more than 20 letters.
+
+A list that has such a word is refused, and the word is named.
+
 ## What's proved
 For every game, whichever code makes or changes it (src/game.stet):
 - Every letter is in the case or in exactly one waiting line, and the case never lends more than it has.

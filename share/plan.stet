@@ -1,5 +1,6 @@
 // A shop as its host types it in, and how that's read.
 import calls
+import unicode
 import ./letters { Word, longest_word }
 import ./setup { Allowance, LineWidth, PageLength, Setup, Sorts, SpaceWidth, WordList, most_words }
 
@@ -43,13 +44,10 @@ pub fn Plan.to_setup(self) -> Setup {
   }
 }
 
-// Punctuation counts as a space, so that a host can paste in a poem.
-const separators: [Str] = [",", ";", ":", ".", "!", "?", "\"", "“", "”", "(", ")", "—", "\u{a0}"]
-
 // Gives each word once, in lower case and in the order of the alphabet.
 pub fn read_words(text: Str) -> WordList {
-  var plain = text.lower_ascii(), found = Set<Word>()
-  for separator in separators { plain = plain.replace(separator, " ") }
+  plain = without_punctuation(text.lower_ascii())
+  var found = Set<Word>()
   for piece in plain.words() { found.add(Word.of(piece) else fail not_a_word(piece)) }
 
   if found.size == 0 { fail calls.invalid("Enter some words.", field: "words") }
@@ -59,6 +57,39 @@ pub fn read_words(text: Str) -> WordList {
     "That's {words.size.with_commas()} words, and the most is {most_words.with_commas()}.",
     field: "words",
   )
+}
+
+// Punctuation counts as a space, so that a host can paste in a poem. All else stays in its word, so
+// that "café" and "don't" are refused, and not cut short.
+fn without_punctuation(text: Str) -> Text {
+  chars = text.char_list()
+  var plain = ""
+  for at, char in chars {
+    is_space = is_punctuation(char) and not is_inner_apostrophe(chars, at)
+    plain.push_char(if is_space { ' ' } else { char })
+  }
+
+  plain
+}
+
+fn is_punctuation(char: Char) -> Bool {
+  is_on_keyboard = char is '!'..='/' | ':'..='@' | '['..='`' | '{'..='~' | '£' | '€' | '¬' | '¦'
+  is_dash = char is '\u{2010}'..='\u{2015}' | '\u{2212}' | '⸺' | '⸻'  // with hyphens and the minus
+  is_quote = char is '‘' | '’' | '“' | '”' | '«' | '»'
+  is_on_keyboard or is_dash or is_quote or char is '…' | '•' | '\u{a0}'  // a no-break space
+}
+
+// Between two letters, an opening quote is taken for an apostrophe that curls the wrong way.
+fn is_inner_apostrophe(chars: [Char], at: Int) -> Bool {
+  chars[at] is '\'' | '’' | '‘'
+    and 0 < at < chars.size - 1
+    and is_letter(chars[at - 1])
+    and is_letter(chars[at + 1])
+}
+
+// An accent may come as a character of its own, after its letter.
+fn is_letter(char: Char) -> Bool {
+  unicode.is_letter(char) or unicode.mark_category(char) is not none
 }
 
 fn not_a_word(piece: Str) -> calls.CallError {
