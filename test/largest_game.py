@@ -45,9 +45,10 @@ def start_server():
 
 def open_shop():
     long_words = [LETTERS[n // 676] + LETTERS[n // 26 % 26] + LETTERS[n % 26] * 18 for n in range(974)]
+    poem = "’—‘".join(long_words + list(LETTERS))
     plan = {
         "title": "Largest",
-        "words": " ".join(long_words + list(LETTERS)),
+        "words": poem + "'" * (30_000 - len(poem.encode())),
         "sorts": [{"width": 1, "supply": 99}] * 26,
         "line_width": 300,
         "min_space": 1,
@@ -56,6 +57,9 @@ def open_shop():
         "allowance": 9,
     }
     shop = call("shops/open", plan=plan)
+    saved = call("shops/plan_of", id=shop)
+    assert saved["words"].split() == sorted(long_words + list(LETTERS))
+    assert call("shops/change_plan", id=shop, change={"was": saved, "now": plan}) == saved
     call("press/start", id=shop)
     return shop
 
