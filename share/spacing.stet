@@ -18,8 +18,34 @@ pub spec fn is_level(spaces: [Int]) -> Bool {
   spaces.all(one => spaces.all(other => one - other <= 1))
 }
 
+pub spec fn is_wider_first(spaces: [Int]) -> Bool {
+  every at in 1..spaces.size { spaces[at - 1] >= spaces[at] }
+}
+
+// How wide the line would be if all of its spaces were `space`.
+spec fn width_with(setup: Setup, words: [Word], space: Int) -> Int {
+  words.sum(word => word.bytes.sum(byte => Int(setup.sorts[Int(byte) - 97].width)))
+    + max(words.size - 1, 0) * space
+}
+
+// The narrowest spaces don't overrun the width, and the widest reach it.
+pub spec fn can_fill(setup: Setup, words: [Word]) -> Bool {
+  width_with(setup, words, setup.min_space)
+    <= setup.line_width
+    <= width_with(setup, words, setup.max_space)
+}
+
 pub fn justify(setup: Setup, words: [Word]) -> Fit {
+  claim (result is :fits(_)) == can_fill(setup, words)
   claim if result is :fits(spaces) { is_justified(setup, words, spaces) and is_level(spaces) }
+  claim if result is :fits(spaces) { is_wider_first(spaces) }
+  claim if result is :too_short(by) {
+    by > 0 and width_with(setup, words, setup.max_space) + by == setup.line_width
+  }
+
+  claim if result is :too_long(by) {
+    by > 0 and width_with(setup, words, setup.min_space) - by == setup.line_width
+  }
 
   gaps = max(words.size - 1, 0)
   slack = setup.line_width - setup.type_width(words)
@@ -45,7 +71,7 @@ proof fn sum_is_bounded(spaces: [Int], least: Int, most: Int) {
 
 // Shares `slack` among the gaps. The first ones each take a unit of what doesn't divide.
 fn spread(slack: Size, gaps: Size) -> List<Int> {
-  claim result.size == gaps
+  claim result.size == gaps and is_wider_first(result)
   claim if gaps > 0 { result.sum() == slack }
   claim every space in result {
     space == slack / gaps or (space == slack / gaps + 1 and slack % gaps > 0)
