@@ -13,6 +13,11 @@ pub fn full(setup: Setup) -> Counts { setup.sorts.map(sort => Int(sort.supply)) 
 pub fn shortages(in_case: Counts, words: [Word]) -> List<Shortage> {
   claim result.is_empty()
     == (every letter in 0..letter_count { occurrences(words, letter) <= in_case[letter] })
+  claim every it in result {
+    it.wanted == occurrences(words, it.letter)
+      and it.left == in_case[it.letter]
+      and it.wanted > it.left
+  }
 
   var found = List<Shortage>()
   for letter in 0..letter_count {
@@ -33,6 +38,10 @@ pub fn describe(missing: [Shortage]) -> Text {
 pub type Stock = plenty | short | out | never_cast
 
 pub fn stock(left: Int, supply: Int) -> Stock {
+  claim (result is :never_cast) == (supply == 0)
+  claim (result is :out) == (supply != 0 and left == 0)
+  claim if supply > 0 and left > 0 { (result is :short) == (left <= supply / 3) }
+
   if supply == 0 { return :never_cast }
   if left == 0 { return :out }
   if left * 3 <= supply { :short } else { :plenty }
