@@ -35,10 +35,19 @@ pub spec fn can_fill(setup: Setup, words: [Word]) -> Bool {
     <= width_with(setup, words, setup.max_space)
 }
 
+// The room that's left for spaces divides equally among two or more of them.
+pub spec fn can_be_even(setup: Setup, words: [Word]) -> Bool {
+  words.size >= 3 and (setup.line_width - width_with(setup, words, 0)) % (words.size - 1) == 0
+}
+
 pub fn justify(setup: Setup, words: [Word]) -> Fit {
   claim (result is :fits(_)) == can_fill(setup, words)
   claim if result is :fits(spaces) { is_justified(setup, words, spaces) and is_level(spaces) }
   claim if result is :fits(spaces) { is_wider_first(spaces) }
+  claim if result is :fits(spaces) {
+    can_be_even(setup, words) == (spaces.size >= 2 and spaces.all(space => space == spaces[0]))
+  }
+
   claim if result is :too_short(by) {
     by > 0 and width_with(setup, words, setup.max_space) + by == setup.line_width
   }

@@ -4,7 +4,7 @@ import server/store
 import ../share/letters { Word, letter_count, needed, occurrences }
 import ../share/scoring { Score }
 import ../share/setup { Setup }
-import ../share/spacing { is_justified, is_level }
+import ../share/spacing { can_be_even, can_fill, is_justified, is_level, is_wider_first }
 import ../share/stage { Stage }
 import ../share/type_case { Counts, Shortage }
 
@@ -38,12 +38,50 @@ pub type Game {
     is_justified(@setup, line.words, line.spaces) and is_level(line.spaces)
   }
   claim every line in @lines { line.words.all(word => @setup.words.has(word)) }
+  // These are about how a line is accepted. They aren't asked of a saved game, so that a change to
+  // the rules won't make old games unreadable.
+  claim every method {
+    every at in old @lines.size..@lines.size { is_well_set(@lines, at) }
+  }
+  claim every method {
+    every id: Text {
+      @waiting_count(id) <= max(old @waiting_count(id), @setup.allowance)
+    }
+  }
 
 // A saved game is tested against those claims as it's read back.
 pub Game is store.Row
 
 spec fn held(lines: [Line], letter: Int) -> Int {
   lines.sum(line => occurrences(line.words, letter))
+}
+
+spec fn is_well_set(lines: [Line], at: Int) -> Bool {
+  require 0 <= at < lines.size
+
+  Line { words, spaces, score, .. } = lines[at]
+  is_wider_first(spaces)
+    and scoring.is_fair(score, words, spaces, lines[..at].flat_map(line => line.words))
+}
+
+spec fn Game.waiting_count(self, printer_id: Str) -> Int {
+  @lines[@printed..].count(line => line.printer_id == printer_id)
+}
+
+// All that a line needs to be accepted, apart from being sent with the right points.
+pub spec fn Game.can_take(self, printer_id: Str, words: [Word]) -> Bool {
+  @is_started
+    and not @is_time_called
+    and @lines.size < @setup.page_length
+    and @waiting_count(printer_id) < @setup.allowance
+    and words.all(word => @setup.words.has(word))
+    and can_fill(@setup, words)
+    and every letter in 0..letter_count { occurrences(words, letter) <= @in_case[letter] }
+}
+
+pub spec fn Game.points_for(self, words: [Word]) -> Int {
+  for_words = scoring.worth(words, @lines.flat_map(line => line.words))
+  if can_be_even(@setup, words) { for_words + for_words / 2 } else { for_words }
 }
 
 pub type Refusal =
@@ -71,6 +109,13 @@ pub fn Game.waiting(self) -> [Line] { @lines[@printed..] }
 pub fn Game.used_words(self) -> List<Word> { @lines.flat_map(line => line.words) }
 
 pub fn Game.change_setup(edit self, setup: Setup) {
+  claim succeeds == not old @is_started
+  claim if fails {
+    identical(self, old self)
+  } else {
+    @setup == setup and @lines.is_empty() and not @is_started
+  }
+
   if @is_started { fail Refusal.already_started }
   self = Game(setup)
 }
@@ -85,6 +130,14 @@ pub fn Game.call_time(edit self) {
 // Puts a line at the back of the queue, and takes its letters from the case. `points` is what its
 // printer was shown, which is out of date if a rival has just used one of its words.
 pub fn Game.set_line(edit self, printer_id: Str, words: [Word], points: Int, now: Moment) {
+  // The type's claims would all hold if every line were refused, so this says when one isn't.
+  claim succeeds == old (@can_take(printer_id, words) and points == @points_for(words))
+
+  // If only the points are wrong, the printer is told the ones that would be accepted.
+  claim if fails and old @can_take(printer_id, words) {
+    fails Refusal.worth(told) and told == @points_for(words)
+  }
+
   // A line that's refused takes nothing.
   claim if fails { identical(self, old self) }
   claim if succeeds {
@@ -101,16 +154,14 @@ pub fn Game.set_line(edit self, printer_id: Str, words: [Word], points: Int, now
   if line.score.total() != points { fail Refusal.worth(line.score.total()) }
   @in_case = List.filled_by(letter_count, letter => @in_case[letter] - needed(words, letter))
   @lines.push(line)
+  prove @lines[..@lines.size - 1] == old @lines
 }
 
 fn Game.compose(self, printer_id: Str, words: [Word], now: Moment) -> Line {
-  // The type's claims would all hold if every line were refused, so this says when one isn't.
-  claim succeeds
-    == (@stage() == :playing
-      and @waiting().count(line => line.printer_id == printer_id) < @setup.allowance
-      and words.all(word => @setup.words.has(word))
-      and spacing.justify(@setup, words) is :fits(_)
-      and every letter in 0..letter_count { occurrences(words, letter) <= @in_case[letter] })
+  claim succeeds == @can_take(printer_id, words)
+  claim if succeeds {
+    result.score.for_words + result.score.for_spacing == @points_for(words)
+  }
 
   if not @is_started { fail Refusal.not_started }
   if @stage() != :playing { fail Refusal.closed }
