@@ -48,6 +48,16 @@ pub type Game {
       @waiting_count(id) <= max(old @waiting_count(id), @setup.allowance)
     }
   }
+  // Time isn't called before the start, or the game would be over as it began.
+  claim every method {
+    if @is_time_called and not old @is_time_called { @is_started }
+  }
+  // The result of a finished game is final.
+  claim every method {
+    if old @stage() is :over {
+      @stage() is :over and @lines == old @lines and @printed == old @printed
+    }
+  }
 
 // A saved game is tested against those claims as it's read back.
 pub Game is store.Row
@@ -99,6 +109,19 @@ pub type Refusal =
 pub fn Game.new(setup: Setup) -> Game { Game { setup, in_case: type_case.full(setup) } }
 
 pub fn Game.stage(self) -> Stage {
+  spec is_closed = @is_time_called or @lines.size == @setup.page_length
+  claim match result {
+    :preparing => not @is_started
+    :playing => @is_started and not is_closed
+    :last_call => @is_started and is_closed and @printed < @lines.size
+    :over => @is_started and is_closed and @printed == @lines.size
+  }
+
+  // A game never ends with type still locked up.
+  claim if result is :over {
+    every letter in 0..letter_count { @in_case[letter] == @setup.sorts[letter].supply }
+  }
+
   if not @is_started { return :preparing }
   if not @is_time_called and @lines.size < @setup.page_length { return :playing }
   if @printed < @lines.size { :last_call } else { :over }
@@ -120,9 +143,17 @@ pub fn Game.change_setup(edit self, setup: Setup) {
   self = Game(setup)
 }
 
-pub fn Game.start(edit self) { @is_started = true }
+pub fn Game.start(edit self) {
+  claim identical(self, Game { ..old self, is_started: true })
+  claim if not old @is_started and not old @is_time_called { @stage() is :playing }
+
+  @is_started = true
+}
 
 pub fn Game.call_time(edit self) {
+  claim succeeds == old @is_started
+  claim identical(self, Game { ..old self, is_time_called: succeeds or old @is_time_called })
+
   if not @is_started { fail Refusal.not_started }
   @is_time_called = true
 }
@@ -202,4 +233,17 @@ pub fn Game.print(edit self, number: Int) {
   words = @lines[@printed].words
   @in_case = List.filled_by(letter_count, letter => @in_case[letter] + needed(words, letter))
   @printed += 1
+}
+
+// No game can get stuck, even if the case can't fill another line. Nothing calls this.
+pub fn can_be_finished(take game: Game) -> Bool fails nothing {
+  claim result
+
+  game.start()
+  game.call_time() catch _ { return false }
+  for number in game.printed + 1..=game.lines.size {
+    game.print(number) catch _ { return false }
+  }
+
+  game.stage() is :over
 }
