@@ -60,3 +60,28 @@ fn moves_on(was: Game, now: Game) -> Bool {
       and now.printed >= was.printed
       and (now.is_time_called or not was.is_time_called))
 }
+
+fn prints_one_at_most(was: Game, now: Game) -> Bool {
+  now.printed - was.printed <= 1 and now.printed <= was.lines.size
+}
+
+// A full page isn't tested for, since a Game's own claims limit its lines.
+fn sets_one_in_time(was: Game, now: Game) -> Bool {
+  added = now.lines.size - was.lines.size
+  added <= 0
+    or (added == 1 and was.is_started and not was.is_time_called and not now.is_time_called)
+}
+
+fn deletes_no_game_under_way(before: State, after: State) -> Bool {
+  after.shops.all_changes(before.shops, (_, was, now) => {
+    (some(stored), none) = (was, now) else return true
+    shop = stored.read(private_rows.read_as(stored.owner)) else return false
+    not shop.game.is_started or has_ended(shop.game)
+  })
+}
+
+fn has_ended(game: Game) -> Bool {
+  game.is_started
+    and game.printed == game.lines.size
+    and (game.is_time_called or game.printed == game.setup.page_length)
+}

@@ -112,5 +112,23 @@ pub State is saved_state.Stored {
       all_edits(before, after, (_, was, now) => moves_on(was.game, now.game)),
     )
     proved require kept_order
+
+    kept_queue = tx.keeps_rule(
+      "lines are printed one at a time, and only from the queue",
+      all_edits(before, after, (_, was, now) => prints_one_at_most(was.game, now.game)),
+    )
+    proved require kept_queue
+
+    kept_time = tx.keeps_rule(
+      "lines are set one at a time, and only while the game is in play",
+      all_edits(before, after, (_, was, now) => sets_one_in_time(was.game, now.game)),
+    )
+    proved require kept_time
+
+    kept_game = tx.keeps_rule(
+      "a shop isn't deleted while its game is under way",
+      deletes_no_game_under_way(before, after),
+    )
+    proved require kept_game
   }
 }

@@ -3,14 +3,28 @@
 
 import ../share/setup { Setup, small_setup }
 
-// Ann hosts the shop "s", and Bo is a printer there, with one line printed and one waiting.
-fn sample_state() -> State {
-  var sample = State {}, game = game_with(["bo", "bo"])
-  game.print(1)
-  sample.save_shop("s", Shop { title: "Shop", code: "CODE", game })
+// Ann hosts the shop "s", and Bo is a printer there.
+pub fn state_with(game: Game) -> State {
+  var sample = State {}
+  sample.save_shop("s", shop_with(game))
   sample.seats.put(("s", "ann"), :host)
   sample.seats.put(("s", "bo"), :printer)
   sample
+}
+
+fn shop_with(game: Game) -> Shop { Shop { title: "Shop", code: "CODE", game } }
+
+// Bo has one line printed and one waiting.
+fn sample_game() -> Game { with_printed(1, game_with(["bo", "bo"])) }
+
+fn with_printed(count: Int, take game: Game) -> Game {
+  for number in game.printed + 1..=count { game.print(number) }
+  game
+}
+
+fn with_time_called(take game: Game) -> Game {
+  game.call_time()
+  game
 }
 
 // A game in which these printers have each set a line, in this order.
@@ -30,17 +44,24 @@ fn game_with(printer_ids: [Str], setup: Setup = small_setup()) -> Game {
 }
 
 // Whether `user_id` may replace the sample's game with this one, once its first lines are printed.
-fn may_save(user_id: Str, take game: Game, printed: Int = 1) -> Bool {
-  for number in 1..=printed { game.print(number) }
-  is_allowed(user_id, current => current.save_shop("s", Shop { title: "Shop", code: "CODE", game }))
+fn may_save(user_id: Str, game: Game, printed: Int = 1) -> Bool {
+  rule_against(user_id, sample_game(), with_printed(printed, game)) is none
+}
+
+fn rule_against(user_id: Str, was: Game, now: Game) -> Text? {
+  broken_rule(user_id, was, make_edit: current => current.save_shop("s", shop_with(now)))
 }
 
 fn is_allowed(user_id: Str, role: Int = 0, make_edit: fn(edit State)) -> Bool {
-  before = sample_state()
+  broken_rule(user_id, sample_game(), role, make_edit) is none
+}
+
+fn broken_rule(user_id: Str, game: Game, role: Int = 0, make_edit: fn(edit State)) -> Text? {
+  before = state_with(game)
   var after = copy before, tx = saved_state.fake_tx(user_id, Moment.epoch(), role)
   make_edit(edit after)
   saved_state.run_rules(before, after, edit tx)
-  tx.broken_rule is none
+  "{try tx.broken_rule}"
 }
 
 test "only staff can set someone else's name" {
@@ -72,6 +93,18 @@ test "all that a printer can do to a shop is set lines" {
   var stopped = game_with(["bo", "bo"])
   stopped.call_time()
   expect may_save("ann", stopped) and not may_save("bo", stopped)
+
+  waiting = Game(small_setup())
+  for now in [game_with([]), Game(Setup { ..small_setup(), page_length: 9 })] {
+    expect rule_against("ann", waiting, now) is none
+      and rule_against("bo", waiting, now) is not none
+  }
+
+  shop = shop_with(sample_game())
+  for now in [Shop { ..shop, title: "Bo's" }, Shop { ..shop, code: "OTHER" }] {
+    expect is_allowed("ann", current => current.save_shop("s", now))
+    expect not is_allowed("bo", current => current.save_shop("s", now))
+  }
 }
 
 test "a line is set in its printer's own name, and never changes" {
@@ -87,11 +120,54 @@ test "a game that has started keeps its setup, and never goes back" {
   }))
 
   expect not may_save("ann", game_with(["bo", "bo"]), printed: 0)
+  expect rule_against("ann", with_time_called(sample_game()), sample_game()) is not none
+  expect rule_against("ann", game_with([]), Game(small_setup())) is not none
+}
+
+test "lines are printed one at a time, and only from the queue" {
+  rule = "lines are printed one at a time, and only from the queue"
+  queued = game_with(["bo", "bo"])
+  expect rule_against("ann", queued, with_printed(1, queued)) is none
+  expect rule_against("ann", queued, with_printed(2, queued)) == rule
+  expect rule_against("ann", game_with([]), with_printed(1, game_with(["ann"]))) == rule
+}
+
+test "lines are set one at a time, and only while the game is in play" {
+  rule = "lines are set one at a time, and only while the game is in play"
+  (empty, one_line) = (game_with([]), game_with(["ann"]))
+  expect rule_against("ann", empty, one_line) is none
+  expect rule_against("ann", empty, game_with(["ann", "ann"])) == rule
+  expect rule_against("ann", Game(small_setup()), one_line) == rule
+  expect rule_against("ann", with_time_called(empty), with_time_called(one_line)) == rule
+  expect rule_against("ann", empty, with_time_called(one_line)) == rule
+}
+
+fn delete_shop(edit current: State) {
+  current.shops.remove("s")
+  for user_id in ["ann", "bo"] { current.seats.remove(("s", user_id)) }
 }
 
 test "only its host can delete a shop" {
-  expect is_allowed("ann", current => current.shops.remove("s"))
-  expect not is_allowed("bo", current => current.shops.remove("s"))
+  finished = with_printed(2, with_time_called(sample_game()))
+  expect broken_rule("ann", finished, make_edit: delete_shop) is none
+  expect broken_rule("bo", finished, make_edit: delete_shop) is not none
+}
+
+test "a shop isn't deleted while its game is under way" {
+  one_line = game_with(["bo"], setup: Setup { ..small_setup(), page_length: 1 })
+  for game in [
+    game_with([]),
+    with_printed(2, sample_game()),
+    with_time_called(sample_game()),
+    copy one_line,
+  ] {
+    expect broken_rule("ann", game, make_edit: delete_shop)
+      == "a shop isn't deleted while its game is under way"
+  }
+
+  for game in [Game(small_setup()), with_time_called(game_with([])), with_printed(1, one_line)] {
+    expect broken_rule("ann", game, make_edit: delete_shop) is none
+  }
 }
 
 test "a new shop has no lines" {
