@@ -85,3 +85,30 @@ fn has_ended(game: Game) -> Bool {
     and game.printed == game.lines.size
     and (game.is_time_called or game.printed == game.setup.page_length)
 }
+
+fn seats_follow_shops(before: State, after: State, actor_id: Str) -> Bool {
+  after.shops.all_changes(before.shops, (id, was, now) => {
+    if now is none { return after.seats.count_under(id) == 0 }
+    was is not none or after.is_host(actor_id, id)
+  })
+}
+
+fn joins_in_time(before: State, after: State) -> Bool {
+  after.seats.all_changes(before.seats, ((shop_id, _), was, now) => {
+    if was is not none or now is none { return true }
+    after.saved_shop(shop_id) is some(shop) and not has_ended(shop.game)
+  })
+}
+
+fn removals_change_code(before: State, after: State, actor_id: Str) -> Bool {
+  after.seats.all_changes(before.seats, ((shop_id, user_id), _, seat) => {
+    if seat is not none or user_id == actor_id { return true }
+    now = after.saved_shop(shop_id) else return true
+    before.saved_shop(shop_id) is some(was) and was.code != now.code
+  })
+}
+
+fn State.saved_shop(self, id: Str) -> Shop? {
+  stored = try @shops.get(id)
+  try stored.read(private_rows.read_as(stored.owner))
+}

@@ -83,5 +83,5 @@ export mutation delete(user: User, edit db: State, id: Text) {
   }
 
   db.shops.remove(id)
-  for key in db.seats.all().under(id).keys() { db.seats.remove(key) }
+  _ = db.seats.remove_range(:under(id))
 }

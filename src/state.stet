@@ -130,5 +130,23 @@ pub State is saved_state.Stored {
       deletes_no_game_under_way(before, after),
     )
     proved require kept_game
+
+    kept_people = tx.keeps_rule(
+      "a shop opens with its host, and its seats go when it does",
+      seats_follow_shops(before, after, tx.user_id),
+    )
+    proved require kept_people
+
+    kept_door = tx.keeps_rule(
+      "people only join a shop that's there, until its game is over",
+      joins_in_time(before, after),
+    )
+    proved require kept_door
+
+    // This can't be proved, since a random code could be the same as the old one.
+    tx.guard_rule(
+      "removing someone changes the shop's code",
+      removals_change_code(before, after, tx.user_id),
+    )
   }
 }

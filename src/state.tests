@@ -76,9 +76,35 @@ test "a shop's founder is its one host, and only they can remove someone else" {
   expect not is_allowed("cy", current => current.seats.put(("s", "cy"), :host))
   expect not is_allowed("bo", current => current.seats.put(("s", "bo"), :host))
 
-  expect is_allowed(each("ann", "bo"), current => current.seats.remove(("s", "bo")))
-  expect not is_allowed("cy", current => current.seats.remove(("s", "bo")))
+  recoded = Shop { ..shop_with(sample_game()), code: "OTHER" }
+  expect is_allowed("ann", current => {
+    current.seats.remove(("s", "bo"))
+    current.save_shop("s", recoded)
+  })
+
+  expect is_allowed("bo", current => current.seats.remove(("s", "bo")))
+  expect broken_rule("cy", sample_game(), make_edit: current => current.seats.remove(("s", "bo")))
+    == "a shop's founder is its one host, and only they can remove someone else"
   expect not is_allowed("ann", current => current.seats.remove(("s", "ann")))
+}
+
+test "removing someone changes the shop's code" {
+  expect broken_rule("ann", sample_game(), make_edit: current => current.seats.remove(("s", "bo")))
+    == "removing someone changes the shop's code"
+}
+
+test "people only join a shop that's there, until its game is over" {
+  rule = "people only join a shop that's there, until its game is over"
+  last_call = with_time_called(sample_game())
+  for game in [Game(small_setup()), sample_game(), copy last_call] {
+    expect rule_against_joining(game, "s") is none and rule_against_joining(game, "t") == rule
+  }
+
+  expect rule_against_joining(with_printed(2, last_call), "s") == rule
+}
+
+fn rule_against_joining(game: Game, shop_id: Str) -> Text? {
+  broken_rule("cy", game, make_edit: current => current.seats.put((shop_id, "cy"), :printer))
 }
 
 test "only the people in a shop can change it" {
@@ -170,11 +196,27 @@ test "a shop isn't deleted while its game is under way" {
   }
 }
 
+fn open_shop(edit current: State, game: Game) {
+  current.save_shop("t", Shop { title: "New", code: "OTHER", game })
+  current.seats.put(("t", "cy"), :host)
+}
+
 test "a new shop has no lines" {
-  shop = Shop { title: "New", code: "OTHER", game: Game(small_setup()) }
-  expect is_allowed("cy", current => current.save_shop("t", shop))
-  expect not is_allowed("cy", current => current.save_shop("t", Shop {
-    ..shop,
-    game: game_with(["bo"]),
-  }))
+  expect is_allowed("cy", current => open_shop(edit current, Game(small_setup())))
+  expect not is_allowed("cy", current => open_shop(edit current, game_with(["bo"])))
+}
+
+test "a shop opens with its host, and its seats go when it does" {
+  (rule, game) = ("a shop opens with its host, and its seats go when it does", Game(small_setup()))
+  hostless = broken_rule("cy", game, make_edit: current => {
+    open_shop(edit current, game)
+    current.seats.remove(("t", "cy"))
+  })
+
+  seat_left = broken_rule("ann", game, make_edit: current => {
+    current.shops.remove("s")
+    current.seats.remove(("s", "ann"))
+  })
+
+  expect hostless == rule and seat_left == rule
 }
