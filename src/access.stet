@@ -24,6 +24,16 @@ pub fn may(db: State, user: User, shop_id: Str, action: Action) -> Bool {
 pub fn shop(db: State, user: User, id: Str, action: Action) -> Shop {
   claim if succeeds { db.seats.row((id, user.id)) is not none }
   claim if succeeds and action is :run { db.seats.row((id, user.id)) == some(:host) }
+  claim if succeeds { db.shop_at(id) is some(saved) and identical(result, saved) }
+
+  // Nobody is kept from what their seat allows.
+  claim if db.shop_at(id) is not none {
+    match db.seats.row((id, user.id)) {
+      some(:host) => succeeds == (action is not :leave)
+      some(:printer) => succeeds == (action is not :run)
+      none => fails
+    }
+  }
 
   seat = db.seats.get((id, user.id)) else fail not_in_shop()
   if refusal(seat, action) is some(reason) { fail calls.forbidden(reason) }
@@ -52,7 +62,17 @@ pub fn shop_ids(db: State, user: User) -> List<Text> {
 // All that a code shows of its shop to someone who hasn't joined.
 pub data Invitation { shop_id: Text, title: Text, stage: Stage }
 
+// Whether this is the shop's present code, however it's typed.
+pub spec fn is_code_of(db: State, shop_id: Str, code: Str) -> Bool {
+  db.shop_at(shop_id) is some(saved) and codes.fingerprint(saved.code) == codes.fingerprint(code)
+}
+
 pub fn invitation(db: State, code: Str) -> Invitation {
+  claim if succeeds { is_code_of(db, result.shop_id, code) }
+  claim every id: Text {
+    if is_code_of(db, id, code) { succeeds and result.shop_id == id }
+  }
+
   (shop_id, stored) = db.shops.find(it => it.code, codes.fingerprint(code)) else fail unknown_code()
   found = stored.read(private_rows.read_as(shop_id)) else fail unknown_code()
   Invitation { shop_id, title: found.title, stage: found.game.stage() }

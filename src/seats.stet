@@ -13,6 +13,27 @@ export query invitation(_user: User, db: State, code: Text) -> Invitation {
 
 // Returns the shop's id. Someone who is there already keeps the seat that they have.
 export mutation join(user: User, edit db: State, code: Text) -> Text {
+  claim if succeeds {
+    access.is_code_of(old db, result, code) and db.seats.row((result, user.id)) is not none
+  }
+
+  // Nobody gets a seat in any shop but by its own code.
+  claim every id: Text {
+    every user_id: Text {
+      db.seats.row((id, user_id)) == old db.seats.row((id, user_id))
+        or (user_id == user.id and access.is_code_of(old db, id, code))
+    }
+  }
+
+  // The code works until the game is over.
+  claim every id: Text {
+    if access.is_code_of(old db, id, code)
+        and (old db).shop_at(id) is some(shop)
+        and shop.game.stage() is not :over {
+      succeeds
+    }
+  }
+
   Invitation { shop_id, stage, .. } = access.invitation(db, code)
   if access.may(db, user, shop_id, :see) { return shop_id }
   if stage is :over { fail calls.invalid("That game has finished.") }

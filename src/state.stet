@@ -51,6 +51,12 @@ pub State is store.Tables
 
 pub fn State.save_shop(edit self, id: Str, take shop: Shop) { @shops.put(id, Private(id, shop)) }
 
+// For claims. It's never built, so it gives no code a way into a shop.
+pub spec fn State.shop_at(self, id: Str) -> Shop? {
+  stored = try @shops.row(id)
+  try stored.read(private_rows.read_as(id))
+}
+
 pub const database = saved_state.Database<State>.new()
 
 // Users sign in with an email address that they've shown is theirs. Their session is in a cookie.
