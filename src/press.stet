@@ -1,13 +1,17 @@
 // Playing a game. Each of these is one transaction, so rivals who want the same letter take turns.
+// A server that refused everything would keep State.rules, so the claims say when each one works.
 import calls { CallError }
 import server/backend { Now, User }
 import ../share/letters { Word }
 import ../share/type_case
 import ./access
-import ./game { Refusal }
+import ./game { Game, Refusal }
 import ./state { State }
 
 export mutation start(user: User, edit db: State, id: Text) {
+  claim if game_in(old db, id) is not none { succeeds == hosts(old db, user, id) }
+  claim if succeeds { game_in(db, id) is some(game) and game.is_started }
+
   var shop = access.shop(db, user, id, :run)
   shop.game.start()
   db.save_shop(id, shop)
@@ -22,22 +26,56 @@ export mutation set_line(
   words: List<Word>,
   points: Int,
 ) {
+  claim if game_in(old db, id) is some(game) {
+    succeeds
+      == (old db.seats.row((id, user.id)) is not none
+        and game.can_take(user.id, words)
+        and points == game.points_for(words))
+  }
+
+  claim if succeeds {
+    game_in(old db, id) is some(was)
+      and game_in(db, id) is some(game)
+      and game.lines.last() is some(added)
+      and game.lines == was.lines + [added]
+      and added.words == words
+      and added.score.for_words + added.score.for_spacing == points
+      and game.printed == was.printed
+  }
+
   var shop = access.shop(db, user, id, :set_line)
   shop.game.set_line(user.id, words, points, now) catch refusal { fail explain(refusal) }
   db.save_shop(id, shop)
 }
 
 export mutation print(user: User, edit db: State, id: Text, number: Int) {
+  claim if game_in(old db, id) is some(game) {
+    succeeds
+      == (hosts(old db, user, id) and number == game.printed + 1 and number <= game.lines.size)
+  }
+
+  claim if succeeds { game_in(db, id) is some(game) and game.printed == number }
+
   var shop = access.shop(db, user, id, :run)
   shop.game.print(number) catch refusal { fail explain(refusal) }
   db.save_shop(id, shop)
 }
 
 export mutation call_time(user: User, edit db: State, id: Text) {
+  claim if game_in(old db, id) is some(game) {
+    succeeds == (hosts(old db, user, id) and game.is_started)
+  }
+
+  claim if succeeds { game_in(db, id) is some(game) and game.is_time_called }
+
   var shop = access.shop(db, user, id, :run)
   shop.game.call_time() catch refusal { fail explain(refusal) }
   db.save_shop(id, shop)
 }
+
+spec fn game_in(db: State, id: Str) -> Game? { db.shop_at(id)?.game }
+
+spec fn hosts(db: State, user: User, id: Str) -> Bool { db.seats.row((id, user.id)) == some(:host) }
 
 pub fn explain(refusal: Refusal) -> CallError {
   reason: Text = match refusal {

@@ -8,7 +8,7 @@ import ../share/stage { Stage }
 import ../share/type_case { Counts }
 import ./access
 import ./account
-import ./game { Game }
+import ./game { Game, Line }
 import ./standings
 import ./state { Shop, State }
 
@@ -49,6 +49,15 @@ pub data ShopView {
 }
 
 export query get(user: User, db: State, id: Text) -> ShopView {
+  claim if succeeds {
+    db.shop_at(id) is some(Shop { game, .. })
+      and result.stage == game.stage()
+      and result.setup == game.setup
+      and result.in_case == game.in_case
+      and shows(result.printed, game.lines[..game.printed], 0, user)
+      and shows(result.waiting, game.lines[game.printed..], game.printed, user)
+  }
+
   Shop { title, code, game } = access.shop(db, user, id, :see)
   lines = shown_lines(db, user, game)
   ShopView {
@@ -65,7 +74,20 @@ export query get(user: User, db: State, id: Text) -> ShopView {
   }
 }
 
+// `earlier` is how many lines come before these on the page.
+spec fn shows(shown: [ShownLine], lines: [Line], earlier: Int, user: User) -> Bool {
+  shown.size == lines.size and every at, line in lines {
+    shown[at].number == earlier + at + 1
+      and shown[at].is_mine == (line.printer_id == user.id)
+      and shown[at].words == line.words
+      and shown[at].spaces == line.spaces
+      and shown[at].score == line.score
+  }
+}
+
 fn shown_lines(db: State, user: User, game: Game) -> List<ShownLine> {
+  claim shows(result, game.lines, 0, user)
+
   var shown = List<ShownLine>()
   for at, line in game.lines {
     shown.push(ShownLine {
