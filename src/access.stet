@@ -56,6 +56,8 @@ pub fn seats(db: State, user: User, shop_id: Str) -> Map<Text, Seat> {
 
 // Newest first.
 pub fn shop_ids(db: State, user: User) -> List<Text> {
+  claim every id in result { db.seats.row((id, user.id)) is not none }
+
   db.seats.all_with_key(it => it.user, user.id).reversed().map(row => row.key().0)
 }
 

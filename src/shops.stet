@@ -27,7 +27,7 @@ export query mine(user: User, db: State) -> List<ListedShop> {
   access.shop_ids(db, user).map(id => listed(db, user, id))
 }
 
-fn listed(db: State, user: User, id: Str) -> ListedShop {
+pub fn listed(db: State, user: User, id: Str) -> ListedShop {
   Shop { title, game, .. } = access.shop(db, user, id, :see)
   ListedShop {
     id,
