@@ -1,0 +1,226 @@
+// A shop as NOTES.md describes it, written as plainly as can be. It calls none of the app's sums,
+// so that a mistake can't be in both. Ann hosts.
+import random
+import ../share/letters { Word }
+import ../share/setup { Setup, small_setup }
+import ../share/stage { Stage }
+
+pub type Person = ann | bo | cy
+
+// `join` has the code as it was after that many removals.
+pub type Move =
+  | join(removals: Int)
+  | leave
+  | remove(Person)
+  | start
+  | set_line(words: List<Word>, points: Int)
+  | print(number: Int)
+  | call_time
+  | delete
+
+pub data Turn { by: Person, move: Move }
+pub data ModelLine { by: Text, words: List<Word>, spaces: List<Int>, points: Int }
+
+pub data Row {
+  place: Int,
+  name: Text,
+  has_left: Bool,
+  lines: Int,
+  points: Int,
+  points_waiting: Int,
+}
+
+pub data Model {
+  setup: Setup = small_setup(),
+  seated: List<Person> = [:ann, :bo, :cy],
+  printed: List<ModelLine> = [],
+  waiting: List<ModelLine> = [],
+  removals: Int = 0,
+  is_started: Bool = false,
+  is_time_called: Bool = false,
+}
+
+// Each is part of a refusal's message. If several apply, the server may give any of them.
+pub fn Model.reasons_against(self, turn: Turn) -> List<Text> {
+  (is_seated, stage) = (@seated.has(turn.by), @stage())
+  if turn.move is :join(removals) {
+    if removals != @removals or @seated.is_empty() { return ["No shop has that code."] }
+    return reason_if(stage is :over and not is_seated, "That game has finished.")
+  }
+
+  if not is_seated { return ["You aren't in this shop"] }
+  if turn.by is not :ann and turn.move is not :leave | :set_line(_, _) { return ["Only the host"] }
+
+  match turn.move {
+    :join(_) | :start => []
+    :leave => reason_if(turn.by is :ann, "A host can't leave")
+    :remove(person) => reason_if(person is :ann, "A host can't leave")
+    :set_line(words, points) => @reasons_against_line(turn.by, words, points)
+    :print(number) => reason_if(@waiting.is_empty() or number != @printed.size + 1, "isn't next")
+    :call_time => reason_if(stage is :preparing, "hasn't started")
+    :delete => reason_if(stage is :playing | :last_call, "under way")
+  }
+}
+
+fn Model.reasons_against_line(self, by: Person, words: [Word], points: Int) -> List<Text> {
+  reasons = reason_if(@stage() is :preparing, "hasn't started")
+    + reason_if(@stage() is :last_call | :over, "isn't taking any more lines")
+    + reason_if(@waiting.count(line => line.by == by.name) >= @setup.allowance, "lines waiting")
+    + reason_if(words.any(word => not @setup.words.has(word)), "isn't on this shop's word list")
+    + reason_if(@width(words, @spaces(words)) < @setup.line_width, "too short")
+    + reason_if(@width(words, @spaces(words)) > @setup.line_width, "too long")
+    + reason_if(@case_after(words).any(left => left < 0), "Out of sorts")
+
+  if not reasons.is_empty() { return reasons }
+  reason_if(points != @points(words), "now worth {@points(words)} point")
+}
+
+fn reason_if(applies: Bool, reason: Str) -> List<Text> {
+  if applies { [reason] } else { [] }
+}
+
+pub fn Model.take_turn(edit self, turn: Turn) {
+  if not @reasons_against(turn).is_empty() { return }
+
+  match turn.move {
+    :join(_) => if not @seated.has(turn.by) { @seated.push(turn.by) }
+    :leave => @seated.retain(other => other != turn.by)
+    :remove(person) => {
+      @seated.retain(other => other != person)
+      @removals += 1
+    }
+    :start => @is_started = true
+    :set_line(words, points) =>
+      @waiting.push(ModelLine { by: turn.by.name, words, spaces: @spaces(words), points })
+    :print(_) => @printed.push(@waiting.remove(0))
+    :call_time => @is_time_called = true
+    :delete => @seated.clear()
+  }
+}
+
+pub fn Model.stage(self) -> Stage {
+  is_closed = @is_time_called or @printed.size + @waiting.size == @setup.page_length
+  match (@is_started, is_closed, @waiting.is_empty()) {
+    (false, _, _) => :preparing
+    (true, false, _) => :playing
+    (true, true, false) => :last_call
+    (true, true, true) => :over
+  }
+}
+
+// What's left of each letter once the waiting lines and these words have taken theirs.
+pub fn Model.case_after(self, words: [Word]) -> List<Int> {
+  var left = @setup.sorts.map(sort => Int(sort.supply))
+  for word in @waiting.flat_map(line => line.words) + words {
+    for byte in word.bytes { left[byte - 'a'] -= 1 }
+  }
+
+  left
+}
+
+// Starts with the narrowest spaces, and widens each in turn until the line is full or none can
+// grow.
+fn Model.spaces(self, words: [Word]) -> List<Int> {
+  var spaces = List.filled(max(words.size - 1, 0), Int(@setup.min_space))
+  for _ in @setup.min_space..@setup.max_space {
+    for at in 0..spaces.size {
+      if @width(words, spaces) < @setup.line_width { spaces[at] += 1 }
+    }
+  }
+
+  spaces
+}
+
+fn Model.width(self, words: [Word], spaces: [Int]) -> Int {
+  words.join("").bytes.sum(byte => Int(@setup.sorts[byte - 'a'].width)) + spaces.sum()
+}
+
+pub fn Model.points(self, words: [Word]) -> Int {
+  var used = Set.of((@printed + @waiting).flat_map(line => line.words)), points = 0
+  for word in words {
+    if used.add(word) { points += word.size * word.size }
+  }
+
+  if words.size >= 3 and Set.of(@spaces(words)).size == 1 { points * 3 / 2 } else { points }
+}
+
+// By place, and then by name.
+pub fn Model.rows(self) -> List<Row> {
+  listed = Person.all.filter(person => {
+    @seated.has(person) or (@printed + @waiting).any(line => line.by == person.name)
+  })
+
+  best_first = listed.map(person => points_of(person, @printed)).sorted().reversed()
+  rows = listed.map(person => Row {
+    place: 1 + (best_first.find(points_of(person, @printed)) else panic("it's in the list")),
+    name: person.name,
+    has_left: not @seated.has(person),
+    lines: @printed.count(line => line.by == person.name),
+    points: points_of(person, @printed),
+    points_waiting: points_of(person, @waiting),
+  })
+
+  rows.sorted_by(row => (row.place, row.name[..]))
+}
+
+fn points_of(person: Person, lines: [ModelLine]) -> Int {
+  lines.sum(line => if line.by == person.name { line.points } else { 0 })
+}
+
+// Few random moves would get a game anywhere, so most of these are ones that could work.
+pub fn Model.draw_turn(self, edit rng: random.Rng) -> Turn {
+  anyone = Person.all[rng.below(3)]
+  host = if rng.below(6) == 0 { anyone } else { Person.ann }
+  slip = if rng.below(8) == 0 { rng.below(2) * 2 - 1 } else { 0 }
+  if not @is_started and rng.below(3) == 0 { return Turn { by: host, move: :start } }
+
+  match rng.below(32) {
+    0 => Turn { by: host, move: :call_time }
+    1 => Turn { by: host, move: :delete }
+    2 => Turn { by: host, move: :start }
+    3 => Turn { by: host, move: :remove(Person.all[rng.below(3)]) }
+    4..=5 => Turn { by: anyone, move: :leave }
+    6..=9 => Turn { by: anyone, move: :join(if rng.below(3) == 0 { 0 } else { @removals }) }
+    10..=16 => Turn { by: host, move: :print(@printed.size + 1 + slip) }
+    else => {
+      words = @draw_line(edit rng)
+      Turn { by: anyone, move: :set_line(words, @points(words) + slip) }
+    }
+  }
+}
+
+// Adds words until they reach the margin, so that most lines fit or only just miss.
+pub fn Model.draw_line(self, edit rng: random.Rng) -> List<Word> {
+  var words = List<Word>()
+  while @width(words, @spaces(words)) < @setup.line_width and rng.below(30) > 0 {
+    words.push(if rng.below(40) == 0 { "kin" } else { @setup.words[rng.below(@setup.words.size)] })
+    if @width(words, @spaces(words)) > @setup.line_width and rng.below(4) > 0 { _ = words.pop() }
+  }
+
+  words
+}
+
+// If the draws stopped reaching the end of a game, the tests that use them would still pass.
+test "drawn games end in both ways, with ties, and meet every refusal" {
+  var rng = random.new(1), seen = Set<Text>()
+  for _ in 0..20 {
+    var model = Model {}
+    for _ in 0..40 {
+      turn = model.draw_turn(edit rng)
+      for reason in model.reasons_against(turn) {
+        seen.add(if reason.starts_with("now worth") { "now worth" } else { reason })
+      }
+
+      model.take_turn(turn)
+    }
+
+    if model.stage() is :over {
+      seen.add(if model.printed.size == 4 { "full" } else { "time" })
+    }
+
+    if model.rows().count(row => row.place == 2) == 2 { seen.add("tie") }
+  }
+
+  expect seen.has("full") and seen.has("time") and seen.has("tie")
+  expect seen.size == 3 + 15  // The model has 15 reasons to refuse.
+}

@@ -1,0 +1,113 @@
+// Plays drawn games against the server, and compares each reply and each view with model.tests.
+import random
+import server/scenarios { Reply, TestClient, kill, start }
+import ../share/plan { small_plan }
+import ./account { joined }
+import ./main { play }
+import ./model { Model, ModelLine, Person, Row, Turn }
+import ./seats { code_of, id_of, take_seat }
+import ./shop_view { ShopView, ShownLine, seen_by }
+import ./shops
+import ./press
+
+// A shop on the server. The clients and their ids are in Person's order, and `codes` has each code
+// that the shop has had.
+pub data Served { id: Text, clients: List<TestClient>, user_ids: List<Text>, codes: List<Text> }
+
+pub fn everyone() -> List<TestClient> { Person.all.map(person => joined(person.name)) }
+
+pub fn open_shop(clients: [TestClient], model: Model) -> Served {
+  ann = clients[0]
+  id = ann.send(Server.shops.open(plan.from_setup("Test Press", model.setup)))
+  for newcomer in clients[1..] { take_seat(newcomer, ann, id) }
+  user_ids = Person.all.map(person => id_of(person.name, ann, id))
+  Served { id, clients, user_ids, codes: [code_of(ann, id)] }
+}
+
+pub fn Served.post(self, turn: Turn) -> Reply {
+  client = @clients[Int(turn.by)]
+  match turn.move {
+    :join(removals) => client.post_call(Server.seats.join(@codes[removals]))
+    :leave => client.post_call(Server.seats.leave(@id))
+    :remove(person) => client.post_call(Server.seats.dismiss(@id, @user_ids[Int(person)]))
+    :start => client.post_call(Server.press.start(@id))
+    :set_line(words, points) => client.post_call(Server.press.set_line(@id, words, points))
+    :print(number) => client.post_call(Server.press.print(@id, number))
+    :call_time => client.post_call(Server.press.call_time(@id))
+    :delete => client.post_call(Server.shops.delete(@id))
+  }
+}
+
+// None if they aren't in the shop.
+pub fn Served.view(edit self, person: Person) -> ShopView? {
+  shop = @clients[Int(person)].send(Server.shop_view.get(@id)) catch refusal {
+    expect refusal.kind is :not_found
+    return none
+  }
+
+  if not @codes.has(shop.code) { @codes.push(shop.code) }
+  shop
+}
+
+pub fn explains_reply(model: Model, turn: Turn, reply: Reply) -> Bool {
+  reasons = model.reasons_against(turn)
+  if reasons.is_empty() { return reply.status() == 200 }
+  400 <= reply.status() < 500 and reasons.any(reason => reply.contains(reason))
+}
+
+pub fn explains_view(model: Model, viewer: Person, view: ShopView?) -> Bool {
+  shop = view else return not model.seated.has(viewer)
+  rows = shop.printers.map(it => Row {
+    place: it.place,
+    name: it.name,
+    has_left: it.has_left,
+    lines: it.lines,
+    points: it.points,
+    points_waiting: it.points_waiting,
+  })
+
+  model.seated.has(viewer)
+    and shop.may_run == (viewer is :ann)
+    and shop.stage == model.stage()
+    and shop.in_case == model.case_after([])
+    and shop.printed.map(as_model_line) == model.printed
+    and shop.waiting.map(as_model_line) == model.waiting
+    and shop.printers.all(
+      it => it.is_me == (it.name == viewer.name) and it.is_host == (it.name == "ann")
+    )
+    and rows.map(row => row.place) == model.rows().map(row => row.place)
+    and rows.sorted_by(row => (row.place, row.name[..])) == model.rows()
+}
+
+fn as_model_line(line: ShownLine) -> ModelLine {
+  points = line.score.for_words + line.score.for_spacing
+  ModelLine { by: line.printer, words: line.words, spaces: line.spaces, points }
+}
+
+pub fn take_turn(edit served: Served, edit model: Model, turn: Turn) {
+  expect explains_reply(model, turn, served.post(turn))
+  model.take_turn(turn)
+  expect explains_view(model, :ann, served.view(:ann))
+}
+
+test "the server plays drawn games as the model does, through restarts" (seed: u32) with scenarios {
+  set_time_limit(2m)
+  play(() => {
+    clients = everyone()
+    var rng = random.new(seed)
+    for _ in 0..3 {
+      var model = Model {}
+      var served = open_shop(clients, model)
+      for _ in 0..40 {
+        turn = model.draw_turn(edit rng)
+        take_turn(edit served, edit model, turn)
+        if rng.below(40) == 0 {
+          kill()
+          start([])
+        }
+
+        expect explains_view(model, turn.by, served.view(turn.by))
+      }
+    }
+  })
+}
