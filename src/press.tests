@@ -1,7 +1,7 @@
 // These scenes call the server directly, as anyone could.
 import calls { ExportCall }
 import tasks
-import server/scenarios { TestClient, anonymous }
+import server/scenarios { Reply, TestClient, anonymous, set_disk_fault, wait }
 import ../share/plan { Plan, small_plan }
 import ./account { joined, signed_in }
 import ./main { play }
@@ -36,12 +36,30 @@ pub fn quad_line(id: Str) -> ExportCall<()> {
 
 pub fn long_line(id: Str) -> ExportCall<()> { Server.press.set_line(id, ["letterpressmen"], 196) }
 
-test "of three printers who reach for the only q at once, just one gets it" with scenarios {
+// How many milliseconds late each of three calls is sent. Starting the server makes a run so long
+// that a simulation tries only a dozen orders, but a test with a parameter gets a new one each run.
+pub type Lag = Int where 0 <= it <= 12
+pub type Lags = [Lag; 3]
+
+// The disk is slow meanwhile, so that a call can arrive while another is being saved.
+pub fn at_once(lags: Lags, post: concurrent fn(Int) -> Reply) -> List<Reply> {
+  set_disk_fault(:slow(5ms), optional: true)
+  replies = tasks.map_index(3, i => {
+    if lags[i] > 0 { wait(1ms * lags[i]) }
+    post(i)
+  })
+
+  set_disk_fault(:ok)
+  replies
+}
+
+test "of three printers who reach for the only q at once, just one gets it" (lags: Lags)
+    with scenarios {
   play(() => {
     Table { id, ann, bo, cy } = started()
     simulate(only: [], () => {
       tries = [(copy ann, quoin_line(id)), (copy bo, quad_line(id)), (copy cy, quoin_line(id))]
-      replies = tasks.map_index(3, i => tries[i].0.post_call(tries[i].1))
+      replies = at_once(lags, i => tries[i].0.post_call(tries[i].1))
       expect replies.count(reply => reply.status() == 200) == 1
       expect replies.count(reply => reply.contains("Out of sorts! Your line needs 1 more q")) == 2
     })

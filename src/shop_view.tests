@@ -1,8 +1,7 @@
-import tasks
 import server/scenarios { TestClient, kill, start }
 import ../share/setup { small_setup }
 import ./main { play }
-import ./press { Table, long_line, quad_line, quoin_line, started }
+import ./press { Lags, Table, at_once, long_line, quad_line, quoin_line, started }
 
 pub fn seen_by(printer: TestClient, id: Str) -> ShopView { printer.send(Server.shop_view.get(id)) }
 
@@ -52,7 +51,7 @@ test "a line takes its letters once, even if the server crashes or its disk fail
   })
 }
 
-test "no letter is lost when printers set lines while the host prints" with scenarios {
+test "no letter is lost when printers set lines while the host prints" (lags: Lags) with scenarios {
   play(() => {
     Table { id, ann, bo, cy } = started()
     bo.send(quoin_line(id))
@@ -61,7 +60,7 @@ test "no letter is lost when printers set lines while the host prints" with scen
       (copy bo, long_line(id)),
       (copy cy, quad_line(id)),
     ]
-    replies = simulate(only: [], () => tasks.map_index(3, i => tries[i].0.post_call(tries[i].1)))
+    replies = simulate(only: [], () => at_once(lags, i => tries[i].0.post_call(tries[i].1)))
     shop = seen_by(ann, id)
     expect adds_up(shop) and shop.printed.size == 1
     expect shop.waiting.size == if replies[2].status() == 200 { 2 } else { 1 }

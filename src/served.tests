@@ -1,7 +1,7 @@
 // Plays drawn games against the server, and compares each reply and each view with model.tests.
 import random
 import server/scenarios { Reply, TestClient, kill, start }
-import ../share/plan { small_plan }
+import ../share/plan
 import ./account { joined }
 import ./main { play }
 import ./model { Model, ModelLine, Person, Row, Turn }
@@ -10,9 +10,15 @@ import ./shop_view { ShopView, ShownLine, seen_by }
 import ./shops
 import ./press
 
-// A shop on the server. The clients and their ids are in Person's order, and `codes` has each code
-// that the shop has had.
-pub data Served { id: Text, clients: List<TestClient>, user_ids: List<Text>, codes: List<Text> }
+// A shop on the server. The clients and their ids are in Person's order, and `code` is the latest
+// that anyone has seen.
+pub data Served {
+  id: Text,
+  clients: List<TestClient>,
+  user_ids: List<Text>,
+  first_code: Text,
+  code: Text,
+}
 
 pub fn everyone() -> List<TestClient> { Person.all.map(person => joined(person.name)) }
 
@@ -21,13 +27,15 @@ pub fn open_shop(clients: [TestClient], model: Model) -> Served {
   id = ann.send(Server.shops.open(plan.from_setup("Test Press", model.setup)))
   for newcomer in clients[1..] { take_seat(newcomer, ann, id) }
   user_ids = Person.all.map(person => id_of(person.name, ann, id))
-  Served { id, clients, user_ids, codes: [code_of(ann, id)] }
+  code = code_of(ann, id)
+  Served { id, clients, user_ids, first_code: code, code }
 }
 
 pub fn Served.post(self, turn: Turn) -> Reply {
   client = @clients[Int(turn.by)]
   match turn.move {
-    :join(removals) => client.post_call(Server.seats.join(@codes[removals]))
+    :join(0) => client.post_call(Server.seats.join(@first_code))
+    :join(_) => client.post_call(Server.seats.join(@code))
     :leave => client.post_call(Server.seats.leave(@id))
     :remove(person) => client.post_call(Server.seats.dismiss(@id, @user_ids[Int(person)]))
     :start => client.post_call(Server.press.start(@id))
@@ -45,7 +53,7 @@ pub fn Served.view(edit self, person: Person) -> ShopView? {
     return none
   }
 
-  if not @codes.has(shop.code) { @codes.push(shop.code) }
+  @code = shop.code
   shop
 }
 

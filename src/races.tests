@@ -1,0 +1,106 @@
+// Calls that are made at the same time have to come out as they would one after another.
+import random
+import server/scenarios { Reply }
+import ./main { play }
+import ./model { Model, Person, Turn }
+import ./press { Lags, at_once }
+import ./served { everyone, explains_reply, explains_view, open_shop, take_turn }
+import ./shop_view { ShopView }
+
+with scenarios
+
+const orders = [[0, 1, 2], [0, 2, 1], [1, 0, 2], [1, 2, 0], [2, 0, 1], [2, 1, 0]]
+
+// Returns the model after these turns, in an order that gives their replies and the host's view.
+fn explained(model: Model, turns: [Turn], replies: [Reply], view: ShopView?) -> Model {
+  for order in orders {
+    var ending = copy model, fits = true
+    for at in order {
+      fits = fits and explains_reply(ending, turns[at], replies[at])
+      ending.take_turn(turns[at])
+    }
+
+    if fits and explains_view(ending, :ann, view) { return ending }
+  }
+
+  panic("no order of the calls explains what happened")
+}
+
+test "whatever three calls race, some order of them explains all that happens" (seed: u32) {
+  set_time_limit(2m)
+  play(() => {
+    var rng = random.new(seed), model = Model {}
+    var shop = open_shop(everyone(), model)
+    simulate(only: [], () => {
+      for _ in 0..15 {
+        turns = List.filled_by(3, _ => model.draw_turn(edit rng))
+        lags: Lags = if rng.below(2) == 0 {
+          [0, 0, 0]
+        } else {
+          [rng.below(13), rng.below(13), rng.below(13)]
+        }
+
+        replies = at_once(lags, i => shop.post(turns[i]))
+        model = explained(model, turns, replies, shop.view(:ann))
+      }
+    })
+  })
+}
+
+// Each race follows the turns before it. In each, who comes first changes the result.
+table Race           | before: List<Turn>     | turns: List<Turn> {
+  for_the_only_q     | [starting]             | [quoin(:ann), quoin(:bo), quad(:cy)]
+  for_a_freed_q      | [starting, quoin(:bo)] | [printing, quad(:bo), quad(:cy)]
+  for_a_new_word     | [starting]             | [types(:ann), types(:bo), types(:cy)]
+  for_the_allowance  | [starting, long(:bo)]  | [printing, types(:bo), quoin(:bo)]
+  for_the_last_line  | all_but_one_line       | [types(:ann), types(:cy), calling_time]
+  against_the_clock  | [starting]             | [calling_time, quoin(:bo), deleting]
+  against_the_start  | []                     | [starting, quoin(:bo), deleting]
+  against_a_removal  | [starting]             | [removing_bo, quoin(:bo), joining(:bo)]
+  against_the_finish | one_line_without_cy    | [calling_time, printing, joining(:cy)]
+}
+
+const starting = Turn { by: :ann, move: :start }
+const printing = Turn { by: :ann, move: :print(1) }
+const calling_time = Turn { by: :ann, move: :call_time }
+const deleting = Turn { by: :ann, move: :delete }
+const removing_bo = Turn { by: :ann, move: :remove(:bo) }
+const all_but_one_line: List<Turn> = [starting, long(:bo), printing, long(:bo, 0), quoin(:cy)]
+const one_line_without_cy: List<Turn> = [starting, long(:bo), Turn { by: :cy, move: :leave }]
+
+fn joining(by: Person) -> Turn { Turn { by, move: :join(0) } }
+fn quoin(by: Person) -> Turn { Turn { by, move: :set_line(["quoin", "ink", "mat"], 64) } }
+fn types(by: Person) -> Turn { Turn { by, move: :set_line(["type", "type", "type"], 24) } }
+fn quad(by: Person) -> Turn { Turn { by, move: :set_line(["quad", "type", "type"], 48) } }
+
+fn long(by: Person, points: Int = 196) -> Turn {
+  Turn { by, move: :set_line(["letterpressmen"], points) }
+}
+
+test "rival calls, sent in each order, end in just the ways that the rules allow" {
+  race = each(Race.all)
+  play(() => {
+    clients = everyone()
+    var allowed = List<Model>(), reached = List<Model>()
+    for order in orders {
+      var model = Model {}
+      var shop = open_shop(clients, model)
+      for turn in race.before {
+        expect model.reasons_against(turn).is_empty()
+        take_turn(edit shop, edit model, turn)
+      }
+
+      // All three arrive before the first has been saved.
+      var lags: Lags = [0, 0, 0]
+      for place, at in order { lags[at] = place * 2 }
+      replies = at_once(lags, i => shop.post(race.turns[i]))
+      reached.push(explained(model, race.turns, replies, shop.view(:ann)))
+
+      for at in order { model.take_turn(race.turns[at]) }
+      allowed.push(model)
+    }
+
+    expect allowed.any(ending => ending != allowed[0])
+    expect allowed.all(ending => reached.has(ending))
+  })
+}
