@@ -2,7 +2,7 @@
 // so that a mistake can't be in both. Ann hosts.
 import random
 import ../share/letters { Word }
-import ../share/setup { Setup, small_setup }
+import ../share/setup { Setup, Sort, small_setup }
 import ../share/stage { Stage }
 
 pub type Person = ann | bo | cy
@@ -165,6 +165,20 @@ pub fn Model.rows(self) -> List<Row> {
 
 fn points_of(person: Person, lines: [ModelLine]) -> Int {
   lines.sum(line => if line.by == person.name { line.points } else { 0 })
+}
+
+// The small setup's words, with other widths, supplies and limits.
+pub fn draw_setup(edit rng: random.Rng) -> Setup {
+  min_space = 1 + rng.below(3)
+  Setup {
+    words: small_setup().words,
+    sorts: List.filled_by(26, _ => Sort { width: 1 + rng.below(3), supply: 2 + rng.below(9) }),
+    line_width: 20 + rng.below(20),
+    min_space,
+    max_space: min_space + rng.below(5),
+    page_length: 1 + rng.below(8),
+    allowance: 1 + rng.below(3),
+  }
 }
 
 // Few random moves would get a game anywhere, so most of these are ones that could work.

@@ -2,9 +2,10 @@
 import random
 import server/scenarios { Reply, TestClient, kill, start }
 import ../share/plan
+import ../share/setup { small_setup }
 import ./account { joined }
 import ./main { play }
-import ./model { Model, ModelLine, Person, Row, Turn }
+import ./model { Model, ModelLine, Person, Row, Turn, draw_setup }
 import ./seats { code_of, id_of, take_seat }
 import ./shop_view { ShopView, ShownLine, seen_by }
 import ./shops
@@ -103,8 +104,8 @@ test "the server plays drawn games as the model does, through restarts" (seed: u
   play(() => {
     clients = everyone()
     var rng = random.new(seed)
-    for _ in 0..3 {
-      var model = Model {}
+    for setup in [small_setup(), small_setup(), draw_setup(edit rng), draw_setup(edit rng)] {
+      var model = Model { setup }
       var served = open_shop(clients, model)
       for _ in 0..40 {
         turn = model.draw_turn(edit rng)

@@ -2,6 +2,7 @@
 import server/backend { User }
 import ../share/letters { Word }
 import ../share/plan { Title }
+import ../share/readiness
 import ../share/scoring { Score }
 import ../share/setup { Setup }
 import ../share/stage { Stage }
@@ -72,6 +73,21 @@ export query get(user: User, db: State, id: Text) -> ShopView {
     waiting: lines[game.printed..],
     printers: printers(db, user, id, game),
   }
+}
+
+// From what `get` sends, the page finds a line ready just when the server would take it. Nothing
+// calls this.
+pub fn page_agrees(user: User, db: State, id: Text, words: [Word]) -> ProofOnly<Bool> {
+  claim if succeeds { result }
+
+  shop = get(user, db, id)
+  if shop.stage is not :playing or words.any(word => not shop.setup.words.has(word)) {
+    return proof_only(true)
+  }
+
+  lines_waiting = shop.waiting.count(line => line.is_mine)
+  is_ready = readiness.obstacle_to(shop.setup, shop.in_case, lines_waiting, words) is none
+  proof_only(db.shop_at(id) is some(saved) and is_ready == saved.game.can_take(user.id, words))
 }
 
 // `earlier` is how many lines come before these on the page.

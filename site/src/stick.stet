@@ -3,9 +3,9 @@ import icons { Icon }
 import extra/sortable { Sortable }
 import widgets/toasts
 import ../../share/letters { Word }
+import ../../share/readiness
 import ../../share/scoring { Score }
 import ../../share/spacing
-import ../../share/type_case
 import ../../src/press
 import ../../src/shop_view { ShopView }
 import ./lines { MetalLine }
@@ -24,7 +24,8 @@ pub view Stick(shop: ShopView, edit picks: List<Pick>) {
   live spaces = placing.spaces_for(shop.setup, @words)
   live fits = spacing.justify(shop.setup, @words) is :fits(_)
   live score = scoring.score(@words, if @fits { @spaces } else { List<Int>() }, @used)
-  live obstacle = obstacle_to(shop, @words)
+  live lines_waiting = shop.waiting.count(line => line.is_mine)
+  live obstacle = readiness.obstacle_to(shop.setup, shop.in_case, @lines_waiting, @words)
 
   fn send() {
     (sent, points) = (copy @picks, @score.total())
@@ -92,26 +93,6 @@ fn is_repeat(pick: Pick, picks: [Pick], used: [Word]) -> Bool {
 pub fn space_range(shop: ShopView) -> Text {
   (least, most) = (shop.setup.min_space, shop.setup.max_space)
   if least == most { "{least}" } else { "{least} to {most}" }
-}
-
-// Says why the server would refuse this line, or none if it's ready.
-fn obstacle_to(shop: ShopView, words: [Word]) -> Text? {
-  if words.is_empty() { return "Pick words from the list until they fill the line." }
-
-  missing = type_case.shortages(shop.in_case, words)
-  if not missing.is_empty() {
-    return "Out of sorts: this needs {type_case.describe(missing)} than the case has."
-  }
-
-  match spacing.justify(shop.setup, words) {
-    :too_short(by) => return "{by.with_noun("unit", "units")} short, even with the widest spaces."
-    :too_long(by) =>
-      return "{by.with_noun("unit", "units")} too long, even with the narrowest spaces."
-    :fits(_) => {}
-  }
-
-  if shop.waiting.count(line => line.is_mine) < shop.setup.allowance { return none }
-  "It fits. You can send it once one of your waiting lines has been printed."
 }
 
 fn describe_fit(spaces: [Int]) -> Text {

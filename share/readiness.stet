@@ -1,0 +1,27 @@
+// What the page tells a printer before they send a line. src/shop_view.stet proves that it agrees
+// with the server.
+import ./letters { Word }
+import ./setup { Setup }
+import ./spacing
+import ./type_case { Counts }
+
+// Says why the server would refuse this line, or none if it's ready. The page only asks while the
+// game is in play, and about listed words. `lines_waiting` counts this printer's own.
+pub fn obstacle_to(setup: Setup, in_case: Counts, lines_waiting: Int, words: [Word]) -> Text? {
+  if words.is_empty() { return "Pick words from the list until they fill the line." }
+
+  missing = type_case.shortages(in_case, words)
+  if not missing.is_empty() {
+    return "Out of sorts: this needs {type_case.describe(missing)} than the case has."
+  }
+
+  match spacing.justify(setup, words) {
+    :too_short(by) => return "{by.with_noun("unit", "units")} short, even with the widest spaces."
+    :too_long(by) =>
+      return "{by.with_noun("unit", "units")} too long, even with the narrowest spaces."
+    :fits(_) => {}
+  }
+
+  if lines_waiting < setup.allowance { return none }
+  "It fits. You can send it once one of your waiting lines has been printed."
+}
