@@ -52,7 +52,21 @@ test "printers with equal points tie" {
     bo.send(Server.press.set_line(id, ["type", "type"], 16))
     cy.send(Server.press.set_line(id, ["quad", "type"], 16))
     for number in 1..=2 { ann.send(Server.press.print(id, number)) }
-    expect ann.open_tab("/shops/{id}").is_visible("bo and cy tied with 16 points")
+    tab = ann.open_tab("/shops/{id}")
+    expect tab.is_visible("bo and cy tied with 16 points")
+    expect tab.is_visible("The best line was bo's “type type”, for 16.")
+  })
+}
+
+test "even spacing can win the game, and make the best line" {
+  play(() => {
+    Table { id, ann, bo, cy } = started(Plan { ..small_plan(), page_length: 2 })
+    cy.send(Server.press.set_line(id, ["press", "ink", "type"], 50))
+    bo.send(Server.press.set_line(id, ["quoin", "ink", "mat"], 34 + 17))
+    for number in 1..=2 { ann.send(Server.press.print(id, number)) }
+    tab = ann.open_tab("/shops/{id}")
+    expect tab.is_visible("bo won with 51 points")
+    expect tab.is_visible("The best line was bo's “quoin ink mat”, for 51.")
   })
 }
 
