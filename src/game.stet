@@ -133,6 +133,7 @@ pub fn Game.used_words(self) -> List<Word> { @lines.flat_map(line => line.words)
 
 pub fn Game.change_setup(edit self, setup: Setup) {
   claim succeeds == not old @is_started
+  claim @lines == old @lines
   claim if fails {
     identical(self, old self)
   } else {

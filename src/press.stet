@@ -10,7 +10,14 @@ import ./state { State }
 
 export mutation start(user: User, edit db: State, id: Text) {
   claim if game_in(old db, id) is not none { succeeds == hosts(old db, user, id) }
-  claim if succeeds { game_in(db, id) is some(game) and game.is_started }
+  claim if succeeds {
+    game_in(old db, id) is some(was)
+      and game_in(db, id) is some(game)
+      and game.is_started
+      and game.is_time_called == was.is_time_called
+      and game.lines == was.lines
+      and game.printed == was.printed
+  }
 
   var shop = access.shop(db, user, id, :run)
   shop.game.start()
@@ -38,9 +45,13 @@ export mutation set_line(
       and game_in(db, id) is some(game)
       and game.lines.last() is some(added)
       and game.lines == was.lines + [added]
+      and added.printer_id == user.id
       and added.words == words
       and added.score.for_words + added.score.for_spacing == points
       and game.printed == was.printed
+      and game.setup == was.setup
+      and game.is_started
+      and not game.is_time_called
   }
 
   var shop = access.shop(db, user, id, :set_line)
@@ -54,7 +65,13 @@ export mutation print(user: User, edit db: State, id: Text, number: Int) {
       == (hosts(old db, user, id) and number == game.printed + 1 and number <= game.lines.size)
   }
 
-  claim if succeeds { game_in(db, id) is some(game) and game.printed == number }
+  claim if succeeds {
+    game_in(old db, id) is some(was)
+      and game_in(db, id) is some(game)
+      and game.printed == number
+      and game.is_time_called == was.is_time_called
+      and game.lines == was.lines
+  }
 
   var shop = access.shop(db, user, id, :run)
   shop.game.print(number) catch refusal { fail explain(refusal) }
@@ -66,7 +83,13 @@ export mutation call_time(user: User, edit db: State, id: Text) {
     succeeds == (hosts(old db, user, id) and game.is_started)
   }
 
-  claim if succeeds { game_in(db, id) is some(game) and game.is_time_called }
+  claim if succeeds {
+    game_in(old db, id) is some(was)
+      and game_in(db, id) is some(game)
+      and game.is_time_called
+      and game.lines == was.lines
+      and game.printed == was.printed
+  }
 
   var shop = access.shop(db, user, id, :run)
   shop.game.call_time() catch refusal { fail explain(refusal) }
