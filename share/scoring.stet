@@ -35,7 +35,6 @@ pub fn new_words(words: [Word], used: [Word]) -> List<Word> {
 
   var found = List<Word>()
   for at, word in words {
-    invariant found.sum(word_points) == worth(words[..at], used)
     invariant every other: Word {
       found.has(other) == (words[..at].has(other) and not used.has(other))
     }

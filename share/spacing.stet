@@ -67,15 +67,6 @@ pub fn justify(setup: Setup, words: [Word]) -> Fit {
 pub proof fn justifies_whatever_can_be(setup: Setup, words: [Word], spaces: [Int]) {
   require words.size <= Size.max_items()
   claim if is_justified(setup, words, spaces) { justify(setup, words) is :fits(_) }
-
-  if is_justified(setup, words, spaces) { sum_is_bounded(spaces, setup.min_space, setup.max_space) }
-}
-
-proof fn sum_is_bounded(spaces: [Int], least: Int, most: Int) {
-  require spaces.all(space => least <= space <= most)
-  claim spaces.size * least <= spaces.sum() <= spaces.size * most
-
-  if spaces.size > 0 { sum_is_bounded(spaces[1..], least, most) }
 }
 
 // Shares `slack` among the gaps. The first ones each take a unit of what doesn't divide.

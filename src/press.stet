@@ -10,6 +10,7 @@ import ./state { State }
 
 export mutation start(user: User, edit db: State, id: Text) {
   claim if game_in(old db, id) is not none { succeeds == hosts(old db, user, id) }
+  claim if succeeds { changes_only_game(old db, db, id) }
   claim if succeeds {
     game_in(old db, id) is some(was)
       and game_in(db, id) is some(game)
@@ -40,6 +41,7 @@ export mutation set_line(
         and points == game.points_for(words))
   }
 
+  claim if succeeds { changes_only_game(old db, db, id) }
   claim if succeeds {
     game_in(old db, id) is some(was)
       and game_in(db, id) is some(game)
@@ -49,7 +51,6 @@ export mutation set_line(
       and added.words == words
       and added.score.for_words + added.score.for_spacing == points
       and game.printed == was.printed
-      and game.setup == was.setup
       and game.is_started
       and not game.is_time_called
   }
@@ -65,6 +66,7 @@ export mutation print(user: User, edit db: State, id: Text, number: Int) {
       == (hosts(old db, user, id) and number == game.printed + 1 and number <= game.lines.size)
   }
 
+  claim if succeeds { changes_only_game(old db, db, id) }
   claim if succeeds {
     game_in(old db, id) is some(was)
       and game_in(db, id) is some(game)
@@ -83,6 +85,7 @@ export mutation call_time(user: User, edit db: State, id: Text) {
     succeeds == (hosts(old db, user, id) and game.is_started)
   }
 
+  claim if succeeds { changes_only_game(old db, db, id) }
   claim if succeeds {
     game_in(old db, id) is some(was)
       and game_in(db, id) is some(game)
@@ -97,6 +100,16 @@ export mutation call_time(user: User, edit db: State, id: Text) {
 }
 
 spec fn game_in(db: State, id: Str) -> Game? { db.shop_at(id)?.game }
+
+spec fn changes_only_game(before: State, after: State, id: Str) -> Bool {
+  identical(after.seats, before.seats)
+    and after.shops.differs_only_at(before.shops, id)
+    and before.shop_at(id) is some(was)
+    and after.shop_at(id) is some(now)
+    and now.title == was.title
+    and now.code == was.code
+    and now.game.setup == was.game.setup
+}
 
 spec fn hosts(db: State, user: User, id: Str) -> Bool { db.seats.row((id, user.id)) == some(:host) }
 

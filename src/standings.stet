@@ -41,8 +41,6 @@ pub fn standings(game: Game, seated_ids: [Text]) -> List<Standing> {
     every other in rows {
       if one.points > other.points { ahead_of(rows, one.points) < ahead_of(rows, other.points) }
     }
-  } by {
-    more_points_fewer_ahead(rows, one.points, other.points)
   }
 
   rows.map(row => Standing { ..row, place: 1 + rows.count(rival => rival.points > row.points) })
@@ -53,14 +51,6 @@ spec fn takes_part(id: Str, seated_ids: [Text], lines: [Line]) -> Bool {
 }
 
 spec fn ahead_of(rows: [Standing], points: Int) -> Int { rows.count(row => row.points > points) }
-
-proof fn more_points_fewer_ahead(rows: [Standing], more: Int, fewer: Int) {
-  claim if more > fewer {
-    ahead_of(rows, more) + Int(rows.any(row => row.points == more)) <= ahead_of(rows, fewer)
-  }
-
-  if rows.size > 0 { more_points_fewer_ahead(rows[1..], more, fewer) }
-}
 
 // This adds the scores up for itself, so that it checks `tally`.
 spec fn is_tallied(game: Game, row: Standing) -> Bool {
