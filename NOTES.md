@@ -21,7 +21,7 @@ The lines
 4. An accepted line fills the width exactly, and every space is inside the allowed limits.
 5. The spaces in a line differ by one unit at most.
 6. A line has only words from the host's list.
-7. Lines are printed oldest first, and once accepted, a line is never changed or taken back.
+7. Lines are printed one at a time and oldest first, and once accepted, a line is never changed or taken back.
 8. A line is accepted only for the points that its printer was shown.
 9. The words, the widths and the supply can't change once the game has started.
 
@@ -35,6 +35,11 @@ The word list
 
 13. Punctuation in place of a space, or beside one, never changes the list or gets it refused. The exception is an apostrophe with a letter directly on each side, which belongs to its word.
 14. No word is dropped or cut short without the host being told.
+
+The end
+
+15. No line is accepted before the start, or once the page is full or time is called.
+16. A host can always bring a game to its end. All its type is then back in the case, and its lines and scores are final.
 
 ## Who may do what
 | Who | May |
@@ -51,6 +56,7 @@ The word list
 - A line of three words or more whose spaces are all equal earns half as much again, rounded down.
 - When the spaces can't be equal, the wider ones come first. A line of one word has to fill the width by itself.
 - Points count in the standings once their line is printed. Printers with equal points share a place.
+- The results name the line with the most points as the best. If several tie, it's the earliest.
 - The host limits how many lines each printer may have waiting.
 - A word list has up to 1,000 words of up to 20 letters. Capitals are lowered and repeats are dropped. README.md says what counts as punctuation.
 - A refusal names the first word that can't be set, without the punctuation around it, and shows up to 40 bytes of it.

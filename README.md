@@ -20,33 +20,56 @@ A word can't be set if it has:
 A list that has such a word is refused, and the word is named.
 
 ## What's proved
-For every game, whichever code makes or changes it (src/game.stet):
+**The type and the lines,** for every game (src/game.stet, share/spacing.stet):
 - Every letter is in the case or in exactly one waiting line, and the case never lends more than it has.
 - A line that's refused, as when it has lost a letter to a rival, changes nothing in the game.
-- An accepted line has only listed words, and fills the width exactly. Its spaces are inside the limits, and within one unit of each other.
-- An accepted line has the words and the total that were sent with it. Working out that total is only tested.
-- Only the oldest waiting line can be printed, and the game never refuses to print it.
+- An accepted line has only listed words, and fills the width exactly. Its spaces are inside the limits and within one unit of each other, and the wider ones come first.
+- No line is called too short or too long if some spacing inside the limits would make it fit. One that is misses by just the amount that's worked out for it.
+- No printer gets more lines into the queue than the allowance.
 
-No line is called too short or too long if some spacing inside the limits would make it fit (share/spacing.stet).
+**Scores and the end** (share/scoring.stet, src/game.stet, src/standings.stet):
+- A line scores as NOTES.md says, given the lines before it. Words that have been set earn nothing, and a new word never goes unpaid.
+- A game is over just when its page is full or time is called, and its queue is printed. All its type is then back in the case, and no line can be added or printed. Any game can be brought to that point by calling time and printing.
+- The standings list everyone who is seated or has a line, once each and best first, with the points of their own printed lines. One printer is placed above another just when they have more points. Fetching the seats, and putting names to the rows, are only tested.
 
-For every mutation (src/state.stet):
+**The calls that play a game** (src/press.stet, src/shop_view.stet):
+- A line is accepted just when its printer has a seat, the game is in play, they're under their allowance, the words are listed and can fill the width, the case has the letters, and the points that were sent are right. It's then saved at the back of the queue, with those words and points.
+- Only the host can start, print or call time. They can always print the oldest waiting line and no other, and can always call time once the game has started.
+- A shop's view has the saved game's stage, setup and case, and each line's words, spaces and score.
+- Given that view of a game in play, and listed words, `obstacle_to` finds a line ready just when the server would take it for the right points (share/readiness.stet). That the page passes it the right values, and shows the right points, is only tested.
+
+**Joining and privacy** (src/access.stet, src/seats.stet, src/privacy.stet):
+- `join` seats nobody but its caller, and only in the shop whose present code they gave. That code works until the game is over. Codes are compared by a SHA-256 fingerprint, which is only tested.
+- For someone with no seat in a shop, even an admin, nothing in it makes a difference to a shop's view, a shop's plan or a row of their list, or to a refusal of those. Nor does whether it exists. The proof leaves out who is seated there, timing, and the line that puts the list together.
+- Only three functions can look inside a saved shop. The one that screens use refuses anyone who has no seat there, another gives a shop's id, name and stage to whoever has its code, and the third is the rules.
+
+**For every mutation,** including any that's added later (src/state.stet):
 - Only the people in a shop can change it, and all that a printer can do to it is add lines in their own name.
-- A line is never changed, removed or unprinted, unless the host deletes the whole shop.
-- The setup can't change once the game has started.
-- Only a shop's founder is its host, and only they can remove someone else.
+- One change adds one line at most, and only while the game is in play. It prints one at most, which was already waiting.
+- A line is never changed, removed or unprinted, unless the host deletes the whole shop, and they can't while its game is under way.
+- Once the game has started, its setup can't change, and time that's been called stays called.
+- A shop opens with its founder as host, nobody else becomes one, and only the host can remove someone else. Its seats go when it does.
+- Nobody gets a seat in a shop that's gone, or whose game is over.
 
-These rest on Stet's store, which makes one change at a time. Only three functions can look inside a saved shop. The one that screens use is proved to refuse anyone who has no seat there, another gives a shop's name and stage to whoever has its code, and the third is the rules.
+These rest on Stet's store, which makes one change at a time, and on its sign-in. They say nothing of a call that panics, or whose save fails. A game that's read from disk is checked for its letters, words and widths, but not for its scores or the order of its spaces.
+
+## What's checked at each change
+- Removing someone changes the shop's code. It can't be proved, since the new code is random.
+- Only staff can set someone else's name.
 
 ## What's only tested
-- Scores, standings, when a game ends, and reading a word list.
-- That joining takes the shop's code, and that no reply gives a shop away to an outsider.
-- Races for a letter, lost replies, crashes and restarts.
-- All that the page shows. Nothing about the page is proved.
+- Whole games through the server, with drawn moves and setups, against a plain model of the rules (src/model.tests).
+- Races. Any three drawn calls at once, and nine chosen races sent in each order, have to come out as they would one at a time (src/races.tests). These are samples of the ways that the server's tasks can interleave.
+- Lost replies, crashes and restarts.
+- That no other mutation hands out a seat without the code, since the rules can't see a call's arguments, and that no mutation's reply gives a shop away to an outsider.
+- That opening, changing, leaving and deleting a shop work when they should, and the wording of each refusal.
+- Reading a word list.
+- All that the page shows. Its Send button, reasons and points are compared with the server's on drawn lines (src/screens/agreeing.tests).
 
 A line that hasn't been sent is only in its tab, so a reload loses it.
 
 ## Where things are
-- share/ has the sums that the server and the page both do: letters, spacing, scoring and shortages.
+- share/ has the sums that the server and the page both do: letters, spacing, scoring, shortages and whether a line is ready.
 - src/ is the server. Start at game.stet, and then state.stet and access.stet. src/screens/ has the tests that open the page.
 - site/ is the page, which starts at site/src/app.stet.
 
