@@ -24,7 +24,7 @@ A list that has such a word is refused, and the word is named.
 - Every letter is in the case or in exactly one waiting line, and the case never lends more than it has.
 - A line that's refused, as when it has lost a letter to a rival, changes nothing in the game.
 - An accepted line has only listed words, and fills the width exactly. Its spaces are inside the limits and within one unit of each other, and the wider ones come first.
-- No line is called too short or too long if some spacing inside the limits would make it fit. One that is misses by just the amount that's worked out for it.
+- No line is called too short or too long if some spacing inside the limits would make it fit. For a line that doesn't fit, the number of units that it misses by is exact.
 - No printer gets more lines into the queue than the allowance.
 
 **Scores and the end** (share/scoring.stet, src/game.stet, src/standings.stet):
