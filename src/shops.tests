@@ -58,3 +58,24 @@ test "only the host deletes a shop, and not while its game is under way" with sc
     expect bo.send(Server.seats.join(code)) fails e and e.kind is :not_found
   })
 }
+
+test "a host who has 200 shops has to delete one to open another" with scenarios {
+  set_time_limit(2m)
+  play(() => {
+    (ann, bo, opening) = (joined("ann"), joined("bo"), Server.shops.open(small_plan()))
+
+    // A shop that Ann has only joined doesn't count.
+    take_seat(ann, bo, bo.send(opening))
+    ids = List.filled_by(200, _ => ann.send(opening))
+    expect ann.send(opening) fails e and e.message.starts_with("You host 200 shops")
+
+    // Ann can still join and play, and nobody else is held back.
+    take_seat(ann, bo, bo.send(opening))
+    ann.send(Server.press.start(ids[1]))
+    ann.send(long_line(ids[1]))
+
+    ann.send(Server.shops.delete(ids[0]))
+    _ = ann.send(opening)
+    expect ann.send(Server.shops.mine()).size == 202
+  })
+}
