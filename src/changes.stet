@@ -100,6 +100,13 @@ fn joins_in_time(before: State, after: State) -> Bool {
   })
 }
 
+// Only a new host is tested, so that lowering the limit doesn't stop anyone's games.
+fn hosts_within_limit(before: State, after: State) -> Bool {
+  after.seats.all_changes(before.seats, ((_, user_id), _, now) => {
+    now != some(:host) or after.seats.count_by(it => it.host, user_id) <= most_hosted
+  })
+}
+
 fn removals_change_code(before: State, after: State, actor_id: Str) -> Bool {
   after.seats.all_changes(before.seats, ((shop_id, user_id), _, seat) => {
     if seat is not none or user_id == actor_id { return true }

@@ -30,10 +30,16 @@ pub ShopIndexes is store.Indexes<Text, Private<Shop>> {
 // What someone is in a shop.
 pub type Seat = host | printer
 
-pub data SeatIndexes { user: store.Index<Text> }
+// Shops are kept in memory and anyone can sign up, so without this one account could fill it.
+pub const most_hosted = 200
+
+pub data SeatIndexes { user: store.Index<Text>, host: store.Index<Text> }
 
 pub SeatIndexes is store.Indexes<(Text, Text), Seat> {
-  fn add_keys(edit self, key: (Text, Text), _seat: Seat) { @user.add(key.1) }
+  fn add_keys(edit self, key: (Text, Text), seat: Seat) {
+    @user.add(key.1)
+    if seat is :host { @host.add(key.1) }
+  }
 }
 
 pub type State {
@@ -148,6 +154,12 @@ pub State is saved_state.Stored {
       joins_in_time(before, after),
     )
     proved require kept_door
+
+    kept_room = tx.keeps_rule(
+      "nobody opens a shop that takes them past the most that one person may host",
+      hosts_within_limit(before, after),
+    )
+    proved require kept_room
 
     // This can't be proved, since a random code could be the same as the old one.
     tx.guard_rule(

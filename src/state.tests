@@ -220,3 +220,19 @@ test "a shop opens with its host, and its seats go when it does" {
 
   expect hostless == rule and seat_left == rule
 }
+
+test "nobody opens a shop that takes them past the most that one person may host" {
+  rule = "nobody opens a shop that takes them past the most that one person may host"
+  expect rule_against_opening(199, :host) is none and rule_against_opening(200, :host) == rule
+  expect rule_against_opening(200, :printer) is none
+}
+
+// Cy already has this seat in `count` other shops.
+fn rule_against_opening(count: Int, seat: Seat) -> Text? {
+  var before = State {}
+  for n in 0..count { before.seats.put(("{n}", "cy"), seat) }
+  var after = copy before, tx = saved_state.fake_tx("cy", Moment.epoch(), 0)
+  open_shop(edit after, Game(small_setup()))
+  saved_state.run_rules(before, after, edit tx)
+  "{try tx.broken_rule}"
+}
