@@ -9,6 +9,7 @@ The brief and the tickets don't settle these, so each is a decision that the own
 - **Is ‘ an apostrophe?** Between two letters it is, so don‘t is refused, and doesn't become "don" and "t".
 - **Which English keyboard?** Both the American and the British, so £, €, ¬ and ¦ count as spaces too.
 - **Does punctuation count toward the size of a paste?** Yes. A word list's text is at most 30,000 bytes, so marks that take it past that get it refused, in spite of rule 13.
+- **How many shops may one person host?** 200 at a time, so that one account can't fill the server. Someone with many accounts still could, and no admin can delete their shops.
 
 ## Rules that always hold
 The type
@@ -66,3 +67,4 @@ The end
 - People can join until the game is over. Someone who leaves or is removed keeps their lines and their points.
 - Removing someone changes the shop's code, so that they can't come straight back.
 - A shop can't be deleted while its game is under way.
+- Someone who hosts 200 shops, counting finished ones, has to delete one before they open another. They can join any number.

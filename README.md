@@ -49,6 +49,7 @@ A list that has such a word is refused, and the word is named.
 - A line is never changed, removed or unprinted, unless the host deletes the whole shop, and they can't while its game is under way.
 - Once the game has started, its setup can't change, and time that's been called stays called.
 - A shop opens with its founder as host, nobody else becomes one, and only the host can remove someone else. Its seats go when it does.
+- Nobody can open a shop while they host 200.
 - Nobody gets a seat in a shop that's gone, or whose game is over.
 
 These rest on Stet's store, which makes one change at a time, and on its sign-in. They say nothing of a call that panics, or whose save fails. A game that's read from disk is checked for its letters, words and widths, but not for its scores or the order of its spaces.

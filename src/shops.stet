@@ -10,7 +10,7 @@ import ./codes
 import ./game { Game }
 import ./press
 import ./shop_view { Printer }
-import ./state { Shop, State }
+import ./state { Shop, State, most_hosted }
 
 pub data ListedShop {
   key id: Text,
@@ -50,6 +50,10 @@ data Opening { title: Title, code: Text, setup: Setup }
 
 Opening is backend.Change {
   fn save(self, user: User, edit db: State, edit tx: Tx) -> Text {
+    if db.seats.count_by(it => it.host, user.id) >= most_hosted {
+      fail calls.invalid("You host {most_hosted} shops, which is the most. Delete one first.")
+    }
+
     id = tx.new_id()
     db.shops.insert(id, Private(id, Shop { title: @title, code: @code, game: Game(@setup) }))
     db.seats.insert((id, user.id), :host)

@@ -1,5 +1,5 @@
 #!/usr/bin/env python3
-"""Plays the largest game that a host can set up against the built server, and then restarts it."""
+"""Plays the largest game against the built server, opens the most shops, and then restarts it."""
 import json
 import os
 import string
@@ -81,6 +81,15 @@ def play(shop):
             call("press/print", id=shop, number=number - 8)
 
 
+def open_until_refused(plan):
+    for count in range(1_000):
+        try:
+            call("shops/open", plan=plan)
+        except urllib.error.HTTPError as refusal:
+            assert b"You host 200 shops" in refusal.read()
+            return count
+
+
 server = start_server()
 try:
     call("account/sign_in", **ACCOUNT)
@@ -93,10 +102,13 @@ try:
     assert before["in_case"] == [99 - 8 * 6] * 20 + [99 - 8 * 5] * 6
     assert (len(before["printed"]), len(before["waiting"])) == (52, 8)
 
+    assert open_until_refused(call("shops/plan_of", id=shop)) == 199
+
     server.kill()
     server.wait()
     server = start_server()
     assert call("shop_view/get", id=shop) == before
+    assert len(call("shops/mine")) == 200
 finally:
     server.kill()
     server.wait()
