@@ -1,4 +1,4 @@
-import test_tabs { css }
+import test_tabs { BrowserTab, css }
 import server/scenarios
 import ../account { joined }
 import ../main { play }
@@ -117,5 +117,57 @@ test "a host pastes punctuated words into the setup of a waiting shop" {
     tab.click("Save")
     expect tab.address() == "/shops/{id}"
     expect seen_by(bo, id).setup.words == ["ink", "mat", "quad", "type"]
+  })
+}
+
+// The three screens that have the plan's form, and the button that saves each.
+fn plan_screen(id: Str) -> (Text, Text) {
+  each(
+    ("/new", "Open the shop"),
+    ("/shops/{id}/again", "Open the shop"),
+    ("/shops/{id}/setup", "Save"),
+  )
+}
+
+fn entries(tab: BrowserTab) -> List<Text> {
+  ["Shop name", "Word list", "Line width", "Width of q", "Supply of q", "Supply of e"].map(
+    label => tab.value(label)
+  )
+}
+
+test "a plan that isn't saved yet is still there after a reload, or a look at another screen" {
+  play(() => {
+    Table { id, ann, .. } = gathered()
+    (address, save) = plan_screen(id)
+    tab = ann.open_tab(address)
+    tab.type("Shop name", "Tiny Press")
+    tab.type("Word list", "ink mat quad")
+    tab.type("Width of q", "11")
+    tab.click(each("Suit the supply to the words", "Shop name"))
+    typed = entries(tab)
+
+    if each(true, false) {
+      tab.reload()
+    } else {
+      tab.click("Out of Sorts")
+      tab.back()
+    }
+
+    expect entries(tab) == typed
+    tab.click(save)
+    expect tab.title() == "Tiny Press" and tab.is_visible("ink mat quad")
+  })
+}
+
+test "a plan that has been saved or canceled doesn't come back" {
+  play(() => {
+    Table { id, ann, .. } = gathered()
+    (address, save) = plan_screen(id)
+    tab = ann.open_tab(address)
+    (first, button) = (tab.value("Shop name"), each(copy save, "Cancel"))
+    tab.type("Shop name", "Tiny Press")
+    tab.click(button)
+    tab.visit(address)
+    expect tab.value("Shop name") == if button == "Save" { "Tiny Press" } else { first }
   })
 }
