@@ -12,8 +12,8 @@ import ./reset_screens
 import ./shop_screen
 import ./welcome { Welcome }
 
-// The page's settings, which an ordinary app leaves as they are.
-const config = site.Config {}
+// An unsaved plan may have a shop's words, which the device's next user shouldn't find.
+const config = site.Config { erase_unsent_at_sign_out: true }
 
 // This takes a screen's place if there's no such address, or if a query that the screen awaits is
 // refused.

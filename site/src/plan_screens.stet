@@ -1,4 +1,5 @@
 // The screens that open a shop, and change one before its game starts.
+import drafts
 import editing { Draft }
 import router
 import ../../share/plan { Plan }
@@ -32,10 +33,11 @@ view OpeningForm(first: Plan) {
         router.push("/shops/{id}")
       }
     >
+      <drafts.Autosave name="plan"/>
       <PlanFields draft={edit @draft}/>
       <footer>
         <button class="primary">"Open the shop"</button>
-        <button type="button" on.click={router.push("/")}>"Cancel"</button>
+        <button type="button" on.click={form.reset(); router.push("/")}>"Cancel"</button>
       </footer>
     </form>
   </main>
@@ -56,10 +58,11 @@ view ChangePlan(id: Text) at "/shops/{id}/setup" in Shell {
         router.push("/shops/{id}")
       }
     >
+      <drafts.Autosave name="plan"/>
       <PlanFields draft={edit @draft}/>
       <footer>
         <button class="primary">"Save"</button>
-        <button type="button" on.click={router.push("/shops/{id}")}>"Cancel"</button>
+        <button type="button" on.click={form.reset(); router.push("/shops/{id}")}>"Cancel"</button>
       </footer>
     </form>
   </main>

@@ -1,6 +1,6 @@
 import test_tabs { BrowserTab, css }
 import server/scenarios
-import ../account { joined }
+import ../account { joined, sign_in_by_form }
 import ../main { play }
 import ../press { Table, gathered }
 import ../shop_view { seen_by }
@@ -170,4 +170,20 @@ test "a plan that has been saved or canceled doesn't come back" {
     tab.visit(address)
     expect tab.value("Shop name") == if button == "Save" { "Tiny Press" } else { first }
   })
+}
+
+test "signing out takes an unsaved plan off the device" {
+  play(() => {
+    tab = joined("ann").open_tab("/new")
+    tab.type("Word list", "quoin")
+    expect has_stored(tab, "quoin")
+    tab.click("Sign out")
+    sign_in_by_form(tab, "ann", "a-password")
+    tab.visit("/new")
+    expect not has_stored(tab, "quoin") and tab.value("Word list") != "quoin"
+  })
+}
+
+fn has_stored(tab: BrowserTab, text: Str) -> Bool {
+  tab.stored_keys(:unsent).any(key => (tab.stored(:unsent, key) else "").contains(text))
 }
