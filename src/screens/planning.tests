@@ -97,6 +97,17 @@ test "a ready-made list brings a case to suit it" {
   })
 }
 
+test "a host is asked before a ready-made list replaces their own" {
+  play(() => {
+    tab = joined("ann").open_tab("/new")
+    tab.type("Word list", "ink mat quad")
+    tab.click("Harbor")
+    expect tab.value("Word list") == "ink mat quad"
+    tab.click("Replace")
+    expect tab.value("Word list").contains("lighthouse") and tab.value("Supply of x") == "0"
+  })
+}
+
 test "a host changes the setup before the game" {
   play(() => {
     Table { id, ann, bo, .. } = gathered()
