@@ -108,6 +108,32 @@ test "a host is asked before a ready-made list replaces their own" {
   })
 }
 
+test "a ready-made list changes nothing that was typed, but for what the host agrees to replace" {
+  play(() => {
+    tab = joined("ann").open_tab("/new")
+    (field, typed) = each(
+      ("Shop name", "Tiny Press"),
+      ("Word list", "ink"),
+      ("Word list", "café"),
+      ("Word list", "{tab.value("Word list")} ink"),
+      ("Line width", "50"),
+      ("Line width", "5"),
+      ("Width of q", "11"),
+      ("Width of q", "25"),
+      ("Supply of q", "6"),
+      ("Supply of q", "100"),
+    )
+    tab.type(field, typed)
+    tab.click("Night garden")
+    answer = if tab.is_visible("Replace") { each("Keep mine", "Replace") } else { "" }
+    if answer != "" { tab.click(answer) }
+
+    is_replaced = answer == "Replace" and field is "Word list" | "Supply of q"
+    expect is_replaced or tab.value(field) == typed
+    expect tab.value("Word list").contains("hedgehog") == (answer != "Keep mine")
+  })
+}
+
 test "a host changes the setup before the game" {
   play(() => {
     Table { id, ann, bo, .. } = gathered()
