@@ -62,6 +62,7 @@ The end
 - A word list has up to 1,000 words of up to 20 letters. Capitals are lowered and repeats are dropped. README.md says what counts as punctuation.
 - A refusal names the first word that can't be set, without the punctuation around it, and shows up to 40 bytes of it.
 - The form's count of words, its trial line and "Suit the supply to the words" go by the list that the shop would get.
+- A ready-made list replaces the words and the supply. If either is the host's own, they're asked first.
 - A plan that hasn't been saved stays on the host's device until they save it, cancel or sign out.
 - A host is warned if some words or every line seem impossible to set, but may start anyway.
 - A letter is running short when a third or less of its supply is left in the case.

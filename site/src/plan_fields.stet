@@ -1,8 +1,9 @@
 // The fields in which a host plans a shop, whether it's new or being changed.
 import editing { Draft }
+import widgets/dialog
 import ../../share/letters { alphabet }
 import ../../share/plan { Plan }
-import ../../share/setup { Setup }
+import ../../share/setup { Setup, Sorts }
 import ../../share/type_case
 import ./composing
 import ./founding
@@ -16,17 +17,24 @@ pub view PlanFields(edit draft: Draft<Plan>) {
   live setup = read(@draft.value())
 
   fn use_sample(sample: Sample) {
+    if not is_ready_made(@draft) {
+      is_agreed = await dialog.confirm(
+        "Replace your words?",
+        detail: "The supply of each letter is replaced too, to suit the new ones.",
+        accept: "Replace",
+        decline: "Keep mine",
+      )
+
+      if not is_agreed { return }
+    }
+
     @draft.words.set(sample.text())
     recast()
   }
 
-  // Keeps the widths, and works out the supply again.
   fn recast() {
-    words = plan.read_words(@draft.words.text()) catch _ { return }
-    line_width = @draft.line_width.value() else return
-    widths =
-      alphabet.map(letter => @draft.sorts[letter].width.value() else founding.book_widths[letter])
-    @draft.sorts.set(founding.cast(words, widths, line_width))
+    sorts = suited_sorts(@draft) else return
+    for letter, sort in sorts { @draft.sorts[letter].supply.set(sort.supply) }
   }
 
   <Field label="Shop name" value={edit @draft.title} required autocomplete="off"/>
@@ -37,7 +45,7 @@ pub view PlanFields(edit draft: Draft<Plan>) {
       <div class="row">
         <span class="muted">"Use a ready-made list:"</span>
         for sample in Sample.all {
-          <button type="button" class="small" on.click={use_sample(sample)}>{sample.label}</button>
+          <button type="button" class="small" on.click={await use_sample(sample)}>{sample.label}</button>
         }
       </div>
     </header>
@@ -103,6 +111,21 @@ pub view PlanFields(edit draft: Draft<Plan>) {
       }
     </div>
   </section>
+}
+
+// The case that would suit the words, or none while they or the line's width can't be read.
+fn suited_sorts(draft: Draft<Plan>) -> Sorts? {
+  words = plan.read_words(draft.words.text()) catch _ { return none }
+  widths =
+    alphabet.map(letter => draft.sorts[letter].width.value() else founding.book_widths[letter])
+  founding.cast(words, widths, try draft.line_width.value())
+}
+
+// Whether one press would bring these words and this supply back.
+fn is_ready_made(draft: Draft<Plan>) -> Bool {
+  Sample.all.any(sample => sample.text() == draft.words.text())
+    and suited_sorts(draft) is some(sorts)
+    and alphabet.all(letter => draft.sorts[letter].supply.value() == sorts[letter].supply)
 }
 
 fn read(typed: Plan?) -> Setup? {
