@@ -146,3 +146,21 @@ test "words are sent in the order that they've been moved to" {
     expect seen_by(bo, id).waiting[0].words == ["ink", "quoin", "mat"]
   })
 }
+
+test "a line that hasn't been sent is still there after a reload, or a look at another screen" {
+  play(() => {
+    Table { id, bo, .. } = started()
+    tab = composed(bo, id, ["type", "type"])
+    if each(true, false) {
+      tab.reload()
+    } else {
+      tab.click("Out of Sorts")
+      tab.back()
+    }
+
+    expect picked(tab) == ["type", "type"]
+    tab.click("Add quad")
+    tab.click("Send to the press")
+    expect seen_by(bo, id).waiting[0].words == ["type", "type", "quad"]
+  })
+}
