@@ -5,6 +5,7 @@ import ../../share/plan { Plan, small_plan }
 import ../main { play }
 import ../press { Table, long_line, quad_line, quoin_line, started }
 import ../shop_view { seen_by }
+import ../shops
 
 with scenarios, test_tabs
 
@@ -162,5 +163,58 @@ test "a line that hasn't been sent is still there after a reload, or a look at a
     tab.click("Add quad")
     tab.click("Send to the press")
     expect seen_by(bo, id).waiting[0].words == ["type", "type", "quad"]
+  })
+}
+
+type Step = add_type | add_mat | take_back | send | reload | switch_shop
+type Steps = List<Step> where it.size <= 12
+
+test "only its printer changes a line, and it stays with its shop" (steps: Steps) {
+  set_time_limit(2m)
+  play(() => {
+    Table { id, bo, .. } = started(Plan { ..small_plan(), page_length: 9, allowance: 9 })
+    other_id = bo.send(Server.shops.open(small_plan("Other Press")))
+    bo.send(Server.press.start(other_id))
+    tab = composed(bo, id, ["type", "type"])
+    var here: (Text, List<Text>) = (id, ["type", "type"]), there = (other_id, List<Text>())
+    for step in steps {
+      wait(1s)
+      match step {
+        :add_type | :add_mat => {
+          word: Text = if step is :add_type { "type" } else { "mat" }
+          if not tab.is_visible("Add {word}") { continue }
+          tab.click("Add {word}")
+          here.1.push(word)
+        }
+        :take_back => {
+          tab.press_in("Type a word", "backspace")
+          _ = here.1.pop()
+        }
+        :send => {
+          if tab.is_disabled("Send to the press") { continue }
+          tab.click("Send to the press")
+          here.1.clear()
+        }
+        :reload => tab.reload()
+        :switch_shop => {
+          (here, there) = (there, here)
+          tab.click("Out of Sorts")
+          tab.click(css("a[href='/shops/{here.0}']"))
+        }
+      }
+
+      expect picked(tab) == here.1
+    }
+  })
+}
+
+test "a line that reached the queue doesn't come back, even if its reply was lost" {
+  play(() => {
+    Table { id, bo, .. } = started()
+    tab = composed(bo, id, ["letterpressmen"])
+    tab.set_network(:lost_reply(1))
+    tab.click("Send to the press")
+    tab.reload()
+    expect seen_by(bo, id).waiting.size == 1 and picked(tab).is_empty()
   })
 }
