@@ -58,6 +58,7 @@ The end
 - When the spaces can't be equal, the wider ones come first. A line of one word has to fill the width by itself.
 - Points count in the standings once their line is printed. Printers with equal points share a place.
 - The results name the line with the most points as the best. If several tie, it's the earliest.
+- A line that hasn't been sent stays in its tab, through a reload too, until the tab is closed or the printer signs out.
 - The host limits how many lines each printer may have waiting.
 - A word list has up to 1,000 words of up to 20 letters. Capitals are lowered and repeats are dropped. README.md says what counts as punctuation.
 - A refusal names the first word that can't be set, without the punctuation around it, and shows up to 40 bytes of it.

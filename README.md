@@ -67,8 +67,6 @@ These rest on Stet's store, which makes one change at a time, and on its sign-in
 - Reading a word list.
 - All that the page shows. Its Send button, reasons and points are compared with the server's on drawn lines (src/screens/agreeing.tests).
 
-A line that hasn't been sent is only in its tab, so a reload loses it.
-
 ## Where things are
 - share/ has the sums that the server and the page both do: letters, spacing, scoring, shortages and whether a line is ready.
 - src/ is the server. Start at game.stet, and then state.stet and access.stet. src/screens/ has the tests that open the page.

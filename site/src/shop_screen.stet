@@ -1,4 +1,5 @@
 // A shop, as its host and its printers see it.
+import storage
 import widgets/toasts
 import widgets/tooltips
 import ../../share/letters { Word }
@@ -12,6 +13,7 @@ import ./sheet { Sheet }
 import ./shop_header { ShopHeader }
 import ./standings_panel { StandingsPanel }
 import ./stick { Pick, Stick }
+import ./unsent { UnsentLine }
 import ./word_panel { WordPanel }
 
 view ShopScreen(id: Text) at "/shops/{id}" in Shell {
@@ -47,9 +49,16 @@ view ShopScreen(id: Text) at "/shops/{id}" in Shell {
 
 // A game that's under way.
 view Floor(shop: ShopView) {
-  var picks: List<Pick> = []
-  var next_id = 0
+  live kept = storage.slot("line {shop.id}", UnsentLine {}, area: :session)
+  var picks = @kept.value.to_picks(shop)
+  var next_id = @picks.size
   live line = if shop.stage is :playing { @picks.map(pick => pick.word) } else { [] }
+
+  task keep {
+    restart on @picks
+
+    @kept.set(UnsentLine.of(shop, @picks))
+  }
 
   fn add(word: Word) {
     @picks.push(Pick { id: @next_id, word })
