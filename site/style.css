@@ -16,6 +16,7 @@ h2 { font-family: var(--font-heading); font-size: 1.2rem }
 .brand { font-family: var(--font-heading); font-size: 1.25rem }
 .account { display: flex; gap: 0.5rem; align-items: center; color: inherit; text-decoration: none }
 
+.unsaved:has(*) { width: 100%; max-width: 52rem; margin-inline: auto; padding: 1rem 1rem 0 }
 .plan { max-width: 62rem }
 .plan form { max-width: none }
 .plan footer { position: sticky; bottom: 0; padding-block: 0.75rem; border-top: 1px solid var(--border); background: var(--background) }

@@ -37,7 +37,7 @@ pub view Shell(children: view()) in Layout {
         <button class="ghost" on.click={Server.sign_out("/")}>"Sign out"</button>
       </div>
     </header>
-    <drafts.UnsavedDrafts/>
+    <div class="unsaved"><drafts.UnsavedDrafts/></div>
     children()
   </div>
   <dialog.ConfirmDialog/>
