@@ -97,3 +97,13 @@ test "a host removes one printer, and another leaves" {
     expect becomes_true(2s, () => host.texts(css(".roster .name")) == ["ann (you)"])
   })
 }
+
+test "a printer is warned that there's no way back into a finished shop" {
+  play(() => {
+    Table { id, ann, bo, .. } = started()
+    ann.send(Server.press.call_time(id))
+    tab = bo.open_tab("/shops/{id}")
+    for target in ["More", "Leave this shop"] { tab.click(target) }
+    expect tab.has_text(css("dialog.confirm"), "you can't come back")
+  })
+}
