@@ -2,6 +2,7 @@
 import test_tabs { css }
 import server/scenarios { becomes_true, wait }
 import ../../share/plan { Plan, small_plan }
+import ../account { joined }
 import ../main { play }
 import ../press { Table, gathered, long_line, quoin_line, started }
 import ../seats { code_of }
@@ -105,5 +106,31 @@ test "a printer is warned that there's no way back into a finished shop" {
     tab = bo.open_tab("/shops/{id}")
     for target in ["More", "Leave this shop"] { tab.click(target) }
     expect tab.has_text(css("dialog.confirm"), "you can't come back")
+  })
+}
+
+test "at each stage, the page offers a way into a shop just when the server lets people in" {
+  play(() => {
+    Table { id, ann, bo, .. } = gathered()
+    steps = [
+      Server.press.start(id),
+      long_line(id),
+      Server.press.call_time(id),
+      Server.press.print(id, 1),
+    ]
+    for step in steps[..each(0, 1, 3, 4)] { ann.send(step) }
+    code = code_of(ann, id)
+    lets_in = joined("di").post_call(Server.seats.join(code)).status() == 200
+
+    expect joined("ed").open_tab("/join/{code}").is_visible("Join this shop") == lets_in
+
+    tab = bo.open_tab("/shops/{id}")
+    for target in ["More", "Leave this shop"] { tab.click(target) }
+    expect tab.has_text(css("dialog.confirm"), "the code to come back") == lets_in
+    tab.click("Cancel")
+
+    if not tab.is_visible("Waiting for the host to start") { tab.click("Printers") }
+    expect tab.is_visible("Anyone who has this code can join.") == lets_in
+    expect tab.is_visible("Copy link") == lets_in
   })
 }
