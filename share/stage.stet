@@ -6,3 +6,5 @@ pub table Stage | label: Str {
   last_call     | "Printing the last lines"
   over          | "Finished"
 }
+
+pub fn Stage.lets_people_join(self) -> Bool { self is not :over }

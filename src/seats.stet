@@ -36,7 +36,7 @@ export mutation join(user: User, edit db: State, code: Text) -> Text {
 
   Invitation { shop_id, stage, .. } = access.invitation(db, code)
   if access.may(db, user, shop_id, :see) { return shop_id }
-  if stage is :over { fail calls.invalid("That game has finished.") }
+  if not stage.lets_people_join() { fail calls.invalid("That game has finished.") }
   db.seats.insert((shop_id, user.id), :printer)
   shop_id
 }

@@ -16,15 +16,19 @@ view JoinScreen(code: Text) at "/join/{code}" in Shell {
         <h1>"You're invited to {@invitation.title}"</h1>
         <p><StageBadge stage={@invitation.stage}/></p>
       </hgroup>
-      <button
-        class="primary"
-        on.click={
-          id = await Server.seats.join(code)
-          router.replace("/shops/{id}")
-        }
-      >
-        "Join this shop"
-      </button>
+      if @invitation.stage.lets_people_join() {
+        <button
+          class="primary"
+          on.click={
+            id = await Server.seats.join(code)
+            router.replace("/shops/{id}")
+          }
+        >
+          "Join this shop"
+        </button>
+      } else {
+        <p>"It's too late to join. If you played, it's in " <a href="/">"your shops"</a> "."</p>
+      }
     </header>
     <section><h2>"How to play"</h2><HowToPlay/></section>
   </main>

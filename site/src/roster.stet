@@ -18,11 +18,15 @@ pub view Roster(shop: ShopView) {
   }
 
   <div class="roster">
-    <p class="muted">"Anyone who has this code can join."</p>
-    <div class="row">
-      <output class="code" aria-label="Invitation code">{shop.code}</output>
-      <button class="end" on.click={await copy_link()}><Icon name={icons.link}/>"Copy link"</button>
-    </div>
+    if shop.stage.lets_people_join() {
+      <p class="muted">"Anyone who has this code can join."</p>
+      <div class="row">
+        <output class="code" aria-label="Invitation code">{shop.code}</output>
+        <button class="end" on.click={await copy_link()}><Icon name={icons.link}/>"Copy link"</button>
+      </div>
+    } else {
+      <p class="muted">"The game is over, so nobody else can join."</p>
+    }
     <ul class="list">
       for printer in shop.printers if not printer.has_left {
         <PrinterRow shop={shop} printer={printer}/>

@@ -71,7 +71,12 @@ view ShopMenu(shop: ShopView) {
   }
 
   fn leave() {
-    detail = "Your lines stay. You'll need the code to come back."
+    detail = if shop.stage.lets_people_join() {
+      "Your lines stay. You'll need the code to come back, and it works until the game is over."
+    } else {
+      "Your lines stay. The game is over, so you can't come back to see them."
+    }
+
     if await dialog.confirm("Leave this shop?", detail: detail, accept: "Leave") {
       await Server.seats.leave(shop.id)
       router.replace("/")
