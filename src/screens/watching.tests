@@ -89,3 +89,14 @@ test "a printer is told when their own line is printed, and not of older ones" {
     expect tab.count(css(".toast")) == 1
   })
 }
+
+test "the keyboard can find out how wide a letter is, and who has it" {
+  play(() => {
+    Table { id, bo, cy, .. } = started()
+    bo.send(quoin_line(id))
+    tab = cy.open_tab("/shops/{id}")
+    tab.press_in("Add a", "tab")
+    wait(1s)
+    expect tab.texts(css("[role=tooltip]")) == ["a, 2 wide: 8 in the case, 1 in line 1 (bo)"]
+  })
+}
