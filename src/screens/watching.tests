@@ -3,7 +3,7 @@ import test_tabs { BrowserTab, css }
 import server/scenarios { becomes_true, wait }
 import ../account { joined }
 import ../main { play }
-import ../press { Table, long_line, quoin_line, started }
+import ../press { Table, gathered, long_line, quoin_line, started }
 
 with scenarios, test_tabs
 
@@ -98,5 +98,26 @@ test "the keyboard can find out how wide a letter is, and who has it" {
     tab.press_in("Add a", "tab")
     wait(1s)
     expect tab.texts(css("[role=tooltip]")) == ["a, 2 wide: 8 in the case, 1 in line 1 (bo)"]
+  })
+}
+
+test "the keyboard reaches every tooltip that a mouse does" {
+  play(() => {
+    Table { id, cy, .. } = if each(true, false) { started() } else { gathered() }
+    tab = cy.open_tab("/shops/{id}")
+    var tips = Set<Text>()
+    for _ in 0..25 {
+      tab.press("tab")
+      while tab.count(css("[data-tip]:focus")) == 1 {
+        wait(1s)
+        tip = tab.texts(css("[role=tooltip]")).join("")
+        if tips.has(tip) { break }
+        expect tab.attribute(css(":focus"), "data-tip") == tip
+        tips.add(tip)
+        tab.press("right")
+      }
+    }
+
+    expect tips.size == tab.count(css("[data-tip]")) and tips.size >= 26
   })
 }
