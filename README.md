@@ -72,7 +72,7 @@ These rest on Stet's store, which makes one change at a time, and on its sign-in
 - src/ is the server. Start at game.stet, and then state.stet and access.stet. src/screens/ has the tests that open the page.
 - site/ is the page, which starts at site/src/app.stet.
 
-The page uses Stet's look, icons, avatars, dialogs, menus, toasts, tooltips, relative times, sortable list and data table. It leaves out the combobox, since the word list has to stay open with its marks showing while a printer types, and tabs, since the case and the queue have to be seen together. The case isn't a data table, because its compartments aren't rows.
+The page uses Stet's look, icons, avatars, dialogs, menus, toasts, tooltips, relative times, list keys, drafts, sortable list and data table. It leaves out the combobox, since the word list has to stay open with its marks showing while a printer types, and tabs, since the case and the queue have to be seen together. The case isn't a data table, because its compartments aren't rows.
 
 ## Accounts
 Anyone can join, with a code that's mailed to their address, unless share/joining.stet says otherwise. Staff can invite members and disable them. Admins also give roles, and can demote or disable each other. Neither can see into a shop that they haven't joined. A built server sends no mail until it has the settings below, or SMTP=log to print it.

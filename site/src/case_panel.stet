@@ -1,10 +1,13 @@
 // The shared case, with a compartment for each letter.
-import ../../share/letters { Letter, Word, alphabet, needed }
+import widgets/list_keys
+import ../../share/letters { Letter, Word, alphabet, letter_count, needed }
 import ../../share/type_case { Stock }
 import ../../src/shop_view { ShopView }
 
 // `line` is what this printer is composing, which has no letters until it's accepted.
 pub view CasePanel(shop: ShopView, line: [Word]) {
+  // The case is one stop for Tab, and the arrows move through it, so that the queue stays near.
+  var current: Letter = 0
   live out = names_with(shop, :out)
   live short = names_with(shop, :short)
 
@@ -15,9 +18,25 @@ pub view CasePanel(shop: ShopView, line: [Word]) {
         "{shop.in_case.sum()} of {type_case.full(shop.setup).sum()} pieces free"
       </small>
     </header>
-    <ul class="case">
+    <ul
+      class="case"
+      on.keydown={
+        if event.alt or event.meta { return }  // With an arrow, these mean Back and Forward.
+        move = list_keys.move_for(event.key, :row) else return
+        next = list_keys.item_after(move, @current, letter_count, :wrap, _ => true) else return
+        event.prevent_default()
+        Window.focus("compartment-{next}")
+      }
+    >
       for letter in alphabet {
-        <Compartment shop={shop} letter={letter} wanted={needed(line, letter)}/>
+        <Compartment
+          shop={shop}
+          letter={letter}
+          wanted={needed(line, letter)}
+          id="compartment-{letter}"
+          tabindex={if letter == @current { 0 } else { -1 }}
+          on.focus={@current = letter}
+        />
       }
     </ul>
     <p class="row shortages" role="status">
@@ -33,7 +52,7 @@ pub view CasePanel(shop: ShopView, line: [Word]) {
   </section>
 }
 
-view Compartment(shop: ShopView, letter: Letter, wanted: Int) {
+view Compartment(shop: ShopView, letter: Letter, wanted: Int, ...li) {
   live left = shop.in_case[letter]
   live supply = shop.setup.sorts[letter].supply
   live summary = describe(shop, letter)
@@ -44,6 +63,7 @@ view Compartment(shop: ShopView, letter: Letter, wanted: Int) {
     data-tip={@summary}
     aria-label={@summary}
     style.--filled="{@left * 100 / max(@supply, 1)}%"
+    ...
   >
     <b>{letters.name(letter)}</b>
     <span class="left">"{@left}/{@supply}"</span>
