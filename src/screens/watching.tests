@@ -1,9 +1,12 @@
 // What everyone sees of the case, the queue, the page and the standings.
 import test_tabs { BrowserTab, css }
 import server/scenarios { becomes_true, wait }
+import ../../share/plan { small_plan }
 import ../account { joined }
 import ../main { play }
 import ../press { Table, gathered, long_line, quoin_line, started }
+import ../seats { code_of }
+import ../shops
 
 with scenarios, test_tabs
 
@@ -119,5 +122,30 @@ test "the keyboard reaches every tooltip that a mouse does" {
     }
 
     expect tips.size == tab.count(css("[data-tip]")) and tips.size >= 26
+  })
+}
+
+test "the longest names don't make any screen wider than a phone" {
+  set_time_limit(2m)
+  play(() => {
+    name = "w".repeat(60)
+    host = joined(name)
+    id = host.send(Server.shops.open(small_plan(name)))
+    (shop, invitation) = ("/shops/{id}", "/join/{code_of(host, id)}")
+    tab = host.open_tab("/")
+    tab.resize(390, 800)
+    steps = [
+      Server.press.start(id),
+      long_line(id),
+      Server.press.call_time(id),
+      Server.press.print(id, 1),
+    ]
+    for done in 0..=steps.size {
+      if done > 0 { host.send(steps[done - 1]) }
+      for address in ["/", copy shop, copy invitation] {
+        tab.visit(address)
+        expect not tab.overflows_horizontally(css("html"))
+      }
+    }
   })
 }
