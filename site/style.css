@@ -12,6 +12,7 @@
 }
 
 .shell > header { padding-inline: max(clamp(0.75rem, 2vw, 1.5rem), 50% - 40.5rem) }
+h1, h2, p { overflow-wrap: anywhere }  /* A name may have no spaces. */
 h2 { font-family: var(--font-heading); font-size: 1.2rem }
 .brand { font-family: var(--font-heading); font-size: 1.25rem }
 .account { display: flex; gap: 0.5rem; align-items: center; color: inherit; text-decoration: none }

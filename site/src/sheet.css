@@ -17,7 +17,6 @@ h2 {
   font-weight: 400;
   letter-spacing: 0.14em;
   text-transform: uppercase;
-  overflow-wrap: anywhere;
 }
 .progress { padding-top: 1rem; color: #6a5c4c; font-size: 1rem; font-style: italic }
 

@@ -1,3 +1,3 @@
-h1 { min-width: 0; overflow-wrap: anywhere }
+h1 { min-width: 0 }
 .tools { --gap: 0.15rem }
 @media print { .tools { display: none } }
