@@ -45,7 +45,9 @@ pub view PlanFields(edit draft: Draft<Plan>) {
       <div class="row">
         <span class="muted">"Use a ready-made list:"</span>
         for sample in Sample.all {
-          <button type="button" class="small" on.click={await use_sample(sample)}>{sample.label}</button>
+          <button type="button" class="small" on.click={await use_sample(sample)}>
+            {sample.label}
+          </button>
         }
       </div>
     </header>

@@ -37,7 +37,15 @@ view OpeningForm(first: Plan) {
       <PlanFields draft={edit @draft}/>
       <footer>
         <button class="primary">"Open the shop"</button>
-        <button type="button" on.click={form.reset(); router.push("/")}>"Cancel"</button>
+        <button
+          type="button"
+          on.click={
+            form.reset()
+            router.push("/")
+          }
+        >
+          "Cancel"
+        </button>
       </footer>
     </form>
   </main>
@@ -62,7 +70,15 @@ view ChangePlan(id: Text) at "/shops/{id}/setup" in Shell {
       <PlanFields draft={edit @draft}/>
       <footer>
         <button class="primary">"Save"</button>
-        <button type="button" on.click={form.reset(); router.push("/shops/{id}")}>"Cancel"</button>
+        <button
+          type="button"
+          on.click={
+            form.reset()
+            router.push("/shops/{id}")
+          }
+        >
+          "Cancel"
+        </button>
       </footer>
     </form>
   </main>

@@ -22,7 +22,9 @@ pub view Roster(shop: ShopView) {
       <p class="muted">"Anyone who has this code can join."</p>
       <div class="row">
         <output class="code" aria-label="Invitation code">{shop.code}</output>
-        <button class="end" on.click={await copy_link()}><Icon name={icons.link}/>"Copy link"</button>
+        <button class="end" on.click={await copy_link()}>
+          <Icon name={icons.link}/>"Copy link"
+        </button>
       </div>
     } else {
       <p class="muted">"The game is over, so nobody else can join."</p>

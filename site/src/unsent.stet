@@ -18,8 +18,9 @@ pub fn UnsentLine.of(shop: ShopView, picks: [Pick]) -> UnsentLine {
 
 // It may have been accepted after all, if the tab was reloaded before the reply came.
 pub fn UnsentLine.to_picks(self, shop: ShopView) -> List<Pick> {
-  was_accepted = (shop.printed + shop.waiting)
-    .any(line => line.is_mine and line.number > @lines_before and line.words == @words)
+  was_accepted = (shop.printed + shop.waiting).any(
+    line => line.is_mine and line.number > @lines_before and line.words == @words
+  )
   if was_accepted { return [] }
   List.filled_by(@words.size, id => Pick { id, word: @words[id] })
 }
