@@ -170,6 +170,10 @@ pub fn Game.set_line(edit self, printer_id: Str, words: [Word], points: Int, now
     fails Refusal.worth(told) and told == @points_for(words)
   }
 
+  // If a line doesn't fit, they're told the right way to change it, and by how much.
+  claim if fails Refusal.too_short(by) { spacing.justify(@setup, words) == :too_short(by) }
+  claim if fails Refusal.too_long(by) { spacing.justify(@setup, words) == :too_long(by) }
+
   // A line that's refused takes nothing.
   claim if fails { identical(self, old self) }
   claim if succeeds {

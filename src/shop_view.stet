@@ -50,6 +50,7 @@ pub data ShopView {
 }
 
 export query get(user: User, db: State, id: Text) -> ShopView {
+  claim if db.shop_at(id) is not none { succeeds == (db.seats.row((id, user.id)) is not none) }
   claim if succeeds {
     db.shop_at(id) is some(Shop { game, .. })
       and result.stage == game.stage()
