@@ -3,11 +3,14 @@
 ## Open questions
 The brief and the tickets don't settle these, so each is a decision that the owner may want to change.
 - **Who hosts?** Whoever opens a shop, which is one game, hosts it, and may play in it too. The site's admins only look after accounts.
-- **What if the host walks away?** Only the host prints, so the queue waits until they're back.
+- **What if the host walks away?** Only the host prints, so the queue waits until they're back. If they never are, or their account is disabled, nobody can finish the game or delete the shop.
+- **Can a host shut out someone who has left?** No. They're off the list of printers, so they can't be removed, and their code still works. The host can only remove them once they're back. A button for a new code would close that.
 - **Can a line be taken back?** No. The brief says that letters stay locked up until they're printed.
 - **Which letters?** The 26 from a to z, with no capitals, accents or punctuation.
 - **Is ‘ an apostrophe?** Between two letters it is, so don‘t is refused, and doesn't become "don" and "t".
 - **Which English keyboard?** Both the American and the British, so £, €, ¬ and ¦ count as spaces too.
+- **Are thin spaces, soft hyphens and „ punctuation?** No, so a paste that has one is refused. For those that can't be seen, the word that's named looks as if nothing is wrong with it.
+- **Must names differ?** No. Two printers can have the same name, and the standings don't tell them apart.
 - **Does punctuation count toward the size of a paste?** Yes. A word list's text is at most 30,000 bytes, so marks that take it past that get it refused, in spite of rule 13.
 - **How many shops may one person host?** 200 at a time, so that one account can't fill the server. Someone with many accounts still could, and no admin can delete their shops.
 
@@ -67,7 +70,7 @@ The end
 - A plan that hasn't been saved stays on the host's device until they save it, cancel or sign out.
 - A host is warned if some words or every line seem impossible to set, but may start anyway.
 - A letter is running short when a third or less of its supply is left in the case.
-- People can join until the game is over. Someone who leaves or is removed keeps their lines and their points.
+- People can join until the game is over. Someone who leaves or is removed keeps their lines and their points, but once it's over they can't come back to see them.
 - Removing someone changes the shop's code, so that they can't come straight back.
 - A shop can't be deleted while its game is under way.
 - Someone who hosts 200 shops, counting finished ones, has to delete one before they open another. They can join any number.

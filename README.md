@@ -34,14 +34,14 @@ A list that has such a word is refused, and the word is named.
 
 **The calls that play a game** (src/press.stet, src/shop_view.stet):
 - A line is accepted just when its printer has a seat, the game is in play, they're under their allowance, the words are listed and can fill the width, the case has the letters, and the points that were sent are right. It's then saved at the back of the queue, with those words and points.
-- Only the host can start, print or call time. They can always print the oldest waiting line and no other, and can always call time once the game has started.
-- A shop's view has the saved game's stage, setup and case, and each line's words, spaces and score.
+- Only the host can start, print or call time. They can always print the oldest waiting line and no other, and can always call time once the game has started. If they're away or disabled, nobody can.
+- Anyone who has a seat gets the shop's view. It has the saved game's stage, setup and case, and each line's words, spaces and score.
 - Given that view of a game in play, and listed words, `obstacle_to` finds a line ready just when the server would take it for the right points (share/readiness.stet). That the page passes it the right values, and shows the right points, is only tested.
 
 **Joining and privacy** (src/access.stet, src/seats.stet, src/privacy.stet):
 - `join` seats nobody but its caller, and only in the shop whose present code they gave. That code works until the game is over. Codes are compared by a SHA-256 fingerprint, which is only tested.
 - For someone with no seat in a shop, even an admin, nothing in it makes a difference to a shop's view, a shop's plan or a row of their list, or to a refusal of those. Nor does whether it exists. The proof leaves out who is seated there, timing, and the line that puts the list together.
-- Only three functions can look inside a saved shop. The one that screens use refuses anyone who has no seat there, another gives a shop's id, name and stage to whoever has its code, and the third is the rules.
+- Only three functions can look inside a saved shop, apart from the index that finds one by its code. The one that screens use refuses anyone who has no seat there, another gives a shop's id, name and stage to whoever has its code, and the third is the rules. That doesn't cover a copy that's saved elsewhere, or the seats, which any query can read.
 
 **For every mutation,** including any that's added later (src/state.stet):
 - Only the people in a shop can change it, and all that a printer can do to it is add lines in their own name.
@@ -63,9 +63,9 @@ These rest on Stet's store, which makes one change at a time, and on its sign-in
 - Races. Any three drawn calls at once, and nine chosen races sent in each order, have to come out as they would one at a time (src/races.tests). These are samples of the ways that the server's tasks can interleave.
 - Lost replies, crashes and restarts.
 - That no other mutation hands out a seat without the code, since the rules can't see a call's arguments, and that no mutation's reply gives a shop away to an outsider.
-- That opening, changing, leaving and deleting a shop work when they should, and the wording of each refusal.
+- That opening, changing, leaving and deleting a shop, and removing someone from it, work when they should, and the wording of each refusal.
 - Reading a word list.
-- All that the page shows. Its Send button, reasons and points are compared with the server's on drawn lines (src/screens/agreeing.tests).
+- All that the page shows, and that it keeps an unsent line or plan. Its Send button, reasons and points are compared with the server's on drawn lines (src/screens/agreeing.tests).
 
 ## Where things are
 - share/ has the sums that the server and the page both do: letters, spacing, scoring, shortages and whether a line is ready.
