@@ -2,17 +2,7 @@
 
 ## Open questions
 The brief and the tickets don't settle these, so each is a decision that the owner may want to change.
-- **Who hosts?** Whoever opens a shop, which is one game, hosts it, and may play in it too. The site's admins only look after accounts.
-- **What if the host walks away?** Only the host prints, so the queue waits until they're back. If they never are, or their account is disabled, nobody can finish the game or delete the shop.
-- **Can a host shut out someone who has left?** No. They're off the list of printers, so they can't be removed, and their code still works. The host can only remove them once they're back. A button for a new code would close that.
-- **Can a line be taken back?** No. The brief says that letters stay locked up until they're printed.
-- **Which letters?** The 26 from a to z, with no capitals, accents or punctuation.
-- **Is ‘ an apostrophe?** Between two letters it is, so don‘t is refused, and doesn't become "don" and "t".
-- **Which English keyboard?** Both the American and the British, so £, €, ¬ and ¦ count as spaces too.
 - **Are thin spaces, soft hyphens and „ punctuation?** No, so a paste that has one is refused. For those that can't be seen, the word that's named looks as if nothing is wrong with it.
-- **Must names differ?** No. Two printers can have the same name, and the standings don't tell them apart.
-- **Does punctuation count toward the size of a paste?** Yes. A word list's text is at most 30,000 bytes, so marks that take it past that get it refused, in spite of rule 13.
-- **How many shops may one person host?** 200 at a time, so that one account can't fill the server. Someone with many accounts still could, and no admin can delete their shops.
 
 ## Rules that always hold
 The type
@@ -33,11 +23,11 @@ The people
 
 10. Only the people in a shop can see it, or its invitation code. That goes for the site's admins too.
 11. Only the people in a shop can set lines there, and only in their own name.
-12. Only the host can change the setup, start the game, print, call time, remove someone else or delete the shop.
+12. Only the host can change the setup, start the game, call time, replace the code, remove someone else or delete the shop. Nobody but the host prints a line that has waited less than five minutes. From then on, anyone in the shop may print it in its turn.
 
 The word list
 
-13. Punctuation in place of a space, or beside one, never changes the list or gets it refused. The exception is an apostrophe with a letter directly on each side, which belongs to its word.
+13. Punctuation in place of a space, or beside one, never changes the list or gets it refused. There are two exceptions. An apostrophe with a letter directly on each side belongs to its word. And the limit of 30,000 bytes counts the whole text as it was entered, punctuation and all.
 14. No word is dropped or cut short without the host being told.
 
 The end
@@ -45,17 +35,28 @@ The end
 15. No line is accepted before the start, or once the page is full or time is called.
 16. A host can always bring a game to its end. All its type is then back in the case, and its lines and scores are final.
 
+The code
+
+17. Once a code is replaced, it seats nobody.
+
 ## Who may do what
 | Who | May |
 |-|-|
 | A visitor | Create an account, and sign in |
 | Anyone who is signed in | Open a shop, and join one with its code |
-| A printer in a shop | See all of it, pass on its code, set lines and leave |
+| A printer in a shop | See all of it, pass on its code, set lines, print the oldest once it has waited five minutes, and leave |
 | A shop's host | Do all that but leave, and run the game (rule 12) |
 | Staff and admins | Manage accounts, as README.md says |
 
 ## Other rules
+- Whoever opens a shop, which is one game, hosts it and may play in it too.
+- The letters are the 26 from a to z.
+- Two printers may have the same name.
 - A game is being prepared until the host starts it. It takes lines until the page is full or the host calls time, and it's over when the last of them is printed.
+- Each line's five minutes run from its own acceptance, by the server's clock, and go on while the server is down. A line that a printer prints counts just as if the host had printed it.
+- Until a printer may print the oldest line, the queue gives the time when they can. The Print button then appears without a reload.
+- A printer who tries too early is told of the five minutes. If the line isn't next, they're told that instead.
+- Without its host, a game ends only when its page is full and printed, and nobody can delete the shop.
 - A word scores its length times itself, but only the first time that anyone in the shop sets it. After that it can still fill a line.
 - A line of three words or more whose spaces are all equal earns half as much again, rounded down.
 - When the spaces can't be equal, the wider ones come first. A line of one word has to fill the width by itself.
@@ -64,6 +65,8 @@ The end
 - A line that hasn't been sent stays in its tab, through a reload too, until the tab is closed or the printer signs out.
 - The host limits how many lines each printer may have waiting.
 - A word list has up to 1,000 words of up to 20 letters. Capitals are lowered and repeats are dropped. README.md says what counts as punctuation.
+- ‘ between two letters is an apostrophe, so don‘t is refused, and doesn't become "don" and "t".
+- The American and the British keyboard both count, so £, €, ¬ and ¦ are punctuation too.
 - A refusal names the first word that can't be set, without the punctuation around it, and shows up to 40 bytes of it.
 - The form's count of words, its trial line and "Suit the supply to the words" go by the list that the shop would get.
 - A ready-made list replaces the words and the supply. If either is the host's own, they're asked first.
@@ -72,5 +75,6 @@ The end
 - A letter is running short when a third or less of its supply is left in the case.
 - People can join until the game is over. Someone who leaves or is removed keeps their lines and their points, but once it's over they can't come back to see them.
 - Removing someone changes the shop's code, so that they can't come straight back.
+- Wherever the code is shown, the host has a "New code" button, which asks first. It changes nothing but the code, and everyone seated sees the new one without a reload.
 - A shop can't be deleted while its game is under way.
 - Someone who hosts 200 shops, counting finished ones, has to delete one before they open another. They can join any number.

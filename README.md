@@ -77,6 +77,8 @@ The page uses Stet's look, icons, avatars, dialogs, menus, toasts, tooltips, rel
 ## Accounts
 Anyone can join, with a code that's mailed to their address, unless share/joining.stet says otherwise. Staff can invite members and disable them. Admins also give roles, and can demote or disable each other. Neither can see into a shop that they haven't joined. A built server sends no mail until it has the settings below, or SMTP=log to print it.
 
+A person may host 200 shops at a time. Shops are kept in memory, so many accounts together could still fill a server, and no admin can delete their shops.
+
 ## Putting it online
 Stet's pages are experimental, and `stet doc KNOWN.pages` lists their known bugs.
 
