@@ -99,6 +99,22 @@ test "a host removes one printer, and another leaves" {
   })
 }
 
+test "a printer can't dodge removal by leaving while the host is being asked" {
+  play(() => {
+    Table { id, ann, bo, .. } = gathered()
+    (host, old_code) = (ann.open_tab("/shops/{id}"), code_of(bo, id))
+    host.click("Remove bo")
+    bo.send(Server.seats.leave(id))
+    wait(2s)
+    expect host.count(css("dialog.confirm")) == 1
+    host.click(css("dialog.confirm .danger"))
+
+    expect code_of(ann, id) != old_code and host.texts(css(".code")) == [code_of(ann, id)]
+    expect bo.send(Server.seats.join(old_code)) fails e
+      and e.message.starts_with("No shop has that code.")
+  })
+}
+
 test "a printer is warned that there's no way back into a finished shop" {
   play(() => {
     Table { id, ann, bo, .. } = started()
