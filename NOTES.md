@@ -74,7 +74,7 @@ The code
 - A host is warned if some words or every line seem impossible to set, but may start anyway.
 - A letter is running short when a third or less of its supply is left in the case.
 - People can join until the game is over. Someone who leaves or is removed keeps their lines and their points, but once it's over they can't come back to see them.
-- Removing someone changes the shop's code, so that they can't come straight back.
+- Removing someone changes the shop's code, so that they can't come straight back. If they leave while the host is being asked, the question stays up, and agreeing still changes it.
 - Wherever the code is shown, the host has a "New code" button, which asks first. It changes nothing but the code, and everyone seated sees the new one without a reload.
 - A shop can't be deleted while its game is under way.
 - Someone who hosts 200 shops, counting finished ones, has to delete one before they open another. They can join any number.

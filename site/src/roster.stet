@@ -38,25 +38,40 @@ pub view Roster(shop: ShopView) {
 }
 
 view PrinterRow(shop: ShopView, printer: Printer) {
-  fn dismiss() {
-    detail = "Their lines stay, and the shop gets a new code."
-    if await dialog.confirm(
-      "Remove {printer.name}?",
-      detail: detail,
-      accept: "Remove",
-      is_destructive: true,
-    ) {
-      await Server.seats.dismiss(shop.id, printer.id)
-    }
-  }
-
   <li>
     <Avatar name={printer.name}/>
     <div class="name">{standings_panel.label(printer)}</div>
     if shop.may_run and not printer.is_host {
-      <button class="ghost small" aria-label="Remove {printer.name}" on.click={await dismiss()}>
+      <button class="ghost small" aria-label="Remove {printer.name}" on.click={@removal = Removal { shop_id: shop.id, printer }}>
         "Remove"
       </button>
     }
   </li>
+}
+
+data Removal { shop_id: Text, printer: Printer }
+
+// The one that the host is being asked about.
+var removal: Removal? = none
+
+// If a printer's row asked this, they could take the question away by leaving.
+task confirm_removal {
+  run while @removal is not none
+
+  Removal { shop_id, printer } = @removal else return
+  is_agreed = await dialog.confirm(
+    "Remove {printer.name}?",
+    detail: "Their lines stay, and the shop gets a new code.",
+    accept: "Remove",
+    is_destructive: true,
+  )
+
+  if is_agreed { dismiss(shop_id, printer.id) }
+  @removal = none
+}
+
+action dismiss(shop_id: Text, printer_id: Text) {
+  overlap if running
+
+  await Server.seats.dismiss(shop_id, printer_id)
 }
