@@ -31,6 +31,29 @@ test "a word that can't be set is named" {
   expect read_words("ink {word} mat") fails e and e.message.starts_with("“{word}” can't be set.")
 }
 
+test "spaces of any width, and low and angled quotes, only part the words" {
+  space = each('\u{2009}', '\u{2003}', '\u{202f}', '\u{3000}', '\u{2028}', '\u{b}', '\u{200b}')
+  expect read_words("ink{space}mat") == ["ink", "mat"]
+  expect read_words("„ink“ ‹mat›") == ["ink", "mat"]
+  expect read_words("\u{feff}\u{2009}") fails e and e.message == "Enter some words."
+}
+
+test "soft hyphens and joiners don't part a word, or get it refused" {
+  expect read_words("\u{feff}com\u{ad}pos\u{ad}itor in\u{2060}k\u{200e}") == ["compositor", "ink"]
+  expect read_words("don\u{ad}'t") fails e
+    and e.message == "“don't” can't be set. A word is up to 20 letters from a to z."
+}
+
+test "a refusal gives the code of a character that may look fine, or not show at all" {
+  (word, hint) = each(
+    ("\u{fb01}ne", " It has the character U+FB01."),
+    ("ink\u{1}", " It has the character U+0001."),
+    ("r2d2", ""),
+  )
+  expect read_words(word) fails e
+    and e.message == "“{word}” can't be set.{hint} A word is up to 20 letters from a to z."
+}
+
 test "a list has from one word to a thousand" {
   expect read_words(each("", " , ", "– … * '")) fails e and e.message == "Enter some words."
 
