@@ -76,8 +76,13 @@ test "a plan keeps all of its setup" {
 // All that should count as a space. This is written apart from the reader's own list, to check it.
 const spacers: List<Char> = """
    \t\r\n\u{c}\u{a0}`~!@#$%^&*()-_=+[\{]}\\|;:'",<.>/?£€¬¦
-  \u{2010}\u{2011}\u{2012}\u{2013}\u{2014}\u{2015}\u{2212}\u{2e3a}\u{2e3b}‘’“”«»…•
+  \u{2010}\u{2011}\u{2012}\u{2013}\u{2014}\u{2015}\u{2212}\u{2e3a}\u{2e3b}‘’“”«»…•„‚‹›
+  \u{b}\u{85}\u{1680}\u{2028}\u{2029}\u{202f}\u{205f}\u{3000}\u{200b}
+  \u{2000}\u{2001}\u{2002}\u{2003}\u{2004}\u{2005}\u{2006}\u{2007}\u{2008}\u{2009}\u{200a}
   """.char_list()
+
+// All that should be dropped.
+const unseen: List<Char> = "\u{ad}\u{200c}\u{200d}\u{200e}\u{200f}\u{2060}\u{feff}".char_list()
 
 const apostrophes: List<Text> = ["'", "’", "‘"]
 
@@ -136,6 +141,25 @@ test "an apostrophe belongs to its word just when it has a letter on each side" 
   expect is_named("the 1990{mark}s", "1990") and is_named("summer{mark}69", "69")
 }
 
+test "an unseen character makes no difference, wherever it's put" {
+  word = each(Typed.all)
+  text: Text = "‘{word.text}’ a-b"
+  chars = text.char_list()
+  for mark in unseen {
+    expect outcome(chars.map(char => "{mark}{char}{mark}").join("")) == outcome(text)
+    for (at, _) in unicode.char_indices(text) {
+      expect outcome("{text[..at]}{mark}{text[at..]}") == outcome(text)
+    }
+  }
+}
+
+test "the code is that of the first odd character, even past the part of the word that's shown" {
+  for start in ["r2d2", "DON'T", "don’t", "don‘t", "0123456789", "a".repeat(50)] {
+    expect outcome(start).contains("can't be set.") and not outcome("{start} é").contains("U+")
+    expect outcome("{start}\u{1f600}é").contains(" U+1F600.")
+  }
+}
+
 test "no other character is dropped, or cuts a word short" {
   for code in 0..0x3000 { check_kept(Char.of(u32(code)) else continue) }
 }
@@ -145,13 +169,22 @@ test "a character from anywhere in Unicode stays in its word" (character: Char) 
 }
 
 fn check_kept(character: Char) {
-  if spacers.has(character) or character is 'a'..='z' | 'A'..='Z' { return }
+  if spacers.has(character) or unseen.has(character) { return }
+  if character is 'a'..='z' | 'A'..='Z' { return }
+  code: Text = " U+{Int(u32(character)).hex(4).upper_ascii()}."
   for word in ["{character}", "{character}ink", "in{character}k", "ink{character}"] {
     expect is_named("type {word} mat", word)
+    expect outcome("type {word} mat").contains(code) == (character is not '0'..='9')
   }
 }
 
 fn written(gap: Gap) -> Text { gap.map(spacer => "{spacers[spacer]}").join("") }
+
+// The list, or why it's refused.
+fn outcome(text: Str) -> Text {
+  words = read_words(text) catch e { return "{e.message}" }
+  words.join(" ")
+}
 
 fn is_named(text: Str, word: Str) -> Bool {
   _ = read_words(text) catch e { return e.message.starts_with("“{word}” can't be set.") }
