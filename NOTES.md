@@ -1,8 +1,7 @@
 # Notes
 
 ## Open questions
-The brief and the tickets don't settle these, so each is a decision that the owner may want to change.
-- **Are thin spaces, soft hyphens and „ punctuation?** No, so a paste that has one is refused. For those that can't be seen, the word that's named looks as if nothing is wrong with it.
+None.
 
 ## Rules that always hold
 The type
@@ -64,7 +63,7 @@ The code
 - The results name the line with the most points as the best. If several tie, it's the earliest.
 - A line that hasn't been sent stays in its tab, through a reload too, until the tab is closed or the printer signs out.
 - The host limits how many lines each printer may have waiting.
-- A word list has up to 1,000 words of up to 20 letters. Capitals are lowered and repeats are dropped. README.md says what counts as punctuation.
+- A word list has up to 1,000 words of up to 20 letters. Capitals are lowered and repeats are dropped. README.md says what counts as a space, and which unseen characters are dropped.
 - ‘ between two letters is an apostrophe, so don‘t is refused, and doesn't become "don" and "t".
 - The American and the British keyboard both count, so £, €, ¬ and ¦ are punctuation too.
 - A refusal names the first word that can't be set, without the punctuation around it, and shows up to 40 bytes of it.

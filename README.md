@@ -10,14 +10,16 @@ A word game for rival printers who share one case of metal type. A host opens a 
 Create an account with the code that `stet run` prints in place of an email, and press "Open a shop". The form starts with a game that's ready to play, and a host can play alone. It needs Node 22.15 or later. NOTES.md has the rules.
 
 ## The word list
-A host can paste in a poem. Every punctuation mark or symbol on an English keyboard counts as a space, and so do typeset hyphens and dashes, curly quotes, « and », the ellipsis and the bullet. So "snicker-snack" gives two words.
+A host can paste in a poem. Every punctuation mark or symbol on an English keyboard counts as a space, and so do typeset hyphens and dashes, curly quotes, „ ‚ « » ‹ and ›, the ellipsis and the bullet. So "snicker-snack" gives two words. All that Unicode calls white space counts as a space too, as does the zero-width space (U+200B).
+
+The soft hyphen (U+00AD), U+200C to U+200F, the word joiner (U+2060) and the byte-order mark (U+FEFF) are dropped before anything else is read, so they never part a word.
 
 A word can't be set if it has:
 - an apostrophe, straight or curly, with a letter directly on each side, as in "don't". The ones in "’twas" and "printers'" count as spaces.
 - a digit, an accented letter or any other character that isn't from a to z, as in "r2d2" and "café".
 - more than 20 letters.
 
-A list that has such a word is refused, and the word is named.
+A list that has such a word is refused, and the word is named. If it has a character other than a to z, a digit or an apostrophe, the refusal also gives the code of the first, such as U+FB01.
 
 ## What's proved
 **The type and the lines,** for every game (src/game.stet, share/spacing.stet):

@@ -59,29 +59,39 @@ pub fn read_words(text: Str) -> WordList {
   )
 }
 
-// Punctuation counts as a space, so that a host can paste in a poem. All else stays in its word, so
-// that "café" and "don't" are refused, and not cut short.
+// Punctuation counts as a space and unseen marks are dropped, so that a host can paste in a poem.
+// All else stays in its word, so that "café" and "don't" are refused, and not cut short.
 fn without_punctuation(text: Str) -> Text {
-  chars = text.char_list()
+  chars = text.char_list().filter(char => not is_unseen_mark(char))
   var plain = ""
   for at, char in chars {
-    is_space = is_punctuation(char) and not is_inner_apostrophe(chars, at)
+    is_space = is_blank(char) or (is_punctuation(char) and not is_inner_apostrophe(chars, at))
     plain.push_char(if is_space { ' ' } else { char })
   }
 
   plain
 }
 
+// The soft hyphen, the joiners, the marks of direction and the byte-order mark.
+fn is_unseen_mark(char: Char) -> Bool {
+  char is '\u{ad}' | '\u{200c}'..='\u{200f}' | '\u{2060}' | '\u{feff}'
+}
+
+// Unicode's white space leaves out the zero-width space.
+fn is_blank(char: Char) -> Bool { char.is_space() or char is '\u{200b}' }
+
 fn is_punctuation(char: Char) -> Bool {
   is_on_keyboard = char is '!'..='/' | ':'..='@' | '['..='`' | '{'..='~' | '£' | '€' | '¬' | '¦'
   is_dash = char is '\u{2010}'..='\u{2015}' | '\u{2212}' | '⸺' | '⸻'  // with hyphens and the minus
-  is_quote = char is '‘' | '’' | '“' | '”' | '«' | '»'
-  is_on_keyboard or is_dash or is_quote or char is '…' | '•' | '\u{a0}'  // a no-break space
+  is_quote = char is '‘' | '’' | '‚' | '“' | '”' | '„' | '‹' | '›' | '«' | '»'
+  is_on_keyboard or is_dash or is_quote or char is '…' | '•'
 }
 
-// Between two letters, an opening quote is taken for an apostrophe that curls the wrong way.
+// An opening quote is taken for an apostrophe that curls the wrong way.
+fn is_apostrophe(char: Char) -> Bool { char is '\'' | '’' | '‘' }
+
 fn is_inner_apostrophe(chars: [Char], at: Int) -> Bool {
-  chars[at] is '\'' | '’' | '‘'
+  is_apostrophe(chars[at])
     and 0 < at < chars.size - 1
     and is_letter(chars[at - 1])
     and is_letter(chars[at + 1])
@@ -92,9 +102,13 @@ fn is_letter(char: Char) -> Bool {
   unicode.is_letter(char) or unicode.mark_category(char) is not none
 }
 
+// An odd character may look like a letter, or not show at all, so its code is given.
 fn not_a_word(piece: Str) -> calls.CallError {
+  odd = piece.char_list()
+    .first_where(char => char is not 'a'..='z' | '0'..='9' and not is_apostrophe(char))
+  hint = odd.map(char => " It has the character U+{u32(char).hex(4).upper_ascii()}.") else ""
   calls.invalid(
-    "“{piece.first_bytes(40)}” can't be set. A word is up to {longest_word} letters from a to z.",
+    "“{piece.first_bytes(40)}” can't be set.{hint} A word is up to {longest_word} letters from a to z.",
     field: "words",
   )
 }

@@ -46,6 +46,16 @@ test "a pasted poem is counted, and opens a shop with its words" {
   })
 }
 
+test "a paste that has unseen characters opens a shop with its words" {
+  play(() => {
+    tab = joined("ann").open_tab("/new")
+    tab.type("Word list", "\u{feff}com\u{ad}pos\u{ad}itor „in\u{2060}k“\u{2009}mat\u{200e}")
+    expect tab.has_text(css("main"), "3 words.")
+    tab.click("Open the shop")
+    expect tab.texts(css(".word-list")) == ["compositor ink mat"]
+  })
+}
+
 test "the trial line and the supply go by the words between the punctuation" {
   play(() => {
     tab = joined("ann").open_tab("/new")
@@ -67,12 +77,30 @@ test "a mistake in the plan is explained, and what was typed stays" {
       ("Word list", "ink café", "“café” can't be set."),
       ("Word list", "a ‘summer’s’ day", "“summer’s” can't be set."),
       ("Word list", "– … * '", "Enter some words."),
+      ("Word list", "\u{feff}\u{2009}", "Enter some words."),
+      ("Word list", "\u{fb01}ne", "“\u{fb01}ne” can't be set. It has the character U+FB01."),
+      ("Word list", "ink\u{1}", "It has the character U+0001."),
       ("Supply of e", "100", "Choose a supply from 0 to 99."),
       ("Widest space", "1", "The widest space can't be less than the narrowest."),
     )
     tab.type(field, typed)
     tab.click("Open the shop")
     expect tab.has_text(css("main"), reason) and tab.value(field) == typed
+  })
+}
+
+test "the limit of 30,000 bytes counts the whole text as it was entered" {
+  play(() => {
+    tab = joined("ann").open_tab("/new")
+    (filler, word) = (each("  ", "--", "\u{ad}"), each("type", "quoin"))
+    tab.type("Word list", word)
+    tab.paste("Word list", filler.repeat(14_998))
+    tab.click("Open the shop")
+    if word == "type" {
+      expect tab.texts(css(".word-list")) == ["type"]
+    } else {
+      expect tab.has_text(css("main"), "That's too much text for a word list.")
+    }
   })
 }
 
