@@ -69,7 +69,7 @@ const only_for_admins = """
   """
 
 const only_for_hosts = """
-  /_calls/seats/dismiss /_calls/shops/change_plan /_calls/shops/delete
+  /_calls/seats/dismiss /_calls/seats/replace_code /_calls/shops/change_plan /_calls/shops/delete
   /_calls/press/* except /_calls/press/set_line
   """
 

@@ -7,11 +7,12 @@ import ../share/stage { Stage }
 
 pub type Person = ann | bo | cy
 
-// `join` has the code as it was after that many removals.
+// `join` has the code as it was after it had been replaced that many times.
 pub type Move =
-  | join(removals: Int)
+  | join(code_changes: Int)
   | leave
   | remove(Person)
+  | replace_code
   | start
   | set_line(words: List<Word>, points: Int)
   | print(number: Int)
@@ -35,7 +36,7 @@ pub data Model {
   seated: List<Person> = [:ann, :bo, :cy],
   printed: List<ModelLine> = [],
   waiting: List<ModelLine> = [],
-  removals: Int = 0,
+  code_changes: Int = 0,
   is_started: Bool = false,
   is_time_called: Bool = false,
 }
@@ -43,8 +44,8 @@ pub data Model {
 // Each is part of a refusal's message. If several apply, the server may give any of them.
 pub fn Model.reasons_against(self, turn: Turn) -> List<Text> {
   (is_seated, stage) = (@seated.has(turn.by), @stage())
-  if turn.move is :join(removals) {
-    if removals != @removals or @seated.is_empty() { return ["No shop has that code."] }
+  if turn.move is :join(code_changes) {
+    if code_changes != @code_changes or @seated.is_empty() { return ["No shop has that code."] }
     return reason_if(stage is :over and not is_seated, "That game has finished.")
   }
 
@@ -52,7 +53,7 @@ pub fn Model.reasons_against(self, turn: Turn) -> List<Text> {
   if turn.by is not :ann and turn.move is not :leave | :set_line(_, _) { return ["Only the host"] }
 
   match turn.move {
-    :join(_) | :start => []
+    :join(_) | :replace_code | :start => []
     :leave => reason_if(turn.by is :ann, "A host can't leave")
     :remove(person) => reason_if(person is :ann, "A host can't leave")
     :set_line(words, points) => @reasons_against_line(turn.by, words, points)
@@ -87,8 +88,9 @@ pub fn Model.take_turn(edit self, turn: Turn) {
     :leave => @seated.retain(other => other != turn.by)
     :remove(person) => {
       @seated.retain(other => other != person)
-      @removals += 1
+      @code_changes += 1
     }
+    :replace_code => @code_changes += 1
     :start => @is_started = true
     :set_line(words, points) =>
       @waiting.push(ModelLine { by: turn.by.name, words, spaces: @spaces(words), points })
@@ -188,14 +190,15 @@ pub fn Model.draw_turn(self, edit rng: random.Rng) -> Turn {
   slip = if rng.below(8) == 0 { rng.below(2) * 2 - 1 } else { 0 }
   if not @is_started and rng.below(3) == 0 { return Turn { by: host, move: :start } }
 
-  match rng.below(32) {
+  match rng.below(33) {
     0 => Turn { by: host, move: :call_time }
     1 => Turn { by: host, move: :delete }
     2 => Turn { by: host, move: :start }
     3 => Turn { by: host, move: :remove(Person.all[rng.below(3)]) }
     4..=5 => Turn { by: anyone, move: :leave }
-    6..=9 => Turn { by: anyone, move: :join(if rng.below(3) == 0 { 0 } else { @removals }) }
+    6..=9 => Turn { by: anyone, move: :join(if rng.below(3) == 0 { 0 } else { @code_changes }) }
     10..=16 => Turn { by: host, move: :print(@printed.size + 1 + slip) }
+    17 => Turn { by: host, move: :replace_code }
     else => {
       words = @draw_line(edit rng)
       Turn { by: anyone, move: :set_line(words, @points(words) + slip) }

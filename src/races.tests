@@ -57,6 +57,7 @@ table Race           | before: List<Turn>     | turns: List<Turn> {
   against_the_clock  | [starting]             | [calling_time, quoin(:bo), deleting]
   against_the_start  | []                     | [starting, quoin(:bo), deleting]
   against_a_removal  | [starting]             | [removing_bo, quoin(:bo), joining(:bo)]
+  against_a_new_code | [leaving(:bo)]         | [replacing_code, joining(:bo), starting]
   against_the_finish | one_line_without_cy    | [calling_time, printing, joining(:cy)]
 }
 
@@ -65,10 +66,12 @@ const printing = Turn { by: :ann, move: :print(1) }
 const calling_time = Turn { by: :ann, move: :call_time }
 const deleting = Turn { by: :ann, move: :delete }
 const removing_bo = Turn { by: :ann, move: :remove(:bo) }
+const replacing_code = Turn { by: :ann, move: :replace_code }
 const all_but_one_line: List<Turn> = [starting, long(:bo), printing, long(:bo, 0), quoin(:cy)]
-const one_line_without_cy: List<Turn> = [starting, long(:bo), Turn { by: :cy, move: :leave }]
+const one_line_without_cy: List<Turn> = [starting, long(:bo), leaving(:cy)]
 
 fn joining(by: Person) -> Turn { Turn { by, move: :join(0) } }
+fn leaving(by: Person) -> Turn { Turn { by, move: :leave } }
 fn quoin(by: Person) -> Turn { Turn { by, move: :set_line(["quoin", "ink", "mat"], 64) } }
 fn types(by: Person) -> Turn { Turn { by, move: :set_line(["type", "type", "type"], 24) } }
 fn quad(by: Person) -> Turn { Turn { by, move: :set_line(["quad", "type", "type"], 48) } }

@@ -3,7 +3,7 @@ import calls
 import server/backend { After, Tx, User }
 import ./access
 import ./codes
-import ./state { State }
+import ./state { Shop, State }
 
 pub type Invitation = access.Invitation
 
@@ -63,5 +63,32 @@ Dismissal is backend.Change {
     shop.code = @new_code
     db.save_shop(@shop_id, shop)
     db.seats.remove((@shop_id, @printer_id))
+  }
+}
+
+// Shuts out whoever knows the code but has no seat.
+export mutation replace_code(_user: User, id: Text) -> After<CodeChange, ()> {
+  After(CodeChange { shop_id: id, new_code: codes.new_code() })
+}
+
+data CodeChange { shop_id: Text, new_code: Text }
+
+CodeChange is backend.Change {
+  fn save(self, user: User, edit db: State, edit _tx: Tx) {
+    claim if (old db).shop_at(@shop_id) is not none {
+      succeeds == (old db.seats.row((@shop_id, user.id)) == some(:host))
+    }
+
+    // Nothing changes but the code.
+    claim identical(db.seats, old db.seats) and db.shops.differs_only_at(old db.shops, @shop_id)
+    claim if succeeds {
+      (old db).shop_at(@shop_id) is some(was)
+        and db.shop_at(@shop_id) is some(now)
+        and identical(now, Shop { ..was, code: @new_code })
+    }
+
+    var shop = access.shop(db, user, @shop_id, :run)
+    shop.code = @new_code
+    db.save_shop(@shop_id, shop)
   }
 }

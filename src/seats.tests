@@ -1,9 +1,9 @@
-import server/scenarios { TestClient, anonymous }
+import server/scenarios { TestClient, anonymous, kill, start }
 import ../share/plan { small_plan }
 import ./account { joined }
 import ./main { play }
 import ./press { Table, quoin_line, started }
-import ./shop_view { seen_by }
+import ./shop_view { ShopView, seen_by }
 import ./shops
 
 pub fn code_of(member: TestClient, id: Str) -> Text { member.send(Server.shop_view.get(id)).code }
@@ -62,5 +62,28 @@ test "a printer can leave and come back, but a host has to stay" with scenarios 
     for call in [Server.seats.leave(id), Server.seats.dismiss(id, id_of("ann", ann, id))] {
       expect ann.send(call) fails e and e.message == "A host can't leave their own shop."
     }
+  })
+}
+
+test "each new code shuts out all the earlier ones, and changes nothing else" with scenarios {
+  play(() => {
+    (Table { id, ann, bo, cy }, di) = (started(), joined("di"))
+    bo.send(quoin_line(id))
+    before = seen_by(cy, id)
+    var old_codes = List<Text>()
+    for _ in 0..3 {
+      old_codes.push(code_of(ann, id))
+      ann.send(Server.seats.replace_code(id))
+      for code in old_codes {
+        expect di.send(Server.seats.invitation(code)) fails e and e.kind is :not_found
+        expect di.send(Server.seats.join(code)) fails e and e.kind is :not_found
+      }
+
+      kill()
+      start([])
+    }
+
+    expect seen_by(cy, id) == ShopView { ..before, code: code_of(ann, id) }
+    take_seat(di, cy, id)
   })
 }

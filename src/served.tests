@@ -39,6 +39,7 @@ pub fn Served.post(self, turn: Turn) -> Reply {
     :join(_) => client.post_call(Server.seats.join(@code))
     :leave => client.post_call(Server.seats.leave(@id))
     :remove(person) => client.post_call(Server.seats.dismiss(@id, @user_ids[Int(person)]))
+    :replace_code => client.post_call(Server.seats.replace_code(@id))
     :start => client.post_call(Server.press.start(@id))
     :set_line(words, points) => client.post_call(Server.press.set_line(@id, words, points))
     :print(number) => client.post_call(Server.press.print(@id, number))

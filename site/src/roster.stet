@@ -22,9 +22,12 @@ pub view Roster(shop: ShopView) {
       <p class="muted">"Anyone who has this code can join."</p>
       <div class="row">
         <output class="code" aria-label="Invitation code">{shop.code}</output>
-        <button class="end" on.click={await copy_link()}>
-          <Icon name={icons.link}/>"Copy link"
-        </button>
+        <div class="row end">
+          <button on.click={await copy_link()}><Icon name={icons.link}/>"Copy link"</button>
+          if shop.may_run {
+            <button on.click={@question = :new_code(shop.id)}>"New code"</button>
+          }
+        </div>
       </div>
     } else {
       <p class="muted">"The game is over, so nobody else can join."</p>
@@ -42,36 +45,54 @@ view PrinterRow(shop: ShopView, printer: Printer) {
     <Avatar name={printer.name}/>
     <div class="name">{standings_panel.label(printer)}</div>
     if shop.may_run and not printer.is_host {
-      <button class="ghost small" aria-label="Remove {printer.name}" on.click={@removal = Removal { shop_id: shop.id, printer }}>
+      <button
+        class="ghost small"
+        aria-label="Remove {printer.name}"
+        on.click={@question = :removal(shop.id, printer)}
+      >
         "Remove"
       </button>
     }
   </li>
 }
 
-data Removal { shop_id: Text, printer: Printer }
+type Question = removal(shop_id: Text, printer: Printer) | new_code(shop_id: Text)
 
-// The one that the host is being asked about.
-var removal: Removal? = none
+var question: Question? = none
 
-// If a printer's row asked this, they could take the question away by leaving.
-task confirm_removal {
-  run while @removal is not none
+// A question that a press asks, even through an action, is declined once its row or panel has gone.
+// So this task asks them, or a printer could take theirs away by leaving.
+task ask {
+  run while @question is not none
 
-  Removal { shop_id, printer } = @removal else return
-  is_agreed = await dialog.confirm(
-    "Remove {printer.name}?",
-    detail: "Their lines stay, and the shop gets a new code.",
-    accept: "Remove",
-    is_destructive: true,
-  )
+  match @question {
+    some(:removal(shop_id, printer)) => dismiss(shop_id, printer)
+    some(:new_code(shop_id)) => replace_code(shop_id)
+    none => {}
+  }
 
-  if is_agreed { dismiss(shop_id, printer.id) }
-  @removal = none
+  @question = none
 }
 
-action dismiss(shop_id: Text, printer_id: Text) {
+action dismiss(shop_id: Text, printer: Printer) {
   overlap if running
 
-  await Server.seats.dismiss(shop_id, printer_id)
+  detail = "Their lines stay, and the shop gets a new code."
+  if await dialog.confirm(
+    "Remove {printer.name}?",
+    detail: detail,
+    accept: "Remove",
+    is_destructive: true,
+  ) {
+    await Server.seats.dismiss(shop_id, printer.id)
+  }
+}
+
+action replace_code(shop_id: Text) {
+  overlap if running
+
+  detail = "The old code and its link will stop working. Everyone who is here keeps their seat."
+  if await dialog.confirm("Replace the code?", detail: detail, accept: "Replace") {
+    await Server.seats.replace_code(shop_id)
+  }
 }

@@ -30,6 +30,8 @@ fn bring_about(table: Table, event: Event) {
 table Question    | before: Event | presses: List<Text> {
   remove_in_lobby | :bo_leaves    | ["Remove bo"]
   remove_in_game  | :cy_leaves    | ["Printers", "Remove cy"]
+  code_in_lobby   | :bo_leaves    | ["New code"]
+  code_in_game    | :cy_leaves    | ["Printers", "New code"]
   call_time       | :cy_leaves    | ["More", "End the game early"]
   delete          | :bo_leaves    | ["More", "Delete this shop"]
   leave           | :game_starts  | ["More", "Leave this shop"]

@@ -115,6 +115,32 @@ test "a printer can't dodge removal by leaving while the host is being asked" {
   })
 }
 
+test "a host replaces the code once they've agreed, and everyone seated sees the new one" {
+  play(() => {
+    Table { id, ann, bo, cy } = gathered()
+    old_code = code_of(bo, id)
+    bo.send(Server.seats.leave(id))
+    (host, printer) = (ann.open_tab("/shops/{id}"), cy.open_tab("/shops/{id}"))
+    expect not printer.is_visible("New code")
+    for target in ["New code", "Cancel"] { host.click(target) }
+    expect code_of(ann, id) == old_code
+
+    for target in ["New code", "Replace"] { host.click(target) }
+    code = code_of(ann, id)
+    expect code != old_code and host.texts(css(".code")) == [code]
+    expect becomes_true(2s, () => printer.texts(css(".code")) == [code])
+    expect printer.texts(css(".roster .name")) == ["ann (host)", "cy (you)"]
+    printer.click("Copy link")
+    expect printer.copied() is some(link) and link.ends_with("/join/{code}")
+
+    leaver = bo.open_tab("/join/{old_code}")
+    expect leaver.has_text(css("h1"), "No shop has that code.")
+    leaver.visit("/join/{code}")
+    leaver.click("Join this shop")
+    expect leaver.address() == "/shops/{id}"
+  })
+}
+
 test "a printer is warned that there's no way back into a finished shop" {
   play(() => {
     Table { id, ann, bo, .. } = started()
@@ -148,5 +174,9 @@ test "at each stage, the page offers a way into a shop just when the server lets
     if not tab.is_visible("Waiting for the host to start") { tab.click("Printers") }
     expect tab.is_visible("Anyone who has this code can join.") == lets_in
     expect tab.is_visible("Copy link") == lets_in
+
+    host = ann.open_tab("/shops/{id}")
+    if not host.is_visible("Start the game") { host.click("Printers") }
+    expect host.is_visible("New code") == lets_in and not tab.is_visible("New code")
   })
 }
