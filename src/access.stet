@@ -4,10 +4,12 @@ import calls
 import server/backend { User }
 import server/private_rows
 import ../share/stage { Stage }
+import ../share/waiting
 import ./codes
+import ./game { Line }
 import ./state { Seat, Shop, State }
 
-pub type Action = see | set_line | leave | run
+pub type Action = see | set_line | print | leave | run
 
 // The first row that matches wins.
 table refusal(seat: Seat, action: Action) -> Str? {
@@ -18,6 +20,11 @@ table refusal(seat: Seat, action: Action) -> Str? {
 
 pub fn may(db: State, user: User, shop_id: Str, action: Action) -> Bool {
   db.seats.get((shop_id, user.id)) is some(seat) and refusal(seat, action) is none
+}
+
+// The host may print a line at once, and the others when it has waited long enough.
+pub fn may_print(db: State, user: User, shop_id: Str, line: Line, now: Moment) -> Bool {
+  may(db, user, shop_id, if now >= waiting.ends_at(line.set_at) { :print } else { :run })
 }
 
 // Returns the shop if `user` may do `action` there. A stranger can't tell that it exists.

@@ -68,6 +68,7 @@ const only_for_admins = """
   /_calls/people/set_disabled
   """
 
+// Printing is here because no line in this test has waited five minutes.
 const only_for_hosts = """
   /_calls/seats/dismiss /_calls/seats/replace_code /_calls/shops/change_plan /_calls/shops/delete
   /_calls/press/* except /_calls/press/set_line

@@ -36,14 +36,23 @@ fn all_edits(before: State, after: State, rule: fn(Str, Shop, Shop) -> Bool) -> 
   })
 }
 
-// The case isn't compared, since a Game's own claims tie it to the lines.
+// Lines may be added or printed. The case isn't compared, since a Game's own claims tie it to the
+// lines.
 fn differ_only_in_lines(was: Shop, now: Shop) -> Bool {
   was.title == now.title
     and was.code == now.code
     and was.game.setup == now.game.setup
-    and was.game.printed == now.game.printed
     and was.game.is_started == now.game.is_started
     and was.game.is_time_called == now.game.is_time_called
+}
+
+fn prints_only_overdue(was: Game, now: Game, time: Moment) -> Bool {
+  now.printed <= was.printed
+    or now.lines[was.printed..now.printed].all(line => time - line.set_at >= 5m)
+}
+
+fn times_new_lines(was: Game, now: Game, time: Moment) -> Bool {
+  now.lines.size <= was.lines.size or now.lines[was.lines.size..].all(line => line.set_at == time)
 }
 
 fn only_adds_lines_by(user_id: Str, was: Game, now: Game) -> Bool {

@@ -181,6 +181,7 @@ pub fn Game.set_line(edit self, printer_id: Str, words: [Word], points: Int, now
       and @lines == old @lines + [added]
       and added.printer_id == printer_id
       and added.words == words
+      and added.set_at == now
       and added.score.for_words + added.score.for_spacing == points
   }
 
@@ -227,7 +228,7 @@ fn Game.compose(self, printer_id: Str, words: [Word], now: Moment) -> Line {
   }
 }
 
-// Prints the oldest waiting line, and returns its letters to the case. The host says which line
+// Prints the oldest waiting line, and returns its letters to the case. The caller says which line
 // they mean, counting from 1, so that a second press doesn't print the one behind it.
 pub fn Game.print(edit self, number: Int) {
   claim succeeds == (number == old @printed + 1 and number <= old @lines.size)

@@ -36,6 +36,7 @@ pub data Model {
   seated: List<Person> = [:ann, :bo, :cy],
   printed: List<ModelLine> = [],
   waiting: List<ModelLine> = [],
+  minutes_waited: List<Int> = [],  // by each waiting line
   code_changes: Int = 0,
   is_started: Bool = false,
   is_time_called: Bool = false,
@@ -50,14 +51,16 @@ pub fn Model.reasons_against(self, turn: Turn) -> List<Text> {
   }
 
   if not is_seated { return ["You aren't in this shop"] }
-  if turn.by is not :ann and turn.move is not :leave | :set_line(_, _) { return ["Only the host"] }
+  if turn.by is not :ann and turn.move is not :leave | :set_line(_, _) | :print(_) {
+    return ["Only the host can do that"]
+  }
 
   match turn.move {
     :join(_) | :replace_code | :start => []
     :leave => reason_if(turn.by is :ann, "A host can't leave")
     :remove(person) => reason_if(person is :ann, "A host can't leave")
     :set_line(words, points) => @reasons_against_line(turn.by, words, points)
-    :print(number) => reason_if(@waiting.is_empty() or number != @printed.size + 1, "isn't next")
+    :print(number) => @reasons_against_printing(turn.by, number)
     :call_time => reason_if(stage is :preparing, "hasn't started")
     :delete => reason_if(stage is :playing | :last_call, "under way")
   }
@@ -76,6 +79,11 @@ fn Model.reasons_against_line(self, by: Person, words: [Word], points: Int) -> L
   reason_if(points != @points(words), "now worth {@points(words)} point")
 }
 
+fn Model.reasons_against_printing(self, by: Person, number: Int) -> List<Text> {
+  if @waiting.is_empty() or number != @printed.size + 1 { return ["isn't next"] }
+  reason_if(by is not :ann and @minutes_waited[0] < 5, "five minutes")
+}
+
 fn reason_if(applies: Bool, reason: Str) -> List<Text> {
   if applies { [reason] } else { [] }
 }
@@ -92,12 +100,21 @@ pub fn Model.take_turn(edit self, turn: Turn) {
     }
     :replace_code => @code_changes += 1
     :start => @is_started = true
-    :set_line(words, points) =>
+    :set_line(words, points) => {
       @waiting.push(ModelLine { by: turn.by.name, words, spaces: @spaces(words), points })
-    :print(_) => @printed.push(@waiting.remove(0))
+      @minutes_waited.push(0)
+    }
+    :print(_) => {
+      @printed.push(@waiting.remove(0))
+      _ = @minutes_waited.remove(0)
+    }
     :call_time => @is_time_called = true
     :delete => @seated.clear()
   }
+}
+
+pub fn Model.pass_minutes(edit self, minutes: Int) {
+  for edit waited in @minutes_waited { waited += minutes }
 }
 
 pub fn Model.stage(self) -> Stage {
@@ -190,20 +207,26 @@ pub fn Model.draw_turn(self, edit rng: random.Rng) -> Turn {
   slip = if rng.below(8) == 0 { rng.below(2) * 2 - 1 } else { 0 }
   if not @is_started and rng.below(3) == 0 { return Turn { by: host, move: :start } }
 
-  match rng.below(33) {
+  match rng.below(35) {
     0 => Turn { by: host, move: :call_time }
     1 => Turn { by: host, move: :delete }
     2 => Turn { by: host, move: :start }
     3 => Turn { by: host, move: :remove(Person.all[rng.below(3)]) }
     4..=5 => Turn { by: anyone, move: :leave }
     6..=9 => Turn { by: anyone, move: :join(if rng.below(3) == 0 { 0 } else { @code_changes }) }
-    10..=16 => Turn { by: host, move: :print(@printed.size + 1 + slip) }
-    17 => Turn { by: host, move: :replace_code }
+    10..=13 => Turn { by: host, move: :print(@printed.size + 1 + slip) }
+    14..=18 => Turn { by: anyone, move: :print(@printed.size + 1 + slip) }
+    19 => Turn { by: host, move: :replace_code }
     else => {
       words = @draw_line(edit rng)
       Turn { by: anyone, move: :set_line(words, @points(words) + slip) }
     }
   }
+}
+
+// How many minutes go by before a turn.
+pub fn draw_pause(edit rng: random.Rng) -> Int {
+  if rng.below(4) == 0 { 1 + rng.below(5) } else { 0 }
 }
 
 // Adds words until they reach the margin, so that most lines fit or only just miss.
@@ -223,7 +246,12 @@ test "drawn games end in both ways, with ties, and meet every refusal" {
   for _ in 0..20 {
     var model = Model {}
     for _ in 0..40 {
+      model.pass_minutes(draw_pause(edit rng))
       turn = model.draw_turn(edit rng)
+      if turn.by is not :ann and turn.move is :print(_) and model.reasons_against(turn).is_empty() {
+        seen.add("printer prints")
+      }
+
       for reason in model.reasons_against(turn) {
         seen.add(if reason.starts_with("now worth") { "now worth" } else { reason })
       }
@@ -238,6 +266,6 @@ test "drawn games end in both ways, with ties, and meet every refusal" {
     if model.rows().count(row => row.place == 2) == 2 { seen.add("tie") }
   }
 
-  expect seen.has("full") and seen.has("time") and seen.has("tie")
-  expect seen.size == 3 + 15  // The model has 15 reasons to refuse.
+  expect seen.has("full") and seen.has("time") and seen.has("tie") and seen.has("printer prints")
+  expect seen.size == 4 + 16  // The model has 16 reasons to refuse.
 }

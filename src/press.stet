@@ -49,6 +49,7 @@ export mutation set_line(
       and game.lines == was.lines + [added]
       and added.printer_id == user.id
       and added.words == words
+      and added.set_at == now
       and added.score.for_words + added.score.for_spacing == points
       and game.printed == was.printed
       and game.is_started
@@ -60,12 +61,8 @@ export mutation set_line(
   db.save_shop(id, shop)
 }
 
-export mutation print(user: User, edit db: State, id: Text, number: Int) {
-  claim if game_in(old db, id) is some(game) {
-    succeeds
-      == (hosts(old db, user, id) and number == game.printed + 1 and number <= game.lines.size)
-  }
-
+export mutation print(user: User, edit db: State, now: Now, id: Text, number: Int) {
+  claim succeeds == can_print(old db, user, now, id, number)
   claim if succeeds { changes_only_game(old db, db, id) }
   claim if succeeds {
     game_in(old db, id) is some(was)
@@ -75,8 +72,12 @@ export mutation print(user: User, edit db: State, id: Text, number: Int) {
       and game.lines == was.lines
   }
 
-  var shop = access.shop(db, user, id, :run)
+  var shop = access.shop(db, user, id, :print)
   shop.game.print(number) catch refusal { fail explain(refusal) }
+  if not access.may_print(db, user, id, shop.game.lines[number - 1], now) {
+    fail calls.forbidden("Only the host can print a line until it has waited five minutes.")
+  }
+
   db.save_shop(id, shop)
 }
 
@@ -112,6 +113,14 @@ spec fn changes_only_game(before: State, after: State, id: Str) -> Bool {
 }
 
 spec fn hosts(db: State, user: User, id: Str) -> Bool { db.seats.row((id, user.id)) == some(:host) }
+
+spec fn can_print(db: State, user: User, now: Moment, id: Str, number: Int) -> Bool {
+  game_in(db, id) is some(game)
+    and number == game.printed + 1
+    and number <= game.lines.size
+    and db.seats.row((id, user.id)) is not none
+    and (hosts(db, user, id) or now - game.lines[game.printed].set_at >= 5m)
+}
 
 pub fn explain(refusal: Refusal) -> CallError {
   reason: Text = match refusal {

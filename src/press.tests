@@ -36,6 +36,8 @@ pub fn quad_line(id: Str) -> ExportCall<()> {
 
 pub fn long_line(id: Str) -> ExportCall<()> { Server.press.set_line(id, ["letterpressmen"], 196) }
 
+pub const too_early = "Only the host can print a line until it has waited five minutes."
+
 // How many milliseconds late each of three calls is sent. Starting the server makes a run so long
 // that a simulation tries only a dozen orders, but a test with a parameter gets a new one each run.
 pub type Lag = Int where 0 <= it <= 12
@@ -86,10 +88,11 @@ test "only the host runs the game, and a stranger can't play, even an admin" wit
   play(() => {
     Table { id, bo, .. } = started()
     bo.send(long_line(id))
-    for call in [Server.press.start(id), Server.press.print(id, 1), Server.press.call_time(id)] {
+    for call in [Server.press.start(id), Server.press.call_time(id)] {
       expect bo.send(call) fails e and e.message == "Only the host can do that."
     }
 
+    expect bo.send(Server.press.print(id, 1)) fails e and e.message == too_early
     for stranger in [joined("mal"), signed_in("admin")] {
       expect stranger.send(quoin_line(id)) fails e and e.kind is :not_found
       expect stranger.send(Server.press.print(id, 1)) fails e and e.kind is :not_found

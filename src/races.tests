@@ -2,9 +2,9 @@
 import random
 import server/scenarios { Reply }
 import ./main { play }
-import ./model { Model, Person, Turn }
+import ./model { Model, Person, Turn, draw_pause }
 import ./press { Lags, at_once }
-import ./served { everyone, explains_reply, explains_view, open_shop, take_turn }
+import ./served { everyone, explains_reply, explains_view, open_shop, pass_minutes, take_turn }
 import ./shop_view { ShopView }
 
 with scenarios
@@ -33,6 +33,7 @@ test "whatever three calls race, some order of them explains all that happens" (
     var shop = open_shop(everyone(), model)
     simulate(only: [], () => {
       for _ in 0..15 {
+        pass_minutes(edit model, draw_pause(edit rng))
         turns = List.filled_by(3, _ => model.draw_turn(edit rng))
         lags: Lags = if rng.below(2) == 0 {
           [0, 0, 0]

@@ -1,11 +1,11 @@
 // Plays drawn games against the server, and compares each reply and each view with model.tests.
 import random
-import server/scenarios { Reply, TestClient, kill, start }
+import server/scenarios { Reply, TestClient, kill, move_clock, start }
 import ../share/plan
 import ../share/setup { small_setup }
 import ./account { joined }
 import ./main { play }
-import ./model { Model, ModelLine, Person, Row, Turn, draw_setup }
+import ./model { Model, ModelLine, Person, Row, Turn, draw_pause, draw_setup }
 import ./seats { code_of, id_of, take_seat }
 import ./shop_view { ShopView, ShownLine, seen_by }
 import ./shops
@@ -100,6 +100,12 @@ pub fn take_turn(edit served: Served, edit model: Model, turn: Turn) {
   expect explains_view(model, :ann, served.view(:ann))
 }
 
+// The model counts whole minutes, since all of a game's calls together take less than one.
+pub fn pass_minutes(edit model: Model, minutes: Int) {
+  if minutes > 0 { move_clock(1m * minutes) }
+  model.pass_minutes(minutes)
+}
+
 test "the server plays drawn games as the model does, through restarts" (seed: u32) with scenarios {
   set_time_limit(2m)
   play(() => {
@@ -109,6 +115,7 @@ test "the server plays drawn games as the model does, through restarts" (seed: u
       var model = Model { setup }
       var served = open_shop(clients, model)
       for _ in 0..40 {
+        pass_minutes(edit model, draw_pause(edit rng))
         turn = model.draw_turn(edit rng)
         take_turn(edit served, edit model, turn)
         if rng.below(40) == 0 {

@@ -104,7 +104,7 @@ pub State is saved_state.Stored {
     proved require kept_shops
 
     kept_host = tx.keeps_rule(
-      "all that a printer can do to a shop is set lines",
+      "all that a printer can do to a shop is set and print lines",
       all_edits(
         before,
         after,
@@ -112,6 +112,23 @@ pub State is saved_state.Stored {
       ),
     )
     proved require kept_host
+
+    kept_wait = tx.keeps_rule(
+      "nobody but the host prints a line that has waited less than five minutes",
+      all_edits(
+        before,
+        after,
+        (id, was, now) => before.is_host(tx.user_id, id)
+          or prints_only_overdue(was.game, now.game, tx.now),
+      ),
+    )
+    proved require kept_wait
+
+    kept_clock = tx.keeps_rule(
+      "a line is timed from when it's accepted",
+      all_edits(before, after, (_, was, now) => times_new_lines(was.game, now.game, tx.now)),
+    )
+    proved require kept_clock
 
     kept_lines = tx.keeps_rule(
       "a line is set in its printer's own name, and never changes",

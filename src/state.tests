@@ -48,17 +48,29 @@ fn may_save(user_id: Str, game: Game, printed: Int = 1) -> Bool {
   rule_against(user_id, sample_game(), with_printed(printed, game)) is none
 }
 
-fn rule_against(user_id: Str, was: Game, now: Game) -> Text? {
-  broken_rule(user_id, was, make_edit: current => current.save_shop("s", shop_with(now)))
+fn rule_against(user_id: Str, was: Game, now: Game, waited: Duration = 0s) -> Text? {
+  broken_rule(
+    user_id,
+    was,
+    waited: waited,
+    make_edit: current => current.save_shop("s", shop_with(now)),
+  )
 }
 
 fn is_allowed(user_id: Str, role: Int = 0, make_edit: fn(edit State)) -> Bool {
-  broken_rule(user_id, sample_game(), role, make_edit) is none
+  broken_rule(user_id, sample_game(), role, make_edit: make_edit) is none
 }
 
-fn broken_rule(user_id: Str, game: Game, role: Int = 0, make_edit: fn(edit State)) -> Text? {
+// `waited` is how long ago the lines from `game_with` were set.
+fn broken_rule(
+  user_id: Str,
+  game: Game,
+  role: Int = 0,
+  waited: Duration = 0s,
+  make_edit: fn(edit State),
+) -> Text? {
   before = state_with(game)
-  var after = copy before, tx = saved_state.fake_tx(user_id, Moment.epoch(), role)
+  var after = copy before, tx = saved_state.fake_tx(user_id, Moment.epoch() + waited, role)
   make_edit(edit after)
   saved_state.run_rules(before, after, edit tx)
   "{try tx.broken_rule}"
@@ -112,13 +124,14 @@ test "only the people in a shop can change it" {
   expect not may_save("cy", game_with(["bo", "bo", "cy"]))
 }
 
-test "all that a printer can do to a shop is set lines" {
+test "all that a printer can do to a shop is set and print lines" {
   expect may_save("ann", game_with(["bo", "bo"]), printed: 2)
   expect not may_save("bo", game_with(["bo", "bo"]), printed: 2)
 
   var stopped = game_with(["bo", "bo"])
   stopped.call_time()
   expect may_save("ann", stopped) and not may_save("bo", stopped)
+  expect rule_against("bo", sample_game(), with_time_called(sample_game()), waited: 1h) is not none
 
   waiting = Game(small_setup())
   for now in [game_with([]), Game(Setup { ..small_setup(), page_length: 9 })] {
@@ -131,6 +144,22 @@ test "all that a printer can do to a shop is set lines" {
     expect is_allowed("ann", current => current.save_shop("s", now))
     expect not is_allowed("bo", current => current.save_shop("s", now))
   }
+}
+
+test "nobody but the host prints a line that has waited less than five minutes" {
+  rule = "nobody but the host prints a line that has waited less than five minutes"
+  (was, now) = (sample_game(), with_printed(2, sample_game()))
+  expect rule_against("ann", was, now) is none
+  expect rule_against("bo", was, now, waited: each(-1h, 0s, 5m - 1ms)) == rule
+  expect rule_against("bo", was, now, waited: 5m) is none
+  expect rule_against("cy", was, now, waited: 5m) is not none
+}
+
+test "a line is timed from when it's accepted" {
+  (was, now) = (game_with([]), game_with(["bo"]))
+  expect rule_against("bo", was, now) is none
+  expect rule_against("bo", was, now, waited: each(-1ms, 1ms))
+    == "a line is timed from when it's accepted"
 }
 
 test "a line is set in its printer's own name, and never changes" {
