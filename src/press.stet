@@ -81,6 +81,16 @@ export mutation print(user: User, edit db: State, now: Now, id: Text, number: In
   db.save_shop(id, shop)
 }
 
+// A page that follows a query which takes `now` has it run every two seconds. So this is kept out
+// of the shop's view, which is far larger.
+export query may_print(user: User, db: State, now: Now, id: Text, number: Int) -> Bool {
+  claim (succeeds and result) == can_print(db, user, now, id, number)
+
+  game = access.shop(db, user, id, :see).game
+  oldest = game.waiting().first() else return false
+  number == game.printed + 1 and access.may_print(db, user, id, oldest, now)
+}
+
 export mutation call_time(user: User, edit db: State, id: Text) {
   claim if game_in(old db, id) is some(game) {
     succeeds == (hosts(old db, user, id) and game.is_started)

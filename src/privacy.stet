@@ -3,8 +3,9 @@
 //
 // Each proof asks twice, and in between `other` takes the shop's place, or if that's none, the shop
 // is removed. The user's role plays no part, so this goes for admins too.
-import server/backend { User }
+import server/backend { Now, User }
 import ./access
+import ./press
 import ./shop_view
 import ./shops
 import ./state { Shop, State }
@@ -38,6 +39,24 @@ pub fn plan_hides_shop(
   before = outcome(() => shops.plan_of(user, db, asked_id))
   swap_shop(edit db, id, other)
   after = outcome(() => shops.plan_of(user, db, asked_id))
+  proof_only(identical(before, after))
+}
+
+pub fn press_hides_shop(
+  edit db: State,
+  user: User,
+  now: Now,
+  asked_id: Text,
+  number: Int,
+  id: Str,
+  other: Shop?,
+) -> ProofOnly<Bool> fails nothing {
+  claim result
+
+  if db.seats.has((id, user.id)) { return proof_only(true) }
+  before = outcome(() => press.may_print(user, db, now, asked_id, number))
+  swap_shop(edit db, id, other)
+  after = outcome(() => press.may_print(user, db, now, asked_id, number))
   proof_only(identical(before, after))
 }
 

@@ -16,7 +16,7 @@ pub view HowToPlay() {
     </li>
     <li>
       <b>"Wait for the press."</b>
-      "The host prints the oldest line, which frees its letters and banks its points. When the page is done, the most points win."
+      "The host prints the oldest line, which frees its letters and banks its points. Once it has waited five minutes, anyone in the shop may print it. When the page is done, the most points win."
     </li>
   </ol>
 }

@@ -1,6 +1,8 @@
 // The lines that are waiting for the press, oldest first.
 import icons { Icon }
+import locale
 import widgets/relative_time { RelativeTime }
+import ../../share/waiting
 import ../../src/press
 import ../../src/shop_view { ShopView, ShownLine }
 import ./lines { MetalLine }
@@ -10,17 +12,12 @@ pub view QueuePanel(shop: ShopView) {
     <header>
       <h2>"The queue"</h2>
       // The key gives each line a button of its own, so that a double click prints only one.
-      if shop.may_run and shop.waiting.first() is some(oldest) {
-        <button
-          key={oldest.number}
-          class="primary small"
-          on.click={await Server.press.print(shop.id, oldest.number)}
-        >
-          <Icon name={icons.stamp}/>
-          "Print line {oldest.number}"
-        </button>
-      } else if not shop.waiting.is_empty() {
-        <small>"The host prints the oldest"</small>
+      if shop.waiting.first() is some(oldest) {
+        if shop.may_run {
+          <PrintButton key={oldest.number} shop_id={shop.id} line={oldest}/>
+        } else {
+          <DelayedPrintButton key={oldest.number} shop_id={shop.id} line={oldest}/>
+        }
       }
     </header>
     if shop.waiting.is_empty() {
@@ -30,6 +27,33 @@ pub view QueuePanel(shop: ShopView) {
       for line in shop.waiting { <WaitingLine shop={shop} line={line}/> }
     </ol>
   </section>
+}
+
+view PrintButton(shop_id: Text, line: ShownLine) {
+  <button class="primary small" on.click={await Server.press.print(shop_id, line.number)}>
+    <Icon name={icons.stamp}/>
+    "Print line {line.number}"
+  </button>
+}
+
+// For anyone but the host. The server says when it's time, since this device's clock may be wrong.
+view DelayedPrintButton(shop_id: Text, line: ShownLine) {
+  live may_print = Server.press.may_print(shop_id, line.number)
+  live due = waiting.ends_at(line.set_at)
+
+  // Otherwise the answer could come two seconds late.
+  task ask_when_due {
+    time_left = @due - Clock.now()
+    if time_left <= 0s { return }
+    await sleep(time_left)
+    Server.refresh()
+  }
+
+  if @may_print == true {
+    <PrintButton shop_id={shop_id} line={line}/>
+  } else {
+    <small>"You can print line {line.number} from {locale.moment_time(@due, :medium)}"</small>
+  }
 }
 
 view WaitingLine(shop: ShopView, line: ShownLine) {

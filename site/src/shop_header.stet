@@ -51,7 +51,7 @@ pub view StageBadge(stage: Stage) {
 
 view ShopMenu(shop: ShopView) {
   fn call_time() {
-    detail = "Nobody can set another line. The game ends once you've printed the queue."
+    detail = "Nobody can set another line. The game ends once the queue has been printed."
     if await dialog.confirm("Call time?", detail: detail, accept: "Call time") {
       await Server.press.call_time(shop.id)
     }

@@ -72,7 +72,7 @@ view Floor(shop: ShopView) {
         <WordPanel shop={shop} line={@line} on.pick={add(value)} on.take_back={_ = @picks.pop()}/>
       } else {
         <p class="alert">
-          "No more lines can be set. The game ends when the host has printed the queue."
+          "No more lines can be set. The game ends when the queue has been printed."
         </p>
       }
       <Sheet shop={shop}/>
