@@ -45,7 +45,7 @@ def start_server():
 
 def open_shop():
     long_words = [LETTERS[n // 676] + LETTERS[n // 26 % 26] + LETTERS[n % 26] * 18 for n in range(974)]
-    poem = "’—‘".join(long_words + list(LETTERS))
+    poem = "’\u2009\u2060".join(long_words + list(LETTERS))
     plan = {
         "title": "Largest",
         "words": poem + "'" * (30_000 - len(poem.encode())),
@@ -102,12 +102,17 @@ try:
     assert before["in_case"] == [99 - 8 * 6] * 20 + [99 - 8 * 5] * 6
     assert (len(before["printed"]), len(before["waiting"])) == (52, 8)
 
+    assert call("press/may_print", id=shop, number=53)
+    call("seats/replace_code", id=shop)
+    code = call("shop_view/get", id=shop)["code"]
+    assert code != before["code"]
+
     assert open_until_refused(call("shops/plan_of", id=shop)) == 199
 
     server.kill()
     server.wait()
     server = start_server()
-    assert call("shop_view/get", id=shop) == before
+    assert call("shop_view/get", id=shop) == before | {"code": code}
     assert len(call("shops/mine")) == 200
 finally:
     server.kill()
