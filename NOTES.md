@@ -53,9 +53,9 @@ The code
 - Two printers may have the same name.
 - A game is being prepared until the host starts it. It takes lines until the page is full or the host calls time, and it's over when the last of them is printed.
 - Each line's five minutes run from its own acceptance, by the server's clock, and go on while the server is down. A line that a printer prints counts just as if the host had printed it.
-- Until a printer may print the oldest line, the queue gives the time when they can. The Print button then appears without a reload.
+- Until a printer may print the oldest line, the queue gives the time when they can. The Print button then appears without a reload, up to two seconds late if their device's clock is wrong.
 - A printer who tries too early is told of the five minutes. If the line isn't next, they're told that instead.
-- Without its host, a game ends only when its page is full and printed, and nobody can delete the shop.
+- Without its host, nobody can start a game, call time or delete the shop, so a game in play ends when its page is full and printed.
 - A word scores its length times itself, but only the first time that anyone in the shop sets it. After that it can still fill a line.
 - A line of three words or more whose spaces are all equal earns half as much again, rounded down.
 - When the spaces can't be equal, the wider ones come first. A line of one word has to fill the width by itself.

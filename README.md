@@ -1,6 +1,6 @@
 # Out of Sorts
 
-A word game for rival printers who share one case of metal type. A host opens a shop with a word list, a line width, and each letter's width and supply, and passes round its code. Everyone picks words until they fill a line. The app spreads the spaces, and scores long words and even spacing. An accepted line locks up its letters until the host prints it, so the q that you need may be in somebody else's. When the page is full, the most points win.
+A word game for rival printers who share one case of metal type. A host opens a shop with a word list, a line width, and each letter's width and supply, and passes round its code. Everyone picks words until they fill a line. The app spreads the spaces, and scores long words and even spacing. An accepted line locks up its letters until it's printed, so the q that you need may be in somebody else's. The host can print the oldest line at once, and anyone in the shop can once it has waited five minutes. When the page is full, the most points win.
 
     stet run --watch    # serves it at http://127.0.0.1:8081
     stet prove          # proves the claims
@@ -35,19 +35,22 @@ A list that has such a word is refused, and the word is named. If it has a chara
 - The standings list everyone who is seated or has a line, once each and best first, with the points of their own printed lines. One printer is placed above another just when they have more points. Fetching the seats, and putting names to the rows, are only tested.
 
 **The calls that play a game** (src/press.stet, src/shop_view.stet):
-- A line is accepted just when its printer has a seat, the game is in play, they're under their allowance, the words are listed and can fill the width, the case has the letters, and the points that were sent are right. It's then saved at the back of the queue, with those words and points.
-- Only the host can start, print or call time. They can always print the oldest waiting line and no other, and can always call time once the game has started. If they're away or disabled, nobody can.
+- A line is accepted just when its printer has a seat, the game is in play, they're under their allowance, the words are listed and can fill the width, the case has the letters, and the points that were sent are right. It's then saved at the back of the queue, with those words and points and the server's time.
+- Only the host can start or call time, and they can always call time once the game has started.
+- A line can be printed just when it's the oldest that's waiting, and the caller is the host, or has a seat and the line has waited five minutes or more. The query behind a printer's Print button says yes in just those cases.
 - Anyone who has a seat gets the shop's view. It has the saved game's stage, setup and case, and each line's words, spaces and score.
 - Given that view of a game in play, and listed words, `obstacle_to` finds a line ready just when the server would take it for the right points (share/readiness.stet). That the page passes it the right values, and shows the right points, is only tested.
 
 **Joining and privacy** (src/access.stet, src/seats.stet, src/privacy.stet):
 - `join` seats nobody but its caller, and only in the shop whose present code they gave. That code works until the game is over. Codes are compared by a SHA-256 fingerprint, which is only tested.
-- For someone with no seat in a shop, even an admin, nothing in it makes a difference to a shop's view, a shop's plan or a row of their list, or to a refusal of those. Nor does whether it exists. The proof leaves out who is seated there, timing, and the line that puts the list together.
+- The host can always replace the code, and nobody else can. That changes nothing else in any shop, and no seat. Drawing the new code is only tested, and only its 50 random bits keep it from repeating an earlier one.
+- For someone with no seat in a shop, even an admin, nothing in it makes a difference to a shop's view, a shop's plan, a row of their list or the answer to whether they may print, or to a refusal of those. Nor does whether it exists. The proof leaves out who is seated there, timing, and the line that puts the list together.
 - Only three functions can look inside a saved shop, apart from the index that finds one by its code. The one that screens use refuses anyone who has no seat there, another gives a shop's id, name and stage to whoever has its code, and the third is the rules. That doesn't cover a copy that's saved elsewhere, or the seats, which any query can read.
 
 **For every mutation,** including any that's added later (src/state.stet):
-- Only the people in a shop can change it, and all that a printer can do to it is add lines in their own name.
-- One change adds one line at most, and only while the game is in play. It prints one at most, which was already waiting.
+- Only the people in a shop can change it, and all that a printer can do to it is add lines in their own name, and print one that has waited five minutes or more.
+- A new line is dated by the server's clock as it's accepted.
+- One change adds one line at most, and only while the game is in play. It prints one at most, the oldest that was already waiting.
 - A line is never changed, removed or unprinted, unless the host deletes the whole shop, and they can't while its game is under way.
 - Once the game has started, its setup can't change, and time that's been called stays called.
 - A shop opens with its founder as host, nobody else becomes one, and only the host can remove someone else. Its seats go when it does.
@@ -61,16 +64,16 @@ These rest on Stet's store, which makes one change at a time, and on its sign-in
 - Only staff can set someone else's name.
 
 ## What's only tested
-- Whole games through the server, with drawn moves and setups, against a plain model of the rules (src/model.tests).
-- Races. Any three drawn calls at once, and nine chosen races sent in each order, have to come out as they would one at a time (src/races.tests). These are samples of the ways that the server's tasks can interleave.
+- Whole games through the server, with drawn moves, pauses and setups, against a plain model of the rules (src/model.tests).
+- Races. Any three drawn calls at once, and ten chosen races sent in each order, have to come out as they would one at a time (src/races.tests). These are samples of the ways that the server's tasks can interleave.
 - Lost replies, crashes and restarts.
 - That no other mutation hands out a seat without the code, since the rules can't see a call's arguments, and that no mutation's reply gives a shop away to an outsider.
 - That opening, changing, leaving and deleting a shop, and removing someone from it, work when they should, and the wording of each refusal.
 - Reading a word list.
-- All that the page shows, and that it keeps an unsent line or plan. Its Send button, reasons and points are compared with the server's on drawn lines (src/screens/agreeing.tests).
+- All that the page shows, that its questions stay up while the shop changes, and that it keeps an unsent line or plan. Its Send button, reasons and points are compared with the server's on drawn lines (src/screens/agreeing.tests).
 
 ## Where things are
-- share/ has the sums that the server and the page both do: letters, spacing, scoring, shortages and whether a line is ready.
+- share/ has the sums that the server and the page both do: letters, spacing, scoring, shortages, whether a line is ready and how long it waits for the host.
 - src/ is the server. Start at game.stet, and then state.stet and access.stet. src/screens/ has the tests that open the page.
 - site/ is the page, which starts at site/src/app.stet.
 
