@@ -16,13 +16,13 @@ The lines
 6. A line has only words from the host's list.
 7. Lines are printed one at a time and oldest first, and once accepted, a line is never changed or taken back.
 8. A line is accepted only for the points that its printer was shown.
-9. The words, the widths and the supply can't change once the game has started.
+9. A page's words, widths, supply and share can't change once it has started. Nor can the number of pages, once the first has.
 
 The people
 
 10. Only the people in a shop can see it, or its invitation code. That goes for the site's admins too.
 11. Only the people in a shop can set lines there, and only in their own name.
-12. Only the host can change the setup, start the game, call time, replace the code, remove someone else or delete the shop. Nobody but the host prints a line that has waited less than five minutes. From then on, anyone in the shop may print it in its turn.
+12. Only the host can change the setup, start a page, call time, end the match, replace the code, remove someone else or delete the shop. Nobody but the host prints a line that has waited less than five minutes. From then on, anyone in the shop may print it in its turn.
 
 The word list
 
@@ -31,12 +31,18 @@ The word list
 
 The end
 
-15. No line is accepted before the start, or once the page is full or time is called.
-16. A host can always bring a game to its end. All its type is then back in the case, and its lines and scores are final.
+15. No line is accepted before its page starts, or once the page is full or time is called.
+16. A host can always bring a page to its end, and the match too. All the type is then back in the case, and the lines and scores are final.
 
 The code
 
 17. Once a code is replaced, it seats nobody.
+
+The match
+
+18. A finished page never changes, and a printer's total is always the sum of their printed lines on all pages.
+19. No line, print, start or call of time that was meant for one page takes effect on another.
+20. On a page that's shared out, nobody gets a line beyond their share while someone seated is short of theirs, unless the page has gone five minutes without a new line.
 
 ## Who may do what
 | Who | May |
@@ -44,24 +50,34 @@ The code
 | A visitor | Create an account, and sign in |
 | Anyone who is signed in | Open a shop, and join one with its code |
 | A printer in a shop | See all of it, pass on its code, set lines, print the oldest once it has waited five minutes, and leave |
-| A shop's host | Do all that but leave, and run the game (rule 12) |
+| A shop's host | Do all that but leave, and run the match (rule 12) |
 | Staff and admins | Manage accounts, as README.md says |
 
 ## Other rules
-- Whoever opens a shop, which is one game, hosts it and may play in it too.
+- Whoever opens a shop, which is one match of 1 to 9 pages, hosts it and may play in it too.
 - The letters are the 26 from a to z.
 - Two printers may have the same name.
-- A game is being prepared until the host starts it. It takes lines until the page is full or the host calls time, and it's over when the last of them is printed.
+- A match is being prepared until the host starts its first page. A page takes lines until it's full or the host calls time, and it's finished when the last of them is printed. After the last page the match is over, and after any other there's a break.
+- Each page begins with a full case and no used words, and numbers its lines from 1.
+- In a break, the host may change the setup for the pages to come, start the next page, or end the match after being asked. They may rename the shop then too, so each page of a longer match is headed by its number, and not by the name.
+- Starting the latest page again, or calling time on it again or once it's finished, changes nothing and isn't an error. A request for any other page is refused, and so is one to end the match in an earlier break.
+- If the lines are shared out, a page's share is its lines divided by the number seated as it starts, rounded down, and at least 1. The host counts, whether or not they play. A latecomer gets the same share.
+- A printer's waiting and printed lines on the page count toward their share, even if they leave and come back.
+- The five minutes that lift a share run from the page's latest line, whoever set it, by the server's clock. So each new line begins them again.
+- A printer sees how much of their share is left, and while it holds them back, when they can next send. Send then comes on without a reload, up to two seconds late if their device's clock is wrong. If they also have too many lines waiting, they're told of the share first.
+- The form starts with 3 pages, shared out. A shop that was saved before there were matches has one page, which isn't shared out.
 - Each line's five minutes run from its own acceptance, by the server's clock, and go on while the server is down. A line that a printer prints counts just as if the host had printed it.
 - Until a printer may print the oldest line, the queue gives the time when they can. The Print button then appears without a reload, up to two seconds late if their device's clock is wrong.
 - A printer who tries too early is told of the five minutes. If the line isn't next, they're told that instead.
-- Without its host, nobody can start a game, call time or delete the shop, so a game in play ends when its page is full and printed.
-- A word scores its length times itself, but only the first time that anyone in the shop sets it. After that it can still fill a line.
+- Without its host, nobody can start a page, call time, end the match or delete the shop. So a page in play finishes when it's full and printed, and a break lasts until the host is back.
+- A word scores its length times itself, but only the first time that anyone sets it on that page. After that it can still fill a line.
 - A line of three words or more whose spaces are all equal earns half as much again, rounded down.
 - When the spaces can't be equal, the wider ones come first. A line of one word has to fill the width by itself.
-- Points count in the standings once their line is printed. Printers with equal points share a place.
-- The results name the line with the most points as the best. If several tie, it's the earliest.
-- A line that hasn't been sent stays in its tab, through a reload too, until the tab is closed or the printer signs out.
+- Points count in the standings once their line is printed. Printers are placed by their totals, and equal totals share a place. A break also names the winner of the page, by its points alone.
+- The results name the line with the most points on any page as the best. If several tie, it's the earliest.
+- A line that hasn't been sent stays in its tab, through a reload too, until the tab is closed, the printer signs out or a new page starts.
+- While a printer's line lacks a letter, no word is marked as finishing it. They're told what it lacks, and how far it is from fitting.
+- On a narrow screen, the letters that are running short and the Print button are just under the line, and not with the case and the queue.
 - The host limits how many lines each printer may have waiting.
 - A word list has up to 1,000 words of up to 20 letters. Capitals are lowered and repeats are dropped. README.md says what counts as a space, and which unseen characters are dropped.
 - ‘ between two letters is an apostrophe, so don‘t is refused, and doesn't become "don" and "t".
@@ -72,8 +88,8 @@ The code
 - A plan that hasn't been saved stays on the host's device until they save it, cancel or sign out.
 - A host is warned if some words or every line seem impossible to set, but may start anyway.
 - A letter is running short when a third or less of its supply is left in the case.
-- People can join until the game is over. Someone who leaves or is removed keeps their lines and their points, but once it's over they can't come back to see them.
+- People can join until the match is over. Someone who leaves or is removed keeps their lines and their points, but once it's over they can't come back to see them.
 - Removing someone changes the shop's code, so that they can't come straight back. If they leave while the host is being asked, the question stays up, and agreeing still changes it.
 - Wherever the code is shown, the host has a "New code" button, which asks first. It changes nothing but the code, and everyone seated sees the new one without a reload.
-- A shop can't be deleted while its game is under way.
+- A shop can be deleted before its first page starts, and then not until the match is over.
 - Someone who hosts 200 shops, counting finished ones, has to delete one before they open another. They can join any number.
