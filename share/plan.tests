@@ -1,6 +1,17 @@
-import ./setup { small_setup }
+import ./setup { Sort, small_setup }
 
 pub fn small_plan(title: Title = "Test Press") -> Plan { from_setup(title, small_setup()) }
+
+// Any two of these words fill a line, unless both have four letters.
+pub fn pairs_plan() -> Plan {
+  Plan {
+    ..small_plan(),
+    words: "ink mat pen quad type",
+    sorts: List.filled(26, Sort { width: 2, supply: 9 }),
+    line_width: 16,
+    allowance: 4,
+  }
+}
 
 test "a pasted poem becomes a sorted list with no repeats" {
   expect read_words("Tyger, tyger,\n\tburning bright!\u{a0}") == ["bright", "burning", "tyger"]

@@ -10,18 +10,23 @@ import ./type_case { Counts }
 pub fn obstacle_to(setup: Setup, in_case: Counts, lines_waiting: Int, words: [Word]) -> Text? {
   if words.is_empty() { return "Pick words from the list until they fill the line." }
 
-  missing = type_case.shortages(in_case, words)
+  (missing, miss) = (type_case.shortages(in_case, words), miss_of(setup, words))
   if not missing.is_empty() {
-    return "Out of sorts: this needs {type_case.describe(missing)} than the case has."
+    also = if miss is some(distance) { " It's also {distance}" } else { "" }
+    return "Out of sorts: this needs {type_case.describe(missing)} than the case has.{also}"
   }
 
-  match spacing.justify(setup, words) {
-    :too_short(by) => return "{by.with_noun("unit", "units")} short, even with the widest spaces."
-    :too_long(by) =>
-      return "{by.with_noun("unit", "units")} too long, even with the narrowest spaces."
-    :fits(_) => {}
-  }
+  if miss is not none { return miss }
 
   if lines_waiting < setup.allowance { return none }
   "It fits. You can send it once one of your waiting lines has been printed."
+}
+
+// Says how far a line is from fitting, or none if it fits.
+fn miss_of(setup: Setup, words: [Word]) -> Text? {
+  match spacing.justify(setup, words) {
+    :too_short(by) => "{by.with_noun("unit", "units")} short, even with the widest spaces."
+    :too_long(by) => "{by.with_noun("unit", "units")} too long, even with the narrowest spaces."
+    :fits(_) => none
+  }
 }

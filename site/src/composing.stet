@@ -6,8 +6,9 @@ import ../../share/setup { Setup }
 import ../../share/spacing
 import ../../share/type_case { Counts, Shortage }
 
-// What adding a word would do to a line.
-pub type Effect = too_wide | leaves_room | finishes | finishes_evenly
+// What adding a word would do to a line. A word can fill one that already lacks a letter, but can't
+// finish it.
+pub type Effect = too_wide | leaves_room | only_fills | finishes | finishes_evenly
 
 pub data Choice { key word: Word, width: Int, effect: Effect, missing: List<Shortage> }
 
@@ -18,10 +19,11 @@ pub fn Choice.is_finisher(self) -> Bool {
 // One for each word on the list.
 pub fn choices(setup: Setup, in_case: Counts, line: [Word]) -> List<Choice> {
   left = left_after(in_case, line)
+  is_lacking = not type_case.shortages(in_case, line).is_empty()
   setup.words.map(word => Choice {
     word,
     width: setup.word_width(word),
-    effect: effect_of(setup, line + [word]),
+    effect: effect_of(setup, line + [word], is_lacking),
     missing: type_case.shortages(left, [word]),
   })
 }
@@ -30,10 +32,11 @@ fn left_after(in_case: Counts, line: [Word]) -> Counts {
   letters.alphabet.map(letter => max(in_case[letter] - needed(line, letter), 0))
 }
 
-fn effect_of(setup: Setup, line: [Word]) -> Effect {
+fn effect_of(setup: Setup, line: [Word], is_lacking: Bool = false) -> Effect {
   match spacing.justify(setup, line) {
     :too_long(_) => :too_wide
     :too_short(_) => :leaves_room
+    :fits(_) if is_lacking => :only_fills
     :fits(spaces) => if scoring.is_even(spaces) { :finishes_evenly } else { :finishes }
   }
 }

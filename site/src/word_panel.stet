@@ -123,7 +123,7 @@ view WordButton(choice: Choice, is_used: Bool, on.click) {
 fn describe(choice: Choice, is_used: Bool) -> Text {
   var text = "{choice.width} wide."
   text.add(match choice.effect {
-    :too_wide | :leaves_room => ""
+    :too_wide | :leaves_room | :only_fills => ""
     :finishes => " Finishes your line."
     :finishes_evenly => " Finishes your line, with even spaces."
   })

@@ -1,7 +1,7 @@
 // Building a line in the stick, and sending it.
 import test_tabs { BrowserTab, css }
 import server/scenarios { TestClient, becomes_true, wait }
-import ../../share/plan { Plan, small_plan }
+import ../../share/plan { Plan, pairs_plan, small_plan }
 import ../main { play }
 import ../press { Table, long_line, quad_line, quoin_line, started }
 import ../shop_view { seen_by }
@@ -51,6 +51,25 @@ test "the list marks the words that would finish the line, and the letters that 
     expect tab.texts(css("button.word > span")) == ["galley", "press", "type", "mat"]
     expect tab.texts(css(".shelf > small")) == ["36 pts", "25 pts", "16 pts", "9 pts"]
     expect tab.texts(css("button.word > small")) == ["12", "10", "8", "8"]
+  })
+}
+
+test "no word finishes a line that lacks a letter, and its printer is told how short it is too" {
+  play(() => {
+    var plan = pairs_plan()
+    plan.sorts['q' - 'a'].supply = 1
+    Table { id, ann, bo, .. } = started(plan)
+    ann.send(Server.press.set_line(id, ["pen", "quad"], 25))
+    tab = composed(bo, id, ["quad"])
+    expect tab.count(css("button.finishes")) == 0 and tab.is_visible("Only finishers (0)")
+    expect tab.attribute("Add ink", "aria-description") == "6 wide."
+    expect tab.texts(css(".verdict")) == [
+      "Out of sorts: this needs 1 more q than the case has. It's also 8 units short, even with the widest spaces.",
+    ]
+
+    ann.send(Server.press.print(id, 1))
+    expect becomes_true(2s, () => tab.texts(css("button.finishes > span")) == ["ink", "mat", "pen"])
+    expect tab.texts(css(".verdict")) == ["8 units short, even with the widest spaces."]
   })
 }
 
