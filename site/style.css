@@ -50,6 +50,8 @@ fieldset[name=code] { display: contents }
 .shop :is(h1, p), .panel h2 { margin-block: 0 }
 .panel h2 { font: 700 1.15rem var(--font-heading) }
 
+.at-hand { display: flex; flex-wrap: wrap; gap: 0.25rem 1rem; align-items: center; justify-content: space-between; min-height: 3.25rem; padding-block: 0.5rem }
+
 .standings :is(th, td) { padding-inline: 0.4rem; background: var(--card) }
 .standings td.wrap { width: 100%; min-width: 0; overflow-wrap: anywhere }
 

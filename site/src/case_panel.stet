@@ -5,11 +5,9 @@ import ../../share/type_case { Stock }
 import ../../src/shop_view { ShopView }
 
 // `line` is what this printer is composing, which has no letters until it's accepted.
-pub view CasePanel(shop: ShopView, line: [Word]) {
+pub view CasePanel(shop: ShopView, line: [Word], has_shortages: Bool = true) {
   // The case is one stop for Tab, and the arrows move through it, so that the queue stays near.
   var current: Letter = 0
-  live out = names_with(shop, :out)
-  live short = names_with(shop, :short)
 
   <section class="panel" aria-label="The case">
     <header>
@@ -39,17 +37,24 @@ pub view CasePanel(shop: ShopView, line: [Word]) {
         />
       }
     </ul>
-    <p class="row shortages" role="status">
-      if not @out.is_empty() { <span class="badge danger">"Out of {@out}"</span> }
-      if not @short.is_empty() { <span class="badge warning">"Short of {@short}"</span> }
-      if @out.is_empty() and @short.is_empty() {
-        <span class="muted">"No letter is running short."</span>
-      }
-    </p>
+    if has_shortages { <Shortages shop={shop}/> }
     if shop.stage is :playing {
       <small class="muted">"A number in a corner is how many your line needs."</small>
     }
   </section>
+}
+
+pub view Shortages(shop: ShopView) {
+  live out = names_with(shop, :out)
+  live short = names_with(shop, :short)
+
+  <p class="row shortages" role="status">
+    if not @out.is_empty() { <span class="badge danger">"Out of {@out}"</span> }
+    if not @short.is_empty() { <span class="badge warning">"Short of {@short}"</span> }
+    if @out.is_empty() and @short.is_empty() {
+      <span class="muted">"No letter is running short."</span>
+    }
+  </p>
 }
 
 view Compartment(shop: ShopView, letter: Letter, wanted: Int, ...li) {

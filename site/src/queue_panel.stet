@@ -7,18 +7,11 @@ import ../../src/press
 import ../../src/shop_view { ShopView, ShownLine }
 import ./lines { MetalLine }
 
-pub view QueuePanel(shop: ShopView) {
+pub view QueuePanel(shop: ShopView, has_button: Bool) {
   <section class="panel" aria-label="The queue">
     <header>
       <h2>"The queue"</h2>
-      // The key gives each line a button of its own, so that a double click prints only one.
-      if shop.waiting.first() is some(oldest) {
-        if shop.may_run {
-          <PrintButton key={oldest.number} shop_id={shop.id} line={oldest}/>
-        } else {
-          <DelayedPrintButton key={oldest.number} shop_id={shop.id} line={oldest}/>
-        }
-      }
+      if has_button { <NextPrint shop={shop}/> }
     </header>
     if shop.waiting.is_empty() {
       <p class="muted">"No lines are waiting, so all the type is in the case."</p>
@@ -27,6 +20,18 @@ pub view QueuePanel(shop: ShopView) {
       for line in shop.waiting { <WaitingLine shop={shop} line={line}/> }
     </ol>
   </section>
+}
+
+// The button that prints the oldest line, or the time when it will appear.
+pub view NextPrint(shop: ShopView) {
+  // The key gives each line a button of its own, so that a double click prints only one.
+  if shop.waiting.first() is some(oldest) {
+    if shop.may_run {
+      <PrintButton key={oldest.number} shop_id={shop.id} line={oldest}/>
+    } else {
+      <DelayedPrintButton key={oldest.number} shop_id={shop.id} line={oldest}/>
+    }
+  }
 }
 
 view PrintButton(shop_id: Text, line: ShownLine) {

@@ -1,13 +1,14 @@
 // A shop, as its host and its printers see it.
 import storage
+import viewport
 import widgets/toasts
 import widgets/tooltips
 import ../../share/letters { Word }
 import ../../src/shop_view { ShopView }
-import ./case_panel { CasePanel }
+import ./case_panel { CasePanel, Shortages }
 import ./layout { Shell }
 import ./lobby { Lobby }
-import ./queue_panel { QueuePanel }
+import ./queue_panel { NextPrint, QueuePanel }
 import ./results { Results }
 import ./sheet { Sheet }
 import ./shop_header { ShopHeader }
@@ -54,6 +55,9 @@ view Floor(shop: ShopView) {
   var next_id = @picks.size
   live line = if shop.stage is :playing { @picks.map(pick => pick.word) } else { [] }
 
+  // At this width style.css has one column, in which the case and the queue are below the words.
+  live is_narrow = viewport.width < 960
+
   task keep {
     restart on @picks
 
@@ -69,18 +73,25 @@ view Floor(shop: ShopView) {
     <div class="bench">
       if shop.stage is :playing {
         <Stick shop={shop} picks={edit @picks}/>
+        if @is_narrow { <AtHand shop={shop}/> }
         <WordPanel shop={shop} line={@line} on.pick={add(value)} on.take_back={_ = @picks.pop()}/>
       } else {
         <p class="alert">
           "No more lines can be set. The game ends when the queue has been printed."
         </p>
+        if @is_narrow { <AtHand shop={shop}/> }
       }
       <Sheet shop={shop}/>
     </div>
     <div class="wall">
-      <CasePanel shop={shop} line={@line}/>
-      <QueuePanel shop={shop}/>
+      <CasePanel shop={shop} line={@line} has_shortages={not @is_narrow}/>
+      <QueuePanel shop={shop} has_button={not @is_narrow}/>
       <StandingsPanel shop={shop}/>
     </div>
   </div>
+}
+
+// What a printer has to watch of the case and the queue, for when those are out of sight.
+view AtHand(shop: ShopView) {
+  <div class="panel at-hand"><Shortages shop={shop}/><NextPrint shop={shop}/></div>
 }

@@ -5,7 +5,7 @@ import ../../share/plan { small_plan }
 import ../account { joined }
 import ../main { play }
 import ../press { Table, gathered, long_line, quoin_line, started }
-import ../seats { code_of }
+import ../seats { code_of, take_seat }
 import ../shops
 
 with scenarios, test_tabs
@@ -122,6 +122,42 @@ test "the keyboard reaches every tooltip that a mouse does" {
     }
 
     expect tips.size == tab.count(css("[data-tip]")) and tips.size >= 26
+  })
+}
+
+test "on a phone, the line, the short letters and the Print button are in sight together" {
+  play(() => {
+    ann = joined("ann")
+    tab = ann.open_tab("/new")
+    tab.resize(390, 800)
+    tab.click("Open the shop")
+    id = ann.send(Server.shops.mine())[0].id
+    bo = joined("bo")
+    take_seat(bo, ann, id)
+    for target in [
+      "Start the game", "Add zigzag", "Add jumbled", "Add quick", "Add fox", "Add an",
+    ] {
+      tab.click(target)
+    }
+
+    tab.click("Send to the press")
+    wait(10s)
+    for word in ["dizzy", "apprentice", "quill", "in"] { tab.click("Add {word}") }
+    tab.scroll_by(css("html"), 0.0, -2_000.0)
+    expect tab.texts(css(".shortages .badge")) == ["Out of j, q, x, z", "Short of g"]
+    for target in [css("h1"), css(".stick"), css(".shortages"), "Print line 1"] {
+      box = tab.bounding_box(target)
+      expect 0.0 <= box.y and box.y + box.height <= 800.0
+    }
+
+    watcher = bo.open_tab("/shops/{id}")
+    watcher.resize(390, 800)
+    expect watcher.has_text(css(".at-hand"), "You can print line 1 from")
+
+    tab.click("Print line 1")
+    expect tab.texts(css(".at-hand")) == ["No letter is running short."]
+    tab.resize(1280, 800)
+    expect tab.count(css(".at-hand")) == 0 and tab.is_visible("No letter is running short.")
   })
 }
 
