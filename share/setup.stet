@@ -1,4 +1,4 @@
-// What a host decides before a game. Every width is in the same units.
+// What a host decides before a page. Every width is in the same units.
 import ./letters { Letter, Word, letter_count }
 
 pub const most_words = 1_000
@@ -9,6 +9,7 @@ pub type Supply = Int where 0 <= it <= 99, "Choose a supply from 0 to 99."
 pub type LineWidth = Int where 10 <= it <= 300, "Choose a width from 10 to 300."
 pub type SpaceWidth = Int where 1 <= it <= 30, "Choose a width from 1 to 30."
 pub type PageLength = Int where 1 <= it <= 60, "Choose from 1 to 60 lines."
+pub type PageCount = Int where 1 <= it <= 9, "Choose from 1 to 9 pages."
 pub type Allowance = Int where 1 <= it <= 9, "Choose from 1 to 9 lines."
 
 // A sort is a printer's word for the metal type of one letter.

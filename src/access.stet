@@ -7,7 +7,8 @@ import ../share/stage { Stage }
 import ../share/waiting
 import ./codes
 import ./game { Line }
-import ./state { Seat, Shop, State }
+import ./shop { Shop }
+import ./state { Seat, State }
 
 pub type Action = see | set_line | print | leave | run
 

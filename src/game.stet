@@ -1,5 +1,5 @@
-// One game: a case of type, and the lines that have been set from it. Only this file can change a
-// Game, and it doesn't know who may ask for what, which is left to access.stet.
+// One page's game: a case of type, and the lines that have been set from it. Only this file can
+// change a Game, and it doesn't know who may ask for what, which is left to access.stet.
 import server/store
 import ../share/letters { Word, letter_count, needed, occurrences }
 import ../share/scoring { Score }
@@ -54,9 +54,7 @@ pub type Game {
   }
   // The result of a finished game is final.
   claim every method {
-    if old @stage() is :over {
-      @stage() is :over and @lines == old @lines and @printed == old @printed
-    }
+    if old @stage() is :over { identical(self, old self) }
   }
 
 // A saved game is tested against those claims as it's read back.
@@ -105,6 +103,10 @@ pub type Refusal =
   | out_of_sorts(shortages: List<Shortage>)
   | worth(points: Int)
   | not_next
+  | other_page(latest: Int)
+  | page_unfinished
+  | page_count_fixed
+  | match_over
 
 pub fn Game.new(setup: Setup) -> Game { Game { setup, in_case: type_case.full(setup) } }
 
@@ -114,6 +116,7 @@ pub fn Game.stage(self) -> Stage {
     :preparing => not @is_started
     :playing => @is_started and not is_closed
     :last_call => @is_started and is_closed and @printed < @lines.size
+    :on_break => false
     :over => @is_started and is_closed and @printed == @lines.size
   }
 
@@ -153,10 +156,11 @@ pub fn Game.start(edit self) {
 
 pub fn Game.call_time(edit self) {
   claim succeeds == old @is_started
-  claim identical(self, Game { ..old self, is_time_called: succeeds or old @is_time_called })
+  claim identical(self, Game { ..old self, is_time_called: @is_time_called })
+  claim @is_time_called == (old @is_time_called or old @stage() is :playing | :last_call)
 
   if not @is_started { fail Refusal.not_started }
-  @is_time_called = true
+  if @stage() is not :over { @is_time_called = true }
 }
 
 // Puts a line at the back of the queue, and takes its letters from the case. `points` is what its
@@ -241,15 +245,11 @@ pub fn Game.print(edit self, number: Int) {
   @printed += 1
 }
 
-// No game can get stuck, even if the case can't fill another line. Nothing calls this.
-pub fn can_be_finished(take game: Game) -> Bool fails nothing {
-  claim result
+// No game can get stuck, even if the case can't fill another line. Only a proof calls this.
+pub fn finish(edit game: Game) {
+  claim succeeds and game.stage() is :over
 
   game.start()
-  game.call_time() catch _ { return false }
-  for number in game.printed + 1..=game.lines.size {
-    game.print(number) catch _ { return false }
-  }
-
-  game.stage() is :over
+  game.call_time()
+  for number in game.printed + 1..=game.lines.size { game.print(number) }
 }

@@ -144,6 +144,10 @@ pub fn explain(refusal: Refusal) -> CallError {
     :out_of_sorts(missing) => "Out of sorts! Your line needs {type_case.describe(missing)} than the case has now, so it took no letters."
     :worth(points) => "A word in your line has just been used, so the line is now worth {points.with_noun("point", "points")}. Send it again if you still want to."
     :not_next => "That line isn't next in the queue. It may have just been printed."
+    :other_page(latest) => "That was meant for another page. This shop is at page {latest}."
+    :page_unfinished => "This page has to be closed and printed first."
+    :page_count_fixed => "The number of pages is fixed once the first has started."
+    :match_over => "The match is over."
   }
 
   calls.invalid(reason)

@@ -6,9 +6,10 @@
 import server/backend { Now, User }
 import ./access
 import ./press
+import ./shop { Shop }
 import ./shop_view
 import ./shops
-import ./state { Shop, State }
+import ./state { State }
 
 pub fn view_hides_shop(
   edit db: State,

@@ -3,7 +3,8 @@ import calls
 import server/backend { After, Tx, User }
 import ./access
 import ./codes
-import ./state { Shop, State }
+import ./shop { Shop }
+import ./state { State }
 
 pub type Invitation = access.Invitation
 

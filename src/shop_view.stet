@@ -10,8 +10,9 @@ import ../share/type_case { Counts }
 import ./access
 import ./account
 import ./game { Game, Line }
+import ./shop { Shop }
 import ./standings
-import ./state { Shop, State }
+import ./state { State }
 
 // `number` is the line's place on the page, counting from 1.
 pub data ShownLine {
@@ -60,7 +61,7 @@ export query get(user: User, db: State, id: Text) -> ShopView {
       and shows(result.waiting, game.lines[game.printed..], game.printed, user)
   }
 
-  Shop { title, code, game } = access.shop(db, user, id, :see)
+  Shop { title, code, game, .. } = access.shop(db, user, id, :see)
   lines = shown_lines(db, user, game)
   ShopView {
     id,

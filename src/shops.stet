@@ -9,8 +9,9 @@ import ./access
 import ./codes
 import ./game { Game }
 import ./press
+import ./shop { Shop }
 import ./shop_view { Printer }
-import ./state { Shop, State, most_hosted }
+import ./state { State, most_hosted }
 
 pub data ListedShop {
   key id: Text,

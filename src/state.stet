@@ -6,17 +6,14 @@ import server/members
 import server/private_rows { Private }
 import server/saved_state
 import server/store
-import ../share/plan { Title }
 import ./codes
 import ./game { Game }
 import ./roles { Role }
+import ./shop { Shop }
 
 // A form shows the message that follows each `where`.
 pub type UserName = Text
   where not it.is_blank() and it.char_count() <= 100, "Enter a name of up to 100 characters."
-
-// A shop is one game, and the place where its printers meet.
-pub data Shop { title: Title, code: Text, game: Game }
 
 pub data ShopIndexes { code: store.Index<[u8; 32]> }
 

@@ -42,7 +42,7 @@ view ShopScreen(id: Text) at "/shops/{id}" in Shell {
     match @shop.stage {
       :preparing => <Lobby shop={@shop}/>
       :playing | :last_call => <Floor shop={@shop}/>
-      :over => <Results shop={@shop}/>
+      :on_break | :over => <Results shop={@shop}/>
     }
   </main>
   <tooltips.Tooltips/>

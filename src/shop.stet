@@ -1,0 +1,92 @@
+// A shop is one match, and the place where its printers meet. Each of its pages is a Game.
+import ../share/plan { Title }
+import ../share/setup { PageCount, Setup }
+import ../share/stage { Stage }
+import ./game { Game, Refusal }
+
+pub data Shop {
+  title: Title,
+  code: Text,
+  page_count: PageCount = 1,
+  earlier: List<Game> = [],
+  game: Game,                 // the latest page to have started, or else the first
+  next_setup: Setup? = none,  // if the host has changed it in this break
+  is_ended_early: Bool = false,
+}
+
+// The number of the latest page, counting from 1. In a break, that's the one just finished.
+pub fn Shop.page(self) -> Int { @earlier.size + 1 }
+
+pub fn Shop.stage(self) -> Stage {
+  claim if @game.stage() is :over {
+    result == if @is_ended_early or @earlier.size + 1 >= @page_count { :over } else { :on_break }
+  } else {
+    result == @game.stage()
+  }
+
+  stage = @game.stage()
+  if stage is :over and @page() < @page_count and not @is_ended_early { :on_break } else { stage }
+}
+
+// The setup for the pages to come.
+pub fn Shop.coming_setup(self) -> Setup { @next_setup else @game.setup }
+
+// A request says which page it's meant for, since it may arrive when another has begun.
+pub fn Shop.check_page(self, page: Int) {
+  if page != @page() { fail Refusal.other_page(@page()) }
+}
+
+fn Shop.check_break(self) {
+  match @stage() {
+    :on_break => {}
+    :preparing => fail Refusal.not_started
+    :playing | :last_call => fail Refusal.page_unfinished
+    :over => fail Refusal.match_over
+  }
+}
+
+pub fn Shop.change_setup(edit self, setup: Setup, page_count: PageCount) {
+  claim succeeds
+    == (old @stage() is :preparing or (old @stage() is :on_break and page_count == old @page_count))
+
+  if @stage() is :on_break {
+    if page_count != @page_count { fail Refusal.page_count_fixed }
+    @next_setup = setup
+  } else {
+    @game.change_setup(setup)
+    @page_count = page_count
+  }
+}
+
+// Starting a page again does nothing, so a second press doesn't start the one after it.
+pub fn Shop.start(edit self, page: Int) {
+  if page == @page() + 1 {
+    @check_break()
+    next = Game(@coming_setup())
+    @earlier.push(replace(edit @game, next))
+    @next_setup = none
+  }
+
+  @check_page(page)
+  @game.start()
+}
+
+// Ends the match in the break that follows this page.
+pub fn Shop.end(edit self, page: Int) {
+  @check_page(page)
+  @check_break()
+  @is_ended_early = true
+}
+
+// No match can get stuck, whichever page it's on. Nothing calls this.
+pub fn can_be_ended(take shop: Shop) -> Bool fails nothing {
+  claim result
+
+  shop.start(shop.page()) catch _ { return false }
+  game.finish(edit shop.game) catch _ { return false }
+  if shop.stage() is :on_break {
+    shop.end(shop.page()) catch _ { return false }
+  }
+
+  shop.stage() is :over
+}

@@ -1,0 +1,101 @@
+import bytes
+import codec
+import ../share/letters { Word }
+import ../share/plan { pairs_plan }
+import ../share/type_case
+
+fn Shop.set(edit self, words: [Word], points: Int) {
+  @game.set_line("bo", words, points, Moment.epoch())
+}
+
+// Bo has set one line on page 1, and time has been called.
+fn at_last_call(page_count: PageCount) -> Shop {
+  var shop = Shop { title: "Shop", code: "CODE", page_count, game: Game(pairs_plan().to_setup()) }
+  shop.start(1)
+  shop.set(["ink", "mat"], 18)
+  shop.game.call_time()
+  shop
+}
+
+fn after_page_one(page_count: PageCount) -> Shop {
+  var shop = at_last_call(page_count)
+  shop.game.print(1)
+  shop
+}
+
+test "a break follows each page but the last, and a new page begins afresh" {
+  var shop = after_page_one(2)
+  first = copy shop.game
+  expect shop.stage() is :on_break and shop.page() == 1
+  shop.start(2)
+  expect shop.stage() is :playing and shop.page() == 2 and shop.earlier == [first]
+  expect shop.game.lines.is_empty() and shop.game.in_case == type_case.full(first.setup)
+  shop.set(["ink", "mat"], 18)
+  shop.game.call_time()
+  shop.game.print(1)
+  expect shop.stage() is :over and after_page_one(1).stage() is :over
+  expect shop.start(3) fails Refusal.match_over
+}
+
+test "a page has to be printed before the next starts, or the match is ended" {
+  var shop = at_last_call(3)
+  expect shop.start(2) fails Refusal.page_unfinished
+  expect shop.end(1) fails Refusal.page_unfinished
+  shop.game.print(1)
+  expect shop.end(each(0, 2)) fails Refusal.other_page(1)
+  shop.end(1)
+  expect shop.stage() is :over
+  expect shop.start(2) fails Refusal.match_over
+}
+
+test "a late start or call of time changes nothing in a break" {
+  var shop = after_page_one(3)
+  shop.start(2)
+  for points in [18, 0, 0, 0] {
+    shop.set(["ink", "mat"], points)
+    shop.game.print(shop.game.lines.size)
+  }
+
+  before = copy shop
+  shop.start(2)
+  shop.game.call_time()
+  expect shop.start(each(1, 4)) fails Refusal.other_page(2)
+  expect shop == before and shop.stage() is :on_break
+}
+
+test "a change in a break is for the pages to come, and can't be to their number" {
+  var shop = after_page_one(3)
+  wider = Setup { ..shop.game.setup, line_width: 20 }
+  expect shop.change_setup(wider, 4) fails Refusal.page_count_fixed
+  shop.change_setup(wider, 3)
+  expect shop.game.setup.line_width == 16
+  for page in 2..=3 {
+    shop.start(page)
+    expect shop.game.setup == wider
+    expect shop.change_setup(wider, 3) fails Refusal.already_started
+    shop.game.call_time()
+  }
+
+  expect shop.earlier.map(page => page.setup.line_width) == [16, 20]
+}
+
+// The last build to have no matches wrote this row. Bo has one line printed and one waiting.
+const old_row = """
+  836c2d4e95c595494f6c6420507265737386c801de4a4a500a66d8c702d5581a08090908080909090909090909080908
+  080909090809090909090187f40b670e7011254b2d7aeae53df60210040404b81a02baef98fb09020902090209020902
+  0902090209020902090209020902090209020902090209020902090209020902090209020902090209026543696e6b43
+  6d61744370656e4471756164447479706500a205ba42ee684ca0a5cb3df682cf2fbec4001200410442626f6243696e6b
+  436d617482cf2fbec400181900410242626f624370656e44717561640144434f4445
+  """
+
+test "a shop that was saved before there were matches has one page, and plays as it did" {
+  row = codec.from_hex(old_row.replace("\n", "")) else panic("it's hex")
+  var shop = bytes.read_row<Shop>(row) else panic("the old row can't be read")
+  expect (shop.title, shop.page(), shop.page_count, shop.stage()) == ("Old Press", 1, 1, :playing)
+  expect shop.game.printed == 1 and shop.game.lines.map(line => line.score.total()) == [18, 25]
+  expect shop.game.lines.map(line => line.words.join(" ")) == ["ink mat", "pen quad"]
+  shop.set(["ink", "type"], 16)
+  shop.set(["mat", "ink"], 0)
+  for number in 2..=4 { shop.game.print(number) }
+  expect shop.stage() is :over
+}
