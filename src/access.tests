@@ -37,7 +37,7 @@ test "only staff can tell what a member's email address is" with scenarios {
       () => admin.post_call(Server.people.invite("Ann", "amy@example.com", :member)),
     )
     id = bo.send(Server.shops.open(small_plan()))
-    bo.send(Server.press.start(id))
+    bo.send(Server.press.start(id, 1))
     bo.send(quad_line(id))
   })
 }
@@ -86,10 +86,10 @@ fn set_up_users(name: Str) -> Customer {
   spare = joined("spare-{name}")
   for newcomer in [copy printer, copy leaver, copy spare] { take_seat(newcomer, user, id) }
   dismissal = user.new_call(Server.seats.dismiss(id, id_of("spare-{name}", user, id)))
-  user.send(Server.press.start(id))
-  printer.send(Server.press.set_line(id, ["type", "type", "type"], 24))
-  printer.send(Server.press.set_line(id, ["type", "type", "type"], 0))
-  user.send(Server.press.print(id, 1))
+  user.send(Server.press.start(id, 1))
+  printer.send(Server.press.set_line(id, 1, ["type", "type", "type"], 24))
+  printer.send(Server.press.set_line(id, 1, ["type", "type", "type"], 0))
+  user.send(Server.press.print(id, 1, 1))
   Customer {
     people: [user, copy printer],
     staff: [copy admin, copy clerk],

@@ -1,4 +1,5 @@
-// Playing a game. Each of these is one transaction, so rivals who want the same letter take turns.
+// Playing a match. Each of these is one transaction, so rivals who want the same letter take turns.
+// Each says which page it's meant for, so that a late one can't take effect on another.
 // A server that refused everything would keep State.rules, so the claims say when each one works.
 import calls { CallError }
 import server/backend { Now, User }
@@ -6,22 +7,34 @@ import ../share/letters { Word }
 import ../share/type_case
 import ./access
 import ./game { Game, Refusal }
+import ./shop { Shop }
 import ./state { State }
 
-export mutation start(user: User, edit db: State, id: Text) {
-  claim if game_in(old db, id) is not none { succeeds == hosts(old db, user, id) }
-  claim if succeeds { changes_only_game(old db, db, id) }
+export mutation start(user: User, edit db: State, id: Text, page: Int) {
+  claim if (old db).shop_at(id) is some(was) {
+    succeeds
+      == (hosts(old db, user, id)
+        and (page == was.page() or (page == was.page() + 1 and was.stage() is :on_break)))
+  }
+
+  claim if succeeds { changes_only_shop(old db, db, id) }
   claim if succeeds {
-    game_in(old db, id) is some(was)
-      and game_in(db, id) is some(game)
-      and game.is_started
-      and game.is_time_called == was.is_time_called
-      and game.lines == was.lines
-      and game.printed == was.printed
+    (old db).shop_at(id) is some(was)
+      and db.shop_at(id) is some(now)
+      and now.page() == page
+      and now.game.is_started
+      and if page == was.page() {
+        changes_only_game(old db, db, id)
+          and now.game.is_time_called == was.game.is_time_called
+          and now.game.lines == was.game.lines
+          and now.game.printed == was.game.printed
+      } else {
+        now.stage() is :playing and now.game.lines.is_empty()
+      }
   }
 
   var shop = access.shop(db, user, id, :run)
-  shop.game.start()
+  shop.start(page) catch refusal { fail explain(refusal) }
   db.save_shop(id, shop)
 }
 
@@ -31,12 +44,14 @@ export mutation set_line(
   edit db: State,
   now: Now,
   id: Text,
+  page: Int,
   words: List<Word>,
   points: Int,
 ) {
   claim if game_in(old db, id) is some(game) {
     succeeds
       == (old db.seats.row((id, user.id)) is not none
+        and is_at(old db, id, page)
         and game.can_take(user.id, words)
         and points == game.points_for(words))
   }
@@ -56,13 +71,13 @@ export mutation set_line(
       and not game.is_time_called
   }
 
-  var shop = access.shop(db, user, id, :set_line)
+  var shop = shop_on(db, user, id, page, :set_line)
   shop.game.set_line(user.id, words, points, now) catch refusal { fail explain(refusal) }
   db.save_shop(id, shop)
 }
 
-export mutation print(user: User, edit db: State, now: Now, id: Text, number: Int) {
-  claim succeeds == can_print(old db, user, now, id, number)
+export mutation print(user: User, edit db: State, now: Now, id: Text, page: Int, number: Int) {
+  claim succeeds == can_print(old db, user, now, id, page, number)
   claim if succeeds { changes_only_game(old db, db, id) }
   claim if succeeds {
     game_in(old db, id) is some(was)
@@ -72,7 +87,7 @@ export mutation print(user: User, edit db: State, now: Now, id: Text, number: In
       and game.lines == was.lines
   }
 
-  var shop = access.shop(db, user, id, :print)
+  var shop = shop_on(db, user, id, page, :print)
   shop.game.print(number) catch refusal { fail explain(refusal) }
   if not access.may_print(db, user, id, shop.game.lines[number - 1], now) {
     fail calls.forbidden("Only the host can print a line until it has waited five minutes.")
@@ -83,49 +98,69 @@ export mutation print(user: User, edit db: State, now: Now, id: Text, number: In
 
 // A page that follows a query which takes `now` has it run every two seconds. So this is kept out
 // of the shop's view, which is far larger.
-export query may_print(user: User, db: State, now: Now, id: Text, number: Int) -> Bool {
-  claim (succeeds and result) == can_print(db, user, now, id, number)
+export query may_print(user: User, db: State, now: Now, id: Text, page: Int, number: Int) -> Bool {
+  claim (succeeds and result) == can_print(db, user, now, id, page, number)
 
-  game = access.shop(db, user, id, :see).game
-  oldest = game.waiting().first() else return false
-  number == game.printed + 1 and access.may_print(db, user, id, oldest, now)
+  shop = access.shop(db, user, id, :see)
+  oldest = shop.game.waiting().first() else return false
+  (page, number) == (shop.page(), shop.game.printed + 1)
+    and access.may_print(db, user, id, oldest, now)
 }
 
-export mutation call_time(user: User, edit db: State, id: Text) {
+export mutation call_time(user: User, edit db: State, id: Text, page: Int) {
   claim if game_in(old db, id) is some(game) {
-    succeeds == (hosts(old db, user, id) and game.is_started)
+    succeeds == (hosts(old db, user, id) and is_at(old db, id, page) and game.is_started)
   }
 
   claim if succeeds { changes_only_game(old db, db, id) }
   claim if succeeds {
     game_in(old db, id) is some(was)
       and game_in(db, id) is some(game)
-      and game.is_time_called
+      and (game.is_time_called or was.stage() is :over)
       and game.lines == was.lines
       and game.printed == was.printed
   }
 
-  var shop = access.shop(db, user, id, :run)
+  var shop = shop_on(db, user, id, page, :run)
   shop.game.call_time() catch refusal { fail explain(refusal) }
   db.save_shop(id, shop)
 }
 
+fn shop_on(db: State, user: User, id: Str, page: Int, action: access.Action) -> Shop {
+  shop = access.shop(db, user, id, action)
+  shop.check_page(page) catch refusal { fail explain(refusal) }
+  shop
+}
+
+// The latest page.
 spec fn game_in(db: State, id: Str) -> Game? { db.shop_at(id)?.game }
 
-spec fn changes_only_game(before: State, after: State, id: Str) -> Bool {
+spec fn is_at(db: State, id: Str, page: Int) -> Bool {
+  db.shop_at(id) is some(shop) and shop.earlier.size + 1 == page
+}
+
+spec fn changes_only_shop(before: State, after: State, id: Str) -> Bool {
   identical(after.seats, before.seats)
     and after.shops.differs_only_at(before.shops, id)
     and before.shop_at(id) is some(was)
     and after.shop_at(id) is some(now)
     and now.title == was.title
     and now.code == was.code
+}
+
+spec fn changes_only_game(before: State, after: State, id: Str) -> Bool {
+  changes_only_shop(before, after, id)
+    and before.shop_at(id) is some(was)
+    and after.shop_at(id) is some(now)
+    and identical(now, Shop { ..was, game: now.game })
     and now.game.setup == was.game.setup
 }
 
 spec fn hosts(db: State, user: User, id: Str) -> Bool { db.seats.row((id, user.id)) == some(:host) }
 
-spec fn can_print(db: State, user: User, now: Moment, id: Str, number: Int) -> Bool {
+spec fn can_print(db: State, user: User, now: Moment, id: Str, page: Int, number: Int) -> Bool {
   game_in(db, id) is some(game)
+    and is_at(db, id, page)
     and number == game.printed + 1
     and number <= game.lines.size
     and db.seats.row((id, user.id)) is not none

@@ -6,6 +6,7 @@ import ../share/plan { Plan, small_plan }
 import ./account { joined, signed_in }
 import ./main { play }
 import ./seats { code_of, take_seat }
+import ./shop_view { seen_by }
 import ./shops
 
 pub data Table { id: Text, ann: TestClient, bo: TestClient, cy: TestClient }
@@ -21,20 +22,22 @@ pub fn gathered(plan: Plan = small_plan()) -> Table {
 
 pub fn started(plan: Plan = small_plan()) -> Table {
   table = gathered(plan)
-  table.ann.send(Server.press.start(table.id))
+  table.ann.send(Server.press.start(table.id, 1))
   table
 }
 
 // Two lines that both need the only q, and one that doesn't.
 pub fn quoin_line(id: Str) -> ExportCall<()> {
-  Server.press.set_line(id, ["quoin", "ink", "mat"], 64)
+  Server.press.set_line(id, 1, ["quoin", "ink", "mat"], 64)
 }
 
 pub fn quad_line(id: Str) -> ExportCall<()> {
-  Server.press.set_line(id, ["quad", "type", "type"], 48)
+  Server.press.set_line(id, 1, ["quad", "type", "type"], 48)
 }
 
-pub fn long_line(id: Str) -> ExportCall<()> { Server.press.set_line(id, ["letterpressmen"], 196) }
+pub fn long_line(id: Str) -> ExportCall<()> {
+  Server.press.set_line(id, 1, ["letterpressmen"], 196)
+}
 
 pub const too_early = "Only the host can print a line until it has waited five minutes."
 
@@ -72,15 +75,38 @@ test "a line that the page wouldn't offer is refused, with the reason" with scen
   play(() => {
     Table { id, ann, bo, .. } = gathered()
     expect bo.send(long_line(id)) fails e and e.message == "The game hasn't started yet."
-    ann.send(Server.press.start(id))
-    expect bo.send(Server.press.set_line(id, ["galley", "press"], 61)) fails e
+    ann.send(Server.press.start(id, 1))
+    expect bo.send(Server.press.set_line(id, 1, ["galley", "press"], 61)) fails e
       and e.message == "That line is 4 units too short."
-    expect bo.send(Server.press.set_line(id, ["quoin", "kin", "mat"], 64)) fails e
+    expect bo.send(Server.press.set_line(id, 1, ["quoin", "kin", "mat"], 64)) fails e
       and e.message == "“kin” isn't on this shop's word list."
-    expect bo.send(Server.press.set_line(id, ["letterpressmen"], 9_000)) fails e
+    expect bo.send(Server.press.set_line(id, 1, ["letterpressmen"], 9_000)) fails e
       and e.message.contains("now worth 196 points")
-    ann.send(Server.press.call_time(id))
+    ann.send(Server.press.call_time(id, 1))
     expect bo.send(long_line(id)) fails e and e.message == "This game isn't taking any more lines."
+  })
+}
+
+test "a move that names another page is refused, and changes nothing" with scenarios {
+  play(() => {
+    Table { id, ann, bo, .. } = started()
+    bo.send(long_line(id))
+    before = seen_by(ann, id)
+    for page in [Int.min_value(), 0, 3, Int.max_value()] {
+      for call in [
+        Server.press.start(id, page),
+        Server.press.set_line(id, page, ["quoin", "ink", "mat"], 64),
+        Server.press.print(id, page, 1),
+        Server.press.call_time(id, page),
+      ] {
+        expect ann.send(call) fails e
+          and e.message == "That was meant for another page. This shop is at page 1."
+      }
+
+      expect not ann.send(Server.press.may_print(id, page, 1))
+    }
+
+    expect seen_by(ann, id) == before
   })
 }
 
@@ -88,14 +114,14 @@ test "only the host runs the game, and a stranger can't play, even an admin" wit
   play(() => {
     Table { id, bo, .. } = started()
     bo.send(long_line(id))
-    for call in [Server.press.start(id), Server.press.call_time(id)] {
+    for call in [Server.press.start(id, 1), Server.press.call_time(id, 1)] {
       expect bo.send(call) fails e and e.message == "Only the host can do that."
     }
 
-    expect bo.send(Server.press.print(id, 1)) fails e and e.message == too_early
+    expect bo.send(Server.press.print(id, 1, 1)) fails e and e.message == too_early
     for stranger in [joined("mal"), signed_in("admin")] {
       expect stranger.send(quoin_line(id)) fails e and e.kind is :not_found
-      expect stranger.send(Server.press.print(id, 1)) fails e and e.kind is :not_found
+      expect stranger.send(Server.press.print(id, 1, 1)) fails e and e.kind is :not_found
     }
 
     expect anonymous().send(quoin_line(id)) fails e and e.kind is :signed_out
@@ -107,7 +133,7 @@ test "a host who presses Print in two tabs prints one line" with scenarios {
     Table { id, ann, bo, cy } = started()
     bo.send(long_line(id))
     cy.send(quoin_line(id))
-    replies = tasks.map_index(2, _ => ann.post_call(Server.press.print(id, 1)))
+    replies = tasks.map_index(2, _ => ann.post_call(Server.press.print(id, 1, 1)))
     expect replies.count(reply => reply.status() == 200) == 1
     expect bo.send(quad_line(id)) fails e and e.message.starts_with("Out of sorts!")
   })
@@ -116,7 +142,7 @@ test "a host who presses Print in two tabs prints one line" with scenarios {
 test "nobody joins a game that's over" with scenarios {
   play(() => {
     Table { id, ann, .. } = started()
-    ann.send(Server.press.call_time(id))
+    ann.send(Server.press.call_time(id, 1))
     expect joined("di").send(Server.seats.join(code_of(ann, id))) fails e
       and e.message == "That game has finished."
   })

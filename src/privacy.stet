@@ -48,6 +48,7 @@ pub fn press_hides_shop(
   user: User,
   now: Now,
   asked_id: Text,
+  page: Int,
   number: Int,
   id: Str,
   other: Shop?,
@@ -55,9 +56,9 @@ pub fn press_hides_shop(
   claim result
 
   if db.seats.has((id, user.id)) { return proof_only(true) }
-  before = outcome(() => press.may_print(user, db, now, asked_id, number))
+  before = outcome(() => press.may_print(user, db, now, asked_id, page, number))
   swap_shop(edit db, id, other)
-  after = outcome(() => press.may_print(user, db, now, asked_id, number))
+  after = outcome(() => press.may_print(user, db, now, asked_id, page, number))
   proof_only(identical(before, after))
 }
 

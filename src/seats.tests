@@ -47,7 +47,7 @@ test "someone who is removed can't look or come back, and their line is still pr
     expect bo.send(Server.shop_view.get(id)) fails e and e.kind is :not_found
     expect bo.send(Server.seats.join(old_code)) fails e and e.kind is :not_found
 
-    ann.send(Server.press.print(id, 1))
+    ann.send(Server.press.print(id, 1, 1))
     leader = copy seen_by(cy, id).printers[0]
     expect (leader.name, leader.points, leader.has_left) == ("bo", 64, true)
   })

@@ -40,10 +40,10 @@ pub fn Served.post(self, turn: Turn) -> Reply {
     :leave => client.post_call(Server.seats.leave(@id))
     :remove(person) => client.post_call(Server.seats.dismiss(@id, @user_ids[Int(person)]))
     :replace_code => client.post_call(Server.seats.replace_code(@id))
-    :start => client.post_call(Server.press.start(@id))
-    :set_line(words, points) => client.post_call(Server.press.set_line(@id, words, points))
-    :print(number) => client.post_call(Server.press.print(@id, number))
-    :call_time => client.post_call(Server.press.call_time(@id))
+    :start => client.post_call(Server.press.start(@id, 1))
+    :set_line(words, points) => client.post_call(Server.press.set_line(@id, 1, words, points))
+    :print(number) => client.post_call(Server.press.print(@id, 1, number))
+    :call_time => client.post_call(Server.press.call_time(@id, 1))
     :delete => client.post_call(Server.shops.delete(@id))
   }
 }

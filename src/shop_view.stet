@@ -43,6 +43,7 @@ pub data ShopView {
   code: Text,
   may_run: Bool,
   stage: Stage,
+  page: Int,  // The setup, the case and the lines are this page's.
   setup: Setup,
   in_case: Counts,
   printed: List<ShownLine>,
@@ -53,22 +54,26 @@ pub data ShopView {
 export query get(user: User, db: State, id: Text) -> ShopView {
   claim if db.shop_at(id) is not none { succeeds == (db.seats.row((id, user.id)) is not none) }
   claim if succeeds {
-    db.shop_at(id) is some(Shop { game, .. })
-      and result.stage == game.stage()
+    db.shop_at(id) is some(saved)
+      and saved is Shop { game, .. }
+      and result.stage == saved.stage()
+      and result.page == saved.page()
       and result.setup == game.setup
       and result.in_case == game.in_case
       and shows(result.printed, game.lines[..game.printed], 0, user)
       and shows(result.waiting, game.lines[game.printed..], game.printed, user)
   }
 
-  Shop { title, code, game, .. } = access.shop(db, user, id, :see)
+  shop = access.shop(db, user, id, :see)
+  Shop { title, code, game, .. } = shop
   lines = shown_lines(db, user, game)
   ShopView {
     id,
     title,
     code,
     may_run: access.may(db, user, id, :run),
-    stage: game.stage(),
+    stage: shop.stage(),
+    page: shop.page(),
     setup: game.setup,
     in_case: game.in_case,
     printed: lines[..game.printed],

@@ -21,7 +21,7 @@ test "points count once they're printed, and equal points share a place" with sc
     Table { id, ann, bo, cy } = started()
     cy.send(quoin_line(id))
     bo.send(long_line(id))
-    ann.send(Server.press.print(id, 1))
+    ann.send(Server.press.print(id, 1, 1))
     rows = seen_by(bo, id).printers
       .map(it => (it.name, it.place, it.lines, it.points, it.points_waiting))
     expect rows[0] == ("cy", 1, 1, 64, 0)
@@ -56,7 +56,7 @@ test "no letter is lost when printers set lines while the host prints" (lags: La
     Table { id, ann, bo, cy } = started()
     bo.send(quoin_line(id))
     tries = [
-      (copy ann, Server.press.print(id, 1)),
+      (copy ann, Server.press.print(id, 1, 1)),
       (copy bo, long_line(id)),
       (copy cy, quad_line(id)),
     ]

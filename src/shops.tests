@@ -37,7 +37,7 @@ test "only the host changes the plan, and only until the game starts" with scena
     wider = ann.send(widening)
     expect seen_by(bo, id).setup.line_width == 40
 
-    ann.send(Server.press.start(id))
+    ann.send(Server.press.start(id, 1))
     expect ann.send(Server.shops.change_plan(id, Edit.of(wider, first))) fails e
       and e.message == "The game has started, so its setup can't change."
   })
@@ -49,9 +49,9 @@ test "only the host deletes a shop, and not while its game is under way" with sc
     (code, deleting) = (code_of(ann, id), Server.shops.delete(id))
     expect ann.send(deleting) fails e and e.message.starts_with("This game is under way.")
     bo.send(long_line(id))
-    ann.send(Server.press.call_time(id))
+    ann.send(Server.press.call_time(id, 1))
     expect ann.send(deleting) fails e and e.message.starts_with("This game is under way.")
-    ann.send(Server.press.print(id, 1))
+    ann.send(Server.press.print(id, 1, 1))
     expect bo.send(deleting) fails e and e.message == "Only the host can do that."
     ann.send(deleting)
     expect bo.send(Server.shops.mine()).is_empty()
@@ -71,7 +71,7 @@ test "a host who has 200 shops has to delete one to open another" with scenarios
 
     // Ann can still join and play, and nobody else is held back.
     take_seat(ann, bo, bo.send(opening))
-    ann.send(Server.press.start(ids[1]))
+    ann.send(Server.press.start(ids[1], 1))
     ann.send(long_line(ids[1]))
 
     ann.send(Server.shops.delete(ids[0]))

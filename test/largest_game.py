@@ -60,13 +60,13 @@ def open_shop():
     saved = call("shops/plan_of", id=shop)
     assert saved["words"].split() == sorted(long_words + list(LETTERS))
     assert call("shops/change_plan", id=shop, change={"was": saved, "now": plan}) == saved
-    call("press/start", id=shop)
+    call("press/start", id=shop, page=1)
     return shop
 
 
 def refuses_a_huge_line(shop):
     try:
-        call("press/set_line", id=shop, words=["z"] * 20_000, points=0)
+        call("press/set_line", id=shop, page=1, words=["z"] * 20_000, points=0)
     except urllib.error.HTTPError as refusal:
         return b"units too long" in refusal.read()
     return False
@@ -76,9 +76,9 @@ def play(shop):
     """Sets 60 lines of 150 words, and leaves the last 8 waiting."""
     line = [LETTERS[n % 26] for n in range(150)]
     for number in range(1, 61):
-        call("press/set_line", id=shop, words=line, points=26 if number == 1 else 0)
+        call("press/set_line", id=shop, page=1, words=line, points=26 if number == 1 else 0)
         if number > 8:
-            call("press/print", id=shop, number=number - 8)
+            call("press/print", id=shop, page=1, number=number - 8)
 
 
 def open_until_refused(plan):
@@ -102,7 +102,7 @@ try:
     assert before["in_case"] == [99 - 8 * 6] * 20 + [99 - 8 * 5] * 6
     assert (len(before["printed"]), len(before["waiting"])) == (52, 8)
 
-    assert call("press/may_print", id=shop, number=53)
+    assert call("press/may_print", id=shop, page=1, number=53)
     call("seats/replace_code", id=shop)
     code = call("shop_view/get", id=shop)["code"]
     assert code != before["code"]

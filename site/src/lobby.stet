@@ -17,7 +17,7 @@ pub view Lobby(shop: ShopView) {
             <h2>"Invite your rivals, and start when they're here"</h2>
             <div class="row">
               <a class="button" href="/shops/{shop.id}/setup">"Change the setup"</a>
-              <button class="primary" on.click={await Server.press.start(shop.id)}>
+              <button class="primary" on.click={await Server.press.start(shop.id, 1)}>
                 "Start the game"
               </button>
             </div>

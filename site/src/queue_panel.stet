@@ -27,23 +27,23 @@ pub view NextPrint(shop: ShopView) {
   // The key gives each line a button of its own, so that a double click prints only one.
   if shop.waiting.first() is some(oldest) {
     if shop.may_run {
-      <PrintButton key={oldest.number} shop_id={shop.id} line={oldest}/>
+      <PrintButton key={oldest.number} shop_id={shop.id} page={shop.page} line={oldest}/>
     } else {
-      <DelayedPrintButton key={oldest.number} shop_id={shop.id} line={oldest}/>
+      <DelayedPrintButton key={oldest.number} shop_id={shop.id} page={shop.page} line={oldest}/>
     }
   }
 }
 
-view PrintButton(shop_id: Text, line: ShownLine) {
-  <button class="primary small" on.click={await Server.press.print(shop_id, line.number)}>
+view PrintButton(shop_id: Text, page: Int, line: ShownLine) {
+  <button class="primary small" on.click={await Server.press.print(shop_id, page, line.number)}>
     <Icon name={icons.stamp}/>
     "Print line {line.number}"
   </button>
 }
 
 // For anyone but the host. The server says when it's time, since this device's clock may be wrong.
-view DelayedPrintButton(shop_id: Text, line: ShownLine) {
-  live may_print = Server.press.may_print(shop_id, line.number)
+view DelayedPrintButton(shop_id: Text, page: Int, line: ShownLine) {
+  live may_print = Server.press.may_print(shop_id, page, line.number)
   live due = waiting.ends_at(line.set_at)
 
   // Otherwise the answer could come two seconds late.
@@ -55,7 +55,7 @@ view DelayedPrintButton(shop_id: Text, line: ShownLine) {
   }
 
   if @may_print == true {
-    <PrintButton shop_id={shop_id} line={line}/>
+    <PrintButton shop_id={shop_id} page={page} line={line}/>
   } else {
     <small>"You can print line {line.number} from {locale.moment_time(@due, :medium)}"</small>
   }

@@ -51,9 +51,10 @@ pub view StageBadge(stage: Stage) {
 
 view ShopMenu(shop: ShopView) {
   fn call_time() {
+    page = shop.page  // Another may have begun by the time that they answer.
     detail = "Nobody can set another line. The game ends once the queue has been printed."
     if await dialog.confirm("Call time?", detail: detail, accept: "Call time") {
-      await Server.press.call_time(shop.id)
+      await Server.press.call_time(shop.id, page)
     }
   }
 

@@ -29,7 +29,7 @@ pub view Stick(shop: ShopView, edit picks: List<Pick>) {
 
   fn send() {
     (sent, points) = (copy @picks, @score.total())
-    await Server.press.set_line(shop.id, @words, points)
+    await Server.press.set_line(shop.id, shop.page, @words, points)
     @picks.retain(pick => not sent.has(pick))
     toasts.show(
       "Your line is in the queue, for {points.with_noun("point", "points")}.",

@@ -48,8 +48,8 @@ test "a shop's card has one's own points, and tells the host what's waiting" {
     Table { id, ann, bo, cy } = started()
     bo.send(long_line(id))
     cy.send(quoin_line(id))
-    bo.send(Server.press.set_line(id, ["press", "ink", "type"], 41))
-    for number in 1..=2 { ann.send(Server.press.print(id, number)) }
+    bo.send(Server.press.set_line(id, 1, ["press", "ink", "type"], 41))
+    for number in 1..=2 { ann.send(Server.press.print(id, 1, number)) }
     (host, printer) = (ann.open_tab("/"), cy.open_tab("/"))
     expect host.texts(css(".card .badge")) == ["In play", "1 line for you to print"]
     expect printer.texts(css(".card .badge")) == ["In play"]

@@ -19,10 +19,10 @@ fn bring_about(table: Table, event: Event) {
   match event {
     :bo_leaves => bo.send(Server.seats.leave(id))
     :bo_returns => take_seat(bo, ann, id)
-    :game_starts => ann.send(Server.press.start(id))
+    :game_starts => ann.send(Server.press.start(id, 1))
     :cy_leaves => cy.send(Server.seats.leave(id))
     :page_fills => bo.send(long_line(id))
-    :game_ends => ann.send(Server.press.print(id, 1))
+    :game_ends => ann.send(Server.press.print(id, 1, 1))
   }
 }
 

@@ -59,7 +59,7 @@ test "no word finishes a line that lacks a letter, and its printer is told how s
     var plan = pairs_plan()
     plan.sorts['q' - 'a'].supply = 1
     Table { id, ann, bo, .. } = started(plan)
-    ann.send(Server.press.set_line(id, ["pen", "quad"], 25))
+    ann.send(Server.press.set_line(id, 1, ["pen", "quad"], 25))
     tab = composed(bo, id, ["quad"])
     expect tab.count(css("button.finishes")) == 0 and tab.is_visible("Only finishers (0)")
     expect tab.attribute("Add ink", "aria-description") == "6 wide."
@@ -67,7 +67,7 @@ test "no word finishes a line that lacks a letter, and its printer is told how s
       "Out of sorts: this needs 1 more q than the case has. It's also 8 units short, even with the widest spaces.",
     ]
 
-    ann.send(Server.press.print(id, 1))
+    ann.send(Server.press.print(id, 1, 1))
     expect becomes_true(2s, () => tab.texts(css("button.finishes > span")) == ["ink", "mat", "pen"])
     expect tab.texts(css(".verdict")) == ["8 units short, even with the widest spaces."]
   })
@@ -109,7 +109,7 @@ test "the printer who loses the race for a letter keeps their words, and can sen
     expect tab.is_visible("Out of sorts: this needs 1 more q than the case has.")
     expect tab.texts(css(".stick .missing")) == ["q"] and tab.is_visible("215 of 226 pieces free")
 
-    ann.send(Server.press.print(id, 1))
+    ann.send(Server.press.print(id, 1, 1))
     wait(10s)
     tab.click("Send to the press")
     expect tab.texts(css(".byline")) == ["Line 2, by you, for 48"]
@@ -126,7 +126,7 @@ test "a line's worth drops when a rival uses one of its words" {
     expect tab.texts(css(".pick-word.used")) == ["ink"]
 
     // Printing gives back a word's letters, but not its points.
-    ann.send(Server.press.print(id, 1))
+    ann.send(Server.press.print(id, 1, 1))
     expect becomes_true(2s, () => tab.is_visible("1 of 4 lines printed"))
     expect tab.is_visible("41 points for words")
   })
@@ -151,7 +151,7 @@ test "a printer who has used their allowance has to wait for the press" {
     expect tab.is_enabled("Send to the press")
     bo.send(long_line(id))
     expect becomes_true(2s, () => tab.is_disabled("Send to the press"))
-    for number in 1..=2 { ann.send(Server.press.print(id, number)) }
+    for number in 1..=2 { ann.send(Server.press.print(id, 1, number)) }
     expect becomes_true(2s, () => tab.is_enabled("Send to the press"))
   })
 }
@@ -193,7 +193,7 @@ test "only its printer changes a line, and it stays with its shop" (steps: Steps
   play(() => {
     Table { id, bo, .. } = started(Plan { ..small_plan(), page_length: 9, allowance: 9 })
     other_id = bo.send(Server.shops.open(small_plan("Other Press")))
-    bo.send(Server.press.start(other_id))
+    bo.send(Server.press.start(other_id, 1))
     tab = composed(bo, id, ["type", "type"])
     var here: (Text, List<Text>) = (id, ["type", "type"]), there = (other_id, List<Text>())
     for step in steps {

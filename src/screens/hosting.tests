@@ -29,7 +29,7 @@ test "a full page ends the game, and names the winner and the best line" {
     Table { id, ann, bo, cy } = started(Plan { ..small_plan(), page_length: 3 })
     cy.send(quoin_line(id))
     bo.send(long_line(id))
-    cy.send(Server.press.set_line(id, ["press", "ink", "type"], 41))
+    cy.send(Server.press.set_line(id, 1, ["press", "ink", "type"], 41))
     tab = ann.open_tab("/shops/{id}")
     expect tab.is_visible("Printing the last lines") and not tab.is_visible("Your line")
     for number in 1..=3 {
@@ -50,9 +50,9 @@ test "printers with equal points tie" {
   play(() => {
     Table { id, ann, bo, cy } =
       started(Plan { ..small_plan(), words: "type quad", line_width: 18, page_length: 2 })
-    bo.send(Server.press.set_line(id, ["type", "type"], 16))
-    cy.send(Server.press.set_line(id, ["quad", "type"], 16))
-    for number in 1..=2 { ann.send(Server.press.print(id, number)) }
+    bo.send(Server.press.set_line(id, 1, ["type", "type"], 16))
+    cy.send(Server.press.set_line(id, 1, ["quad", "type"], 16))
+    for number in 1..=2 { ann.send(Server.press.print(id, 1, number)) }
     tab = ann.open_tab("/shops/{id}")
     expect tab.is_visible("bo and cy tied with 16 points")
     expect tab.is_visible("The best line was bo's “type type”, for 16.")
@@ -62,9 +62,9 @@ test "printers with equal points tie" {
 test "even spacing can win the game, and make the best line" {
   play(() => {
     Table { id, ann, bo, cy } = started(Plan { ..small_plan(), page_length: 2 })
-    cy.send(Server.press.set_line(id, ["press", "ink", "type"], 50))
-    bo.send(Server.press.set_line(id, ["quoin", "ink", "mat"], 34 + 17))
-    for number in 1..=2 { ann.send(Server.press.print(id, number)) }
+    cy.send(Server.press.set_line(id, 1, ["press", "ink", "type"], 50))
+    bo.send(Server.press.set_line(id, 1, ["quoin", "ink", "mat"], 34 + 17))
+    for number in 1..=2 { ann.send(Server.press.print(id, 1, number)) }
     tab = ann.open_tab("/shops/{id}")
     expect tab.is_visible("bo won with 51 points")
     expect tab.is_visible("The best line was bo's “quoin ink mat”, for 51.")
@@ -144,7 +144,7 @@ test "a host replaces the code once they've agreed, and everyone seated sees the
 test "a printer is warned that there's no way back into a finished shop" {
   play(() => {
     Table { id, ann, bo, .. } = started()
-    ann.send(Server.press.call_time(id))
+    ann.send(Server.press.call_time(id, 1))
     tab = bo.open_tab("/shops/{id}")
     for target in ["More", "Leave this shop"] { tab.click(target) }
     expect tab.has_text(css("dialog.confirm"), "you can't come back")
@@ -155,10 +155,10 @@ test "at each stage, the page offers a way into a shop just when the server lets
   play(() => {
     Table { id, ann, bo, .. } = gathered()
     steps = [
-      Server.press.start(id),
+      Server.press.start(id, 1),
       long_line(id),
-      Server.press.call_time(id),
-      Server.press.print(id, 1),
+      Server.press.call_time(id, 1),
+      Server.press.print(id, 1, 1),
     ]
     for step in steps[..each(0, 1, 3, 4)] { ann.send(step) }
     code = code_of(ann, id)

@@ -17,9 +17,9 @@ with scenarios, test_tabs
 fn two_lines_waiting() -> (Table, List<Moment>) {
   sorts = List.filled(26, Sort { width: 2, supply: 9 })
   table = started(Plan { ..small_plan(), words: "ink mat", sorts, line_width: 14, page_length: 2 })
-  table.bo.send(Server.press.set_line(table.id, ["ink", "mat"], 18))
+  table.bo.send(Server.press.set_line(table.id, 1, ["ink", "mat"], 18))
   wait(2m)
-  table.cy.send(Server.press.set_line(table.id, ["mat", "ink"], 0))
+  table.cy.send(Server.press.set_line(table.id, 1, ["mat", "ink"], 0))
   accepted = seen_by(table.bo, table.id).waiting.map(line => line.set_at)
   (table, accepted)
 }
@@ -37,7 +37,7 @@ test "printers finish a game whose host has been disabled" {
     tab = cy.open_tab("/shops/{id}")
 
     wait_until(accepted[0] + 299s)
-    expect cy.send(Server.press.print(id, 1)) fails e and e.message == too_early
+    expect cy.send(Server.press.print(id, 1, 1)) fails e and e.message == too_early
     expect seen_by(cy, id).in_case == case_with(7)
     expect tab.is_visible("You can print line 1 from 9:05:00 AM")
       and not tab.is_visible("Print line 1")
@@ -52,9 +52,9 @@ test "printers finish a game whose host has been disabled" {
       and not tab.is_visible("Print line 2")
 
     wait_until(accepted[1] + 299s)
-    expect bo.send(Server.press.print(id, 2)) fails e and e.message == too_early
+    expect bo.send(Server.press.print(id, 1, 2)) fails e and e.message == too_early
     wait_until(accepted[1] + 5m)
-    bo.send(Server.press.print(id, 2))
+    bo.send(Server.press.print(id, 1, 2))
     expect becomes_true(2s, () => tab.is_visible("bo won with 18 points"))
     shop = seen_by(cy, id)
     expect shop.stage is :over and shop.in_case == case_with(9)
@@ -71,9 +71,9 @@ test "lines keep their times through a restart, and two printers at once print j
 
     // At six minutes, a wait that began again at the restart wouldn't be over.
     wait_until(accepted[0] + each(6m, 8m))
-    expect bo.send(Server.press.print(id, 2)) fails e and e.message.contains("isn't next")
+    expect bo.send(Server.press.print(id, 1, 2)) fails e and e.message.contains("isn't next")
     rivals = [copy bo, copy cy]
-    replies = tasks.map_index(2, i => rivals[i].post_call(Server.press.print(id, 1)))
+    replies = tasks.map_index(2, i => rivals[i].post_call(Server.press.print(id, 1, 1)))
     expect replies.count(reply => reply.status() == 200) == 1
     expect replies.count(reply => reply.contains("isn't next")) == 1
     expect seen_by(bo, id).waiting.map(line => line.number) == [2]
@@ -84,13 +84,13 @@ test "waiting gives a printer no other power, and a stranger none" {
   play(() => {
     (Table { id, bo, .. }, accepted) = two_lines_waiting()
     wait_until(accepted[0] + 8m)
-    for call in [Server.press.call_time(id), Server.seats.replace_code(id)] {
+    for call in [Server.press.call_time(id, 1), Server.seats.replace_code(id)] {
       expect bo.send(call) fails e and e.message == "Only the host can do that."
     }
 
     mal = joined("mal")
     for shop_id in [copy id, "no-such-shop"] {
-      for call in [Server.press.print(shop_id, 1), Server.seats.replace_code(shop_id)] {
+      for call in [Server.press.print(shop_id, 1, 1), Server.seats.replace_code(shop_id)] {
         expect mal.send(call) fails e
           and e.kind is :not_found
           and e.message == "You aren't in this shop, or it has been deleted."

@@ -27,7 +27,7 @@ test "a rival's lines lock up their letters on everyone's screen" {
     // These take 5 of the 9 e's, 6 of the 9 t's, and the only q.
     bo.send(quoin_line(id))
     ann.send(long_line(id))
-    ann.send(Server.press.set_line(id, ["type", "mat", "mat"], 24))
+    ann.send(Server.press.set_line(id, 1, ["type", "mat", "mat"], 24))
     expect becomes_true(2s, () => tab.is_visible("191 of 226 pieces free"))
     expect tab.texts(css(".shortages .badge")) == ["Out of q", "Short of t"]
     expect tab.texts(css("[aria-label^='e,'] .left")) == ["4/9"]
@@ -59,7 +59,7 @@ test "printing moves the oldest line to the page, frees its letters and counts i
 test "a line is drawn to scale, from margin to margin" {
   play(() => {
     Table { id, ann, bo, .. } = started()
-    bo.send(Server.press.set_line(id, ["a", "ink", "ink", "press"], 35))
+    bo.send(Server.press.set_line(id, 1, ["a", "ink", "ink", "press"], 35))
     tab = ann.open_tab("/shops/{id}")
     expect tab.texts(css(".queue .space")) == ["3", "3", "2"]
     expect tab.texts(css(".queue .piece")).join("") == "ainkinkpress"
@@ -84,10 +84,10 @@ test "a printer is told when their own line is printed, and not of older ones" {
     Table { id, ann, bo, cy } = started()
     bo.send(long_line(id))
     cy.send(quoin_line(id))
-    bo.send(Server.press.set_line(id, ["press", "ink", "type"], 41))
-    ann.send(Server.press.print(id, 1))
+    bo.send(Server.press.set_line(id, 1, ["press", "ink", "type"], 41))
+    ann.send(Server.press.print(id, 1, 1))
     tab = bo.open_tab("/shops/{id}")
-    for number in 2..=3 { ann.send(Server.press.print(id, number)) }
+    for number in 2..=3 { ann.send(Server.press.print(id, 1, number)) }
     expect becomes_true(2s, () => tab.is_visible("Line 3 is printed, and you've banked 41."))
     expect tab.count(css(".toast")) == 1
   })
@@ -171,10 +171,10 @@ test "the longest names don't make any screen wider than a phone" {
     tab = host.open_tab("/")
     tab.resize(390, 800)
     steps = [
-      Server.press.start(id),
+      Server.press.start(id, 1),
       long_line(id),
-      Server.press.call_time(id),
-      Server.press.print(id, 1),
+      Server.press.call_time(id, 1),
+      Server.press.print(id, 1, 1),
     ]
     for done in 0..=steps.size {
       if done > 0 { host.send(steps[done - 1]) }
