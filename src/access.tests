@@ -39,6 +39,7 @@ test "only staff can tell what a member's email address is" with scenarios {
     id = bo.send(Server.shops.open(small_plan()))
     bo.send(Server.press.start(id, 1))
     bo.send(quad_line(id))
+    bo.send(Server.press.print(id, 1, 1))
   })
 }
 
@@ -56,6 +57,8 @@ test "nobody outside a shop can tell what's set there, even an admin" with scena
       )
       _ = mal.send(Server.shops.open(small_plan()))
       _ = mal.post_call(quad_line(id))
+      _ = mal.post_call(Server.press.print(id, 1, 1))
+      _ = mal.post_call(Server.press.may_print(id, 1, 1))
       _ = invited("di")  // so that the test learns how to call reset.set_password
     },
     except: ["POST /_calls/seats/join"],

@@ -18,7 +18,9 @@ fn shops_change_fairly(before: State, after: State, actor_id: Str) -> Bool {
   after.shops.all_changes(before.shops, (id, was, now) => {
     stored = now else return before.is_host(actor_id, id)
     if was is not none { return before.seats.has((id, actor_id)) }
-    stored.read(private_rows.read_as(stored.owner)) is some(shop) and shop.game.lines.is_empty()
+    stored.read(private_rows.read_as(stored.owner)) is some(shop)
+      and shop.game.lines.is_empty()
+      and shop.earlier.is_empty()
   })
 }
 
@@ -36,11 +38,43 @@ fn all_edits(before: State, after: State, rule: fn(Str, Shop, Shop) -> Bool) -> 
   })
 }
 
+// Tests the latest page of each shop that was edited. If another has just begun, it's left to
+// `keeps_finished_pages` and `goes_on_from_break`, which allow no other change to either page.
+fn all_page_edits(before: State, after: State, rule: fn(Str, Game, Game) -> Bool) -> Bool {
+  all_edits(before, after, (id, was, now) => turns_page(was, now) or rule(id, was.game, now.game))
+}
+
+fn turns_page(was: Shop, now: Shop) -> Bool { now.earlier.size != was.earlier.size }
+
+fn keeps_finished_pages(was: Shop, now: Shop) -> Bool {
+  if turns_page(was, now) { return now.earlier == was.earlier + [was.game] }
+  now.earlier == was.earlier and (not has_ended(was.game) or now.game == was.game)
+}
+
+fn goes_on_from_break(was: Shop, now: Shop) -> Bool {
+  if was.game.is_started and now.page_count != was.page_count { return false }
+  if turns_page(was, now) { return is_on_break(was) and begins_afresh(was, now) }
+  is_on_break(was)
+    or (now.next_setup == was.next_setup and now.is_ended_early == was.is_ended_early)
+}
+
+fn begins_afresh(was: Shop, now: Shop) -> Bool {
+  now.game.setup == (was.next_setup else was.game.setup)
+    and now.game.is_started
+    and now.game.lines.is_empty()
+    and not now.game.is_time_called
+    and not now.is_ended_early
+}
+
 // Lines may be added or printed. The case isn't compared, since a Game's own claims tie it to the
 // lines.
 fn differ_only_in_lines(was: Shop, now: Shop) -> Bool {
   was.title == now.title
     and was.code == now.code
+    and not turns_page(was, now)
+    and was.page_count == now.page_count
+    and was.next_setup == now.next_setup
+    and was.is_ended_early == now.is_ended_early
     and was.game.setup == now.game.setup
     and was.game.is_started == now.game.is_started
     and was.game.is_time_called == now.game.is_time_called
@@ -81,11 +115,11 @@ fn sets_one_in_time(was: Game, now: Game) -> Bool {
     or (added == 1 and was.is_started and not was.is_time_called and not now.is_time_called)
 }
 
-fn deletes_no_game_under_way(before: State, after: State) -> Bool {
+fn deletes_no_match_under_way(before: State, after: State) -> Bool {
   after.shops.all_changes(before.shops, (_, was, now) => {
     (some(stored), none) = (was, now) else return true
     shop = stored.read(private_rows.read_as(stored.owner)) else return false
-    not shop.game.is_started or has_ended(shop.game)
+    not shop.game.is_started or is_over(shop)
   })
 }
 
@@ -93,6 +127,12 @@ fn has_ended(game: Game) -> Bool {
   game.is_started
     and game.printed == game.lines.size
     and (game.is_time_called or game.printed == game.setup.page_length)
+}
+
+fn is_on_break(shop: Shop) -> Bool { has_ended(shop.game) and not is_over(shop) }
+
+fn is_over(shop: Shop) -> Bool {
+  has_ended(shop.game) and (shop.is_ended_early or shop.earlier.size + 1 >= shop.page_count)
 }
 
 fn seats_follow_shops(before: State, after: State, actor_id: Str) -> Bool {
@@ -105,7 +145,7 @@ fn seats_follow_shops(before: State, after: State, actor_id: Str) -> Bool {
 fn joins_in_time(before: State, after: State) -> Bool {
   after.seats.all_changes(before.seats, ((shop_id, _), was, now) => {
     if was is not none or now is none { return true }
-    after.saved_shop(shop_id) is some(shop) and not has_ended(shop.game)
+    after.saved_shop(shop_id) is some(shop) and not is_over(shop)
   })
 }
 

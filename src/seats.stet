@@ -26,11 +26,11 @@ export mutation join(user: User, edit db: State, code: Text) -> Text {
     }
   }
 
-  // The code works until the game is over.
+  // The code works until the match is over.
   claim every id: Text {
     if access.is_code_of(old db, id, code)
         and (old db).shop_at(id) is some(shop)
-        and shop.game.stage() is not :over {
+        and shop.stage() is not :over {
       succeeds
     }
   }

@@ -83,7 +83,9 @@ export mutation change_plan(user: User, edit db: State, id: Text, change: Edit<P
 }
 
 export mutation delete(user: User, edit db: State, id: Text) {
-  if access.shop(db, user, id, :run).game.stage() is :playing | :last_call {
+  stage = access.shop(db, user, id, :run).stage()
+  if stage is :on_break { fail calls.invalid("This match is under way. End it first.") }
+  if stage is :playing | :last_call {
     fail calls.invalid("This game is under way. Call time, and print the last lines first.")
   }
 

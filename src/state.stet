@@ -112,48 +112,59 @@ pub State is saved_state.Stored {
 
     kept_wait = tx.keeps_rule(
       "nobody but the host prints a line that has waited less than five minutes",
-      all_edits(
+      all_page_edits(
         before,
         after,
-        (id, was, now) => before.is_host(tx.user_id, id)
-          or prints_only_overdue(was.game, now.game, tx.now),
+        (id, was, now) => before.is_host(tx.user_id, id) or prints_only_overdue(was, now, tx.now),
       ),
     )
     proved require kept_wait
 
     kept_clock = tx.keeps_rule(
       "a line is timed from when it's accepted",
-      all_edits(before, after, (_, was, now) => times_new_lines(was.game, now.game, tx.now)),
+      all_page_edits(before, after, (_, was, now) => times_new_lines(was, now, tx.now)),
     )
     proved require kept_clock
 
     kept_lines = tx.keeps_rule(
       "a line is set in its printer's own name, and never changes",
-      all_edits(before, after, (_, was, now) => only_adds_lines_by(tx.user_id, was.game, now.game)),
+      all_page_edits(before, after, (_, was, now) => only_adds_lines_by(tx.user_id, was, now)),
     )
     proved require kept_lines
 
     kept_order = tx.keeps_rule(
-      "a game that has started keeps its setup, and never goes back",
-      all_edits(before, after, (_, was, now) => moves_on(was.game, now.game)),
+      "a page that has started keeps its setup, and never goes back",
+      all_page_edits(before, after, (_, was, now) => moves_on(was, now)),
     )
     proved require kept_order
 
     kept_queue = tx.keeps_rule(
       "lines are printed one at a time, and only from the queue",
-      all_edits(before, after, (_, was, now) => prints_one_at_most(was.game, now.game)),
+      all_page_edits(before, after, (_, was, now) => prints_one_at_most(was, now)),
     )
     proved require kept_queue
 
     kept_time = tx.keeps_rule(
-      "lines are set one at a time, and only while the game is in play",
-      all_edits(before, after, (_, was, now) => sets_one_in_time(was.game, now.game)),
+      "lines are set one at a time, and only while the page is in play",
+      all_page_edits(before, after, (_, was, now) => sets_one_in_time(was, now)),
     )
     proved require kept_time
 
+    kept_pages = tx.keeps_rule(
+      "a finished page never changes",
+      all_edits(before, after, (_, was, now) => keeps_finished_pages(was, now)),
+    )
+    proved require kept_pages
+
+    kept_match = tx.keeps_rule(
+      "a match keeps its number of pages, and only a break leads to a new setup, page or early end",
+      all_edits(before, after, (_, was, now) => goes_on_from_break(was, now)),
+    )
+    proved require kept_match
+
     kept_game = tx.keeps_rule(
-      "a shop isn't deleted while its game is under way",
-      deletes_no_game_under_way(before, after),
+      "a shop isn't deleted while its match is under way",
+      deletes_no_match_under_way(before, after),
     )
     proved require kept_game
 
@@ -164,7 +175,7 @@ pub State is saved_state.Stored {
     proved require kept_people
 
     kept_door = tx.keeps_rule(
-      "people only join a shop that's there, until its game is over",
+      "people only join a shop that's there, until its match is over",
       joins_in_time(before, after),
     )
     proved require kept_door

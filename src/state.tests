@@ -105,8 +105,8 @@ test "removing someone changes the shop's code" {
     == "removing someone changes the shop's code"
 }
 
-test "people only join a shop that's there, until its game is over" {
-  rule = "people only join a shop that's there, until its game is over"
+test "people only join a shop that's there, until its match is over" {
+  rule = "people only join a shop that's there, until its match is over"
   last_call = with_time_called(sample_game())
   for game in [Game(small_setup()), sample_game(), copy last_call] {
     expect rule_against_joining(game, "s") is none and rule_against_joining(game, "t") == rule
@@ -168,7 +168,7 @@ test "a line is set in its printer's own name, and never changes" {
   expect not may_save("ann", game_with(["bo"]))
 }
 
-test "a game that has started keeps its setup, and never goes back" {
+test "a page that has started keeps its setup, and never goes back" {
   expect not may_save("ann", game_with(["bo", "bo"], setup: Setup {
     ..small_setup(),
     page_length: 9,
@@ -187,14 +187,88 @@ test "lines are printed one at a time, and only from the queue" {
   expect rule_against("ann", game_with([]), with_printed(1, game_with(["ann"]))) == rule
 }
 
-test "lines are set one at a time, and only while the game is in play" {
-  rule = "lines are set one at a time, and only while the game is in play"
+test "lines are set one at a time, and only while the page is in play" {
+  rule = "lines are set one at a time, and only while the page is in play"
   (empty, one_line) = (game_with([]), game_with(["ann"]))
   expect rule_against("ann", empty, one_line) is none
   expect rule_against("ann", empty, game_with(["ann", "ann"])) == rule
   expect rule_against("ann", Game(small_setup()), one_line) == rule
   expect rule_against("ann", with_time_called(empty), with_time_called(one_line)) == rule
   expect rule_against("ann", empty, with_time_called(one_line)) == rule
+}
+
+// The first of three pages is finished.
+fn on_break() -> Shop {
+  Shop { ..shop_with(with_printed(2, with_time_called(sample_game()))), page_count: 3 }
+}
+
+fn turned(was: Shop, game: Game = game_with([])) -> Shop {
+  Shop { ..was, earlier: was.earlier + [was.game], game, next_setup: none }
+}
+
+fn rule_against_edit(user_id: Str, was: Shop, make_edit: fn(edit State)) -> Text? {
+  var before = state_with(was.game)
+  before.save_shop("s", was)
+  var after = copy before, tx = saved_state.fake_tx(user_id, Moment.epoch(), 0)
+  make_edit(edit after)
+  saved_state.run_rules(before, after, edit tx)
+  "{try tx.broken_rule}"
+}
+
+fn rule_against_saving(user_id: Str, was: Shop, now: Shop) -> Text? {
+  rule_against_edit(user_id, was, current => current.save_shop("s", now))
+}
+
+test "a finished page never changes" {
+  (rule, second) = ("a finished page never changes", turned(on_break()))
+  expect rule_against_saving("ann", on_break(), second) is none
+  for earlier in [List<Game>(), [sample_game()], second.earlier + second.earlier] {
+    expect rule_against_saving("ann", second, Shop { ..second, earlier }) == rule
+  }
+
+  expect rule_against_saving("ann", on_break(), Shop { ..second, earlier: [sample_game()] }) == rule
+
+  full = game_with(["bo"], setup: Setup { ..small_setup(), page_length: 1 })
+  expect rule_against("ann", with_printed(1, full), with_printed(1, with_time_called(full))) == rule
+}
+
+test "a match keeps its number of pages, and only a break leads to a new setup, page or early end" {
+  rule =
+    "a match keeps its number of pages, and only a break leads to a new setup, page or early end"
+  wider = Setup { ..small_setup(), line_width: 32 }
+  (was, playing) = (on_break(), Shop { ..on_break(), game: sample_game() })
+  (ended, replanned) = (Shop { ..was, is_ended_early: true }, Shop { ..was, next_setup: wider })
+  for now in [turned(was), copy ended, copy replanned] {
+    expect rule_against_saving("ann", was, now) is none
+    expect rule_against_saving("bo", was, now)
+      == "all that a printer can do to a shop is set and print lines"
+  }
+
+  expect rule_against_saving("ann", replanned, turned(was, game_with([], setup: wider))) is none
+  last = Shop { ..was, page_count: 1 }
+  for (from, to) in [
+    (copy was, Shop { ..was, page_count: 4 }),
+    (copy was, turned(was, game_with(["ann"]))),
+    (copy was, turned(was, with_time_called(game_with([])))),
+    (copy was, turned(was, Game(small_setup()))),
+    (copy was, turned(ended)),
+    (copy replanned, turned(was)),
+    (copy playing, turned(playing)),
+    (copy playing, Shop { ..playing, is_ended_early: true }),
+    (copy playing, Shop { ..playing, next_setup: wider }),
+    (copy ended, copy was),
+    (copy ended, turned(was)),
+    (copy last, turned(last)),
+  ] {
+    expect rule_against_saving("ann", from, to) == rule
+  }
+}
+
+test "in a break people can join, and the shop can't be deleted, until the match is ended" {
+  shop = Shop { ..on_break(), is_ended_early: each(false, true) }
+  joining = rule_against_edit("cy", shop, current => current.seats.put(("s", "cy"), :printer))
+  expect (joining is none) == not shop.is_ended_early
+  expect (rule_against_edit("ann", shop, delete_shop) is none) == shop.is_ended_early
 }
 
 fn delete_shop(edit current: State) {
@@ -208,7 +282,7 @@ test "only its host can delete a shop" {
   expect broken_rule("bo", finished, make_edit: delete_shop) is not none
 }
 
-test "a shop isn't deleted while its game is under way" {
+test "a shop isn't deleted while its match is under way" {
   one_line = game_with(["bo"], setup: Setup { ..small_setup(), page_length: 1 })
   for game in [
     game_with([]),
@@ -217,7 +291,7 @@ test "a shop isn't deleted while its game is under way" {
     copy one_line,
   ] {
     expect broken_rule("ann", game, make_edit: delete_shop)
-      == "a shop isn't deleted while its game is under way"
+      == "a shop isn't deleted while its match is under way"
   }
 
   for game in [Game(small_setup()), with_time_called(game_with([])), with_printed(1, one_line)] {
@@ -233,6 +307,10 @@ fn open_shop(edit current: State, game: Game) {
 test "a new shop has no lines" {
   expect is_allowed("cy", current => open_shop(edit current, Game(small_setup())))
   expect not is_allowed("cy", current => open_shop(edit current, game_with(["bo"])))
+  expect not is_allowed("cy", current => {
+    open_shop(edit current, Game(small_setup()))
+    current.save_shop("t", Shop { ..turned(on_break()), code: "OTHER" })
+  })
 }
 
 test "a shop opens with its host, and its seats go when it does" {
