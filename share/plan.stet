@@ -2,7 +2,9 @@
 import calls
 import unicode
 import ./letters { Word, longest_word }
-import ./setup { Allowance, LineWidth, PageLength, Setup, Sorts, SpaceWidth, WordList, most_words }
+import ./setup {
+  Allowance, LineWidth, PageCount, PageLength, Setup, Sorts, SpaceWidth, WordList, most_words,
+}
 
 pub type Title = Text
   where not it.is_blank() and it.char_count() <= 60, "Enter a name of up to 60 characters."
@@ -11,6 +13,7 @@ pub type WordText = Text where it.size <= 30_000, "That's too much text for a wo
 
 pub data Plan {
   title: Title,
+  page_count: PageCount,
   words: WordText,
   sorts: Sorts,
   line_width: LineWidth,
@@ -20,15 +23,25 @@ pub data Plan {
   allowance: Allowance,
 }
 
-pub fn from_setup(title: Title, setup: Setup) -> Plan {
+pub fn from_setup(title: Title, page_count: PageCount, setup: Setup) -> Plan {
   Setup { words, sorts, line_width, min_space, max_space, page_length, allowance } = setup
   text: Text = words.join(" ")
-  Plan { title, words: text, sorts, line_width, min_space, max_space, page_length, allowance }
+  Plan {
+    title,
+    page_count,
+    words: text,
+    sorts,
+    line_width,
+    min_space,
+    max_space,
+    page_length,
+    allowance,
+  }
 }
 
 // A refusal names the field that's wrong.
 pub fn Plan.to_setup(self) -> Setup {
-  Plan { title: _, words, sorts, line_width, min_space, max_space, page_length, allowance } = self
+  Plan { words, sorts, line_width, min_space, max_space, page_length, allowance, .. } = self
   if min_space > max_space {
     fail calls.invalid("The widest space can't be less than the narrowest.", field: "max_space")
   }

@@ -1,6 +1,6 @@
 import ./setup { Sort, small_setup }
 
-pub fn small_plan(title: Title = "Test Press") -> Plan { from_setup(title, small_setup()) }
+pub fn small_plan(title: Title = "Test Press") -> Plan { from_setup(title, 1, small_setup()) }
 
 // Any two of these words fill a line, unless both have four letters.
 pub fn pairs_plan() -> Plan {

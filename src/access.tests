@@ -1,7 +1,7 @@
 import server/access_test { Customer }
-import server/scenarios { anonymous }
+import server/scenarios { TestClient, anonymous }
 import server/two_worlds
-import ../share/plan { small_plan }
+import ../share/plan { Plan, small_plan }
 import ./account { joined, signed_in }
 import ./main { play }
 import ./people { invited }
@@ -36,10 +36,7 @@ test "only staff can tell what a member's email address is" with scenarios {
       () => admin.post_call(Server.people.invite("Ann", "ann@example.com", :member)),
       () => admin.post_call(Server.people.invite("Ann", "amy@example.com", :member)),
     )
-    id = bo.send(Server.shops.open(small_plan()))
-    bo.send(Server.press.start(id, 1))
-    bo.send(quad_line(id))
-    bo.send(Server.press.print(id, 1, 1))
+    play_alone(bo)
   })
 }
 
@@ -55,14 +52,25 @@ test "nobody outside a shop can tell what's set there, even an admin" with scena
         outsiders: [copy mal, signed_in("admin"), anonymous()],
         () => bo.post_call(quoin_line(id)),
       )
-      _ = mal.send(Server.shops.open(small_plan()))
+      play_alone(mal)
       _ = mal.post_call(quad_line(id))
       _ = mal.post_call(Server.press.print(id, 1, 1))
+      _ = mal.post_call(Server.press.end_match(id, 1))
       _ = mal.post_call(Server.press.may_print(id, 1, 1))
       _ = invited("di")  // so that the test learns how to call reset.set_password
     },
     except: ["POST /_calls/seats/join"],
   )
+}
+
+// This shows the tests a call that works for each move.
+fn play_alone(host: TestClient) {
+  id = host.send(Server.shops.open(Plan { ..small_plan(), page_count: 2 }))
+  host.send(Server.press.start(id, 1))
+  host.send(quad_line(id))
+  host.send(Server.press.print(id, 1, 1))
+  host.send(Server.press.call_time(id, 1))
+  host.send(Server.press.end_match(id, 1))
 }
 
 // List what a lower role may use after `except`, so that a route that's added later is refused too.
@@ -93,6 +101,7 @@ fn set_up_users(name: Str) -> Customer {
   printer.send(Server.press.set_line(id, 1, ["type", "type", "type"], 24))
   printer.send(Server.press.set_line(id, 1, ["type", "type", "type"], 0))
   user.send(Server.press.print(id, 1, 1))
+  play_alone(user)
   Customer {
     people: [user, copy printer],
     staff: [copy admin, copy clerk],

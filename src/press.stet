@@ -126,6 +126,25 @@ export mutation call_time(user: User, edit db: State, id: Text, page: Int) {
   db.save_shop(id, shop)
 }
 
+// `page` is the one that the break follows.
+export mutation end_match(user: User, edit db: State, id: Text, page: Int) {
+  claim if (old db).shop_at(id) is some(was) {
+    succeeds == (hosts(old db, user, id) and is_at(old db, id, page) and was.stage() is :on_break)
+  }
+
+  claim if succeeds { changes_only_shop(old db, db, id) }
+  claim if succeeds {
+    (old db).shop_at(id) is some(was)
+      and db.shop_at(id) is some(now)
+      and now.stage() is :over
+      and identical(now, Shop { ..was, is_ended_early: true })
+  }
+
+  var shop = access.shop(db, user, id, :run)
+  shop.end(page) catch refusal { fail explain(refusal) }
+  db.save_shop(id, shop)
+}
+
 fn shop_on(db: State, user: User, id: Str, page: Int, action: access.Action) -> Shop {
   shop = access.shop(db, user, id, action)
   shop.check_page(page) catch refusal { fail explain(refusal) }
@@ -170,8 +189,8 @@ spec fn can_print(db: State, user: User, now: Moment, id: Str, page: Int, number
 pub fn explain(refusal: Refusal) -> CallError {
   reason: Text = match refusal {
     :not_started => "The game hasn't started yet."
-    :already_started => "The game has started, so its setup can't change."
-    :closed => "This game isn't taking any more lines."
+    :already_started => "This page has started, so its setup can't change."
+    :closed => "This page isn't taking any more lines."
     :allowance_used => "You have as many lines waiting as you may. Wait for one to be printed."
     :unlisted(word) => "“{word}” isn't on this shop's word list."
     :too_short(by) => "That line is {by.with_noun("unit", "units")} too short."

@@ -83,7 +83,7 @@ test "a line that the page wouldn't offer is refused, with the reason" with scen
     expect bo.send(Server.press.set_line(id, 1, ["letterpressmen"], 9_000)) fails e
       and e.message.contains("now worth 196 points")
     ann.send(Server.press.call_time(id, 1))
-    expect bo.send(long_line(id)) fails e and e.message == "This game isn't taking any more lines."
+    expect bo.send(long_line(id)) fails e and e.message == "This page isn't taking any more lines."
   })
 }
 

@@ -25,7 +25,7 @@ pub fn everyone() -> List<TestClient> { Person.all.map(person => joined(person.n
 
 pub fn open_shop(clients: [TestClient], model: Model) -> Served {
   ann = clients[0]
-  id = ann.send(Server.shops.open(plan.from_setup("Test Press", model.setup)))
+  id = ann.send(Server.shops.open(plan.from_setup("Test Press", 1, model.setup)))
   for newcomer in clients[1..] { take_seat(newcomer, ann, id) }
   user_ids = Person.all.map(person => id_of(person.name, ann, id))
   code = code_of(ann, id)

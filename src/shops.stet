@@ -3,7 +3,7 @@ import calls { Edit }
 import server/backend { After, Tx, User }
 import server/private_rows { Private }
 import ../share/plan { Plan, Title }
-import ../share/setup { Setup }
+import ../share/setup { PageCount, Setup }
 import ../share/stage { Stage }
 import ./access
 import ./codes
@@ -44,10 +44,15 @@ pub fn listed(db: State, user: User, id: Str) -> ListedShop {
 
 // Returns the new shop's id. A transaction can't draw a random code, so that's done before it.
 export mutation open(_user: User, plan: Plan) -> After<Opening, Text> {
-  After(Opening { title: plan.title, code: codes.new_code(), setup: plan.to_setup() })
+  After(Opening {
+    title: plan.title,
+    page_count: plan.page_count,
+    code: codes.new_code(),
+    setup: plan.to_setup(),
+  })
 }
 
-data Opening { title: Title, code: Text, setup: Setup }
+data Opening { title: Title, page_count: PageCount, code: Text, setup: Setup }
 
 Opening is backend.Change {
   fn save(self, user: User, edit db: State, edit tx: Tx) -> Text {
@@ -56,7 +61,8 @@ Opening is backend.Change {
     }
 
     id = tx.new_id()
-    db.shops.insert(id, Private(id, Shop { title: @title, code: @code, game: Game(@setup) }))
+    shop = Shop { title: @title, code: @code, page_count: @page_count, game: Game(@setup) }
+    db.shops.insert(id, Private(id, shop))
     db.seats.insert((id, user.id), :host)
     id
   }
@@ -67,12 +73,14 @@ export query plan_of(user: User, db: State, id: Text) -> Plan {
   as_plan(access.shop(db, user, id, :see))
 }
 
-fn as_plan(shop: Shop) -> Plan { plan.from_setup(shop.title, shop.game.setup) }
+fn as_plan(shop: Shop) -> Plan {
+  plan.from_setup(shop.title, shop.page_count, shop.coming_setup())
+}
 
 export mutation change_plan(user: User, edit db: State, id: Text, change: Edit<Plan>) -> Plan {
   var shop = access.shop(db, user, id, :run)
   typed = change.over(as_plan(shop))
-  shop.game.change_setup(typed.to_setup()) catch game.Refusal(refusal) {
+  shop.change_setup(typed.to_setup(), typed.page_count) catch game.Refusal(refusal) {
     fail press.explain(refusal)
   }
 

@@ -39,7 +39,7 @@ test "only the host changes the plan, and only until the game starts" with scena
 
     ann.send(Server.press.start(id, 1))
     expect ann.send(Server.shops.change_plan(id, Edit.of(wider, first))) fails e
-      and e.message == "The game has started, so its setup can't change."
+      and e.message == "This page has started, so its setup can't change."
   })
 }
 

@@ -48,6 +48,7 @@ def open_shop():
     poem = "’\u2009\u2060".join(long_words + list(LETTERS))
     plan = {
         "title": "Largest",
+        "page_count": 1,
         "words": poem + "'" * (30_000 - len(poem.encode())),
         "sorts": [{"width": 1, "supply": 99}] * 26,
         "line_width": 300,
@@ -56,6 +57,8 @@ def open_shop():
         "page_length": 60,
         "allowance": 9,
     }
+    for page_count in (0, 10):
+        assert refuses(b"page_count", "shops/open", plan=plan | {"page_count": page_count})
     shop = call("shops/open", plan=plan)
     saved = call("shops/plan_of", id=shop)
     assert saved["words"].split() == sorted(long_words + list(LETTERS))
@@ -64,11 +67,11 @@ def open_shop():
     return shop
 
 
-def refuses_a_huge_line(shop):
+def refuses(reason, name, **arguments):
     try:
-        call("press/set_line", id=shop, page=1, words=["z"] * 20_000, points=0)
+        call(name, **arguments)
     except urllib.error.HTTPError as refusal:
-        return b"units too long" in refusal.read()
+        return reason in refusal.read()
     return False
 
 
@@ -94,7 +97,7 @@ server = start_server()
 try:
     call("account/sign_in", **ACCOUNT)
     shop = open_shop()
-    assert refuses_a_huge_line(shop)
+    assert refuses(b"units too long", "press/set_line", id=shop, page=1, words=["z"] * 20_000, points=0)
     play(shop)
     before = call("shop_view/get", id=shop)
 

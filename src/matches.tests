@@ -1,0 +1,119 @@
+// Matches of several pages, played by calling the server.
+import calls { Edit, ExportCall }
+import server/scenarios
+import ../share/letters { Word }
+import ../share/plan { Plan, pairs_plan }
+import ../share/setup { PageCount }
+import ./account { joined }
+import ./main { play }
+import ./press { Table }
+import ./seats { code_of, take_seat }
+import ./shop_view { seen_by }
+import ./shops
+
+with scenarios
+
+pub fn match_plan(page_count: PageCount = 2) -> Plan { Plan { ..pairs_plan(), page_count } }
+
+// Ann hosts, Bo has joined, and page 1 has started. Cy has an account, but no seat.
+pub fn begun(plan: Plan = match_plan()) -> Table {
+  (ann, bo, cy) = (joined("ann"), joined("bo"), joined("cy"))
+  id = ann.send(Server.shops.open(plan))
+  take_seat(bo, ann, id)
+  ann.send(Server.press.start(id, 1))
+  Table { id, ann, bo, cy }
+}
+
+pub fn line(id: Str, page: Int, text: Str, points: Int) -> ExportCall<()> {
+  words = text.words().list().map(word => Word.of(word) else panic("it's a word"))
+  Server.press.set_line(id, page, words, points)
+}
+
+// Bo wins it by 43 to 16.
+pub fn play_first_page(table: Table) {
+  Table { id, ann, bo, .. } = table
+  bo.send(line(id, 1, "ink mat", 18))
+  bo.send(line(id, 1, "pen quad", 25))
+  ann.send(line(id, 1, "ink type", 16))
+  ann.send(line(id, 1, "mat ink", 0))
+  for number in 1..=4 { ann.send(Server.press.print(id, 1, number)) }
+}
+
+test "requests that were made on one page don't take effect on the next" {
+  play(() => {
+    table = begun(match_plan(3))
+    Table { id, ann, bo, .. } = table
+    play_first_page(table)
+    ann.send(Server.press.start(id, 2))
+    bo.send(line(id, 2, "ink mat", 18))
+    before = seen_by(ann, id)
+    for (sender, call) in [
+      (copy ann, Server.press.print(id, 1, 1)),
+      (copy ann, Server.press.call_time(id, 1)),
+      (copy bo, line(id, 1, "pen quad", 25)),
+    ] {
+      expect sender.send(call) fails e and e.message.starts_with("That was meant for another page.")
+    }
+
+    expect seen_by(ann, id) == before and before.waiting.map(it => it.number) == [1]
+
+    ann.send(Server.press.call_time(id, 2))
+    ann.send(Server.press.print(id, 2, 1))
+    on_break = seen_by(ann, id)
+    ann.send(Server.press.start(id, 2))
+    expect ann.send(Server.press.end_match(id, 1)) fails e and e.message.contains("another page")
+    expect seen_by(ann, id) == on_break and (on_break.stage, on_break.page) == (:on_break, 2)
+  })
+}
+
+test "only the host goes on from a break, and ending the match there is final" {
+  play(() => {
+    Table { id, ann, bo, cy } = begun(match_plan(3))
+    bo.send(line(id, 1, "ink mat", 18))
+    ann.send(Server.press.call_time(id, 1))
+    (starting, ending) = (Server.press.start(id, 2), Server.press.end_match(id, 1))
+    for call in [copy starting, copy ending] {
+      expect ann.send(call) fails e and e.message == "This page has to be closed and printed first."
+    }
+
+    ann.send(Server.press.print(id, 1, 1))
+    saved = ann.send(Server.shops.plan_of(id))
+    widening = Server.shops.change_plan(id, Edit.of(saved, Plan { ..saved, line_width: 18 }))
+    for reply in [bo.post_call(starting), bo.post_call(widening), bo.post_call(ending)] {
+      expect reply.status() == 403 and reply.contains("Only the host can do that.")
+    }
+
+    expect ann.send(Server.shops.delete(id)) fails e
+      and e.message == "This match is under way. End it first."
+
+    ann.send(ending)
+    shop = seen_by(bo, id)
+    expect shop.stage is :over
+    expect shop.printers.map(it => (it.name, it.place, it.points)) == [("bo", 1, 18), ("ann", 2, 0)]
+    expect cy.send(Server.seats.join(code_of(ann, id))) fails e
+      and e.message == "That game has finished."
+    expect ann.send(starting) fails e and e.message == "The match is over."
+    expect ann.send(widening) fails e and e.message.contains("its setup can't change")
+    ann.send(Server.shops.delete(id))
+  })
+}
+
+test "the number of pages can change until the first starts, and the rest again in a break" {
+  play(() => {
+    ann = joined("ann")
+    id = ann.send(Server.shops.open(match_plan(1)))
+    first = ann.send(Server.shops.plan_of(id))
+    saved = ann.send(Server.shops.change_plan(id, Edit.of(first, Plan { ..first, page_count: 2 })))
+    ann.send(Server.press.start(id, 1))
+    ann.send(Server.press.call_time(id, 1))
+    longer = Edit.of(saved, Plan { ..saved, page_count: 3 })
+    expect ann.send(Server.shops.change_plan(id, longer)) fails e
+      and e.message == "The number of pages is fixed once the first has started."
+
+    wider = Plan { ..saved, line_width: 18 }
+    expect ann.send(Server.shops.change_plan(id, Edit.of(saved, wider))) == wider
+    expect seen_by(ann, id).setup.line_width == 16 and ann.send(Server.shops.plan_of(id)) == wider
+    ann.send(Server.press.start(id, 2))
+    expect seen_by(ann, id).setup.line_width == 18
+  })
+}
