@@ -39,6 +39,32 @@ pub fn play_first_page(table: Table) {
   for number in 1..=4 { ann.send(Server.press.print(id, 1, number)) }
 }
 
+test "totals add up over the pages, also for a latecomer and someone who has left" {
+  play(() => {
+    table = begun()
+    Table { id, ann, bo, cy } = table
+    play_first_page(table)
+    bo.send(Server.seats.leave(id))
+    take_seat(cy, ann, id)
+    ann.send(Server.press.start(id, 2))
+    cy.send(line(id, 2, "pen quad", 25))
+    cy.send(line(id, 2, "ink mat", 18))
+    ann.send(line(id, 2, "ink type", 16))
+    for number in 1..=2 { ann.send(Server.press.print(id, 2, number)) }
+
+    shop = seen_by(cy, id)
+    rows = shop.printers.map(
+      it => (it.name, it.place, it.lines, it.points_by_page, it.points, it.points_waiting)
+    )
+    expect rows.sorted() == [
+      ("ann", 3, 2, [16, 0], 16, 16),
+      ("bo", 1, 2, [43, 0], 43, 0),
+      ("cy", 1, 2, [0, 43], 43, 0),
+    ]
+    expect shop.earlier.map(page => page.lines.map(it => it.score.total())) == [[18, 25, 16, 0]]
+  })
+}
+
 test "requests that were made on one page don't take effect on the next" {
   play(() => {
     table = begun(match_plan(3))

@@ -25,6 +25,9 @@ pub data ShownLine {
   set_at: Moment,
 }
 
+// A page that came before the latest, with the setup that it was set in.
+pub data EarlierPage { key number: Int, setup: Setup, lines: List<ShownLine> }
+
 pub data Printer {
   key id: Text,
   name: Text,
@@ -34,6 +37,7 @@ pub data Printer {
   place: Int,
   lines: Int,
   points: Int,
+  points_by_page: List<Int>,
   points_waiting: Int,
 }
 
@@ -43,7 +47,10 @@ pub data ShopView {
   code: Text,
   may_run: Bool,
   stage: Stage,
-  page: Int,  // The setup, the case and the lines are this page's.
+  page_count: Int,
+  earlier: List<EarlierPage>,
+  next_setup: Setup?,  // if the host has changed it in this break
+  page: Int,           // The setup, the case and the lines are this page's.
   setup: Setup,
   in_case: Counts,
   printed: List<ShownLine>,
@@ -58,6 +65,7 @@ export query get(user: User, db: State, id: Text) -> ShopView {
       and saved is Shop { game, .. }
       and result.stage == saved.stage()
       and result.page == saved.page()
+      and shows_pages(result.earlier, saved.earlier, user)
       and result.setup == game.setup
       and result.in_case == game.in_case
       and shows(result.printed, game.lines[..game.printed], 0, user)
@@ -73,12 +81,15 @@ export query get(user: User, db: State, id: Text) -> ShopView {
     code,
     may_run: access.may(db, user, id, :run),
     stage: shop.stage(),
+    page_count: shop.page_count,
+    earlier: earlier_pages(db, user, shop.earlier),
+    next_setup: shop.next_setup,
     page: shop.page(),
     setup: game.setup,
     in_case: game.in_case,
     printed: lines[..game.printed],
     waiting: lines[game.printed..],
-    printers: printers(db, user, id, game),
+    printers: printers(db, user, id, shop),
   }
 }
 
@@ -108,6 +119,29 @@ spec fn shows(shown: [ShownLine], lines: [Line], earlier: Int, user: User) -> Bo
   }
 }
 
+spec fn shows_pages(shown: [EarlierPage], pages: [Game], user: User) -> Bool {
+  shown.size == pages.size and every at, page in pages {
+    shown[at].number == at + 1
+      and shown[at].setup == page.setup
+      and shows(shown[at].lines, page.lines, 0, user)
+  }
+}
+
+fn earlier_pages(db: State, user: User, pages: [Game]) -> List<EarlierPage> {
+  claim shows_pages(result, pages, user)
+
+  var shown = List<EarlierPage>()
+  for at, page in pages {
+    shown.push(EarlierPage {
+      number: at + 1,
+      setup: page.setup,
+      lines: shown_lines(db, user, page),
+    })
+  }
+
+  shown
+}
+
 fn shown_lines(db: State, user: User, game: Game) -> List<ShownLine> {
   claim shows(result, game.lines, 0, user)
 
@@ -127,9 +161,9 @@ fn shown_lines(db: State, user: User, game: Game) -> List<ShownLine> {
   shown
 }
 
-pub fn printers(db: State, user: User, shop_id: Str, game: Game) -> List<Printer> {
+pub fn printers(db: State, user: User, shop_id: Str, shop: Shop) -> List<Printer> {
   seats = access.seats(db, user, shop_id)
-  standings.standings(game, seats.keys()).map(row => Printer {
+  standings.standings(shop, seats.keys()).map(row => Printer {
     id: row.printer_id,
     name: account.name_of(db, row.printer_id),
     is_me: row.printer_id == user.id,
@@ -138,6 +172,7 @@ pub fn printers(db: State, user: User, shop_id: Str, game: Game) -> List<Printer
     place: row.place,
     lines: row.lines,
     points: row.points,
+    points_by_page: row.points_by_page,
     points_waiting: row.points_waiting,
   })
 }

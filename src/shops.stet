@@ -18,6 +18,8 @@ pub data ListedShop {
   title: Text,
   stage: Stage,
   is_host: Bool,
+  page: Int,
+  page_count: Int,
   lines_printed: Int,
   page_length: Int,
   lines_waiting: Int,
@@ -29,16 +31,19 @@ export query mine(user: User, db: State) -> List<ListedShop> {
 }
 
 pub fn listed(db: State, user: User, id: Str) -> ListedShop {
-  Shop { title, game, .. } = access.shop(db, user, id, :see)
+  shop = access.shop(db, user, id, :see)
+  Shop { title, page_count, game, .. } = shop
   ListedShop {
     id,
     title,
-    stage: game.stage(),
+    stage: shop.stage(),
     is_host: access.may(db, user, id, :run),
+    page: shop.page(),
+    page_count,
     lines_printed: game.printed,
     page_length: game.setup.page_length,
     lines_waiting: game.waiting().size,
-    printers: shop_view.printers(db, user, id, game),
+    printers: shop_view.printers(db, user, id, shop),
   }
 }
 
