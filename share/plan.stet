@@ -21,10 +21,12 @@ pub data Plan {
   max_space: SpaceWidth,
   page_length: PageLength,
   allowance: Allowance,
+  is_shared: Bool,
 }
 
 pub fn from_setup(title: Title, page_count: PageCount, setup: Setup) -> Plan {
-  Setup { words, sorts, line_width, min_space, max_space, page_length, allowance } = setup
+  Setup { words, sorts, line_width, min_space, max_space, page_length, allowance, is_shared } =
+    setup
   text: Text = words.join(" ")
   Plan {
     title,
@@ -36,12 +38,14 @@ pub fn from_setup(title: Title, page_count: PageCount, setup: Setup) -> Plan {
     max_space,
     page_length,
     allowance,
+    is_shared,
   }
 }
 
 // A refusal names the field that's wrong.
 pub fn Plan.to_setup(self) -> Setup {
-  Plan { words, sorts, line_width, min_space, max_space, page_length, allowance, .. } = self
+  Plan { words, sorts, line_width, min_space, max_space, page_length, allowance, is_shared, .. } =
+    self
   if min_space > max_space {
     fail calls.invalid("The widest space can't be less than the narrowest.", field: "max_space")
   }
@@ -54,6 +58,7 @@ pub fn Plan.to_setup(self) -> Setup {
     max_space,
     page_length,
     allowance,
+    is_shared,
   }
 }
 

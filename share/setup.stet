@@ -25,7 +25,8 @@ pub data Setup {
   min_space: SpaceWidth,
   max_space: SpaceWidth,
   page_length: PageLength,
-  allowance: Allowance,  // how many lines each printer may have waiting
+  allowance: Allowance,     // how many lines each printer may have waiting
+  is_shared: Bool = false,  // whether the lines are shared out
 } where min_space <= max_space
 
 pub fn Setup.word_width(self, word: Word) -> Int {

@@ -62,6 +62,13 @@ pub fn seats(db: State, user: User, shop_id: Str) -> Map<Text, Seat> {
   found
 }
 
+// For someone who is already known to be in the shop.
+pub fn seated_ids(db: State, shop_id: Str) -> List<Text> {
+  claim every id: Text { result.has(id) == (db.seats.row((shop_id, id)) is not none) }
+
+  db.seats.all().under(shop_id).keys().map(key => key.1)
+}
+
 // Newest first.
 pub fn shop_ids(db: State, user: User) -> List<Text> {
   claim every id in result { db.seats.row((id, user.id)) is not none }

@@ -78,6 +78,7 @@ fn differ_only_in_lines(was: Shop, now: Shop) -> Bool {
     and was.game.setup == now.game.setup
     and was.game.is_started == now.game.is_started
     and was.game.is_time_called == now.game.is_time_called
+    and was.game.share == now.game.share
 }
 
 fn prints_only_overdue(was: Game, now: Game, time: Moment) -> Bool {
@@ -100,6 +101,7 @@ fn moves_on(was: Game, now: Game) -> Bool {
   not was.is_started
     or (now.is_started
       and now.setup == was.setup
+      and now.share == was.share
       and now.printed >= was.printed
       and (now.is_time_called or not was.is_time_called))
 }
@@ -113,6 +115,26 @@ fn sets_one_in_time(was: Game, now: Game) -> Bool {
   added = now.lines.size - was.lines.size
   added <= 0
     or (added == 1 and was.is_started and not was.is_time_called and not now.is_time_called)
+}
+
+fn starts_with_share(before: State, shop_id: Str, was: Shop, now: Shop) -> Bool {
+  is_starting = turns_page(was, now) or (now.game.is_started and not was.game.is_started)
+  if not is_starting { return true }
+  if not now.game.setup.is_shared { return now.game.share is none }
+  seated = before.seats.count_under(shop_id)
+  seated > 0 and now.game.share == max(now.game.setup.page_length / seated, 1)
+}
+
+fn sets_within_share(before: State, shop_id: Str, was: Game, now: Game, time: Moment) -> Bool {
+  if now.lines.size <= was.lines.size { return true }
+  (some(share), some(latest)) = (was.share, was.lines.last()) else return true
+  lines_by(now.lines[was.lines.size].printer_id, was) < share
+    or time - latest.set_at >= 5m
+    or before.seats.all().under(shop_id).keys().all(key => lines_by(key.1, was) >= share)
+}
+
+fn lines_by(user_id: Str, game: Game) -> Int {
+  game.lines.count(line => line.printer_id == user_id)
 }
 
 fn deletes_no_match_under_way(before: State, after: State) -> Bool {

@@ -7,6 +7,7 @@ import ../share/setup { Setup }
 import ../share/spacing { can_be_even, can_fill, is_justified, is_level, is_wider_first }
 import ../share/stage { Stage }
 import ../share/type_case { Counts, Shortage }
+import ../share/waiting
 
 pub data Line {
   printer_id: Text,
@@ -25,6 +26,7 @@ pub type Game {
   pub readonly printed: Size = 0,
   pub readonly is_started: Bool = false,
   pub readonly is_time_called: Bool = false,
+  pub readonly share: Int? = none,  // each printer's number of lines, if they're shared out
 }
   claim @printed <= @lines.size <= @setup.page_length
   claim @is_started or @lines.is_empty()
@@ -76,7 +78,24 @@ spec fn Game.waiting_count(self, printer_id: Str) -> Int {
   @lines[@printed..].count(line => line.printer_id == printer_id)
 }
 
-// All that a line needs to be accepted, apart from being sent with the right points.
+// Whether a printer has had their share, on a page that has had a line in the last five minutes.
+// They then have to wait if anyone who is seated is short of theirs.
+pub spec fn Game.has_to_make_way(self, printer_id: Str, now: Moment) -> Bool {
+  @share is not none
+    and not @is_short(printer_id)
+    and @lines.last() is some(latest)
+    and now - latest.set_at < 5m
+}
+
+pub spec fn Game.is_short(self, printer_id: Str) -> Bool {
+  @share is some(share) and @lines.count(line => line.printer_id == printer_id) < share
+}
+
+spec fn Game.holds_back(self, printer_id: Str, seated_ids: [Text], now: Moment) -> Bool {
+  @has_to_make_way(printer_id, now) and seated_ids.any(id => @is_short(id))
+}
+
+// All that a line needs to be accepted, apart from the right points and its printer's share.
 pub spec fn Game.can_take(self, printer_id: Str, words: [Word]) -> Bool {
   @is_started
     and not @is_time_called
@@ -96,6 +115,7 @@ pub type Refusal =
   | not_started
   | already_started
   | closed
+  | share_used
   | allowance_used
   | unlisted(word: Text)
   | too_short(by: Int)
@@ -134,6 +154,21 @@ pub fn Game.waiting(self) -> [Line] { @lines[@printed..] }
 
 pub fn Game.used_words(self) -> List<Word> { @lines.flat_map(line => line.words) }
 
+// None if the lines aren't shared out.
+pub fn Game.share_left(self, printer_id: Str) -> Int? {
+  max((try @share) - @lines.count(line => line.printer_id == printer_id), 0)
+}
+
+// When this printer's share stops holding them back, if nothing changes first. That may be past.
+pub fn Game.held_until(self, printer_id: Str, seated_ids: [Text]) -> Moment? {
+  claim every now: Moment {
+    (result is some(end) and now < end) == @holds_back(printer_id, seated_ids, now)
+  }
+
+  if @share_left(printer_id) != 0 or seated_ids.all(id => @share_left(id) == 0) { return none }
+  waiting.ends_at((try @lines.last()).set_at)
+}
+
 pub fn Game.change_setup(edit self, setup: Setup) {
   claim succeeds == not old @is_started
   claim @lines == old @lines
@@ -147,11 +182,15 @@ pub fn Game.change_setup(edit self, setup: Setup) {
   self = Game(setup)
 }
 
-pub fn Game.start(edit self) {
-  claim identical(self, Game { ..old self, is_started: true })
+// `seated` is how many people are in the shop. Starting again doesn't change the share.
+pub fn Game.start(edit self, seated: Int) {
+  require seated >= 1
+  claim identical(self, Game { ..old self, is_started: true, share: @share })
   claim if not old @is_started and not old @is_time_called { @stage() is :playing }
 
+  if @is_started { return }
   @is_started = true
+  @share = if @setup.is_shared { max(@setup.page_length / seated, 1) } else { none }
 }
 
 pub fn Game.call_time(edit self) {
@@ -165,14 +204,22 @@ pub fn Game.call_time(edit self) {
 
 // Puts a line at the back of the queue, and takes its letters from the case. `points` is what its
 // printer was shown, which is out of date if a rival has just used one of its words.
-pub fn Game.set_line(edit self, printer_id: Str, words: [Word], points: Int, now: Moment) {
+pub fn Game.set_line(
+  edit self,
+  printer_id: Str,
+  words: [Word],
+  points: Int,
+  now: Moment,
+  seated_ids: [Text],
+) {
+  spec is_allowed =
+    old (@can_take(printer_id, words) and not @holds_back(printer_id, seated_ids, now))
+
   // The type's claims would all hold if every line were refused, so this says when one isn't.
-  claim succeeds == old (@can_take(printer_id, words) and points == @points_for(words))
+  claim succeeds == (is_allowed and points == old @points_for(words))
 
   // If only the points are wrong, the printer is told the ones that would be accepted.
-  claim if fails and old @can_take(printer_id, words) {
-    fails Refusal.worth(told) and told == @points_for(words)
-  }
+  claim if fails and is_allowed { fails Refusal.worth(told) and told == @points_for(words) }
 
   // If a line doesn't fit, they're told the right way to change it, and by how much.
   claim if fails Refusal.too_short(by) { spacing.justify(@setup, words) == :too_short(by) }
@@ -191,21 +238,22 @@ pub fn Game.set_line(edit self, printer_id: Str, words: [Word], points: Int, now
 
   claim identical(self, Game { ..old self, lines: @lines, in_case: @in_case })
 
-  line = @compose(printer_id, words, now)
+  line = @compose(printer_id, words, now, seated_ids)
   if line.score.total() != points { fail Refusal.worth(line.score.total()) }
   @in_case = List.filled_by(letter_count, letter => @in_case[letter] - needed(words, letter))
   @lines.push(line)
   prove @lines[..@lines.size - 1] == old @lines
 }
 
-fn Game.compose(self, printer_id: Str, words: [Word], now: Moment) -> Line {
-  claim succeeds == @can_take(printer_id, words)
+fn Game.compose(self, printer_id: Str, words: [Word], now: Moment, seated_ids: [Text]) -> Line {
+  claim succeeds == (@can_take(printer_id, words) and not @holds_back(printer_id, seated_ids, now))
   claim if succeeds {
     result.score.for_words + result.score.for_spacing == @points_for(words)
   }
 
   if not @is_started { fail Refusal.not_started }
   if @stage() != :playing { fail Refusal.closed }
+  if @held_until(printer_id, seated_ids) is some(end) and now < end { fail Refusal.share_used }
   if @waiting().count(line => line.printer_id == printer_id) >= @setup.allowance {
     fail Refusal.allowance_used
   }
@@ -249,7 +297,7 @@ pub fn Game.print(edit self, number: Int) {
 pub fn finish(edit game: Game) {
   claim succeeds and game.stage() is :over
 
-  game.start()
+  game.start(1)
   game.call_time()
   for number in game.printed + 1..=game.lines.size { game.print(number) }
 }

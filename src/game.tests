@@ -4,12 +4,12 @@ const q = 16
 
 fn started(setup: Setup = small_setup()) -> Game {
   var game = Game(setup)
-  game.start()
+  game.start(2)
   game
 }
 
 fn Game.set(edit self, printer_id: Str, words: [Word], points: Int) {
-  @set_line(printer_id, words, points, Moment.epoch())
+  @set_line(printer_id, words, points, Moment.epoch(), ["ann", "bo"])
 }
 
 test "a waiting line holds its letters until it's printed" {
@@ -71,7 +71,7 @@ test "only the oldest line is printed, and only once" {
 test "a game takes lines from its start until the page is full" {
   var game = Game(Setup { ..small_setup(), page_length: 1 })
   expect game.set("ann", ["letterpressmen"], 196) fails Refusal.not_started
-  game.start()
+  game.start(2)
   game.set("ann", ["letterpressmen"], 196)
   expect game.stage() == :last_call
   expect game.set("bo", ["quoin", "ink", "mat"], 64) fails Refusal.closed
@@ -94,6 +94,14 @@ test "the setup can change until the game starts, and the case follows it" {
   richer.sorts[q].supply = 5
   game.change_setup(richer)
   expect game.in_case[q] == 5
-  game.start()
+  game.start(2)
   expect game.change_setup(small_setup()) fails Refusal.already_started
+}
+
+test "the share is the lines over the people seated, rounded down, and is fixed at the start" {
+  (seated, share) = each((1, 7), (2, 3), (3, 2), (7, 1), (8, 1))
+  var game = Game(Setup { ..small_setup(), page_length: 7, is_shared: true })
+  game.start(seated)
+  game.start(5)
+  expect game.share == share and started().share is none
 }

@@ -6,14 +6,16 @@ import ../share/plan { Plan, pairs_plan }
 import ../share/setup { PageCount }
 import ./account { joined }
 import ./main { play }
-import ./press { Table }
+import ./press { Lags, Table, at_once, started }
 import ./seats { code_of, take_seat }
 import ./shop_view { seen_by }
 import ./shops
 
 with scenarios
 
-pub fn match_plan(page_count: PageCount = 2) -> Plan { Plan { ..pairs_plan(), page_count } }
+pub fn match_plan(page_count: PageCount = 2) -> Plan {
+  Plan { ..pairs_plan(), page_count, is_shared: true }
+}
 
 // Ann hosts, Bo has joined, and page 1 has started. Cy has an account, but no seat.
 pub fn begun(plan: Plan = match_plan()) -> Table {
@@ -29,11 +31,16 @@ pub fn line(id: Str, page: Int, text: Str, points: Int) -> ExportCall<()> {
   Server.press.set_line(id, page, words, points)
 }
 
+pub const share_used = "You've had your share of this page."
+
 // Bo wins it by 43 to 16.
 pub fn play_first_page(table: Table) {
   Table { id, ann, bo, .. } = table
   bo.send(line(id, 1, "ink mat", 18))
   bo.send(line(id, 1, "pen quad", 25))
+  in_case = seen_by(bo, id).in_case
+  expect bo.send(line(id, 1, "ink type", 16)) fails e and e.message.starts_with(share_used)
+  expect seen_by(bo, id).in_case == in_case
   ann.send(line(id, 1, "ink type", 16))
   ann.send(line(id, 1, "mat ink", 0))
   for number in 1..=4 { ann.send(Server.press.print(id, 1, number)) }
@@ -141,5 +148,33 @@ test "the number of pages can change until the first starts, and the rest again 
     expect seen_by(ann, id).setup.line_width == 16 and ann.send(Server.shops.plan_of(id)) == wider
     ann.send(Server.press.start(id, 2))
     expect seen_by(ann, id).setup.line_width == 18
+  })
+}
+
+test "a share holds through a race and a return, and lifts while all who are seated have had theirs" (
+  lags: Lags,
+) {
+  play(() => {
+    Table { id, ann, bo, cy } = started(Plan { ..match_plan(), page_length: 6 })
+    ann.send(line(id, 1, "ink mat", 18))
+    ann.send(line(id, 1, "pen quad", 25))
+    bo.send(line(id, 1, "ink type", 16))
+    tries = [line(id, 1, "mat ink", 0), line(id, 1, "pen mat", 0), line(id, 1, "type pen", 0)]
+    replies = at_once(lags, i => bo.post_call(tries[i]))
+    expect replies.count(reply => reply.status() == 200) == 1
+    expect replies.count(reply => reply.contains(share_used)) == 2
+
+    another = line(id, 1, "quad mat", 0)
+    bo.send(Server.seats.leave(id))
+    take_seat(bo, ann, id)
+    expect bo.send(another) fails e and e.message.starts_with(share_used)
+    cy.send(Server.seats.leave(id))
+    bo.send(another)
+
+    di = joined("di")
+    take_seat(di, ann, id)
+    expect bo.send(another) fails e and e.message.starts_with(share_used)
+    di.send(another)
+    expect seen_by(ann, id).stage is :last_call
   })
 }

@@ -34,7 +34,7 @@ export mutation start(user: User, edit db: State, id: Text, page: Int) {
   }
 
   var shop = access.shop(db, user, id, :run)
-  shop.start(page) catch refusal { fail explain(refusal) }
+  shop.start(page, db.seats.count_under(id)) catch refusal { fail explain(refusal) }
   db.save_shop(id, shop)
 }
 
@@ -53,6 +53,7 @@ export mutation set_line(
       == (old db.seats.row((id, user.id)) is not none
         and is_at(old db, id, page)
         and game.can_take(user.id, words)
+        and not is_held_back(old db, user, now, id)
         and points == game.points_for(words))
   }
 
@@ -72,7 +73,11 @@ export mutation set_line(
   }
 
   var shop = shop_on(db, user, id, page, :set_line)
-  shop.game.set_line(user.id, words, points, now) catch refusal { fail explain(refusal) }
+  seated_ids = access.seated_ids(db, id)
+  shop.game.set_line(user.id, words, points, now, seated_ids) catch refusal {
+    fail explain(refusal)
+  }
+
   db.save_shop(id, shop)
 }
 
@@ -177,6 +182,12 @@ spec fn changes_only_game(before: State, after: State, id: Str) -> Bool {
 
 spec fn hosts(db: State, user: User, id: Str) -> Bool { db.seats.row((id, user.id)) == some(:host) }
 
+pub spec fn is_held_back(db: State, user: User, now: Moment, id: Str) -> Bool {
+  game_in(db, id) is some(game) and game.has_to_make_way(user.id, now) and any other: Text {
+    db.seats.row((id, other)) is not none and game.is_short(other)
+  }
+}
+
 spec fn can_print(db: State, user: User, now: Moment, id: Str, page: Int, number: Int) -> Bool {
   game_in(db, id) is some(game)
     and is_at(db, id, page)
@@ -191,6 +202,7 @@ pub fn explain(refusal: Refusal) -> CallError {
     :not_started => "The game hasn't started yet."
     :already_started => "This page has started, so its setup can't change."
     :closed => "This page isn't taking any more lines."
+    :share_used => "You've had your share of this page. You can send again once everyone has had theirs, or five minutes after the latest line."
     :allowance_used => "You have as many lines waiting as you may. Wait for one to be printed."
     :unlisted(word) => "“{word}” isn't on this shop's word list."
     :too_short(by) => "That line is {by.with_noun("unit", "units")} too short."

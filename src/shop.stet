@@ -59,7 +59,9 @@ pub fn Shop.change_setup(edit self, setup: Setup, page_count: PageCount) {
 }
 
 // Starting a page again does nothing, so a second press doesn't start the one after it.
-pub fn Shop.start(edit self, page: Int) {
+pub fn Shop.start(edit self, page: Int, seated: Int) {
+  require seated >= 1
+
   if page == @page() + 1 {
     @check_break()
     next = Game(@coming_setup())
@@ -68,7 +70,7 @@ pub fn Shop.start(edit self, page: Int) {
   }
 
   @check_page(page)
-  @game.start()
+  @game.start(seated)
 }
 
 // Ends the match in the break that follows this page.
@@ -82,7 +84,6 @@ pub fn Shop.end(edit self, page: Int) {
 pub fn can_be_ended(take shop: Shop) -> Bool fails nothing {
   claim result
 
-  shop.start(shop.page()) catch _ { return false }
   game.finish(edit shop.game) catch _ { return false }
   if shop.stage() is :on_break {
     shop.end(shop.page()) catch _ { return false }

@@ -5,13 +5,13 @@ import ../share/plan { pairs_plan }
 import ../share/type_case
 
 fn Shop.set(edit self, words: [Word], points: Int) {
-  @game.set_line("bo", words, points, Moment.epoch())
+  @game.set_line("bo", words, points, Moment.epoch(), ["ann", "bo"])
 }
 
 // Bo has set one line on page 1, and time has been called.
 fn at_last_call(page_count: PageCount) -> Shop {
   var shop = Shop { title: "Shop", code: "CODE", page_count, game: Game(pairs_plan().to_setup()) }
-  shop.start(1)
+  shop.start(1, 2)
   shop.set(["ink", "mat"], 18)
   shop.game.call_time()
   shop
@@ -27,39 +27,39 @@ test "a break follows each page but the last, and a new page begins afresh" {
   var shop = after_page_one(2)
   first = copy shop.game
   expect shop.stage() is :on_break and shop.page() == 1
-  shop.start(2)
+  shop.start(2, 2)
   expect shop.stage() is :playing and shop.page() == 2 and shop.earlier == [first]
   expect shop.game.lines.is_empty() and shop.game.in_case == type_case.full(first.setup)
   shop.set(["ink", "mat"], 18)
   shop.game.call_time()
   shop.game.print(1)
   expect shop.stage() is :over and after_page_one(1).stage() is :over
-  expect shop.start(3) fails Refusal.match_over
+  expect shop.start(3, 2) fails Refusal.match_over
 }
 
 test "a page has to be printed before the next starts, or the match is ended" {
   var shop = at_last_call(3)
-  expect shop.start(2) fails Refusal.page_unfinished
+  expect shop.start(2, 2) fails Refusal.page_unfinished
   expect shop.end(1) fails Refusal.page_unfinished
   shop.game.print(1)
   expect shop.end(each(0, 2)) fails Refusal.other_page(1)
   shop.end(1)
   expect shop.stage() is :over
-  expect shop.start(2) fails Refusal.match_over
+  expect shop.start(2, 2) fails Refusal.match_over
 }
 
 test "a late start or call of time changes nothing in a break" {
   var shop = after_page_one(3)
-  shop.start(2)
+  shop.start(2, 2)
   for points in [18, 0, 0, 0] {
     shop.set(["ink", "mat"], points)
     shop.game.print(shop.game.lines.size)
   }
 
   before = copy shop
-  shop.start(2)
+  shop.start(2, 2)
   shop.game.call_time()
-  expect shop.start(each(1, 4)) fails Refusal.other_page(2)
+  expect shop.start(each(1, 4), 2) fails Refusal.other_page(2)
   expect shop == before and shop.stage() is :on_break
 }
 
@@ -70,7 +70,7 @@ test "a change in a break is for the pages to come, and can't be to their number
   shop.change_setup(wider, 3)
   expect shop.game.setup.line_width == 16
   for page in 2..=3 {
-    shop.start(page)
+    shop.start(page, 2)
     expect shop.game.setup == wider
     expect shop.change_setup(wider, 3) fails Refusal.already_started
     shop.game.call_time()
@@ -92,6 +92,7 @@ test "a shop that was saved before there were matches has one page, and plays as
   row = codec.from_hex(old_row.replace("\n", "")) else panic("it's hex")
   var shop = bytes.read_row<Shop>(row) else panic("the old row can't be read")
   expect (shop.title, shop.page(), shop.page_count, shop.stage()) == ("Old Press", 1, 1, :playing)
+  expect shop.game.share is none and not shop.game.setup.is_shared
   expect shop.game.printed == 1 and shop.game.lines.map(line => line.score.total()) == [18, 25]
   expect shop.game.lines.map(line => line.words.join(" ")) == ["ink mat", "pen quad"]
   shop.set(["ink", "type"], 16)

@@ -133,7 +133,7 @@ pub State is saved_state.Stored {
     proved require kept_lines
 
     kept_order = tx.keeps_rule(
-      "a page that has started keeps its setup, and never goes back",
+      "a page that has started keeps its setup and its share, and never goes back",
       all_page_edits(before, after, (_, was, now) => moves_on(was, now)),
     )
     proved require kept_order
@@ -161,6 +161,22 @@ pub State is saved_state.Stored {
       all_edits(before, after, (_, was, now) => goes_on_from_break(was, now)),
     )
     proved require kept_match
+
+    kept_division = tx.keeps_rule(
+      "a page's share is its lines divided among those seated as it starts",
+      all_edits(before, after, (id, was, now) => starts_with_share(before, id, was, now)),
+    )
+    proved require kept_division
+
+    kept_share = tx.keeps_rule(
+      "nobody goes past their share while another is short, until five minutes after the last line",
+      all_page_edits(
+        before,
+        after,
+        (id, was, now) => sets_within_share(before, id, was, now, tx.now),
+      ),
+    )
+    proved require kept_share
 
     kept_game = tx.keeps_rule(
       "a shop isn't deleted while its match is under way",

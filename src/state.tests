@@ -1,7 +1,7 @@
 // These tests break each rule in `State.rules` on purpose. The mutations never do, so nothing else
 // would notice if a rule were weakened or removed.
 
-import ../share/setup { Setup, small_setup }
+import ../share/setup { Setup, Sort, small_setup }
 
 // Ann hosts the shop "s", and Bo is a printer there.
 pub fn state_with(game: Game) -> State {
@@ -30,13 +30,14 @@ fn with_time_called(take game: Game) -> Game {
 // A game in which these printers have each set a line, in this order.
 fn game_with(printer_ids: [Str], setup: Setup = small_setup()) -> Game {
   var game = Game(setup)
-  game.start()
+  game.start(2)
   for id in printer_ids {
     game.set_line(
       id,
       ["type", "type", "type"],
       if game.lines.is_empty() { 24 } else { 0 },
       Moment.epoch(),
+      [],
     )
   }
 
@@ -168,7 +169,9 @@ test "a line is set in its printer's own name, and never changes" {
   expect not may_save("ann", game_with(["bo"]))
 }
 
-test "a page that has started keeps its setup, and never goes back" {
+test "a page that has started keeps its setup and its share, and never goes back" {
+  expect rule_against("ann", shared_among(2), shared_among(1)) is not none
+
   expect not may_save("ann", game_with(["bo", "bo"], setup: Setup {
     ..small_setup(),
     page_length: 9,
@@ -195,6 +198,44 @@ test "lines are set one at a time, and only while the page is in play" {
   expect rule_against("ann", Game(small_setup()), one_line) == rule
   expect rule_against("ann", with_time_called(empty), with_time_called(one_line)) == rule
   expect rule_against("ann", empty, with_time_called(one_line)) == rule
+}
+
+fn shared_setup() -> Setup {
+  sorts = List.filled(26, Sort { width: 2, supply: 99 })
+  Setup { ..small_setup(), sorts, page_length: 5, is_shared: true }
+}
+
+fn shared_among(seated: Int) -> Game {
+  var game = Game(shared_setup())
+  game.start(seated)
+  game
+}
+
+test "a page's share is its lines divided among those seated as it starts" {
+  rule = "a page's share is its lines divided among those seated as it starts"
+  was = Shop { ..on_break(), next_setup: shared_setup() }
+  for seated in 1..=3 {
+    broken = rule_against("ann", Game(shared_setup()), shared_among(seated))
+    expect if seated == 2 { broken is none } else { broken == rule }
+    expect rule_against_saving("ann", was, turned(was, shared_among(seated))) == broken
+  }
+}
+
+test "nobody goes past their share while another is short, until five minutes after the last line" {
+  rule =
+    "nobody goes past their share while another is short, until five minutes after the last line"
+  expect rule_against_line_after(["bo"], 0s) is none
+  expect rule_against_line_after(["bo", "bo", "ann"], each(0s, 5m - 1ms)) == rule
+  expect rule_against_line_after(["bo", "bo", "ann"], 5m) is none
+  expect rule_against_line_after(["bo", "bo", "ann", "ann"], 0s) is none
+}
+
+// Bo sets a line after these printers', on a page whose share is 2.
+fn rule_against_line_after(printer_ids: [Str], waited: Duration) -> Text? {
+  was = with_printed(printer_ids.size, game_with(printer_ids, setup: shared_setup()))
+  var now = copy was
+  now.set_line("bo", ["type", "type", "type"], 0, Moment.epoch() + waited, [])
+  rule_against("bo", was, now, waited: waited)
 }
 
 // The first of three pages is finished.

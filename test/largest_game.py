@@ -56,6 +56,7 @@ def open_shop():
         "max_space": 2,
         "page_length": 60,
         "allowance": 9,
+        "is_shared": True,
     }
     for page_count in (0, 10):
         assert refuses(b"page_count", "shops/open", plan=plan | {"page_count": page_count})
