@@ -127,9 +127,9 @@ fn starts_with_share(before: State, shop_id: Str, was: Shop, now: Shop) -> Bool 
 
 fn sets_within_share(before: State, shop_id: Str, was: Game, now: Game, time: Moment) -> Bool {
   if now.lines.size <= was.lines.size { return true }
-  (some(share), some(latest)) = (was.share, was.lines.last()) else return true
+  share = was.share else return true
   lines_by(now.lines[was.lines.size].printer_id, was) < share
-    or time - latest.set_at >= 5m
+    or (was.lines.last() is some(latest) and time - latest.set_at >= 5m)
     or before.seats.all().under(shop_id).keys().all(key => lines_by(key.1, was) >= share)
 }
 

@@ -17,9 +17,11 @@ pub type Move =
   | set_line(words: List<Word>, points: Int)
   | print(number: Int)
   | call_time
+  | end_match
   | delete
 
-pub data Turn { by: Person, move: Move }
+// `page` is the one that the move is meant for, if it's a move of the game.
+pub data Turn { by: Person, move: Move, page: Int = 1 }
 pub data ModelLine { by: Text, words: List<Word>, spaces: List<Int>, points: Int }
 
 pub data Row {
@@ -28,11 +30,14 @@ pub data Row {
   has_left: Bool,
   lines: Int,
   points: Int,
+  points_by_page: List<Int>,
   points_waiting: Int,
 }
 
 pub data Model {
   setup: Setup = small_setup(),
+  page_count: Int = 1,
+  earlier: List<List<ModelLine>> = [],
   seated: List<Person> = [:ann, :bo, :cy],
   printed: List<ModelLine> = [],
   waiting: List<ModelLine> = [],
@@ -40,7 +45,12 @@ pub data Model {
   code_changes: Int = 0,
   is_started: Bool = false,
   is_time_called: Bool = false,
+  is_ended: Bool = false,
+  share: Int = 0,  // if the setup has one
+  minutes_quiet: Int = 0,
 }
+
+pub fn Model.page(self) -> Int { @earlier.size + 1 }
 
 // Each is part of a refusal's message. If several apply, the server may give any of them.
 pub fn Model.reasons_against(self, turn: Turn) -> List<Text> {
@@ -55,6 +65,12 @@ pub fn Model.reasons_against(self, turn: Turn) -> List<Text> {
     return ["Only the host can do that"]
   }
 
+  if turn.move is :start and turn.page == @page() + 1 { return @reasons_against_going_on() }
+  if turn.move is :start | :set_line(_, _) | :print(_) | :call_time | :end_match
+      and turn.page != @page() {
+    return ["another page"]
+  }
+
   match turn.move {
     :join(_) | :replace_code | :start => []
     :leave => reason_if(turn.by is :ann, "A host can't leave")
@@ -62,13 +78,32 @@ pub fn Model.reasons_against(self, turn: Turn) -> List<Text> {
     :set_line(words, points) => @reasons_against_line(turn.by, words, points)
     :print(number) => @reasons_against_printing(turn.by, number)
     :call_time => reason_if(stage is :preparing, "hasn't started")
-    :delete => reason_if(stage is :playing | :last_call, "under way")
+    :end_match => @reasons_against_going_on()
+    :delete => reason_if(stage is not :preparing | :over, "under way")
   }
+}
+
+fn Model.reasons_against_going_on(self) -> List<Text> {
+  reason_if(@stage() is :preparing, "hasn't started")
+    + reason_if(@stage() is :playing | :last_call, "closed and printed first")
+    + reason_if(@stage() is :over, "The match is over.")
+}
+
+fn Model.has_had_share(self, person: Person) -> Bool {
+  (@printed + @waiting).count(line => line.by == person.name) >= @share
+}
+
+fn Model.is_held_back(self, person: Person) -> Bool {
+  @setup.is_shared
+    and @has_had_share(person)
+    and not @seated.all(other => @has_had_share(other))
+    and @minutes_quiet < 5
 }
 
 fn Model.reasons_against_line(self, by: Person, words: [Word], points: Int) -> List<Text> {
   reasons = reason_if(@stage() is :preparing, "hasn't started")
-    + reason_if(@stage() is :last_call | :over, "isn't taking any more lines")
+    + reason_if(@stage() is :last_call | :on_break | :over, "isn't taking any more lines")
+    + reason_if(@is_held_back(by), "had your share")
     + reason_if(@waiting.count(line => line.by == by.name) >= @setup.allowance, "lines waiting")
     + reason_if(words.any(word => not @setup.words.has(word)), "isn't on this shop's word list")
     + reason_if(@width(words, @spaces(words)) < @setup.line_width, "too short")
@@ -99,22 +134,33 @@ pub fn Model.take_turn(edit self, turn: Turn) {
       @code_changes += 1
     }
     :replace_code => @code_changes += 1
-    :start => @is_started = true
+    :start => {
+      if turn.page > @page() {
+        @earlier.push(@printed)
+        (@printed, @is_started, @is_time_called) = ([], false, false)
+      }
+
+      if not @is_started and @setup.is_shared { @share = max(@setup.page_length / @seated.size, 1) }
+      @is_started = true
+    }
     :set_line(words, points) => {
       @waiting.push(ModelLine { by: turn.by.name, words, spaces: @spaces(words), points })
       @minutes_waited.push(0)
+      @minutes_quiet = 0
     }
     :print(_) => {
       @printed.push(@waiting.remove(0))
       _ = @minutes_waited.remove(0)
     }
     :call_time => @is_time_called = true
+    :end_match => @is_ended = true
     :delete => @seated.clear()
   }
 }
 
 pub fn Model.pass_minutes(edit self, minutes: Int) {
   for edit waited in @minutes_waited { waited += minutes }
+  @minutes_quiet += minutes
 }
 
 pub fn Model.stage(self) -> Stage {
@@ -123,7 +169,7 @@ pub fn Model.stage(self) -> Stage {
     (false, _, _) => :preparing
     (true, false, _) => :playing
     (true, true, false) => :last_call
-    (true, true, true) => :over
+    (true, true, true) => if @is_ended or @page() == @page_count { :over } else { :on_break }
   }
 }
 
@@ -165,17 +211,20 @@ pub fn Model.points(self, words: [Word]) -> Int {
 
 // By place, and then by name.
 pub fn Model.rows(self) -> List<Row> {
+  pages = @earlier + [@printed]
+  printed = pages.flat_map(lines => lines)
   listed = Person.all.filter(person => {
-    @seated.has(person) or (@printed + @waiting).any(line => line.by == person.name)
+    @seated.has(person) or (printed + @waiting).any(line => line.by == person.name)
   })
 
-  best_first = listed.map(person => points_of(person, @printed)).sorted().reversed()
+  best_first = listed.map(person => points_of(person, printed)).sorted().reversed()
   rows = listed.map(person => Row {
-    place: 1 + (best_first.find(points_of(person, @printed)) else panic("it's in the list")),
+    place: 1 + (best_first.find(points_of(person, printed)) else panic("it's in the list")),
     name: person.name,
     has_left: not @seated.has(person),
-    lines: @printed.count(line => line.by == person.name),
-    points: points_of(person, @printed),
+    lines: printed.count(line => line.by == person.name),
+    points: points_of(person, printed),
+    points_by_page: pages.map(lines => points_of(person, lines)),
     points_waiting: points_of(person, @waiting),
   })
 
@@ -197,17 +246,32 @@ pub fn draw_setup(edit rng: random.Rng) -> Setup {
     max_space: min_space + rng.below(5),
     page_length: 1 + rng.below(8),
     allowance: 1 + rng.below(3),
+    is_shared: rng.below(2) == 0,
   }
+}
+
+// Three short pages, shared out.
+pub fn small_match() -> Model {
+  Model { setup: Setup { ..small_setup(), is_shared: true }, page_count: 3 }
 }
 
 // Few random moves would get a game anywhere, so most of these are ones that could work.
 pub fn Model.draw_turn(self, edit rng: random.Rng) -> Turn {
+  var turn = @draw_move(edit rng)
+  turn.page = @page() + Int(turn.move is :start and @is_started)
+  if rng.below(10) == 0 { turn.page += rng.below(2) * 2 - 1 }
+  turn
+}
+
+fn Model.draw_move(self, edit rng: random.Rng) -> Turn {
   anyone = Person.all[rng.below(3)]
   host = if rng.below(6) == 0 { anyone } else { Person.ann }
   slip = if rng.below(8) == 0 { rng.below(2) * 2 - 1 } else { 0 }
-  if not @is_started and rng.below(3) == 0 { return Turn { by: host, move: :start } }
+  if @stage() is :preparing | :on_break and rng.below(3) == 0 {
+    return Turn { by: host, move: if rng.below(6) == 0 { :end_match } else { :start } }
+  }
 
-  match rng.below(35) {
+  match rng.below(36) {
     0 => Turn { by: host, move: :call_time }
     1 => Turn { by: host, move: :delete }
     2 => Turn { by: host, move: :start }
@@ -217,6 +281,7 @@ pub fn Model.draw_turn(self, edit rng: random.Rng) -> Turn {
     10..=13 => Turn { by: host, move: :print(@printed.size + 1 + slip) }
     14..=18 => Turn { by: anyone, move: :print(@printed.size + 1 + slip) }
     19 => Turn { by: host, move: :replace_code }
+    20 => Turn { by: host, move: :end_match }
     else => {
       words = @draw_line(edit rng)
       Turn { by: anyone, move: :set_line(words, @points(words) + slip) }
@@ -243,13 +308,19 @@ pub fn Model.draw_line(self, edit rng: random.Rng) -> List<Word> {
 // If the draws stopped reaching the end of a game, the tests that use them would still pass.
 test "drawn games end in both ways, with ties, and meet every refusal" {
   var rng = random.new(1), seen = Set<Text>()
-  for _ in 0..20 {
-    var model = Model {}
-    for _ in 0..40 {
+  for round in 0..40 {
+    var model = if round % 2 == 0 { Model {} } else { small_match() }
+    for _ in 0..if model.page_count == 1 { 40 } else { 120 } {
       model.pass_minutes(draw_pause(edit rng))
       turn = model.draw_turn(edit rng)
       if turn.by is not :ann and turn.move is :print(_) and model.reasons_against(turn).is_empty() {
         seen.add("printer prints")
+      }
+
+      if turn.move is :set_line(_, _) and model.reasons_against(turn).is_empty() {
+        if model.setup.is_shared and model.has_had_share(turn.by) {
+          seen.add(if model.minutes_quiet < 5 { "all had theirs" } else { "quiet" })
+        }
       }
 
       for reason in model.reasons_against(turn) {
@@ -263,9 +334,12 @@ test "drawn games end in both ways, with ties, and meet every refusal" {
       seen.add(if model.printed.size == 4 { "full" } else { "time" })
     }
 
+    if model.is_ended { seen.add("ended") }
+    if model.page() == 3 and model.stage() is :over { seen.add("last page") }
     if model.rows().count(row => row.place == 2) == 2 { seen.add("tie") }
   }
 
   expect seen.has("full") and seen.has("time") and seen.has("tie") and seen.has("printer prints")
-  expect seen.size == 4 + 16  // The model has 16 reasons to refuse.
+  expect ["ended", "last page", "all had theirs", "quiet"].all(event => seen.has(event))
+  expect seen.size == 8 + 20  // The model has 20 reasons to refuse.
 }

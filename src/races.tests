@@ -2,7 +2,7 @@
 import random
 import server/scenarios { Reply }
 import ./main { play }
-import ./model { Model, Person, Turn, draw_pause }
+import ./model { Model, Person, Turn, draw_pause, small_match }
 import ./press { Lags, at_once }
 import ./served { everyone, explains_reply, explains_view, open_shop, pass_minutes, take_turn }
 import ./shop_view { ShopView }
@@ -29,7 +29,7 @@ fn explained(model: Model, turns: [Turn], replies: [Reply], view: ShopView?) -> 
 test "whatever three calls race, some order of them explains all that happens" (seed: u32) {
   set_time_limit(2m)
   play(() => {
-    var rng = random.new(seed), model = Model {}
+    var rng = random.new(seed), model = if seed % 2 == 0 { Model {} } else { small_match() }
     var shop = open_shop(everyone(), model)
     simulate(only: [], () => {
       for _ in 0..15 {
@@ -60,17 +60,34 @@ table Race           | before: List<Turn>     | turns: List<Turn> {
   against_a_removal  | [starting]             | [removing_bo, quoin(:bo), joining(:bo)]
   against_a_new_code | [leaving(:bo)]         | [replacing_code, joining(:bo), starting]
   against_the_finish | one_line_without_cy    | [calling_time, printing, joining(:cy)]
+  for_the_share      | all_shares_but_cys     | [long(:bo, 0), leaving(:cy), joining(:cy)]
+  against_a_new_page | first_page_closed      | [printing, turning, on_page_two(quoin(:bo))]
+  against_the_end    | first_page_done        | [turning, ending_match, deleting]
+}
+
+fn Race.first_model(self) -> Model {
+  if self is :for_the_share | :against_a_new_page | :against_the_end {
+    small_match()
+  } else {
+    Model {}
+  }
 }
 
 const starting = Turn { by: :ann, move: :start }
 const printing = Turn { by: :ann, move: :print(1) }
 const calling_time = Turn { by: :ann, move: :call_time }
+const turning = Turn { by: :ann, move: :start, page: 2 }
+const ending_match = Turn { by: :ann, move: :end_match }
 const deleting = Turn { by: :ann, move: :delete }
 const removing_bo = Turn { by: :ann, move: :remove(:bo) }
 const replacing_code = Turn { by: :ann, move: :replace_code }
 const all_but_one_line: List<Turn> = [starting, long(:bo), printing, long(:bo, 0), quoin(:cy)]
 const one_line_without_cy: List<Turn> = [starting, long(:bo), leaving(:cy)]
+const all_shares_but_cys: List<Turn> = [starting, long(:bo), printing, quoin(:ann)]
+const first_page_closed: List<Turn> = [starting, long(:bo), calling_time]
+const first_page_done: List<Turn> = [starting, calling_time]
 
+fn on_page_two(turn: Turn) -> Turn { Turn { ..turn, page: 2 } }
 fn joining(by: Person) -> Turn { Turn { by, move: :join(0) } }
 fn leaving(by: Person) -> Turn { Turn { by, move: :leave } }
 fn quoin(by: Person) -> Turn { Turn { by, move: :set_line(["quoin", "ink", "mat"], 64) } }
@@ -87,7 +104,7 @@ test "rival calls, sent in each order, end in just the ways that the rules allow
     clients = everyone()
     var allowed = List<Model>(), reached = List<Model>()
     for order in orders {
-      var model = Model {}
+      var model = race.first_model()
       var shop = open_shop(clients, model)
       for turn in race.before {
         expect model.reasons_against(turn).is_empty()

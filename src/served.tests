@@ -2,10 +2,10 @@
 import random
 import server/scenarios { Reply, TestClient, kill, move_clock, start }
 import ../share/plan
-import ../share/setup { small_setup }
+import ../share/setup { PageCount }
 import ./account { joined }
 import ./main { play }
-import ./model { Model, ModelLine, Person, Row, Turn, draw_pause, draw_setup }
+import ./model { Model, ModelLine, Person, Row, Turn, draw_pause, draw_setup, small_match }
 import ./seats { code_of, id_of, take_seat }
 import ./shop_view { ShopView, ShownLine, seen_by }
 import ./shops
@@ -25,7 +25,9 @@ pub fn everyone() -> List<TestClient> { Person.all.map(person => joined(person.n
 
 pub fn open_shop(clients: [TestClient], model: Model) -> Served {
   ann = clients[0]
-  id = ann.send(Server.shops.open(plan.from_setup("Test Press", 1, model.setup)))
+  id = ann.send(
+    Server.shops.open(plan.from_setup("Test Press", PageCount(model.page_count), model.setup))
+  )
   for newcomer in clients[1..] { take_seat(newcomer, ann, id) }
   user_ids = Person.all.map(person => id_of(person.name, ann, id))
   code = code_of(ann, id)
@@ -40,10 +42,12 @@ pub fn Served.post(self, turn: Turn) -> Reply {
     :leave => client.post_call(Server.seats.leave(@id))
     :remove(person) => client.post_call(Server.seats.dismiss(@id, @user_ids[Int(person)]))
     :replace_code => client.post_call(Server.seats.replace_code(@id))
-    :start => client.post_call(Server.press.start(@id, 1))
-    :set_line(words, points) => client.post_call(Server.press.set_line(@id, 1, words, points))
-    :print(number) => client.post_call(Server.press.print(@id, 1, number))
-    :call_time => client.post_call(Server.press.call_time(@id, 1))
+    :start => client.post_call(Server.press.start(@id, turn.page))
+    :set_line(words, points) =>
+      client.post_call(Server.press.set_line(@id, turn.page, words, points))
+    :print(number) => client.post_call(Server.press.print(@id, turn.page, number))
+    :call_time => client.post_call(Server.press.call_time(@id, turn.page))
+    :end_match => client.post_call(Server.press.end_match(@id, turn.page))
     :delete => client.post_call(Server.shops.delete(@id))
   }
 }
@@ -73,12 +77,15 @@ pub fn explains_view(model: Model, viewer: Person, view: ShopView?) -> Bool {
     has_left: it.has_left,
     lines: it.lines,
     points: it.points,
+    points_by_page: it.points_by_page,
     points_waiting: it.points_waiting,
   })
 
   model.seated.has(viewer)
     and shop.may_run == (viewer is :ann)
     and shop.stage == model.stage()
+    and shop.page == model.page()
+    and shop.earlier.map(page => page.lines.map(as_model_line)) == model.earlier
     and shop.in_case == model.case_after([])
     and shop.printed.map(as_model_line) == model.printed
     and shop.waiting.map(as_model_line) == model.waiting
@@ -111,10 +118,11 @@ test "the server plays drawn games as the model does, through restarts" (seed: u
   play(() => {
     clients = everyone()
     var rng = random.new(seed)
-    for setup in [small_setup(), small_setup(), draw_setup(edit rng), draw_setup(edit rng)] {
-      var model = Model { setup }
+    drawn = [1, 2].map(page_count => Model { setup: draw_setup(edit rng), page_count })
+    for first in [Model {}, small_match()] + drawn {
+      var model = copy first
       var served = open_shop(clients, model)
-      for _ in 0..40 {
+      for _ in 0..40 * model.page_count {
         pass_minutes(edit model, draw_pause(edit rng))
         turn = model.draw_turn(edit rng)
         take_turn(edit served, edit model, turn)

@@ -3,6 +3,7 @@ import random
 import test_tabs { BrowserTab, css }
 import server/scenarios { wait }
 import ../../share/letters { Word }
+import ../../share/setup { Setup }
 import ../main { play }
 import ../model { Model, Person, Turn, draw_setup }
 import ../served { Served, everyone, open_shop, take_turn }
@@ -13,7 +14,7 @@ test "the page offers to send just the drawn lines that the server takes, for th
   set_time_limit(5m)
   play(() => {
     var rng = random.new(seed)
-    var model = Model { setup: draw_setup(edit rng) }
+    var model = Model { setup: Setup { ..draw_setup(edit rng), is_shared: false } }
     var shop = open_shop(everyone(), model)
     take_turn(edit shop, edit model, Turn { by: :ann, move: :start })
     tab = shop.clients[Int(Person.bo)].open_tab("/shops/{shop.id}")
