@@ -17,7 +17,7 @@ pub fn sample_plan(sample: Sample) -> Plan {
   line_width = 120
   Plan {
     title: "The Midnight Press",
-    page_count: 1,
+    page_count: 3,
     words: sample.text(),
     sorts: cast(words, book_widths, line_width),
     line_width,

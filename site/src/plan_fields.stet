@@ -12,7 +12,7 @@ import ./lines { MetalLine }
 import ./placing
 import ./samples { Sample }
 
-pub view PlanFields(edit draft: Draft<Plan>) {
+pub view PlanFields(edit draft: Draft<Plan>, has_started: Bool = false) {
   // This is none while a field is wrong. Sending the form says which.
   live setup = read(@draft.value())
 
@@ -74,6 +74,12 @@ pub view PlanFields(edit draft: Draft<Plan>) {
       <Field label="Widest space" inputmode="numeric" value={edit @draft.max_space}/>
       <Field label="Lines on the page" inputmode="numeric" value={edit @draft.page_length}/>
       <Field label="Waiting lines each" inputmode="numeric" value={edit @draft.allowance}/>
+      <Field
+        label="Pages"
+        inputmode="numeric"
+        disabled={has_started}
+        value={edit @draft.page_count}
+      />
     </div>
     if @setup is some(valid) { <Trial setup={valid}/> }
   </section>

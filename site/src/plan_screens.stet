@@ -1,8 +1,9 @@
-// The screens that open a shop, and change one before its game starts.
+// The screens that open a shop, and change one before its match starts or in a break.
 import drafts
 import editing { Draft }
 import router
 import ../../share/plan { Plan }
+import ../../src/shop_view
 import ../../src/shops
 import ./founding
 import ./layout { Shell }
@@ -53,11 +54,25 @@ view OpeningForm(first: Plan) {
 
 view ChangePlan(id: Text) at "/shops/{id}/setup" in Shell {
   live saved = await Server.shops.plan_of(id)
+  live shop = await Server.shop_view.get(id)
+  live has_started = @shop.stage is not :preparing
   var draft = Draft.of(@saved)
+
+  // A number that was typed before the start would stop the form, and its field is now locked.
+  task restore_pages {
+    run while @has_started and @draft.page_count.value() != @saved.page_count
+
+    @draft.page_count.set(@saved.page_count)
+  }
 
   <title>"Change the setup"</title>
   <main class="flow plan">
-    <h1>"Change the setup"</h1>
+    <hgroup>
+      <h1>"Change the setup"</h1>
+      if @has_started {
+        <p>"Changes are for the pages to come, whose number is now fixed."</p>
+      }
+    </hgroup>
     <form
       edits={edit @draft}
       key={id}
@@ -67,7 +82,7 @@ view ChangePlan(id: Text) at "/shops/{id}/setup" in Shell {
       }
     >
       <drafts.Autosave name="plan"/>
-      <PlanFields draft={edit @draft}/>
+      <PlanFields draft={edit @draft} has_started={@has_started}/>
       <footer>
         <button class="primary">"Save"</button>
         <button

@@ -1,4 +1,4 @@
-// A shop whose game is over.
+// A shop whose match is over.
 import icons { Icon }
 import ../../share/wording
 import ../../src/shop_view { Printer, ShopView }
@@ -32,6 +32,21 @@ pub view Results(shop: ShopView) {
 pub fn outcome(printers: [Printer]) -> Text {
   winners = printers.filter(printer => printer.place == 1 and printer.points > 0)
   first = winners.first() else return "Nobody scored"
+  announce(winners, "", first.points)
+}
+
+pub fn page_outcome(printers: [Printer], page: Int) -> Text {
+  most = printers.map(printer => printer.points_by_page[page - 1]).max() else 0
+  if most == 0 { return "Nobody scored on page {page}" }
+  announce(
+    printers.filter(printer => printer.points_by_page[page - 1] == most),
+    " page {page}",
+    most,
+  )
+}
+
+fn announce(winners: [Printer], prize: Str, points: Int) -> Text {
   names = wording.listed(winners.map(printer => printer.name))
-  "{names} {if winners.size == 1 { "won" } else { "tied" }} with {first.points.with_noun("point", "points")}"
+  verb = if winners.size == 1 { "won" } else { "tied" }
+  "{names} {verb}{prize} with {points.with_noun("point", "points")}"
 }

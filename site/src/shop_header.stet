@@ -19,6 +19,7 @@ pub view ShopHeader(shop: ShopView) {
   <header class="row">
     <h1>{shop.title}</h1>
     <StageBadge stage={shop.stage}/>
+    <PageBadge page={shop.page} page_count={shop.page_count}/>
     <div class="row end tools">
       if shop.stage is not :preparing {
         <button class="ghost" on.click={@popup = :printers}>
@@ -49,10 +50,20 @@ pub view StageBadge(stage: Stage) {
   </span>
 }
 
+pub view PageBadge(page: Int, page_count: Int) {
+  if page_count > 1 { <span class="badge">"Page {page} of {page_count}"</span> }
+}
+
+// What a call of time ends.
+pub fn round_name(shop: ShopView) -> Text {
+  if shop.page_count == 1 { "game" } else { "page" }
+}
+
 view ShopMenu(shop: ShopView) {
   fn call_time() {
     page = shop.page  // Another may have begun by the time that they answer.
-    detail = "Nobody can set another line. The game ends once the queue has been printed."
+    detail =
+      "Nobody can set another line. The {round_name(shop)} ends once the queue has been printed."
     if await dialog.confirm("Call time?", detail: detail, accept: "Call time") {
       await Server.press.call_time(shop.id, page)
     }
@@ -90,8 +101,10 @@ view ShopMenu(shop: ShopView) {
     if not shop.may_run {
       <menus.MenuItem on.click={await leave()}>"Leave this shop"</menus.MenuItem>
     } else if shop.stage is :playing {
-      <menus.MenuItem on.click={await call_time()}>"End the game early"</menus.MenuItem>
-    } else if shop.stage is not :last_call {
+      <menus.MenuItem on.click={await call_time()}>
+        "End the {round_name(shop)} early"
+      </menus.MenuItem>
+    } else if shop.stage is :preparing | :over {
       <menus.MenuItem on.click={await delete()}>"Delete this shop"</menus.MenuItem>
     }
   </menus.Menu>

@@ -5,6 +5,7 @@ import widgets/toasts
 import widgets/tooltips
 import ../../share/letters { Word }
 import ../../src/shop_view { ShopView }
+import ./between_pages { BetweenPages }
 import ./case_panel { CasePanel, Shortages }
 import ./layout { Shell }
 import ./lobby { Lobby }
@@ -19,21 +20,22 @@ import ./word_panel { WordPanel }
 
 view ShopScreen(id: Text) at "/shops/{id}" in Shell {
   live shop = await Server.shop_view.get(id)
-  var lines_announced = @shop.printed.size
+  live progress = (@shop.page, @shop.printed.size)
+  var announced = @progress
 
   // The page may be scrolled out of sight, so a printer is told when their line reaches it.
   task announce {
-    restart on @shop.printed.size
+    restart on @progress
 
     for line in @shop.printed {
-      if not line.is_mine or line.number <= @lines_announced { continue }
+      if not line.is_mine or (@shop.page, line.number) <= @announced { continue }
       toasts.show(
         "Line {line.number} is printed, and you've banked {line.score.total()}.",
         kind: :success,
       )
     }
 
-    @lines_announced = @shop.printed.size
+    @announced = @progress
   }
 
   <title>{@shop.title}</title>
@@ -41,14 +43,15 @@ view ShopScreen(id: Text) at "/shops/{id}" in Shell {
     <ShopHeader shop={@shop}/>
     match @shop.stage {
       :preparing => <Lobby shop={@shop}/>
-      :playing | :last_call => <Floor shop={@shop}/>
-      :on_break | :over => <Results shop={@shop}/>
+      :playing | :last_call => <Floor key={@shop.page} shop={@shop}/>
+      :on_break => <BetweenPages shop={@shop}/>
+      :over => <Results shop={@shop}/>
     }
   </main>
   <tooltips.Tooltips/>
 }
 
-// A game that's under way.
+// A page that's under way.
 view Floor(shop: ShopView) {
   live kept = storage.slot("line {shop.id}", UnsentLine {}, area: :session)
   var picks = @kept.value.to_picks(shop)
@@ -77,7 +80,7 @@ view Floor(shop: ShopView) {
         <WordPanel shop={shop} line={@line} on.pick={add(value)} on.take_back={_ = @picks.pop()}/>
       } else {
         <p class="alert">
-          "No more lines can be set. The game ends when the queue has been printed."
+          "No more lines can be set. The {shop_header.round_name(shop)} ends when the queue has been printed."
         </p>
         if @is_narrow { <AtHand shop={shop}/> }
       }

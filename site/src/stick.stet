@@ -5,6 +5,7 @@ import widgets/toasts
 import ../../share/letters { Word }
 import ../../share/readiness
 import ../../share/scoring { Score }
+import ../../share/setup { Setup }
 import ../../share/spacing
 import ../../src/press
 import ../../src/shop_view { ShopView }
@@ -40,7 +41,7 @@ pub view Stick(shop: ShopView, edit picks: List<Pick>) {
   <section class="panel stick" aria-label="Your line">
     <header>
       <h2>"Your line"</h2>
-      <small>"{shop.setup.line_width} units wide, with spaces of {space_range(shop)}"</small>
+      <small>"{shop.setup.line_width} units wide, with spaces of {space_range(shop.setup)}"</small>
     </header>
     <div class="tray">
       <MetalLine setup={shop.setup} words={@words} spaces={@spaces} in_case={copy shop.in_case}/>
@@ -90,8 +91,8 @@ fn is_repeat(pick: Pick, picks: [Pick], used: [Word]) -> Bool {
   used.has(pick.word) or picks.first_where(other => other.word == pick.word)?.id != pick.id
 }
 
-pub fn space_range(shop: ShopView) -> Text {
-  (least, most) = (shop.setup.min_space, shop.setup.max_space)
+pub fn space_range(setup: Setup) -> Text {
+  (least, most) = (setup.min_space, setup.max_space)
   if least == most { "{least}" } else { "{least} to {most}" }
 }
 

@@ -81,6 +81,8 @@ test "a mistake in the plan is explained, and what was typed stays" {
       ("Word list", "\u{fb01}ne", "“\u{fb01}ne” can't be set. It has the character U+FB01."),
       ("Word list", "ink\u{1}", "It has the character U+0001."),
       ("Supply of e", "100", "Choose a supply from 0 to 99."),
+      ("Pages", "0", "Choose from 1 to 9 pages."),
+      ("Pages", "10", "Choose from 1 to 9 pages."),
       ("Widest space", "1", "The widest space can't be less than the narrowest."),
     )
     tab.type(field, typed)

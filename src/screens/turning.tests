@@ -1,0 +1,143 @@
+// Going from one page of a match to the next.
+import test_tabs { css }
+import server/scenarios { becomes_true, wait }
+import ../main { play }
+import ../matches { begun, line, match_plan, play_first_page }
+import ../press { Table }
+import ../shop_view { seen_by }
+import ../shops
+
+with scenarios, test_tabs
+
+test "a break names the page's winner, and only the host is offered the ways on" {
+  play(() => {
+    table = begun()
+    Table { id, ann, bo, .. } = table
+    (host, printer) = (ann.open_tab("/shops/{id}"), bo.open_tab("/shops/{id}"))
+    play_first_page(table)
+    wait(2s)
+    for tab in [copy host, copy printer] {
+      expect tab.is_visible("bo won page 1 with 43 points")
+      expect tab.texts(css("main > header .badge")) == ["Between pages", "Page 1 of 2"]
+    }
+
+    for control in ["Start page 2", "Change the setup", "End the match"] {
+      expect host.is_visible(control) and not printer.is_visible(control)
+    }
+
+    host.click("More")
+    expect not host.is_visible("Delete this shop")
+    host.press("escape")
+
+    host.click("Change the setup")
+    expect host.is_disabled("Pages")
+    host.type("Line width", "18")
+    host.click("Save")
+    expect becomes_true(2s, () => printer.texts(css("dd"))[0] == "18")
+    host.click("Start page 2")
+    expect becomes_true(2s, () => printer.is_visible("18 units wide, with spaces of 2 to 4"))
+    expect printer.texts(css("main > header .badge")) == ["In play", "Page 2 of 2"]
+  })
+}
+
+test "a page is won by its own points, and can be tied or have no winner" {
+  play(() => {
+    table = begun(match_plan(4))
+    Table { id, ann, bo, .. } = table
+    play_first_page(table)
+    tab = bo.open_tab("/shops/{id}")
+    ann.send(Server.press.start(id, 2))
+    ann.send(line(id, 2, "ink mat", 18))
+    ann.send(Server.press.print(id, 2, 1))
+    ann.send(Server.press.call_time(id, 2))
+    expect becomes_true(2s, () => tab.is_visible("ann won page 2 with 18 points"))
+
+    ann.send(Server.press.start(id, 3))
+    if each(true, false) {
+      ann.send(line(id, 3, "ink type", 25))
+      bo.send(line(id, 3, "pen quad", 25))
+      for number in 1..=2 { ann.send(Server.press.print(id, 3, number)) }
+      ann.send(Server.press.call_time(id, 3))
+      expect becomes_true(2s, () => tab.is_visible("bo and ann tied page 3 with 25 points"))
+      expect tab.is_visible("Line 2 is printed, and you've banked 25.")
+    } else {
+      ann.send(Server.press.call_time(id, 3))
+      expect becomes_true(2s, () => tab.is_visible("Nobody scored on page 3"))
+    }
+  })
+}
+
+test "a new page clears an unsent line, even in a tab that missed the break" {
+  play(() => {
+    Table { id, ann, bo, .. } = begun()
+    tab = bo.open_tab("/shops/{id}")
+    for word in ["ink", "mat"] { tab.click("Add {word}") }
+    away = each("watching", "hidden", "elsewhere")
+    if away == "hidden" { tab.hide() }
+    if away == "elsewhere" { tab.click("Out of Sorts") }
+    ann.send(Server.press.call_time(id, 1))
+    wait(2s)
+    ann.send(Server.press.start(id, 2))
+    if away == "hidden" { tab.show() }
+    if away == "elsewhere" { tab.back() }
+    expect becomes_true(5s, () => tab.is_visible("Page 2 of 2"))
+    expect tab.count(css(".pick-word")) == 0
+
+    tab.click("Add pen")
+    tab.reload()
+    expect tab.texts(css(".pick-word")) == ["pen"]
+  })
+}
+
+test "a call of time that's agreed to on a later page doesn't close it" {
+  play(() => {
+    Table { id, ann, .. } = begun()
+    tab = ann.open_tab("/shops/{id}")
+    for target in ["More", "End the page early"] { tab.click(target) }
+    ann.send(Server.press.call_time(id, 1))
+    ann.send(Server.press.start(id, 2))
+    wait(2s)
+    tab.click("Call time")
+    expect tab.screen().contains("That was meant for another page.")
+    expect seen_by(ann, id).stage is :playing
+  })
+}
+
+test "a host ends the match in a break once they've agreed, and in no later one" {
+  play(() => {
+    table = begun(match_plan(3))
+    Table { id, ann, .. } = table
+    play_first_page(table)
+    tab = ann.open_tab("/shops/{id}")
+    for target in ["End the match", "Cancel", "End the match"] { tab.click(target) }
+    expect seen_by(ann, id).stage is :on_break
+
+    // The tab sees only that one break has become another.
+    tab.hide()
+    ann.send(Server.press.start(id, 2))
+    ann.send(Server.press.call_time(id, 2))
+    tab.show()
+    wait(2s)
+    tab.click("End it")
+    expect seen_by(ann, id).stage is :on_break
+
+    wait(2s)
+    for target in ["End the match", "End it"] { tab.click(target) }
+    expect tab.is_visible("bo won with 43 points")
+  })
+}
+
+test "a number of pages that was typed before the start doesn't stop a change in the break" {
+  play(() => {
+    ann = begun().ann
+    id = ann.send(Server.shops.open(match_plan()))
+    tab = ann.open_tab("/shops/{id}/setup")
+    tab.type("Pages", each("5", "none"))
+    tab.type("Line width", "18")
+    ann.send(Server.press.start(id, 1))
+    ann.send(Server.press.call_time(id, 1))
+    expect becomes_true(2s, () => tab.is_disabled("Pages") and tab.value("Pages") == "2")
+    tab.click("Save")
+    expect seen_by(ann, id).next_setup?.line_width == 18
+  })
+}
