@@ -54,6 +54,7 @@ fieldset[name=code] { display: contents }
 
 .standings :is(th, td) { padding-inline: 0.4rem; background: var(--card) }
 .standings td.wrap { width: 100%; min-width: 0; overflow-wrap: anywhere }
+.by-page { display: flex; flex-wrap: wrap; gap: 0 0.75rem; font-weight: 400; white-space: nowrap }
 
 @media (width < 60rem) {
   .floor { grid-template-columns: minmax(0, 1fr) }

@@ -5,7 +5,7 @@ import ../../src/press
 import ../../src/shop_view { ShopView }
 import ./lobby { Terms, WordList }
 import ./results
-import ./sheet { Sheet }
+import ./sheet { Sheets }
 import ./standings_panel { StandingsPanel }
 
 pub view BetweenPages(shop: ShopView) {
@@ -40,7 +40,7 @@ pub view BetweenPages(shop: ShopView) {
           }
         </header>
       </section>
-      <Sheet shop={shop}/>
+      <Sheets shop={shop}/>
     </div>
     <div class="wall">
       <StandingsPanel shop={shop}/>

@@ -6,7 +6,7 @@ import ../../src/shops { ListedShop }
 import ./how_to_play { HowToPlay }
 import ./layout { Shell }
 import ./results
-import ./shop_header { StageBadge }
+import ./shop_header { PageBadge, StageBadge }
 
 view HomeScreen() at "/" in Shell {
   live my_shops = await Server.shops.mine()
@@ -59,6 +59,7 @@ view ShopCard(shop: ListedShop) {
       <h2>{shop.title}</h2>
       <p class="row">
         <StageBadge stage={shop.stage}/>
+        <PageBadge page={shop.page} page_count={shop.page_count}/>
         if shop.is_host and shop.lines_waiting > 0 {
           <span class="badge danger">
             "{shop.lines_waiting.with_noun("line", "lines")} for you to print"
@@ -72,13 +73,17 @@ view ShopCard(shop: ListedShop) {
 }
 
 fn news(shop: ListedShop) -> Text {
-  if shop.stage is :over { return results.outcome(shop.printers) }
-  if shop.stage is :preparing {
-    return "A page of {shop.page_length.with_noun("line", "lines")}"
-  }
-
   points = shop.printers.first_where(printer => printer.is_me)?.points else 0
-  "{shop.lines_printed} of {shop.page_length} lines printed. You have {points.with_noun("point", "points")}."
+  total = "You have {points.with_noun("point", "points")}."
+  match shop.stage {
+    :preparing => {
+      pages = if shop.page_count == 1 { "A page" } else { "{shop.page_count} pages" }
+      "{pages} of {shop.page_length.with_noun("line", "lines")}"
+    }
+    :playing | :last_call => "{shop.lines_printed} of {shop.page_length} lines printed. {total}"
+    :on_break => "{results.page_outcome(shop.printers, shop.page)}. {total}"
+    :over => "{results.outcome(shop.printers)}. {total}"
+  }
 }
 
 fn company(shop: ListedShop) -> Text {

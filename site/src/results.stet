@@ -2,14 +2,16 @@
 import icons { Icon }
 import ../../share/wording
 import ../../src/shop_view { Printer, ShopView }
-import ./sheet { Sheet }
+import ./sheet { Sheets }
 import ./standings_panel { StandingsPanel }
 
 pub view Results(shop: ShopView) {
-  live best = shop.printed.max_by(line => (line.score.total(), -line.number))
+  live lines = shop.earlier.flat_map(page => page.lines) + shop.printed
+  live most = @lines.map(line => line.score.total()).max()
+  live best = @lines.first_where(line => line.score.total() == @most)
 
   <div class="floor">
-    <div class="bench"><Sheet shop={shop}/></div>
+    <div class="bench"><Sheets shop={shop}/></div>
     <div class="wall">
       <section class="panel winner">
         <Icon name={icons.trophy}/>

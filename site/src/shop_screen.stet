@@ -11,7 +11,7 @@ import ./layout { Shell }
 import ./lobby { Lobby }
 import ./queue_panel { NextPrint, QueuePanel }
 import ./results { Results }
-import ./sheet { Sheet }
+import ./sheet { Sheets }
 import ./shop_header { ShopHeader }
 import ./standings_panel { StandingsPanel }
 import ./stick { Pick, Stick }
@@ -84,7 +84,7 @@ view Floor(shop: ShopView) {
         </p>
         if @is_narrow { <AtHand shop={shop}/> }
       }
-      <Sheet shop={shop}/>
+      <Sheets shop={shop}/>
     </div>
     <div class="wall">
       <CasePanel shop={shop} line={@line} has_shortages={not @is_narrow}/>

@@ -3,7 +3,15 @@ import fields
 import extra/data_table
 import ../../src/shop_view { Printer, ShopView }
 
-data Row { id: Text, place: Int, name: Text, lines: Int, waiting: Int, points: Int }
+data Row {
+  id: Text,
+  place: Int,
+  name: Text,
+  lines: Int,
+  waiting: Int,
+  points: Int,
+  by_page: List<Int>,
+}
 
 Row is fields.Fields
 
@@ -15,8 +23,17 @@ pub view StandingsPanel(shop: ShopView) {
     data_table.column("place", "#", sortable: false),
     data_table.column("name", "Printer", sortable: false, cell_class: "wrap"),
     data_table.column("lines", "Lines", sortable: false),
-    data_table.column("waiting", "In queue", sortable: false, hidden: shop.stage is :over),
-    data_table.column("points", "Points", sortable: false),
+    data_table.column(
+      "waiting",
+      "In queue",
+      sortable: false,
+      hidden: shop.stage is :on_break | :over,
+    ),
+    data_table.column(
+      "points",
+      if shop.page_count == 1 { "Points" } else { "Total" },
+      sortable: false,
+    ),
   ]
   live table = data_table.table(shop.printers.map(as_row), row => row.id, @columns, everyone)
 
@@ -25,6 +42,10 @@ pub view StandingsPanel(shop: ShopView) {
     <data_table.Table table={@table} label="Standings" cards={false}>
       view cell(row, field) {
         match field {
+          "name" => {
+            {row.name}
+            if shop.page_count > 1 { <ByPage points={row.by_page}/> }
+          }
           "waiting" => if row.waiting > 0 { <span class="muted">"+{row.waiting}"</span> }
           "points" => <b>"{row.points}"</b>
           else => "{@table.cell_text(row, field)}"
@@ -34,9 +55,24 @@ pub view StandingsPanel(shop: ShopView) {
   </section>
 }
 
+// These wrap under the name, since nine more columns wouldn't fit beside it.
+view ByPage(points: [Int]) {
+  <small class="by-page muted">
+    for at, earned in points key at { <span>"Page {at + 1}: " <b>"{earned}"</b></span> }
+  </small>
+}
+
 fn as_row(printer: Printer) -> Row {
-  Printer { id, place, lines, points, points_waiting, .. } = printer
-  Row { id, place, name: label(printer), lines, waiting: points_waiting, points }
+  Printer { id, place, lines, points, points_by_page, points_waiting, .. } = printer
+  Row {
+    id,
+    place,
+    name: label(printer),
+    lines,
+    waiting: points_waiting,
+    points,
+    by_page: points_by_page,
+  }
 }
 
 pub fn label(printer: Printer) -> Text {

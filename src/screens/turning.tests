@@ -1,9 +1,13 @@
 // Going from one page of a match to the next.
+import calls { Edit }
 import test_tabs { css }
-import server/scenarios { becomes_true, wait }
+import server/scenarios { becomes_true, kill, start, wait }
+import ../../share/plan { Plan }
+import ../../share/setup { Sort }
 import ../main { play }
-import ../matches { begun, line, match_plan, play_first_page }
+import ../matches { begun, line, match_plan, play_first_page, share_used }
 import ../press { Table }
+import ../seats
 import ../shop_view { seen_by }
 import ../shops
 
@@ -25,6 +29,7 @@ test "a break names the page's winner, and only the host is offered the ways on"
       expect host.is_visible(control) and not printer.is_visible(control)
     }
 
+    expect ann.open_tab("/").is_visible("bo won page 1 with 43 points. You have 16 points.")
     host.click("More")
     expect not host.is_visible("Delete this shop")
     host.press("escape")
@@ -37,6 +42,79 @@ test "a break names the page's winner, and only the host is offered the ways on"
     host.click("Start page 2")
     expect becomes_true(2s, () => printer.is_visible("18 units wide, with spaces of 2 to 4"))
     expect printer.texts(css("main > header .badge")) == ["In play", "Page 2 of 2"]
+  })
+}
+
+test "a match is won on totals, and each page keeps the widths that it was set in" {
+  play(() => {
+    table = begun()
+    Table { id, ann, bo, cy } = table
+    code = seen_by(bo, id).code
+    play_first_page(table)
+    expect cy.send(Server.seats.join(code)) == id
+    saved = ann.send(Server.shops.plan_of(id))
+    finer = Plan { ..saved, sorts: List.filled(26, Sort { width: 1, supply: 9 }), line_width: 10 }
+    expect ann.send(Server.shops.change_plan(id, Edit.of(saved, Plan {
+      ..finer,
+      page_count: 3,
+    }))) fails e and e.message.contains("number of pages is fixed")
+
+    _ = ann.send(Server.shops.change_plan(id, Edit.of(saved, finer)))
+    ann.send(Server.press.start(id, 2))
+
+    ann.send(line(id, 2, "quad type", 32))
+    bo.send(line(id, 2, "type quad", 0))
+    expect bo.send(line(id, 2, "pen ink", 18)) fails e and e.message.starts_with(share_used)
+    ann.send(Server.press.print(id, 2, 1))
+    tab = cy.open_tab("/shops/{id}")
+    expect tab.texts(css(".sheet h2")) == ["Page 2", "Page 1"]
+    expect tab.texts(css(".progress")) == ["1 of 4 lines printed", "Finished in 4 lines"]
+    home = ann.open_tab("/")
+    expect home.texts(css(".card .badge")) == ["In play", "Page 2 of 2", "1 line for you to print"]
+    expect home.is_visible("1 of 4 lines printed. You have 48 points.")
+
+    cy.send(line(id, 2, "ink mat", 18))
+    bo.send(line(id, 2, "pen ink", 9))
+    for number in 2..=4 { ann.send(Server.press.print(id, 2, number)) }
+    if each(true, false) {
+      before = seen_by(cy, id)
+      kill()
+      start([])
+      expect seen_by(cy, id) == before
+    }
+
+    tab.reload()
+    expect tab.is_visible("bo won with 52 points")
+    expect tab.is_visible("The best line was ann's “quad type”, for 32.")
+    expect tab.texts(css(".standings td:first-child")) == ["1", "2", "3"]
+    expect tab.texts(css(".standings td:last-child")) == ["52", "48", "18"]
+    expect tab.texts(css(".by-page span"))
+      == ["Page 1: 43", "Page 2: 9", "Page 1: 16", "Page 2: 32", "Page 1: 0", "Page 2: 18"]
+
+    // "ink mat" is the first line of page 1, and the third of page 2.
+    for (page, number, width, mat_at) in [(1, 1, 16, "10"), (2, 3, 10, "7")] {
+      ink = "[aria-label='Page {page}'] li:nth-child({number}) .ink"
+      expect tab.attribute(css(ink), "viewBox") is some(box) and box.starts_with("0 0 {width} ")
+      expect tab.attribute(css("{ink} text:last-child"), "x") == mat_at
+    }
+
+    home.reload()
+    expect home.is_visible("bo won with 52 points. You have 48 points.")
+    tab.set_printing(true)
+    expect tab.is_visible("Page 1") and tab.is_visible("Page 2") and not tab.is_visible("Standings")
+  })
+}
+
+test "of lines that tie on different pages, the earlier page has the best" {
+  play(() => {
+    table = begun()
+    Table { id, ann, bo, .. } = table
+    play_first_page(table)
+    ann.send(Server.press.start(id, 2))
+    ann.send(line(id, 2, "ink type", 25))
+    ann.send(Server.press.print(id, 2, 1))
+    ann.send(Server.press.call_time(id, 2))
+    expect bo.open_tab("/shops/{id}").is_visible("The best line was bo's “pen quad”, for 25.")
   })
 }
 
