@@ -6,8 +6,15 @@ import ./spacing
 import ./type_case { Counts }
 
 // Says why the server would refuse this line, or none if it's ready. The page only asks while the
-// game is in play, and about listed words. `lines_waiting` counts this printer's own.
-pub fn obstacle_to(setup: Setup, in_case: Counts, lines_waiting: Int, words: [Word]) -> Text? {
+// game is in play, and about listed words. `lines_waiting` counts this printer's own, and `is_held`
+// says that their share is holding them back.
+pub fn obstacle_to(
+  setup: Setup,
+  in_case: Counts,
+  lines_waiting: Int,
+  is_held: Bool,
+  words: [Word],
+) -> Text? {
   if words.is_empty() { return "Pick words from the list until they fill the line." }
 
   (missing, miss) = (type_case.shortages(in_case, words), miss_of(setup, words))
@@ -18,6 +25,7 @@ pub fn obstacle_to(setup: Setup, in_case: Counts, lines_waiting: Int, words: [Wo
 
   if miss is not none { return miss }
 
+  if is_held { return "It fits, but you've had your share of this page." }
   if lines_waiting < setup.allowance { return none }
   "It fits. You can send it once one of your waiting lines has been printed."
 }

@@ -82,7 +82,7 @@ const only_for_admins = """
 // Printing is here because no line in this test has waited five minutes.
 const only_for_hosts = """
   /_calls/seats/dismiss /_calls/seats/replace_code /_calls/shops/change_plan /_calls/shops/delete
-  /_calls/press/* except /_calls/press/set_line /_calls/press/may_print
+  /_calls/press/* except /_calls/press/set_line /_calls/press/may_print /_calls/press/has_come
   """
 
 // This is called for each of two users, on one server. If the test can't make an export work, it

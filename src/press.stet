@@ -112,6 +112,9 @@ export query may_print(user: User, db: State, now: Now, id: Text, page: Int, num
     and access.may_print(db, user, id, oldest, now)
 }
 
+// Tells a printer's page when their share stops holding them back, whatever its own clock says.
+export query has_come(_user: User, now: Now, time: Moment) -> Bool { now >= time }
+
 export mutation call_time(user: User, edit db: State, id: Text, page: Int) {
   claim if game_in(old db, id) is some(game) {
     succeeds == (hosts(old db, user, id) and is_at(old db, id, page) and game.is_started)

@@ -1,5 +1,5 @@
 // All that a printer sees of a shop. It's one query, so that the case always agrees with the queue.
-import server/backend { User }
+import server/backend { Now, User }
 import ../share/letters { Word }
 import ../share/plan { Title }
 import ../share/readiness
@@ -10,6 +10,7 @@ import ../share/type_case { Counts }
 import ./access
 import ./account
 import ./game { Game, Line }
+import ./press
 import ./shop { Shop }
 import ./standings
 import ./state { State }
@@ -41,6 +42,9 @@ pub data Printer {
   points_waiting: Int,
 }
 
+// The viewer's share of a page. `held_until` may be past, since the view doesn't go by the clock.
+pub data Share { lines: Int, left: Int, held_until: Moment? }
+
 pub data ShopView {
   id: Text,
   title: Title,
@@ -53,6 +57,7 @@ pub data ShopView {
   page: Int,           // The setup, the case and the lines are this page's.
   setup: Setup,
   in_case: Counts,
+  share: Share?,
   printed: List<ShownLine>,
   waiting: List<ShownLine>,  // oldest first
   printers: List<Printer>,   // best first
@@ -87,6 +92,7 @@ export query get(user: User, db: State, id: Text) -> ShopView {
     page: shop.page(),
     setup: game.setup,
     in_case: game.in_case,
+    share: share_of(db, user, id, game),
     printed: lines[..game.printed],
     waiting: lines[game.printed..],
     printers: printers(db, user, id, shop),
@@ -95,7 +101,7 @@ export query get(user: User, db: State, id: Text) -> ShopView {
 
 // From what `get` sends, the page finds a line ready just when the server would take it. Nothing
 // calls this.
-pub fn page_agrees(user: User, db: State, id: Text, words: [Word]) -> ProofOnly<Bool> {
+pub fn page_agrees(user: User, db: State, now: Now, id: Text, words: [Word]) -> ProofOnly<Bool> {
   claim if succeeds { result }
 
   shop = get(user, db, id)
@@ -104,8 +110,21 @@ pub fn page_agrees(user: User, db: State, id: Text, words: [Word]) -> ProofOnly<
   }
 
   lines_waiting = shop.waiting.count(line => line.is_mine)
-  is_ready = readiness.obstacle_to(shop.setup, shop.in_case, lines_waiting, words) is none
-  proof_only(db.shop_at(id) is some(saved) and is_ready == saved.game.can_take(user.id, words))
+  is_held = shop.share?.held_until is some(end) and not press.has_come(user, now, end)
+  is_ready = readiness.obstacle_to(shop.setup, shop.in_case, lines_waiting, is_held, words) is none
+  proof_only(
+    db.shop_at(id) is some(saved)
+      and is_ready
+        == (saved.game.can_take(user.id, words) and not press.is_held_back(db, user, now, id))
+  )
+}
+
+fn share_of(db: State, user: User, shop_id: Str, game: Game) -> Share? {
+  Share {
+    lines: try game.share,
+    left: try game.share_left(user.id),
+    held_until: game.held_until(user.id, access.seated_ids(db, shop_id)),
+  }
 }
 
 // `earlier` is how many lines come before these on the page.

@@ -25,7 +25,7 @@ pub fn sample_plan(sample: Sample) -> Plan {
     max_space: 5,
     page_length: 12,
     allowance: 2,
-    is_shared: false,
+    is_shared: true,
   }
 }
 

@@ -45,6 +45,12 @@ pub view Terms(setup: Setup, page_count: Int) {
     <div><dt>"Lines on the page"</dt><dd>"{setup.page_length}"</dd></div>
     <div><dt>"Waiting lines each"</dt><dd>"{setup.allowance}"</dd></div>
     <div><dt>"Pages"</dt><dd>"{page_count}"</dd></div>
+    <div>
+      <dt>"Lines shared out"</dt>
+      <dd>
+        {if setup.is_shared { "Yes" } else { "No" }}
+      </dd>
+    </div>
   </dl>
 }
 

@@ -81,6 +81,13 @@ pub view PlanFields(edit draft: Draft<Plan>, has_started: Bool = false) {
         value={edit @draft.page_count}
       />
     </div>
+    <label>
+      <input type="checkbox" role="switch" checked={edit @draft.is_shared}/>
+      "Share out the lines"
+    </label>
+    <small class="muted">
+      "Everyone gets an equal share of each page, so that good lines count for more than haste."
+    </small>
     if @setup is some(valid) { <Trial setup={valid}/> }
   </section>
 

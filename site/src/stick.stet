@@ -1,5 +1,6 @@
 // The composing stick, in which a printer builds a line and sends it to the press.
 import icons { Icon }
+import locale
 import extra/sortable { Sortable }
 import widgets/toasts
 import ../../share/letters { Word }
@@ -8,7 +9,7 @@ import ../../share/scoring { Score }
 import ../../share/setup { Setup }
 import ../../share/spacing
 import ../../src/press
-import ../../src/shop_view { ShopView }
+import ../../src/shop_view { Share, ShopView }
 import ./lines { MetalLine }
 import ./placing
 
@@ -26,7 +27,10 @@ pub view Stick(shop: ShopView, edit picks: List<Pick>) {
   live fits = spacing.justify(shop.setup, @words) is :fits(_)
   live score = scoring.score(@words, if @fits { @spaces } else { List<Int>() }, @used)
   live lines_waiting = shop.waiting.count(line => line.is_mine)
-  live obstacle = readiness.obstacle_to(shop.setup, shop.in_case, @lines_waiting, @words)
+  live held_until = shop.share?.held_until
+  var hold_ended: Moment? = none
+  live is_held = @held_until is not none and @held_until != @hold_ended
+  live obstacle = readiness.obstacle_to(shop.setup, shop.in_case, @lines_waiting, @is_held, @words)
 
   fn send() {
     (sent, points) = (copy @picks, @score.total())
@@ -84,7 +88,32 @@ pub view Stick(shop: ShopView, edit picks: List<Pick>) {
         "Send to the press"
       </button>
     </footer>
+    if shop.share is some(share) {
+      <p class="share muted" role="status">{describe_share(share, @is_held)}</p>
+    }
+    if @is_held and @held_until is some(end) {
+      <Alarm key={end.ms()} time={end} on.ring={@hold_ended = end}/>
+    }
   </section>
+}
+
+// Draws nothing. The server says when it's time, since this device's clock may be wrong.
+view Alarm(time: Moment, on.ring) {
+  live has_come = Server.press.has_come(time)
+
+  // Otherwise the answer could come two seconds late.
+  task ask_when_due {
+    time_left = time - Clock.now()
+    if time_left <= 0s { return }
+    await sleep(time_left)
+    Server.refresh()
+  }
+
+  task ring {
+    run while @has_come == true
+
+    on.ring()
+  }
 }
 
 fn is_repeat(pick: Pick, picks: [Pick], used: [Word]) -> Bool {
@@ -94,6 +123,16 @@ fn is_repeat(pick: Pick, picks: [Pick], used: [Word]) -> Bool {
 pub fn space_range(setup: Setup) -> Text {
   (least, most) = (setup.min_space, setup.max_space)
   if least == most { "{least}" } else { "{least} to {most}" }
+}
+
+fn describe_share(share: Share, is_held: Bool) -> Text {
+  count = "Your share: {share.left} of {share.lines.with_noun("line", "lines")} left."
+  if share.left > 0 { return count }
+  if is_held and share.held_until is some(end) {
+    return "{count} You can send again from {locale.moment_time(end, :medium)}, or once everyone has had theirs."
+  }
+
+  "{count} For now, you may go beyond it."
 }
 
 fn describe_fit(spaces: [Int]) -> Text {

@@ -3,10 +3,9 @@ import random
 import test_tabs { BrowserTab, css }
 import server/scenarios { wait }
 import ../../share/letters { Word }
-import ../../share/setup { Setup }
 import ../main { play }
-import ../model { Model, Person, Turn, draw_setup }
-import ../served { Served, everyone, open_shop, take_turn }
+import ../model { Model, Person, Turn, draw_pause, draw_setup }
+import ../served { Served, everyone, open_shop, pass_minutes, take_turn }
 
 test "the page offers to send just the drawn lines that the server takes, for the same points" (
   seed: u32,
@@ -14,7 +13,7 @@ test "the page offers to send just the drawn lines that the server takes, for th
   set_time_limit(5m)
   play(() => {
     var rng = random.new(seed)
-    var model = Model { setup: Setup { ..draw_setup(edit rng), is_shared: false } }
+    var model = Model { setup: draw_setup(edit rng) }
     var shop = open_shop(everyone(), model)
     take_turn(edit shop, edit model, Turn { by: :ann, move: :start })
     tab = shop.clients[Int(Person.bo)].open_tab("/shops/{shop.id}")
@@ -35,7 +34,8 @@ test "the page offers to send just the drawn lines that the server takes, for th
         },
       )
 
-      wait(2s)
+      pass_minutes(edit model, draw_pause(edit rng))
+      wait(3s)
       if model.stage() is :playing { try_to_send(tab, edit shop, edit model, words) }
     }
 
@@ -76,5 +76,6 @@ fn try_to_send(tab: BrowserTab, edit shop: Served, edit model: Model, words: [Wo
 fn reason_in(verdict: Str) -> Text {
   if verdict.starts_with("Out of sorts") { return "Out of sorts" }
   if verdict.starts_with("Pick words") or verdict.contains(" short, even") { return "too short" }
+  if verdict.contains("had your share") { return "had your share" }
   if verdict.contains("one of your waiting lines") { "lines waiting" } else { verdict }
 }

@@ -13,7 +13,7 @@ test "the lobby shows the setup, and gives way to the game when the host starts 
   play(() => {
     Table { id, ann, bo, .. } = gathered()
     (host, printer) = (ann.open_tab("/shops/{id}"), bo.open_tab("/shops/{id}"))
-    expect printer.texts(css("dd")) == ["30", "2 to 4", "4", "2", "1"]
+    expect printer.texts(css("dd")) == ["30", "2 to 4", "4", "2", "1", "No"]
       and printer.is_visible("9 words")
     expect printer.texts(css(".roster .name")) == ["ann (host)", "bo (you)", "cy"]
     expect not printer.is_visible("Start the game") and not printer.is_visible("Remove cy")

@@ -24,7 +24,7 @@ fn two_lines_waiting() -> (Table, List<Moment>) {
   (table, accepted)
 }
 
-fn wait_until(time: Moment) { wait(Duration.from_ms(time.ms() - checkpoint().at)) }
+pub fn wait_until(time: Moment) { wait(Duration.from_ms(time.ms() - checkpoint().at)) }
 
 fn case_with(count: Int) -> List<Int> {
   "abcdefghijklmnopqrstuvwxyz".bytes.map(letter => if "aikmnt".has(letter) { count } else { 9 })
