@@ -1,4 +1,4 @@
-.steps { display: grid; grid-template-columns: repeat(auto-fit, minmax(min(var(--step-width, 14rem), 100%), 1fr)); gap: 1.25rem; margin: 0; padding: 0; counter-reset: step; list-style: none }
+.steps { display: grid; grid-template-columns: repeat(auto-fit, minmax(min(var(--step-width, 17rem), 100%), 1fr)); gap: 1.25rem; margin: 0; padding: 0; counter-reset: step; list-style: none }
 li { position: relative; margin: 0; padding-inline-start: 2.5rem; color: var(--muted-foreground); counter-increment: step }
 li::before {
   content: counter(step);

@@ -8,7 +8,7 @@ pub view HowToPlay() {
     </li>
     <li>
       <b>"Go long, and go even."</b>
-      "A word scores its length times itself, the first time that anyone sets it. Three words or more with equal spaces earn half as much again."
+      "A word scores its length times itself, the first time that anyone sets it on the page. Three words or more with equal spaces earn half as much again."
     </li>
     <li>
       <b>"Get there first."</b>
@@ -16,7 +16,15 @@ pub view HowToPlay() {
     </li>
     <li>
       <b>"Wait for the press."</b>
-      "The host prints the oldest line, which frees its letters and banks its points. Once it has waited five minutes, anyone in the shop may print it. When the page is done, the most points win."
+      "The host prints the oldest line, which frees its letters and banks its points. Once it has waited five minutes, anyone in the shop may print it."
+    </li>
+    <li>
+      <b>"Make your share count."</b>
+      "If the lines are shared out, everyone gets the same number on each page. You can go beyond yours once everyone has had theirs, or after five minutes without a new line."
+    </li>
+    <li>
+      <b>"Win the match."</b>
+      "A match has up to nine pages, with a break between them. Each starts with a full case, and every word scores afresh. The highest total wins."
     </li>
   </ol>
 }

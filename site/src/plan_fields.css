@@ -4,7 +4,7 @@ header { display: flex; flex-wrap: wrap; gap: 0.5rem 1rem; align-items: center; 
 textarea { width: 100%; max-height: 14rem; font: 1.1rem/1.5 var(--font-type) }
 figure { display: grid; gap: 0.4rem; margin: 0.5rem 0 0 }
 
-.numbers { display: grid; grid-template-columns: repeat(auto-fit, minmax(9rem, 1fr)); gap: 0.75rem }
+.numbers { display: grid; grid-template-columns: repeat(auto-fit, minmax(8.5rem, 1fr)); gap: 0.75rem }
 
 .sorts { display: grid; grid-template-columns: repeat(auto-fill, minmax(9.5rem, 1fr)); gap: 0.5rem }
 .sort {

@@ -24,7 +24,7 @@ view OpeningForm(first: Plan) {
   <main class="flow plan">
     <hgroup>
       <h1>"Open a shop"</h1>
-      <p>"This is ready to play as it is, and you can change any of it until the game starts."</p>
+      <p>"This is ready to play as it is, and you can change any of it until the match starts."</p>
     </hgroup>
     <form
       edits={edit @draft}

@@ -31,4 +31,4 @@ li { display: grid; grid-template-columns: minmax(0, 1fr) var(--credit); align-i
 @keyframes impress { from { opacity: 0; filter: blur(3px); scale: 1.03 } }
 
 @media (width < 40rem) { .sheet { --credit: 4.75rem } }
-@media print { .sheet { background: none; box-shadow: none; break-inside: avoid } }
+@media print { .sheet { background: none; box-shadow: none } h2 { break-after: avoid } }
