@@ -1,5 +1,5 @@
 #!/usr/bin/env python3
-"""Plays the largest game against the built server, opens the most shops, and then restarts it."""
+"""Plays the largest match against the built server, opens the most shops, and then restarts it."""
 import json
 import os
 import string
@@ -48,7 +48,7 @@ def open_shop():
     poem = "’\u2009\u2060".join(long_words + list(LETTERS))
     plan = {
         "title": "Largest",
-        "page_count": 1,
+        "page_count": 9,
         "words": poem + "'" * (30_000 - len(poem.encode())),
         "sorts": [{"width": 1, "supply": 99}] * 26,
         "line_width": 300,
@@ -64,7 +64,6 @@ def open_shop():
     saved = call("shops/plan_of", id=shop)
     assert saved["words"].split() == sorted(long_words + list(LETTERS))
     assert call("shops/change_plan", id=shop, change={"was": saved, "now": plan}) == saved
-    call("press/start", id=shop, page=1)
     return shop
 
 
@@ -76,13 +75,22 @@ def refuses(reason, name, **arguments):
     return False
 
 
-def play(shop):
+def play(shop, page):
     """Sets 60 lines of 150 words, and leaves the last 8 waiting."""
+    call("press/start", id=shop, page=page)
+    assert refuses(b"units too long", "press/set_line", id=shop, page=page, words=["z"] * 20_000, points=0)
     line = [LETTERS[n % 26] for n in range(150)]
     for number in range(1, 61):
-        call("press/set_line", id=shop, page=1, words=line, points=26 if number == 1 else 0)
+        call("press/set_line", id=shop, page=page, words=line, points=26 if number == 1 else 0)
         if number > 8:
-            call("press/print", id=shop, page=1, number=number - 8)
+            call("press/print", id=shop, page=page, number=number - 8)
+
+
+def take_a_break(shop, page):
+    for number in range(53, 61):
+        call("press/print", id=shop, page=page, number=number)
+    saved = call("shops/plan_of", id=shop)
+    call("shops/change_plan", id=shop, change={"was": saved, "now": saved | {"title": f"After {page}"}})
 
 
 def open_until_refused(plan):
@@ -98,15 +106,20 @@ server = start_server()
 try:
     call("account/sign_in", **ACCOUNT)
     shop = open_shop()
-    assert refuses(b"units too long", "press/set_line", id=shop, page=1, words=["z"] * 20_000, points=0)
-    play(shop)
+    for page in range(1, 9):
+        play(shop, page)
+        take_a_break(shop, page)
+    assert refuses(b"another page", "press/end_match", id=shop, page=7)
+    play(shop, 9)
     before = call("shop_view/get", id=shop)
 
     # Each line has six of the letters from a to t, and five of the rest.
     assert before["in_case"] == [99 - 8 * 6] * 20 + [99 - 8 * 5] * 6
     assert (len(before["printed"]), len(before["waiting"])) == (52, 8)
+    assert [len(page["lines"]) for page in before["earlier"]] == [60] * 8
+    assert before["printers"][0]["points_by_page"] == [26] * 9
 
-    assert call("press/may_print", id=shop, page=1, number=53)
+    assert call("press/may_print", id=shop, page=9, number=53)
     call("seats/replace_code", id=shop)
     code = call("shop_view/get", id=shop)["code"]
     assert code != before["code"]
