@@ -20,6 +20,7 @@ fn shops_change_fairly(before: State, after: State, actor_id: Str) -> Bool {
     if was is not none { return before.seats.has((id, actor_id)) }
     stored.read(private_rows.read_as(stored.owner)) is some(shop)
       and shop.game.lines.is_empty()
+      and not shop.game.is_started
       and shop.earlier.is_empty()
   })
 }
@@ -130,7 +131,15 @@ fn sets_within_share(before: State, shop_id: Str, was: Game, now: Game, time: Mo
   share = was.share else return true
   lines_by(now.lines[was.lines.size].printer_id, was) < share
     or (was.lines.last() is some(latest) and time - latest.set_at >= 5m)
-    or before.seats.all().under(shop_id).keys().all(key => lines_by(key.1, was) >= share)
+    or all_have_had(share, before, shop_id, was)
+}
+
+fn all_have_had(share: Int, state: State, shop_id: Str, game: Game) -> Bool {
+  claim result == every user_id: Text {
+    state.seats.row((shop_id, user_id)) is none or lines_by(user_id, game) >= share
+  }
+
+  state.seats.all().under(shop_id).keys().all(key => lines_by(key.1, game) >= share)
 }
 
 fn lines_by(user_id: Str, game: Game) -> Int {

@@ -1,5 +1,6 @@
 // One page's game: a case of type, and the lines that have been set from it. Only this file can
 // change a Game, and it doesn't know who may ask for what, which is left to access.stet.
+import server/backend { Now }
 import server/store
 import ../share/letters { Word, letter_count, needed, occurrences }
 import ../share/scoring { Score }
@@ -161,7 +162,7 @@ pub fn Game.share_left(self, printer_id: Str) -> Int? {
 
 // When this printer's share stops holding them back, if nothing changes first. That may be past.
 pub fn Game.held_until(self, printer_id: Str, seated_ids: [Text]) -> Moment? {
-  claim every now: Moment {
+  claim every now: Now {
     (result is some(end) and now < end) == @holds_back(printer_id, seated_ids, now)
   }
 
@@ -209,7 +210,7 @@ pub fn Game.set_line(
   printer_id: Str,
   words: [Word],
   points: Int,
-  now: Moment,
+  now: Now,
   seated_ids: [Text],
 ) {
   spec is_allowed =
@@ -245,7 +246,7 @@ pub fn Game.set_line(
   prove @lines[..@lines.size - 1] == old @lines
 }
 
-fn Game.compose(self, printer_id: Str, words: [Word], now: Moment, seated_ids: [Text]) -> Line {
+fn Game.compose(self, printer_id: Str, words: [Word], now: Now, seated_ids: [Text]) -> Line {
   claim succeeds == (@can_take(printer_id, words) and not @holds_back(printer_id, seated_ids, now))
   claim if succeeds {
     result.score.for_words + result.score.for_spacing == @points_for(words)

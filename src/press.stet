@@ -29,7 +29,11 @@ export mutation start(user: User, edit db: State, id: Text, page: Int) {
           and now.game.lines == was.game.lines
           and now.game.printed == was.game.printed
       } else {
-        now.stage() is :playing and now.game.lines.is_empty()
+        now.stage() is :playing
+          and now.game.lines.is_empty()
+          and now.game.setup == (was.next_setup else was.game.setup)
+          and now.earlier == was.earlier + [was.game]
+          and not now.is_ended_early
       }
   }
 
@@ -88,6 +92,7 @@ export mutation print(user: User, edit db: State, now: Now, id: Text, page: Int,
     game_in(old db, id) is some(was)
       and game_in(db, id) is some(game)
       and game.printed == number
+      and game.is_started
       and game.is_time_called == was.is_time_called
       and game.lines == was.lines
   }
@@ -181,6 +186,7 @@ spec fn changes_only_game(before: State, after: State, id: Str) -> Bool {
     and after.shop_at(id) is some(now)
     and identical(now, Shop { ..was, game: now.game })
     and now.game.setup == was.game.setup
+    and (now.game.share == was.game.share or not was.game.is_started)
 }
 
 spec fn hosts(db: State, user: User, id: Str) -> Bool { db.seats.row((id, user.id)) == some(:host) }

@@ -73,6 +73,7 @@ export query get(user: User, db: State, id: Text) -> ShopView {
       and shows_pages(result.earlier, saved.earlier, user)
       and result.setup == game.setup
       and result.in_case == game.in_case
+      and shows_share(result.share, game, user)
       and shows(result.printed, game.lines[..game.printed], 0, user)
       and shows(result.waiting, game.lines[game.printed..], game.printed, user)
   }
@@ -136,6 +137,12 @@ spec fn shows(shown: [ShownLine], lines: [Line], earlier: Int, user: User) -> Bo
       and shown[at].spaces == line.spaces
       and shown[at].score == line.score
   }
+}
+
+spec fn shows_share(shown: Share?, game: Game, user: User) -> Bool {
+  share = shown else return game.share is none
+  had = game.lines.count(line => line.printer_id == user.id)
+  game.share == share.lines and share.left == max(share.lines - had, 0)
 }
 
 spec fn shows_pages(shown: [EarlierPage], pages: [Game], user: User) -> Bool {

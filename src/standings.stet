@@ -116,7 +116,7 @@ fn tally(shop: Shop, printer_id: Str) -> Standing {
     printer_id,
     place: 0,
     lines: earlier.sum(page => lines_on(printer_id, page)) + lines_on(printer_id, game),
-    points: points_by_page.sum(),
+    points: earlier.sum(page => points_on(printer_id, page)) + points_on(printer_id, game),
     points_by_page,
     points_waiting: points_of(printer_id, game.waiting()),
   }
@@ -127,6 +127,8 @@ fn lines_on(printer_id: Str, page: Game) -> Int {
 }
 
 fn points_on(printer_id: Str, page: Game) -> Int {
+  claim result == banked_by(printer_id, page)
+
   points_of(printer_id, page.lines[..page.printed])
 }
 

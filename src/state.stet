@@ -95,7 +95,7 @@ pub State is saved_state.Stored {
     proved require kept_seats
 
     kept_shops = tx.keeps_rule(
-      "a new shop has no lines, only its people can change it, and only its host can delete it",
+      "a new shop hasn't started, only its people can change it, and only its host can delete it",
       shops_change_fairly(before, after, tx.user_id),
     )
     proved require kept_shops

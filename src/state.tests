@@ -345,12 +345,13 @@ fn open_shop(edit current: State, game: Game) {
   current.seats.put(("t", "cy"), :host)
 }
 
-test "a new shop has no lines" {
+test "a new shop hasn't started" {
   expect is_allowed("cy", current => open_shop(edit current, Game(small_setup())))
   expect not is_allowed("cy", current => open_shop(edit current, game_with(["bo"])))
+  expect not is_allowed("cy", current => open_shop(edit current, game_with([])))
   expect not is_allowed("cy", current => {
     open_shop(edit current, Game(small_setup()))
-    current.save_shop("t", Shop { ..turned(on_break()), code: "OTHER" })
+    current.save_shop("t", Shop { ..turned(on_break(), Game(small_setup())), code: "OTHER" })
   })
 }
 
