@@ -205,6 +205,19 @@ test "a host ends the match in a break once they've agreed, and in no later one"
   })
 }
 
+test "the question about ending the match goes when its break does" {
+  play(() => {
+    table = begun()
+    Table { id, ann, .. } = table
+    play_first_page(table)
+    tab = ann.open_tab("/shops/{id}")
+    tab.click("End the match")
+    ann.send(Server.press.start(id, 2))
+    wait(2s)
+    expect tab.count(css("dialog.confirm")) == 0 and tab.is_visible("Your line")
+  })
+}
+
 test "a number of pages that was typed before the start doesn't stop a change in the break" {
   play(() => {
     ann = begun().ann

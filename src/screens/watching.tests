@@ -1,7 +1,8 @@
 // What everyone sees of the case, the queue, the page and the standings.
 import test_tabs { BrowserTab, css }
 import server/scenarios { becomes_true, wait }
-import ../../share/plan { small_plan }
+import ../../share/plan { Plan, small_plan }
+import ../../share/setup { PageCount }
 import ../account { joined }
 import ../main { play }
 import ../press { Table, gathered, long_line, quoin_line, started }
@@ -166,7 +167,8 @@ test "the longest names don't make any screen wider than a phone" {
   play(() => {
     name = "w".repeat(60)
     host = joined(name)
-    id = host.send(Server.shops.open(small_plan(name)))
+    page_count: PageCount = each(1, 2)  // With two, it ends in a break.
+    id = host.send(Server.shops.open(Plan { ..small_plan(name), page_count }))
     (shop, invitation) = ("/shops/{id}", "/join/{code_of(host, id)}")
     tab = host.open_tab("/")
     tab.resize(390, 800)
