@@ -59,7 +59,7 @@ The match
 - Two printers may have the same name.
 - A match is being prepared until the host starts its first page. A page takes lines until it's full or the host calls time, and it's finished when the last of them is printed. After the last page the match is over, and after any other there's a break.
 - Each page begins with a full case and no used words, and numbers its lines from 1.
-- In a break, the host may change the setup for the pages to come, start the next page, or end the match after being asked. They may rename the shop then too, so each page of a longer match is headed by its number, and not by the name.
+- In a break, the host may change the setup for the pages to come, start the next page, or end the match after being asked. That question goes if the break ends meanwhile. They may rename the shop then too, so each page of a longer match is headed by its number, and not by the name.
 - Starting the latest page again, or calling time on it again or once it's finished, changes nothing and isn't an error. A request for any other page is refused, and so is one to end the match in an earlier break.
 - If the lines are shared out, a page's share is its lines divided by the number seated as it starts, rounded down, and at least 1. The host counts, whether or not they play. A latecomer gets the same share.
 - A printer's waiting and printed lines on the page count toward their share, even if they leave and come back.
@@ -91,5 +91,6 @@ The match
 - People can join until the match is over. Someone who leaves or is removed keeps their lines and their points, but once it's over they can't come back to see them.
 - Removing someone changes the shop's code, so that they can't come straight back. If they leave while the host is being asked, the question stays up, and agreeing still changes it.
 - Wherever the code is shown, the host has a "New code" button, which asks first. It changes nothing but the code, and everyone seated sees the new one without a reload.
+- Finished pages are shown under the one in play, and in order during a break and in the results.
 - A shop can be deleted before its first page starts, and then not until the match is over.
 - Someone who hosts 200 shops, counting finished ones, has to delete one before they open another. They can join any number.
