@@ -70,7 +70,7 @@ These rest on Stet's store, which makes one change at a time, and on its sign-in
 
 ## What's only tested
 - Whole matches through the server, with drawn moves, pauses and setups, against a plain model of the rules (src/model.tests). The model doesn't change its setup in a break, which has tests of its own.
-- Races. Any three drawn calls at once, and thirteen chosen races sent in each order, have to come out as they would one at a time (src/races.tests). These are samples of the ways that the server's tasks can interleave.
+- Races. Any three drawn calls at once, and fourteen chosen races sent in each order, have to come out as they would one at a time (src/races.tests). These are samples of the ways that the server's tasks can interleave.
 - Lost replies, crashes and restarts.
 - That no other mutation hands out a seat without the code, since the rules can't see a call's arguments, and that no mutation's reply gives a shop away to an outsider.
 - That opening, changing, leaving and deleting a shop, and removing someone from it, work when they should, and the wording of each refusal.

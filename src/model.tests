@@ -89,6 +89,11 @@ fn Model.reasons_against_going_on(self) -> List<Text> {
     + reason_if(@stage() is :over, "The match is over.")
 }
 
+pub fn Model.share_and_rest(self, person: Person) -> (Int, Int)? {
+  if not @setup.is_shared or not @is_started { return none }
+  (@share, max(@share - (@printed + @waiting).count(line => line.by == person.name), 0))
+}
+
 fn Model.has_had_share(self, person: Person) -> Bool {
   (@printed + @waiting).count(line => line.by == person.name) >= @share
 }

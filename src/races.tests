@@ -61,12 +61,13 @@ table Race           | before: List<Turn>     | turns: List<Turn> {
   against_a_new_code | [leaving(:bo)]         | [replacing_code, joining(:bo), starting]
   against_the_finish | one_line_without_cy    | [calling_time, printing, joining(:cy)]
   for_the_share      | all_shares_but_cys     | [long(:bo, 0), leaving(:cy), joining(:cy)]
+  for_a_larger_share | []                     | [leaving(:bo), starting, joining(:bo)]
   against_a_new_page | first_page_closed      | [printing, turning, on_page_two(quoin(:bo))]
   against_the_end    | first_page_done        | [turning, ending_match, deleting]
 }
 
 fn Race.first_model(self) -> Model {
-  if self is :for_the_share | :against_a_new_page | :against_the_end {
+  if self is :for_the_share | :for_a_larger_share | :against_a_new_page | :against_the_end {
     small_match()
   } else {
     Model {}

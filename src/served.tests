@@ -86,6 +86,7 @@ pub fn explains_view(model: Model, viewer: Person, view: ShopView?) -> Bool {
     and shop.stage == model.stage()
     and shop.page == model.page()
     and shop.earlier.map(page => page.lines.map(as_model_line)) == model.earlier
+    and shop.share.map(share => (share.lines, share.left)) == model.share_and_rest(viewer)
     and shop.in_case == model.case_after([])
     and shop.printed.map(as_model_line) == model.printed
     and shop.waiting.map(as_model_line) == model.waiting
