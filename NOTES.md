@@ -1,7 +1,7 @@
 # Notes
 
 ## Open questions
-None.
+- Should a host be able to cut a supply below what the waiting lines hold? The ticket allows any supply from 0 to 99, and has the case lose the difference at once. But those pieces aren't in the case, so that would break rule 1, 3 or 7. For now it's refused, and the host is told how many are held. They can print those lines, and then cut it.
 
 ## Rules that always hold
 The type
@@ -16,13 +16,13 @@ The lines
 6. A line has only words from the host's list.
 7. Lines are printed one at a time and oldest first, and once accepted, a line is never changed or taken back.
 8. A line is accepted only for the points that its printer was shown.
-9. A page's words, widths, supply and share can't change once it has started. Nor can the number of pages, once the first has.
+9. A page's setup and share can't change once it has started, apart from its supply (rules 21 and 22). Nor can the number of pages, once the first has.
 
 The people
 
 10. Only the people in a shop can see it, or its invitation code. That goes for the site's admins too.
 11. Only the people in a shop can set lines there, and only in their own name.
-12. Only the host can change the setup, start a page, call time, end the match, replace the code, remove someone else or delete the shop. Nobody but the host prints a line that has waited less than five minutes. From then on, anyone in the shop may print it in its turn.
+12. Only the host can change the setup or a supply, start a page, call time, end the match, replace the code, remove someone else or delete the shop. Nobody but the host prints a line that has waited less than five minutes. From then on, anyone in the shop may print it in its turn.
 
 The word list
 
@@ -44,6 +44,11 @@ The match
 19. No line, print, start or call of time that was meant for one page takes effect on another.
 20. On a page that's shared out, nobody gets a line beyond their share while someone seated is short of theirs, unless the page has gone five minutes without a new line.
 
+The supply
+
+21. A change in the case takes effect only on the page that it was meant for, while that page is taking lines.
+22. Changing one letter's supply changes no other letter, and nobody's points.
+
 ## Who may do what
 | Who | May |
 |-|-|
@@ -59,6 +64,9 @@ The match
 - Two printers may have the same name.
 - A match is being prepared until the host starts its first page. A page takes lines until it's full or the host calls time, and it's finished when the last of them is printed. After the last page the match is over, and after any other there's a break.
 - Each page begins with a full case and no used words, and numbers its lines from 1.
+- While a page is taking lines, the host may pick a letter in the case and give it a new supply, from what the waiting lines hold of it up to 99. The case gains or loses the difference at once. The new supply carries on to the pages to come, and to "Open a shop like this".
+- Giving a letter the supply that it has changes nothing, and isn't an error while the page is taking lines. The form for a supply goes when the page stops taking them.
+- Everyone who has the shop open gets a notice of each change in the case, even one that's undone at once. A tab that was hidden or offline gets them when it's back, up to the latest 100, and each that's from an earlier page says so. Opening or reloading a shop shows none, and nor does a change in the setup form.
 - In a break, the host may change the setup for the pages to come, start the next page, or end the match after being asked. That question goes if the break ends meanwhile. They may rename the shop then too, so each page of a longer match is headed by its number, and not by the name.
 - Starting the latest page again, or calling time on it again or once it's finished, changes nothing and isn't an error. A request for any other page is refused, and so is one to end the match in an earlier break.
 - If the lines are shared out, a page's share is its lines divided by the number seated as it starts, rounded down, and at least 1. The host counts, whether or not they play. A latecomer gets the same share.
