@@ -55,6 +55,7 @@ test "nobody outside a shop can tell what's set there, even an admin" with scena
       play_alone(mal)
       _ = mal.post_call(quad_line(id))
       _ = mal.post_call(Server.press.print(id, 1, 1))
+      _ = mal.post_call(Server.press.change_supply(id, 1, 16, 0))
       _ = mal.post_call(Server.press.end_match(id, 1))
       _ = mal.post_call(Server.press.may_print(id, 1, 1))
       _ = invited("di")  // so that the test learns how to call reset.set_password
@@ -68,6 +69,7 @@ fn play_alone(host: TestClient) {
   id = host.send(Server.shops.open(Plan { ..small_plan(), page_count: 2 }))
   host.send(Server.press.start(id, 1))
   host.send(quad_line(id))
+  host.send(Server.press.change_supply(id, 1, 0, 5))
   host.send(Server.press.print(id, 1, 1))
   host.send(Server.press.call_time(id, 1))
   host.send(Server.press.end_match(id, 1))

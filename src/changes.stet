@@ -101,10 +101,29 @@ fn only_adds_lines_by(user_id: Str, was: Game, now: Game) -> Bool {
 fn moves_on(was: Game, now: Game) -> Bool {
   not was.is_started
     or (now.is_started
-      and now.setup == was.setup
+      and differ_only_in_supply(was.setup, now.setup)
       and now.share == was.share
       and now.printed >= was.printed
       and (now.is_time_called or not was.is_time_called))
+}
+
+fn differ_only_in_supply(was: Setup, now: Setup) -> Bool {
+  now == Setup { ..was, sorts: now.sorts }
+    and every letter in 0..letter_count { now.sorts[letter].width == was.sorts[letter].width }
+}
+
+fn changes_one_supply_in_time(was: Game, now: Game) -> Bool {
+  if not was.is_started or now.setup.sorts == was.setup.sorts { return true }
+  not now.is_time_called
+    and was.lines.size < was.setup.page_length
+    and now.lines == was.lines
+    and now.printed == was.printed
+    and every one in 0..letter_count {
+      every other in 0..one {
+        now.setup.sorts[one] == was.setup.sorts[one]
+          or now.setup.sorts[other] == was.setup.sorts[other]
+      }
+    }
 }
 
 fn prints_one_at_most(was: Game, now: Game) -> Bool {

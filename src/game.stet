@@ -2,9 +2,9 @@
 // change a Game, and it doesn't know who may ask for what, which is left to access.stet.
 import server/backend { Now }
 import server/store
-import ../share/letters { Word, letter_count, needed, occurrences }
+import ../share/letters { Letter, Word, letter_count, needed, occurrences }
 import ../share/scoring { Score }
-import ../share/setup { Setup }
+import ../share/setup { Setup, Supply }
 import ../share/spacing { can_be_even, can_fill, is_justified, is_level, is_wider_first }
 import ../share/stage { Stage }
 import ../share/type_case { Counts, Shortage }
@@ -63,7 +63,7 @@ pub type Game {
 // A saved game is tested against those claims as it's read back.
 pub Game is store.Row
 
-spec fn held(lines: [Line], letter: Int) -> Int {
+pub spec fn held(lines: [Line], letter: Int) -> Int {
   lines.sum(line => occurrences(line.words, letter))
 }
 
@@ -124,6 +124,8 @@ pub type Refusal =
   | out_of_sorts(shortages: List<Shortage>)
   | worth(points: Int)
   | not_next
+  | supply_fixed
+  | still_held(letter: Letter, pieces: Int)
   | other_page(latest: Int)
   | page_unfinished
   | page_count_fixed
@@ -181,6 +183,39 @@ pub fn Game.change_setup(edit self, setup: Setup) {
 
   if @is_started { fail Refusal.already_started }
   self = Game(setup)
+}
+
+// The case gains or loses the difference. It can't lose pieces that a waiting line holds.
+pub fn Game.change_supply(edit self, letter: Letter, supply: Supply) {
+  claim succeeds == old (@stage() is :playing and supply >= held(@lines[@printed..], letter))
+  claim if fails {
+    identical(self, old self)
+  } else {
+    is_resupplied(old self, self, letter, supply)
+  }
+
+  claim if fails Refusal.still_held(_, told) { told == held(@lines[@printed..], letter) }
+
+  if @stage() is not :playing { fail Refusal.supply_fixed }
+  pieces = @setup.sorts[letter].supply - @in_case[letter]
+  if supply < pieces { fail Refusal.still_held(letter, pieces) }
+  @setup.sorts[letter].supply = supply
+  @in_case[letter] = supply - pieces
+}
+
+// Whether the letter has this supply, the case has the difference, and all else is as it was.
+pub spec fn is_resupplied(was: Game, now: Game, letter: Letter, supply: Supply) -> Bool {
+  (old_sort, new_sort) = (was.setup.sorts[letter], now.setup.sorts[letter])
+  identical(now, Game { ..was, setup: now.setup, in_case: now.in_case })
+    and now.setup == Setup { ..was.setup, sorts: now.setup.sorts }
+    and new_sort.width == old_sort.width
+    and new_sort.supply == supply
+    and now.in_case[letter] - was.in_case[letter] == supply - old_sort.supply
+    and every other in 0..letter_count {
+      other == letter
+        or (now.setup.sorts[other] == was.setup.sorts[other]
+          and now.in_case[other] == was.in_case[other])
+    }
 }
 
 // `seated` is how many people are in the shop. Starting again doesn't change the share.

@@ -3,10 +3,11 @@
 // A server that refused everything would keep State.rules, so the claims say when each one works.
 import calls { CallError }
 import server/backend { Now, User }
-import ../share/letters { Word }
+import ../share/letters { Letter, Word }
+import ../share/setup { Supply }
 import ../share/type_case
 import ./access
-import ./game { Game, Refusal }
+import ./game { Game, Refusal, held, is_resupplied }
 import ./shop { Shop }
 import ./state { State }
 
@@ -120,6 +121,36 @@ export query may_print(user: User, db: State, now: Now, id: Text, page: Int, num
 // Tells a printer's page when their share stops holding them back, whatever its own clock says.
 export query has_come(_user: User, now: Now, time: Moment) -> Bool { now >= time }
 
+// It takes the new number, and not the difference, so sending it twice does no more than once.
+export mutation change_supply(
+  user: User,
+  edit db: State,
+  id: Text,
+  page: Int,
+  letter: Letter,
+  supply: Supply,
+) {
+  claim if game_in(old db, id) is some(game) {
+    succeeds
+      == (hosts(old db, user, id)
+        and is_at(old db, id, page)
+        and game.stage() is :playing
+        and supply >= held(game.lines[game.printed..], letter))
+  }
+
+  claim if succeeds { changes_only_shop(old db, db, id) }
+  claim if succeeds {
+    (old db).shop_at(id) is some(was)
+      and db.shop_at(id) is some(now)
+      and identical(now, Shop { ..was, game: now.game })
+      and is_resupplied(was.game, now.game, letter, supply)
+  }
+
+  var shop = shop_on(db, user, id, page, :run)
+  shop.game.change_supply(letter, supply) catch refusal { fail explain(refusal) }
+  db.save_shop(id, shop)
+}
+
 export mutation call_time(user: User, edit db: State, id: Text, page: Int) {
   claim if game_in(old db, id) is some(game) {
     succeeds == (hosts(old db, user, id) and is_at(old db, id, page) and game.is_started)
@@ -219,6 +250,8 @@ pub fn explain(refusal: Refusal) -> CallError {
     :out_of_sorts(missing) => "Out of sorts! Your line needs {type_case.describe(missing)} than the case has now, so it took no letters."
     :worth(points) => "A word in your line has just been used, so the line is now worth {points.with_noun("point", "points")}. Send it again if you still want to."
     :not_next => "That line isn't next in the queue. It may have just been printed."
+    :supply_fixed => "The case can only be changed while the page is taking lines."
+    :still_held(letter, pieces) => "The queue holds {pieces.with_noun("piece", "pieces")} of {letters.name(letter)}, so its supply can't be less than {pieces}. Print those lines first."
     :other_page(latest) => "That was meant for another page. This shop is at page {latest}."
     :page_unfinished => "This page has to be closed and printed first."
     :page_count_fixed => "The number of pages is fixed once the first has started."

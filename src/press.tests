@@ -97,6 +97,7 @@ test "a move that names another page is refused, and changes nothing" with scena
         Server.press.start(id, page),
         Server.press.set_line(id, page, ["quoin", "ink", "mat"], 64),
         Server.press.print(id, page, 1),
+        Server.press.change_supply(id, page, 0, 5),
         Server.press.call_time(id, page),
       ] {
         expect ann.send(call) fails e

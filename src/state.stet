@@ -6,6 +6,8 @@ import server/members
 import server/private_rows { Private }
 import server/saved_state
 import server/store
+import ../share/letters { letter_count }
+import ../share/setup { Setup }
 import ./codes
 import ./game { Game }
 import ./roles { Role }
@@ -133,10 +135,16 @@ pub State is saved_state.Stored {
     proved require kept_lines
 
     kept_order = tx.keeps_rule(
-      "a page that has started keeps its setup and its share, and never goes back",
+      "a page that has started keeps its share and its setup, apart from the supply, and never goes back",
       all_page_edits(before, after, (_, was, now) => moves_on(was, now)),
     )
     proved require kept_order
+
+    kept_supply = tx.keeps_rule(
+      "a started page's supply changes by itself, one letter at a time, and only while it's in play",
+      all_page_edits(before, after, (_, was, now) => changes_one_supply_in_time(was, now)),
+    )
+    proved require kept_supply
 
     kept_queue = tx.keeps_rule(
       "lines are printed one at a time, and only from the queue",

@@ -1,6 +1,7 @@
 // These tests break each rule in `State.rules` on purpose. The mutations never do, so nothing else
 // would notice if a rule were weakened or removed.
 
+import ../share/letters { Letter }
 import ../share/setup { Setup, Sort, small_setup }
 
 // Ann hosts the shop "s", and Bo is a printer there.
@@ -169,7 +170,10 @@ test "a line is set in its printer's own name, and never changes" {
   expect not may_save("ann", game_with(["bo"]))
 }
 
-test "a page that has started keeps its setup and its share, and never goes back" {
+test "a page that has started keeps its share and its setup, apart from the supply, and never goes back" {
+  var narrower = small_setup()
+  narrower.sorts[25].width = 1
+  expect not may_save("ann", game_with(["bo", "bo"], setup: narrower))
   expect rule_against("ann", shared_among(2), shared_among(1)) is not none
 
   expect not may_save("ann", game_with(["bo", "bo"], setup: Setup {
@@ -180,6 +184,32 @@ test "a page that has started keeps its setup and its share, and never goes back
   expect not may_save("ann", game_with(["bo", "bo"]), printed: 0)
   expect rule_against("ann", with_time_called(sample_game()), sample_game()) is not none
   expect rule_against("ann", game_with([]), Game(small_setup())) is not none
+}
+
+fn with_supply(letter: Letter, take game: Game) -> Game {
+  game.change_supply(letter, 20)
+  game
+}
+
+test "a started page's supply changes by itself, one letter at a time, and only while it's in play" {
+  rule =
+    "a started page's supply changes by itself, one letter at a time, and only while it's in play"
+  (was, now) = (sample_game(), with_supply(0, sample_game()))
+  expect rule_against("ann", was, now) is none
+  expect rule_against("bo", was, now)
+    == "all that a printer can do to a shop is set and print lines"
+  for more in [with_supply(25, now), with_printed(2, now), with_time_called(now)] {
+    expect rule_against("ann", was, more) == rule
+  }
+
+  expect rule_against("ann", game_with([]), with_supply(0, game_with(["ann"]))) == rule
+  expect rule_against("ann", with_time_called(was), with_time_called(now)) == rule
+
+  short = Setup { ..small_setup(), page_length: 1 }
+  var richer = copy short
+  richer.sorts[0].supply = 20
+  expect rule_against("ann", game_with(["bo"], setup: short), game_with(["bo"], setup: richer))
+    == rule
 }
 
 test "lines are printed one at a time, and only from the queue" {
