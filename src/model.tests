@@ -1,8 +1,8 @@
 // A shop as NOTES.md describes it, written as plainly as can be. It calls none of the app's sums,
 // so that a mistake can't be in both. Ann hosts.
 import random
-import ../share/letters { Word }
-import ../share/setup { Setup, Sort, small_setup }
+import ../share/letters { Letter, Word }
+import ../share/setup { Setup, Sort, Supply, small_setup }
 import ../share/stage { Stage }
 
 pub type Person = ann | bo | cy
@@ -16,6 +16,7 @@ pub type Move =
   | start
   | set_line(words: List<Word>, points: Int)
   | print(number: Int)
+  | change_supply(letter: Letter, supply: Supply)
   | call_time
   | end_match
   | delete
@@ -66,7 +67,12 @@ pub fn Model.reasons_against(self, turn: Turn) -> List<Text> {
   }
 
   if turn.move is :start and turn.page == @page() + 1 { return @reasons_against_going_on() }
-  if turn.move is :start | :set_line(_, _) | :print(_) | :call_time | :end_match
+  if turn.move is :start
+        | :set_line(_, _)
+        | :print(_)
+        | :change_supply(_, _)
+        | :call_time
+        | :end_match
       and turn.page != @page() {
     return ["another page"]
   }
@@ -77,6 +83,10 @@ pub fn Model.reasons_against(self, turn: Turn) -> List<Text> {
     :remove(person) => reason_if(person is :ann, "A host can't leave")
     :set_line(words, points) => @reasons_against_line(turn.by, words, points)
     :print(number) => @reasons_against_printing(turn.by, number)
+    :change_supply(letter, supply) => reason_if(
+      stage is not :playing,
+      "while the page is taking lines",
+    ) + reason_if(@waiting_pieces(letter) > supply, "The queue holds")
     :call_time => reason_if(stage is :preparing, "hasn't started")
     :end_match => @reasons_against_going_on()
     :delete => reason_if(stage is not :preparing | :over, "under way")
@@ -157,6 +167,7 @@ pub fn Model.take_turn(edit self, turn: Turn) {
       @printed.push(@waiting.remove(0))
       _ = @minutes_waited.remove(0)
     }
+    :change_supply(letter, supply) => @setup.sorts[letter].supply = supply
     :call_time => @is_time_called = true
     :end_match => @is_ended = true
     :delete => @seated.clear()
@@ -186,6 +197,10 @@ pub fn Model.case_after(self, words: [Word]) -> List<Int> {
   }
 
   left
+}
+
+fn Model.waiting_pieces(self, letter: Letter) -> Int {
+  @waiting.flat_map(line => line.words).join("").bytes.count(byte => byte - 'a' == letter)
 }
 
 // Starts with the narrowest spaces, and widens each in turn until the line is full or none can
@@ -276,7 +291,7 @@ fn Model.draw_move(self, edit rng: random.Rng) -> Turn {
     return Turn { by: host, move: if rng.below(6) == 0 { :end_match } else { :start } }
   }
 
-  match rng.below(36) {
+  match rng.below(40) {
     0 => Turn { by: host, move: :call_time }
     1 => Turn { by: host, move: :delete }
     2 => Turn { by: host, move: :start }
@@ -287,11 +302,25 @@ fn Model.draw_move(self, edit rng: random.Rng) -> Turn {
     14..=18 => Turn { by: anyone, move: :print(@printed.size + 1 + slip) }
     19 => Turn { by: host, move: :replace_code }
     20 => Turn { by: host, move: :end_match }
+    21..=24 => Turn { by: host, move: @draw_supply(edit rng) }
     else => {
       words = @draw_line(edit rng)
       Turn { by: anyone, move: :set_line(words, @points(words) + slip) }
     }
   }
+}
+
+// It's for a letter that the words use, and half the time within one of what the queue holds.
+pub fn Model.draw_supply(self, edit rng: random.Rng) -> Move {
+  text = @setup.words.join("")
+  letter = Letter(text[rng.below(text.size)] - 'a')
+  supply = if rng.below(2) == 0 {
+    max(@waiting_pieces(letter) + rng.below(3) - 1, 0)
+  } else {
+    rng.below(12)
+  }
+
+  :change_supply(letter, Supply(supply))
 }
 
 // How many minutes go by before a turn.
@@ -339,12 +368,15 @@ test "drawn games end in both ways, with ties, and meet every refusal" {
       seen.add(if model.printed.size == 4 { "full" } else { "time" })
     }
 
+    if model.page() > 1 and model.setup.sorts != small_setup().sorts { seen.add("new supply") }
     if model.is_ended { seen.add("ended") }
     if model.page() == 3 and model.stage() is :over { seen.add("last page") }
     if model.rows().count(row => row.place == 2) == 2 { seen.add("tie") }
   }
 
   expect seen.has("full") and seen.has("time") and seen.has("tie") and seen.has("printer prints")
-  expect ["ended", "last page", "all had theirs", "quiet"].all(event => seen.has(event))
-  expect seen.size == 8 + 20  // The model has 20 reasons to refuse.
+  expect ["ended", "last page", "all had theirs", "quiet", "new supply"].all(
+    event => seen.has(event)
+  )
+  expect seen.size == 9 + 22  // The model has 22 reasons to refuse.
 }

@@ -1,11 +1,13 @@
 // Calls that are made at the same time have to come out as they would one after another.
 import random
 import server/scenarios { Reply }
+import ../share/setup { Supply }
 import ./main { play }
 import ./model { Model, Person, Turn, draw_pause, small_match }
 import ./press { Lags, at_once }
 import ./served { everyone, explains_reply, explains_view, open_shop, pass_minutes, take_turn }
 import ./shop_view { ShopView }
+import ./supplies { q }
 
 with scenarios
 
@@ -52,6 +54,9 @@ test "whatever three calls race, some order of them explains all that happens" (
 table Race           | before: List<Turn>     | turns: List<Turn> {
   for_the_only_q     | [starting]             | [quoin(:ann), quoin(:bo), quad(:cy)]
   for_a_freed_q      | [starting, quoin(:bo)] | [printing, quad(:bo), quad(:cy)]
+  for_an_added_q     | [starting, quoin(:bo)] | [supplying_q(2), quad(:bo), quad(:cy)]
+  against_a_cut      | [starting]             | [supplying_q(0), quoin(:bo), printing]
+  for_a_late_supply  | [starting]             | [supplying_q(3), calling_time, turning]
   for_a_new_word     | [starting]             | [types(:ann), types(:bo), types(:cy)]
   for_the_allowance  | [starting, long(:bo)]  | [printing, types(:bo), quoin(:bo)]
   for_the_last_line  | all_but_one_line       | [types(:ann), types(:cy), calling_time]
@@ -67,7 +72,8 @@ table Race           | before: List<Turn>     | turns: List<Turn> {
 }
 
 fn Race.first_model(self) -> Model {
-  if self is :for_the_share | :for_a_larger_share | :against_a_new_page | :against_the_end {
+  if self is :for_the_share | :for_a_larger_share | :against_a_new_page | :against_the_end
+      | :for_a_late_supply {
     small_match()
   } else {
     Model {}
@@ -89,6 +95,7 @@ const first_page_closed: List<Turn> = [starting, long(:bo), calling_time]
 const first_page_done: List<Turn> = [starting, calling_time]
 
 fn on_page_two(turn: Turn) -> Turn { Turn { ..turn, page: 2 } }
+fn supplying_q(supply: Supply) -> Turn { Turn { by: :ann, move: :change_supply(q, supply) } }
 fn joining(by: Person) -> Turn { Turn { by, move: :join(0) } }
 fn leaving(by: Person) -> Turn { Turn { by, move: :leave } }
 fn quoin(by: Person) -> Turn { Turn { by, move: :set_line(["quoin", "ink", "mat"], 64) } }

@@ -46,6 +46,8 @@ pub fn Served.post(self, turn: Turn) -> Reply {
     :set_line(words, points) =>
       client.post_call(Server.press.set_line(@id, turn.page, words, points))
     :print(number) => client.post_call(Server.press.print(@id, turn.page, number))
+    :change_supply(letter, supply) =>
+      client.post_call(Server.press.change_supply(@id, turn.page, letter, supply))
     :call_time => client.post_call(Server.press.call_time(@id, turn.page))
     :end_match => client.post_call(Server.press.end_match(@id, turn.page))
     :delete => client.post_call(Server.shops.delete(@id))
@@ -87,6 +89,7 @@ pub fn explains_view(model: Model, viewer: Person, view: ShopView?) -> Bool {
     and shop.page == model.page()
     and shop.earlier.map(page => page.lines.map(as_model_line)) == model.earlier
     and shop.share.map(share => (share.lines, share.left)) == model.share_and_rest(viewer)
+    and shop.setup.sorts == model.setup.sorts
     and shop.in_case == model.case_after([])
     and shop.printed.map(as_model_line) == model.printed
     and shop.waiting.map(as_model_line) == model.waiting

@@ -22,7 +22,8 @@ test "the page offers to send just the drawn lines that the server takes, for th
       if model.stage() is not :playing { break }
       words = compose(tab, model.draw_line(edit rng))
 
-      // A rival's line or the press may change things while the words are in the stick.
+      // A rival's line, the press or a new supply may change things while the words are in the
+      // stick.
       rival_words = model.draw_line(edit rng)
       take_turn(
         edit shop,
@@ -33,6 +34,10 @@ test "the page offers to send just the drawn lines that the server takes, for th
           Turn { by: :cy, move: :set_line(rival_words, model.points(rival_words)) }
         },
       )
+
+      if rng.below(2) == 0 {
+        take_turn(edit shop, edit model, Turn { by: :ann, move: model.draw_supply(edit rng) })
+      }
 
       pass_minutes(edit model, draw_pause(edit rng))
       wait(3s)
