@@ -251,7 +251,7 @@ pub fn explain(refusal: Refusal) -> CallError {
     :worth(points) => "A word in your line has just been used, so the line is now worth {points.with_noun("point", "points")}. Send it again if you still want to."
     :not_next => "That line isn't next in the queue. It may have just been printed."
     :supply_fixed => "The case can only be changed while the page is taking lines."
-    :still_held(letter, pieces) => "The queue holds {pieces.with_noun("piece", "pieces")} of {letters.name(letter)}, so its supply can't be less than {pieces}. Print those lines first."
+    :still_held(letter, pieces) => "The queue holds {pieces.with_noun("piece", "pieces")} of {letters.name(letter)}, so its supply can't be less than {pieces}. Print from the queue first."
     :other_page(latest) => "That was meant for another page. This shop is at page {latest}."
     :page_unfinished => "This page has to be closed and printed first."
     :page_count_fixed => "The number of pages is fixed once the first has started."

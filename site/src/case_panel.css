@@ -24,6 +24,7 @@
 .compartment[data-stock=short] { --metal: #f0a92e; --bare: #ffe6a8 }
 .compartment[data-stock=out] { --bare: #9c2a15; color: #fff }
 .compartment[data-stock=never_cast] { --bare: #55371c; color: #cdb190 }
+.compartment[role=button] { cursor: pointer }
 .compartment:focus-visible { z-index: 1; outline: 3px solid #1f4e8c; outline-offset: -1px; box-shadow: 0 0 0 4px #fff }
 .compartment b { font: 1.45rem/1.15 var(--font-type) }
 .left { font-size: 0.7rem; font-variant-numeric: tabular-nums }

@@ -1,13 +1,19 @@
 // The shared case, with a compartment for each letter.
+import widgets/dialog
 import widgets/list_keys
 import ../../share/letters { Letter, Word, alphabet, letter_count, needed }
+import ../../share/setup { Supply }
 import ../../share/type_case { Stock }
+import ../../src/press
 import ../../src/shop_view { ShopView }
+import ./layout { Field }
 
 // `line` is what this printer is composing, which has no letters until it's accepted.
 pub view CasePanel(shop: ShopView, line: [Word], has_shortages: Bool = true) {
   // The case is one stop for Tab, and the arrows move through it, so that the queue stays near.
   var current: Letter = 0
+  var picked: Letter? = none
+  live may_change = shop.may_run and shop.stage is :playing
 
   <section class="panel" aria-label="The case">
     <header>
@@ -18,8 +24,16 @@ pub view CasePanel(shop: ShopView, line: [Word], has_shortages: Bool = true) {
     </header>
     <ul
       class="case"
+      role={if @may_change { "toolbar" }}
+      aria-label={if @may_change { "Change a letter's supply" }}
       on.keydown={
         if event.alt or event.meta { return }  // With an arrow, these mean Back and Forward.
+        if @may_change and event.key is "Enter" | " " {
+          event.prevent_default()
+          @picked = @current
+          return
+        }
+
         move = list_keys.move_for(event.key, :row) else return
         next = list_keys.item_after(move, @current, letter_count, :wrap, _ => true) else return
         event.prevent_default()
@@ -33,15 +47,49 @@ pub view CasePanel(shop: ShopView, line: [Word], has_shortages: Bool = true) {
           wanted={needed(line, letter)}
           id="compartment-{letter}"
           tabindex={if letter == @current { 0 } else { -1 }}
+          role={if @may_change { "button" }}
           on.focus={@current = letter}
+          on.click={if @may_change { @picked = letter }}
         />
       }
     </ul>
     if has_shortages { <Shortages shop={shop}/> }
     if shop.stage is :playing {
-      <small class="muted">"A number in a corner is how many your line needs."</small>
+      <small class="muted">
+        "A number in a corner is how many your line needs."
+        if @may_change { " Pick a letter to change its supply." }
+      </small>
     }
   </section>
+  if @may_change and @picked is some(letter) {
+    <SupplyDialog key={letter} shop={shop} letter={letter} on.close={@picked = none}/>
+  }
+}
+
+view SupplyDialog(shop: ShopView, letter: Letter, on.close) {
+  live title = "The supply of {letters.name(letter)}"
+  live present = shop.setup.sorts[letter].supply
+
+  fn save(supply: Supply) {
+    await Server.press.change_supply(shop.id, shop.page, letter, supply)
+    on.close()
+  }
+
+  <dialog.Dialog aria-label={@title} on.close={on.close()}>
+    <form data-never-store="" on.submit={await save(form)}>
+      <hgroup>
+        <h2>{@title}</h2>
+        <p>
+          "It's {@present} now, with {shop.in_case[letter]} in the case. Everyone is told of a change."
+        </p>
+      </hgroup>
+      <Field label="New supply" name="supply" inputmode="numeric" autocomplete="off" autofocus/>
+      <footer>
+        <button class="primary">"Change the supply"</button>
+        <button type="button" on.click={on.close()}>"Cancel"</button>
+      </footer>
+    </form>
+  </dialog.Dialog>
 }
 
 pub view Shortages(shop: ShopView) {

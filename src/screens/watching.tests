@@ -11,7 +11,7 @@ import ../shops
 
 with scenarios, test_tabs
 
-fn compartment(name: Str) -> Text { css(".compartment[aria-label^='{name},']") }
+pub fn compartment(name: Str) -> Text { css(".compartment[aria-label^='{name},']") }
 
 fn each_attribute(tab: BrowserTab, selector: Str, name: Str) -> List<Text> {
   count = tab.count(css(selector))
