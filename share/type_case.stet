@@ -1,11 +1,14 @@
 // Reading a type case, which is a count of each letter that's free to use.
 import ./letters { Letter, Word, alphabet, letter_count, needed, occurrences }
-import ./setup { Setup }
+import ./setup { Setup, Supply }
 import ./wording
 
 pub type Counts = List<Int> where it.size == letter_count
 
 pub data Shortage { letter: Letter, wanted: Int, left: Int }
+
+// A change that the host made in the case. `number` counts a shop's changes, from 1.
+pub data SupplyChange { number: Int, page: Int, letter: Letter, was: Supply, now: Supply }
 
 pub fn full(setup: Setup) -> Counts { setup.sorts.map(sort => Int(sort.supply)) }
 

@@ -76,6 +76,7 @@ fn differ_only_in_lines(was: Shop, now: Shop) -> Bool {
     and was.page_count == now.page_count
     and was.next_setup == now.next_setup
     and was.is_ended_early == now.is_ended_early
+    and was.supply_changes == now.supply_changes
     and was.game.setup == now.game.setup
     and was.game.is_started == now.game.is_started
     and was.game.is_time_called == now.game.is_time_called

@@ -5,7 +5,7 @@ import calls { CallError }
 import server/backend { Now, User }
 import ../share/letters { Letter, Word }
 import ../share/setup { Supply }
-import ../share/type_case
+import ../share/type_case { SupplyChange }
 import ./access
 import ./game { Game, Refusal, held, is_resupplied }
 import ./shop { Shop }
@@ -142,12 +142,13 @@ export mutation change_supply(
   claim if succeeds {
     (old db).shop_at(id) is some(was)
       and db.shop_at(id) is some(now)
-      and identical(now, Shop { ..was, game: now.game })
+      and identical(now, Shop { ..was, game: now.game, supply_changes: now.supply_changes })
       and is_resupplied(was.game, now.game, letter, supply)
+      and is_recorded(was, now, page, letter)
   }
 
   var shop = shop_on(db, user, id, page, :run)
-  shop.game.change_supply(letter, supply) catch refusal { fail explain(refusal) }
+  shop.change_supply(letter, supply) catch refusal { fail explain(refusal) }
   db.save_shop(id, shop)
 }
 
@@ -218,6 +219,16 @@ spec fn changes_only_game(before: State, after: State, id: Str) -> Bool {
     and identical(now, Shop { ..was, game: now.game })
     and now.game.setup == was.game.setup
     and (now.game.share == was.game.share or not was.game.is_started)
+}
+
+// A supply that changed has a new record for its notice, and one that didn't has none.
+spec fn is_recorded(was: Shop, now: Shop, page: Int, letter: Letter) -> Bool {
+  (old_supply, new_supply) =
+    (was.game.setup.sorts[letter].supply, now.game.setup.sorts[letter].supply)
+  if old_supply == new_supply { return now.supply_changes == was.supply_changes }
+  now.supply_changes.last() is some(change)
+    and change.number == (was.supply_changes.last()?.number else 0) + 1
+    and change == SupplyChange { ..change, page, letter, was: old_supply, now: new_supply }
 }
 
 spec fn hosts(db: State, user: User, id: Str) -> Bool { db.seats.row((id, user.id)) == some(:host) }

@@ -1,7 +1,9 @@
 // A shop is one match, and the place where its printers meet. Each of its pages is a Game.
+import ../share/letters { Letter }
 import ../share/plan { Title }
-import ../share/setup { PageCount, Setup }
+import ../share/setup { PageCount, Setup, Supply }
 import ../share/stage { Stage }
+import ../share/type_case { SupplyChange }
 import ./game { Game, Refusal }
 
 pub data Shop {
@@ -12,7 +14,11 @@ pub data Shop {
   game: Game,                 // the latest page to have started, or else the first
   next_setup: Setup? = none,  // if the host has changed it in this break
   is_ended_early: Bool = false,
+  supply_changes: List<SupplyChange> = [],  // the latest, oldest first
 }
+
+// Shops are kept in memory, and a host may change a supply any number of times.
+const most_changes_kept = 100
 
 // The number of the latest page, counting from 1. In a break, that's the one just finished.
 pub fn Shop.page(self) -> Int { @earlier.size + 1 }
@@ -56,6 +62,18 @@ pub fn Shop.change_setup(edit self, setup: Setup, page_count: PageCount) {
     @game.change_setup(setup)
     @page_count = page_count
   }
+}
+
+// The change is kept for its notice, since a tab that only compared supplies would miss one that
+// was soon undone.
+pub fn Shop.change_supply(edit self, letter: Letter, supply: Supply) {
+  was = @game.setup.sorts[letter].supply
+  @game.change_supply(letter, supply)
+  if supply == was { return }
+
+  number = (@supply_changes.last()?.number else 0) + 1
+  @supply_changes.push(SupplyChange { number, page: @page(), letter, was, now: supply })
+  if @supply_changes.size > most_changes_kept { _ = @supply_changes.remove(0) }
 }
 
 // Starting a page again does nothing, so a second press doesn't start the one after it.

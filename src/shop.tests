@@ -79,6 +79,16 @@ test "a change in a break is for the pages to come, and can't be to their number
   expect shop.earlier.map(page => page.setup.line_width) == [16, 20]
 }
 
+test "a shop keeps its latest 100 changes of supply, and goes on counting them" {
+  var shop = after_page_one(2)
+  shop.start(2, 2)
+  for number in 1..=150 { shop.change_supply(0, Supply(number % 100)) }
+  shop.change_supply(0, 50)
+  expect shop.supply_changes.map(it => it.number) == List.filled_by(100, at => 51 + at)
+  expect shop.supply_changes.last()
+    == SupplyChange { number: 150, page: 2, letter: 0, was: 49, now: 50 }
+}
+
 // The last build to have no matches wrote this row. Bo has one line printed and one waiting.
 const old_row = """
   836c2d4e95c595494f6c6420507265737386c801de4a4a500a66d8c702d5581a08090908080909090909090909080908
@@ -95,6 +105,7 @@ test "a shop that was saved before there were matches has one page, and plays as
   expect shop.game.share is none and not shop.game.setup.is_shared
   expect shop.game.printed == 1 and shop.game.lines.map(line => line.score.total()) == [18, 25]
   expect shop.game.lines.map(line => line.words.join(" ")) == ["ink mat", "pen quad"]
+  expect shop.supply_changes.is_empty()
   shop.set(["ink", "type"], 16)
   shop.set(["mat", "ink"], 0)
   for number in 2..=4 { shop.game.print(number) }

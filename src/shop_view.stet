@@ -6,7 +6,7 @@ import ../share/readiness
 import ../share/scoring { Score }
 import ../share/setup { Setup }
 import ../share/stage { Stage }
-import ../share/type_case { Counts }
+import ../share/type_case { Counts, SupplyChange }
 import ./access
 import ./account
 import ./game { Game, Line }
@@ -53,6 +53,7 @@ pub data ShopView {
   stage: Stage,
   page_count: Int,
   earlier: List<EarlierPage>,
+  supply_changes: List<SupplyChange>,
   next_setup: Setup?,  // if the host has changed it in this break
   page: Int,           // The setup, the case and the lines are this page's.
   setup: Setup,
@@ -71,6 +72,7 @@ export query get(user: User, db: State, id: Text) -> ShopView {
       and result.stage == saved.stage()
       and result.page == saved.page()
       and shows_pages(result.earlier, saved.earlier, user)
+      and result.supply_changes == saved.supply_changes
       and result.setup == game.setup
       and result.in_case == game.in_case
       and shows_share(result.share, game, user)
@@ -89,6 +91,7 @@ export query get(user: User, db: State, id: Text) -> ShopView {
     stage: shop.stage(),
     page_count: shop.page_count,
     earlier: earlier_pages(db, user, shop.earlier),
+    supply_changes: shop.supply_changes,
     next_setup: shop.next_setup,
     page: shop.page(),
     setup: game.setup,

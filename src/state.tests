@@ -3,6 +3,7 @@
 
 import ../share/letters { Letter }
 import ../share/setup { Setup, Sort, small_setup }
+import ../share/type_case { SupplyChange }
 
 // Ann hosts the shop "s", and Bo is a printer there.
 pub fn state_with(game: Game) -> State {
@@ -142,7 +143,14 @@ test "all that a printer can do to a shop is set and print lines" {
   }
 
   shop = shop_with(sample_game())
-  for now in [Shop { ..shop, title: "Bo's" }, Shop { ..shop, code: "OTHER" }] {
+  supply_changes: List<SupplyChange> = [
+    SupplyChange { number: 1, page: 1, letter: 0, was: 9, now: 5 },
+  ]
+  for now in [
+    Shop { ..shop, title: "Bo's" },
+    Shop { ..shop, code: "OTHER" },
+    Shop { ..shop, supply_changes },
+  ] {
     expect is_allowed("ann", current => current.save_shop("s", now))
     expect not is_allowed("bo", current => current.save_shop("s", now))
   }

@@ -22,6 +22,8 @@ view ShopScreen(id: Text) at "/shops/{id}" in Shell {
   live shop = await Server.shop_view.get(id)
   live progress = (@shop.page, @shop.printed.size)
   var announced = @progress
+  live latest_change = @shop.supply_changes.last()?.number else 0
+  var announced_change = @latest_change
 
   // The page may be scrolled out of sight, so a printer is told when their line reaches it.
   task announce {
@@ -36,6 +38,20 @@ view ShopScreen(id: Text) at "/shops/{id}" in Shell {
     }
 
     @announced = @progress
+  }
+
+  // A toast lasts five seconds and a fourth replaces the first, so these are spaced out.
+  task announce_supply {
+    restart on @latest_change
+
+    for change in @shop.supply_changes.filter(it => it.number > @announced_change) {
+      when = if change.page == @shop.page { "" } else { " on page {change.page}" }
+      toasts.show(
+        "The supply of {letters.name(change.letter)} went from {change.was} to {change.now}{when}"
+      )
+      @announced_change = change.number
+      await sleep(2s)
+    }
   }
 
   <title>{@shop.title}</title>

@@ -1,11 +1,13 @@
 // The host changes a letter's supply in the case, and everyone's screen follows.
+import calls { Edit }
 import test_tabs { BrowserTab, css }
-import server/scenarios { becomes_true, wait }
+import server/scenarios { becomes_true, kill, start, wait }
 import ../main { play }
 import ../matches { begun, line }
 import ../press { Table }
 import ../shop_view { seen_by }
-import ../supplies { k, one_q_plan, q }
+import ../shops
+import ../supplies { k, m, one_q_plan, q }
 import ./watching { compartment }
 
 with scenarios, test_tabs
@@ -21,6 +23,12 @@ fn stock(tab: BrowserTab, name: Str) -> Text {
   tab.texts(css("[aria-label^='{name},'] .left")).join("")
 }
 
+fn notices(tab: BrowserTab) -> List<Text> {
+  tab.texts(css(".toast"))
+    .filter(text => text.contains("supply"))
+    .map(text => text.replace(" ×", ""))
+}
+
 test "more of a letter lets a line that lacked it be sent, without a reload" {
   play(() => {
     Table { id, ann, bo, .. } = begun(one_q_plan())
@@ -33,6 +41,10 @@ test "more of a letter lets a line that lacked it be sent, without a reload" {
     expect host.texts(css(".shelves .lacking span")) == ["quad"]
 
     give_supply(host, "q", "3")
+    for tab in [copy host, copy printer] {
+      expect notices(tab) == ["The supply of q went from 1 to 3"]
+    }
+
     expect stock(printer, "q") == "2/3" and printer.is_visible("No letter is running short.")
     expect host.count(css(".shelves .lacking")) == 0 and host.texts(css(".pick-word")) == ["mat"]
     printer.click("Send to the press")
@@ -157,5 +169,92 @@ test "the host can change a supply on a phone" {
     host.type("New supply", "3")
     host.tap("Change the supply")
     expect stock(host, "q") == "3/3" and not host.overflows_horizontally(css("html"))
+  })
+}
+
+test "a notice isn't shown for the same supply, after a restart, or to someone who comes later" {
+  play(() => {
+    Table { id, ann, bo, .. } = begun(one_q_plan())
+    bo.send(line(id, 1, "ink mat", 18))
+    (host, printer) = (ann.open_tab("/shops/{id}"), bo.open_tab("/shops/{id}"))
+    give_supply(host, "m", "5")
+    expect notices(printer) == ["The supply of m went from 9 to 5"]
+    wait(10s)
+    give_supply(host, "m", "5")
+    expect notices(host).is_empty() and notices(printer).is_empty()
+    kill()
+    start([])
+    expect not becomes_true(10s, () => not notices(printer).is_empty())
+    printer.reload()
+    expect stock(printer, "m") == "4/5" and notices(printer).is_empty()
+  })
+}
+
+test "a tab that was away is told of each change in turn, even one that was undone" {
+  play(() => {
+    Table { id, ann, bo, .. } = begun(one_q_plan())
+    (tab, is_offline) = (bo.open_tab("/shops/{id}"), each(true, false))
+    if is_offline { tab.set_network(:offline) } else { tab.hide() }
+    ann.send(Server.press.change_supply(id, 1, q, 3))
+    ann.send(Server.press.change_supply(id, 1, q, 1))
+    ann.send(Server.press.call_time(id, 1))
+    ann.send(Server.press.start(id, 2))
+    ann.send(Server.press.change_supply(id, 2, k, 0))
+    ann.send(Server.press.change_supply(id, 2, m, 5))
+    wait(20s)
+    if is_offline { tab.set_network(:ok) } else { tab.show() }
+
+    var told = List<Text>()
+    for second in 0..30 {
+      if second == 3 { ann.send(Server.press.change_supply(id, 2, q, 2)) }
+      shown = notices(tab)
+      expect Set.of(shown).size == shown.size
+      told += shown.filter(text => not told.has(text))
+      wait(1s)
+    }
+
+    expect told == [
+      "The supply of q went from 1 to 3 on page 1",
+      "The supply of q went from 3 to 1 on page 1",
+      "The supply of k went from 9 to 0",
+      "The supply of m went from 9 to 5",
+      "The supply of q went from 1 to 2",
+    ]
+  })
+}
+
+test "a change just before a break has its notice, and one in the setup form has none" {
+  play(() => {
+    Table { id, ann, bo, .. } = begun(one_q_plan())
+    tab = bo.open_tab("/shops/{id}")
+    ann.send(Server.press.change_supply(id, 1, q, 3))
+    ann.send(Server.press.call_time(id, 1))
+    wait(2s)
+    expect tab.is_visible("Between pages") and notices(tab) == ["The supply of q went from 1 to 3"]
+    wait(10s)
+    saved = ann.send(Server.shops.plan_of(id))
+    var richer = copy saved
+    richer.sorts[q].supply = 7
+    _ = ann.send(Server.shops.change_plan(id, Edit.of(saved, richer)))
+    ann.send(Server.press.start(id, 2))
+    wait(2s)
+    expect stock(tab, "q") == "7/7" and notices(tab).is_empty()
+  })
+}
+
+test "a setup form that was open during a change in the case doesn't undo it" {
+  play(() => {
+    Table { id, ann, .. } = begun(one_q_plan())
+    tab = ann.open_tab("/shops/{id}/setup")
+    tab.type("Line width", "18")
+    ann.send(Server.press.change_supply(id, 1, q, 3))
+    ann.send(Server.press.call_time(id, 1))
+    wait(2s)
+    tab.click("Save")
+    expect tab.screen().contains("this has changed since you opened it")
+    expect tab.value("Supply of q") == "3"
+    tab.click("Save")
+    saved = ann.send(Server.shops.plan_of(id))
+    expect saved.sorts[q].supply == 3 and saved.line_width == 18
   })
 }
