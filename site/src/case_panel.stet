@@ -28,12 +28,6 @@ pub view CasePanel(shop: ShopView, line: [Word], has_shortages: Bool = true) {
       aria-label={if @may_change { "Change a letter's supply" }}
       on.keydown={
         if event.alt or event.meta { return }  // With an arrow, these mean Back and Forward.
-        if @may_change and event.key is "Enter" | " " {
-          event.prevent_default()
-          @picked = @current
-          return
-        }
-
         move = list_keys.move_for(event.key, :row) else return
         next = list_keys.item_after(move, @current, letter_count, :wrap, _ => true) else return
         event.prevent_default()
@@ -50,6 +44,11 @@ pub view CasePanel(shop: ShopView, line: [Word], has_shortages: Bool = true) {
           role={if @may_change { "button" }}
           on.focus={@current = letter}
           on.click={if @may_change { @picked = letter }}
+          on.keydown={
+            if not @may_change or event.key is not "Enter" | " " { return }
+            event.prevent_default()
+            @picked = letter
+          }
         />
       }
     </ul>
