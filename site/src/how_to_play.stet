@@ -12,7 +12,7 @@ pub view HowToPlay() {
     </li>
     <li>
       <b>"Get there first."</b>
-      "Everyone shares one case. Your line locks up its letters while it waits, and a line that's short of even one takes none."
+      "Everyone shares one case. Your line locks up its letters while it waits, and a line that's short of even one takes none. While a page is taking lines, the host can pick a letter in the case and change its supply, and everyone is told."
     </li>
     <li>
       <b>"Wait for the press."</b>

@@ -258,3 +258,15 @@ test "a setup form that was open during a change in the case doesn't undo it" {
     expect saved.sorts[q].supply == 3 and saved.line_width == 18
   })
 }
+
+test "How to play mentions changing a supply" {
+  play(() => {
+    Table { id, bo, .. } = begun(one_q_plan())
+    tab = bo.open_tab("/shops/{id}")
+    tab.click("How to play")
+    expect tab.has_text(
+      css("dialog"),
+      "the host can pick a letter in the case and change its supply",
+    )
+  })
+}
