@@ -84,6 +84,18 @@ def play(shop, page):
         call("press/set_line", id=shop, page=page, words=line, points=26 if number == 1 else 0)
         if number > 8:
             call("press/print", id=shop, page=page, number=number - 8)
+        if (page, number) == (9, 59):
+            change_supplies(shop, page)
+
+
+def change_supplies(shop, page):
+    """Cuts each letter to just what the 8 waiting lines hold and puts it back, twice over."""
+    for letter in list(range(26)) * 2:
+        held = 8 * (6 if letter < 20 else 5)
+        change = {"id": shop, "page": page, "letter": letter}
+        assert refuses(f"holds {held} pieces".encode(), "press/change_supply", **change, supply=held - 1)
+        for supply in (held, 99):
+            call("press/change_supply", **change, supply=supply)
 
 
 def take_a_break(shop, page):
@@ -117,6 +129,7 @@ try:
     assert before["in_case"] == [99 - 8 * 6] * 20 + [99 - 8 * 5] * 6
     assert (len(before["printed"]), len(before["waiting"])) == (52, 8)
     assert [len(page["lines"]) for page in before["earlier"]] == [60] * 8
+    assert [change["number"] for change in before["supply_changes"]] == list(range(5, 105))
     assert before["printers"][0]["points_by_page"] == [26] * 9
 
     assert call("press/may_print", id=shop, page=9, number=53)
