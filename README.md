@@ -1,6 +1,6 @@
 # Out of Sorts
 
-A word game for rival printers who share one case of metal type. A host opens a shop with a word list, a line width, and each letter's width and supply, and passes round its code. Everyone picks words until they fill a line. The app spreads the spaces, and scores long words and even spacing. An accepted line locks up its letters until it's printed, so the q that you need may be in somebody else's. The host can print the oldest line at once, and anyone in the shop can once it has waited five minutes. A match has up to nine pages, whose lines can be shared out equally so that haste doesn't decide it. The highest total wins.
+A word game for rival printers who share one case of metal type. A host opens a shop with a word list, a line width, and each letter's width and supply, and passes round its code. Everyone picks words until they fill a line. The app spreads the spaces, and scores long words and even spacing. An accepted line locks up its letters until it's printed, so the q that you need may be in somebody else's. The host can print the oldest line at once, and anyone in the shop can once it has waited five minutes. If the case proves too mean or too generous, the host can change a letter's supply during the page. A match has up to nine pages, whose lines can be shared out equally so that haste doesn't decide it. The highest total wins.
 
     stet run --watch    # serves it at http://127.0.0.1:8081
     stet prove          # proves the claims
@@ -35,12 +35,13 @@ A list that has such a word is refused, and the word is named. If it has a chara
 - The standings list everyone who is seated or has a line on any page, once each and best first. Each has the points of their own printed lines on each page, and the sum of those as their total. One printer is placed above another just when they have a higher total. Fetching the seats, putting names to the rows, and picking a page's winner and the best line are only tested.
 
 **The calls that play a match** (src/press.stet, src/shop_view.stet):
-- A line, a print or a call of time is refused unless it names the latest page. A start only starts the page that it names, and the match is only ended in the break that's named. That the browser names the page that its user saw is only tested.
+- A line, a print, a change of supply or a call of time is refused unless it names the latest page. A start only starts the page that it names, and the match is only ended in the break that's named. That the browser names the page that its user saw is only tested.
 - A line is accepted just when its printer has a seat, the page is in play, they're under their allowance, their share isn't holding them back, the words are listed and can fill the width, the case has the letters, and the points that were sent are right. It's then saved at the back of the queue, with those words and points and the server's time.
 - A share holds a printer back just when they've had it, someone seated hasn't, and the page's latest line is less than five minutes old.
 - Only the host can start a page, call time or end the match. They can always call time once a page has started, and in a break they can always start the next or end the match.
+- A supply is changed just when the caller is the host, the page is taking lines, and the new supply covers what the waiting lines hold. The case gains or loses the difference, and no other letter, line or page changes. The change is recorded for its notice, unless the letter had that supply already.
 - A line can be printed just when it's the oldest that's waiting, and the caller is the host, or has a seat and the line has waited five minutes or more. The query behind a printer's Print button says yes in just those cases.
-- Anyone who has a seat gets the shop's view. It has the match's stage, the latest page's number and case, what's left of their share, and every page's setup and its lines' words, spaces and scores.
+- Anyone who has a seat gets the shop's view. It has the match's stage, the latest page's number and case, what's left of their share, the recorded changes of supply, and every page's setup and its lines' words, spaces and scores.
 - Given that view of a page in play, the server's time and listed words, `obstacle_to` finds a line ready just when the server would take it for the right points (share/readiness.stet). That the page passes it the right values, and shows the right points, is only tested.
 
 **Joining and privacy** (src/access.stet, src/seats.stet, src/privacy.stet):
@@ -54,8 +55,9 @@ A list that has such a word is refused, and the word is named. If it has a chara
 - A new line is dated by the server's clock as it's accepted.
 - One change adds one line at most, and only while the page is in play. It prints one at most, the oldest that was already waiting.
 - A line is never changed, removed or unprinted, unless the host deletes the whole shop, and they can't from the start of its match until it's over.
-- Once a page has started, its setup and its share can't change, and time that's been called stays called. A finished page never changes, though it goes with its shop.
-- The number of pages is fixed once the first has started. From then on, it takes the host and a break to change the coming setup, start another page or end the match early. A new page has no lines, and the setup that the host left for it. A match that's over stays over.
+- Once a page has started, its share and its setup can't change, apart from the supply, and time that's been called stays called. A finished page never changes, though it goes with its shop.
+- Only the host can change a started page's supply, and only while it's taking lines. That's for one letter at a time, and no line is added, changed or printed with it, so nobody's points change.
+- The number of pages is fixed once the first has started. From then on, it takes the host and a break to save a setup for the pages to come, start another page or end the match early. A new page has no lines, and the setup that the host left for it, or else the one that the last page ended with. A match that's over stays over.
 - If a page is shared out, its share is its lines divided by the number seated as it starts, rounded down and at least 1. Otherwise it has none.
 - Nobody gets a line beyond their share while someone seated is short of theirs, unless five minutes have passed since the page's latest line.
 - A shop opens with its founder as host, nobody else becomes one, and only the host can remove someone else. Its seats go when it does.
@@ -69,14 +71,15 @@ These rest on Stet's store, which makes one change at a time, and on its sign-in
 - Only staff can set someone else's name.
 
 ## What's only tested
-- Whole matches through the server, with drawn moves, pauses and setups, against a plain model of the rules (src/model.tests). The model doesn't change its setup in a break, which has tests of its own.
-- Races. Any three drawn calls at once, and fourteen chosen races sent in each order, have to come out as they would one at a time (src/races.tests). These are samples of the ways that the server's tasks can interleave.
+- Whole matches through the server, with drawn moves, pauses, setups and supplies, against a plain model of the rules (src/model.tests). The model doesn't change its setup in a break, which has tests of its own.
+- Races. Any three drawn calls at once, and seventeen chosen races sent in each order, have to come out as they would one at a time (src/races.tests). These are samples of the ways that the server's tasks can interleave.
 - Lost replies, crashes and restarts.
 - That no other mutation hands out a seat without the code, since the rules can't see a call's arguments, and that no mutation's reply gives a shop away to an outsider.
 - That opening, changing, leaving and deleting a shop, and removing someone from it, work when they should, and the wording of each refusal.
 - Reading a word list.
+- That a new supply carries on to the pages to come, that a shop keeps its latest 100 changes of supply, and that each gets its notice.
 - That a shop which was saved before there were matches opens as one unshared page.
-- All that the page shows, that its questions stay up while the shop changes, and that it keeps an unsent line or plan. The question about ending the match goes when its break does, and an unsent line goes with its page. Its Send button, reasons and points are compared with the server's on drawn lines (src/screens/agreeing.tests).
+- All that the page shows, that its questions stay up while the shop changes, and that it keeps an unsent line or plan. The question about ending the match goes when its break does, the form for a supply when its page stops taking lines, and an unsent line goes with its page. Its Send button, reasons and points are compared with the server's on drawn lines (src/screens/agreeing.tests).
 
 ## Where things are
 - share/ has the sums that the server and the page both do: letters, spacing, scoring, shortages, whether a line is ready and how long a game waits for someone.
