@@ -22,49 +22,53 @@ A word can't be set if it has:
 A list that has such a word is refused, and the word is named. If it has a character other than a to z, a digit or an apostrophe, the refusal also gives the code of the first, such as U+FB01.
 
 ## What's proved
-**The type and the lines,** for every page (src/game.stet, share/spacing.stet):
+The proofs are about the server. Here a "page" is a page of type, and what the browser shows is only tested.
+
+**The type and the lines** (src/game.stet, share/spacing.stet):
 - Every letter is in the case or in exactly one waiting line, and the case never lends more than it has.
 - A line that's refused, as when it has lost a letter to a rival, changes nothing on the page.
 - An accepted line has only listed words, and fills the width exactly. Its spaces are inside the limits and within one unit of each other, and the wider ones come first.
 - No line is called too short or too long if some spacing inside the limits would make it fit. For a line that doesn't fit, the number of units that it misses by is exact.
-- No printer gets more lines into the queue than the allowance.
+- No printer has more lines waiting at once than the host allows.
 
 **Scores and the end** (share/scoring.stet, src/game.stet, src/shop.stet, src/standings.stet):
-- A line scores as NOTES.md says, given the lines before it on its page. Words that have been set earn nothing, and a new word never goes unpaid.
-- A page is finished just when it's full or time is called, and its queue is printed. All its type is then back in the case, and no line can be added or printed. A break follows, unless it was the last or the host has ended the match. Any match can be brought to its end by calling time, printing and ending it in the break.
-- The standings list everyone who is seated or has a line on any page, once each and best first. Each has the points of their own printed lines on each page, and the sum of those as their total. One printer is placed above another just when they have a higher total. Fetching the seats, putting names to the rows, and picking a page's winner and the best line are only tested.
+- A word scores its length times itself, the first time that it's set on a page, and nothing after that. A line of three words or more whose spaces are all equal earns half as much again, rounded down.
+- A page is finished just when it's full or time is called, and its queue is printed. All its type is then back in the case, and no line can be added or printed. A break follows, unless it was the last page or the host has ended the match.
+- The host can bring any match to its end, by calling time, printing the queue and ending it in the break.
+- The standings list everyone who is seated or has set a line, once each and best first. A printer's total is the points of their own printed lines on all pages, and they're placed above another just when it's higher. The sums and places are proved. Taking them to the screen under the right names, and picking a page's winner and the best line, are only tested.
 
-**The calls that play a match** (src/press.stet, src/shop_view.stet):
-- A line, a print, a change of supply or a call of time is refused unless it names the latest page. A start only starts the page that it names, and the match is only ended in the break that's named. That the browser names the page that its user saw is only tested.
-- A line is accepted just when its printer has a seat, the page is in play, they're under their allowance, their share isn't holding them back, the words are listed and can fill the width, the case has the letters, and the points that were sent are right. It's then saved at the back of the queue, with those words and points and the server's time.
-- A share holds a printer back just when they've had it, someone seated hasn't, and the page's latest line is less than five minutes old.
+**Playing a match** (src/press.stet, src/shop_view.stet):
+- A request names the page that it's for, and can't take effect on another. That goes for a line, a print, a change of supply, a call of time, a start and the end of the match. That the browser names the page that its user saw is only tested.
+- A line is accepted just when its printer has a seat, the page is taking lines, they have room for another waiting line, their share isn't holding them back, the words are listed and can fill the width, the case has the letters, and the points that were sent are right. It then goes to the back of the queue, with those words and points.
+- A share holds a printer back just when they've had it, someone seated hasn't had theirs, and the page's latest line is less than five minutes old.
 - Only the host can start a page, call time or end the match. They can always call time once a page has started, and in a break they can always start the next or end the match.
-- A supply is changed just when the caller is the host, the page is taking lines, and the new supply covers what the waiting lines hold. The case gains or loses the difference, and no other letter, line or page changes. The change is recorded for its notice, unless the letter had that supply already.
-- A line can be printed just when it's the oldest that's waiting, and the caller is the host, or has a seat and the line has waited five minutes or more. The query behind a printer's Print button says yes in just those cases.
-- Anyone who has a seat gets the shop's view. It has the match's stage, the latest page's number and case, what's left of their share, the recorded changes of supply, and every page's setup and its lines' words, spaces and scores.
-- Given that view of a page in play, the server's time and listed words, `obstacle_to` finds a line ready just when the server would take it for the right points (share/readiness.stet). That the page passes it the right values, and shows the right points, is only tested.
+- The host, and nobody else, can change a letter's supply in the case. It works just when the page is taking lines and the new supply covers what the waiting lines hold. The case gains or loses the difference, and no other letter, line or page changes.
+- Only the oldest waiting line can be printed. The host can always print it, and anyone else who has a seat can once it has waited five minutes. The server offers them the Print button in just those cases.
+- Anyone who has a seat can see the shop. They're sent its true stage, page number and case, what's left of their share, and every page's setup and its lines' words, spaces and scores. Whose name is on each line is only tested.
+- The check behind the Send button agrees with the server on whether a line of listed words can be set (share/readiness.stet). That the browser gives that check the right values, and works out the right points, is only tested.
 
-**Joining and privacy** (src/access.stet, src/seats.stet, src/privacy.stet):
-- `join` seats nobody but its caller, and only in the shop whose present code they gave. That code works until the match is over. Codes are compared by a SHA-256 fingerprint, which is only tested.
-- The host can always replace the code, and nobody else can. That changes nothing else in any shop, and no seat. Drawing the new code is only tested, and only its 50 random bits keep it from repeating an earlier one.
-- For someone with no seat in a shop, even an admin, nothing in it makes a difference to a shop's view, a shop's plan, a row of their list or the answer to whether they may print, or to a refusal of those. Nor does whether it exists. The proof leaves out who is seated there, timing, and the line that puts the list together.
-- Only three functions can look inside a saved shop, apart from the index that finds one by its code. The one that screens use refuses anyone who has no seat there, another gives a shop's id, name and stage to whoever has its code, and the third is the rules. That doesn't cover a copy that's saved elsewhere, or the seats, which any query can read.
+**Joining and privacy** (src/access.stet, src/seats.stet, src/privacy.stet, src/main.stet):
+- Joining seats only the person who asks, and only in the shop whose present code they gave. That code works until the match is over. Comparing two codes, which is done by their SHA-256 fingerprints, is only tested.
+- The host can always replace the code, and nobody else can. That changes nothing else in any shop, and no seat. That the new code differs from the earlier ones rests on its 50 random bits, and isn't proved.
+- Someone with no seat in a shop, even an admin, learns nothing of it by asking to see it, for its setup, for their list of shops or whether they may print. They can't even tell that it exists. The proof leaves out who is seated there, how long a reply takes, and the last step of putting the list together.
+- A saved shop can be read in only three places: one that refuses anyone who has no seat there, one that gives its id, name and stage to whoever has its code, and the rules below. The index of codes reads it too. Nothing guards the seats in this way, or a copy of a shop that later code might save elsewhere.
 
-**For every mutation,** including any that's added later (src/state.stet):
-- Only the people in a shop can change it, and all that a printer can do to it is add lines in their own name, and print one that has waited five minutes or more.
+**For every change that the server saves,** even by code that's added later (src/state.stet):
+- Only the people in a shop can change it. Apart from joining and leaving, all that a printer can do is add lines in their own name, and print one that has waited five minutes or more.
 - A new line is dated by the server's clock as it's accepted.
-- One change adds one line at most, and only while the page is in play. It prints one at most, the oldest that was already waiting.
-- A line is never changed, removed or unprinted, unless the host deletes the whole shop, and they can't from the start of its match until it's over.
-- Once a page has started, its share and its setup can't change, apart from the supply, and time that's been called stays called. A finished page never changes, though it goes with its shop.
-- Only the host can change a started page's supply, and only while it's taking lines. That's for one letter at a time, and no line is added, changed or printed with it, so nobody's points change.
-- The number of pages is fixed once the first has started. From then on, it takes the host and a break to save a setup for the pages to come, start another page or end the match early. A new page has no lines, and the setup that the host left for it, or else the one that the last page ended with. A match that's over stays over.
+- Lines are added one at a time, and only while the page is taking them. They're printed one at a time, oldest first.
+- A line is never changed, removed or unprinted, and a finished page never changes, unless the host deletes the whole shop. They can't do that from the start of its match until it's over.
+- Once a page has started, its share and its setup can't change, apart from the supply, and time that's been called stays called.
+- Only the host can change a started page's supply, one letter at a time and only while it's taking lines. That never changes anyone's points.
+- The number of pages is fixed once the first has started. From then on, only the host can change the setup for the pages to come, start another page or end the match early, and only in a break. A match that's over stays over.
+- A new page starts with no lines. It takes the setup that's saved for it, or else the one that the last page ended with, so a new supply carries on. That a saved setup is what the host typed in this break, and not one left from an earlier break, is only tested.
 - If a page is shared out, its share is its lines divided by the number seated as it starts, rounded down and at least 1. Otherwise it has none.
 - Nobody gets a line beyond their share while someone seated is short of theirs, unless five minutes have passed since the page's latest line.
-- A shop opens with its founder as host, nobody else becomes one, and only the host can remove someone else. Its seats go when it does.
+- Whoever opens a shop is its only host, and only they can remove someone else. Its seats go when it does.
 - Nobody can open a shop while they host 200.
 - Nobody gets a seat in a shop that's gone, or whose match is over.
 
-These rest on Stet's store, which makes one change at a time, and on its sign-in. They say nothing of a call that panics, or whose save fails. A page that's read from disk is checked for its letters, words and widths, but not for its scores or the order of its spaces.
+All of this takes on trust Stet's sign-in and its store, which makes one change at a time. It says nothing of a call that panics, or whose save fails. A page that's read back from disk is checked for its letters, words and widths, but not for its scores or the order of its spaces.
 
 ## What's checked at each change
 - Removing someone changes the shop's code. It can't be proved, since the new code is random.
@@ -77,9 +81,9 @@ These rest on Stet's store, which makes one change at a time, and on its sign-in
 - That no other mutation hands out a seat without the code, since the rules can't see a call's arguments, and that no mutation's reply gives a shop away to an outsider.
 - That opening, changing, leaving and deleting a shop, and removing someone from it, work when they should, and the wording of each refusal.
 - Reading a word list.
-- That a new supply carries on to the pages to come, that a shop keeps its latest 100 changes of supply, and that each gets its notice.
+- That a shop keeps its latest 100 changes of supply, and that each gets its notice. It's proved only that a new change is recorded, and that the browser is sent what's recorded. REVIEWS.md has a case where a notice is lost.
 - That a shop which was saved before there were matches opens as one unshared page.
-- All that the page shows, that its questions stay up while the shop changes, and that it keeps an unsent line or plan. The question about ending the match goes when its break does, the form for a supply when its page stops taking lines, and an unsent line goes with its page. Its Send button, reasons and points are compared with the server's on drawn lines (src/screens/agreeing.tests).
+- All that the browser shows, that its questions stay up while the shop changes, and that it keeps an unsent line or plan. The question about ending the match goes when its break does, the form for a supply when its page stops taking lines, and an unsent line goes with its page. Its Send button, reasons and points are compared with the server's on drawn lines (src/screens/agreeing.tests).
 
 ## Where things are
 - share/ has the sums that the server and the page both do: letters, spacing, scoring, shortages, whether a line is ready and how long a game waits for someone.
