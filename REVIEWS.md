@@ -34,3 +34,49 @@ These look deliberate, or README.md or NOTES.md names them, but each could hurt 
 - **A letter that's cut to 0 isn't listed as running short.** Its words can't be set, yet the screen says "No letter is running short."
 - **An accepted line can stay on screen as if unsent,** now worth 0 points, after a reload during a slow send or a reply that's lost for over 30 seconds.
 - **A word list is refused for ‛ (U+201B), § or ±,** which a pasted text may have. The refusal does name the character.
+
+## 2027-01-09, second review, of befc70d
+Five more bugs, all in the browser, of which only the first loses anyone's work. Again none was found in the server's rules, scores, privacy or saved data.
+
+The three bugs above are still open, and the second and third are now confirmed in Chromium. The first is wider than it says: the notice is also lost with no line waiting, if bo's share is holding him back while his tab is hidden. That was seen in a test tab, on a shared page of 2 lines, with his "ink mat" already printed.
+
+Tried, and found right:
+- Saved data: shops at each stage, saved by builds of 9b97060, 5ef3c7f and 277b6da and opened by this one; eight kills in the middle of play; and a data file cut to about half, which the server refuses to start on.
+- On the built server: 150 printers who send two lines each at once on a shared page, a host with 200 shops, and staff who try to invite over, delete or disable other accounts.
+- In Chromium: typing words as a phone's keyboard sends them, moving a word during a send, jumps in the history between two shops, eight tabs of one shop, reloads on a slow connection and on plain http, a form with 1,000 words, a paper copy in dark mode and one of three sheets, and 450 random steps.
+- In test tabs: a removal while offline, and a rematch form whose shop changes or is deleted.
+
+Backups weren't tried, since `stet deploy docker` needs a tool that wasn't installed.
+
+### Bugs
+**1. An unsaved plan is erased, with no warning, when a sign-in runs out.**
+- Input: ann signed in 29 days and 20 hours ago. She presses "Open a shop", types her own word list, and closes the tab. Twelve hours later she opens the site, is asked to sign in, does so, and presses "Open a shop".
+- Right: her words are there, as they are if she's back after an hour. NOTES.md says "A plan that hasn't been saved stays on the host's device until they save it, cancel or sign out", and she did none of those.
+- Seen, in a test tab: the form has the ready-made words, and nothing says that hers have gone. Every sign-in ends after 30 days, however much it's used. In Chromium the plan was erased in the same way when she changed her password from another device. An unsent line goes too, if its tab is reloaded before its printer signs in again.
+
+**2. A printer who types a word that's too wide is told that their line is full, when it isn't.**
+- Input: start a shop with the form as it comes. In "Type a word", type "apprentice ampersand broadside ".
+- Right: they're told that "broadside" doesn't fit. There's still room for 96 of the 102 words, and 7 of them would finish the line.
+- Seen, in Chromium: "There's no room left in your line. Take a word out to try another." The same screen says "34 units short" and "Only finishers (7)".
+
+**3. A name that runs right to left garbles the text beside it, and can make a score read wrongly.**
+- Input: a host named שרה has a shop of 8 printers. One of them is named "cy" with U+202E in front, and wins with a line worth 25.
+- Right: everyone reads "8 printers", and 25 points, whatever anyone is called.
+- Seen, in Chromium: the shop's card reads, from the left, "Hosted by 8 ·", her name, and then "printers". The queue has "Line 2, by 52 rof ,yc", and the results have "stniop 52 htiw now yc". The standings are right.
+
+**4. With a larger font, a narrow window has neither the short letters nor the queue near the line.**
+- Input: set the browser's font size to 20, and play the ready-made shop in a window of 1,100 by 700.
+- Right: NOTES.md says "On a narrow screen, the letters that are running short and the Print button are just under the line". They are in a window that's 900 wide.
+- Seen, in Chromium: the screen has one column, with nothing under the line but the words. The short letters are 1,300 pixels down, and the queue, which has the Print button, is 1,400.
+
+**5. On a phone, "How to play" opens at its end.**
+- Input: during a page, press "How to play" on a screen of 390 by 664.
+- Right: it opens at its heading and step 1.
+- Seen, in Chromium: it's scrolled to the bottom, and begins partway through step 3.
+
+### For the owner to decide
+- **In a dark high-contrast theme, printed lines are all but invisible,** since they stay near black on a black page. The marks for words that finish a line go too.
+- **A name can pass for a label.** A printer named "ann (host)" is listed as if they were the host, and the lines of one named "you" read "by you" in everyone's queue.
+- **"Leave this shop?" doesn't change if the match ends while it's up.** It still speaks of coming back with the code, and a printer who agrees can't get back to the results.
+- **A disabled account keeps its seat, and counts toward the share,** until the host removes it. With 4 lines, and the only other printer disabled, the host's share of the next page was 2.
+- **The paper copy has no winner or standings,** though it does have the site's header and "Sign out".
