@@ -9,13 +9,13 @@ import ../shops
 
 with scenarios, test_tabs
 
-fn composed(printer: TestClient, id: Str, words: [Str]) -> BrowserTab {
+pub fn composed(printer: TestClient, id: Str, words: [Str]) -> BrowserTab {
   tab = printer.open_tab("/shops/{id}")
   for word in words { tab.click("Add {word}") }
   tab
 }
 
-fn picked(tab: BrowserTab) -> List<Text> { tab.texts(css(".pick-word")) }
+pub fn picked(tab: BrowserTab) -> List<Text> { tab.texts(css(".pick-word")) }
 
 test "a printer is told how far they have to go, and what their line is worth" {
   play(() => {
