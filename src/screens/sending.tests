@@ -1,5 +1,6 @@
 // What becomes of the words in the stick when a line's answer is slow, or never comes.
-import test_server
+import random
+import test_server { NetworkMode, every_time }
 import test_tabs { BrowserTab, css }
 import server/scenarios { becomes_true, wait }
 import ../../share/plan { Plan }
@@ -7,7 +8,7 @@ import ../main { play }
 import ../matches { begun, line }
 import ../press { Table }
 import ../shop_view { seen_by }
-import ../supplies { one_q_plan }
+import ../supplies { k, one_q_plan }
 import ./composing { composed, picked }
 
 with scenarios, test_tabs
@@ -22,7 +23,7 @@ fn send_slowly_and_reload(tab: BrowserTab) {
 }
 
 fn send_and_lose_replies(tab: BrowserTab) {
-  tab.set_network(:lost_reply(test_server.every_time))
+  tab.set_network(:lost_reply(every_time))
   tab.click("Send to the press")
   wait(45s)
   tab.set_network(:ok)
@@ -58,5 +59,94 @@ test "a line that loses its letter during a reload keeps its words" {
     expect picked(tab) == ["pen", "quad"] and seen_by(bo, id).waiting.size == 1
     expect tab.is_visible("Out of sorts: this needs 1 more q than the case has.")
     expect tab.is_visible("Your share: 2 of 2 lines left.")
+  })
+}
+
+type Change = idle | take_one_out | change_one | pick_afresh
+
+const bad_networks: List<NetworkMode> = [
+  :late_request(5s),
+  :late_reply(5s),
+  :lost_request(every_time),
+  :lost_reply(every_time),
+]
+
+test "the words that were sent leave just when the server takes them, and no others do" (
+  seed: u32,
+) {
+  set_time_limit(5m)
+  play(() => {
+    var rng = random.new(seed)
+    Table { id, ann, bo, .. } = begun(Plan { ..one_q_plan(), page_length: 20 })
+    tab = composed(bo, id, [])
+    for _ in 0..15 {
+      if rng.below(2) == 0 or tab.is_disabled("Send to the press") {
+        pick_afresh(tab, ["ink", if rng.below(3) == 0 { "pen" } else { "mat" }])
+      }
+
+      sent = picked(tab)
+      tab.set_network(bad_networks[rng.below(bad_networks.size)])
+      tab.click("Send to the press")
+
+      // If the line is still on its way, this gets it refused.
+      if rng.below(3) == 0 and seen_by(ann, id).waiting.is_empty() {
+        ann.send(Server.press.change_supply(id, 1, k, 0))
+      }
+
+      if rng.below(3) == 0 { tab.reload() }
+      change = Change.all[rng.below(Change.all.size)]
+      (added, kept) = (change_line(tab, change), if change is :pick_afresh { 0 } else { 1 })
+      if rng.below(3) == 0 { tab.reload() }
+
+      wait(45s)
+      tab.set_network(:ok)
+      wait(15s)
+      queue = seen_by(ann, id).waiting
+      if queue.first() is some(accepted) {
+        expect queue.size == 1 and accepted.words.join(" ") == sent.join(" ")
+        expect picked(tab) == added
+        ann.send(Server.press.print(id, 1, accepted.number))
+      } else {
+        expect picked(tab) == if change is :idle { sent } else { sent[..kept] + added }
+      }
+
+      ann.send(Server.press.change_supply(id, 1, k, 9))
+      wait(2s)
+    }
+  })
+}
+
+fn pick_afresh(tab: BrowserTab, words: [Text]) {
+  if tab.is_visible("Clear") { tab.click("Clear") }
+  for word in words { tab.type("Type a word", "{word} ") }
+}
+
+// Returns the words that it adds.
+fn change_line(tab: BrowserTab, change: Change) -> List<Text> {
+  if change is :take_one_out | :change_one { tab.press_in("Type a word", "backspace") }
+  match change {
+    :idle | :take_one_out => []
+    :change_one => {
+      tab.type("Type a word", "type ")
+      ["type"]
+    }
+    :pick_afresh => {
+      pick_afresh(tab, ["ink", "mat"])
+      ["ink", "mat"]
+    }
+  }
+}
+
+test "a line that's refused keeps its words, even if its printer has just set them elsewhere" {
+  play(() => {
+    Table { id, bo, .. } = begun(shared_plan())
+    tab = composed(bo, id, ["ink", "mat"])
+    tab.set_network(:late_request(2s))
+    tab.click("Send to the press")
+    bo.send(line(id, 1, "ink mat", 18))
+    expect becomes_true(10s, () => tab.has_text(css("body"), "is now worth 0 points"))
+    expect picked(tab) == ["ink", "mat"]
+    tab.reload()
+    expect picked(tab) == ["ink", "mat"]
   })
 }
