@@ -49,6 +49,10 @@ The supply
 21. A change in the case takes effect only on the page that it was meant for, while that page is taking lines.
 22. Changing one letter's supply changes no other letter, and nobody's points.
 
+The screen
+
+23. A printer's words leave their line when it's accepted, and never because it was refused or lost.
+
 ## Who may do what
 | Who | May |
 |-|-|
@@ -84,6 +88,7 @@ The supply
 - Points count in the standings once their line is printed. Printers are placed by their totals, and equal totals share a place. A break also names the winner of the page, by its points alone.
 - The results name the line with the most points on any page as the best. If several tie, it's the earliest.
 - A line that hasn't been sent stays in its tab, through a reload too, until the tab is closed, the printer signs out or a new page starts.
+- The words that were sent leave as soon as the screen shows their line, even after a reload or a lost reply. Any that were picked since stay, even the same ones. If a send got no answer, the same words set from the printer's other tab or device count as its acceptance.
 - While a printer's line lacks a letter, no word is marked as finishing it. They're told what it lacks, and how far it is from fitting.
 - On a narrow screen, the letters that are running short and the Print button are just under the line, and not with the case and the queue.
 - The host limits how many lines each printer may have waiting.

@@ -44,6 +44,8 @@ export mutation start(user: User, edit db: State, id: Text, page: Int) {
 }
 
 // `points` is what the printer was shown for the line. The server works out its own.
+// `_lines_set` only tells a printer's calls apart. After a lost answer, their browser takes the
+// same arguments for another try at that line, and not for a new one with the same words.
 export mutation set_line(
   user: User,
   edit db: State,
@@ -52,6 +54,7 @@ export mutation set_line(
   page: Int,
   words: List<Word>,
   points: Int,
+  _lines_set: Int = 0,
 ) {
   claim if game_in(old db, id) is some(game) {
     succeeds

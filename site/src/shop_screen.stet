@@ -3,7 +3,7 @@ import storage
 import viewport
 import widgets/toasts
 import widgets/tooltips
-import ../../share/letters { Word }
+import ../../share/letters
 import ../../src/shop_view { ShopView }
 import ./between_pages { BetweenPages }
 import ./case_panel { CasePanel, Shortages }
@@ -14,7 +14,7 @@ import ./results { Results }
 import ./sheet { Sheets }
 import ./shop_header { ShopHeader }
 import ./standings_panel { StandingsPanel }
-import ./stick { Pick, Stick }
+import ./stick { Stick }
 import ./unsent { UnsentLine }
 import ./word_panel { WordPanel }
 
@@ -70,30 +70,31 @@ view ShopScreen(id: Text) at "/shops/{id}" in Shell {
 // A page that's under way.
 view Floor(shop: ShopView) {
   live kept = storage.slot("line {shop.id}", UnsentLine {}, area: :session)
-  var picks = @kept.value.to_picks(shop)
-  var next_id = @picks.size
-  live line = if shop.stage is :playing { @picks.map(pick => pick.word) } else { [] }
+  var unsent = @kept.value.on_page(shop.page)
+  live line = if shop.stage is :playing { @unsent.picks.map(pick => pick.word) } else { [] }
+  live line_count = shop.printed.size + shop.waiting.size
 
   // At this width style.css has one column, in which the case and the queue are below the words.
   live is_narrow = viewport.width < 960
 
-  task keep {
-    restart on @picks
+  task catch_up {
+    restart on @line_count
 
-    @kept.set(UnsentLine.of(shop, @picks))
+    @unsent.catch_up(shop)
   }
 
-  fn add(word: Word) {
-    @picks.push(Pick { id: @next_id, word })
-    @next_id += 1
+  task keep {
+    restart on @unsent
+
+    @kept.set(@unsent)
   }
 
   <div class="floor">
     <div class="bench">
       if shop.stage is :playing {
-        <Stick shop={shop} picks={edit @picks}/>
+        <Stick shop={shop} line={edit @unsent}/>
         if @is_narrow { <AtHand shop={shop}/> }
-        <WordPanel shop={shop} line={@line} on.pick={add(value)} on.take_back={_ = @picks.pop()}/>
+        <WordPanel shop={shop} line={@line} on.pick={@unsent.add(value)} on.take_back={_ = @unsent.picks.pop()}/>
       } else {
         <p class="alert">
           "No more lines can be set. The {shop_header.round_name(shop)} ends when the queue has been printed."

@@ -12,30 +12,33 @@ import ../../src/press
 import ../../src/shop_view { Share, ShopView }
 import ./lines { MetalLine }
 import ./placing
-
-// A word in the stick. It has an id because a line may use a word twice.
-pub data Pick { key id: Int, word: Word }
+import ./unsent { Pick, UnsentLine }
 
 pub fn used_words(shop: ShopView) -> List<Word> {
   (shop.printed + shop.waiting).flat_map(line => line.words)
 }
 
-pub view Stick(shop: ShopView, edit picks: List<Pick>) {
-  live words = @picks.map(pick => pick.word)
+pub view Stick(shop: ShopView, edit line: UnsentLine) {
+  live words = @line.picks.map(pick => pick.word)
   live used = used_words(shop)
   live spaces = placing.spaces_for(shop.setup, @words)
   live fits = spacing.justify(shop.setup, @words) is :fits(_)
   live score = scoring.score(@words, if @fits { @spaces } else { List<Int>() }, @used)
-  live lines_waiting = shop.waiting.count(line => line.is_mine)
+  live lines_waiting = shop.waiting.count(it => it.is_mine)
+  live lines_set = @lines_waiting + shop.printed.count(it => it.is_mine)
   live held_until = shop.share?.held_until
   var hold_ended: Moment? = none
   live is_held = @held_until is not none and @held_until != @hold_ended
   live obstacle = readiness.obstacle_to(shop.setup, shop.in_case, @lines_waiting, @is_held, @words)
 
   fn send() {
-    (sent, points) = (copy @picks, @score.total())
-    await Server.press.set_line(shop.id, shop.page, @words, points)
-    @picks.retain(pick => not sent.has(pick))
+    (attempt, points) = (@line.begin_attempt(shop), @score.total())
+    await Server.press.set_line(shop.id, shop.page, @words, points, _lines_set: @lines_set) catch error {
+      if error.kind is not :uncertain { @line.note_refused(attempt) }
+      fail error
+    }
+
+    @line.note_accepted(attempt)
     toasts.show(
       "Your line is in the queue, for {points.with_noun("point", "points")}.",
       kind: :success,
@@ -52,27 +55,27 @@ pub view Stick(shop: ShopView, edit picks: List<Pick>) {
     </div>
     <div class="row picked">
       <Sortable
-        items={@picks}
+        items={@line.picks}
         id={pick => pick.id}
         name={pick => pick.word}
         label="The words in your line"
         flow={:across}
         class="picks"
-        on.move={value.apply(edit @picks, pick => pick.id)}
+        on.move={value.apply(edit @line.picks, pick => pick.id)}
       >
         view row(pick) {
-          <span class="pick-word" class.used={is_repeat(pick, @picks, @used)}>{pick.word}</span>
+          <span class="pick-word" class.used={is_repeat(pick, @line.picks, @used)}>{pick.word}</span>
           <button
             class="plain"
             aria-label="Take out {pick.word}"
-            on.click={@picks.retain(it => it.id != pick.id)}
+            on.click={@line.picks.retain(it => it.id != pick.id)}
           >
             <Icon name={icons.x}/>
           </button>
         }
       </Sortable>
-      if not @picks.is_empty() {
-        <button class="ghost small end" on.click={@picks.clear()}>"Clear"</button>
+      if not @line.picks.is_empty() {
+        <button class="ghost small end" on.click={@line.picks.clear()}>"Clear"</button>
       }
     </div>
     <footer>
@@ -81,10 +84,12 @@ pub view Stick(shop: ShopView, edit picks: List<Pick>) {
           {@obstacle else describe_fit(@spaces)}
         </p>
         <p class="worth muted">
-          if not @picks.is_empty() { {describe_score(@score)} }
+          if not @line.picks.is_empty() { {describe_score(@score)} }
         </p>
       </div>
-      <button class="primary" disabled={@obstacle is not none} on.click={await send()}>
+
+      // Each line has a button of its own, or a lost answer to one would stop the next press.
+      <button key={@lines_set} class="primary" disabled={@obstacle is not none} on.click={await send()}>
         "Send to the press"
       </button>
     </footer>

@@ -2,27 +2,76 @@
 import json { Json }
 import ../../share/letters { Word }
 import ../../src/shop_view { ShopView }
-import ./stick { Pick }
 
-// `lines_before` is how many lines the page had when the words were last changed.
-pub data UnsentLine { words: List<Word> = [], page: Int = 1, lines_before: Int = 0 }
+// A word in the stick. It has an id because a line may use a word twice.
+pub data Pick { key id: Int, word: Word }
 
-pub UnsentLine is Json
+// A press of Send. `lines_before` is how many lines the page had then.
+pub data Attempt { picks: List<Pick>, lines_before: Int }
 
-pub fn UnsentLine.of(shop: ShopView, picks: [Pick]) -> UnsentLine {
-  UnsentLine {
-    words: picks.map(pick => pick.word),
-    page: shop.page,
-    lines_before: shop.printed.size + shop.waiting.size,
+// An attempt's answer may never come, as after a reload. So each is kept until it's refused or its
+// words have gone, and looked for among the page's lines.
+pub data UnsentLine {
+  page: Int = 1,
+  picks: List<Pick> = [],
+  next_id: Int = 0,
+  attempts: List<Attempt> = [],
+}
+
+pub Pick is Json
+pub Attempt is Json
+
+pub UnsentLine is Json {
+  is_saved = true
+  version = 2
+
+  // This didn't record whether it had been sent, so it may have been.
+  fn upgrade(take old: UnsentLineV1) -> UnsentLine {
+    picks = List.filled_by(old.words.size, id => Pick { id, word: old.words[id] })
+    attempt = Attempt { picks, lines_before: old.lines_before }
+    UnsentLine { page: old.page, picks, next_id: picks.size, attempts: [attempt] }
   }
 }
 
-// It may have been accepted after all, if the tab was reloaded before the reply came.
-pub fn UnsentLine.to_picks(self, shop: ShopView) -> List<Pick> {
-  if @page != shop.page { return [] }
-  was_accepted = (shop.printed + shop.waiting).any(
-    line => line.is_mine and line.number > @lines_before and line.words == @words
+data UnsentLineV1 { words: List<Word> = [], page: Int = 1, lines_before: Int = 0 }
+
+pub UnsentLineV1 is Json
+
+// A line goes with its page.
+pub fn UnsentLine.on_page(self, page: Int) -> UnsentLine {
+  if @page == page { self } else { UnsentLine { page } }
+}
+
+pub fn UnsentLine.add(edit self, word: Word) {
+  @picks.push(Pick { id: @next_id, word })
+  @next_id += 1
+}
+
+pub fn UnsentLine.begin_attempt(edit self, shop: ShopView) -> Attempt {
+  attempt = Attempt { picks: @picks, lines_before: shop.printed.size + shop.waiting.size }
+  @attempts.push(attempt)
+  attempt
+}
+
+// Words that have been picked since stay, even if they're the same ones.
+pub fn UnsentLine.note_accepted(edit self, attempt: Attempt) {
+  @picks.retain(pick => not attempt.picks.has(pick))
+  @attempts = @attempts.filter(other => other.picks.any(pick => @picks.has(pick)))
+}
+
+// An earlier press may have sent the same words, and that one can still be accepted.
+pub fn UnsentLine.note_refused(edit self, attempt: Attempt) {
+  if @attempts.find(attempt) is some(at) { _ = @attempts.remove(at) }
+}
+
+// Takes out the words of each attempt that the shop shows was accepted.
+pub fn UnsentLine.catch_up(edit self, shop: ShopView) {
+  for attempt in @attempts.filter(it => it.is_shown_in(shop)) { @note_accepted(attempt) }
+}
+
+fn Attempt.is_shown_in(self, shop: ShopView) -> Bool {
+  words = @picks.map(pick => pick.word)
+  (shop.printed + shop.waiting).any(
+    line => line.is_mine and line.number > @lines_before and line.words == words
   )
-  if was_accepted { return [] }
-  List.filled_by(@words.size, id => Pick { id, word: @words[id] })
 }

@@ -49,6 +49,19 @@ test "a line leaves the stick once it's seen in the queue, and its words can be 
   })
 }
 
+test "the same words for the same points are a new line, after one whose replies were lost" {
+  play(() => {
+    Table { id, bo, .. } = begun(one_q_plan())
+    bo.send(line(id, 1, "ink mat", 18))
+    tab = composed(bo, id, ["ink", "mat"])
+    send_and_lose_replies(tab)
+    wait(2s)
+    for word in ["ink", "mat"] { tab.click("Add {word}") }
+    tab.click("Send to the press")
+    expect seen_by(bo, id).waiting.size == 3 and picked(tab).is_empty()
+  })
+}
+
 test "a line that loses its letter during a reload keeps its words" {
   play(() => {
     Table { id, ann, bo, .. } = begun(shared_plan())
@@ -148,5 +161,16 @@ test "a line that's refused keeps its words, even if its printer has just set th
     expect picked(tab) == ["ink", "mat"]
     tab.reload()
     expect picked(tab) == ["ink", "mat"]
+  })
+}
+
+test "a line that an earlier release kept is read, and leaves if it was accepted" {
+  play(() => {
+    Table { id, bo, .. } = begun(shared_plan())
+    (tab, was_sent) = (bo.open_tab("/"), each(true, false))
+    tab.store(:session, "line {id}", `{"words":["ink","mat"],"page":1,"lines_before":0}`)
+    if was_sent { bo.send(line(id, 1, "ink mat", 18)) }
+    tab.visit("/shops/{id}")
+    expect picked(tab).join(" ") == if was_sent { "" } else { "ink mat" }
   })
 }
