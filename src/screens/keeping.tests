@@ -1,9 +1,11 @@
 // Whose unsaved words a device keeps and shows, as people sign in and out of it.
-import test_tabs { BrowserTab, open_tab }
-import server/scenarios { wait }
-import ../account { joined, sign_in_by_form, signed_in }
+import random
+import test_tabs { BrowserTab, TabStorageArea, open_tab }
+import server/scenarios { anonymous, as_user, checkpoint, wait }
+import ../account { joined, mailed_code, sign_in_by_form, signed_in }
 import ../main { play }
 import ../matches { begun }
+import ../reset
 import ./composing { picked }
 
 with scenarios, test_tabs
@@ -63,4 +65,108 @@ test "an unsent line outlasts a change of password elsewhere, and a reload" {
     sign_in_by_form(tab, "bo", "another-password")
     expect picked(tab) == ["ink"]
   })
+}
+
+// What someone has typed and not saved. Each has a word of their own to pick.
+data Person {
+  name: Text,
+  word: Text,
+  password: Text = "a-password",
+  plan: Text? = none,
+  line: List<Text> = [],
+}
+
+type Ending = runs_out | changed_elsewhere | reset_here | signs_out_at_form | signs_out_in_shop
+
+test "unsaved words come back to whoever typed them until they sign out, and to nobody else" (
+  seed: u32,
+) {
+  set_time_limit(5m)
+  play(() => {
+    var rng = random.new(seed)
+    var people = [Person { name: "ann", word: "ink" }, Person { name: "bo", word: "pen" }]
+    (shop, form) = (open_tab("/shops/{begun().id}"), open_tab("/new"))
+    for turn in 0..8 {
+      at = rng.below(2)
+      sign_in_by_form(shop, people[at].name, people[at].password)
+      wait(5s)
+      if not form.is_visible("Word list") or rng.below(2) == 0 { form.reload() }
+      expect not form.screen().contains("typed by {people[1 - at].name}")
+
+      edit person = people[at]
+      expect picked(shop) == person.line
+      expect if person.plan is some(plan) {
+        form.value("Word list") == plan
+      } else {
+        has_ready_made_words(form)
+      }
+
+      if rng.below(3) > 0 {
+        plan = "typed by {person.name} {"x".repeat(turn + 1)}"
+        form.type("Word list", plan)
+        person.plan = plan
+        if person.line.size == 2 {
+          shop.click("Clear")
+          person.line.clear()
+        }
+
+        shop.click("Add {person.word}")
+        person.line.push(person.word)
+      }
+
+      end_sign_in(edit person, Ending.all[rng.below(Ending.all.size)], shop, form)
+      wait(5s)
+      for tab in [copy shop, copy form] {
+        if rng.below(2) == 0 { tab.reload() }
+        expect picked(tab).is_empty() and not tab.screen().contains("typed by")
+      }
+    }
+  })
+}
+
+fn end_sign_in(edit person: Person, ending: Ending, shop: BrowserTab, form: BrowserTab) {
+  (email, new_password) = ("{person.name}@example.com", "{person.password}!")
+  match ending {
+    :runs_out => away_for(24h * 31, [copy shop, copy form])
+    :changed_elsewhere => {
+      login = anonymous().post_call(Server.account.sign_in(email, person.password))
+      as_user(person.name)
+        .with_login(login)
+        .send(Server.account.change_password(person.password, new_password))
+      person.password = new_password
+    }
+    :reset_here => {
+      away_for(10m, [copy shop, copy form])  // Links are sent no more often.
+      since = checkpoint()
+      anonymous().send(Server.reset.send_link(email))
+      tab = open_tab("/reset#{mailed_code(person.name, since)}")
+      tab.type("Password", new_password)
+      for button in ["Set password", "Sign in with it"] { tab.click(button) }
+      tab.close()
+      person.password = new_password
+    }
+    :signs_out_at_form | :signs_out_in_shop => {
+      tab = if ending is :signs_out_at_form { form } else { shop }
+      address = tab.address()
+      tab.click("Sign out")
+      tab.visit(address)
+      (person.plan, person.line) = (none, [])
+      wait(5s)
+      expect not is_stored(shop, person.word)
+    }
+  }
+}
+
+// A long wait is slow to simulate on a screen that follows changes.
+fn away_for(time: Duration, tabs: [BrowserTab]) {
+  addresses = tabs.map(tab => tab.address())
+  for tab in tabs { tab.visit("/forgot-password") }
+  wait(time)
+  for at, tab in tabs { tab.visit(addresses[at]) }
+}
+
+fn is_stored(tab: BrowserTab, text: Str) -> Bool {
+  TabStorageArea.all.any(
+    area => tab.stored_keys(area).any(key => (tab.stored(area, key) else "").contains(text))
+  )
 }
