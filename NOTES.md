@@ -52,6 +52,7 @@ The supply
 The screen
 
 23. A printer's words leave their line when it's accepted, and never because it was refused or lost.
+24. Unsaved words come back to whoever typed them, and to nobody else.
 
 ## Who may do what
 | Who | May |
@@ -99,6 +100,7 @@ The screen
 - The form's count of words, its trial line and "Suit the supply to the words" go by the list that the shop would get.
 - A ready-made list replaces the words and the supply. If either is the host's own, they're asked first.
 - A plan that hasn't been saved stays on the host's device until they save it, cancel or sign out.
+- Signing out means pressing "Sign out", which erases that person's plans and lines in every tab. If a sign-in runs out, or is ended by a new password or by "Sign in with it" after a mailed link, they wait for the next one, whoever uses the device meanwhile.
 - A host is warned if some words or every line seem impossible to set, but may start anyway.
 - A letter is running short when a third or less of its supply is left in the case.
 - People can join until the match is over. Someone who leaves or is removed keeps their lines and their points, but once it's over they can't come back to see them.

@@ -1,7 +1,6 @@
 // The page. Each screen is a view with an address. To add one, write it in a file of its own and
 // import that file here.
 import calls { CallError }
-import site
 import ./layout { Layout }
 import ./account_screen
 import ./home_screen
@@ -11,9 +10,6 @@ import ./plan_screens
 import ./reset_screens
 import ./shop_screen
 import ./welcome { Welcome }
-
-// An unsaved plan may have a shop's words, which the device's next user shouldn't find.
-const config = site.Config { erase_unsent_at_sign_out: true }
 
 // This takes a screen's place if there's no such address, or if a query that the screen awaits is
 // refused.

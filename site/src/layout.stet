@@ -5,6 +5,7 @@ import icons { Icon }
 import widgets/dialog
 import widgets/toasts
 import ../../src/account
+import ./keeping
 import ./sign_in { SignInAgain }
 
 // Goes around every screen.
@@ -34,7 +35,7 @@ pub view Shell(children: view()) in Layout {
           <span class="wide-only">{@name}</span>
         </a>
         // This waits for unfinished saves itself, and holds even if the tab is closed meanwhile.
-        <button class="ghost" on.click={Server.sign_out("/")}>"Sign out"</button>
+        <button class="ghost" on.click={keeping.sign_out()}>"Sign out"</button>
       </div>
     </header>
     <div class="unsaved"><drafts.UnsavedDrafts/></div>

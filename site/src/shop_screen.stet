@@ -7,6 +7,7 @@ import ../../share/letters
 import ../../src/shop_view { ShopView }
 import ./between_pages { BetweenPages }
 import ./case_panel { CasePanel, Shortages }
+import ./keeping
 import ./layout { Shell }
 import ./lobby { Lobby }
 import ./queue_panel { NextPrint, QueuePanel }
@@ -69,7 +70,9 @@ view ShopScreen(id: Text) at "/shops/{id}" in Shell {
 
 // A page that's under way.
 view Floor(shop: ShopView) {
-  live kept = storage.slot("line {shop.id}", UnsentLine {}, area: :session)
+  var storage_key = keeping.line_key(shop)
+  live kept_by_old_release = storage.slot("line {shop.id}", UnsentLine {}, area: :session)
+  live kept = storage.slot(@storage_key, @kept_by_old_release.value, area: :tab)
   var unsent = @kept.value.on_page(shop.page)
   live line = if shop.stage is :playing { @unsent.picks.map(pick => pick.word) } else { [] }
   live line_count = shop.printed.size + shop.waiting.size
@@ -94,7 +97,12 @@ view Floor(shop: ShopView) {
       if shop.stage is :playing {
         <Stick shop={shop} line={edit @unsent}/>
         if @is_narrow { <AtHand shop={shop}/> }
-        <WordPanel shop={shop} line={@line} on.pick={@unsent.add(value)} on.take_back={_ = @unsent.picks.pop()}/>
+        <WordPanel
+          shop={shop}
+          line={@line}
+          on.pick={@unsent.add(value)}
+          on.take_back={_ = @unsent.picks.pop()}
+        />
       } else {
         <p class="alert">
           "No more lines can be set. The {shop_header.round_name(shop)} ends when the queue has been printed."

@@ -33,7 +33,13 @@ pub view Stick(shop: ShopView, edit line: UnsentLine) {
 
   fn send() {
     (attempt, points) = (@line.begin_attempt(shop), @score.total())
-    await Server.press.set_line(shop.id, shop.page, @words, points, _lines_set: @lines_set) catch error {
+    await Server.press.set_line(
+      shop.id,
+      shop.page,
+      @words,
+      points,
+      _lines_set: @lines_set,
+    ) catch error {
       if error.kind is not :uncertain { @line.note_refused(attempt) }
       fail error
     }
@@ -64,7 +70,9 @@ pub view Stick(shop: ShopView, edit line: UnsentLine) {
         on.move={value.apply(edit @line.picks, pick => pick.id)}
       >
         view row(pick) {
-          <span class="pick-word" class.used={is_repeat(pick, @line.picks, @used)}>{pick.word}</span>
+          <span class="pick-word" class.used={is_repeat(pick, @line.picks, @used)}>
+            {pick.word}
+          </span>
           <button
             class="plain"
             aria-label="Take out {pick.word}"
@@ -89,7 +97,12 @@ pub view Stick(shop: ShopView, edit line: UnsentLine) {
       </div>
 
       // Each line has a button of its own, or a lost answer to one would stop the next press.
-      <button key={@lines_set} class="primary" disabled={@obstacle is not none} on.click={await send()}>
+      <button
+        key={@lines_set}
+        class="primary"
+        disabled={@obstacle is not none}
+        on.click={await send()}
+      >
         "Send to the press"
       </button>
     </footer>

@@ -1,5 +1,6 @@
 // Whose unsaved words a device keeps and shows, as people sign in and out of it.
 import random
+import test_server { every_time }
 import test_tabs { BrowserTab, TabStorageArea, open_tab }
 import server/scenarios { anonymous, as_user, checkpoint, wait }
 import ../account { joined, mailed_code, sign_in_by_form, signed_in }
@@ -169,4 +170,37 @@ fn is_stored(tab: BrowserTab, text: Str) -> Bool {
   TabStorageArea.all.any(
     area => tab.stored_keys(area).any(key => (tab.stored(area, key) else "").contains(text))
   )
+}
+
+test "signing out erases a plan in any tab, even one that's being sent" {
+  set_time_limit(2m)
+  play(() => {
+    _ = joined("ann")
+    form = open_tab("/new")
+    sign_in_by_form(form, "ann", "a-password")
+    form.type("Word list", own_words)
+    state = each("typed", "being sent", "being refused", "closed as it was sent")
+    if state == "being refused" { form.type("Widest space", "1") }
+    if state != "typed" {
+      form.set_network(
+        if state == "being refused" { :late_reply(5s) } else { :lost_request(every_time) },
+        only: "shops/open",
+      )
+      form.click("Open the shop")
+    }
+
+    if state == "closed as it was sent" { form.close() }
+    tab = if state == "closed as it was sent" or each(true, false) {
+      open_tab(each("/", "/new"))
+    } else {
+      form
+    }
+
+    tab.click("Sign out")
+    wait(1m)
+    sign_in_by_form(tab, "ann", "a-password")
+    expect not is_stored(tab, own_words)
+    tab.visit("/new")
+    expect has_ready_made_words(tab)
+  })
 }
