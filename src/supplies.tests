@@ -21,6 +21,8 @@ pub fn one_q_plan() -> Plan {
   plan
 }
 
+pub fn shared_plan() -> Plan { Plan { ..one_q_plan(), is_shared: true } }
+
 fn stock(printer: TestClient, id: Str, letter: Letter) -> Text {
   shop = seen_by(printer, id)
   "{shop.in_case[letter]} of {shop.setup.sorts[letter].supply}"

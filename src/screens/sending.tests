@@ -8,12 +8,10 @@ import ../main { play }
 import ../matches { begun, line }
 import ../press { Table }
 import ../shop_view { seen_by }
-import ../supplies { k, one_q_plan }
+import ../supplies { k, one_q_plan, shared_plan }
 import ./composing { composed, picked }
 
 with scenarios, test_tabs
-
-pub fn shared_plan() -> Plan { Plan { ..one_q_plan(), is_shared: true } }
 
 fn send_slowly_and_reload(tab: BrowserTab) {
   tab.set_network(:late_request(5s))
