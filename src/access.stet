@@ -3,6 +3,7 @@
 import calls
 import server/backend { User }
 import server/private_rows
+import ../share/names { ShownName }
 import ../share/stage { Stage }
 import ../share/waiting
 import ./codes
@@ -77,7 +78,7 @@ pub fn shop_ids(db: State, user: User) -> List<Text> {
 }
 
 // All that a code shows of its shop to someone who hasn't joined.
-pub data Invitation { shop_id: Text, title: Text, stage: Stage }
+pub data Invitation { shop_id: Text, title: ShownName, stage: Stage }
 
 // Whether this is the shop's present code, however it's typed.
 pub spec fn is_code_of(db: State, shop_id: Str, code: Str) -> Bool {

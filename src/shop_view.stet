@@ -1,7 +1,7 @@
 // All that a printer sees of a shop. It's one query, so that the case always agrees with the queue.
 import server/backend { Now, User }
 import ../share/letters { Word }
-import ../share/plan { Title }
+import ../share/names { ShownName }
 import ../share/readiness
 import ../share/scoring { Score }
 import ../share/setup { Setup }
@@ -18,7 +18,7 @@ import ./state { State }
 // `number` is the line's place on the page, counting from 1.
 pub data ShownLine {
   key number: Int,
-  printer: Text,
+  printer: ShownName,
   is_mine: Bool,
   words: List<Word>,
   spaces: List<Int>,
@@ -31,7 +31,7 @@ pub data EarlierPage { key number: Int, setup: Setup, lines: List<ShownLine> }
 
 pub data Printer {
   key id: Text,
-  name: Text,
+  name: ShownName,
   is_me: Bool,
   is_host: Bool,
   has_left: Bool,
@@ -47,7 +47,7 @@ pub data Share { lines: Int, left: Int, held_until: Moment? }
 
 pub data ShopView {
   id: Text,
-  title: Title,
+  title: ShownName,
   code: Text,
   may_run: Bool,
   stage: Stage,

@@ -2,6 +2,7 @@
 import calls { Edit }
 import server/backend { After, Tx, User }
 import server/private_rows { Private }
+import ../share/names { ShownName }
 import ../share/plan { Plan, Title }
 import ../share/setup { PageCount, Setup }
 import ../share/stage { Stage }
@@ -15,7 +16,7 @@ import ./state { State, most_hosted }
 
 pub data ListedShop {
   key id: Text,
-  title: Text,
+  title: ShownName,
   stage: Stage,
   is_host: Bool,
   page: Int,

@@ -1,11 +1,13 @@
 // A name mustn't turn round the text beside it.
+import random
 import test_tabs { BrowserTab, css }
-import server/scenarios
-import ../account { joined, joined_as }
+import server/scenarios { wait }
+import ../../share/plan { Plan }
+import ../account { joined, joined_as, signed_in }
 import ../main { play }
 import ../matches { begun, line }
 import ../press { Table }
-import ../seats { take_seat }
+import ../seats { code_of, take_seat }
 import ../shops
 import ../supplies { shared_plan }
 
@@ -70,5 +72,66 @@ test "a host whose name runs right to left doesn't move the count of printers" {
     tab = bo.open_tab("/")
     expect outlines(tab, ".card small") == ["Hosted by □ · 2 printers"]
     expect tab.has_text(css(".card small"), "\u{2068}שרה\u{2069}")
+  })
+}
+
+// Letters and digits of both directions, every control of direction, and ends of paragraphs.
+const odd_chars: List<Char> = [
+  'a', '2', ' ', '(', 'ש', 'ر', '٣', '\u{1e900}', '\u{61c}', '\u{200e}', '\u{200f}', '\u{202a}',
+  '\u{202b}', '\u{202c}', '\u{202d}', '\u{202e}', '\u{2066}', '\u{2067}', '\u{2068}', '\u{2069}',
+  '\u{2029}', '\u{85}', '\u{1c}', '\n',
+]
+
+fn draw_name(edit rng: random.Rng) -> Text {
+  var name = ""
+  for at in 0..6 {
+    name.push_char(if at == 3 { 'ש' } else { odd_chars[rng.below(odd_chars.size)] })
+  }
+
+  name
+}
+
+// An avatar's initials are in a box of their own.
+fn expect_in_order(tab: BrowserTab) {
+  for text in tab.texts(css("body :not(.avatar, :has(.avatar))")) + [tab.title()] {
+    expect outline(text) is not none
+  }
+}
+
+test "no name disturbs anything on any screen, at any stage of a match" (seed: u32) {
+  set_time_limit(5m)
+  play(() => {
+    var rng = random.new(seed)
+    (ann, bo) = (joined_as(draw_name(edit rng), "ann"), joined_as(draw_name(edit rng), "bo"))
+    id = ann.send(Server.shops.open(Plan {
+      ..shared_plan(),
+      title: draw_name(edit rng),
+      page_count: 1 + rng.below(2),
+    }))
+
+    expect_in_order(bo.open_tab("/join/{code_of(ann, id)}"))
+    take_seat(bo, ann, id)
+    expect_in_order(signed_in("admin").open_tab("/people"))
+    tabs = [bo.open_tab("/"), bo.open_tab("/shops/{id}"), ann.open_tab("/shops/{id}")]
+    tabs[2].click(css(".roster li button"))
+    expect tabs[2].count(css("dialog.confirm")) == 1
+
+    // They tie, so that both names are in one sentence.
+    for (by, move) in [
+      (copy ann, Server.press.start(id, 1)),
+      (copy ann, line(id, 1, "ink type", 25)),
+      (copy bo, line(id, 1, "pen quad", 25)),
+      (copy ann, Server.press.print(id, 1, 1)),
+      (copy ann, Server.press.call_time(id, 1)),
+      (copy ann, Server.press.print(id, 1, 2)),
+    ] {
+      for tab in tabs { expect_in_order(tab) }
+      expect outline(tabs[1].attribute(css("[aria-label^='p,']"), "data-tip") else "") is not none
+      by.send(move)
+      wait(2s)
+    }
+
+    for tab in tabs { expect_in_order(tab) }
+    expect outlines(tabs[0], ".news")[0].starts_with("□ and □ tied")
   })
 }
