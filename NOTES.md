@@ -53,6 +53,7 @@ The screen
 
 23. A printer's words leave their line when it's accepted, and never because it was refused or lost.
 24. Unsaved words come back to whoever typed them, and to nobody else.
+25. Points and counts read the same, whatever anyone is called. No name of a person or a shop changes the order or the direction of anything outside it.
 
 ## Who may do what
 | Who | May |
@@ -67,6 +68,7 @@ The screen
 - Whoever opens a shop, which is one match of 1 to 9 pages, hosts it and may play in it too.
 - The letters are the 26 from a to z.
 - Two printers may have the same name.
+- A name is saved as it was typed, and reads in its own direction. If it has a character that might run right to left, it's shown without any of U+2066 to U+2069, and with a space for any end of a paragraph.
 - A match is being prepared until the host starts its first page. A page takes lines until it's full or the host calls time, and it's finished when the last of them is printed. After the last page the match is over, and after any other there's a break.
 - Each page begins with a full case and no used words, and numbers its lines from 1.
 - While a page is taking lines, the host may pick a letter in the case and give it a new supply, from what the waiting lines hold of it up to 99. The case gains or loses the difference at once. The new supply carries on to the pages to come, and to "Open a shop like this".

@@ -93,7 +93,7 @@ pub fn invitation(db: State, code: Str) -> Invitation {
 
   (shop_id, stored) = db.shops.find(it => it.code, codes.fingerprint(code)) else fail unknown_code()
   found = stored.read(private_rows.read_as(shop_id)) else fail unknown_code()
-  Invitation { shop_id, title: found.title, stage: found.stage() }
+  Invitation { shop_id, title: names.shown(found.title), stage: found.stage() }
 }
 
 fn unknown_code() -> calls.CallError {

@@ -9,7 +9,7 @@ import ./state { database, State }
 
 pub type UserName = state.UserName
 
-pub fn name_of(db: State, user_id: Str) -> ShownName { db.names.get(user_id) else "" }
+pub fn name_of(db: State, user_id: Str) -> ShownName { names.shown(db.names.get(user_id) else "") }
 
 export query my_name(user: User, db: State) -> ShownName { name_of(db, user.id) }
 

@@ -85,7 +85,7 @@ export query get(user: User, db: State, id: Text) -> ShopView {
   lines = shown_lines(db, user, game)
   ShopView {
     id,
-    title,
+    title: names.shown(title),
     code,
     may_run: access.may(db, user, id, :run),
     stage: shop.stage(),

@@ -36,7 +36,7 @@ pub fn listed(db: State, user: User, id: Str) -> ListedShop {
   Shop { title, page_count, game, .. } = shop
   ListedShop {
     id,
-    title,
+    title: names.shown(title),
     stage: shop.stage(),
     is_host: access.may(db, user, id, :run),
     page: shop.page(),

@@ -4,6 +4,7 @@ import drafts
 import icons { Icon }
 import widgets/dialog
 import widgets/toasts
+import ../../share/names
 import ../../src/account
 import ./keeping
 import ./sign_in { SignInAgain }
@@ -31,7 +32,7 @@ pub view Shell(children: view()) in Layout {
       <a class="brand" href="/"><Icon name={icons.stamp}/>"Out of Sorts"</a>
       <div class="row end">
         <a class="account" href="/account" aria-label="Your account">
-          <Avatar name={@name}/>
+          <Avatar name={names.bare(@name)}/>
           <span class="wide-only">{@name}</span>
         </a>
         // This waits for unfinished saves itself, and holds even if the tab is closed meanwhile.

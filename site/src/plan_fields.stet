@@ -1,7 +1,9 @@
 // The fields in which a host plans a shop, whether it's new or being changed.
 import editing { Draft }
+import notices { Notices }
 import widgets/dialog
 import ../../share/letters { alphabet }
+import ../../share/names
 import ../../share/plan { Plan }
 import ../../share/setup { Setup, Sorts }
 import ../../share/type_case
@@ -37,7 +39,10 @@ pub view PlanFields(edit draft: Draft<Plan>, has_started: Bool = false) {
     for letter, sort in sorts { @draft.sorts[letter].supply.set(sort.supply) }
   }
 
-  <Field label="Shop name" value={edit @draft.title} required autocomplete="off"/>
+  <div>
+    <Field label="Shop name" dir="auto" value={edit @draft.title} required autocomplete="off"/>
+    <NameNotices/>
+  </div>
 
   <section>
     <header>
@@ -126,6 +131,26 @@ pub view PlanFields(edit draft: Draft<Plan>, has_started: Bool = false) {
       }
     </div>
   </section>
+}
+
+// If the shop is renamed elsewhere meanwhile, the notice quotes the new name just as it was typed.
+view NameNotices() {
+  <Notices field="title">
+    view show(notice) {
+      <small class="field-error">
+        "{with_name_shown(notice.text)} "
+        if not notice.quote.is_empty() { <q>{names.shown(notice.quote)}</q> " " }
+        <notices.Buttons notice={notice}/>
+      </small>
+    }
+  </Notices>
+}
+
+fn with_name_shown(sentence: Str) -> Text {
+  (before, some(rest)) = sentence.cut_text("“") else return sentence
+  after = rest.split_text("”").last() else return sentence
+  name = rest.strip_suffix("”{after}") else return sentence
+  "{before}“{names.shown(name)}”{after}"
 }
 
 // The case that would suit the words, or none while they or the line's width can't be read.

@@ -4,6 +4,7 @@ import browser
 import icons { Icon }
 import widgets/dialog
 import widgets/toasts
+import ../../share/names
 import ../../src/seats
 import ../../src/shop_view { Printer, ShopView }
 import ./standings_panel
@@ -42,7 +43,7 @@ pub view Roster(shop: ShopView) {
 
 view PrinterRow(shop: ShopView, printer: Printer) {
   <li>
-    <Avatar name={printer.name}/>
+    <Avatar name={names.bare(printer.name)}/>
     <div class="name">{standings_panel.label(printer)}</div>
     if shop.may_run and not printer.is_host {
       <button

@@ -1,8 +1,9 @@
 // A name mustn't turn round the text beside it.
+import calls { Edit }
 import random
 import test_tabs { BrowserTab, css }
 import server/scenarios { wait }
-import ../../share/plan { Plan }
+import ../../share/plan { Plan, Title }
 import ../account { joined, joined_as, signed_in }
 import ../main { play }
 import ../matches { begun, line }
@@ -68,10 +69,31 @@ test "a name with a right-to-left override doesn't reverse a score" {
 test "a host whose name runs right to left doesn't move the count of printers" {
   play(() => {
     (host, bo) = (joined_as("שרה", "sarah"), joined("bo"))
-    take_seat(bo, host, host.send(Server.shops.open(shared_plan())))
+    id = host.send(Server.shops.open(shared_plan()))
+    take_seat(bo, host, id)
     tab = bo.open_tab("/")
     expect outlines(tab, ".card small") == ["Hosted by □ · 2 printers"]
     expect tab.has_text(css(".card small"), "\u{2068}שרה\u{2069}")
+    lobby = host.open_tab("/shops/{id}")
+    expect lobby.texts(css(".avatar")) == ["ש", "ש", "b"]
+  })
+}
+
+test "a shop's new name doesn't disturb the question about which to keep" {
+  play(() => {
+    ann = joined("ann")
+    id = ann.send(Server.shops.open(shared_plan()))
+    tab = ann.open_tab("/shops/{id}/setup")
+    tab.type("Shop name", "Mine")
+    (saved, title) =
+      (ann.send(Server.shops.plan_of(id)), Title("“a” \u{202e}{"b".repeat(each(1, 55))}"))
+    _ = ann.send(Server.shops.change_plan(id, Edit.of(saved, Plan { ..saved, title })))
+    wait(2s)
+    tab.click("Save")
+    expect tab.has_text(css(".field-error"), title)
+    expect_in_order(tab)
+    tab.click("Use theirs")
+    expect tab.value("Shop name") == title
   })
 }
 
