@@ -93,6 +93,7 @@ The screen
 - A line that hasn't been sent stays in its tab, through a reload too, until the tab is closed, the printer signs out or a new page starts.
 - The words that were sent leave as soon as the screen shows their line, even after a reload or a lost reply. Any that were picked since stay, even the same ones. If a send got no answer, the same words set from the printer's other tab or device count as its acceptance.
 - While a printer's line lacks a letter, no word is marked as finishing it. They're told what it lacks, and how far it is from fitting.
+- A printer is only told that their line has no room left when no word on the list fits. Otherwise, if every word that begins with what they've typed is too wide, they're told so, and that there's room for others. If there's just one, it's named.
 - On a narrow screen, the letters that are running short and the Print button are just under the line, and not with the case and the queue.
 - The host limits how many lines each printer may have waiting.
 - A word list has up to 1,000 words of up to 20 letters. Capitals are lowered and repeats are dropped. README.md says what counts as a space, and which unseen characters are dropped.

@@ -72,8 +72,12 @@ pub view WordPanel(shop: ShopView, line: [Word], on.pick: Word, on.take_back) {
       <p class="muted left-out">
         if @matching.is_empty() {
           "No word on the list begins that way."
-        } else if @fitting.is_empty() {
+        } else if @choices.all(choice => choice.effect is :too_wide) {
           "There's no room left in your line. Take a word out to try another."
+        } else if @fitting.is_empty() and only(@matching) is some(choice) {
+          "“{choice.word}” doesn't fit, but there's still room for other words."
+        } else if @fitting.is_empty() {
+          "Every word that begins that way is too wide, but there's still room for other words."
         } else if @only_finishers and @shown.is_empty() {
           "No such word would finish your line."
         } else if @fitting.size < @matching.size {
