@@ -1,11 +1,14 @@
 // The notices that a printer gets when they come back to a tab.
+import random
 import test_tabs { BrowserTab, css }
 import server/scenarios { wait }
 import ../../share/plan { Plan }
+import ../../share/setup { Supply }
+import ../account { sign_in_by_form, signed_in }
 import ../main { play }
 import ../matches { begun, line }
 import ../press { Table }
-import ../supplies { q, shared_plan }
+import ../supplies { one_q_plan, q, shared_plan }
 
 with scenarios, test_tabs
 
@@ -38,6 +41,73 @@ test "a tab that was hidden past the five minutes still gets its notice, once" {
     ann.send(Server.press.change_supply(id, 1, q, 3))
     wait(each(4m, 6m, 20m))
     tab.show()
+    expect notices_in(15, tab) == ["The supply of q went from 1 to 3"]
+  })
+}
+
+type Absence = hidden | offline | back_online_while_hidden | hidden_while_sending
+
+test "whatever happens while a printer is away, they get each notice once and in order" (
+  seed: u32,
+) {
+  set_time_limit(5m)
+  play(() => {
+    var rng = random.new(seed)
+    Table { id, ann, bo, .. } = begun(Plan { ..one_q_plan(), page_length: 30, allowance: 9 })
+    bo.send(line(id, 1, "ink mat", 18))
+    ann.send(Server.press.print(id, 1, 1))
+    tab = bo.open_tab("/shops/{id}")
+    var supply: Supply = 1, printed = 1
+    for _ in 0..4 {
+      waiting = 1 + rng.below(4)
+      for _ in 0..waiting { bo.send(line(id, 1, "ink mat", 0)) }
+      wait(2s)
+      absence = Absence.all[rng.below(Absence.all.size)]
+      if absence is :hidden_while_sending {
+        for word in ["ink", "mat"] { tab.click("Add {word}") }
+        tab.set_network(:late_reply(5s))
+        tab.click("Send to the press")
+      }
+
+      if absence is not :offline { tab.hide() }
+      if absence is :offline | :back_online_while_hidden { tab.set_network(:offline) }
+
+      var changes = List<Text>(), prints = List<Text>()
+      for step in 0..waiting + if absence is :hidden_while_sending { 1 } else { 0 } {
+        for _ in 0..rng.below(3) {
+          changes.push("The supply of q went from {supply} to {supply + 1}")
+          supply += 1
+          ann.send(Server.press.change_supply(id, 1, q, supply))
+        }
+
+        if step == 0 and absence is :back_online_while_hidden { tab.set_network(:ok) }
+        wait(if rng.below(4) == 0 { 6m } else { 10s })
+        printed += 1
+        ann.send(Server.press.print(id, 1, printed))
+        prints.push("Line {printed} is printed, and you've banked 0.")
+      }
+
+      tab.set_network(:ok)
+      tab.show()
+      told = notices_in(40, tab)
+      expect told.filter(text => text.starts_with("The supply")) == changes
+      expect told.filter(text => text.starts_with("Line ")) == prints
+    }
+  })
+}
+
+test "a notice waits for a printer whose sign-in has ended while they were away" {
+  play(() => {
+    Table { id, ann, bo, .. } = begun(shared_plan())
+    bo.send(line(id, 1, "ink mat", 18))
+    tab = bo.open_tab("/shops/{id}")
+    tab.hide()
+    ann.send(Server.press.change_supply(id, 1, q, 3))
+    wait(6m)
+    signed_in("bo").send(Server.account.change_password("a-password", "another-password"))
+    tab.show()
+    wait(20s)
+    sign_in_by_form(tab, "bo", "another-password")
     expect notices_in(15, tab) == ["The supply of q went from 1 to 3"]
   })
 }
