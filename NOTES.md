@@ -73,7 +73,8 @@ The screen
 - Each page begins with a full case and no used words, and numbers its lines from 1.
 - While a page is taking lines, the host may pick a letter in the case and give it a new supply, from what the waiting lines hold of it up to 99. The case gains or loses the difference at once. The new supply carries on to the pages to come, and to "Open a shop like this".
 - Giving a letter the supply that it has changes nothing, and isn't an error while the page is taking lines. The form for a supply goes when the page stops taking them.
-- Everyone who has the shop open gets a notice of each change in the case, even one that's undone at once. A tab that was hidden or offline gets them when it's back, two seconds apart and up to the latest 100, and each that's from an earlier page says so. Opening or reloading a shop shows none, and nor does a change in the setup form.
+- Everyone who has the shop open gets a notice of each change in the case, even one that's undone at once. A tab that was hidden or offline, or whose sign-in had ended, gets each once when it's back, however long that takes. They come in order, two seconds apart and up to the latest 100, and each that's from an earlier page says so. Opening or reloading a shop shows none, and nor does a change in the setup form.
+- A printer is told as each of their lines is printed. Those notices wait for a tab in the same way, until the next page starts.
 - In a break, the host may change the setup for the pages to come, start the next page, or end the match after being asked. That question goes if the break ends meanwhile. They may rename the shop then too, so each page of a longer match is headed by its number, and not by the name.
 - Starting the latest page again, or calling time on it again or once it's finished, changes nothing and isn't an error. A request for any other page is refused, and so is one to end the match in an earlier break.
 - If the lines are shared out, a page's share is its lines divided by the number seated as it starts, rounded down, and at least 1. The host counts, whether or not they play. A latecomer gets the same share.

@@ -1,6 +1,7 @@
 // The lines that are waiting for the press, oldest first.
 import icons { Icon }
 import locale
+import tab
 import widgets/relative_time { RelativeTime }
 import ../../share/waiting
 import ../../src/press
@@ -46,8 +47,10 @@ view DelayedPrintButton(shop_id: Text, page: Int, line: ShownLine) {
   live may_print = Server.press.may_print(shop_id, page, line.number)
   live due = waiting.ends_at(line.set_at)
 
-  // Otherwise the answer could come two seconds late.
+  // Otherwise the answer could come two seconds late. A hidden tab asks when it's shown.
   task ask_when_due {
+    run while tab.visible
+
     time_left = @due - Clock.now()
     if time_left <= 0s { return }
     await sleep(time_left)

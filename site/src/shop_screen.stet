@@ -1,10 +1,9 @@
 // A shop, as its host and its printers see it.
 import storage
 import viewport
-import widgets/toasts
 import widgets/tooltips
-import ../../share/letters
 import ../../src/shop_view { ShopView }
+import ./announcer { Announcer }
 import ./between_pages { BetweenPages }
 import ./case_panel { CasePanel, Shortages }
 import ./keeping
@@ -21,40 +20,8 @@ import ./word_panel { WordPanel }
 
 view ShopScreen(id: Text) at "/shops/{id}" in Shell {
   live shop = await Server.shop_view.get(id)
-  live progress = (@shop.page, @shop.printed.size)
-  var announced = @progress
-  live latest_change = @shop.supply_changes.last()?.number else 0
-  var announced_change = @latest_change
 
-  // The page may be scrolled out of sight, so a printer is told when their line reaches it.
-  task announce {
-    restart on @progress
-
-    for line in @shop.printed {
-      if not line.is_mine or (@shop.page, line.number) <= @announced { continue }
-      toasts.show(
-        "Line {line.number} is printed, and you've banked {line.score.total()}.",
-        kind: :success,
-      )
-    }
-
-    @announced = @progress
-  }
-
-  // A toast lasts five seconds and a fourth replaces the first, so these are spaced out.
-  task announce_supply {
-    restart on @latest_change
-
-    for change in @shop.supply_changes.filter(it => it.number > @announced_change) {
-      when = if change.page == @shop.page { "" } else { " on page {change.page}" }
-      toasts.show(
-        "The supply of {letters.name(change.letter)} went from {change.was} to {change.now}{when}"
-      )
-      @announced_change = change.number
-      await sleep(2s)
-    }
-  }
-
+  <Announcer shop={@shop}/>
   <title>{@shop.title}</title>
   <main class="shop">
     <ShopHeader shop={@shop}/>

@@ -1,6 +1,7 @@
 // The composing stick, in which a printer builds a line and sends it to the press.
 import icons { Icon }
 import locale
+import tab
 import extra/sortable { Sortable }
 import widgets/toasts
 import ../../share/letters { Word }
@@ -119,8 +120,10 @@ pub view Stick(shop: ShopView, edit line: UnsentLine) {
 view Alarm(time: Moment, on.ring) {
   live has_come = Server.press.has_come(time)
 
-  // Otherwise the answer could come two seconds late.
+  // Otherwise the answer could come two seconds late. A hidden tab asks when it's shown.
   task ask_when_due {
+    run while tab.visible
+
     time_left = time - Clock.now()
     if time_left <= 0s { return }
     await sleep(time_left)
