@@ -1,7 +1,7 @@
 # Notes
 
 ## Open questions
-- Should a host be able to cut a supply below what the waiting lines hold? The ticket allows any supply from 0 to 99, and has the case lose the difference at once. But those pieces aren't in the case, so that would break rule 1, 3 or 7. For now it's refused, and the host is told how many are held. They can print those lines, and then cut it.
+- Should a tab that misses more than 100 changes of supply get them all? The ticket gives it each notice, however long it was away. But shops are kept in memory, so each keeps only its latest 100 changes, and the tab gets those.
 
 ## Rules that always hold
 The type
@@ -71,7 +71,7 @@ The screen
 - A name is saved as it was typed, and reads in its own direction. If it has a character that might run right to left, it's shown without any of U+2066 to U+2069, and with a space for any end of a paragraph.
 - A match is being prepared until the host starts its first page. A page takes lines until it's full or the host calls time, and it's finished when the last of them is printed. After the last page the match is over, and after any other there's a break.
 - Each page begins with a full case and no used words, and numbers its lines from 1.
-- While a page is taking lines, the host may pick a letter in the case and give it a new supply, from what the waiting lines hold of it up to 99. The case gains or loses the difference at once. The new supply carries on to the pages to come, and to "Open a shop like this".
+- While a page is taking lines, the host may pick a letter in the case and give it a new supply, from what the waiting lines hold of it up to 99. A lower one is refused, and they're told how many are held. The case gains or loses the difference at once. The new supply carries on to the pages to come, and to "Open a shop like this".
 - Giving a letter the supply that it has changes nothing, and isn't an error while the page is taking lines. The form for a supply goes when the page stops taking them.
 - Everyone who has the shop open gets a notice of each change in the case, even one that's undone at once. A tab that was hidden or offline, or whose sign-in had ended, gets each once when it's back, however long that takes. They come in order, two seconds apart and up to the latest 100, and each that's from an earlier page says so. Opening or reloading a shop shows none, and nor does a change in the setup form.
 - A printer is told as each of their lines is printed. Those notices wait for a tab in the same way, until the next page starts.

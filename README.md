@@ -53,6 +53,9 @@ The proofs are about the server. Here a "page" is a page of type, and what the b
 - Someone with no seat in a shop, even an admin, learns nothing of it by asking to see it, for its setup, for their list of shops or whether they may print. They can't even tell that it exists. The proof leaves out who is seated there, how long a reply takes, and the last step of putting the list together.
 - A saved shop can be read in only three places: one that refuses anyone who has no seat there, one that gives its id, name and stage to whoever has its code, and the rules below. The index of codes reads it too. Nothing guards the seats in this way, or a copy of a shop that later code might save elsewhere.
 
+**Names** (share/names.stet):
+- Whatever was typed, the form of a name that's made for a screen either has only characters that come before Hebrew in Unicode, and is unchanged, or is inside an isolate with no character that could end it early. Each name in a view, a list or an invitation is checked for that on every call. That those characters are the right ones to look for, and that a name inside an isolate keeps its letters, are only tested.
+
 **For every change that the server saves,** even by code that's added later (src/state.stet):
 - Only the people in a shop can change it. Apart from joining and leaving, all that a printer can do is add lines in their own name, and print one that has waited five minutes or more.
 - A new line is dated by the server's clock as it's accepted.
@@ -81,12 +84,16 @@ All of this takes on trust Stet's sign-in and its store, which makes one change 
 - That no other mutation hands out a seat without the code, since the rules can't see a call's arguments, and that no mutation's reply gives a shop away to an outsider.
 - That opening, changing, leaving and deleting a shop, and removing someone from it, work when they should, and the wording of each refusal.
 - Reading a word list.
-- That a shop keeps its latest 100 changes of supply, and that each gets its notice. It's proved only that a new change is recorded, and that the browser is sent what's recorded. REVIEWS.md has a case where a notice is lost.
+- That a shop keeps its latest 100 changes of supply, and that each gets its notice. It's proved only that a new change is recorded, and that the browser is sent what's recorded. Notices are counted after drawn absences (src/screens/returning.tests).
 - That a shop which was saved before there were matches opens as one unshared page.
 - All that the browser shows, that its questions stay up while the shop changes, and that it keeps an unsent line or plan. The question about ending the match goes when its break does, the form for a supply when its page stops taking lines, and an unsent line goes with its page. Its Send button, reasons and points are compared with the server's on drawn lines (src/screens/agreeing.tests).
+- That a line's words leave just when it's accepted, over drawn delays, losses and reloads (src/screens/sending.tests).
+- That unsaved words come back to whoever typed them until they sign out, and to nobody else, over drawn sign-ins on one device (src/screens/keeping.tests). Until then they're on the device unencrypted, where someone who opens the browser's tools could read them.
+- That no name disturbs the text beside it on any screen, with drawn names (src/screens/naming.tests). Those tests apply Unicode's rules to the text, and don't measure where a browser puts it.
+- What a printer is told when the word that they type can't be added, on drawn lists (src/screens/typing.tests).
 
 ## Where things are
-- share/ has the sums that the server and the page both do: letters, spacing, scoring, shortages, whether a line is ready and how long a game waits for someone.
+- share/ has the sums that the server and the page both do: letters, spacing, scoring, shortages, whether a line is ready, how long a game waits for someone, and how a name is shown.
 - src/ is the server. Start at game.stet, which is one page, and shop.stet, which is a match of them. Then read state.stet and access.stet. src/screens/ has the tests that open the page.
 - site/ is the page, which starts at site/src/app.stet.
 

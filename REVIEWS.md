@@ -1,4 +1,5 @@
 # Reviews
+Still open are the first review's bugs 2 and 3, and the second's bugs 4 and 5. The rest are fixed, as is the accepted line that stayed on screen. The owner has let the other points stand as built.
 
 ## 2027-01-09, of 4dced2c
 Three bugs, all in the browser. None was found in the server's rules, scores, privacy or saved data.
