@@ -9,7 +9,8 @@ import ../../src/shop_view { ShopView }
 pub view Announcer(shop: ShopView) {
   live is_in_sight = tab.visible and not Server.session_ended
   var told_line = (shop.page, shop.printed.size)
-  live next_line = shop.printed.first_where(it => it.is_mine and (shop.page, it.number) > @told_line)
+  live next_line =
+    shop.printed.first_where(it => it.is_mine and (shop.page, it.number) > @told_line)
   var told_change = shop.supply_changes.last()?.number else 0
   live next_change = shop.supply_changes.first_where(it => it.number > @told_change)
 
