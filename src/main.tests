@@ -14,3 +14,6 @@ pub fn play(scene: fn()) {
 
   scenarios.run(main, settings: settings, scene)
 }
+
+// For a drawn scene that takes seconds to play. Widen it for a longer search.
+pub type Seed = u32 where it < 12

@@ -4,7 +4,7 @@ import test_server { every_time }
 import test_tabs { BrowserTab, TabStorageArea, open_tab }
 import server/scenarios { anonymous, as_user, checkpoint, wait }
 import ../account { joined, mailed_code, sign_in_by_form, signed_in }
-import ../main { play }
+import ../main { Seed, play }
 import ../matches { begun }
 import ../reset
 import ./composing { picked }
@@ -80,7 +80,7 @@ data Person {
 type Ending = runs_out | changed_elsewhere | reset_here | signs_out_at_form | signs_out_in_shop
 
 test "unsaved words come back to whoever typed them until they sign out, and to nobody else" (
-  seed: u32,
+  seed: Seed,
 ) {
   set_time_limit(5m)
   play(() => {

@@ -5,7 +5,7 @@ import test_tabs { BrowserTab, css }
 import server/scenarios { wait }
 import ../../share/plan { Plan, Title }
 import ../account { joined, joined_as, signed_in }
-import ../main { play }
+import ../main { Seed, play }
 import ../matches { begun, line }
 import ../press { Table }
 import ../seats { code_of, take_seat }
@@ -120,7 +120,7 @@ fn expect_in_order(tab: BrowserTab) {
   }
 }
 
-test "no name disturbs anything on any screen, at any stage of a match" (seed: u32) {
+test "no name disturbs anything on any screen, at any stage of a match" (seed: Seed) {
   set_time_limit(5m)
   play(() => {
     var rng = random.new(seed)

@@ -5,7 +5,7 @@ import server/scenarios { wait }
 import ../../share/plan { Plan }
 import ../../share/setup { Supply }
 import ../account { sign_in_by_form, signed_in }
-import ../main { play }
+import ../main { Seed, play }
 import ../matches { begun, line }
 import ../press { Table }
 import ../supplies { one_q_plan, q, shared_plan }
@@ -48,7 +48,7 @@ test "a tab that was hidden past the five minutes still gets its notice, once" {
 type Absence = hidden | offline | back_online_while_hidden | hidden_while_sending
 
 test "whatever happens while a printer is away, they get each notice once and in order" (
-  seed: u32,
+  seed: Seed,
 ) {
   set_time_limit(5m)
   play(() => {

@@ -4,7 +4,7 @@ import test_server { NetworkMode, every_time }
 import test_tabs { BrowserTab, css }
 import server/scenarios { becomes_true, wait }
 import ../../share/plan { Plan }
-import ../main { play }
+import ../main { Seed, play }
 import ../matches { begun, line }
 import ../press { Table }
 import ../shop_view { seen_by }
@@ -83,7 +83,7 @@ const bad_networks: List<NetworkMode> = [
 ]
 
 test "the words that were sent leave just when the server takes them, and no others do" (
-  seed: u32,
+  seed: Seed,
 ) {
   set_time_limit(5m)
   play(() => {

@@ -3,7 +3,7 @@ import random
 import test_tabs { BrowserTab, css }
 import server/scenarios
 import ../../share/plan { Plan }
-import ../main { play }
+import ../main { Seed, play }
 import ../matches { begun }
 import ../press { Table }
 import ../supplies { shared_plan }
@@ -35,7 +35,7 @@ test "a word that's too wide is named, and the line is only called full when it 
   })
 }
 
-test "whatever is typed, what's said about room is true of a drawn list and line" (seed: u32) {
+test "whatever is typed, what's said about room is true of a drawn list and line" (seed: Seed) {
   set_time_limit(5m)
   play(() => {
     // With two letters, many words begin alike. Each letter is 2 wide, and so is the least space.
