@@ -7,9 +7,22 @@ A word game for rival printers who share one case of metal type. A host opens a 
     stet test           # runs the tests, and with --scripts the built server too
     stet release        # writes a release of the server, with the page in it, to out/
 
-Create an account with the code that `stet run` prints in place of an email, and press "Open a shop". The form starts with a match that's ready to play, and a host can play alone. It needs Node 22.15 or later. NOTES.md has the rules.
+Create an account with the code that `stet run` prints in place of an email, and press "Open a shop". The form starts with a match that's ready to play, and a host can play alone. It needs Node 22.15 or later.
 
-## The word list
+## How to play
+A *shop* is where a group of printers play one *match*, which has from one to nine *pages* of lines.
+
+1. **Gather.** Whoever opens a shop is its host, and may play too. They choose the words, the width of a line, the limits on a space, and each letter's width and supply. The others join with the shop's code, at any time until the match is over. The host starts each page.
+2. **Fill a line.** Pick words from the list. The app spreads the spaces to fill the width, but only inside the limits, so a line of one word has to fill it by itself.
+3. **Go long, and go even.** A word scores its length times itself, the first time that anyone sets it on the page. After that it can still fill a line. Three words or more with equal spaces earn half as much again, rounded down.
+4. **Send it to the press.** Your line waits in a queue, and locks up its letters until it's printed. If the case is short of even one, the line takes none. The host limits how many lines each printer may have waiting, and can pick a letter in the case to change its supply.
+5. **Print.** The host can print the oldest line at once, and anyone in the shop can once it has waited five minutes. That frees its letters, and adds its points to the standings.
+6. **Mind your share.** The host can have the lines shared out equally, so that haste doesn't decide the match. You can then go beyond your share only once everyone has had theirs, or after five minutes without a new line.
+7. **Win.** A page takes lines until it's full or the host calls time, and is finished when its queue has been printed. In the break that follows, the host can change the setup, start the next page or end the match. Each page begins with a full case, and every word scores afresh. The highest total wins, and equal totals share a place.
+
+NOTES.md has the finer rules.
+
+### The word list
 A host can paste in a poem. Every punctuation mark or symbol on an English keyboard counts as a space, and so do typeset hyphens and dashes, curly quotes, „ ‚ « » ‹ and ›, the ellipsis and the bullet. So "snicker-snack" gives two words. All that Unicode calls white space counts as a space too, as does the zero-width space (U+200B).
 
 The soft hyphen (U+00AD), U+200C to U+200F, the word joiner (U+2060) and the byte-order mark (U+FEFF) are dropped before anything else is read, so they never part a word.
