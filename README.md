@@ -34,6 +34,13 @@ A word can't be set if it has:
 
 A list that has such a word is refused, and the word is named. If it has a character other than a to z, a digit or an apostrophe, the refusal also gives the code of the first, such as U+FB01.
 
+## Known limits
+- An unsaved setup shows a supply that the host has since changed in the case, and either answer to the conflict loses a change.
+- A ready-made list doesn't replace the supply while the line width is blank.
+- With a browser font of 20, a window 1,100 wide has neither the short letters nor Print under the line.
+- On a phone, "How to play" opens at its end.
+- In a dark high-contrast theme, printed lines are all but invisible, and finishers aren't marked.
+
 ## What's proved
 The proofs are about the server. Here a "page" is a page of type, and what the browser shows is only tested.
 
