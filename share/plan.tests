@@ -1,15 +1,20 @@
-import ./setup { Sort, small_setup }
+import ./setup { Sort, Supply, small_setup }
 
+// One page, which isn't shared out.
 pub fn small_plan(title: Title = "Test Press") -> Plan { from_setup(title, 1, small_setup()) }
 
 // Any two of these words fill a line, unless both have four letters.
-pub fn pairs_plan() -> Plan {
+pub fn pairs_plan(page_count: PageCount = 2, q_supply: Supply = 1, is_shared: Bool = true) -> Plan {
+  var sorts = List.filled(26, Sort { width: 2, supply: 9 })
+  sorts['q' - 'a'].supply = q_supply
   Plan {
     ..small_plan(),
+    page_count,
     words: "ink mat pen quad type",
-    sorts: List.filled(26, Sort { width: 2, supply: 9 }),
+    sorts,
     line_width: 16,
     allowance: 4,
+    is_shared,
   }
 }
 

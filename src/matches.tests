@@ -3,7 +3,6 @@ import calls { Edit, ExportCall }
 import server/scenarios
 import ../share/letters { Word }
 import ../share/plan { Plan, pairs_plan }
-import ../share/setup { PageCount }
 import ./account { joined }
 import ./main { play }
 import ./press { Lags, Table, at_once, started }
@@ -13,12 +12,8 @@ import ./shops
 
 with scenarios
 
-pub fn match_plan(page_count: PageCount = 2) -> Plan {
-  Plan { ..pairs_plan(), page_count, is_shared: true }
-}
-
 // Ann hosts, Bo has joined, and page 1 has started. Cy has an account, but no seat.
-pub fn begun(plan: Plan = match_plan()) -> Table {
+pub fn begun(plan: Plan) -> Table {
   (ann, bo, cy) = (joined("ann"), joined("bo"), joined("cy"))
   id = ann.send(Server.shops.open(plan))
   take_seat(bo, ann, id)
@@ -48,7 +43,7 @@ pub fn play_first_page(table: Table) {
 
 test "totals add up over the pages, also for a latecomer and someone who has left" {
   play(() => {
-    table = begun()
+    table = begun(pairs_plan(q_supply: 9))
     Table { id, ann, bo, cy } = table
     play_first_page(table)
     bo.send(Server.seats.leave(id))
@@ -74,7 +69,7 @@ test "totals add up over the pages, also for a latecomer and someone who has lef
 
 test "requests that were made on one page don't take effect on the next" {
   play(() => {
-    table = begun(match_plan(3))
+    table = begun(pairs_plan(page_count: 3, q_supply: 9))
     Table { id, ann, bo, .. } = table
     play_first_page(table)
     ann.send(Server.press.start(id, 2))
@@ -101,7 +96,7 @@ test "requests that were made on one page don't take effect on the next" {
 
 test "only the host goes on from a break, and ending the match there is final" {
   play(() => {
-    Table { id, ann, bo, cy } = begun(match_plan(3))
+    Table { id, ann, bo, cy } = begun(pairs_plan(page_count: 3, q_supply: 9))
     bo.send(line(id, 1, "ink mat", 18))
     ann.send(Server.press.call_time(id, 1))
     (starting, ending) = (Server.press.start(id, 2), Server.press.end_match(id, 1))
@@ -134,7 +129,7 @@ test "only the host goes on from a break, and ending the match there is final" {
 test "the number of pages can change until the first starts, and the rest again in a break" {
   play(() => {
     ann = joined("ann")
-    id = ann.send(Server.shops.open(match_plan(1)))
+    id = ann.send(Server.shops.open(pairs_plan(page_count: 1, q_supply: 9)))
     first = ann.send(Server.shops.plan_of(id))
     saved = ann.send(Server.shops.change_plan(id, Edit.of(first, Plan { ..first, page_count: 2 })))
     ann.send(Server.press.start(id, 1))
@@ -155,7 +150,7 @@ test "a share holds through a race and a return, and lifts while all who are sea
   lags: Lags,
 ) {
   play(() => {
-    Table { id, ann, bo, cy } = started(Plan { ..match_plan(), page_length: 6 })
+    Table { id, ann, bo, cy } = started(Plan { ..pairs_plan(q_supply: 9), page_length: 6 })
     ann.send(line(id, 1, "ink mat", 18))
     ann.send(line(id, 1, "pen quad", 25))
     bo.send(line(id, 1, "ink type", 16))

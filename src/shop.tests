@@ -10,7 +10,8 @@ fn Shop.set(edit self, words: [Word], points: Int) {
 
 // Bo has set one line on page 1, and time has been called.
 fn at_last_call(page_count: PageCount) -> Shop {
-  var shop = Shop { title: "Shop", code: "CODE", page_count, game: Game(pairs_plan().to_setup()) }
+  setup = pairs_plan(q_supply: 9, is_shared: false).to_setup()
+  var shop = Shop { title: "Shop", code: "CODE", page_count, game: Game(setup) }
   shop.start(1, 2)
   shop.set(["ink", "mat"], 18)
   shop.game.call_time()

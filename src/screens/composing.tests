@@ -56,9 +56,7 @@ test "the list marks the words that would finish the line, and the letters that 
 
 test "no word finishes a line that lacks a letter, and its printer is told how short it is too" {
   play(() => {
-    var plan = pairs_plan()
-    plan.sorts['q' - 'a'].supply = 1
-    Table { id, ann, bo, .. } = started(plan)
+    Table { id, ann, bo, .. } = started(pairs_plan(page_count: 1, is_shared: false))
     ann.send(Server.press.set_line(id, 1, ["pen", "quad"], 25))
     tab = composed(bo, id, ["quad"])
     expect tab.count(css("button.finishes")) == 0 and tab.is_visible("Only finishers (0)")

@@ -3,14 +3,13 @@ import calls { Edit }
 import random
 import test_tabs { BrowserTab, css }
 import server/scenarios { wait }
-import ../../share/plan { Plan, Title }
+import ../../share/plan { Plan, Title, pairs_plan }
 import ../account { joined, joined_as, signed_in }
 import ../main { Seed, play }
 import ../matches { begun, line }
 import ../press { Table }
 import ../seats { code_of, take_seat }
 import ../shops
-import ../supplies { shared_plan }
 
 with scenarios, test_tabs
 
@@ -49,7 +48,7 @@ fn outlines(tab: BrowserTab, selector: Str) -> List<Text> {
 
 test "a name with a right-to-left override doesn't reverse a score" {
   play(() => {
-    Table { id, ann, bo, .. } = begun(shared_plan())
+    Table { id, ann, bo, .. } = begun(pairs_plan())
     cy = joined_as("\u{202e}cy", "cyrus")
     take_seat(cy, ann, id)
     bo.send(line(id, 1, "ink mat", 18))
@@ -69,7 +68,7 @@ test "a name with a right-to-left override doesn't reverse a score" {
 test "a host whose name runs right to left doesn't move the count of printers" {
   play(() => {
     (host, bo) = (joined_as("שרה", "sarah"), joined("bo"))
-    id = host.send(Server.shops.open(shared_plan()))
+    id = host.send(Server.shops.open(pairs_plan()))
     take_seat(bo, host, id)
     tab = bo.open_tab("/")
     expect outlines(tab, ".card small") == ["Hosted by □ · 2 printers"]
@@ -82,7 +81,7 @@ test "a host whose name runs right to left doesn't move the count of printers" {
 test "a shop's new name doesn't disturb the question about which to keep" {
   play(() => {
     ann = joined("ann")
-    id = ann.send(Server.shops.open(shared_plan()))
+    id = ann.send(Server.shops.open(pairs_plan()))
     tab = ann.open_tab("/shops/{id}/setup")
     tab.type("Shop name", "Mine")
     (saved, title) =
@@ -126,7 +125,7 @@ test "no name disturbs anything on any screen, at any stage of a match" (seed: S
     var rng = random.new(seed)
     (ann, bo) = (joined_as(draw_name(edit rng), "ann"), joined_as(draw_name(edit rng), "bo"))
     id = ann.send(Server.shops.open(Plan {
-      ..shared_plan(),
+      ..pairs_plan(),
       title: draw_name(edit rng),
       page_count: 1 + rng.below(2),
     }))

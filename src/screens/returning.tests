@@ -2,13 +2,13 @@
 import random
 import test_tabs { BrowserTab, css }
 import server/scenarios { wait }
-import ../../share/plan { Plan }
+import ../../share/plan { Plan, pairs_plan }
 import ../../share/setup { Supply }
 import ../account { sign_in_by_form, signed_in }
 import ../main { Seed, play }
 import ../matches { begun, line }
 import ../press { Table }
-import ../supplies { one_q_plan, q, shared_plan }
+import ../supplies { q }
 
 with scenarios, test_tabs
 
@@ -32,7 +32,7 @@ test "a tab that was hidden past the five minutes still gets its notice, once" {
   play(() => {
     is_held = each(false, true)
     Table { id, ann, bo, .. } =
-      begun(Plan { ..shared_plan(), page_length: if is_held { 2 } else { 4 } })
+      begun(Plan { ..pairs_plan(), page_length: if is_held { 2 } else { 4 } })
     bo.send(line(id, 1, "ink mat", 18))
     if is_held { ann.send(Server.press.print(id, 1, 1)) }
     tab = bo.open_tab("/shops/{id}")
@@ -53,7 +53,8 @@ test "whatever happens while a printer is away, they get each notice once and in
   set_time_limit(5m)
   play(() => {
     var rng = random.new(seed)
-    Table { id, ann, bo, .. } = begun(Plan { ..one_q_plan(), page_length: 30, allowance: 9 })
+    Table { id, ann, bo, .. } =
+      begun(Plan { ..pairs_plan(is_shared: false), page_length: 30, allowance: 9 })
     bo.send(line(id, 1, "ink mat", 18))
     ann.send(Server.press.print(id, 1, 1))
     tab = bo.open_tab("/shops/{id}")
@@ -98,7 +99,7 @@ test "whatever happens while a printer is away, they get each notice once and in
 
 test "a notice waits for a printer whose sign-in has ended while they were away" {
   play(() => {
-    Table { id, ann, bo, .. } = begun(shared_plan())
+    Table { id, ann, bo, .. } = begun(pairs_plan())
     bo.send(line(id, 1, "ink mat", 18))
     tab = bo.open_tab("/shops/{id}")
     tab.hide()

@@ -2,12 +2,13 @@
 import calls { Edit }
 import test_tabs { BrowserTab, css }
 import server/scenarios { becomes_true, kill, start, wait }
+import ../../share/plan { pairs_plan }
 import ../main { play }
 import ../matches { begun, line }
 import ../press { Table }
 import ../shop_view { seen_by }
 import ../shops
-import ../supplies { k, m, one_q_plan, q }
+import ../supplies { k, m, q }
 import ./watching { compartment }
 
 with scenarios, test_tabs
@@ -31,7 +32,7 @@ fn notices(tab: BrowserTab) -> List<Text> {
 
 test "more of a letter lets a line that lacked it be sent, without a reload" {
   play(() => {
-    Table { id, ann, bo, .. } = begun(one_q_plan())
+    Table { id, ann, bo, .. } = begun(pairs_plan(is_shared: false))
     ann.send(line(id, 1, "pen quad", 25))
     (host, printer) = (ann.open_tab("/shops/{id}"), bo.open_tab("/shops/{id}"))
     host.click("Add mat")
@@ -59,7 +60,7 @@ test "more of a letter lets a line that lacked it be sent, without a reload" {
 
 test "an unsent line keeps its words when one of its letters is taken away" {
   play(() => {
-    Table { id, ann, bo, .. } = begun(one_q_plan())
+    Table { id, ann, bo, .. } = begun(pairs_plan(is_shared: false))
     (host, printer) = (ann.open_tab("/shops/{id}"), bo.open_tab("/shops/{id}"))
     for word in ["ink", "mat"] { printer.click("Add {word}") }
     give_supply(host, "k", "0")
@@ -75,7 +76,7 @@ test "an unsent line keeps its words when one of its letters is taken away" {
 
 test "the host can change a supply by keyboard, and comes back to the same letter" {
   play(() => {
-    Table { id, ann, .. } = begun(one_q_plan())
+    Table { id, ann, .. } = begun(pairs_plan(is_shared: false))
     (host, opening) = (ann.open_tab("/shops/{id}"), each("enter", "space"))
     host.press_in("Add pen", "tab")
     for _ in 0..k { host.press("right") }
@@ -92,7 +93,7 @@ test "the host can change a supply by keyboard, and comes back to the same lette
 
 test "a supply that can't be given is explained in the form, which stays open" {
   play(() => {
-    Table { id, ann, bo, .. } = begun(one_q_plan())
+    Table { id, ann, bo, .. } = begun(pairs_plan(is_shared: false))
     bo.send(line(id, 1, "pen quad", 25))
     (host, before) = (ann.open_tab("/shops/{id}"), seen_by(ann, id))
     (typed, reason) = each(
@@ -120,7 +121,7 @@ fn is_offered(tab: BrowserTab) -> Bool {
 
 test "only the host is offered the form, which stays up until the page stops taking lines" {
   play(() => {
-    Table { id, ann, bo, .. } = begun(one_q_plan())
+    Table { id, ann, bo, .. } = begun(pairs_plan(is_shared: false))
     expect not is_offered(bo.open_tab("/shops/{id}"))
     host = ann.open_tab("/shops/{id}")
     host.click(compartment("q"))
@@ -136,7 +137,7 @@ test "only the host is offered the form, which stays up until the page stops tak
 
 test "the setup form shows a new supply, and a change that's late for its page is refused" {
   play(() => {
-    Table { id, ann, .. } = begun(one_q_plan())
+    Table { id, ann, .. } = begun(pairs_plan(is_shared: false))
     (host, slow) = (ann.open_tab("/shops/{id}"), ann.open_tab("/shops/{id}", browser: "phone"))
     give_supply(host, "q", "3")
     slow.set_network(:offline)
@@ -158,7 +159,7 @@ test "the setup form shows a new supply, and a change that's late for its page i
 
 test "the host can change a supply on a phone" {
   play(() => {
-    Table { id, ann, .. } = begun(one_q_plan())
+    Table { id, ann, .. } = begun(pairs_plan(is_shared: false))
     host = ann.open_tab("/shops/{id}")
     host.resize(390, 800)
     target = host.bounding_box(compartment("q"))
@@ -174,7 +175,7 @@ test "the host can change a supply on a phone" {
 
 test "a notice isn't shown for the same supply, after a restart, or to someone who comes later" {
   play(() => {
-    Table { id, ann, bo, .. } = begun(one_q_plan())
+    Table { id, ann, bo, .. } = begun(pairs_plan(is_shared: false))
     bo.send(line(id, 1, "ink mat", 18))
     (host, printer) = (ann.open_tab("/shops/{id}"), bo.open_tab("/shops/{id}"))
     give_supply(host, "m", "5")
@@ -192,7 +193,7 @@ test "a notice isn't shown for the same supply, after a restart, or to someone w
 
 test "a tab that was away is told of each change in turn, even one that was undone" {
   play(() => {
-    Table { id, ann, bo, .. } = begun(one_q_plan())
+    Table { id, ann, bo, .. } = begun(pairs_plan(is_shared: false))
     (tab, is_offline) = (bo.open_tab("/shops/{id}"), each(true, false))
     if is_offline { tab.set_network(:offline) } else { tab.hide() }
     ann.send(Server.press.change_supply(id, 1, q, 3))
@@ -225,7 +226,7 @@ test "a tab that was away is told of each change in turn, even one that was undo
 
 test "a change just before a break has its notice, and one in the setup form has none" {
   play(() => {
-    Table { id, ann, bo, .. } = begun(one_q_plan())
+    Table { id, ann, bo, .. } = begun(pairs_plan(is_shared: false))
     tab = bo.open_tab("/shops/{id}")
     ann.send(Server.press.change_supply(id, 1, q, 3))
     ann.send(Server.press.call_time(id, 1))
@@ -244,7 +245,7 @@ test "a change just before a break has its notice, and one in the setup form has
 
 test "a setup form that was open during a change in the case doesn't undo it" {
   play(() => {
-    Table { id, ann, .. } = begun(one_q_plan())
+    Table { id, ann, .. } = begun(pairs_plan(is_shared: false))
     tab = ann.open_tab("/shops/{id}/setup")
     tab.type("Line width", "18")
     ann.send(Server.press.change_supply(id, 1, q, 3))
@@ -261,7 +262,7 @@ test "a setup form that was open during a change in the case doesn't undo it" {
 
 test "How to play mentions changing a supply" {
   play(() => {
-    Table { id, bo, .. } = begun(one_q_plan())
+    Table { id, bo, .. } = begun(pairs_plan(is_shared: false))
     tab = bo.open_tab("/shops/{id}")
     tab.click("How to play")
     expect tab.has_text(

@@ -2,11 +2,10 @@
 import random
 import test_tabs { BrowserTab, css }
 import server/scenarios
-import ../../share/plan { Plan }
+import ../../share/plan { Plan, pairs_plan }
 import ../main { Seed, play }
 import ../matches { begun }
 import ../press { Table }
-import ../supplies { shared_plan }
 
 with scenarios, test_tabs
 
@@ -20,7 +19,7 @@ fn told_after(tab: BrowserTab, typed: Str) -> Text {
 
 test "a word that's too wide is named, and the line is only called full when it is" {
   play(() => {
-    Table { id, bo, .. } = begun(shared_plan())
+    Table { id, bo, .. } = begun(pairs_plan())
     tab = bo.open_tab("/shops/{id}")
     tab.click("Add quad")
     for typed in ["type ", "ty"] {
@@ -44,7 +43,7 @@ test "whatever is typed, what's said about room is true of a drawn list and line
       8,
       _ => List.filled_by(1 + rng.below(6), _ => ["a", "b"][rng.below(2)]).join(""),
     )
-    Table { id, bo, .. } = begun(Plan { ..shared_plan(), words: words.join(" "), line_width: 24 })
+    Table { id, bo, .. } = begun(Plan { ..pairs_plan(), words: words.join(" "), line_width: 24 })
     tab = bo.open_tab("/shops/{id}")
     var room = 24
     loop {
