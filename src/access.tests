@@ -5,9 +5,10 @@ import ../share/plan { Plan, small_plan }
 import ./account { joined, signed_in }
 import ./main { play }
 import ./people { invited }
-import ./seats { code_of, id_of, take_seat }
+import ./press
+import ./scenes { Table, code_of, id_of, quad_line, quoin_line, take_seat, three_playing }
+import ./seats
 import ./shops
-import ./press { Table, quad_line, quoin_line, started }
 
 // This fails if a user can see or change what's another's, or use what's only for staff. It finds
 // each export by itself. What the app is meant to share is listed here.
@@ -46,7 +47,7 @@ test "nobody outside a shop can tell what's set there, even an admin" with scena
   two_worlds.run(
     play,
     worlds => {
-      (Table { id, bo, .. }, mal) = (started(), joined("mal"))
+      (Table { id, bo, .. }, mal) = (three_playing(), joined("mal"))
       _ = worlds.secretly(
         owner: bo,
         outsiders: [copy mal, signed_in("admin"), anonymous()],

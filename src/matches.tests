@@ -1,49 +1,22 @@
 // Matches of several pages, played by calling the server.
-import calls { Edit, ExportCall }
+import calls { Edit }
 import server/scenarios
-import ../share/letters { Word }
 import ../share/plan { Plan, pairs_plan }
 import ./account { joined }
 import ./main { play }
-import ./press { Lags, Table, at_once, started }
-import ./seats { code_of, take_seat }
-import ./shop_view { seen_by }
+import ./press
+import ./scenes {
+  Lags, Table, at_once, code_of, line, play_first_page, seen_by, share_used, take_seat,
+  three_playing, two_playing,
+}
+import ./seats
 import ./shops
 
 with scenarios
 
-// Ann hosts, Bo has joined, and page 1 has started. Cy has an account, but no seat.
-pub fn begun(plan: Plan) -> Table {
-  (ann, bo, cy) = (joined("ann"), joined("bo"), joined("cy"))
-  id = ann.send(Server.shops.open(plan))
-  take_seat(bo, ann, id)
-  ann.send(Server.press.start(id, 1))
-  Table { id, ann, bo, cy }
-}
-
-pub fn line(id: Str, page: Int, text: Str, points: Int) -> ExportCall<()> {
-  words = text.words().list().map(word => Word.of(word) else panic("it's a word"))
-  Server.press.set_line(id, page, words, points)
-}
-
-pub const share_used = "You've had your share of this page."
-
-// Bo wins it by 43 to 16.
-pub fn play_first_page(table: Table) {
-  Table { id, ann, bo, .. } = table
-  bo.send(line(id, 1, "ink mat", 18))
-  bo.send(line(id, 1, "pen quad", 25))
-  in_case = seen_by(bo, id).in_case
-  expect bo.send(line(id, 1, "ink type", 16)) fails e and e.message.starts_with(share_used)
-  expect seen_by(bo, id).in_case == in_case
-  ann.send(line(id, 1, "ink type", 16))
-  ann.send(line(id, 1, "mat ink", 0))
-  for number in 1..=4 { ann.send(Server.press.print(id, 1, number)) }
-}
-
 test "totals add up over the pages, also for a latecomer and someone who has left" {
   play(() => {
-    table = begun(pairs_plan(q_supply: 9))
+    table = two_playing(pairs_plan(q_supply: 9))
     Table { id, ann, bo, cy } = table
     play_first_page(table)
     bo.send(Server.seats.leave(id))
@@ -69,7 +42,7 @@ test "totals add up over the pages, also for a latecomer and someone who has lef
 
 test "requests that were made on one page don't take effect on the next" {
   play(() => {
-    table = begun(pairs_plan(page_count: 3, q_supply: 9))
+    table = two_playing(pairs_plan(page_count: 3, q_supply: 9))
     Table { id, ann, bo, .. } = table
     play_first_page(table)
     ann.send(Server.press.start(id, 2))
@@ -96,7 +69,7 @@ test "requests that were made on one page don't take effect on the next" {
 
 test "only the host goes on from a break, and ending the match there is final" {
   play(() => {
-    Table { id, ann, bo, cy } = begun(pairs_plan(page_count: 3, q_supply: 9))
+    Table { id, ann, bo, cy } = two_playing(pairs_plan(page_count: 3, q_supply: 9))
     bo.send(line(id, 1, "ink mat", 18))
     ann.send(Server.press.call_time(id, 1))
     (starting, ending) = (Server.press.start(id, 2), Server.press.end_match(id, 1))
@@ -150,7 +123,7 @@ test "a share holds through a race and a return, and lifts while all who are sea
   lags: Lags,
 ) {
   play(() => {
-    Table { id, ann, bo, cy } = started(Plan { ..pairs_plan(q_supply: 9), page_length: 6 })
+    Table { id, ann, bo, cy } = three_playing(Plan { ..pairs_plan(q_supply: 9), page_length: 6 })
     ann.send(line(id, 1, "ink mat", 18))
     ann.send(line(id, 1, "pen quad", 25))
     bo.send(line(id, 1, "ink type", 16))

@@ -4,10 +4,9 @@ import server/scenarios { Reply }
 import ../share/setup { Supply }
 import ./main { play }
 import ./model { Model, Person, Turn, draw_pause, small_match }
-import ./press { Lags, at_once }
+import ./scenes { Lags, at_once, q }
 import ./served { everyone, explains_reply, explains_view, open_shop, pass_minutes, take_turn }
 import ./shop_view { ShopView }
-import ./supplies { q }
 
 with scenarios
 

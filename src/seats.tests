@@ -1,16 +1,11 @@
-import server/scenarios { TestClient, anonymous, kill, start }
+import server/scenarios { anonymous, kill, start }
 import ../share/plan { small_plan }
 import ./account { joined }
 import ./main { play }
-import ./press { Table, quoin_line, started }
-import ./shop_view { ShopView, seen_by }
+import ./press
+import ./scenes { Table, code_of, id_of, quoin_line, seen_by, take_seat, three_playing }
+import ./shop_view { ShopView }
 import ./shops
-
-pub fn code_of(member: TestClient, id: Str) -> Text { member.send(Server.shop_view.get(id)).code }
-
-pub fn take_seat(newcomer: TestClient, host: TestClient, id: Str) {
-  expect newcomer.send(Server.seats.join(code_of(host, id))) == id
-}
 
 test "a code lets someone in however it's typed, and a wrong one doesn't" with scenarios {
   play(() => {
@@ -32,14 +27,10 @@ test "a host who follows their own invitation is still the host" with scenarios 
   })
 }
 
-pub fn id_of(name: Str, host: TestClient, shop_id: Str) -> Text {
-  (seen_by(host, shop_id).printers.first_where(it => it.name == name) else panic("not listed")).id
-}
-
 test "someone who is removed can't look or come back, and their line is still printed"
     with scenarios {
   play(() => {
-    Table { id, ann, bo, cy } = started()
+    Table { id, ann, bo, cy } = three_playing()
     (old_code, removing) = (code_of(bo, id), Server.seats.dismiss(id, id_of("bo", ann, id)))
     bo.send(quoin_line(id))
     expect cy.send(removing) fails e and e.message == "Only the host can do that."
@@ -55,7 +46,7 @@ test "someone who is removed can't look or come back, and their line is still pr
 
 test "a printer can leave and come back, but a host has to stay" with scenarios {
   play(() => {
-    Table { id, ann, bo, .. } = started()
+    Table { id, ann, bo, .. } = three_playing()
     bo.send(Server.seats.leave(id))
     expect bo.send(Server.shops.mine()).is_empty() and seen_by(ann, id).printers.size == 2
     take_seat(bo, ann, id)
@@ -67,7 +58,7 @@ test "a printer can leave and come back, but a host has to stay" with scenarios 
 
 test "each new code shuts out all the earlier ones, and changes nothing else" with scenarios {
   play(() => {
-    (Table { id, ann, bo, cy }, di) = (started(), joined("di"))
+    (Table { id, ann, bo, cy }, di) = (three_playing(), joined("di"))
     bo.send(quoin_line(id))
     before = seen_by(cy, id)
     var old_codes = List<Text>()

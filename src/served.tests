@@ -6,8 +6,9 @@ import ../share/setup { PageCount }
 import ./account { joined }
 import ./main { play }
 import ./model { Model, ModelLine, Person, Row, Turn, draw_pause, draw_setup, small_match }
-import ./seats { code_of, id_of, take_seat }
-import ./shop_view { ShopView, ShownLine, seen_by }
+import ./scenes { code_of, id_of, take_seat }
+import ./seats
+import ./shop_view { ShopView, ShownLine }
 import ./shops
 import ./press
 

@@ -1,9 +1,8 @@
-import server/scenarios { TestClient, kill, start }
+import server/scenarios { kill, start }
 import ../share/setup { small_setup }
 import ./main { play }
-import ./press { Lags, Table, at_once, long_line, quad_line, quoin_line, started }
-
-pub fn seen_by(printer: TestClient, id: Str) -> ShopView { printer.send(Server.shop_view.get(id)) }
+import ./press
+import ./scenes { Lags, Table, at_once, long_line, quad_line, quoin_line, seen_by, three_playing }
 
 // Puts the waiting lines' letters back one by one, and says whether that fills the case exactly.
 fn adds_up(shop: ShopView) -> Bool {
@@ -18,7 +17,7 @@ fn adds_up(shop: ShopView) -> Bool {
 
 test "points count once they're printed, and equal points share a place" with scenarios {
   play(() => {
-    Table { id, ann, bo, cy } = started()
+    Table { id, ann, bo, cy } = three_playing()
     cy.send(quoin_line(id))
     bo.send(long_line(id))
     ann.send(Server.press.print(id, 1, 1))
@@ -31,7 +30,7 @@ test "points count once they're printed, and equal points share a place" with sc
 
 test "the queue and the case are the same after a restart" with scenarios {
   play(() => {
-    Table { id, bo, cy, .. } = started()
+    Table { id, bo, cy, .. } = three_playing()
     bo.send(quoin_line(id))
     before = seen_by(bo, id)
     kill()
@@ -43,7 +42,7 @@ test "the queue and the case are the same after a restart" with scenarios {
 
 test "a line takes its letters once, even if the server crashes or its disk fails" with scenarios {
   play(() => {
-    Table { id, bo, .. } = started()
+    Table { id, bo, .. } = three_playing()
     same_call = bo.with_header("idempotency-key", "first-line")
     _ = simulate(() => same_call.post_call(quoin_line(id)))
     same_call.send(quoin_line(id))
@@ -53,7 +52,7 @@ test "a line takes its letters once, even if the server crashes or its disk fail
 
 test "no letter is lost when printers set lines while the host prints" (lags: Lags) with scenarios {
   play(() => {
-    Table { id, ann, bo, cy } = started()
+    Table { id, ann, bo, cy } = three_playing()
     bo.send(quoin_line(id))
     tries = [
       (copy ann, Server.press.print(id, 1, 1)),

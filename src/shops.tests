@@ -2,9 +2,9 @@ import server/scenarios
 import ../share/plan { small_plan }
 import ./account { joined }
 import ./main { play }
-import ./press { Table, gathered, long_line, started }
-import ./seats { code_of, take_seat }
-import ./shop_view { seen_by }
+import ./press
+import ./scenes { Table, code_of, long_line, seen_by, take_seat, three_in_lobby, three_playing }
+import ./seats
 
 test "someone's list has just their own shops, newest first" with scenarios {
   play(() => {
@@ -30,7 +30,7 @@ test "a plan that can't be read opens no shop" with scenarios {
 
 test "only the host changes the plan, and only until the game starts" with scenarios {
   play(() => {
-    Table { id, ann, bo, .. } = gathered()
+    Table { id, ann, bo, .. } = three_in_lobby()
     first = ann.send(Server.shops.plan_of(id))
     widening = Server.shops.change_plan(id, Edit.of(first, Plan { ..first, line_width: 40 }))
     expect bo.send(widening) fails e and e.message == "Only the host can do that."
@@ -45,7 +45,7 @@ test "only the host changes the plan, and only until the game starts" with scena
 
 test "only the host deletes a shop, and not while its game is under way" with scenarios {
   play(() => {
-    Table { id, ann, bo, .. } = started()
+    Table { id, ann, bo, .. } = three_playing()
     (code, deleting) = (code_of(ann, id), Server.shops.delete(id))
     expect ann.send(deleting) fails e and e.message.starts_with("This game is under way.")
     bo.send(long_line(id))

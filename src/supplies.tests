@@ -4,16 +4,11 @@ import server/scenarios { TestClient, kill, start }
 import ../share/letters { Letter }
 import ../share/plan { Plan, pairs_plan }
 import ./main { play }
-import ./matches { begun, line }
-import ./press { Table }
-import ./shop_view { seen_by }
+import ./press
+import ./scenes { Table, k, line, m, q, seen_by, two_playing }
 import ./shops
 
 with scenarios
-
-pub const k: Letter = 10
-pub const m: Letter = 12
-pub const q: Letter = 16
 
 fn stock(printer: TestClient, id: Str, letter: Letter) -> Text {
   shop = seen_by(printer, id)
@@ -24,7 +19,7 @@ const not_in_play = "The case can only be changed while the page is taking lines
 
 test "a line that needs a letter with no supply takes nothing, until there's one again" {
   play(() => {
-    Table { id, ann, bo, .. } = begun(pairs_plan(is_shared: false))
+    Table { id, ann, bo, .. } = two_playing(pairs_plan(is_shared: false))
     ann.send(Server.press.change_supply(id, 1, k, 0))
     before = seen_by(bo, id)
     expect bo.send(line(id, 1, "ink mat", 18)) fails e and e.message.contains("needs 1 more k")
@@ -37,7 +32,7 @@ test "a line that needs a letter with no supply takes nothing, until there's one
 
 test "a new supply counts what's waiting, is the same if it's sent twice, and survives a restart" {
   play(() => {
-    Table { id, ann, bo, .. } = begun(pairs_plan(is_shared: false))
+    Table { id, ann, bo, .. } = two_playing(pairs_plan(is_shared: false))
     bo.send(line(id, 1, "ink mat", 18))
     ann.send(Server.press.change_supply(id, 1, m, 5))
     once = seen_by(bo, id)
@@ -55,7 +50,7 @@ test "a new supply counts what's waiting, is the same if it's sent twice, and su
 
 test "a supply can't be cut below what the waiting lines hold, until they're printed" {
   play(() => {
-    Table { id, ann, bo, .. } = begun(pairs_plan(is_shared: false))
+    Table { id, ann, bo, .. } = two_playing(pairs_plan(is_shared: false))
     bo.send(line(id, 1, "ink mat", 18))
     bo.send(line(id, 1, "pen mat", 9))
     before = seen_by(bo, id)
@@ -74,7 +69,7 @@ test "a supply can't be cut below what the waiting lines hold, until they're pri
 
 test "only the host changes a supply, and only to a number from 0 to 99" {
   play(() => {
-    Table { id, ann, bo, cy } = begun(pairs_plan(is_shared: false))
+    Table { id, ann, bo, cy } = two_playing(pairs_plan(is_shared: false))
     (before, raising) = (seen_by(ann, id), Server.press.change_supply(id, 1, q, 3))
     expect bo.send(raising) fails e and e.message == "Only the host can do that."
     expect cy.send(raising) fails e and e.kind is :not_found
@@ -99,7 +94,7 @@ fn post_unchecked(sender: TestClient, id: Str, letter: Int, supply: Int) -> scen
 
 test "the case can't be changed before the start, once the page is closed, or in a break" {
   play(() => {
-    Table { id, ann, bo, .. } = begun(pairs_plan(is_shared: false))
+    Table { id, ann, bo, .. } = two_playing(pairs_plan(is_shared: false))
     supply = each(1, 3)
     unstarted = ann.send(Server.shops.open(pairs_plan(is_shared: false)))
     expect ann.send(Server.press.change_supply(unstarted, 1, q, supply)) fails e
@@ -125,7 +120,7 @@ test "the case can't be changed before the start, once the page is closed, or in
 
 test "a new supply carries on to the next page, and a change is only for its own" {
   play(() => {
-    Table { id, ann, bo, .. } = begun(pairs_plan(is_shared: false))
+    Table { id, ann, bo, .. } = two_playing(pairs_plan(is_shared: false))
     ann.send(Server.press.change_supply(id, 1, q, 3))
     ann.send(Server.press.call_time(id, 1))
     expect ann.send(Server.shops.plan_of(id)).sorts[q].supply == 3
@@ -142,7 +137,7 @@ test "a new supply carries on to the next page, and a change is only for its own
 
 test "the later of a change in a break and one in the case carries on" {
   play(() => {
-    Table { id, ann, .. } = begun(Plan { ..pairs_plan(is_shared: false), page_count: 3 })
+    Table { id, ann, .. } = two_playing(Plan { ..pairs_plan(is_shared: false), page_count: 3 })
     ann.send(Server.press.change_supply(id, 1, q, 3))
     ann.send(Server.press.call_time(id, 1))
     saved = ann.send(Server.shops.plan_of(id))

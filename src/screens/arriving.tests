@@ -3,8 +3,8 @@ import test_tabs { css, open_tab }
 import server/scenarios
 import ../account { join_by_form, joined }
 import ../main { play }
-import ../press { Table, gathered, long_line, quoin_line, started }
-import ../seats { code_of }
+import ../press
+import ../scenes { Table, code_of, long_line, quoin_line, three_in_lobby, three_playing }
 
 with scenarios, test_tabs
 
@@ -20,7 +20,7 @@ test "a newcomer has no shops, and a sign-out clears every tab" {
 
 test "a visitor follows a link, creates an account, and lands in the shop" {
   play(() => {
-    Table { id, ann, .. } = gathered()
+    Table { id, ann, .. } = three_in_lobby()
     tab = open_tab("/join/{code_of(ann, id)}")
     expect not tab.has_text(css("body"), "Test Press")
     join_by_form(tab, "di")
@@ -32,7 +32,7 @@ test "a visitor follows a link, creates an account, and lands in the shop" {
 
 test "a mistyped code is explained, and the right one joins" {
   play(() => {
-    Table { id, ann, .. } = gathered()
+    Table { id, ann, .. } = three_in_lobby()
     tab = joined("di").open_tab("/")
     tab.type("Invitation code", "ABCDE")
     tab.click("Join a shop")
@@ -45,7 +45,7 @@ test "a mistyped code is explained, and the right one joins" {
 
 test "a shop's card has one's own points, and tells the host what's waiting" {
   play(() => {
-    Table { id, ann, bo, cy } = started()
+    Table { id, ann, bo, cy } = three_playing()
     bo.send(long_line(id))
     cy.send(quoin_line(id))
     bo.send(Server.press.set_line(id, 1, ["press", "ink", "type"], 41))

@@ -1,12 +1,11 @@
 // A question stays up while the shop changes behind it, and its answer still counts.
-import calls { ExportCall }
 import test_tabs { css }
 import server/scenarios { wait }
 import ../../share/plan { Plan, small_plan }
 import ../main { play }
-import ../press { Table, gathered, long_line }
-import ../seats { code_of, take_seat }
-import ../shop_view { seen_by }
+import ../press
+import ../scenes { Table, code_of, long_line, seen_by, take_seat, three_in_lobby }
+import ../seats
 import ../shops
 
 with scenarios, test_tabs
@@ -40,7 +39,7 @@ table Question    | before: Event | presses: List<Text> {
 test "whatever happens in a shop, a question stays up, and agreeing does what it said" {
   question = each(Question.all)
   play(() => {
-    table = gathered(Plan { ..small_plan(), page_length: 1 })
+    table = three_in_lobby(Plan { ..small_plan(), page_length: 1 })
     Table { id, ann, bo, .. } = table
     for event in Event.all[..Int(question.before)] { bring_about(table, event) }
     asked = if question is :leave { bo } else { ann }
@@ -67,7 +66,7 @@ test "whatever happens in a shop, a question stays up, and agreeing does what it
 
 test "a removal that's declined changes nothing, and can be asked for again" {
   play(() => {
-    Table { id, ann, .. } = gathered()
+    Table { id, ann, .. } = three_in_lobby()
     (tab, before) = (ann.open_tab("/"), seen_by(ann, id))
     for target in [css("a.card"), "Remove bo"] { tab.click(target) }
     match each("Cancel", "escape", "Back") {

@@ -1,25 +1,18 @@
 // Building a line in the stick, and sending it.
-import test_tabs { BrowserTab, css }
-import server/scenarios { TestClient, becomes_true, wait }
+import test_tabs { css }
+import server/scenarios { becomes_true, wait }
 import ../../share/plan { Plan, pairs_plan, small_plan }
 import ../main { play }
-import ../press { Table, long_line, quad_line, quoin_line, started }
-import ../shop_view { seen_by }
+import ../press
+import ../scenes { Table, long_line, quad_line, quoin_line, seen_by, three_playing }
 import ../shops
+import ./tabs { composed, picked }
 
 with scenarios, test_tabs
 
-pub fn composed(printer: TestClient, id: Str, words: [Str]) -> BrowserTab {
-  tab = printer.open_tab("/shops/{id}")
-  for word in words { tab.click("Add {word}") }
-  tab
-}
-
-pub fn picked(tab: BrowserTab) -> List<Text> { tab.texts(css(".pick-word")) }
-
 test "a printer is told how far they have to go, and what their line is worth" {
   play(() => {
-    Table { id, bo, .. } = started()
+    Table { id, bo, .. } = three_playing()
     tab = composed(bo, id, ["quoin", "ink"])
     expect tab.is_visible("12 units short, even with the widest spaces.")
     expect tab.is_visible("34 points for words") and tab.is_disabled("Send to the press")
@@ -42,7 +35,7 @@ test "a printer is told how far they have to go, and what their line is worth" {
 
 test "the list marks the words that would finish the line, and the letters that are lacking" {
   play(() => {
-    Table { id, bo, .. } = started()
+    Table { id, bo, .. } = three_playing()
     tab = composed(bo, id, ["quoin", "ink"])
     expect tab.texts(css("button.lacking > span")) == ["quoin", "quad"]
     expect tab.texts(css("button u")) == ["q", "q"]
@@ -56,7 +49,7 @@ test "the list marks the words that would finish the line, and the letters that 
 
 test "no word finishes a line that lacks a letter, and its printer is told how short it is too" {
   play(() => {
-    Table { id, ann, bo, .. } = started(pairs_plan(page_count: 1, is_shared: false))
+    Table { id, ann, bo, .. } = three_playing(pairs_plan(page_count: 1, is_shared: false))
     ann.send(Server.press.set_line(id, 1, ["pen", "quad"], 25))
     tab = composed(bo, id, ["quad"])
     expect tab.count(css("button.finishes")) == 0 and tab.is_visible("Only finishers (0)")
@@ -73,7 +66,7 @@ test "no word finishes a line that lacks a letter, and its printer is told how s
 
 test "a line can be typed, and words taken out again" {
   play(() => {
-    Table { id, bo, .. } = started()
+    Table { id, bo, .. } = three_playing()
     tab = composed(bo, id, [])
     tab.type("Type a word", "Ink ")
     tab.type("Type a word", "gal")
@@ -91,7 +84,7 @@ test "a line can be typed, and words taken out again" {
 
 test "the printer who loses the race for a letter keeps their words, and can send them later" {
   play(() => {
-    Table { id, ann, bo, cy } = started()
+    Table { id, ann, bo, cy } = three_playing()
     tab = composed(cy, id, ["quad", "type", "type"])
     expect tab.texts(css(".pick-word.used")) == ["type"]
     expect tab.is_visible("There's no room left in your line. Take a word out to try another.")
@@ -116,7 +109,7 @@ test "the printer who loses the race for a letter keeps their words, and can sen
 
 test "a line's worth drops when a rival uses one of its words" {
   play(() => {
-    Table { id, ann, bo, cy } = started()
+    Table { id, ann, bo, cy } = three_playing()
     tab = composed(cy, id, ["press", "ink", "type"])
     expect tab.is_visible("It fits.") and tab.is_visible("50 points for words")
     bo.send(quoin_line(id))
@@ -132,7 +125,7 @@ test "a line's worth drops when a rival uses one of its words" {
 
 test "a line is set once, whatever the network does" {
   play(() => {
-    Table { id, bo, .. } = started()
+    Table { id, bo, .. } = three_playing()
     tab = composed(bo, id, ["letterpressmen"])
     tab.set_network(each(:lost_request(1), :lost_reply(1), :repeat(5s)))
     tab.click("Send to the press")
@@ -143,7 +136,7 @@ test "a line is set once, whatever the network does" {
 
 test "a printer who has used their allowance has to wait for the press" {
   play(() => {
-    Table { id, ann, bo, cy } = started(Plan { ..small_plan(), allowance: 1 })
+    Table { id, ann, bo, cy } = three_playing(Plan { ..small_plan(), allowance: 1 })
     cy.send(quad_line(id))
     tab = composed(bo, id, ["press", "ink", "mat"])
     expect tab.is_enabled("Send to the press")
@@ -156,7 +149,7 @@ test "a printer who has used their allowance has to wait for the press" {
 
 test "words are sent in the order that they've been moved to" {
   play(() => {
-    Table { id, bo, .. } = started()
+    Table { id, bo, .. } = three_playing()
     tab = composed(bo, id, ["quoin", "ink", "mat"])
     tab.focus(css(".picks li:first-child button:first-child"))
     for key in ["space", "right", "space"] { tab.press(key) }
@@ -167,7 +160,7 @@ test "words are sent in the order that they've been moved to" {
 
 test "a line that hasn't been sent is still there after a reload, or a look at another screen" {
   play(() => {
-    Table { id, bo, .. } = started()
+    Table { id, bo, .. } = three_playing()
     tab = composed(bo, id, ["type", "type"])
     if each(true, false) {
       tab.reload()
@@ -189,7 +182,7 @@ type Steps = List<Step> where it.size <= 12
 test "only its printer changes a line, and it stays with its shop" (steps: Steps) {
   set_time_limit(2m)
   play(() => {
-    Table { id, bo, .. } = started(Plan { ..small_plan(), page_length: 9, allowance: 9 })
+    Table { id, bo, .. } = three_playing(Plan { ..small_plan(), page_length: 9, allowance: 9 })
     other_id = bo.send(Server.shops.open(small_plan("Other Press")))
     bo.send(Server.press.start(other_id, 1))
     tab = composed(bo, id, ["type", "type"])
@@ -227,7 +220,7 @@ test "only its printer changes a line, and it stays with its shop" (steps: Steps
 
 test "a line that reached the queue doesn't come back, even if its reply was lost" {
   play(() => {
-    Table { id, bo, .. } = started()
+    Table { id, bo, .. } = three_playing()
     tab = composed(bo, id, ["letterpressmen"])
     tab.set_network(:lost_reply(1))
     tab.click("Send to the press")

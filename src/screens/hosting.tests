@@ -4,14 +4,15 @@ import server/scenarios { becomes_true, wait }
 import ../../share/plan { Plan, small_plan }
 import ../account { joined }
 import ../main { play }
-import ../press { Table, gathered, long_line, quoin_line, started }
-import ../seats { code_of }
+import ../press
+import ../scenes { Table, code_of, long_line, quoin_line, three_in_lobby, three_playing }
+import ../seats
 
 with scenarios, test_tabs
 
 test "the lobby shows the setup, and gives way to the game when the host starts it" {
   play(() => {
-    Table { id, ann, bo, .. } = gathered()
+    Table { id, ann, bo, .. } = three_in_lobby()
     (host, printer) = (ann.open_tab("/shops/{id}"), bo.open_tab("/shops/{id}"))
     expect printer.texts(css("dd")) == ["30", "2 to 4", "4", "2", "1", "No"]
       and printer.is_visible("9 words")
@@ -27,7 +28,7 @@ test "the lobby shows the setup, and gives way to the game when the host starts 
 
 test "a full page ends the game, and names the winner and the best line" {
   play(() => {
-    Table { id, ann, bo, cy } = started(Plan { ..small_plan(), page_length: 3 })
+    Table { id, ann, bo, cy } = three_playing(Plan { ..small_plan(), page_length: 3 })
     cy.send(quoin_line(id))
     bo.send(long_line(id))
     cy.send(Server.press.set_line(id, 1, ["press", "ink", "type"], 41))
@@ -50,7 +51,7 @@ test "a full page ends the game, and names the winner and the best line" {
 test "printers with equal points tie" {
   play(() => {
     Table { id, ann, bo, cy } =
-      started(Plan { ..small_plan(), words: "type quad", line_width: 18, page_length: 2 })
+      three_playing(Plan { ..small_plan(), words: "type quad", line_width: 18, page_length: 2 })
     bo.send(Server.press.set_line(id, 1, ["type", "type"], 16))
     cy.send(Server.press.set_line(id, 1, ["quad", "type"], 16))
     for number in 1..=2 { ann.send(Server.press.print(id, 1, number)) }
@@ -62,7 +63,7 @@ test "printers with equal points tie" {
 
 test "even spacing can win the game, and make the best line" {
   play(() => {
-    Table { id, ann, bo, cy } = started(Plan { ..small_plan(), page_length: 2 })
+    Table { id, ann, bo, cy } = three_playing(Plan { ..small_plan(), page_length: 2 })
     cy.send(Server.press.set_line(id, 1, ["press", "ink", "type"], 50))
     bo.send(Server.press.set_line(id, 1, ["quoin", "ink", "mat"], 34 + 17))
     for number in 1..=2 { ann.send(Server.press.print(id, 1, number)) }
@@ -74,7 +75,7 @@ test "even spacing can win the game, and make the best line" {
 
 test "a host ends a game early, and deletes the shop" {
   play(() => {
-    Table { id, ann, bo, .. } = started()
+    Table { id, ann, bo, .. } = three_playing()
     (host, printer) = (ann.open_tab("/shops/{id}"), bo.open_tab("/shops/{id}"))
     for target in ["More", "End the game early", "Call time"] { host.click(target) }
     expect becomes_true(2s, () => printer.is_visible("Nobody scored"))
@@ -90,7 +91,7 @@ test "a host ends a game early, and deletes the shop" {
 
 test "a host removes one printer, and another leaves" {
   play(() => {
-    Table { id, ann, cy, .. } = started()
+    Table { id, ann, cy, .. } = three_playing()
     (host, leaver) = (ann.open_tab("/shops/{id}"), cy.open_tab("/shops/{id}"))
     for target in ["Printers", "Remove bo", css("dialog.confirm .danger")] { host.click(target) }
     expect host.texts(css(".code")) == [code_of(ann, id)]
@@ -102,7 +103,7 @@ test "a host removes one printer, and another leaves" {
 
 test "a printer can't dodge removal by leaving while the host is being asked" {
   play(() => {
-    Table { id, ann, bo, .. } = gathered()
+    Table { id, ann, bo, .. } = three_in_lobby()
     (host, old_code) = (ann.open_tab("/shops/{id}"), code_of(bo, id))
     host.click("Remove bo")
     bo.send(Server.seats.leave(id))
@@ -118,7 +119,7 @@ test "a printer can't dodge removal by leaving while the host is being asked" {
 
 test "a host replaces the code once they've agreed, and everyone seated sees the new one" {
   play(() => {
-    Table { id, ann, bo, cy } = gathered()
+    Table { id, ann, bo, cy } = three_in_lobby()
     old_code = code_of(bo, id)
     bo.send(Server.seats.leave(id))
     (host, printer) = (ann.open_tab("/shops/{id}"), cy.open_tab("/shops/{id}"))
@@ -144,7 +145,7 @@ test "a host replaces the code once they've agreed, and everyone seated sees the
 
 test "a printer is warned that there's no way back into a finished shop" {
   play(() => {
-    Table { id, ann, bo, .. } = started()
+    Table { id, ann, bo, .. } = three_playing()
     ann.send(Server.press.call_time(id, 1))
     tab = bo.open_tab("/shops/{id}")
     for target in ["More", "Leave this shop"] { tab.click(target) }
@@ -154,7 +155,7 @@ test "a printer is warned that there's no way back into a finished shop" {
 
 test "at each stage, the page offers a way into a shop just when the server lets people in" {
   play(() => {
-    Table { id, ann, bo, .. } = gathered()
+    Table { id, ann, bo, .. } = three_in_lobby()
     steps = [
       Server.press.start(id, 1),
       long_line(id),

@@ -6,9 +6,9 @@ import server/scenarios { anonymous, as_user, checkpoint, wait }
 import ../../share/plan { pairs_plan }
 import ../account { joined, mailed_code, sign_in_by_form, signed_in }
 import ../main { Seed, play }
-import ../matches { begun }
 import ../reset
-import ./composing { picked }
+import ../scenes { two_playing }
+import ./tabs { picked }
 
 with scenarios, test_tabs
 
@@ -58,7 +58,7 @@ test "an unsaved plan isn't shown to the device's next user, or after signing ou
 
 test "an unsent line outlasts a change of password elsewhere, and a reload" {
   play(() => {
-    tab = open_tab("/shops/{begun(pairs_plan(q_supply: 9)).id}")
+    tab = open_tab("/shops/{two_playing(pairs_plan(q_supply: 9)).id}")
     sign_in_by_form(tab, "bo", "a-password")
     tab.click("Add ink")
     signed_in("bo").send(Server.account.change_password("a-password", "another-password"))
@@ -87,7 +87,7 @@ test "unsaved words come back to whoever typed them until they sign out, and to 
   play(() => {
     var rng = random.new(seed)
     var people = [Person { name: "ann", word: "ink" }, Person { name: "bo", word: "pen" }]
-    (shop, form) = (open_tab("/shops/{begun(pairs_plan(q_supply: 9)).id}"), open_tab("/new"))
+    (shop, form) = (open_tab("/shops/{two_playing(pairs_plan(q_supply: 9)).id}"), open_tab("/new"))
     for turn in 0..8 {
       at = rng.below(2)
       sign_in_by_form(shop, people[at].name, people[at].password)

@@ -6,9 +6,8 @@ import server/scenarios { wait }
 import ../../share/plan { Plan, Title, pairs_plan }
 import ../account { joined, joined_as, signed_in }
 import ../main { Seed, play }
-import ../matches { begun, line }
-import ../press { Table }
-import ../seats { code_of, take_seat }
+import ../press
+import ../scenes { Table, code_of, line, take_seat, two_playing }
 import ../shops
 
 with scenarios, test_tabs
@@ -48,7 +47,7 @@ fn outlines(tab: BrowserTab, selector: Str) -> List<Text> {
 
 test "a name with a right-to-left override doesn't reverse a score" {
   play(() => {
-    Table { id, ann, bo, .. } = begun(pairs_plan())
+    Table { id, ann, bo, .. } = two_playing(pairs_plan())
     cy = joined_as("\u{202e}cy", "cyrus")
     take_seat(cy, ann, id)
     bo.send(line(id, 1, "ink mat", 18))

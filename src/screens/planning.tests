@@ -2,8 +2,7 @@ import test_tabs { BrowserTab, css }
 import server/scenarios
 import ../account { joined, sign_in_by_form }
 import ../main { play }
-import ../press { Table, gathered }
-import ../shop_view { seen_by }
+import ../scenes { Table, seen_by, three_in_lobby }
 import ../shops
 
 with scenarios, test_tabs
@@ -166,7 +165,7 @@ test "a ready-made list changes nothing that was typed, but for what the host ag
 
 test "a host changes the setup before the game" {
   play(() => {
-    Table { id, ann, bo, .. } = gathered()
+    Table { id, ann, bo, .. } = three_in_lobby()
     tab = ann.open_tab("/shops/{id}/setup")
     expect tab.value("Line width") == "30"
     tab.type("Supply of q", "3")
@@ -177,7 +176,7 @@ test "a host changes the setup before the game" {
 
 test "a host pastes punctuated words into the setup of a waiting shop" {
   play(() => {
-    Table { id, ann, bo, .. } = gathered()
+    Table { id, ann, bo, .. } = three_in_lobby()
     tab = ann.open_tab("/shops/{id}/setup")
     tab.type("Word list", "* ink/mat -- [quad] & «type» • _ink_")
     expect tab.has_text(css("main"), "4 words.")
@@ -204,7 +203,7 @@ fn entries(tab: BrowserTab) -> List<Text> {
 
 test "a plan that isn't saved yet is still there after a reload, or a look at another screen" {
   play(() => {
-    Table { id, ann, .. } = gathered()
+    Table { id, ann, .. } = three_in_lobby()
     (address, save) = plan_screen(id)
     tab = ann.open_tab(address)
     tab.type("Shop name", "Tiny Press")
@@ -228,7 +227,7 @@ test "a plan that isn't saved yet is still there after a reload, or a look at an
 
 test "a plan that has been saved or canceled doesn't come back" {
   play(() => {
-    Table { id, ann, .. } = gathered()
+    Table { id, ann, .. } = three_in_lobby()
     (address, save) = plan_screen(id)
     tab = ann.open_tab(address)
     (first, button) = (tab.value("Shop name"), each(copy save, "Cancel"))

@@ -6,9 +6,8 @@ import ../../share/plan { Plan, pairs_plan }
 import ../../share/setup { Supply }
 import ../account { sign_in_by_form, signed_in }
 import ../main { Seed, play }
-import ../matches { begun, line }
-import ../press { Table }
-import ../supplies { q }
+import ../press
+import ../scenes { Table, line, q, two_playing }
 
 with scenarios, test_tabs
 
@@ -32,7 +31,7 @@ test "a tab that was hidden past the five minutes still gets its notice, once" {
   play(() => {
     is_held = each(false, true)
     Table { id, ann, bo, .. } =
-      begun(Plan { ..pairs_plan(), page_length: if is_held { 2 } else { 4 } })
+      two_playing(Plan { ..pairs_plan(), page_length: if is_held { 2 } else { 4 } })
     bo.send(line(id, 1, "ink mat", 18))
     if is_held { ann.send(Server.press.print(id, 1, 1)) }
     tab = bo.open_tab("/shops/{id}")
@@ -54,7 +53,7 @@ test "whatever happens while a printer is away, they get each notice once and in
   play(() => {
     var rng = random.new(seed)
     Table { id, ann, bo, .. } =
-      begun(Plan { ..pairs_plan(is_shared: false), page_length: 30, allowance: 9 })
+      two_playing(Plan { ..pairs_plan(is_shared: false), page_length: 30, allowance: 9 })
     bo.send(line(id, 1, "ink mat", 18))
     ann.send(Server.press.print(id, 1, 1))
     tab = bo.open_tab("/shops/{id}")
@@ -99,7 +98,7 @@ test "whatever happens while a printer is away, they get each notice once and in
 
 test "a notice waits for a printer whose sign-in has ended while they were away" {
   play(() => {
-    Table { id, ann, bo, .. } = begun(pairs_plan())
+    Table { id, ann, bo, .. } = two_playing(pairs_plan())
     bo.send(line(id, 1, "ink mat", 18))
     tab = bo.open_tab("/shops/{id}")
     tab.hide()

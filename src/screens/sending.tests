@@ -5,11 +5,9 @@ import test_tabs { BrowserTab, css }
 import server/scenarios { becomes_true, wait }
 import ../../share/plan { Plan, pairs_plan }
 import ../main { Seed, play }
-import ../matches { begun, line }
-import ../press { Table }
-import ../shop_view { seen_by }
-import ../supplies { k }
-import ./composing { composed, picked }
+import ../press
+import ../scenes { Table, k, line, seen_by, two_playing }
+import ./tabs { composed, picked }
 
 with scenarios, test_tabs
 
@@ -29,7 +27,7 @@ fn send_and_lose_replies(tab: BrowserTab) {
 
 test "a line leaves the stick once it's seen in the queue, and its words can be sent again" {
   play(() => {
-    Table { id, bo, .. } = begun(pairs_plan())
+    Table { id, bo, .. } = two_playing(pairs_plan())
     tab = composed(bo, id, ["ink", "mat"])
     if each(true, false) { send_slowly_and_reload(tab) } else { send_and_lose_replies(tab) }
     expect becomes_true(10s, () => tab.is_visible("Line 1, by you, for 18"))
@@ -49,7 +47,7 @@ test "a line leaves the stick once it's seen in the queue, and its words can be 
 
 test "the same words for the same points are a new line, after one whose replies were lost" {
   play(() => {
-    Table { id, bo, .. } = begun(pairs_plan(is_shared: false))
+    Table { id, bo, .. } = two_playing(pairs_plan(is_shared: false))
     bo.send(line(id, 1, "ink mat", 18))
     tab = composed(bo, id, ["ink", "mat"])
     send_and_lose_replies(tab)
@@ -62,7 +60,7 @@ test "the same words for the same points are a new line, after one whose replies
 
 test "a line that loses its letter during a reload keeps its words" {
   play(() => {
-    Table { id, ann, bo, .. } = begun(pairs_plan())
+    Table { id, ann, bo, .. } = two_playing(pairs_plan())
     tab = composed(bo, id, ["pen", "quad"])
     send_slowly_and_reload(tab)
     ann.send(line(id, 1, "ink quad", 25))
@@ -88,7 +86,8 @@ test "the words that were sent leave just when the server takes them, and no oth
   set_time_limit(5m)
   play(() => {
     var rng = random.new(seed)
-    Table { id, ann, bo, .. } = begun(Plan { ..pairs_plan(is_shared: false), page_length: 20 })
+    Table { id, ann, bo, .. } =
+      two_playing(Plan { ..pairs_plan(is_shared: false), page_length: 20 })
     tab = composed(bo, id, [])
     for _ in 0..15 {
       if rng.below(2) == 0 or tab.is_disabled("Send to the press") {
@@ -150,7 +149,7 @@ fn change_line(tab: BrowserTab, change: Change) -> List<Text> {
 
 test "a line that's refused keeps its words, even if its printer has just set them elsewhere" {
   play(() => {
-    Table { id, bo, .. } = begun(pairs_plan())
+    Table { id, bo, .. } = two_playing(pairs_plan())
     tab = composed(bo, id, ["ink", "mat"])
     tab.set_network(:late_request(2s))
     tab.click("Send to the press")
@@ -164,7 +163,7 @@ test "a line that's refused keeps its words, even if its printer has just set th
 
 test "a line that an earlier release kept is read, and leaves if it was accepted" {
   play(() => {
-    Table { id, bo, .. } = begun(pairs_plan())
+    Table { id, bo, .. } = two_playing(pairs_plan())
     (tab, was_sent) = (bo.open_tab("/"), each(true, false))
     tab.store(:session, "line {id}", `{"words":["ink","mat"],"page":1,"lines_before":0}`)
     if was_sent { bo.send(line(id, 1, "ink mat", 18)) }

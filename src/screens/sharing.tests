@@ -4,11 +4,8 @@ import server/scenarios { becomes_true, kill, move_clock, start, wait }
 import ../../share/plan { Plan, pairs_plan }
 import ../account { joined }
 import ../main { play }
-import ../matches { begun, line, share_used }
-import ../press { Table }
-import ../shop_view { seen_by }
+import ../scenes { Table, line, seen_by, share_used, two_playing, wait_until }
 import ../shops
-import ./standing_in { wait_until }
 
 with scenarios, test_tabs
 
@@ -47,7 +44,7 @@ test "the form starts with three pages, shared out, and the switch turns that of
 
 test "Send comes on five minutes after the latest line, through a restart, and each time anew" {
   play(() => {
-    table = begun(pairs_plan(q_supply: 9))
+    table = two_playing(pairs_plan(q_supply: 9))
     Table { id, bo, .. } = table
     tab = held_back(table)
     second = latest_line_time(table)
@@ -77,7 +74,7 @@ test "Send comes on five minutes after the latest line, through a restart, and e
 
 test "Send goes by the server's clock, and not the page's timer" {
   play(() => {
-    table = begun(pairs_plan(q_supply: 9))
+    table = two_playing(pairs_plan(q_supply: 9))
     tab = held_back(table)
     move_clock(each(-1m, 1m))
     wait_until(latest_line_time(table) + 299s)
@@ -88,7 +85,7 @@ test "Send goes by the server's clock, and not the page's timer" {
 
 test "a rival's line begins the five minutes again, unless everyone has then had their share" {
   play(() => {
-    table = begun(Plan { ..pairs_plan(q_supply: 9), page_length: 5 })
+    table = two_playing(Plan { ..pairs_plan(q_supply: 9), page_length: 5 })
     Table { id, ann, .. } = table
     tab = held_back(table)
     wait(6m)
@@ -103,7 +100,7 @@ test "a rival's line begins the five minutes again, unless everyone has then had
 
 test "once a share is lifted, the limit on waiting lines still applies" {
   play(() => {
-    table = begun(Plan { ..pairs_plan(q_supply: 9), allowance: 2 })
+    table = two_playing(Plan { ..pairs_plan(q_supply: 9), allowance: 2 })
     tab = held_back(table)
     wait(6m)
     expect tab.is_visible(

@@ -1,30 +1,29 @@
 // Printers who print for a host who has gone away.
 import tasks
 import test_tabs { css }
-import server/scenarios { becomes_true, checkpoint, kill, move_clock, start, wait }
+import server/scenarios { becomes_true, kill, move_clock, start, wait }
 import ../../share/plan { Plan, small_plan }
 import ../../share/setup { Sort }
 import ../account { joined, signed_in }
 import ../main { play }
 import ../people
-import ../press { Table, started, too_early }
-import ../seats { id_of }
-import ../shop_view { seen_by }
+import ../press
+import ../scenes { Table, id_of, seen_by, three_playing, too_early, wait_until }
+import ../seats
 
 with scenarios, test_tabs
 
 // Bo sets a line, and Cy sets one two minutes later. Also returns when each was accepted.
 fn two_lines_waiting() -> (Table, List<Moment>) {
   sorts = List.filled(26, Sort { width: 2, supply: 9 })
-  table = started(Plan { ..small_plan(), words: "ink mat", sorts, line_width: 14, page_length: 2 })
+  table =
+    three_playing(Plan { ..small_plan(), words: "ink mat", sorts, line_width: 14, page_length: 2 })
   table.bo.send(Server.press.set_line(table.id, 1, ["ink", "mat"], 18))
   wait(2m)
   table.cy.send(Server.press.set_line(table.id, 1, ["mat", "ink"], 0))
   accepted = seen_by(table.bo, table.id).waiting.map(line => line.set_at)
   (table, accepted)
 }
-
-pub fn wait_until(time: Moment) { wait(Duration.from_ms(time.ms() - checkpoint().at)) }
 
 fn case_with(count: Int) -> List<Int> {
   "abcdefghijklmnopqrstuvwxyz".bytes.map(letter => if "aikmnt".has(letter) { count } else { 9 })

@@ -4,25 +4,12 @@ import test_tabs { BrowserTab, css }
 import server/scenarios { becomes_true, kill, start, wait }
 import ../../share/plan { pairs_plan }
 import ../main { play }
-import ../matches { begun, line }
-import ../press { Table }
-import ../shop_view { seen_by }
+import ../press
+import ../scenes { Table, k, line, m, q, seen_by, two_playing }
 import ../shops
-import ../supplies { k, m, q }
-import ./watching { compartment }
+import ./tabs { compartment, give_supply, picked, stock }
 
 with scenarios, test_tabs
-
-fn give_supply(host: BrowserTab, name: Str, supply: Str) {
-  host.click(compartment(name))
-  host.type("New supply", supply)
-  host.click("Change the supply")
-  wait(2s)
-}
-
-fn stock(tab: BrowserTab, name: Str) -> Text {
-  tab.texts(css("[aria-label^='{name},'] .left")).join("")
-}
 
 fn notices(tab: BrowserTab) -> List<Text> {
   tab.texts(css(".toast"))
@@ -32,7 +19,7 @@ fn notices(tab: BrowserTab) -> List<Text> {
 
 test "more of a letter lets a line that lacked it be sent, without a reload" {
   play(() => {
-    Table { id, ann, bo, .. } = begun(pairs_plan(is_shared: false))
+    Table { id, ann, bo, .. } = two_playing(pairs_plan(is_shared: false))
     ann.send(line(id, 1, "pen quad", 25))
     (host, printer) = (ann.open_tab("/shops/{id}"), bo.open_tab("/shops/{id}"))
     host.click("Add mat")
@@ -47,7 +34,7 @@ test "more of a letter lets a line that lacked it be sent, without a reload" {
     }
 
     expect stock(printer, "q") == "2/3" and printer.is_visible("No letter is running short.")
-    expect host.count(css(".shelves .lacking")) == 0 and host.texts(css(".pick-word")) == ["mat"]
+    expect host.count(css(".shelves .lacking")) == 0 and picked(host) == ["mat"]
     printer.click("Send to the press")
     expect printer.is_visible("Your line is in the queue, for 9 points.")
     expect stock(printer, "q") == "1/3"
@@ -60,11 +47,11 @@ test "more of a letter lets a line that lacked it be sent, without a reload" {
 
 test "an unsent line keeps its words when one of its letters is taken away" {
   play(() => {
-    Table { id, ann, bo, .. } = begun(pairs_plan(is_shared: false))
+    Table { id, ann, bo, .. } = two_playing(pairs_plan(is_shared: false))
     (host, printer) = (ann.open_tab("/shops/{id}"), bo.open_tab("/shops/{id}"))
     for word in ["ink", "mat"] { printer.click("Add {word}") }
     give_supply(host, "k", "0")
-    expect printer.texts(css(".pick-word")) == ["ink", "mat"] and stock(printer, "k") == "0/0"
+    expect picked(printer) == ["ink", "mat"] and stock(printer, "k") == "0/0"
     expect printer.is_visible("Out of sorts: this needs 1 more k than the case has.")
     expect printer.is_disabled("Send to the press")
 
@@ -76,7 +63,7 @@ test "an unsent line keeps its words when one of its letters is taken away" {
 
 test "the host can change a supply by keyboard, and comes back to the same letter" {
   play(() => {
-    Table { id, ann, .. } = begun(pairs_plan(is_shared: false))
+    Table { id, ann, .. } = two_playing(pairs_plan(is_shared: false))
     (host, opening) = (ann.open_tab("/shops/{id}"), each("enter", "space"))
     host.press_in("Add pen", "tab")
     for _ in 0..k { host.press("right") }
@@ -93,7 +80,7 @@ test "the host can change a supply by keyboard, and comes back to the same lette
 
 test "a supply that can't be given is explained in the form, which stays open" {
   play(() => {
-    Table { id, ann, bo, .. } = begun(pairs_plan(is_shared: false))
+    Table { id, ann, bo, .. } = two_playing(pairs_plan(is_shared: false))
     bo.send(line(id, 1, "pen quad", 25))
     (host, before) = (ann.open_tab("/shops/{id}"), seen_by(ann, id))
     (typed, reason) = each(
@@ -121,7 +108,7 @@ fn is_offered(tab: BrowserTab) -> Bool {
 
 test "only the host is offered the form, which stays up until the page stops taking lines" {
   play(() => {
-    Table { id, ann, bo, .. } = begun(pairs_plan(is_shared: false))
+    Table { id, ann, bo, .. } = two_playing(pairs_plan(is_shared: false))
     expect not is_offered(bo.open_tab("/shops/{id}"))
     host = ann.open_tab("/shops/{id}")
     host.click(compartment("q"))
@@ -137,7 +124,7 @@ test "only the host is offered the form, which stays up until the page stops tak
 
 test "the setup form shows a new supply, and a change that's late for its page is refused" {
   play(() => {
-    Table { id, ann, .. } = begun(pairs_plan(is_shared: false))
+    Table { id, ann, .. } = two_playing(pairs_plan(is_shared: false))
     (host, slow) = (ann.open_tab("/shops/{id}"), ann.open_tab("/shops/{id}", browser: "phone"))
     give_supply(host, "q", "3")
     slow.set_network(:offline)
@@ -159,7 +146,7 @@ test "the setup form shows a new supply, and a change that's late for its page i
 
 test "the host can change a supply on a phone" {
   play(() => {
-    Table { id, ann, .. } = begun(pairs_plan(is_shared: false))
+    Table { id, ann, .. } = two_playing(pairs_plan(is_shared: false))
     host = ann.open_tab("/shops/{id}")
     host.resize(390, 800)
     target = host.bounding_box(compartment("q"))
@@ -175,7 +162,7 @@ test "the host can change a supply on a phone" {
 
 test "a notice isn't shown for the same supply, after a restart, or to someone who comes later" {
   play(() => {
-    Table { id, ann, bo, .. } = begun(pairs_plan(is_shared: false))
+    Table { id, ann, bo, .. } = two_playing(pairs_plan(is_shared: false))
     bo.send(line(id, 1, "ink mat", 18))
     (host, printer) = (ann.open_tab("/shops/{id}"), bo.open_tab("/shops/{id}"))
     give_supply(host, "m", "5")
@@ -193,7 +180,7 @@ test "a notice isn't shown for the same supply, after a restart, or to someone w
 
 test "a tab that was away is told of each change in turn, even one that was undone" {
   play(() => {
-    Table { id, ann, bo, .. } = begun(pairs_plan(is_shared: false))
+    Table { id, ann, bo, .. } = two_playing(pairs_plan(is_shared: false))
     (tab, is_offline) = (bo.open_tab("/shops/{id}"), each(true, false))
     if is_offline { tab.set_network(:offline) } else { tab.hide() }
     ann.send(Server.press.change_supply(id, 1, q, 3))
@@ -226,7 +213,7 @@ test "a tab that was away is told of each change in turn, even one that was undo
 
 test "a change just before a break has its notice, and one in the setup form has none" {
   play(() => {
-    Table { id, ann, bo, .. } = begun(pairs_plan(is_shared: false))
+    Table { id, ann, bo, .. } = two_playing(pairs_plan(is_shared: false))
     tab = bo.open_tab("/shops/{id}")
     ann.send(Server.press.change_supply(id, 1, q, 3))
     ann.send(Server.press.call_time(id, 1))
@@ -245,7 +232,7 @@ test "a change just before a break has its notice, and one in the setup form has
 
 test "a setup form that was open during a change in the case doesn't undo it" {
   play(() => {
-    Table { id, ann, .. } = begun(pairs_plan(is_shared: false))
+    Table { id, ann, .. } = two_playing(pairs_plan(is_shared: false))
     tab = ann.open_tab("/shops/{id}/setup")
     tab.type("Line width", "18")
     ann.send(Server.press.change_supply(id, 1, q, 3))
@@ -262,7 +249,7 @@ test "a setup form that was open during a change in the case doesn't undo it" {
 
 test "How to play mentions changing a supply" {
   play(() => {
-    Table { id, bo, .. } = begun(pairs_plan(is_shared: false))
+    Table { id, bo, .. } = two_playing(pairs_plan(is_shared: false))
     tab = bo.open_tab("/shops/{id}")
     tab.click("How to play")
     expect tab.has_text(

@@ -5,17 +5,17 @@ import server/scenarios { becomes_true, kill, start, wait }
 import ../../share/plan { Plan, pairs_plan }
 import ../../share/setup { Sort }
 import ../main { play }
-import ../matches { begun, line, play_first_page, share_used }
-import ../press { Table }
+import ../press
+import ../scenes { Table, line, play_first_page, seen_by, share_used, two_playing }
 import ../seats
-import ../shop_view { seen_by }
 import ../shops
+import ./tabs { picked }
 
 with scenarios, test_tabs
 
 test "a break names the page's winner, and only the host is offered the ways on" {
   play(() => {
-    table = begun(pairs_plan(q_supply: 9))
+    table = two_playing(pairs_plan(q_supply: 9))
     Table { id, ann, bo, .. } = table
     (host, printer) = (ann.open_tab("/shops/{id}"), bo.open_tab("/shops/{id}"))
     play_first_page(table)
@@ -47,7 +47,7 @@ test "a break names the page's winner, and only the host is offered the ways on"
 
 test "a match is won on totals, and each page keeps the widths that it was set in" {
   play(() => {
-    table = begun(pairs_plan(q_supply: 9))
+    table = two_playing(pairs_plan(q_supply: 9))
     Table { id, ann, bo, cy } = table
     code = seen_by(bo, id).code
     play_first_page(table)
@@ -107,7 +107,7 @@ test "a match is won on totals, and each page keeps the widths that it was set i
 
 test "of lines that tie on different pages, the earlier page has the best" {
   play(() => {
-    table = begun(pairs_plan(q_supply: 9))
+    table = two_playing(pairs_plan(q_supply: 9))
     Table { id, ann, bo, .. } = table
     play_first_page(table)
     ann.send(Server.press.start(id, 2))
@@ -120,7 +120,7 @@ test "of lines that tie on different pages, the earlier page has the best" {
 
 test "a page is won by its own points, and can be tied or have no winner" {
   play(() => {
-    table = begun(pairs_plan(page_count: 4, q_supply: 9))
+    table = two_playing(pairs_plan(page_count: 4, q_supply: 9))
     Table { id, ann, bo, .. } = table
     play_first_page(table)
     tab = bo.open_tab("/shops/{id}")
@@ -147,7 +147,7 @@ test "a page is won by its own points, and can be tied or have no winner" {
 
 test "a new page clears an unsent line, even in a tab that missed the break" {
   play(() => {
-    Table { id, ann, bo, .. } = begun(pairs_plan(q_supply: 9))
+    Table { id, ann, bo, .. } = two_playing(pairs_plan(q_supply: 9))
     tab = bo.open_tab("/shops/{id}")
     for word in ["ink", "mat"] { tab.click("Add {word}") }
     away = each("watching", "hidden", "elsewhere")
@@ -163,13 +163,13 @@ test "a new page clears an unsent line, even in a tab that missed the break" {
 
     tab.click("Add pen")
     tab.reload()
-    expect tab.texts(css(".pick-word")) == ["pen"]
+    expect picked(tab) == ["pen"]
   })
 }
 
 test "a call of time that's agreed to on a later page doesn't close it" {
   play(() => {
-    Table { id, ann, .. } = begun(pairs_plan(q_supply: 9))
+    Table { id, ann, .. } = two_playing(pairs_plan(q_supply: 9))
     tab = ann.open_tab("/shops/{id}")
     for target in ["More", "End the page early"] { tab.click(target) }
     ann.send(Server.press.call_time(id, 1))
@@ -183,7 +183,7 @@ test "a call of time that's agreed to on a later page doesn't close it" {
 
 test "a host ends the match in a break once they've agreed, and in no later one" {
   play(() => {
-    table = begun(pairs_plan(page_count: 3, q_supply: 9))
+    table = two_playing(pairs_plan(page_count: 3, q_supply: 9))
     Table { id, ann, .. } = table
     play_first_page(table)
     tab = ann.open_tab("/shops/{id}")
@@ -207,7 +207,7 @@ test "a host ends the match in a break once they've agreed, and in no later one"
 
 test "the question about ending the match goes when its break does" {
   play(() => {
-    table = begun(pairs_plan(q_supply: 9))
+    table = two_playing(pairs_plan(q_supply: 9))
     Table { id, ann, .. } = table
     play_first_page(table)
     tab = ann.open_tab("/shops/{id}")
@@ -220,7 +220,7 @@ test "the question about ending the match goes when its break does" {
 
 test "a number of pages that was typed before the start doesn't stop a change in the break" {
   play(() => {
-    ann = begun(pairs_plan(q_supply: 9)).ann
+    ann = two_playing(pairs_plan(q_supply: 9)).ann
     id = ann.send(Server.shops.open(pairs_plan(q_supply: 9)))
     tab = ann.open_tab("/shops/{id}/setup")
     tab.type("Pages", each("5", "none"))

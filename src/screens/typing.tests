@@ -4,8 +4,8 @@ import test_tabs { BrowserTab, css }
 import server/scenarios
 import ../../share/plan { Plan, pairs_plan }
 import ../main { Seed, play }
-import ../matches { begun }
-import ../press { Table }
+import ../scenes { Table, two_playing }
+import ./tabs { picked }
 
 with scenarios, test_tabs
 
@@ -19,14 +19,14 @@ fn told_after(tab: BrowserTab, typed: Str) -> Text {
 
 test "a word that's too wide is named, and the line is only called full when it is" {
   play(() => {
-    Table { id, bo, .. } = begun(pairs_plan())
+    Table { id, bo, .. } = two_playing(pairs_plan())
     tab = bo.open_tab("/shops/{id}")
     tab.click("Add quad")
     for typed in ["type ", "ty"] {
       expect told_after(tab, typed) == "“type” doesn't fit, but there's still room for other words."
     }
 
-    expect told_after(tab, "z") == unlisted and tab.texts(css(".pick-word")) == ["quad"]
+    expect told_after(tab, "z") == unlisted and picked(tab) == ["quad"]
 
     tab.click("Clear")
     for word in ["ink ", "mat "] { tab.type("Type a word", word) }
@@ -43,7 +43,8 @@ test "whatever is typed, what's said about room is true of a drawn list and line
       8,
       _ => List.filled_by(1 + rng.below(6), _ => ["a", "b"][rng.below(2)]).join(""),
     )
-    Table { id, bo, .. } = begun(Plan { ..pairs_plan(), words: words.join(" "), line_width: 24 })
+    Table { id, bo, .. } =
+      two_playing(Plan { ..pairs_plan(), words: words.join(" "), line_width: 24 })
     tab = bo.open_tab("/shops/{id}")
     var room = 24
     loop {

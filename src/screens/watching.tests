@@ -5,13 +5,12 @@ import ../../share/plan { Plan, small_plan }
 import ../../share/setup { PageCount }
 import ../account { joined }
 import ../main { play }
-import ../press { Table, gathered, long_line, quoin_line, started }
-import ../seats { code_of, take_seat }
+import ../press
+import ../scenes { Table, code_of, long_line, quoin_line, take_seat, three_in_lobby, three_playing }
 import ../shops
+import ./tabs { compartment }
 
 with scenarios, test_tabs
-
-pub fn compartment(name: Str) -> Text { css(".compartment[aria-label^='{name},']") }
 
 fn each_attribute(tab: BrowserTab, selector: Str, name: Str) -> List<Text> {
   count = tab.count(css(selector))
@@ -20,7 +19,7 @@ fn each_attribute(tab: BrowserTab, selector: Str, name: Str) -> List<Text> {
 
 test "a rival's lines lock up their letters on everyone's screen" {
   play(() => {
-    Table { id, ann, bo, cy } = started()
+    Table { id, ann, bo, cy } = three_playing()
     tab = cy.open_tab("/shops/{id}")
     expect tab.is_visible("No letter is running short.")
       and tab.is_visible("226 of 226 pieces free")
@@ -42,7 +41,7 @@ test "a rival's lines lock up their letters on everyone's screen" {
 
 test "printing moves the oldest line to the page, frees its letters and counts its points" {
   play(() => {
-    Table { id, ann, bo, cy } = started()
+    Table { id, ann, bo, cy } = three_playing()
     bo.send(quoin_line(id))
     cy.send(long_line(id))
     tab = ann.open_tab("/shops/{id}")
@@ -59,7 +58,7 @@ test "printing moves the oldest line to the page, frees its letters and counts i
 
 test "a line is drawn to scale, from margin to margin" {
   play(() => {
-    Table { id, ann, bo, .. } = started()
+    Table { id, ann, bo, .. } = three_playing()
     bo.send(Server.press.set_line(id, 1, ["a", "ink", "ink", "press"], 35))
     tab = ann.open_tab("/shops/{id}")
     expect tab.texts(css(".queue .space")) == ["3", "3", "2"]
@@ -75,14 +74,14 @@ test "a line is drawn to scale, from margin to margin" {
 
 test "a stranger who has a shop's address sees nothing of it" {
   play(() => {
-    tab = joined("mal").open_tab("/shops/{started().id}")
+    tab = joined("mal").open_tab("/shops/{three_playing().id}")
     expect tab.is_visible("You aren't in this shop, or it has been deleted.")
   })
 }
 
 test "a printer is told when their own line is printed, and not of older ones" {
   play(() => {
-    Table { id, ann, bo, cy } = started()
+    Table { id, ann, bo, cy } = three_playing()
     bo.send(long_line(id))
     cy.send(quoin_line(id))
     bo.send(Server.press.set_line(id, 1, ["press", "ink", "type"], 41))
@@ -96,7 +95,7 @@ test "a printer is told when their own line is printed, and not of older ones" {
 
 test "the keyboard can find out how wide a letter is, and who has it" {
   play(() => {
-    Table { id, bo, cy, .. } = started()
+    Table { id, bo, cy, .. } = three_playing()
     bo.send(quoin_line(id))
     tab = cy.open_tab("/shops/{id}")
     tab.press_in("Add a", "tab")
@@ -107,7 +106,7 @@ test "the keyboard can find out how wide a letter is, and who has it" {
 
 test "the keyboard reaches every tooltip that a mouse does" {
   play(() => {
-    Table { id, cy, .. } = if each(true, false) { started() } else { gathered() }
+    Table { id, cy, .. } = if each(true, false) { three_playing() } else { three_in_lobby() }
     tab = cy.open_tab("/shops/{id}")
     var tips = Set<Text>()
     for _ in 0..25 {
