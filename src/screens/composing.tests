@@ -123,17 +123,6 @@ test "a line's worth drops when a rival uses one of its words" {
   })
 }
 
-test "a line is set once, whatever the network does" {
-  play(() => {
-    Table { id, bo, .. } = three_playing()
-    tab = composed(bo, id, ["letterpressmen"])
-    tab.set_network(each(:lost_request(1), :lost_reply(1), :repeat(5s)))
-    tab.click("Send to the press")
-    wait(45s)
-    expect seen_by(bo, id).waiting.size == 1 and picked(tab).is_empty()
-  })
-}
-
 test "a printer who has used their allowance has to wait for the press" {
   play(() => {
     Table { id, ann, bo, cy } = three_playing(Plan { ..small_plan(), allowance: 1 })
@@ -155,24 +144,6 @@ test "words are sent in the order that they've been moved to" {
     for key in ["space", "right", "space"] { tab.press(key) }
     tab.click("Send to the press")
     expect seen_by(bo, id).waiting[0].words == ["ink", "quoin", "mat"]
-  })
-}
-
-test "a line that hasn't been sent is still there after a reload, or a look at another screen" {
-  play(() => {
-    Table { id, bo, .. } = three_playing()
-    tab = composed(bo, id, ["type", "type"])
-    if each(true, false) {
-      tab.reload()
-    } else {
-      tab.click("Out of Sorts")
-      tab.back()
-    }
-
-    expect picked(tab) == ["type", "type"]
-    tab.click("Add quad")
-    tab.click("Send to the press")
-    expect seen_by(bo, id).waiting[0].words == ["type", "type", "quad"]
   })
 }
 
@@ -215,16 +186,5 @@ test "only its printer changes a line, and it stays with its shop" (steps: Steps
 
       expect picked(tab) == here.1
     }
-  })
-}
-
-test "a line that reached the queue doesn't come back, even if its reply was lost" {
-  play(() => {
-    Table { id, bo, .. } = three_playing()
-    tab = composed(bo, id, ["letterpressmen"])
-    tab.set_network(:lost_reply(1))
-    tab.click("Send to the press")
-    tab.reload()
-    expect seen_by(bo, id).waiting.size == 1 and picked(tab).is_empty()
   })
 }

@@ -1,4 +1,5 @@
-// Whose unsaved words a device keeps and shows, as people sign in and out of it.
+// The unsent lines and unsaved plans that a device keeps, and whose they are as people sign in and
+// out of it.
 import random
 import test_server { every_time }
 import test_tabs { BrowserTab, TabStorageArea, open_tab }
@@ -7,10 +8,91 @@ import ../../share/plan { pairs_plan }
 import ../account { joined, mailed_code, sign_in_by_form, signed_in }
 import ../main { Seed, play }
 import ../reset
-import ../scenes { two_playing }
-import ./tabs { picked }
+import ../scenes { Table, line, seen_by, three_in_lobby, three_playing, two_playing }
+import ./tabs { composed, picked }
 
 with scenarios, test_tabs
+
+test "a line that hasn't been sent is still there after a reload, or a look at another screen" {
+  play(() => {
+    Table { id, bo, .. } = three_playing()
+    tab = composed(bo, id, ["type", "type"])
+    if each(true, false) {
+      tab.reload()
+    } else {
+      tab.click("Out of Sorts")
+      tab.back()
+    }
+
+    expect picked(tab) == ["type", "type"]
+    tab.click("Add quad")
+    tab.click("Send to the press")
+    expect seen_by(bo, id).waiting[0].words == ["type", "type", "quad"]
+  })
+}
+
+test "a line that an earlier release kept is read, and leaves if it was accepted" {
+  play(() => {
+    Table { id, bo, .. } = two_playing(pairs_plan())
+    (tab, was_sent) = (bo.open_tab("/"), each(true, false))
+    tab.store(:session, "line {id}", `{"words":["ink","mat"],"page":1,"lines_before":0}`)
+    if was_sent { bo.send(line(id, 1, "ink mat", 18)) }
+    tab.visit("/shops/{id}")
+    expect picked(tab).join(" ") == if was_sent { "" } else { "ink mat" }
+  })
+}
+
+// The three screens that have the plan's form, and the button that saves each.
+fn plan_screen(id: Str) -> (Text, Text) {
+  each(
+    ("/new", "Open the shop"),
+    ("/shops/{id}/again", "Open the shop"),
+    ("/shops/{id}/setup", "Save"),
+  )
+}
+
+fn entries(tab: BrowserTab) -> List<Text> {
+  ["Shop name", "Word list", "Line width", "Width of q", "Supply of q", "Supply of e"].map(
+    label => tab.value(label)
+  )
+}
+
+test "a plan that isn't saved yet is still there after a reload, or a look at another screen" {
+  play(() => {
+    Table { id, ann, .. } = three_in_lobby()
+    (address, save) = plan_screen(id)
+    tab = ann.open_tab(address)
+    tab.type("Shop name", "Tiny Press")
+    tab.type("Word list", "ink mat quad")
+    tab.type("Width of q", "11")
+    tab.click(each("Suit the supply to the words", "Shop name"))
+    typed = entries(tab)
+
+    if each(true, false) {
+      tab.reload()
+    } else {
+      tab.click("Out of Sorts")
+      tab.back()
+    }
+
+    expect entries(tab) == typed
+    tab.click(save)
+    expect tab.title() == "Tiny Press" and tab.is_visible("ink mat quad")
+  })
+}
+
+test "a plan that has been saved or canceled doesn't come back" {
+  play(() => {
+    Table { id, ann, .. } = three_in_lobby()
+    (address, save) = plan_screen(id)
+    tab = ann.open_tab(address)
+    (first, button) = (tab.value("Shop name"), each(copy save, "Cancel"))
+    tab.type("Shop name", "Tiny Press")
+    tab.click(button)
+    tab.visit(address)
+    expect tab.value("Shop name") == if button == "Save" { "Tiny Press" } else { first }
+  })
+}
 
 const own_words = "my own words here"
 
@@ -167,10 +249,22 @@ fn away_for(time: Duration, tabs: [BrowserTab]) {
   for at, tab in tabs { tab.visit(addresses[at]) }
 }
 
-fn is_stored(tab: BrowserTab, text: Str) -> Bool {
-  TabStorageArea.all.any(
+fn is_stored(tab: BrowserTab, text: Str, areas: [TabStorageArea] = TabStorageArea.all) -> Bool {
+  areas.any(
     area => tab.stored_keys(area).any(key => (tab.stored(area, key) else "").contains(text))
   )
+}
+
+test "signing out takes an unsaved plan off the device" {
+  play(() => {
+    tab = joined("ann").open_tab("/new")
+    tab.type("Word list", "quoin")
+    expect is_stored(tab, "quoin", areas: [:unsent])
+    tab.click("Sign out")
+    sign_in_by_form(tab, "ann", "a-password")
+    tab.visit("/new")
+    expect not is_stored(tab, "quoin") and tab.value("Word list") != "quoin"
+  })
 }
 
 test "signing out erases a plan in any tab, even one that's being sent" {

@@ -1,6 +1,7 @@
-import test_tabs { BrowserTab, css }
+// Filling in the form that opens a shop or changes its setup.
+import test_tabs { css }
 import server/scenarios
-import ../account { joined, sign_in_by_form }
+import ../account { joined }
 import ../main { play }
 import ../scenes { Table, seen_by, three_in_lobby }
 import ../shops
@@ -184,72 +185,4 @@ test "a host pastes punctuated words into the setup of a waiting shop" {
     expect tab.address() == "/shops/{id}"
     expect seen_by(bo, id).setup.words == ["ink", "mat", "quad", "type"]
   })
-}
-
-// The three screens that have the plan's form, and the button that saves each.
-fn plan_screen(id: Str) -> (Text, Text) {
-  each(
-    ("/new", "Open the shop"),
-    ("/shops/{id}/again", "Open the shop"),
-    ("/shops/{id}/setup", "Save"),
-  )
-}
-
-fn entries(tab: BrowserTab) -> List<Text> {
-  ["Shop name", "Word list", "Line width", "Width of q", "Supply of q", "Supply of e"].map(
-    label => tab.value(label)
-  )
-}
-
-test "a plan that isn't saved yet is still there after a reload, or a look at another screen" {
-  play(() => {
-    Table { id, ann, .. } = three_in_lobby()
-    (address, save) = plan_screen(id)
-    tab = ann.open_tab(address)
-    tab.type("Shop name", "Tiny Press")
-    tab.type("Word list", "ink mat quad")
-    tab.type("Width of q", "11")
-    tab.click(each("Suit the supply to the words", "Shop name"))
-    typed = entries(tab)
-
-    if each(true, false) {
-      tab.reload()
-    } else {
-      tab.click("Out of Sorts")
-      tab.back()
-    }
-
-    expect entries(tab) == typed
-    tab.click(save)
-    expect tab.title() == "Tiny Press" and tab.is_visible("ink mat quad")
-  })
-}
-
-test "a plan that has been saved or canceled doesn't come back" {
-  play(() => {
-    Table { id, ann, .. } = three_in_lobby()
-    (address, save) = plan_screen(id)
-    tab = ann.open_tab(address)
-    (first, button) = (tab.value("Shop name"), each(copy save, "Cancel"))
-    tab.type("Shop name", "Tiny Press")
-    tab.click(button)
-    tab.visit(address)
-    expect tab.value("Shop name") == if button == "Save" { "Tiny Press" } else { first }
-  })
-}
-
-test "signing out takes an unsaved plan off the device" {
-  play(() => {
-    tab = joined("ann").open_tab("/new")
-    tab.type("Word list", "quoin")
-    expect has_stored(tab, "quoin")
-    tab.click("Sign out")
-    sign_in_by_form(tab, "ann", "a-password")
-    tab.visit("/new")
-    expect not has_stored(tab, "quoin") and tab.value("Word list") != "quoin"
-  })
-}
-
-fn has_stored(tab: BrowserTab, text: Str) -> Bool {
-  tab.stored_keys(:unsent).any(key => (tab.stored(:unsent, key) else "").contains(text))
 }

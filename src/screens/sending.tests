@@ -6,10 +6,32 @@ import server/scenarios { becomes_true, wait }
 import ../../share/plan { Plan, pairs_plan }
 import ../main { Seed, play }
 import ../press
-import ../scenes { Table, k, line, seen_by, two_playing }
+import ../scenes { Table, k, line, seen_by, three_playing, two_playing }
 import ./tabs { composed, picked }
 
 with scenarios, test_tabs
+
+test "a line is set once, whatever the network does" {
+  play(() => {
+    Table { id, bo, .. } = three_playing()
+    tab = composed(bo, id, ["letterpressmen"])
+    tab.set_network(each(:lost_request(1), :lost_reply(1), :repeat(5s)))
+    tab.click("Send to the press")
+    wait(45s)
+    expect seen_by(bo, id).waiting.size == 1 and picked(tab).is_empty()
+  })
+}
+
+test "a line that reached the queue doesn't come back, even if its reply was lost" {
+  play(() => {
+    Table { id, bo, .. } = three_playing()
+    tab = composed(bo, id, ["letterpressmen"])
+    tab.set_network(:lost_reply(1))
+    tab.click("Send to the press")
+    tab.reload()
+    expect seen_by(bo, id).waiting.size == 1 and picked(tab).is_empty()
+  })
+}
 
 fn send_slowly_and_reload(tab: BrowserTab) {
   tab.set_network(:late_request(5s))
@@ -158,16 +180,5 @@ test "a line that's refused keeps its words, even if its printer has just set th
     expect picked(tab) == ["ink", "mat"]
     tab.reload()
     expect picked(tab) == ["ink", "mat"]
-  })
-}
-
-test "a line that an earlier release kept is read, and leaves if it was accepted" {
-  play(() => {
-    Table { id, bo, .. } = two_playing(pairs_plan())
-    (tab, was_sent) = (bo.open_tab("/"), each(true, false))
-    tab.store(:session, "line {id}", `{"words":["ink","mat"],"page":1,"lines_before":0}`)
-    if was_sent { bo.send(line(id, 1, "ink mat", 18)) }
-    tab.visit("/shops/{id}")
-    expect picked(tab).join(" ") == if was_sent { "" } else { "ink mat" }
   })
 }

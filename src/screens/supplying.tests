@@ -1,21 +1,14 @@
 // The host changes a letter's supply in the case, and everyone's screen follows.
-import calls { Edit }
 import test_tabs { BrowserTab, css }
-import server/scenarios { becomes_true, kill, start, wait }
+import server/scenarios { becomes_true, wait }
 import ../../share/plan { pairs_plan }
 import ../main { play }
 import ../press
-import ../scenes { Table, k, line, m, q, seen_by, two_playing }
+import ../scenes { Table, k, line, q, seen_by, two_playing }
 import ../shops
-import ./tabs { compartment, give_supply, picked, stock }
+import ./tabs { compartment, give_supply, picked, stock, supply_notices }
 
 with scenarios, test_tabs
-
-fn notices(tab: BrowserTab) -> List<Text> {
-  tab.texts(css(".toast"))
-    .filter(text => text.contains("supply"))
-    .map(text => text.replace(" ×", ""))
-}
 
 test "more of a letter lets a line that lacked it be sent, without a reload" {
   play(() => {
@@ -30,7 +23,7 @@ test "more of a letter lets a line that lacked it be sent, without a reload" {
 
     give_supply(host, "q", "3")
     for tab in [copy host, copy printer] {
-      expect notices(tab) == ["The supply of q went from 1 to 3"]
+      expect supply_notices(tab) == ["The supply of q went from 1 to 3"]
     }
 
     expect stock(printer, "q") == "2/3" and printer.is_visible("No letter is running short.")
@@ -157,76 +150,6 @@ test "the host can change a supply on a phone" {
     host.type("New supply", "3")
     host.tap("Change the supply")
     expect stock(host, "q") == "3/3" and not host.overflows_horizontally(css("html"))
-  })
-}
-
-test "a notice isn't shown for the same supply, after a restart, or to someone who comes later" {
-  play(() => {
-    Table { id, ann, bo, .. } = two_playing(pairs_plan(is_shared: false))
-    bo.send(line(id, 1, "ink mat", 18))
-    (host, printer) = (ann.open_tab("/shops/{id}"), bo.open_tab("/shops/{id}"))
-    give_supply(host, "m", "5")
-    expect notices(printer) == ["The supply of m went from 9 to 5"]
-    wait(10s)
-    give_supply(host, "m", "5")
-    expect notices(host).is_empty() and notices(printer).is_empty()
-    kill()
-    start([])
-    expect not becomes_true(10s, () => not notices(printer).is_empty())
-    printer.reload()
-    expect stock(printer, "m") == "4/5" and notices(printer).is_empty()
-  })
-}
-
-test "a tab that was away is told of each change in turn, even one that was undone" {
-  play(() => {
-    Table { id, ann, bo, .. } = two_playing(pairs_plan(is_shared: false))
-    (tab, is_offline) = (bo.open_tab("/shops/{id}"), each(true, false))
-    if is_offline { tab.set_network(:offline) } else { tab.hide() }
-    ann.send(Server.press.change_supply(id, 1, q, 3))
-    ann.send(Server.press.change_supply(id, 1, q, 1))
-    ann.send(Server.press.call_time(id, 1))
-    ann.send(Server.press.start(id, 2))
-    ann.send(Server.press.change_supply(id, 2, k, 0))
-    ann.send(Server.press.change_supply(id, 2, m, 5))
-    wait(20s)
-    if is_offline { tab.set_network(:ok) } else { tab.show() }
-
-    var told = List<Text>()
-    for second in 0..30 {
-      if second == 3 { ann.send(Server.press.change_supply(id, 2, q, 2)) }
-      shown = notices(tab)
-      expect Set.of(shown).size == shown.size
-      told += shown.filter(text => not told.has(text))
-      wait(1s)
-    }
-
-    expect told == [
-      "The supply of q went from 1 to 3 on page 1",
-      "The supply of q went from 3 to 1 on page 1",
-      "The supply of k went from 9 to 0",
-      "The supply of m went from 9 to 5",
-      "The supply of q went from 1 to 2",
-    ]
-  })
-}
-
-test "a change just before a break has its notice, and one in the setup form has none" {
-  play(() => {
-    Table { id, ann, bo, .. } = two_playing(pairs_plan(is_shared: false))
-    tab = bo.open_tab("/shops/{id}")
-    ann.send(Server.press.change_supply(id, 1, q, 3))
-    ann.send(Server.press.call_time(id, 1))
-    wait(2s)
-    expect tab.is_visible("Between pages") and notices(tab) == ["The supply of q went from 1 to 3"]
-    wait(10s)
-    saved = ann.send(Server.shops.plan_of(id))
-    var richer = copy saved
-    richer.sorts[q].supply = 7
-    _ = ann.send(Server.shops.change_plan(id, Edit.of(saved, richer)))
-    ann.send(Server.press.start(id, 2))
-    wait(2s)
-    expect stock(tab, "q") == "7/7" and notices(tab).is_empty()
   })
 }
 

@@ -24,3 +24,11 @@ pub fn give_supply(host: BrowserTab, name: Str, supply: Str) {
   host.click("Change the supply")
   wait(2s)
 }
+
+pub fn toasts(tab: BrowserTab) -> List<Text> {
+  tab.texts(css(".toast")).map(text => text.replace(" ×", ""))
+}
+
+pub fn supply_notices(tab: BrowserTab) -> List<Text> {
+  toasts(tab).filter(text => text.contains("supply"))
+}

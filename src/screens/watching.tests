@@ -79,20 +79,6 @@ test "a stranger who has a shop's address sees nothing of it" {
   })
 }
 
-test "a printer is told when their own line is printed, and not of older ones" {
-  play(() => {
-    Table { id, ann, bo, cy } = three_playing()
-    bo.send(long_line(id))
-    cy.send(quoin_line(id))
-    bo.send(Server.press.set_line(id, 1, ["press", "ink", "type"], 41))
-    ann.send(Server.press.print(id, 1, 1))
-    tab = bo.open_tab("/shops/{id}")
-    for number in 2..=3 { ann.send(Server.press.print(id, 1, number)) }
-    expect becomes_true(2s, () => tab.is_visible("Line 3 is printed, and you've banked 41."))
-    expect tab.count(css(".toast")) == 1
-  })
-}
-
 test "the keyboard can find out how wide a letter is, and who has it" {
   play(() => {
     Table { id, bo, cy, .. } = three_playing()

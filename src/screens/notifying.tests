@@ -1,13 +1,16 @@
-// The notices that a printer gets when they come back to a tab.
+// The notices of printed lines and changes of supply, in a tab that's in sight or has been away.
+import calls { Edit }
 import random
 import test_tabs { BrowserTab, css }
-import server/scenarios { wait }
+import server/scenarios { becomes_true, kill, start, wait }
 import ../../share/plan { Plan, pairs_plan }
 import ../../share/setup { Supply }
 import ../account { sign_in_by_form, signed_in }
 import ../main { Seed, play }
 import ../press
-import ../scenes { Table, line, q, two_playing }
+import ../scenes { Table, k, line, long_line, m, q, quoin_line, three_playing, two_playing }
+import ../shops
+import ./tabs { give_supply, stock, supply_notices, toasts }
 
 with scenarios, test_tabs
 
@@ -15,7 +18,7 @@ with scenarios, test_tabs
 fn notices_in(seconds: Int, tab: BrowserTab) -> List<Text> {
   var told = List<Text>(), before = List<Text>(), lasting = List<Text>()
   for _ in 0..seconds {
-    shown = tab.texts(css(".toast")).map(text => text.replace(" ×", ""))
+    shown = toasts(tab)
     still_shown = shown.filter(text => before.has(text))
     told += still_shown.filter(text => not lasting.has(text))
     expect Set.of(shown).size == shown.size
@@ -24,6 +27,91 @@ fn notices_in(seconds: Int, tab: BrowserTab) -> List<Text> {
   }
 
   told
+}
+
+test "a printer is told when their own line is printed, and not of older ones" {
+  play(() => {
+    Table { id, ann, bo, cy } = three_playing()
+    bo.send(long_line(id))
+    cy.send(quoin_line(id))
+    bo.send(Server.press.set_line(id, 1, ["press", "ink", "type"], 41))
+    ann.send(Server.press.print(id, 1, 1))
+    tab = bo.open_tab("/shops/{id}")
+    for number in 2..=3 { ann.send(Server.press.print(id, 1, number)) }
+    expect becomes_true(2s, () => tab.is_visible("Line 3 is printed, and you've banked 41."))
+    expect tab.count(css(".toast")) == 1
+  })
+}
+
+test "a notice isn't shown for the same supply, after a restart, or to someone who comes later" {
+  play(() => {
+    Table { id, ann, bo, .. } = two_playing(pairs_plan(is_shared: false))
+    bo.send(line(id, 1, "ink mat", 18))
+    (host, printer) = (ann.open_tab("/shops/{id}"), bo.open_tab("/shops/{id}"))
+    give_supply(host, "m", "5")
+    expect supply_notices(printer) == ["The supply of m went from 9 to 5"]
+    wait(10s)
+    give_supply(host, "m", "5")
+    expect supply_notices(host).is_empty() and supply_notices(printer).is_empty()
+    kill()
+    start([])
+    expect not becomes_true(10s, () => not supply_notices(printer).is_empty())
+    printer.reload()
+    expect stock(printer, "m") == "4/5" and supply_notices(printer).is_empty()
+  })
+}
+
+test "a change just before a break has its notice, and one in the setup form has none" {
+  play(() => {
+    Table { id, ann, bo, .. } = two_playing(pairs_plan(is_shared: false))
+    tab = bo.open_tab("/shops/{id}")
+    ann.send(Server.press.change_supply(id, 1, q, 3))
+    ann.send(Server.press.call_time(id, 1))
+    wait(2s)
+    expect tab.is_visible("Between pages")
+      and supply_notices(tab) == ["The supply of q went from 1 to 3"]
+    wait(10s)
+    saved = ann.send(Server.shops.plan_of(id))
+    var richer = copy saved
+    richer.sorts[q].supply = 7
+    _ = ann.send(Server.shops.change_plan(id, Edit.of(saved, richer)))
+    ann.send(Server.press.start(id, 2))
+    wait(2s)
+    expect stock(tab, "q") == "7/7" and supply_notices(tab).is_empty()
+  })
+}
+
+test "a tab that was away is told of each change in turn, even one that was undone" {
+  play(() => {
+    Table { id, ann, bo, .. } = two_playing(pairs_plan(is_shared: false))
+    (tab, is_offline) = (bo.open_tab("/shops/{id}"), each(true, false))
+    if is_offline { tab.set_network(:offline) } else { tab.hide() }
+    ann.send(Server.press.change_supply(id, 1, q, 3))
+    ann.send(Server.press.change_supply(id, 1, q, 1))
+    ann.send(Server.press.call_time(id, 1))
+    ann.send(Server.press.start(id, 2))
+    ann.send(Server.press.change_supply(id, 2, k, 0))
+    ann.send(Server.press.change_supply(id, 2, m, 5))
+    wait(20s)
+    if is_offline { tab.set_network(:ok) } else { tab.show() }
+
+    var told = List<Text>()
+    for second in 0..30 {
+      if second == 3 { ann.send(Server.press.change_supply(id, 2, q, 2)) }
+      shown = supply_notices(tab)
+      expect Set.of(shown).size == shown.size
+      told += shown.filter(text => not told.has(text))
+      wait(1s)
+    }
+
+    expect told == [
+      "The supply of q went from 1 to 3 on page 1",
+      "The supply of q went from 3 to 1 on page 1",
+      "The supply of k went from 9 to 0",
+      "The supply of m went from 9 to 5",
+      "The supply of q went from 1 to 2",
+    ]
+  })
 }
 
 test "a tab that was hidden past the five minutes still gets its notice, once" {
