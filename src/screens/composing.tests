@@ -4,7 +4,7 @@ import server/scenarios { becomes_true, wait }
 import ../../share/plan { Plan, pairs_plan, small_plan }
 import ../main { play }
 import ../press
-import ../scenes { Table, long_line, quad_line, quoin_line, seen_by, three_playing }
+import ../scenes { Table, long_line, quad_line, quoin_line, seen_by, three_in_lobby, three_playing }
 import ../shops
 import ./tabs { composed, picked }
 
@@ -30,6 +30,20 @@ test "a printer is told how far they have to go, and what their line is worth" {
     tab.click("Send to the press")
     expect picked(tab).is_empty() and tab.texts(css(".byline")) == ["Line 1, by you, for 64"]
     expect tab.texts(css("button.used > span")) == ["quoin", "ink", "mat"]
+  })
+}
+
+test "spaces that can have just one width are given as that, and don't stretch" {
+  play(() => {
+    Table { id, ann, bo, .. } = three_in_lobby(Plan { ..pairs_plan(), max_space: 2 })
+    expect bo.open_tab("/shops/{id}").texts(css("dd"))[1] == "2"
+    ann.send(Server.press.start(id, 1))
+    tab = composed(bo, id, ["ink", "mat"])
+    expect tab.is_visible("16 units wide, with spaces of 2")
+    expect tab.is_visible("2 units short, even with the widest spaces.")
+    expect tab.is_disabled("Send to the press")
+    for target in ["Take out mat", "Add type"] { tab.click(target) }
+    expect tab.is_visible("It fits.") and tab.is_visible("25 points for words")
   })
 }
 

@@ -1,12 +1,16 @@
 // Gathering the printers, and running a game from its start to its end.
 import test_tabs { css }
 import server/scenarios { becomes_true, wait }
-import ../../share/plan { Plan, small_plan }
+import ../../share/plan { Plan, pairs_plan, small_plan }
+import ../../share/setup { PageCount }
 import ../account { joined }
 import ../main { play }
 import ../press
-import ../scenes { Table, code_of, long_line, quoin_line, three_in_lobby, three_playing }
+import ../scenes {
+  Table, code_of, line, long_line, quoin_line, three_in_lobby, three_playing, two_playing,
+}
 import ../seats
+import ./tabs { composed }
 
 with scenarios, test_tabs
 
@@ -73,6 +77,23 @@ test "even spacing can win the game, and make the best line" {
   })
 }
 
+test "a call of time takes away a printer's line, and says what ends with the queue" {
+  play(() => {
+    page_count: PageCount = each(2, 1)
+    Table { id, ann, bo, .. } = two_playing(pairs_plan(page_count: page_count))
+    bo.send(line(id, 1, "ink mat", 18))
+    tab = composed(bo, id, ["pen"])
+    expect tab.texts(css(".compartment:has(.wanted) b")) == ["e", "n", "p"]
+    expect tab.texts(css(".wanted")) == ["1", "1", "1"]
+
+    ann.send(Server.press.call_time(id, 1))
+    expect becomes_true(2s, () => not tab.is_visible("Your line"))
+    expect tab.count(css(".wanted")) == 0
+    ending = if page_count == 1 { "The game ends" } else { "The page ends" }
+    expect tab.is_visible("No more lines can be set. {ending} when the queue has been printed.")
+  })
+}
+
 test "a host ends a game early, and deletes the shop" {
   play(() => {
     Table { id, ann, bo, .. } = three_playing()
@@ -98,6 +119,21 @@ test "a host removes one printer, and another leaves" {
     for target in ["More", "Leave this shop", "Leave"] { leaver.click(target) }
     expect leaver.address() == "/"
     expect becomes_true(2s, () => host.texts(css(".roster .name")) == ["ann (you)"])
+  })
+}
+
+test "a printer who has left stays in the standings, but isn't counted among the printers" {
+  play(() => {
+    Table { id, ann, bo, .. } = two_playing(pairs_plan())
+    bo.send(line(id, 1, "ink mat", 18))
+    ann.send(Server.press.print(id, 1, 1))
+    bo.send(Server.seats.leave(id))
+    tab = ann.open_tab("/shops/{id}")
+    expect tab.texts(css(".standings td"))[1].starts_with("bo (left)")
+    expect tab.texts(css(".standings td:last-child")) == ["18", "0"]
+    tab.click("Printers")
+    expect tab.texts(css(".roster .name")) == ["ann (you)"]
+    expect ann.open_tab("/").is_visible("Hosted by you · 1 printer")
   })
 }
 

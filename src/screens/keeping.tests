@@ -8,7 +8,7 @@ import ../../share/plan { pairs_plan }
 import ../account { joined, mailed_code, sign_in_by_form, signed_in }
 import ../main { Seed, play }
 import ../reset
-import ../scenes { Table, line, seen_by, three_in_lobby, three_playing, two_playing }
+import ../scenes { Table, id_of, line, seen_by, three_in_lobby, three_playing, two_playing }
 import ./tabs { composed, picked }
 
 with scenarios, test_tabs
@@ -39,6 +39,21 @@ test "a line that an earlier release kept is read, and leaves if it was accepted
     if was_sent { bo.send(line(id, 1, "ink mat", 18)) }
     tab.visit("/shops/{id}")
     expect picked(tab).join(" ") == if was_sent { "" } else { "ink mat" }
+  })
+}
+
+// If this key or this text stopped being read, a release would lose everyone's unsent lines.
+test "a line is read from its tab as today's release keeps it" {
+  play(() => {
+    Table { id, bo, .. } = two_playing(pairs_plan())
+    tab = bo.open_tab("/")
+    tab.store(
+      :tab,
+      "line/{id_of("bo", bo, id)}/0/{id}",
+      `{"stet_version":2,"page":1,"picks":[{"id":0,"word":"ink"}],"next_id":1,"attempts":[]}`,
+    )
+    tab.visit("/shops/{id}")
+    expect picked(tab) == ["ink"]
   })
 }
 

@@ -132,6 +132,22 @@ test "a tab that was hidden past the five minutes still gets its notice, once" {
   })
 }
 
+test "a tab that missed 101 changes of supply is told of them from the second" {
+  play(() => {
+    Table { id, ann, bo, .. } = two_playing(pairs_plan())
+    tab = bo.open_tab("/shops/{id}")
+    tab.hide()
+    wait(20s)
+    for number in 1..=101 {
+      ann.send(Server.press.change_supply(id, 1, q, if number % 2 == 1 { 3 } else { 1 }))
+    }
+
+    tab.show()
+    expect becomes_true(2s, () => not toasts(tab).is_empty())
+    expect toasts(tab) == ["The supply of q went from 3 to 1"] and stock(tab, "q") == "3/3"
+  })
+}
+
 type Absence = hidden | offline | back_online_while_hidden | hidden_while_sending
 
 test "whatever happens while a printer is away, they get each notice once and in order" (

@@ -1,10 +1,13 @@
 // Filling in the form that opens a shop or changes its setup.
 import test_tabs { css }
 import server/scenarios
+import ../../share/plan { pairs_plan }
 import ../account { joined }
 import ../main { play }
-import ../scenes { Table, seen_by, three_in_lobby }
+import ../press
+import ../scenes { Table, q, seen_by, three_in_lobby, two_playing }
 import ../shops
+import ./tabs { stock }
 
 with scenarios, test_tabs
 
@@ -119,6 +122,19 @@ test "a host is warned of words and lines that can't be set" {
   })
 }
 
+test "a warning names eight words and counts the rest, and the shop can still be opened" {
+  play(() => {
+    (tab, words) = (joined("ann").open_tab("/new"), "za zb zc zd ze zf zg zh zi zj")
+    tab.type("Word list", words)
+    tab.type("Supply of z", "0")
+    expect tab.is_visible(
+      "Too wide for the line, or short of letters even in a full case: za, zb, zc, zd, ze, zf, zg, zh and 2 more."
+    )
+    tab.click("Open the shop")
+    expect tab.texts(css(".word-list")) == [words]
+  })
+}
+
 test "a ready-made list brings a case to suit it" {
   play(() => {
     tab = joined("ann").open_tab("/new")
@@ -184,5 +200,26 @@ test "a host pastes punctuated words into the setup of a waiting shop" {
     tab.click("Save")
     expect tab.address() == "/shops/{id}"
     expect seen_by(bo, id).setup.words == ["ink", "mat", "quad", "type"]
+  })
+}
+
+test "a printer can open a shop like the one they're in, with its new supply, and keeps their seat" {
+  play(() => {
+    Table { id, ann, bo, .. } = two_playing(pairs_plan())
+    ann.send(Server.press.change_supply(id, 1, q, 3))
+    tab = bo.open_tab("/shops/{id}")
+    for target in ["More", "Open a shop like this"] { tab.click(target) }
+    expect ["Word list", "Pages", "Supply of q"].map(label => tab.value(label))
+      == ["ink mat pen quad type", "2", "3"]
+
+    if each(true, false) {
+      tab.click("Cancel")
+      expect tab.address() == "/" and tab.count(css(".shops .card")) == 1
+    } else {
+      tab.click("Open the shop")
+      expect stock(tab, "q") == "3/3" and tab.texts(css(".roster .name")) == ["bo (you)"]
+      expect bo.send(Server.shops.mine()).map(shop => (shop.id == id, shop.is_host))
+        == [(false, true), (true, false)]
+    }
   })
 }

@@ -67,6 +67,47 @@ test "a line leaves the stick once it's seen in the queue, and its words can be 
   })
 }
 
+test "a line that's printed while its printer is on another screen has gone when they're back" {
+  play(() => {
+    Table { id, ann, bo, .. } = two_playing(pairs_plan())
+    tab = composed(bo, id, ["ink", "mat"])
+    tab.set_network(:late_request(5s))
+    tab.click("Send to the press")
+    wait(1s)
+    tab.click("Out of Sorts")
+    wait(10s)
+    expect tab.is_visible("Your shops")
+    ann.send(Server.press.print(id, 1, 1))
+    tab.back()
+    expect becomes_true(2s, () => tab.texts(css(".credit")) == ["bo 18"])
+    expect picked(tab).is_empty() and tab.is_visible("Your share: 1 of 2 lines left.")
+  })
+}
+
+test "a printer hears what became of their line, even if the page has closed before the answer" {
+  play(() => {
+    Table { id, ann, bo, .. } = two_playing(pairs_plan())
+
+    // With Ann's line the page stays at its last call, and without it a break begins.
+    if each(true, false) { ann.send(line(id, 1, "pen quad", 25)) }
+    (tab, is_in_time) = (composed(bo, id, ["ink", "mat"]), each(true, false))
+    tab.set_network(if is_in_time { :late_reply(5s) } else { :late_request(5s) })
+    tab.click("Send to the press")
+    wait(1s)
+    ann.send(Server.press.call_time(id, 1))
+    if is_in_time { ann.send(Server.press.print(id, 1, 1)) }
+    answer = if is_in_time {
+      "in the queue, for 18 points."
+    } else {
+      "isn't taking any more lines."
+    }
+
+    expect becomes_true(10s, () => tab.has_text(css("body"), answer))
+    wait(10s)  // A slow request is sent again, and that copy is slow too.
+    expect tab.count(css(".stick")) == 0
+  })
+}
+
 test "the same words for the same points are a new line, after one whose replies were lost" {
   play(() => {
     Table { id, bo, .. } = two_playing(pairs_plan(is_shared: false))

@@ -5,7 +5,6 @@ import ../../share/plan { Plan, pairs_plan }
 import ../account { joined }
 import ../main { play }
 import ../scenes { Table, line, seen_by, share_used, two_playing, wait_until }
-import ../shops
 
 with scenarios, test_tabs
 

@@ -34,6 +34,18 @@ test "a word that's too wide is named, and the line is only called full when it 
   })
 }
 
+test "with only finishers listed, a word that's typed in full is added all the same" {
+  play(() => {
+    Table { id, bo, .. } = two_playing(pairs_plan())
+    tab = bo.open_tab("/shops/{id}")
+    tab.click("Only finishers (0)")
+    expect tab.count(css("button.word")) == 0
+    expect tab.texts(css(".left-out")) == ["No such word would finish your line."]
+    tab.type("Type a word", "ink ")
+    expect picked(tab) == ["ink"] and not tab.is_checked("Only finishers (5)")
+  })
+}
+
 test "whatever is typed, what's said about room is true of a drawn list and line" (seed: Seed) {
   set_time_limit(5m)
   play(() => {
