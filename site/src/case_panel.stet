@@ -8,8 +8,8 @@ import ../../src/press
 import ../../src/shop_view { ShopView }
 import ./layout { Field }
 
-// `line` is what this printer is composing, which has no letters until it's accepted.
-pub view CasePanel(shop: ShopView, line: [Word], has_shortages: Bool = true) {
+// `unsent_words` are those in this printer's line, which has no letters until it's accepted.
+pub view CasePanel(shop: ShopView, unsent_words: [Word], has_shortages: Bool = true) {
   // The case is one stop for Tab, and the arrows move through it, so that the queue stays near.
   var current: Letter = 0
   var picked: Letter? = none
@@ -38,7 +38,7 @@ pub view CasePanel(shop: ShopView, line: [Word], has_shortages: Bool = true) {
         <Compartment
           shop={shop}
           letter={letter}
-          wanted={needed(line, letter)}
+          wanted={needed(unsent_words, letter)}
           id="compartment-{letter}"
           tabindex={if letter == @current { 0 } else { -1 }}
           role={if @may_change { "button" }}

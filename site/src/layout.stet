@@ -6,8 +6,8 @@ import widgets/dialog
 import widgets/toasts
 import ../../share/names
 import ../../src/account
-import ./keeping
 import ./sign_in { SignInAgain }
+import ./signing_out
 
 // Goes around every screen.
 pub view Layout(children: view()) {
@@ -36,7 +36,7 @@ pub view Shell(children: view()) in Layout {
           <span class="wide-only">{@name}</span>
         </a>
         // This waits for unfinished saves itself, and holds even if the tab is closed meanwhile.
-        <button class="ghost" on.click={keeping.sign_out()}>"Sign out"</button>
+        <button class="ghost" on.click={signing_out.sign_out()}>"Sign out"</button>
       </div>
     </header>
     <div class="unsaved"><drafts.UnsavedDrafts/></div>

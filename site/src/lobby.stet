@@ -33,7 +33,7 @@ pub view Lobby(shop: ShopView) {
     </div>
     <div class="wall">
       <section class="panel"><h2>"Printers"</h2><Roster shop={shop}/></section>
-      <CasePanel shop={shop} line={[]}/>
+      <CasePanel shop={shop} unsent_words={[]}/>
     </div>
   </div>
 }

@@ -1,12 +1,10 @@
 // A shop, as its host and its printers see it.
-import storage
 import viewport
 import widgets/tooltips
 import ../../src/shop_view { ShopView }
 import ./announcer { Announcer }
 import ./between_pages { BetweenPages }
 import ./case_panel { CasePanel, Shortages }
-import ./keeping
 import ./layout { Shell }
 import ./lobby { Lobby }
 import ./queue_panel { NextPrint, QueuePanel }
@@ -15,7 +13,7 @@ import ./sheet { Sheets }
 import ./shop_header { ShopHeader }
 import ./standings_panel { StandingsPanel }
 import ./stick { Stick }
-import ./unsent { UnsentLine }
+import ./unsent { unsent_line }
 import ./word_panel { WordPanel }
 
 view ShopScreen(id: Text) at "/shops/{id}" in Shell {
@@ -37,38 +35,22 @@ view ShopScreen(id: Text) at "/shops/{id}" in Shell {
 
 // A page that's under way.
 view Floor(shop: ShopView) {
-  var storage_key = keeping.line_key(shop)
-  live kept_by_old_release = storage.slot("line {shop.id}", UnsentLine {}, area: :session)
-  live kept = storage.slot(@storage_key, @kept_by_old_release.value, area: :tab)
-  var unsent = @kept.value.on_page(shop.page)
-  live line = if shop.stage is :playing { @unsent.picks.map(pick => pick.word) } else { [] }
-  live line_count = shop.printed.size + shop.waiting.size
+  live unsent = unsent_line(shop)
+  live unsent_words = if shop.stage is :playing { @unsent.words } else { [] }
 
   // At this width style.css has one column, in which the case and the queue are below the words.
   live is_narrow = viewport.width < 960
 
-  task catch_up {
-    restart on @line_count
-
-    @unsent.catch_up(shop)
-  }
-
-  task keep {
-    restart on @unsent
-
-    @kept.set(@unsent)
-  }
-
   <div class="floor">
     <div class="bench">
       if shop.stage is :playing {
-        <Stick shop={shop} line={edit @unsent}/>
+        <Stick shop={shop} unsent={@unsent}/>
         if @is_narrow { <AtHand shop={shop}/> }
         <WordPanel
           shop={shop}
-          line={@line}
+          unsent_words={@unsent_words}
           on.pick={@unsent.add(value)}
-          on.take_back={_ = @unsent.picks.pop()}
+          on.take_back={@unsent.take_out_last()}
         />
       } else {
         <p class="alert">
@@ -79,7 +61,7 @@ view Floor(shop: ShopView) {
       <Sheets shop={shop}/>
     </div>
     <div class="wall">
-      <CasePanel shop={shop} line={@line} has_shortages={not @is_narrow}/>
+      <CasePanel shop={shop} unsent_words={@unsent_words} has_shortages={not @is_narrow}/>
       <QueuePanel shop={shop} has_button={not @is_narrow}/>
       <StandingsPanel shop={shop}/>
     </div>

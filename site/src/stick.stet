@@ -1,4 +1,4 @@
-// The composing stick, in which a printer builds a line and sends it to the press.
+// The composing stick, which shows a printer their unsent line, its worth and whether it's ready.
 import icons { Icon }
 import locale
 import tab
@@ -13,39 +13,27 @@ import ../../src/press
 import ../../src/shop_view { Share, ShopView }
 import ./lines { MetalLine }
 import ./placing
-import ./unsent { Pick, UnsentLine }
+import ./unsent { Pick, unsent_line }
 
 pub fn used_words(shop: ShopView) -> List<Word> {
   (shop.printed + shop.waiting).flat_map(line => line.words)
 }
 
-pub view Stick(shop: ShopView, edit line: UnsentLine) {
-  live words = @line.picks.map(pick => pick.word)
+pub view Stick(shop: ShopView, unsent: unsent_line) {
+  live words = unsent.words
   live used = used_words(shop)
   live spaces = placing.spaces_for(shop.setup, @words)
   live fits = spacing.justify(shop.setup, @words) is :fits(_)
   live score = scoring.score(@words, if @fits { @spaces } else { List<Int>() }, @used)
   live lines_waiting = shop.waiting.count(it => it.is_mine)
-  live lines_set = @lines_waiting + shop.printed.count(it => it.is_mine)
   live held_until = shop.share?.held_until
   var hold_ended: Moment? = none
   live is_held = @held_until is not none and @held_until != @hold_ended
   live obstacle = readiness.obstacle_to(shop.setup, shop.in_case, @lines_waiting, @is_held, @words)
 
   fn send() {
-    (attempt, points) = (@line.begin_attempt(shop), @score.total())
-    await Server.press.set_line(
-      shop.id,
-      shop.page,
-      @words,
-      points,
-      _lines_set: @lines_set,
-    ) catch error {
-      if error.kind is not :uncertain { @line.note_refused(attempt) }
-      fail error
-    }
-
-    @line.note_accepted(attempt)
+    points = @score.total()
+    await unsent.send(points)
     toasts.show(
       "Your line is in the queue, for {points.with_noun("point", "points")}.",
       kind: :success,
@@ -62,29 +50,25 @@ pub view Stick(shop: ShopView, edit line: UnsentLine) {
     </div>
     <div class="row picked">
       <Sortable
-        items={@line.picks}
+        items={unsent.picks}
         id={pick => pick.id}
         name={pick => pick.word}
         label="The words in your line"
         flow={:across}
         class="picks"
-        on.move={value.apply(edit @line.picks, pick => pick.id)}
+        on.move={unsent.reorder(value)}
       >
         view row(pick) {
-          <span class="pick-word" class.used={is_repeat(pick, @line.picks, @used)}>
+          <span class="pick-word" class.used={is_repeat(pick, unsent.picks, @used)}>
             {pick.word}
           </span>
-          <button
-            class="plain"
-            aria-label="Take out {pick.word}"
-            on.click={@line.picks.retain(it => it.id != pick.id)}
-          >
+          <button class="plain" aria-label="Take out {pick.word}" on.click={unsent.take_out(pick)}>
             <Icon name={icons.x}/>
           </button>
         }
       </Sortable>
-      if not @line.picks.is_empty() {
-        <button class="ghost small end" on.click={@line.picks.clear()}>"Clear"</button>
+      if not unsent.picks.is_empty() {
+        <button class="ghost small end" on.click={unsent.clear()}>"Clear"</button>
       }
     </div>
     <footer>
@@ -93,13 +77,13 @@ pub view Stick(shop: ShopView, edit line: UnsentLine) {
           {@obstacle else describe_fit(@spaces)}
         </p>
         <p class="worth muted">
-          if not @line.picks.is_empty() { {describe_score(@score)} }
+          if not unsent.picks.is_empty() { {describe_score(@score)} }
         </p>
       </div>
 
       // Each line has a button of its own, or a lost answer to one would stop the next press.
       <button
-        key={@lines_set}
+        key={unsent.lines_set}
         class="primary"
         disabled={@obstacle is not none}
         on.click={await send()}

@@ -6,16 +6,16 @@ import ../../src/shop_view { ShopView }
 import ./composing { Choice }
 import ./stick
 
-pub view WordPanel(shop: ShopView, line: [Word], on.pick: Word, on.take_back) {
+pub view WordPanel(shop: ShopView, unsent_words: [Word], on.pick: Word, on.take_back) {
   var typed = ""
   var only_finishers = false
-  live choices = composing.choices(shop.setup, shop.in_case, line)
+  live choices = composing.choices(shop.setup, shop.in_case, unsent_words)
   live finishers = @choices.count(choice => choice.is_finisher())
   live sought = @typed.trim().lower_ascii()
   live matching = @choices.filter(choice => choice.word.starts_with(@sought))
   live fitting = @matching.filter(choice => choice.effect is not :too_wide)
   live shown = @fitting.filter(choice => choice.is_finisher() or not @only_finishers)
-  live used = Set.of(stick.used_words(shop) + line)
+  live used = Set.of(stick.used_words(shop) + unsent_words)
 
   fn pick(word: Word) {
     on.pick(word)
