@@ -1,11 +1,11 @@
 // The lines that are waiting for the press, oldest first.
 import icons { Icon }
 import locale
-import tab
 import widgets/relative_time { RelativeTime }
 import ../../share/waiting
 import ../../src/press
 import ../../src/shop_view { ShopView, ShownLine }
+import ./alarm { RefreshAt }
 import ./lines { MetalLine }
 
 pub view QueuePanel(shop: ShopView, has_button: Bool) {
@@ -47,16 +47,7 @@ view DelayedPrintButton(shop_id: Text, page: Int, line: ShownLine) {
   live may_print = Server.press.may_print(shop_id, page, line.number)
   live due = waiting.ends_at(line.set_at)
 
-  // Otherwise the answer could come two seconds late. A hidden tab asks when it's shown.
-  task ask_when_due {
-    run while tab.visible
-
-    time_left = @due - Clock.now()
-    if time_left <= 0s { return }
-    await sleep(time_left)
-    Server.refresh()
-  }
-
+  <RefreshAt time={@due}/>
   if @may_print == true {
     <PrintButton shop_id={shop_id} page={page} line={line}/>
   } else {

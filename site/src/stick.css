@@ -12,4 +12,3 @@ footer { display: flex; flex-wrap: wrap; gap: 0.5rem 1rem; align-items: center; 
 footer > div { flex: 1 1 16rem }
 .verdict { font-weight: 600 }
 .worth { min-height: 1.5em; font-size: 0.875rem }
-.share { padding-top: 0.5rem; border-top: 1px solid var(--border); font-size: 0.875rem }

@@ -1,7 +1,5 @@
 // The composing stick, which shows a printer their unsent line, its worth and whether it's ready.
 import icons { Icon }
-import locale
-import tab
 import extra/sortable { Sortable }
 import widgets/toasts
 import ../../share/letters { Word }
@@ -9,10 +7,10 @@ import ../../share/readiness
 import ../../share/scoring { Score }
 import ../../share/setup { Setup }
 import ../../share/spacing
-import ../../src/press
-import ../../src/shop_view { Share, ShopView }
+import ../../src/shop_view { ShopView }
 import ./lines { MetalLine }
 import ./placing
+import ./share_status { ShareStatus, share_hold }
 import ./unsent { Pick, unsent_line }
 
 pub fn used_words(shop: ShopView) -> List<Word> {
@@ -26,9 +24,8 @@ pub view Stick(shop: ShopView, unsent: unsent_line) {
   live fits = spacing.justify(shop.setup, @words) is :fits(_)
   live score = scoring.score(@words, if @fits { @spaces } else { List<Int>() }, @used)
   live lines_waiting = shop.waiting.count(it => it.is_mine)
-  live held_until = shop.share?.held_until
-  var hold_ended: Moment? = none
-  live is_held = @held_until is not none and @held_until != @hold_ended
+  live hold = share_hold(shop.share)
+  live is_held = @hold.end is not none
   live obstacle = readiness.obstacle_to(shop.setup, shop.in_case, @lines_waiting, @is_held, @words)
 
   fn send() {
@@ -91,34 +88,8 @@ pub view Stick(shop: ShopView, unsent: unsent_line) {
         "Send to the press"
       </button>
     </footer>
-    if shop.share is some(share) {
-      <p class="share muted" role="status">{describe_share(share, @is_held)}</p>
-    }
-    if @is_held and @held_until is some(end) {
-      <Alarm key={end.ms()} time={end} on.ring={@hold_ended = end}/>
-    }
+    if shop.share is some(share) { <ShareStatus share={share} hold={@hold}/> }
   </section>
-}
-
-// Draws nothing. The server says when it's time, since this device's clock may be wrong.
-view Alarm(time: Moment, on.ring) {
-  live has_come = Server.press.has_come(time)
-
-  // Otherwise the answer could come two seconds late. A hidden tab asks when it's shown.
-  task ask_when_due {
-    run while tab.visible
-
-    time_left = time - Clock.now()
-    if time_left <= 0s { return }
-    await sleep(time_left)
-    Server.refresh()
-  }
-
-  task ring {
-    run while @has_come == true
-
-    on.ring()
-  }
 }
 
 fn is_repeat(pick: Pick, picks: [Pick], used: [Word]) -> Bool {
@@ -128,16 +99,6 @@ fn is_repeat(pick: Pick, picks: [Pick], used: [Word]) -> Bool {
 pub fn space_range(setup: Setup) -> Text {
   (least, most) = (setup.min_space, setup.max_space)
   if least == most { "{least}" } else { "{least} to {most}" }
-}
-
-fn describe_share(share: Share, is_held: Bool) -> Text {
-  count = "Your share: {share.left} of {share.lines.with_noun("line", "lines")} left."
-  if share.left > 0 { return count }
-  if is_held and share.held_until is some(end) {
-    return "{count} You can send again from {locale.moment_time(end, :medium)}, or once everyone has had theirs."
-  }
-
-  "{count} For now, you may go beyond it."
 }
 
 fn describe_fit(spaces: [Int]) -> Text {
