@@ -7,8 +7,9 @@ import ../share/scoring { Score }
 import ../share/setup { Setup, Supply }
 import ../share/spacing { can_be_even, can_fill, is_justified, is_level, is_wider_first }
 import ../share/stage { Stage }
-import ../share/type_case { Counts, Shortage }
+import ../share/type_case { Counts }
 import ../share/waiting
+import ./refusals { Refusal }
 
 pub data Line {
   printer_id: Text,
@@ -111,25 +112,6 @@ pub spec fn Game.points_for(self, words: [Word]) -> Int {
   for_words = scoring.worth(words, @lines.flat_map(line => line.words))
   if can_be_even(@setup, words) { for_words + for_words / 2 } else { for_words }
 }
-
-pub type Refusal =
-  | not_started
-  | already_started
-  | closed
-  | share_used
-  | allowance_used
-  | unlisted(word: Text)
-  | too_short(by: Int)
-  | too_long(by: Int)
-  | out_of_sorts(shortages: List<Shortage>)
-  | worth(points: Int)
-  | not_next
-  | supply_fixed
-  | still_held(letter: Letter, pieces: Int)
-  | other_page(latest: Int)
-  | page_unfinished
-  | page_count_fixed
-  | match_over
 
 pub fn Game.new(setup: Setup) -> Game { Game { setup, in_case: type_case.full(setup) } }
 

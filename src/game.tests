@@ -1,4 +1,5 @@
 import ../share/setup { small_setup }
+import ../share/type_case { Shortage }
 
 const q = 16
 

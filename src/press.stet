@@ -1,13 +1,14 @@
 // Playing a match. Each of these is one transaction, so rivals who want the same letter take turns.
 // Each says which page it's meant for, so that a late one can't take effect on another.
 // A server that refused everything would keep State.rules, so the claims say when each one works.
-import calls { CallError }
+import calls
 import server/backend { Now, User }
 import ../share/letters { Letter, Word }
 import ../share/setup { Supply }
 import ../share/type_case { SupplyChange }
 import ./access
-import ./game { Game, Refusal, held, is_resupplied }
+import ./game { Game, held, is_resupplied }
+import ./refusals { explain }
 import ./shop { Shop }
 import ./state { State }
 
@@ -249,28 +250,4 @@ spec fn can_print(db: State, user: User, now: Moment, id: Str, page: Int, number
     and number <= game.lines.size
     and db.seats.row((id, user.id)) is not none
     and (hosts(db, user, id) or now - game.lines[game.printed].set_at >= 5m)
-}
-
-pub fn explain(refusal: Refusal) -> CallError {
-  reason: Text = match refusal {
-    :not_started => "The game hasn't started yet."
-    :already_started => "This page has started, so its setup can't change."
-    :closed => "This page isn't taking any more lines."
-    :share_used => "You've had your share of this page. You can send again once everyone has had theirs, or five minutes after the latest line."
-    :allowance_used => "You have as many lines waiting as you may. Wait for one to be printed."
-    :unlisted(word) => "“{word}” isn't on this shop's word list."
-    :too_short(by) => "That line is {by.with_noun("unit", "units")} too short."
-    :too_long(by) => "That line is {by.with_noun("unit", "units")} too long."
-    :out_of_sorts(missing) => "Out of sorts! Your line needs {type_case.describe(missing)} than the case has now, so it took no letters."
-    :worth(points) => "A word in your line has just been used, so the line is now worth {points.with_noun("point", "points")}. Send it again if you still want to."
-    :not_next => "That line isn't next in the queue. It may have just been printed."
-    :supply_fixed => "The case can only be changed while the page is taking lines."
-    :still_held(letter, pieces) => "The queue holds {pieces.with_noun("piece", "pieces")} of {letters.name(letter)}, so its supply can't be less than {pieces}. Print from the queue first."
-    :other_page(latest) => "That was meant for another page. This shop is at page {latest}."
-    :page_unfinished => "This page has to be closed and printed first."
-    :page_count_fixed => "The number of pages is fixed once the first has started."
-    :match_over => "The match is over."
-  }
-
-  calls.invalid(reason)
 }

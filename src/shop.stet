@@ -4,7 +4,8 @@ import ../share/plan { Title }
 import ../share/setup { PageCount, Setup, Supply }
 import ../share/stage { Stage }
 import ../share/type_case { SupplyChange }
-import ./game { Game, Refusal }
+import ./game { Game }
+import ./refusals { Refusal }
 
 pub data Shop {
   title: Title,

@@ -9,7 +9,7 @@ import ../share/stage { Stage }
 import ./access
 import ./codes
 import ./game { Game }
-import ./press
+import ./refusals { Refusal, explain }
 import ./shop { Shop }
 import ./shop_view { Printer }
 import ./state { State, most_hosted }
@@ -86,8 +86,8 @@ fn as_plan(shop: Shop) -> Plan {
 export mutation change_plan(user: User, edit db: State, id: Text, change: Edit<Plan>) -> Plan {
   var shop = access.shop(db, user, id, :run)
   typed = change.over(as_plan(shop))
-  shop.change_setup(typed.to_setup(), typed.page_count) catch game.Refusal(refusal) {
-    fail press.explain(refusal)
+  shop.change_setup(typed.to_setup(), typed.page_count) catch Refusal(refusal) {
+    fail explain(refusal)
   }
 
   shop.title = typed.title
