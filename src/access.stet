@@ -7,7 +7,7 @@ import ../share/names { ShownName }
 import ../share/stage { Stage }
 import ../share/waiting
 import ./codes
-import ./game { Line }
+import ./page { Line }
 import ./shop { Shop }
 import ./state { Seat, State }
 

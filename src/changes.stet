@@ -19,8 +19,8 @@ fn shops_change_fairly(before: State, after: State, actor_id: Str) -> Bool {
     stored = now else return before.is_host(actor_id, id)
     if was is not none { return before.seats.has((id, actor_id)) }
     stored.read(private_rows.read_as(stored.owner)) is some(shop)
-      and shop.game.lines.is_empty()
-      and not shop.game.is_started
+      and shop.latest.lines.is_empty()
+      and not shop.latest.is_started
       and shop.earlier.is_empty()
   })
 }
@@ -41,33 +41,37 @@ fn all_edits(before: State, after: State, rule: fn(Str, Shop, Shop) -> Bool) -> 
 
 // Tests the latest page of each shop that was edited. If another has just begun, it's left to
 // `keeps_finished_pages` and `goes_on_from_break`, which allow no other change to either page.
-fn all_page_edits(before: State, after: State, rule: fn(Str, Game, Game) -> Bool) -> Bool {
-  all_edits(before, after, (id, was, now) => turns_page(was, now) or rule(id, was.game, now.game))
+fn all_page_edits(before: State, after: State, rule: fn(Str, Page, Page) -> Bool) -> Bool {
+  all_edits(
+    before,
+    after,
+    (id, was, now) => turns_page(was, now) or rule(id, was.latest, now.latest),
+  )
 }
 
 fn turns_page(was: Shop, now: Shop) -> Bool { now.earlier.size != was.earlier.size }
 
 fn keeps_finished_pages(was: Shop, now: Shop) -> Bool {
-  if turns_page(was, now) { return now.earlier == was.earlier + [was.game] }
-  now.earlier == was.earlier and (not has_ended(was.game) or now.game == was.game)
+  if turns_page(was, now) { return now.earlier == was.earlier + [was.latest] }
+  now.earlier == was.earlier and (not has_ended(was.latest) or now.latest == was.latest)
 }
 
 fn goes_on_from_break(was: Shop, now: Shop) -> Bool {
-  if was.game.is_started and now.page_count != was.page_count { return false }
+  if was.latest.is_started and now.page_count != was.page_count { return false }
   if turns_page(was, now) { return is_on_break(was) and begins_afresh(was, now) }
   is_on_break(was)
     or (now.next_setup == was.next_setup and now.is_ended_early == was.is_ended_early)
 }
 
 fn begins_afresh(was: Shop, now: Shop) -> Bool {
-  now.game.setup == (was.next_setup else was.game.setup)
-    and now.game.is_started
-    and now.game.lines.is_empty()
-    and not now.game.is_time_called
+  now.latest.setup == (was.next_setup else was.latest.setup)
+    and now.latest.is_started
+    and now.latest.lines.is_empty()
+    and not now.latest.is_time_called
     and not now.is_ended_early
 }
 
-// Lines may be added or printed. The case isn't compared, since a Game's own claims tie it to the
+// Lines may be added or printed. The case isn't compared, since a Page's own claims tie it to the
 // lines.
 fn differ_only_in_lines(was: Shop, now: Shop) -> Bool {
   was.title == now.title
@@ -77,29 +81,29 @@ fn differ_only_in_lines(was: Shop, now: Shop) -> Bool {
     and was.next_setup == now.next_setup
     and was.is_ended_early == now.is_ended_early
     and was.supply_changes == now.supply_changes
-    and was.game.setup == now.game.setup
-    and was.game.is_started == now.game.is_started
-    and was.game.is_time_called == now.game.is_time_called
-    and was.game.share == now.game.share
+    and was.latest.setup == now.latest.setup
+    and was.latest.is_started == now.latest.is_started
+    and was.latest.is_time_called == now.latest.is_time_called
+    and was.latest.share == now.latest.share
 }
 
-fn prints_only_overdue(was: Game, now: Game, time: Moment) -> Bool {
+fn prints_only_overdue(was: Page, now: Page, time: Moment) -> Bool {
   now.printed <= was.printed
     or now.lines[was.printed..now.printed].all(line => time - line.set_at >= 5m)
 }
 
-fn times_new_lines(was: Game, now: Game, time: Moment) -> Bool {
+fn times_new_lines(was: Page, now: Page, time: Moment) -> Bool {
   now.lines.size <= was.lines.size or now.lines[was.lines.size..].all(line => line.set_at == time)
 }
 
-fn only_adds_lines_by(user_id: Str, was: Game, now: Game) -> Bool {
+fn only_adds_lines_by(user_id: Str, was: Page, now: Page) -> Bool {
   kept = was.lines.size
   kept <= now.lines.size
     and now.lines[..kept] == was.lines
     and now.lines[kept..].all(line => line.printer_id == user_id)
 }
 
-fn moves_on(was: Game, now: Game) -> Bool {
+fn moves_on(was: Page, now: Page) -> Bool {
   not was.is_started
     or (now.is_started
       and differ_only_in_supply(was.setup, now.setup)
@@ -113,7 +117,7 @@ fn differ_only_in_supply(was: Setup, now: Setup) -> Bool {
     and every letter in 0..letter_count { now.sorts[letter].width == was.sorts[letter].width }
 }
 
-fn changes_one_supply_in_time(was: Game, now: Game) -> Bool {
+fn changes_one_supply_in_time(was: Page, now: Page) -> Bool {
   if not was.is_started or now.setup.sorts == was.setup.sorts { return true }
   not now.is_time_called
     and was.lines.size < was.setup.page_length
@@ -127,26 +131,26 @@ fn changes_one_supply_in_time(was: Game, now: Game) -> Bool {
     }
 }
 
-fn prints_one_at_most(was: Game, now: Game) -> Bool {
+fn prints_one_at_most(was: Page, now: Page) -> Bool {
   now.printed - was.printed <= 1 and now.printed <= was.lines.size
 }
 
-// A full page isn't tested for, since a Game's own claims limit its lines.
-fn sets_one_in_time(was: Game, now: Game) -> Bool {
+// A full page isn't tested for, since a Page's own claims limit its lines.
+fn sets_one_in_time(was: Page, now: Page) -> Bool {
   added = now.lines.size - was.lines.size
   added <= 0
     or (added == 1 and was.is_started and not was.is_time_called and not now.is_time_called)
 }
 
 fn starts_with_share(before: State, shop_id: Str, was: Shop, now: Shop) -> Bool {
-  is_starting = turns_page(was, now) or (now.game.is_started and not was.game.is_started)
+  is_starting = turns_page(was, now) or (now.latest.is_started and not was.latest.is_started)
   if not is_starting { return true }
-  if not now.game.setup.is_shared { return now.game.share is none }
+  if not now.latest.setup.is_shared { return now.latest.share is none }
   seated = before.seats.count_under(shop_id)
-  seated > 0 and now.game.share == max(now.game.setup.page_length / seated, 1)
+  seated > 0 and now.latest.share == max(now.latest.setup.page_length / seated, 1)
 }
 
-fn sets_within_share(before: State, shop_id: Str, was: Game, now: Game, time: Moment) -> Bool {
+fn sets_within_share(before: State, shop_id: Str, was: Page, now: Page, time: Moment) -> Bool {
   if now.lines.size <= was.lines.size { return true }
   share = was.share else return true
   lines_by(now.lines[was.lines.size].printer_id, was) < share
@@ -154,36 +158,36 @@ fn sets_within_share(before: State, shop_id: Str, was: Game, now: Game, time: Mo
     or all_have_had(share, before, shop_id, was)
 }
 
-fn all_have_had(share: Int, state: State, shop_id: Str, game: Game) -> Bool {
+fn all_have_had(share: Int, state: State, shop_id: Str, page: Page) -> Bool {
   claim result == every user_id: Text {
-    state.seats.row((shop_id, user_id)) is none or lines_by(user_id, game) >= share
+    state.seats.row((shop_id, user_id)) is none or lines_by(user_id, page) >= share
   }
 
-  state.seats.all().under(shop_id).keys().all(key => lines_by(key.1, game) >= share)
+  state.seats.all().under(shop_id).keys().all(key => lines_by(key.1, page) >= share)
 }
 
-fn lines_by(user_id: Str, game: Game) -> Int {
-  game.lines.count(line => line.printer_id == user_id)
+fn lines_by(user_id: Str, page: Page) -> Int {
+  page.lines.count(line => line.printer_id == user_id)
 }
 
 fn deletes_no_match_under_way(before: State, after: State) -> Bool {
   after.shops.all_changes(before.shops, (_, was, now) => {
     (some(stored), none) = (was, now) else return true
     shop = stored.read(private_rows.read_as(stored.owner)) else return false
-    not shop.game.is_started or is_over(shop)
+    not shop.latest.is_started or is_over(shop)
   })
 }
 
-fn has_ended(game: Game) -> Bool {
-  game.is_started
-    and game.printed == game.lines.size
-    and (game.is_time_called or game.printed == game.setup.page_length)
+fn has_ended(page: Page) -> Bool {
+  page.is_started
+    and page.printed == page.lines.size
+    and (page.is_time_called or page.printed == page.setup.page_length)
 }
 
-fn is_on_break(shop: Shop) -> Bool { has_ended(shop.game) and not is_over(shop) }
+fn is_on_break(shop: Shop) -> Bool { has_ended(shop.latest) and not is_over(shop) }
 
 fn is_over(shop: Shop) -> Bool {
-  has_ended(shop.game) and (shop.is_ended_early or shop.earlier.size + 1 >= shop.page_count)
+  has_ended(shop.latest) and (shop.is_ended_early or shop.earlier.size + 1 >= shop.page_count)
 }
 
 fn seats_follow_shops(before: State, after: State, actor_id: Str) -> Bool {

@@ -7,7 +7,7 @@ import ../share/letters { Letter, Word }
 import ../share/setup { Supply }
 import ../share/type_case { SupplyChange }
 import ./access
-import ./game { Game, held, is_resupplied }
+import ./page { Page, held, is_resupplied }
 import ./refusals { explain }
 import ./shop { Shop }
 import ./state { State }
@@ -16,25 +16,26 @@ export mutation start(user: User, edit db: State, id: Text, page: Int) {
   claim if (old db).shop_at(id) is some(was) {
     succeeds
       == (hosts(old db, user, id)
-        and (page == was.page() or (page == was.page() + 1 and was.stage() is :on_break)))
+        and (page == was.page_number()
+          or (page == was.page_number() + 1 and was.stage() is :on_break)))
   }
 
   claim if succeeds { changes_only_shop(old db, db, id) }
   claim if succeeds {
     (old db).shop_at(id) is some(was)
       and db.shop_at(id) is some(now)
-      and now.page() == page
-      and now.game.is_started
-      and if page == was.page() {
-        changes_only_game(old db, db, id)
-          and now.game.is_time_called == was.game.is_time_called
-          and now.game.lines == was.game.lines
-          and now.game.printed == was.game.printed
+      and now.page_number() == page
+      and now.latest.is_started
+      and if page == was.page_number() {
+        changes_only_page(old db, db, id)
+          and now.latest.is_time_called == was.latest.is_time_called
+          and now.latest.lines == was.latest.lines
+          and now.latest.printed == was.latest.printed
       } else {
         now.stage() is :playing
-          and now.game.lines.is_empty()
-          and now.game.setup == (was.next_setup else was.game.setup)
-          and now.earlier == was.earlier + [was.game]
+          and now.latest.lines.is_empty()
+          and now.latest.setup == (was.next_setup else was.latest.setup)
+          and now.earlier == was.earlier + [was.latest]
           and not now.is_ended_early
       }
   }
@@ -57,33 +58,33 @@ export mutation set_line(
   points: Int,
   _lines_set: Int = 0,
 ) {
-  claim if game_in(old db, id) is some(game) {
+  claim if latest_page(old db, id) is some(latest) {
     succeeds
       == (old db.seats.row((id, user.id)) is not none
         and is_at(old db, id, page)
-        and game.can_take(user.id, words)
+        and latest.can_take(user.id, words)
         and not is_held_back(old db, user, now, id)
-        and points == game.points_for(words))
+        and points == latest.points_for(words))
   }
 
-  claim if succeeds { changes_only_game(old db, db, id) }
+  claim if succeeds { changes_only_page(old db, db, id) }
   claim if succeeds {
-    game_in(old db, id) is some(was)
-      and game_in(db, id) is some(game)
-      and game.lines.last() is some(added)
-      and game.lines == was.lines + [added]
+    latest_page(old db, id) is some(was)
+      and latest_page(db, id) is some(latest)
+      and latest.lines.last() is some(added)
+      and latest.lines == was.lines + [added]
       and added.printer_id == user.id
       and added.words == words
       and added.set_at == now
       and added.score.for_words + added.score.for_spacing == points
-      and game.printed == was.printed
-      and game.is_started
-      and not game.is_time_called
+      and latest.printed == was.printed
+      and latest.is_started
+      and not latest.is_time_called
   }
 
   var shop = shop_on(db, user, id, page, :set_line)
   seated_ids = access.seated_ids(db, id)
-  shop.game.set_line(user.id, words, points, now, seated_ids) catch refusal {
+  shop.latest.set_line(user.id, words, points, now, seated_ids) catch refusal {
     fail explain(refusal)
   }
 
@@ -92,19 +93,19 @@ export mutation set_line(
 
 export mutation print(user: User, edit db: State, now: Now, id: Text, page: Int, number: Int) {
   claim succeeds == can_print(old db, user, now, id, page, number)
-  claim if succeeds { changes_only_game(old db, db, id) }
+  claim if succeeds { changes_only_page(old db, db, id) }
   claim if succeeds {
-    game_in(old db, id) is some(was)
-      and game_in(db, id) is some(game)
-      and game.printed == number
-      and game.is_started
-      and game.is_time_called == was.is_time_called
-      and game.lines == was.lines
+    latest_page(old db, id) is some(was)
+      and latest_page(db, id) is some(latest)
+      and latest.printed == number
+      and latest.is_started
+      and latest.is_time_called == was.is_time_called
+      and latest.lines == was.lines
   }
 
   var shop = shop_on(db, user, id, page, :print)
-  shop.game.print(number) catch refusal { fail explain(refusal) }
-  if not access.may_print(db, user, id, shop.game.lines[number - 1], now) {
+  shop.latest.print(number) catch refusal { fail explain(refusal) }
+  if not access.may_print(db, user, id, shop.latest.lines[number - 1], now) {
     fail calls.forbidden("Only the host can print a line until it has waited five minutes.")
   }
 
@@ -117,8 +118,8 @@ export query may_print(user: User, db: State, now: Now, id: Text, page: Int, num
   claim (succeeds and result) == can_print(db, user, now, id, page, number)
 
   shop = access.shop(db, user, id, :see)
-  oldest = shop.game.waiting().first() else return false
-  (page, number) == (shop.page(), shop.game.printed + 1)
+  oldest = shop.latest.waiting().first() else return false
+  (page, number) == (shop.page_number(), shop.latest.printed + 1)
     and access.may_print(db, user, id, oldest, now)
 }
 
@@ -134,20 +135,20 @@ export mutation change_supply(
   letter: Letter,
   supply: Supply,
 ) {
-  claim if game_in(old db, id) is some(game) {
+  claim if latest_page(old db, id) is some(latest) {
     succeeds
       == (hosts(old db, user, id)
         and is_at(old db, id, page)
-        and game.stage() is :playing
-        and supply >= held(game.lines[game.printed..], letter))
+        and latest.stage() is :playing
+        and supply >= held(latest.lines[latest.printed..], letter))
   }
 
   claim if succeeds { changes_only_shop(old db, db, id) }
   claim if succeeds {
     (old db).shop_at(id) is some(was)
       and db.shop_at(id) is some(now)
-      and identical(now, Shop { ..was, game: now.game, supply_changes: now.supply_changes })
-      and is_resupplied(was.game, now.game, letter, supply)
+      and identical(now, Shop { ..was, latest: now.latest, supply_changes: now.supply_changes })
+      and is_resupplied(was.latest, now.latest, letter, supply)
       and is_recorded(was, now, page, letter)
   }
 
@@ -157,21 +158,21 @@ export mutation change_supply(
 }
 
 export mutation call_time(user: User, edit db: State, id: Text, page: Int) {
-  claim if game_in(old db, id) is some(game) {
-    succeeds == (hosts(old db, user, id) and is_at(old db, id, page) and game.is_started)
+  claim if latest_page(old db, id) is some(latest) {
+    succeeds == (hosts(old db, user, id) and is_at(old db, id, page) and latest.is_started)
   }
 
-  claim if succeeds { changes_only_game(old db, db, id) }
+  claim if succeeds { changes_only_page(old db, db, id) }
   claim if succeeds {
-    game_in(old db, id) is some(was)
-      and game_in(db, id) is some(game)
-      and (game.is_time_called or was.stage() is :over)
-      and game.lines == was.lines
-      and game.printed == was.printed
+    latest_page(old db, id) is some(was)
+      and latest_page(db, id) is some(latest)
+      and (latest.is_time_called or was.stage() is :over)
+      and latest.lines == was.lines
+      and latest.printed == was.printed
   }
 
   var shop = shop_on(db, user, id, page, :run)
-  shop.game.call_time() catch refusal { fail explain(refusal) }
+  shop.latest.call_time() catch refusal { fail explain(refusal) }
   db.save_shop(id, shop)
 }
 
@@ -200,8 +201,7 @@ fn shop_on(db: State, user: User, id: Str, page: Int, action: access.Action) -> 
   shop
 }
 
-// The latest page.
-spec fn game_in(db: State, id: Str) -> Game? { db.shop_at(id)?.game }
+spec fn latest_page(db: State, id: Str) -> Page? { db.shop_at(id)?.latest }
 
 spec fn is_at(db: State, id: Str, page: Int) -> Bool {
   db.shop_at(id) is some(shop) and shop.earlier.size + 1 == page
@@ -216,19 +216,19 @@ spec fn changes_only_shop(before: State, after: State, id: Str) -> Bool {
     and now.code == was.code
 }
 
-spec fn changes_only_game(before: State, after: State, id: Str) -> Bool {
+spec fn changes_only_page(before: State, after: State, id: Str) -> Bool {
   changes_only_shop(before, after, id)
     and before.shop_at(id) is some(was)
     and after.shop_at(id) is some(now)
-    and identical(now, Shop { ..was, game: now.game })
-    and now.game.setup == was.game.setup
-    and (now.game.share == was.game.share or not was.game.is_started)
+    and identical(now, Shop { ..was, latest: now.latest })
+    and now.latest.setup == was.latest.setup
+    and (now.latest.share == was.latest.share or not was.latest.is_started)
 }
 
 // A supply that changed has a new record for its notice, and one that didn't has none.
 spec fn is_recorded(was: Shop, now: Shop, page: Int, letter: Letter) -> Bool {
   (old_supply, new_supply) =
-    (was.game.setup.sorts[letter].supply, now.game.setup.sorts[letter].supply)
+    (was.latest.setup.sorts[letter].supply, now.latest.setup.sorts[letter].supply)
   if old_supply == new_supply { return now.supply_changes == was.supply_changes }
   now.supply_changes.last() is some(change)
     and change.number == (was.supply_changes.last()?.number else 0) + 1
@@ -238,16 +238,16 @@ spec fn is_recorded(was: Shop, now: Shop, page: Int, letter: Letter) -> Bool {
 spec fn hosts(db: State, user: User, id: Str) -> Bool { db.seats.row((id, user.id)) == some(:host) }
 
 pub spec fn is_held_back(db: State, user: User, now: Moment, id: Str) -> Bool {
-  game_in(db, id) is some(game) and game.has_to_make_way(user.id, now) and any other: Text {
-    db.seats.row((id, other)) is not none and game.is_short(other)
+  latest_page(db, id) is some(latest) and latest.has_to_make_way(user.id, now) and any other: Text {
+    db.seats.row((id, other)) is not none and latest.is_short(other)
   }
 }
 
 spec fn can_print(db: State, user: User, now: Moment, id: Str, page: Int, number: Int) -> Bool {
-  game_in(db, id) is some(game)
+  latest_page(db, id) is some(latest)
     and is_at(db, id, page)
-    and number == game.printed + 1
-    and number <= game.lines.size
+    and number == latest.printed + 1
+    and number <= latest.lines.size
     and db.seats.row((id, user.id)) is not none
-    and (hosts(db, user, id) or now - game.lines[game.printed].set_at >= 5m)
+    and (hosts(db, user, id) or now - latest.lines[latest.printed].set_at >= 5m)
 }

@@ -1,46 +1,56 @@
-// A shop is one match, and the place where its printers meet. Each of its pages is a Game.
+// A shop is one match, and the place where its printers meet.
+//
+// A call or a view names a page by its number, so there `page` is an Int.
+import server/store
 import ../share/letters { Letter }
 import ../share/plan { Title }
 import ../share/setup { PageCount, Setup, Supply }
 import ../share/stage { Stage }
 import ../share/type_case { SupplyChange }
-import ./game { Game }
+import ./page { Page }
 import ./refusals { Refusal }
 
 pub data Shop {
   title: Title,
   code: Text,
   page_count: PageCount = 1,
-  earlier: List<Game> = [],
-  game: Game,                 // the latest page to have started, or else the first
+  earlier: List<Page> = [],
+  latest: Page,               // the latest page to have started, or else the first
   next_setup: Setup? = none,  // if the host has changed it in this break
   is_ended_early: Bool = false,
   supply_changes: List<SupplyChange> = [],  // the latest, oldest first
 }
 
+// Saved shops have this field under its first name.
+pub Shop is store.Row { latest as "game" }
+
 // Shops are kept in memory, and a host may change a supply any number of times.
 const most_changes_kept = 100
 
 // The number of the latest page, counting from 1. In a break, that's the one just finished.
-pub fn Shop.page(self) -> Int { @earlier.size + 1 }
+pub fn Shop.page_number(self) -> Int { @earlier.size + 1 }
 
 pub fn Shop.stage(self) -> Stage {
-  claim if @game.stage() is :over {
+  claim if @latest.stage() is :over {
     result == if @is_ended_early or @earlier.size + 1 >= @page_count { :over } else { :on_break }
   } else {
-    result == @game.stage()
+    result == @latest.stage()
   }
 
-  stage = @game.stage()
-  if stage is :over and @page() < @page_count and not @is_ended_early { :on_break } else { stage }
+  stage = @latest.stage()
+  if stage is :over and @page_number() < @page_count and not @is_ended_early {
+    :on_break
+  } else {
+    stage
+  }
 }
 
 // The setup for the pages to come.
-pub fn Shop.coming_setup(self) -> Setup { @next_setup else @game.setup }
+pub fn Shop.coming_setup(self) -> Setup { @next_setup else @latest.setup }
 
 // A request says which page it's meant for, since it may arrive when another has begun.
 pub fn Shop.check_page(self, page: Int) {
-  if page != @page() { fail Refusal.other_page(@page()) }
+  if page != @page_number() { fail Refusal.other_page(@page_number()) }
 }
 
 fn Shop.check_break(self) {
@@ -60,7 +70,7 @@ pub fn Shop.change_setup(edit self, setup: Setup, page_count: PageCount) {
     if page_count != @page_count { fail Refusal.page_count_fixed }
     @next_setup = setup
   } else {
-    @game.change_setup(setup)
+    @latest.change_setup(setup)
     @page_count = page_count
   }
 }
@@ -68,12 +78,12 @@ pub fn Shop.change_setup(edit self, setup: Setup, page_count: PageCount) {
 // The change is kept for its notice, since a tab that only compared supplies would miss one that
 // was soon undone.
 pub fn Shop.change_supply(edit self, letter: Letter, supply: Supply) {
-  was = @game.setup.sorts[letter].supply
-  @game.change_supply(letter, supply)
+  was = @latest.setup.sorts[letter].supply
+  @latest.change_supply(letter, supply)
   if supply == was { return }
 
   number = (@supply_changes.last()?.number else 0) + 1
-  @supply_changes.push(SupplyChange { number, page: @page(), letter, was, now: supply })
+  @supply_changes.push(SupplyChange { number, page: @page_number(), letter, was, now: supply })
   if @supply_changes.size > most_changes_kept { _ = @supply_changes.remove(0) }
 }
 
@@ -81,15 +91,15 @@ pub fn Shop.change_supply(edit self, letter: Letter, supply: Supply) {
 pub fn Shop.start(edit self, page: Int, seated: Int) {
   require seated >= 1
 
-  if page == @page() + 1 {
+  if page == @page_number() + 1 {
     @check_break()
-    next = Game(@coming_setup())
-    @earlier.push(replace(edit @game, next))
+    next = Page(@coming_setup())
+    @earlier.push(replace(edit @latest, next))
     @next_setup = none
   }
 
   @check_page(page)
-  @game.start(seated)
+  @latest.start(seated)
 }
 
 // Ends the match in the break that follows this page.
@@ -103,9 +113,9 @@ pub fn Shop.end(edit self, page: Int) {
 pub fn can_be_ended(take shop: Shop) -> Bool fails nothing {
   claim result
 
-  game.finish(edit shop.game) catch _ { return false }
+  page.finish(edit shop.latest) catch _ { return false }
   if shop.stage() is :on_break {
-    shop.end(shop.page()) catch _ { return false }
+    shop.end(shop.page_number()) catch _ { return false }
   }
 
   shop.stage() is :over

@@ -5,35 +5,35 @@ import ../share/plan { pairs_plan }
 import ../share/type_case
 
 fn Shop.set(edit self, words: [Word], points: Int) {
-  @game.set_line("bo", words, points, Moment.epoch(), ["ann", "bo"])
+  @latest.set_line("bo", words, points, Moment.epoch(), ["ann", "bo"])
 }
 
 // Bo has set one line on page 1, and time has been called.
 fn at_last_call(page_count: PageCount) -> Shop {
   setup = pairs_plan(q_supply: 9, is_shared: false).to_setup()
-  var shop = Shop { title: "Shop", code: "CODE", page_count, game: Game(setup) }
+  var shop = Shop { title: "Shop", code: "CODE", page_count, latest: Page(setup) }
   shop.start(1, 2)
   shop.set(["ink", "mat"], 18)
-  shop.game.call_time()
+  shop.latest.call_time()
   shop
 }
 
 fn after_page_one(page_count: PageCount) -> Shop {
   var shop = at_last_call(page_count)
-  shop.game.print(1)
+  shop.latest.print(1)
   shop
 }
 
 test "a break follows each page but the last, and a new page begins afresh" {
   var shop = after_page_one(2)
-  first = copy shop.game
-  expect shop.stage() is :on_break and shop.page() == 1
+  first = copy shop.latest
+  expect shop.stage() is :on_break and shop.page_number() == 1
   shop.start(2, 2)
-  expect shop.stage() is :playing and shop.page() == 2 and shop.earlier == [first]
-  expect shop.game.lines.is_empty() and shop.game.in_case == type_case.full(first.setup)
+  expect shop.stage() is :playing and shop.page_number() == 2 and shop.earlier == [first]
+  expect shop.latest.lines.is_empty() and shop.latest.in_case == type_case.full(first.setup)
   shop.set(["ink", "mat"], 18)
-  shop.game.call_time()
-  shop.game.print(1)
+  shop.latest.call_time()
+  shop.latest.print(1)
   expect shop.stage() is :over and after_page_one(1).stage() is :over
   expect shop.start(3, 2) fails Refusal.match_over
 }
@@ -42,7 +42,7 @@ test "a page has to be printed before the next starts, or the match is ended" {
   var shop = at_last_call(3)
   expect shop.start(2, 2) fails Refusal.page_unfinished
   expect shop.end(1) fails Refusal.page_unfinished
-  shop.game.print(1)
+  shop.latest.print(1)
   expect shop.end(each(0, 2)) fails Refusal.other_page(1)
   shop.end(1)
   expect shop.stage() is :over
@@ -54,27 +54,27 @@ test "a late start or call of time changes nothing in a break" {
   shop.start(2, 2)
   for points in [18, 0, 0, 0] {
     shop.set(["ink", "mat"], points)
-    shop.game.print(shop.game.lines.size)
+    shop.latest.print(shop.latest.lines.size)
   }
 
   before = copy shop
   shop.start(2, 2)
-  shop.game.call_time()
+  shop.latest.call_time()
   expect shop.start(each(1, 4), 2) fails Refusal.other_page(2)
   expect shop == before and shop.stage() is :on_break
 }
 
 test "a change in a break is for the pages to come, and can't be to their number" {
   var shop = after_page_one(3)
-  wider = Setup { ..shop.game.setup, line_width: 20 }
+  wider = Setup { ..shop.latest.setup, line_width: 20 }
   expect shop.change_setup(wider, 4) fails Refusal.page_count_fixed
   shop.change_setup(wider, 3)
-  expect shop.game.setup.line_width == 16
+  expect shop.latest.setup.line_width == 16
   for page in 2..=3 {
     shop.start(page, 2)
-    expect shop.game.setup == wider
+    expect shop.latest.setup == wider
     expect shop.change_setup(wider, 3) fails Refusal.already_started
-    shop.game.call_time()
+    shop.latest.call_time()
   }
 
   expect shop.earlier.map(page => page.setup.line_width) == [16, 20]
@@ -102,13 +102,14 @@ const old_row = """
 test "a shop that was saved before there were matches has one page, and plays as it did" {
   row = codec.from_hex(old_row.replace("\n", "")) else panic("it's hex")
   var shop = bytes.read_row<Shop>(row) else panic("the old row can't be read")
-  expect (shop.title, shop.page(), shop.page_count, shop.stage()) == ("Old Press", 1, 1, :playing)
-  expect shop.game.share is none and not shop.game.setup.is_shared
-  expect shop.game.printed == 1 and shop.game.lines.map(line => line.score.total()) == [18, 25]
-  expect shop.game.lines.map(line => line.words.join(" ")) == ["ink mat", "pen quad"]
+  expect (shop.title, shop.page_number(), shop.page_count, shop.stage())
+    == ("Old Press", 1, 1, :playing)
+  expect shop.latest.share is none and not shop.latest.setup.is_shared
+  expect shop.latest.printed == 1 and shop.latest.lines.map(line => line.score.total()) == [18, 25]
+  expect shop.latest.lines.map(line => line.words.join(" ")) == ["ink mat", "pen quad"]
   expect shop.supply_changes.is_empty()
   shop.set(["ink", "type"], 16)
   shop.set(["mat", "ink"], 0)
-  for number in 2..=4 { shop.game.print(number) }
+  for number in 2..=4 { shop.latest.print(number) }
   expect shop.stage() is :over
 }

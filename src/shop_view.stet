@@ -9,7 +9,7 @@ import ../share/stage { Stage }
 import ../share/type_case { Counts, SupplyChange }
 import ./access
 import ./account
-import ./game { Game, Line }
+import ./page { Page, Line }
 import ./press
 import ./shop { Shop }
 import ./standings
@@ -68,21 +68,21 @@ export query get(user: User, db: State, id: Text) -> ShopView {
   claim if db.shop_at(id) is not none { succeeds == (db.seats.row((id, user.id)) is not none) }
   claim if succeeds {
     db.shop_at(id) is some(saved)
-      and saved is Shop { game, .. }
+      and saved is Shop { latest, .. }
       and result.stage == saved.stage()
-      and result.page == saved.page()
+      and result.page == saved.page_number()
       and shows_pages(result.earlier, saved.earlier, user)
       and result.supply_changes == saved.supply_changes
-      and result.setup == game.setup
-      and result.in_case == game.in_case
-      and shows_share(result.share, game, user)
-      and shows(result.printed, game.lines[..game.printed], 0, user)
-      and shows(result.waiting, game.lines[game.printed..], game.printed, user)
+      and result.setup == latest.setup
+      and result.in_case == latest.in_case
+      and shows_share(result.share, latest, user)
+      and shows(result.printed, latest.lines[..latest.printed], 0, user)
+      and shows(result.waiting, latest.lines[latest.printed..], latest.printed, user)
   }
 
   shop = access.shop(db, user, id, :see)
-  Shop { title, code, game, .. } = shop
-  lines = shown_lines(db, user, game)
+  Shop { title, code, latest, .. } = shop
+  lines = shown_lines(db, user, latest)
   ShopView {
     id,
     title: names.shown(title),
@@ -93,12 +93,12 @@ export query get(user: User, db: State, id: Text) -> ShopView {
     earlier: earlier_pages(db, user, shop.earlier),
     supply_changes: shop.supply_changes,
     next_setup: shop.next_setup,
-    page: shop.page(),
-    setup: game.setup,
-    in_case: game.in_case,
-    share: share_of(db, user, id, game),
-    printed: lines[..game.printed],
-    waiting: lines[game.printed..],
+    page: shop.page_number(),
+    setup: latest.setup,
+    in_case: latest.in_case,
+    share: share_of(db, user, id, latest),
+    printed: lines[..latest.printed],
+    waiting: lines[latest.printed..],
     printers: printers(db, user, id, shop),
   }
 }
@@ -119,15 +119,15 @@ pub fn page_agrees(user: User, db: State, now: Now, id: Text, words: [Word]) -> 
   proof_only(
     db.shop_at(id) is some(saved)
       and is_ready
-        == (saved.game.can_take(user.id, words) and not press.is_held_back(db, user, now, id))
+        == (saved.latest.can_take(user.id, words) and not press.is_held_back(db, user, now, id))
   )
 }
 
-fn share_of(db: State, user: User, shop_id: Str, game: Game) -> Share? {
+fn share_of(db: State, user: User, shop_id: Str, page: Page) -> Share? {
   Share {
-    lines: try game.share,
-    left: try game.share_left(user.id),
-    held_until: game.held_until(user.id, access.seated_ids(db, shop_id)),
+    lines: try page.share,
+    left: try page.share_left(user.id),
+    held_until: page.held_until(user.id, access.seated_ids(db, shop_id)),
   }
 }
 
@@ -142,13 +142,13 @@ spec fn shows(shown: [ShownLine], lines: [Line], earlier: Int, user: User) -> Bo
   }
 }
 
-spec fn shows_share(shown: Share?, game: Game, user: User) -> Bool {
-  share = shown else return game.share is none
-  had = game.lines.count(line => line.printer_id == user.id)
-  game.share == share.lines and share.left == max(share.lines - had, 0)
+spec fn shows_share(shown: Share?, page: Page, user: User) -> Bool {
+  share = shown else return page.share is none
+  had = page.lines.count(line => line.printer_id == user.id)
+  page.share == share.lines and share.left == max(share.lines - had, 0)
 }
 
-spec fn shows_pages(shown: [EarlierPage], pages: [Game], user: User) -> Bool {
+spec fn shows_pages(shown: [EarlierPage], pages: [Page], user: User) -> Bool {
   shown.size == pages.size and every at, page in pages {
     shown[at].number == at + 1
       and shown[at].setup == page.setup
@@ -156,7 +156,7 @@ spec fn shows_pages(shown: [EarlierPage], pages: [Game], user: User) -> Bool {
   }
 }
 
-fn earlier_pages(db: State, user: User, pages: [Game]) -> List<EarlierPage> {
+fn earlier_pages(db: State, user: User, pages: [Page]) -> List<EarlierPage> {
   claim shows_pages(result, pages, user)
 
   var shown = List<EarlierPage>()
@@ -171,11 +171,11 @@ fn earlier_pages(db: State, user: User, pages: [Game]) -> List<EarlierPage> {
   shown
 }
 
-fn shown_lines(db: State, user: User, game: Game) -> List<ShownLine> {
-  claim shows(result, game.lines, 0, user)
+fn shown_lines(db: State, user: User, page: Page) -> List<ShownLine> {
+  claim shows(result, page.lines, 0, user)
 
   var shown = List<ShownLine>()
-  for at, line in game.lines {
+  for at, line in page.lines {
     shown.push(ShownLine {
       number: at + 1,
       printer: account.name_of(db, line.printer_id),

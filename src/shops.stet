@@ -8,7 +8,7 @@ import ../share/setup { PageCount, Setup }
 import ../share/stage { Stage }
 import ./access
 import ./codes
-import ./game { Game }
+import ./page { Page }
 import ./refusals { Refusal, explain }
 import ./shop { Shop }
 import ./shop_view { Printer }
@@ -33,17 +33,17 @@ export query mine(user: User, db: State) -> List<ListedShop> {
 
 pub fn listed(db: State, user: User, id: Str) -> ListedShop {
   shop = access.shop(db, user, id, :see)
-  Shop { title, page_count, game, .. } = shop
+  Shop { title, page_count, latest, .. } = shop
   ListedShop {
     id,
     title: names.shown(title),
     stage: shop.stage(),
     is_host: access.may(db, user, id, :run),
-    page: shop.page(),
+    page: shop.page_number(),
     page_count,
-    lines_printed: game.printed,
-    page_length: game.setup.page_length,
-    lines_waiting: game.waiting().size,
+    lines_printed: latest.printed,
+    page_length: latest.setup.page_length,
+    lines_waiting: latest.waiting().size,
     printers: shop_view.printers(db, user, id, shop),
   }
 }
@@ -67,7 +67,7 @@ Opening is backend.Change {
     }
 
     id = tx.new_id()
-    shop = Shop { title: @title, code: @code, page_count: @page_count, game: Game(@setup) }
+    shop = Shop { title: @title, code: @code, page_count: @page_count, latest: Page(@setup) }
     db.shops.insert(id, Private(id, shop))
     db.seats.insert((id, user.id), :host)
     id

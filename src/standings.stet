@@ -1,5 +1,5 @@
 // Who is winning.
-import ./game { Game, Line }
+import ./page { Page, Line }
 import ./shop { Shop }
 
 // `points` are for the lines that have been printed on all pages, and `points_waiting` for those in
@@ -61,7 +61,7 @@ fn everyone(shop: Shop, seated_ids: [Text]) -> Set<Text> {
     add_printers(edit ids, page.lines)
   }
 
-  add_printers(edit ids, shop.game.lines)
+  add_printers(edit ids, shop.latest.lines)
   ids
 }
 
@@ -80,7 +80,7 @@ fn add_printers(edit ids: Set<Text>, lines: [Line]) {
 spec fn takes_part(id: Str, seated_ids: [Text], shop: Shop) -> Bool {
   seated_ids.has(id)
     or shop.earlier.any(page => has_line(id, page.lines))
-    or has_line(id, shop.game.lines)
+    or has_line(id, shop.latest.lines)
 }
 
 spec fn has_line(id: Str, lines: [Line]) -> Bool { lines.any(line => line.printer_id == id) }
@@ -89,44 +89,44 @@ spec fn ahead_of(rows: [Standing], points: Int) -> Int { rows.count(row => row.p
 
 // This adds the scores up for itself, so that it checks `tally`.
 spec fn is_tallied(shop: Shop, row: Standing) -> Bool {
-  (id, Shop { earlier, game, .. }) = (row.printer_id, shop)
-  waiting = game.lines[game.printed..].filter(line => line.printer_id == id)
+  (id, Shop { earlier, latest, .. }) = (row.printer_id, shop)
+  waiting = latest.lines[latest.printed..].filter(line => line.printer_id == id)
 
-  row.lines == earlier.sum(page => printed_by(id, page).size) + printed_by(id, game).size
-    and row.points == earlier.sum(page => banked_by(id, page)) + banked_by(id, game)
-    and row.points_by_page == earlier.map(page => banked_by(id, page)) + [banked_by(id, game)]
+  row.lines == earlier.sum(page => printed_by(id, page).size) + printed_by(id, latest).size
+    and row.points == earlier.sum(page => banked_by(id, page)) + banked_by(id, latest)
+    and row.points_by_page == earlier.map(page => banked_by(id, page)) + [banked_by(id, latest)]
     and row.points_waiting == waiting.sum(line => line.score.for_words + line.score.for_spacing)
 }
 
-spec fn printed_by(id: Str, page: Game) -> [Line] {
+spec fn printed_by(id: Str, page: Page) -> [Line] {
   page.lines[..page.printed].filter(line => line.printer_id == id)
 }
 
-spec fn banked_by(id: Str, page: Game) -> Int {
+spec fn banked_by(id: Str, page: Page) -> Int {
   printed_by(id, page).sum(line => line.score.for_words + line.score.for_spacing)
 }
 
 fn tally(shop: Shop, printer_id: Str) -> Standing {
   claim result.printer_id == printer_id and is_tallied(shop, result)
 
-  Shop { earlier, game, .. } = shop
+  Shop { earlier, latest, .. } = shop
   var points_by_page = earlier.map(page => points_on(printer_id, page))
-  points_by_page.push(points_on(printer_id, game))
+  points_by_page.push(points_on(printer_id, latest))
   Standing {
     printer_id,
     place: 0,
-    lines: earlier.sum(page => lines_on(printer_id, page)) + lines_on(printer_id, game),
-    points: earlier.sum(page => points_on(printer_id, page)) + points_on(printer_id, game),
+    lines: earlier.sum(page => lines_on(printer_id, page)) + lines_on(printer_id, latest),
+    points: earlier.sum(page => points_on(printer_id, page)) + points_on(printer_id, latest),
     points_by_page,
-    points_waiting: points_of(printer_id, game.waiting()),
+    points_waiting: points_of(printer_id, latest.waiting()),
   }
 }
 
-fn lines_on(printer_id: Str, page: Game) -> Int {
+fn lines_on(printer_id: Str, page: Page) -> Int {
   page.lines[..page.printed].count(line => line.printer_id == printer_id)
 }
 
-fn points_on(printer_id: Str, page: Game) -> Int {
+fn points_on(printer_id: Str, page: Page) -> Int {
   claim result == banked_by(printer_id, page)
 
   points_of(printer_id, page.lines[..page.printed])

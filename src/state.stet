@@ -9,7 +9,7 @@ import server/store
 import ../share/letters { letter_count }
 import ../share/setup { Setup }
 import ./codes
-import ./game { Game }
+import ./page { Page }
 import ./roles { Role }
 import ./shop { Shop }
 

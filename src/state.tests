@@ -6,52 +6,52 @@ import ../share/setup { Setup, Sort, small_setup }
 import ../share/type_case { SupplyChange }
 
 // Ann hosts the shop "s", and Bo is a printer there.
-pub fn state_with(game: Game) -> State {
+pub fn state_with(page: Page) -> State {
   var sample = State {}
-  sample.save_shop("s", shop_with(game))
+  sample.save_shop("s", shop_with(page))
   sample.seats.put(("s", "ann"), :host)
   sample.seats.put(("s", "bo"), :printer)
   sample
 }
 
-fn shop_with(game: Game) -> Shop { Shop { title: "Shop", code: "CODE", game } }
+fn shop_with(page: Page) -> Shop { Shop { title: "Shop", code: "CODE", latest: page } }
 
 // Bo has one line printed and one waiting.
-fn sample_game() -> Game { with_printed(1, game_with(["bo", "bo"])) }
+fn sample_page() -> Page { with_printed(1, page_with(["bo", "bo"])) }
 
-fn with_printed(count: Int, take game: Game) -> Game {
-  for number in game.printed + 1..=count { game.print(number) }
-  game
+fn with_printed(count: Int, take page: Page) -> Page {
+  for number in page.printed + 1..=count { page.print(number) }
+  page
 }
 
-fn with_time_called(take game: Game) -> Game {
-  game.call_time()
-  game
+fn with_time_called(take page: Page) -> Page {
+  page.call_time()
+  page
 }
 
-// A game in which these printers have each set a line, in this order.
-fn game_with(printer_ids: [Str], setup: Setup = small_setup()) -> Game {
-  var game = Game(setup)
-  game.start(2)
+// A page on which these printers have each set a line, in this order.
+fn page_with(printer_ids: [Str], setup: Setup = small_setup()) -> Page {
+  var page = Page(setup)
+  page.start(2)
   for id in printer_ids {
-    game.set_line(
+    page.set_line(
       id,
       ["type", "type", "type"],
-      if game.lines.is_empty() { 24 } else { 0 },
+      if page.lines.is_empty() { 24 } else { 0 },
       Moment.epoch(),
       [],
     )
   }
 
-  game
+  page
 }
 
-// Whether `user_id` may replace the sample's game with this one, once its first lines are printed.
-fn may_save(user_id: Str, game: Game, printed: Int = 1) -> Bool {
-  rule_against(user_id, sample_game(), with_printed(printed, game)) is none
+// Whether `user_id` may replace the sample's page with this one, once its first lines are printed.
+fn may_save(user_id: Str, page: Page, printed: Int = 1) -> Bool {
+  rule_against(user_id, sample_page(), with_printed(printed, page)) is none
 }
 
-fn rule_against(user_id: Str, was: Game, now: Game, waited: Duration = 0s) -> Text? {
+fn rule_against(user_id: Str, was: Page, now: Page, waited: Duration = 0s) -> Text? {
   broken_rule(
     user_id,
     was,
@@ -61,18 +61,18 @@ fn rule_against(user_id: Str, was: Game, now: Game, waited: Duration = 0s) -> Te
 }
 
 fn is_allowed(user_id: Str, role: Int = 0, make_edit: fn(edit State)) -> Bool {
-  broken_rule(user_id, sample_game(), role, make_edit: make_edit) is none
+  broken_rule(user_id, sample_page(), role, make_edit: make_edit) is none
 }
 
 // `waited` is how long ago the lines from `game_with` were set.
 fn broken_rule(
   user_id: Str,
-  game: Game,
+  page: Page,
   role: Int = 0,
   waited: Duration = 0s,
   make_edit: fn(edit State),
 ) -> Text? {
-  before = state_with(game)
+  before = state_with(page)
   var after = copy before, tx = saved_state.fake_tx(user_id, Moment.epoch() + waited, role)
   make_edit(edit after)
   saved_state.run_rules(before, after, edit tx)
@@ -91,58 +91,58 @@ test "a shop's founder is its one host, and only they can remove someone else" {
   expect not is_allowed("cy", current => current.seats.put(("s", "cy"), :host))
   expect not is_allowed("bo", current => current.seats.put(("s", "bo"), :host))
 
-  recoded = Shop { ..shop_with(sample_game()), code: "OTHER" }
+  recoded = Shop { ..shop_with(sample_page()), code: "OTHER" }
   expect is_allowed("ann", current => {
     current.seats.remove(("s", "bo"))
     current.save_shop("s", recoded)
   })
 
   expect is_allowed("bo", current => current.seats.remove(("s", "bo")))
-  expect broken_rule("cy", sample_game(), make_edit: current => current.seats.remove(("s", "bo")))
+  expect broken_rule("cy", sample_page(), make_edit: current => current.seats.remove(("s", "bo")))
     == "a shop's founder is its one host, and only they can remove someone else"
   expect not is_allowed("ann", current => current.seats.remove(("s", "ann")))
 }
 
 test "removing someone changes the shop's code" {
-  expect broken_rule("ann", sample_game(), make_edit: current => current.seats.remove(("s", "bo")))
+  expect broken_rule("ann", sample_page(), make_edit: current => current.seats.remove(("s", "bo")))
     == "removing someone changes the shop's code"
 }
 
 test "people only join a shop that's there, until its match is over" {
   rule = "people only join a shop that's there, until its match is over"
-  last_call = with_time_called(sample_game())
-  for game in [Game(small_setup()), sample_game(), copy last_call] {
-    expect rule_against_joining(game, "s") is none and rule_against_joining(game, "t") == rule
+  last_call = with_time_called(sample_page())
+  for page in [Page(small_setup()), sample_page(), copy last_call] {
+    expect rule_against_joining(page, "s") is none and rule_against_joining(page, "t") == rule
   }
 
   expect rule_against_joining(with_printed(2, last_call), "s") == rule
 }
 
-fn rule_against_joining(game: Game, shop_id: Str) -> Text? {
-  broken_rule("cy", game, make_edit: current => current.seats.put((shop_id, "cy"), :printer))
+fn rule_against_joining(page: Page, shop_id: Str) -> Text? {
+  broken_rule("cy", page, make_edit: current => current.seats.put((shop_id, "cy"), :printer))
 }
 
 test "only the people in a shop can change it" {
-  expect may_save("ann", game_with(["bo", "bo", "ann"]))
-  expect not may_save("cy", game_with(["bo", "bo", "cy"]))
+  expect may_save("ann", page_with(["bo", "bo", "ann"]))
+  expect not may_save("cy", page_with(["bo", "bo", "cy"]))
 }
 
 test "all that a printer can do to a shop is set and print lines" {
-  expect may_save("ann", game_with(["bo", "bo"]), printed: 2)
-  expect not may_save("bo", game_with(["bo", "bo"]), printed: 2)
+  expect may_save("ann", page_with(["bo", "bo"]), printed: 2)
+  expect not may_save("bo", page_with(["bo", "bo"]), printed: 2)
 
-  var stopped = game_with(["bo", "bo"])
+  var stopped = page_with(["bo", "bo"])
   stopped.call_time()
   expect may_save("ann", stopped) and not may_save("bo", stopped)
-  expect rule_against("bo", sample_game(), with_time_called(sample_game()), waited: 1h) is not none
+  expect rule_against("bo", sample_page(), with_time_called(sample_page()), waited: 1h) is not none
 
-  waiting = Game(small_setup())
-  for now in [game_with([]), Game(Setup { ..small_setup(), page_length: 9 })] {
+  waiting = Page(small_setup())
+  for now in [page_with([]), Page(Setup { ..small_setup(), page_length: 9 })] {
     expect rule_against("ann", waiting, now) is none
       and rule_against("bo", waiting, now) is not none
   }
 
-  shop = shop_with(sample_game())
+  shop = shop_with(sample_page())
   supply_changes: List<SupplyChange> = [
     SupplyChange { number: 1, page: 1, letter: 0, was: 9, now: 5 },
   ]
@@ -158,7 +158,7 @@ test "all that a printer can do to a shop is set and print lines" {
 
 test "nobody but the host prints a line that has waited less than five minutes" {
   rule = "nobody but the host prints a line that has waited less than five minutes"
-  (was, now) = (sample_game(), with_printed(2, sample_game()))
+  (was, now) = (sample_page(), with_printed(2, sample_page()))
   expect rule_against("ann", was, now) is none
   expect rule_against("bo", was, now, waited: each(-1h, 0s, 5m - 1ms)) == rule
   expect rule_against("bo", was, now, waited: 5m) is none
@@ -166,43 +166,43 @@ test "nobody but the host prints a line that has waited less than five minutes" 
 }
 
 test "a line is timed from when it's accepted" {
-  (was, now) = (game_with([]), game_with(["bo"]))
+  (was, now) = (page_with([]), page_with(["bo"]))
   expect rule_against("bo", was, now) is none
   expect rule_against("bo", was, now, waited: each(-1ms, 1ms))
     == "a line is timed from when it's accepted"
 }
 
 test "a line is set in its printer's own name, and never changes" {
-  expect not may_save("bo", game_with(["bo", "bo", "ann"]))
-  expect not may_save("ann", game_with(["bo", "ann"]))
-  expect not may_save("ann", game_with(["bo"]))
+  expect not may_save("bo", page_with(["bo", "bo", "ann"]))
+  expect not may_save("ann", page_with(["bo", "ann"]))
+  expect not may_save("ann", page_with(["bo"]))
 }
 
 test "a page that has started keeps its share and its setup, apart from the supply, and never goes back" {
   var narrower = small_setup()
   narrower.sorts[25].width = 1
-  expect not may_save("ann", game_with(["bo", "bo"], setup: narrower))
+  expect not may_save("ann", page_with(["bo", "bo"], setup: narrower))
   expect rule_against("ann", shared_among(2), shared_among(1)) is not none
 
-  expect not may_save("ann", game_with(["bo", "bo"], setup: Setup {
+  expect not may_save("ann", page_with(["bo", "bo"], setup: Setup {
     ..small_setup(),
     page_length: 9,
   }))
 
-  expect not may_save("ann", game_with(["bo", "bo"]), printed: 0)
-  expect rule_against("ann", with_time_called(sample_game()), sample_game()) is not none
-  expect rule_against("ann", game_with([]), Game(small_setup())) is not none
+  expect not may_save("ann", page_with(["bo", "bo"]), printed: 0)
+  expect rule_against("ann", with_time_called(sample_page()), sample_page()) is not none
+  expect rule_against("ann", page_with([]), Page(small_setup())) is not none
 }
 
-fn with_supply(letter: Letter, take game: Game) -> Game {
-  game.change_supply(letter, 20)
-  game
+fn with_supply(letter: Letter, take page: Page) -> Page {
+  page.change_supply(letter, 20)
+  page
 }
 
 test "a started page's supply changes by itself, one letter at a time, and only while it's in play" {
   rule =
     "a started page's supply changes by itself, one letter at a time, and only while it's in play"
-  (was, now) = (sample_game(), with_supply(0, sample_game()))
+  (was, now) = (sample_page(), with_supply(0, sample_page()))
   expect rule_against("ann", was, now) is none
   expect rule_against("bo", was, now)
     == "all that a printer can do to a shop is set and print lines"
@@ -210,30 +210,30 @@ test "a started page's supply changes by itself, one letter at a time, and only 
     expect rule_against("ann", was, more) == rule
   }
 
-  expect rule_against("ann", game_with([]), with_supply(0, game_with(["ann"]))) == rule
+  expect rule_against("ann", page_with([]), with_supply(0, page_with(["ann"]))) == rule
   expect rule_against("ann", with_time_called(was), with_time_called(now)) == rule
 
   short = Setup { ..small_setup(), page_length: 1 }
   var richer = copy short
   richer.sorts[0].supply = 20
-  expect rule_against("ann", game_with(["bo"], setup: short), game_with(["bo"], setup: richer))
+  expect rule_against("ann", page_with(["bo"], setup: short), page_with(["bo"], setup: richer))
     == rule
 }
 
 test "lines are printed one at a time, and only from the queue" {
   rule = "lines are printed one at a time, and only from the queue"
-  queued = game_with(["bo", "bo"])
+  queued = page_with(["bo", "bo"])
   expect rule_against("ann", queued, with_printed(1, queued)) is none
   expect rule_against("ann", queued, with_printed(2, queued)) == rule
-  expect rule_against("ann", game_with([]), with_printed(1, game_with(["ann"]))) == rule
+  expect rule_against("ann", page_with([]), with_printed(1, page_with(["ann"]))) == rule
 }
 
 test "lines are set one at a time, and only while the page is in play" {
   rule = "lines are set one at a time, and only while the page is in play"
-  (empty, one_line) = (game_with([]), game_with(["ann"]))
+  (empty, one_line) = (page_with([]), page_with(["ann"]))
   expect rule_against("ann", empty, one_line) is none
-  expect rule_against("ann", empty, game_with(["ann", "ann"])) == rule
-  expect rule_against("ann", Game(small_setup()), one_line) == rule
+  expect rule_against("ann", empty, page_with(["ann", "ann"])) == rule
+  expect rule_against("ann", Page(small_setup()), one_line) == rule
   expect rule_against("ann", with_time_called(empty), with_time_called(one_line)) == rule
   expect rule_against("ann", empty, with_time_called(one_line)) == rule
 }
@@ -243,17 +243,17 @@ fn shared_setup() -> Setup {
   Setup { ..small_setup(), sorts, page_length: 5, is_shared: true }
 }
 
-fn shared_among(seated: Int) -> Game {
-  var game = Game(shared_setup())
-  game.start(seated)
-  game
+fn shared_among(seated: Int) -> Page {
+  var page = Page(shared_setup())
+  page.start(seated)
+  page
 }
 
 test "a page's share is its lines divided among those seated as it starts" {
   rule = "a page's share is its lines divided among those seated as it starts"
   was = Shop { ..on_break(), next_setup: shared_setup() }
   for seated in 1..=3 {
-    broken = rule_against("ann", Game(shared_setup()), shared_among(seated))
+    broken = rule_against("ann", Page(shared_setup()), shared_among(seated))
     expect if seated == 2 { broken is none } else { broken == rule }
     expect rule_against_saving("ann", was, turned(was, shared_among(seated))) == broken
   }
@@ -270,7 +270,7 @@ test "nobody goes past their share while another is short, until five minutes af
 
 // Bo sets a line after these printers', on a page whose share is 2.
 fn rule_against_line_after(printer_ids: [Str], waited: Duration) -> Text? {
-  was = with_printed(printer_ids.size, game_with(printer_ids, setup: shared_setup()))
+  was = with_printed(printer_ids.size, page_with(printer_ids, setup: shared_setup()))
   var now = copy was
   now.set_line("bo", ["type", "type", "type"], 0, Moment.epoch() + waited, [])
   rule_against("bo", was, now, waited: waited)
@@ -278,15 +278,15 @@ fn rule_against_line_after(printer_ids: [Str], waited: Duration) -> Text? {
 
 // The first of three pages is finished.
 fn on_break() -> Shop {
-  Shop { ..shop_with(with_printed(2, with_time_called(sample_game()))), page_count: 3 }
+  Shop { ..shop_with(with_printed(2, with_time_called(sample_page()))), page_count: 3 }
 }
 
-fn turned(was: Shop, game: Game = game_with([])) -> Shop {
-  Shop { ..was, earlier: was.earlier + [was.game], game, next_setup: none }
+fn turned(was: Shop, page: Page = page_with([])) -> Shop {
+  Shop { ..was, earlier: was.earlier + [was.latest], latest: page, next_setup: none }
 }
 
 fn rule_against_edit(user_id: Str, was: Shop, make_edit: fn(edit State)) -> Text? {
-  var before = state_with(was.game)
+  var before = state_with(was.latest)
   before.save_shop("s", was)
   var after = copy before, tx = saved_state.fake_tx(user_id, Moment.epoch(), 0)
   make_edit(edit after)
@@ -301,13 +301,13 @@ fn rule_against_saving(user_id: Str, was: Shop, now: Shop) -> Text? {
 test "a finished page never changes" {
   (rule, second) = ("a finished page never changes", turned(on_break()))
   expect rule_against_saving("ann", on_break(), second) is none
-  for earlier in [List<Game>(), [sample_game()], second.earlier + second.earlier] {
+  for earlier in [List<Page>(), [sample_page()], second.earlier + second.earlier] {
     expect rule_against_saving("ann", second, Shop { ..second, earlier }) == rule
   }
 
-  expect rule_against_saving("ann", on_break(), Shop { ..second, earlier: [sample_game()] }) == rule
+  expect rule_against_saving("ann", on_break(), Shop { ..second, earlier: [sample_page()] }) == rule
 
-  full = game_with(["bo"], setup: Setup { ..small_setup(), page_length: 1 })
+  full = page_with(["bo"], setup: Setup { ..small_setup(), page_length: 1 })
   expect rule_against("ann", with_printed(1, full), with_printed(1, with_time_called(full))) == rule
 }
 
@@ -315,7 +315,7 @@ test "a match keeps its number of pages, and only a break leads to a new setup, 
   rule =
     "a match keeps its number of pages, and only a break leads to a new setup, page or early end"
   wider = Setup { ..small_setup(), line_width: 32 }
-  (was, playing) = (on_break(), Shop { ..on_break(), game: sample_game() })
+  (was, playing) = (on_break(), Shop { ..on_break(), latest: sample_page() })
   (ended, replanned) = (Shop { ..was, is_ended_early: true }, Shop { ..was, next_setup: wider })
   for now in [turned(was), copy ended, copy replanned] {
     expect rule_against_saving("ann", was, now) is none
@@ -323,13 +323,13 @@ test "a match keeps its number of pages, and only a break leads to a new setup, 
       == "all that a printer can do to a shop is set and print lines"
   }
 
-  expect rule_against_saving("ann", replanned, turned(was, game_with([], setup: wider))) is none
+  expect rule_against_saving("ann", replanned, turned(was, page_with([], setup: wider))) is none
   last = Shop { ..was, page_count: 1 }
   for (from, to) in [
     (copy was, Shop { ..was, page_count: 4 }),
-    (copy was, turned(was, game_with(["ann"]))),
-    (copy was, turned(was, with_time_called(game_with([])))),
-    (copy was, turned(was, Game(small_setup()))),
+    (copy was, turned(was, page_with(["ann"]))),
+    (copy was, turned(was, with_time_called(page_with([])))),
+    (copy was, turned(was, Page(small_setup()))),
     (copy was, turned(ended)),
     (copy replanned, turned(was)),
     (copy playing, turned(playing)),
@@ -356,51 +356,51 @@ fn delete_shop(edit current: State) {
 }
 
 test "only its host can delete a shop" {
-  finished = with_printed(2, with_time_called(sample_game()))
+  finished = with_printed(2, with_time_called(sample_page()))
   expect broken_rule("ann", finished, make_edit: delete_shop) is none
   expect broken_rule("bo", finished, make_edit: delete_shop) is not none
 }
 
 test "a shop isn't deleted while its match is under way" {
-  one_line = game_with(["bo"], setup: Setup { ..small_setup(), page_length: 1 })
-  for game in [
-    game_with([]),
-    with_printed(2, sample_game()),
-    with_time_called(sample_game()),
+  one_line = page_with(["bo"], setup: Setup { ..small_setup(), page_length: 1 })
+  for page in [
+    page_with([]),
+    with_printed(2, sample_page()),
+    with_time_called(sample_page()),
     copy one_line,
   ] {
-    expect broken_rule("ann", game, make_edit: delete_shop)
+    expect broken_rule("ann", page, make_edit: delete_shop)
       == "a shop isn't deleted while its match is under way"
   }
 
-  for game in [Game(small_setup()), with_time_called(game_with([])), with_printed(1, one_line)] {
-    expect broken_rule("ann", game, make_edit: delete_shop) is none
+  for page in [Page(small_setup()), with_time_called(page_with([])), with_printed(1, one_line)] {
+    expect broken_rule("ann", page, make_edit: delete_shop) is none
   }
 }
 
-fn open_shop(edit current: State, game: Game) {
-  current.save_shop("t", Shop { title: "New", code: "OTHER", game })
+fn open_shop(edit current: State, page: Page) {
+  current.save_shop("t", Shop { title: "New", code: "OTHER", latest: page })
   current.seats.put(("t", "cy"), :host)
 }
 
 test "a new shop hasn't started" {
-  expect is_allowed("cy", current => open_shop(edit current, Game(small_setup())))
-  expect not is_allowed("cy", current => open_shop(edit current, game_with(["bo"])))
-  expect not is_allowed("cy", current => open_shop(edit current, game_with([])))
+  expect is_allowed("cy", current => open_shop(edit current, Page(small_setup())))
+  expect not is_allowed("cy", current => open_shop(edit current, page_with(["bo"])))
+  expect not is_allowed("cy", current => open_shop(edit current, page_with([])))
   expect not is_allowed("cy", current => {
-    open_shop(edit current, Game(small_setup()))
-    current.save_shop("t", Shop { ..turned(on_break(), Game(small_setup())), code: "OTHER" })
+    open_shop(edit current, Page(small_setup()))
+    current.save_shop("t", Shop { ..turned(on_break(), Page(small_setup())), code: "OTHER" })
   })
 }
 
 test "a shop opens with its host, and its seats go when it does" {
-  (rule, game) = ("a shop opens with its host, and its seats go when it does", Game(small_setup()))
-  hostless = broken_rule("cy", game, make_edit: current => {
-    open_shop(edit current, game)
+  (rule, page) = ("a shop opens with its host, and its seats go when it does", Page(small_setup()))
+  hostless = broken_rule("cy", page, make_edit: current => {
+    open_shop(edit current, page)
     current.seats.remove(("t", "cy"))
   })
 
-  seat_left = broken_rule("ann", game, make_edit: current => {
+  seat_left = broken_rule("ann", page, make_edit: current => {
     current.shops.remove("s")
     current.seats.remove(("s", "ann"))
   })
@@ -419,7 +419,7 @@ fn rule_against_opening(count: Int, seat: Seat) -> Text? {
   var before = State {}
   for n in 0..count { before.seats.put(("{n}", "cy"), seat) }
   var after = copy before, tx = saved_state.fake_tx("cy", Moment.epoch(), 0)
-  open_shop(edit after, Game(small_setup()))
+  open_shop(edit after, Page(small_setup()))
   saved_state.run_rules(before, after, edit tx)
   "{try tx.broken_rule}"
 }

@@ -1,5 +1,5 @@
-// One page's game: a case of type, and the lines that have been set from it. Only this file can
-// change a Game, and it doesn't know who may ask for what, which is left to access.stet.
+// One page of a match: a case of type, and the lines that have been set from it. Only this file can
+// change a Page, and it doesn't know who may ask for what, which is left to access.stet.
 import server/backend { Now }
 import server/store
 import ../share/letters { Letter, Word, letter_count, needed, occurrences }
@@ -19,9 +19,9 @@ pub data Line {
   set_at: Moment,
 }
 
-// The lines are in the order that they were accepted. The first `printed` of them are on the page,
+// The lines are in the order that they were accepted. The first `printed` of them are printed,
 // and the rest are the queue.
-pub type Game {
+pub type Page {
   pub readonly setup: Setup,
   pub readonly in_case: Counts,
   pub readonly lines: List<Line> = [],
@@ -42,8 +42,8 @@ pub type Game {
     is_justified(@setup, line.words, line.spaces) and is_level(line.spaces)
   }
   claim every line in @lines { line.words.all(word => @setup.words.has(word)) }
-  // These are about how a line is accepted. They aren't asked of a saved game, so that a change to
-  // the rules won't make old games unreadable.
+  // These are about how a line is accepted. They aren't asked of a saved page, so that a change to
+  // the rules won't make old pages unreadable.
   claim every method {
     every at in old @lines.size..@lines.size { is_well_set(@lines, at) }
   }
@@ -52,17 +52,17 @@ pub type Game {
       @waiting_count(id) <= max(old @waiting_count(id), @setup.allowance)
     }
   }
-  // Time isn't called before the start, or the game would be over as it began.
+  // Time isn't called before the start, or the page would be over as it began.
   claim every method {
     if @is_time_called and not old @is_time_called { @is_started }
   }
-  // The result of a finished game is final.
+  // The result of a finished page is final.
   claim every method {
     if old @stage() is :over { identical(self, old self) }
   }
 
-// A saved game is tested against those claims as it's read back.
-pub Game is store.Row
+// A saved page is tested against those claims as it's read back.
+pub Page is store.Row
 
 pub spec fn held(lines: [Line], letter: Int) -> Int {
   lines.sum(line => occurrences(line.words, letter))
@@ -76,29 +76,29 @@ spec fn is_well_set(lines: [Line], at: Int) -> Bool {
     and scoring.is_fair(score, words, spaces, lines[..at].flat_map(line => line.words))
 }
 
-spec fn Game.waiting_count(self, printer_id: Str) -> Int {
+spec fn Page.waiting_count(self, printer_id: Str) -> Int {
   @lines[@printed..].count(line => line.printer_id == printer_id)
 }
 
 // Whether a printer has had their share, on a page that has had a line in the last five minutes.
 // They then have to wait if anyone who is seated is short of theirs.
-pub spec fn Game.has_to_make_way(self, printer_id: Str, now: Moment) -> Bool {
+pub spec fn Page.has_to_make_way(self, printer_id: Str, now: Moment) -> Bool {
   @share is not none
     and not @is_short(printer_id)
     and @lines.last() is some(latest)
     and now - latest.set_at < 5m
 }
 
-pub spec fn Game.is_short(self, printer_id: Str) -> Bool {
+pub spec fn Page.is_short(self, printer_id: Str) -> Bool {
   @share is some(share) and @lines.count(line => line.printer_id == printer_id) < share
 }
 
-spec fn Game.holds_back(self, printer_id: Str, seated_ids: [Text], now: Moment) -> Bool {
+spec fn Page.holds_back(self, printer_id: Str, seated_ids: [Text], now: Moment) -> Bool {
   @has_to_make_way(printer_id, now) and seated_ids.any(id => @is_short(id))
 }
 
 // All that a line needs to be accepted, apart from the right points and its printer's share.
-pub spec fn Game.can_take(self, printer_id: Str, words: [Word]) -> Bool {
+pub spec fn Page.can_take(self, printer_id: Str, words: [Word]) -> Bool {
   @is_started
     and not @is_time_called
     and @lines.size < @setup.page_length
@@ -108,14 +108,14 @@ pub spec fn Game.can_take(self, printer_id: Str, words: [Word]) -> Bool {
     and every letter in 0..letter_count { occurrences(words, letter) <= @in_case[letter] }
 }
 
-pub spec fn Game.points_for(self, words: [Word]) -> Int {
+pub spec fn Page.points_for(self, words: [Word]) -> Int {
   for_words = scoring.worth(words, @lines.flat_map(line => line.words))
   if can_be_even(@setup, words) { for_words + for_words / 2 } else { for_words }
 }
 
-pub fn Game.new(setup: Setup) -> Game { Game { setup, in_case: type_case.full(setup) } }
+pub fn Page.new(setup: Setup) -> Page { Page { setup, in_case: type_case.full(setup) } }
 
-pub fn Game.stage(self) -> Stage {
+pub fn Page.stage(self) -> Stage {
   spec is_closed = @is_time_called or @lines.size == @setup.page_length
   claim match result {
     :preparing => not @is_started
@@ -125,7 +125,7 @@ pub fn Game.stage(self) -> Stage {
     :over => @is_started and is_closed and @printed == @lines.size
   }
 
-  // A game never ends with type still locked up.
+  // A page never ends with type still locked up.
   claim if result is :over {
     every letter in 0..letter_count { @in_case[letter] == @setup.sorts[letter].supply }
   }
@@ -135,17 +135,17 @@ pub fn Game.stage(self) -> Stage {
   if @printed < @lines.size { :last_call } else { :over }
 }
 
-pub fn Game.waiting(self) -> [Line] { @lines[@printed..] }
+pub fn Page.waiting(self) -> [Line] { @lines[@printed..] }
 
-pub fn Game.used_words(self) -> List<Word> { @lines.flat_map(line => line.words) }
+pub fn Page.used_words(self) -> List<Word> { @lines.flat_map(line => line.words) }
 
 // None if the lines aren't shared out.
-pub fn Game.share_left(self, printer_id: Str) -> Int? {
+pub fn Page.share_left(self, printer_id: Str) -> Int? {
   max((try @share) - @lines.count(line => line.printer_id == printer_id), 0)
 }
 
 // When this printer's share stops holding them back, if nothing changes first. That may be past.
-pub fn Game.held_until(self, printer_id: Str, seated_ids: [Text]) -> Moment? {
+pub fn Page.held_until(self, printer_id: Str, seated_ids: [Text]) -> Moment? {
   claim every now: Now {
     (result is some(end) and now < end) == @holds_back(printer_id, seated_ids, now)
   }
@@ -154,7 +154,7 @@ pub fn Game.held_until(self, printer_id: Str, seated_ids: [Text]) -> Moment? {
   waiting.ends_at((try @lines.last()).set_at)
 }
 
-pub fn Game.change_setup(edit self, setup: Setup) {
+pub fn Page.change_setup(edit self, setup: Setup) {
   claim succeeds == not old @is_started
   claim @lines == old @lines
   claim if fails {
@@ -164,11 +164,11 @@ pub fn Game.change_setup(edit self, setup: Setup) {
   }
 
   if @is_started { fail Refusal.already_started }
-  self = Game(setup)
+  self = Page(setup)
 }
 
 // The case gains or loses the difference. It can't lose pieces that a waiting line holds.
-pub fn Game.change_supply(edit self, letter: Letter, supply: Supply) {
+pub fn Page.change_supply(edit self, letter: Letter, supply: Supply) {
   claim succeeds == old (@stage() is :playing and supply >= held(@lines[@printed..], letter))
   claim if fails {
     identical(self, old self)
@@ -186,9 +186,9 @@ pub fn Game.change_supply(edit self, letter: Letter, supply: Supply) {
 }
 
 // Whether the letter has this supply, the case has the difference, and all else is as it was.
-pub spec fn is_resupplied(was: Game, now: Game, letter: Letter, supply: Supply) -> Bool {
+pub spec fn is_resupplied(was: Page, now: Page, letter: Letter, supply: Supply) -> Bool {
   (old_sort, new_sort) = (was.setup.sorts[letter], now.setup.sorts[letter])
-  identical(now, Game { ..was, setup: now.setup, in_case: now.in_case })
+  identical(now, Page { ..was, setup: now.setup, in_case: now.in_case })
     and now.setup == Setup { ..was.setup, sorts: now.setup.sorts }
     and new_sort.width == old_sort.width
     and new_sort.supply == supply
@@ -201,9 +201,9 @@ pub spec fn is_resupplied(was: Game, now: Game, letter: Letter, supply: Supply) 
 }
 
 // `seated` is how many people are in the shop. Starting again doesn't change the share.
-pub fn Game.start(edit self, seated: Int) {
+pub fn Page.start(edit self, seated: Int) {
   require seated >= 1
-  claim identical(self, Game { ..old self, is_started: true, share: @share })
+  claim identical(self, Page { ..old self, is_started: true, share: @share })
   claim if not old @is_started and not old @is_time_called { @stage() is :playing }
 
   if @is_started { return }
@@ -211,9 +211,9 @@ pub fn Game.start(edit self, seated: Int) {
   @share = if @setup.is_shared { max(@setup.page_length / seated, 1) } else { none }
 }
 
-pub fn Game.call_time(edit self) {
+pub fn Page.call_time(edit self) {
   claim succeeds == old @is_started
-  claim identical(self, Game { ..old self, is_time_called: @is_time_called })
+  claim identical(self, Page { ..old self, is_time_called: @is_time_called })
   claim @is_time_called == (old @is_time_called or old @stage() is :playing | :last_call)
 
   if not @is_started { fail Refusal.not_started }
@@ -222,7 +222,7 @@ pub fn Game.call_time(edit self) {
 
 // Puts a line at the back of the queue, and takes its letters from the case. `points` is what its
 // printer was shown, which is out of date if a rival has just used one of its words.
-pub fn Game.set_line(
+pub fn Page.set_line(
   edit self,
   printer_id: Str,
   words: [Word],
@@ -254,7 +254,7 @@ pub fn Game.set_line(
       and added.score.for_words + added.score.for_spacing == points
   }
 
-  claim identical(self, Game { ..old self, lines: @lines, in_case: @in_case })
+  claim identical(self, Page { ..old self, lines: @lines, in_case: @in_case })
 
   line = @compose(printer_id, words, now, seated_ids)
   if line.score.total() != points { fail Refusal.worth(line.score.total()) }
@@ -263,7 +263,7 @@ pub fn Game.set_line(
   prove @lines[..@lines.size - 1] == old @lines
 }
 
-fn Game.compose(self, printer_id: Str, words: [Word], now: Now, seated_ids: [Text]) -> Line {
+fn Page.compose(self, printer_id: Str, words: [Word], now: Now, seated_ids: [Text]) -> Line {
   claim succeeds == (@can_take(printer_id, words) and not @holds_back(printer_id, seated_ids, now))
   claim if succeeds {
     result.score.for_words + result.score.for_spacing == @points_for(words)
@@ -300,10 +300,10 @@ fn Game.compose(self, printer_id: Str, words: [Word], now: Now, seated_ids: [Tex
 
 // Prints the oldest waiting line, and returns its letters to the case. The caller says which line
 // they mean, counting from 1, so that a second press doesn't print the one behind it.
-pub fn Game.print(edit self, number: Int) {
+pub fn Page.print(edit self, number: Int) {
   claim succeeds == (number == old @printed + 1 and number <= old @lines.size)
   claim if fails { identical(self, old self) } else { @printed == number }
-  claim identical(self, Game { ..old self, printed: @printed, in_case: @in_case })
+  claim identical(self, Page { ..old self, printed: @printed, in_case: @in_case })
 
   if number != @printed + 1 or number > @lines.size { fail Refusal.not_next }
   words = @lines[@printed].words
@@ -311,11 +311,11 @@ pub fn Game.print(edit self, number: Int) {
   @printed += 1
 }
 
-// No game can get stuck, even if the case can't fill another line. Only a proof calls this.
-pub fn finish(edit game: Game) {
-  claim succeeds and game.stage() is :over
+// No page can get stuck, even if the case can't fill another line. Only a proof calls this.
+pub fn finish(edit page: Page) {
+  claim succeeds and page.stage() is :over
 
-  game.start(1)
-  game.call_time()
-  for number in game.printed + 1..=game.lines.size { game.print(number) }
+  page.start(1)
+  page.call_time()
+  for number in page.printed + 1..=page.lines.size { page.print(number) }
 }
