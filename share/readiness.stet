@@ -1,13 +1,13 @@
-// What the page tells a printer before they send a line. src/shop_view.stet proves that it agrees
-// with the server.
+// What the browser tells a printer before they send a line. src/shop_view.stet proves that it
+// agrees with the server.
 import ./letters { Word }
 import ./setup { Setup }
 import ./spacing
 import ./type_case { Counts }
 
-// Says why the server would refuse this line, or none if it's ready. The page only asks while the
-// game is in play, and about listed words. `lines_waiting` counts this printer's own, and `is_held`
-// says that their share is holding them back.
+// Says why the server would refuse this line, or none if it's ready. The browser only asks while
+// the page is in play, and about listed words. `lines_waiting` counts this printer's own, and
+// `is_held` says that their share is holding them back.
 pub fn obstacle_to(
   setup: Setup,
   in_case: Counts,

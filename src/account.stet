@@ -16,9 +16,9 @@ export query my_name(user: User, db: State) -> ShownName { name_of(db, user.id) 
 export query is_staff(user: User) -> Bool { user.role >= Role.staff.rank() }
 export query is_admin(user: User) -> Bool { user.role >= Role.admin.rank() }
 
-// The page calls this twice: the first call mails a code, and the second brings it. Without that, a
-// stranger could take someone's address, and be given their records by staff who go by it. The
-// function that's passed last runs in the transaction that adds the user. It can refuse them or
+// The browser calls this twice: the first call mails a code, and the second brings it. Without
+// that, a stranger could take someone's address, and be given their records by staff who go by it.
+// The function that's passed last runs in the transaction that adds the user. It can refuse them or
 // save rows.
 export mutation join(
   edit session: Session,

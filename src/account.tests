@@ -6,8 +6,8 @@ import server/scenarios {
 import ./main { play }
 import ./people { invited }
 
-// `Server.FILE.NAME(…)` makes the call that the page would. A client's `send` sends it and returns
-// the result, or fails as it would on the page. `post_call` returns the whole reply.
+// `Server.FILE.NAME(…)` makes the call that the browser would. A client's `send` sends it and
+// returns the result, or fails as it would there. `post_call` returns the whole reply.
 pub fn joined(name: Str) -> TestClient {
   if not anyone_may_join { return invited(name).0 }
   joined_as(name, name)

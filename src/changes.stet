@@ -204,7 +204,7 @@ fn joins_in_time(before: State, after: State) -> Bool {
   })
 }
 
-// Only a new host is tested, so that lowering the limit doesn't stop anyone's games.
+// Only a new host is tested, so that lowering the limit doesn't stop anyone's matches.
 fn hosts_within_limit(before: State, after: State) -> Bool {
   after.seats.all_changes(before.seats, ((_, user_id), _, now) => {
     now != some(:host) or after.seats.count_by(it => it.host, user_id) <= most_hosted

@@ -1,4 +1,4 @@
-// Starts the server, which embeds the built page. Its settings are HOST, PORT, HOSTS, DATA,
+// Starts the server, which embeds the built site. Its settings are HOST, PORT, HOSTS, DATA,
 // STET_BEHIND_PROXY, ADMIN_EMAIL, ADMIN_PASSWORD and those in mail_settings.stet.
 
 import cores
@@ -26,10 +26,10 @@ fn main() {
   host = settings.host("HOST") else "127.0.0.1"
   port = settings.port("PORT") else 8080
   routes.config().validate(host)  // so that a bad setting stops it before it upgrades the data
-  var page = built_page.load()
+  var built_site = built_page.load()
   with saved_state.Store = database.open(state.store_options) {
     // After a deploy, a returning visitor then downloads only what has changed in the scripts.
-    earlier_pages.remember(edit page, database.upload_folder().path)
+    earlier_pages.remember(edit built_site, database.upload_folder().path)
     people.add_first_admin()
 
     // Up to four cores serve requests. They share what's provided above, and each has its own
@@ -45,7 +45,7 @@ fn main() {
         router => {
           routes.add(edit router)
 
-          router.public_page("GET /*", page)
+          router.public_page("GET /*", built_site)
           router.health("/healthz", () => true)
         },
         order: compression.Gzipped(),

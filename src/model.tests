@@ -21,7 +21,7 @@ pub type Move =
   | end_match
   | delete
 
-// `page` is the one that the move is meant for, if it's a move of the game.
+// `page` is the one that the move is meant for, if its call names one.
 pub data Turn { by: Person, move: Move, page: Int = 1 }
 pub data ModelLine { by: Text, words: List<Word>, spaces: List<Int>, points: Int }
 
@@ -275,7 +275,7 @@ pub fn small_match() -> Model {
   Model { setup: Setup { ..small_setup(), is_shared: true }, page_count: 3 }
 }
 
-// Few random moves would get a game anywhere, so most of these are ones that could work.
+// Few random moves would get a match anywhere, so most of these are ones that could work.
 pub fn Model.draw_turn(self, edit rng: random.Rng) -> Turn {
   var turn = @draw_move(edit rng)
   turn.page = @page() + Int(turn.move is :start and @is_started)
@@ -339,8 +339,8 @@ pub fn Model.draw_line(self, edit rng: random.Rng) -> List<Word> {
   words
 }
 
-// If the draws stopped reaching the end of a game, the tests that use them would still pass.
-test "drawn games end in both ways, with ties, and meet every refusal" {
+// If the draws stopped reaching the end of a match, the tests that use them would still pass.
+test "drawn matches end in both ways, with ties, and meet every refusal" {
   var rng = random.new(1), seen = Set<Text>()
   for round in 0..40 {
     var model = if round % 2 == 0 { Model {} } else { small_match() }

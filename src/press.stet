@@ -112,7 +112,7 @@ export mutation print(user: User, edit db: State, now: Now, id: Text, page: Int,
   db.save_shop(id, shop)
 }
 
-// A page that follows a query which takes `now` has it run every two seconds. So this is kept out
+// A tab that follows a query which takes `now` has it run every two seconds. So this is kept out
 // of the shop's view, which is far larger.
 export query may_print(user: User, db: State, now: Now, id: Text, page: Int, number: Int) -> Bool {
   claim (succeeds and result) == can_print(db, user, now, id, page, number)
@@ -123,7 +123,7 @@ export query may_print(user: User, db: State, now: Now, id: Text, page: Int, num
     and access.may_print(db, user, id, oldest, now)
 }
 
-// Tells a printer's page when their share stops holding them back, whatever its own clock says.
+// Tells a printer's browser when their share stops holding them back, whatever its own clock says.
 export query has_come(_user: User, now: Now, time: Moment) -> Bool { now >= time }
 
 // It takes the new number, and not the difference, so sending it twice does no more than once.

@@ -22,7 +22,7 @@ test "of three printers who reach for the only q at once, just one gets it" (lag
   })
 }
 
-test "a line that the page wouldn't offer is refused, with the reason" with scenarios {
+test "a line that the browser wouldn't offer is refused, with the reason" with scenarios {
   play(() => {
     Table { id, ann, bo, .. } = three_in_lobby()
     expect bo.send(long_line(id)) fails e and e.message == "The game hasn't started yet."
@@ -62,7 +62,7 @@ test "a move that names another page is refused, and changes nothing" with scena
   })
 }
 
-test "only the host runs the game, and a stranger can't play, even an admin" with scenarios {
+test "only the host runs the match, and a stranger can't play, even an admin" with scenarios {
   play(() => {
     Table { id, bo, .. } = three_playing()
     bo.send(long_line(id))
@@ -91,7 +91,7 @@ test "a host who presses Print in two tabs prints one line" with scenarios {
   })
 }
 
-test "nobody joins a game that's over" with scenarios {
+test "nobody joins a match that's over" with scenarios {
   play(() => {
     Table { id, ann, .. } = three_playing()
     ann.send(Server.press.call_time(id, 1))

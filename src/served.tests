@@ -1,4 +1,4 @@
-// Plays drawn games against the server, and compares each reply and each view with model.tests.
+// Plays drawn matches against the server, and compares each reply and each view with model.tests.
 import random
 import server/scenarios { Reply, TestClient, kill, move_clock, start }
 import ../share/plan
@@ -112,13 +112,14 @@ pub fn take_turn(edit served: Served, edit model: Model, turn: Turn) {
   expect explains_view(model, :ann, served.view(:ann))
 }
 
-// The model counts whole minutes, since all of a game's calls together take less than one.
+// The model counts whole minutes, since all of a match's calls together take less than one.
 pub fn pass_minutes(edit model: Model, minutes: Int) {
   if minutes > 0 { move_clock(1m * minutes) }
   model.pass_minutes(minutes)
 }
 
-test "the server plays drawn games as the model does, through restarts" (seed: u32) with scenarios {
+test "the server plays drawn matches as the model does, through restarts" (seed: u32)
+    with scenarios {
   set_time_limit(2m)
   play(() => {
     clients = everyone()

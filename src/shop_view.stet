@@ -103,9 +103,9 @@ export query get(user: User, db: State, id: Text) -> ShopView {
   }
 }
 
-// From what `get` sends, the page finds a line ready just when the server would take it. Nothing
-// calls this.
-pub fn page_agrees(user: User, db: State, now: Now, id: Text, words: [Word]) -> ProofOnly<Bool> {
+// From what `get` sends, the browser finds a line ready just when the server would take it.
+// Nothing calls this.
+pub fn browser_agrees(user: User, db: State, now: Now, id: Text, words: [Word]) -> ProofOnly<Bool> {
   claim if succeeds { result }
 
   shop = get(user, db, id)

@@ -28,7 +28,7 @@ test "a plan that can't be read opens no shop" with scenarios {
   })
 }
 
-test "only the host changes the plan, and only until the game starts" with scenarios {
+test "only the host changes the plan, and only until the match starts" with scenarios {
   play(() => {
     Table { id, ann, bo, .. } = three_in_lobby()
     first = ann.send(Server.shops.plan_of(id))
@@ -43,7 +43,7 @@ test "only the host changes the plan, and only until the game starts" with scena
   })
 }
 
-test "only the host deletes a shop, and not while its game is under way" with scenarios {
+test "only the host deletes a shop, and not while its match is under way" with scenarios {
   play(() => {
     Table { id, ann, bo, .. } = three_playing()
     (code, deleting) = (code_of(ann, id), Server.shops.delete(id))

@@ -64,7 +64,7 @@ fn is_allowed(user_id: Str, role: Int = 0, make_edit: fn(edit State)) -> Bool {
   broken_rule(user_id, sample_page(), role, make_edit: make_edit) is none
 }
 
-// `waited` is how long ago the lines from `game_with` were set.
+// `waited` is how long ago the lines from `page_with` were set.
 fn broken_rule(
   user_id: Str,
   page: Page,

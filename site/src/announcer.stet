@@ -14,7 +14,7 @@ pub view Announcer(shop: ShopView) {
   var told_change = shop.supply_changes.last()?.number else 0
   live next_change = shop.supply_changes.first_where(it => it.number > @told_change)
 
-  // The page may be scrolled out of sight, so a printer is told when their line reaches it.
+  // The printed lines may be scrolled out of sight, so a printer is told when theirs joins them.
   task announce_lines {
     run while @is_in_sight
 

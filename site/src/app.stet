@@ -1,5 +1,5 @@
-// The page. Each screen is a view with an address. To add one, write it in a file of its own and
-// import that file here.
+// What runs in the browser. Each screen is a view with an address. To add one, write it in a file
+// of its own and import that file here.
 import calls { CallError }
 import ./layout { Layout }
 import ./account_screen
@@ -13,7 +13,7 @@ import ./welcome { Welcome }
 
 // This takes a screen's place if there's no such address, or if a query that the screen awaits is
 // refused.
-view ErrorPage(error: CallError) at else in Layout {
+view ErrorScreen(error: CallError) at else in Layout {
   // If a session has just ended, the layout is already offering a sign-in.
   if error.kind is :signed_out and not Server.session_ended {
     <Welcome/>

@@ -1,4 +1,4 @@
-// The staff's list of accounts. For anyone else the query is refused, and they get the error page.
+// The staff's list of accounts. For anyone else the query is refused, and they get ErrorScreen.
 import ../../src/account
 import ../../src/people { Person }
 import ../../src/roles { Role }

@@ -1,4 +1,4 @@
-// Signing in and joining. Either one loads the page afresh, at the same address.
+// Signing in and joining. Either one loads the site afresh, at the same address.
 import calls
 import ../../share/joining { anyone_may_join }
 import ../../src/account
@@ -22,7 +22,7 @@ pub view SignInForm() {
           autocomplete="current-password"
         />
         <button class="primary">"Sign in"</button>
-        // This loads a new page, so that SignInAgain doesn't stay over it.
+        // This loads the site afresh, so that SignInAgain doesn't stay over it.
         <a href="/forgot-password" rel="external">"Forgot your password?"</a>
       </form>
     }

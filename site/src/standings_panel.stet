@@ -15,7 +15,7 @@ data Row {
 
 Row is fields.Fields
 
-// The table has no footer to turn pages with.
+// The table has no footer by which to reach more rows.
 const everyone = data_table.Query { page_size: 1_000 }
 
 pub view StandingsPanel(shop: ShopView) {

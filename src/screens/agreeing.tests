@@ -1,4 +1,4 @@
-// The page judges a line for itself, so this compares what it says with what the server then does.
+// The browser judges a line for itself, so this compares what it says with what the server does.
 import random
 import test_tabs { BrowserTab, css }
 import server/scenarios { wait }
@@ -7,7 +7,7 @@ import ../main { play }
 import ../model { Model, Person, Turn, draw_pause, draw_setup }
 import ../served { Served, everyone, open_shop, pass_minutes, take_turn }
 
-test "the page offers to send just the drawn lines that the server takes, for the same points" (
+test "the browser offers to send just the drawn lines that the server takes, for the same points" (
   seed: u32,
 ) with scenarios, test_tabs {
   set_time_limit(5m)
@@ -48,7 +48,7 @@ test "the page offers to send just the drawn lines that the server takes, for th
   })
 }
 
-// Returns the words that the page let Bo pick.
+// Returns the words that the browser let Bo pick.
 fn compose(tab: BrowserTab, words: [Word]) -> List<Word> {
   if tab.is_visible("Clear") { tab.click("Clear") }
   var picked = List<Word>()
@@ -77,7 +77,7 @@ fn try_to_send(tab: BrowserTab, edit shop: Served, edit model: Model, words: [Wo
   }
 }
 
-// The server's wording for what the page says.
+// The server's wording for what the browser says.
 fn reason_in(verdict: Str) -> Text {
   if verdict.starts_with("Out of sorts") { return "Out of sorts" }
   if verdict.starts_with("Pick words") or verdict.contains(" short, even") { return "too short" }

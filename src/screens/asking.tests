@@ -11,29 +11,29 @@ import ../shops
 with scenarios, test_tabs
 
 // All that happens in a shop whose page has one line. Ann's moves come from another device.
-type Event = bo_leaves | bo_returns | game_starts | cy_leaves | page_fills | game_ends
+type Event = bo_leaves | bo_returns | match_starts | cy_leaves | page_fills | match_ends
 
 fn bring_about(table: Table, event: Event) {
   Table { id, ann, bo, cy } = table
   match event {
     :bo_leaves => bo.send(Server.seats.leave(id))
     :bo_returns => take_seat(bo, ann, id)
-    :game_starts => ann.send(Server.press.start(id, 1))
+    :match_starts => ann.send(Server.press.start(id, 1))
     :cy_leaves => cy.send(Server.seats.leave(id))
     :page_fills => bo.send(long_line(id))
-    :game_ends => ann.send(Server.press.print(id, 1, 1))
+    :match_ends => ann.send(Server.press.print(id, 1, 1))
   }
 }
 
-// Each is asked just before its event, and isn't answered until the game has ended.
+// Each is asked just before its event, and isn't answered until the match has ended.
 table Question    | before: Event | presses: List<Text> {
   remove_in_lobby | :bo_leaves    | ["Remove bo"]
-  remove_in_game  | :cy_leaves    | ["Printers", "Remove cy"]
+  remove_in_play  | :cy_leaves    | ["Printers", "Remove cy"]
   code_in_lobby   | :bo_leaves    | ["New code"]
-  code_in_game    | :cy_leaves    | ["Printers", "New code"]
+  code_in_play    | :cy_leaves    | ["Printers", "New code"]
   call_time       | :cy_leaves    | ["More", "End the game early"]
   delete          | :bo_leaves    | ["More", "Delete this shop"]
-  leave           | :game_starts  | ["More", "Leave this shop"]
+  leave           | :match_starts | ["More", "Leave this shop"]
 }
 
 test "whatever happens in a shop, a question stays up, and agreeing does what it said" {

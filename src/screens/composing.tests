@@ -103,7 +103,7 @@ test "the printer who loses the race for a letter keeps their words, and can sen
     expect tab.texts(css(".pick-word.used")) == ["type"]
     expect tab.is_visible("There's no room left in your line. Take a word out to try another.")
 
-    // Cy's page would disable the button as soon as Bo had the q. So Cy presses first, on a slow
+    // Cy's tab would disable the button as soon as Bo had the q. So Cy presses first, on a slow
     // connection, and Bo's line overtakes theirs.
     tab.set_network(:late_request(2s))
     tab.click("Send to the press")

@@ -1,4 +1,4 @@
-// Gathering the printers, and running a game from its start to its end.
+// Gathering the printers, and running a match from its start to its end.
 import test_tabs { css }
 import server/scenarios { becomes_true, wait }
 import ../../share/plan { Plan, pairs_plan, small_plan }
@@ -14,7 +14,7 @@ import ./tabs { composed }
 
 with scenarios, test_tabs
 
-test "the lobby shows the setup, and gives way to the game when the host starts it" {
+test "the lobby shows the setup, and gives way to the match when the host starts it" {
   play(() => {
     Table { id, ann, bo, .. } = three_in_lobby()
     (host, printer) = (ann.open_tab("/shops/{id}"), bo.open_tab("/shops/{id}"))
@@ -30,7 +30,7 @@ test "the lobby shows the setup, and gives way to the game when the host starts 
   })
 }
 
-test "a full page ends the game, and names the winner and the best line" {
+test "a full page ends the match, and names the winner and the best line" {
   play(() => {
     Table { id, ann, bo, cy } = three_playing(Plan { ..small_plan(), page_length: 3 })
     cy.send(quoin_line(id))
@@ -65,7 +65,7 @@ test "printers with equal points tie" {
   })
 }
 
-test "even spacing can win the game, and make the best line" {
+test "even spacing can win the match, and make the best line" {
   play(() => {
     Table { id, ann, bo, cy } = three_playing(Plan { ..small_plan(), page_length: 2 })
     cy.send(Server.press.set_line(id, 1, ["press", "ink", "type"], 50))
@@ -94,7 +94,7 @@ test "a call of time takes away a printer's line, and says what ends with the qu
   })
 }
 
-test "a host ends a game early, and deletes the shop" {
+test "a host ends a match early, and deletes the shop" {
   play(() => {
     Table { id, ann, bo, .. } = three_playing()
     (host, printer) = (ann.open_tab("/shops/{id}"), bo.open_tab("/shops/{id}"))
@@ -189,7 +189,7 @@ test "a printer is warned that there's no way back into a finished shop" {
   })
 }
 
-test "at each stage, the page offers a way into a shop just when the server lets people in" {
+test "at each stage, the browser offers a way into a shop just when the server lets people in" {
   play(() => {
     Table { id, ann, bo, .. } = three_in_lobby()
     steps = [

@@ -180,7 +180,7 @@ test "a ready-made list changes nothing that was typed, but for what the host ag
   })
 }
 
-test "a host changes the setup before the game" {
+test "a host changes the setup before the match" {
   play(() => {
     Table { id, ann, bo, .. } = three_in_lobby()
     tab = ann.open_tab("/shops/{id}/setup")

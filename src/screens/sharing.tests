@@ -71,7 +71,7 @@ test "Send comes on five minutes after the latest line, through a restart, and e
   })
 }
 
-test "Send goes by the server's clock, and not the page's timer" {
+test "Send goes by the server's clock, and not the browser's timer" {
   play(() => {
     table = two_playing(pairs_plan(q_supply: 9))
     tab = held_back(table)

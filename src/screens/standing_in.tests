@@ -29,7 +29,7 @@ fn case_with(count: Int) -> List<Int> {
   "abcdefghijklmnopqrstuvwxyz".bytes.map(letter => if "aikmnt".has(letter) { count } else { 9 })
 }
 
-test "printers finish a game whose host has been disabled" {
+test "printers finish a match whose host has been disabled" {
   play(() => {
     (Table { id, bo, cy, .. }, accepted) = two_lines_waiting()
     signed_in("admin").send(Server.people.set_disabled(id_of("ann", bo, id), true))
@@ -98,8 +98,8 @@ test "waiting gives a printer no other power, and a stranger none" {
   })
 }
 
-// The clock moves after the page has set its timer, which then goes off early or late.
-test "the Print button goes by the server's clock, and not the page's timer" {
+// The clock moves after the browser has set its timer, which then goes off early or late.
+test "the Print button goes by the server's clock, and not the browser's timer" {
   play(() => {
     (Table { id, cy, .. }, accepted) = two_lines_waiting()
     (tab, ahead) = (cy.open_tab("/shops/{id}"), each(-1m, 1m))
@@ -110,7 +110,7 @@ test "the Print button goes by the server's clock, and not the page's timer" {
   })
 }
 
-test "the Print button appears even if the page was out of touch when the time came" {
+test "the Print button appears even if the tab was out of touch when the time came" {
   play(() => {
     (Table { id, cy, .. }, accepted) = two_lines_waiting()
     wait_until(accepted[0] + 290s)
