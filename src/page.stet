@@ -32,16 +32,17 @@ pub type Page {
 }
   claim @printed <= @lines.size <= @setup.page_length
   claim @is_started or @lines.is_empty()
-  // Every letter is in the case or in exactly one waiting line.
-  claim every letter in 0..letter_count {
-    @in_case[letter] + held(@lines[@printed..], letter) == @setup.sorts[letter].supply
-  }
-  // No letter is promised to two lines at once.
-  claim every letter in 0..letter_count { @in_case[letter] >= 0 }
   claim every line in @lines {
     is_justified(@setup, line.words, line.spaces) and is_level(line.spaces)
   }
   claim every line in @lines { line.words.all(word => @setup.words.has(word)) }
+  // No letter is promised to two lines at once.
+  claim every letter in 0..letter_count { @in_case[letter] >= 0 }
+  // Every letter is in the case or in exactly one waiting line. Any earlier in this list, it makes
+  // the proof for reading a saved page too long.
+  claim every letter in 0..letter_count {
+    @in_case[letter] + held(@lines[@printed..], letter) == @setup.sorts[letter].supply
+  }
   // These are about how a line is accepted. They aren't asked of a saved page, so that a change to
   // the rules won't make old pages unreadable.
   claim every method {
