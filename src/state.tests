@@ -119,10 +119,27 @@ test "a shop's founder is its one host, and only they can remove someone else" {
     is not none
 }
 
-test "removing someone changes the shop's code" {
-  expect broken_by_edit("ann", sample_state(), current => current.seats.remove(("s", "bo")))
-    == "removing someone changes the shop's code"
+fn open_shop(edit current: State, page: Page) {
+  current.save_shop("t", Shop { title: "New", code: "OTHER", latest: page })
+  current.seats.put(("t", "cy"), :host)
 }
+
+test "a shop opens with its host, and its seats go when it does" {
+  (rule, page) = ("a shop opens with its host, and its seats go when it does", Page(small_setup()))
+  hostless = broken_by_edit("cy", state_on(page), current => {
+    open_shop(edit current, page)
+    current.seats.remove(("t", "cy"))
+  })
+
+  seat_left = broken_by_edit("ann", state_on(page), current => {
+    current.shops.remove("s")
+    current.seats.remove(("s", "ann"))
+  })
+
+  expect hostless == rule and seat_left == rule
+}
+
+fn seat_cy(edit current: State, shop_id: Str) { current.seats.put((shop_id, "cy"), :printer) }
 
 test "people only join a shop that's there, until its match is over" {
   rule = "people only join a shop that's there, until its match is over"
@@ -136,11 +153,41 @@ test "people only join a shop that's there, until its match is over" {
   expect broken_by_edit("cy", over, current => seat_cy(edit current, "s")) == rule
 }
 
-fn seat_cy(edit current: State, shop_id: Str) { current.seats.put((shop_id, "cy"), :printer) }
+test "removing someone changes the shop's code" {
+  expect broken_by_edit("ann", sample_state(), current => current.seats.remove(("s", "bo")))
+    == "removing someone changes the shop's code"
+}
+
+test "a new shop hasn't started" {
+  expect broken_by_edit(
+    "cy",
+    sample_state(),
+    current => open_shop(edit current, Page(small_setup())),
+  ) is none
+  expect broken_by_edit("cy", sample_state(), current => open_shop(edit current, page_with(["bo"])))
+    is not none
+  expect broken_by_edit("cy", sample_state(), current => open_shop(edit current, page_with([])))
+    is not none
+  expect broken_by_edit("cy", sample_state(), current => {
+    open_shop(edit current, Page(small_setup()))
+    current.save_shop("t", Shop { ..turned(on_break(), Page(small_setup())), code: "OTHER" })
+  }) is not none
+}
 
 test "only the people in a shop can change it" {
   expect broken_by_page("ann", sample_page(), page_with(["bo", "bo", "ann"], printed: 1)) is none
   expect broken_by_page("cy", sample_page(), page_with(["bo", "bo", "cy"], printed: 1)) is not none
+}
+
+fn delete_shop(edit current: State) {
+  current.shops.remove("s")
+  for user_id in ["ann", "bo"] { current.seats.remove(("s", user_id)) }
+}
+
+test "only its host can delete a shop" {
+  finished = with_printed(2, with_time_called(sample_page()))
+  expect broken_by_edit("ann", state_on(finished), delete_shop) is none
+  expect broken_by_edit("bo", state_on(finished), delete_shop) is not none
 }
 
 test "all that a printer can do to a shop is set and print lines" {
@@ -172,13 +219,49 @@ test "all that a printer can do to a shop is set and print lines" {
   }
 }
 
-test "nobody but the host prints a line that has waited less than five minutes" {
-  rule = "nobody but the host prints a line that has waited less than five minutes"
-  (was, now) = (sample_page(), with_printed(2, sample_page()))
-  expect broken_by_page("ann", was, now) is none
-  expect broken_by_page("bo", was, now, waited: each(-1h, 0s, 5m - 1ms)) == rule
-  expect broken_by_page("bo", was, now, waited: 5m) is none
-  expect broken_by_page("cy", was, now, waited: 5m) is not none
+test "a shop isn't deleted while its match is under way" {
+  one_line = page_with(["bo"], setup: Setup { ..small_setup(), page_length: 1 })
+  for page in [
+    page_with([]),
+    with_printed(2, sample_page()),
+    with_time_called(sample_page()),
+    copy one_line,
+  ] {
+    expect broken_by_edit("ann", state_on(page), delete_shop)
+      == "a shop isn't deleted while its match is under way"
+  }
+
+  for page in [Page(small_setup()), with_time_called(page_with([])), with_printed(1, one_line)] {
+    expect broken_by_edit("ann", state_on(page), delete_shop) is none
+  }
+}
+
+test "nobody opens a shop that takes them past the most that one person may host" {
+  rule = "nobody opens a shop that takes them past the most that one person may host"
+
+  // Cy already has this seat in `count` other shops.
+  (count, seat, is_allowed) =
+    each((199, Seat.host, true), (200, Seat.host, false), (200, Seat.printer, true))
+  var before = State {}
+  for n in 0..count { before.seats.put(("{n}", "cy"), seat) }
+  broken = broken_by_edit("cy", before, current => open_shop(edit current, Page(small_setup())))
+  expect if is_allowed { broken is none } else { broken == rule }
+}
+
+test "a line is set in its printer's own name, and never changes" {
+  expect broken_by_page("bo", sample_page(), page_with(["bo", "bo", "ann"], printed: 1)) is not none
+  expect broken_by_page("ann", sample_page(), page_with(["bo", "ann"], printed: 1)) is not none
+  expect broken_by_page("ann", sample_page(), page_with(["bo"], printed: 1)) is not none
+}
+
+test "lines are set one at a time, and only while the page is in play" {
+  rule = "lines are set one at a time, and only while the page is in play"
+  (empty, one_line) = (page_with([]), page_with(["ann"]))
+  expect broken_by_page("ann", empty, one_line) is none
+  expect broken_by_page("ann", empty, page_with(["ann", "ann"])) == rule
+  expect broken_by_page("ann", Page(small_setup()), one_line) == rule
+  expect broken_by_page("ann", with_time_called(empty), with_time_called(one_line)) == rule
+  expect broken_by_page("ann", empty, with_time_called(one_line)) == rule
 }
 
 test "a line is timed from when it's accepted" {
@@ -188,10 +271,62 @@ test "a line is timed from when it's accepted" {
     == "a line is timed from when it's accepted"
 }
 
-test "a line is set in its printer's own name, and never changes" {
-  expect broken_by_page("bo", sample_page(), page_with(["bo", "bo", "ann"], printed: 1)) is not none
-  expect broken_by_page("ann", sample_page(), page_with(["bo", "ann"], printed: 1)) is not none
-  expect broken_by_page("ann", sample_page(), page_with(["bo"], printed: 1)) is not none
+fn shared_setup() -> Setup {
+  sorts = List.filled(26, Sort { width: 2, supply: 99 })
+  Setup { ..small_setup(), sorts, page_length: 5, is_shared: true }
+}
+
+test "nobody goes past their share while another is short, until five minutes after the last line" {
+  rule =
+    "nobody goes past their share while another is short, until five minutes after the last line"
+
+  // Bo sets a line after these printers', on a page whose share is 2.
+  (printers, waited, is_allowed) = each(
+    ("bo", 0s, true),
+    ("bo bo ann", 0s, false),
+    ("bo bo ann", 5m - 1ms, false),
+    ("bo bo ann", 5m, true),
+    ("bo bo ann ann", 0s, true),
+  )
+  printer_ids = printers.words().list()
+  was = with_printed(printer_ids.size, page_with(printer_ids, setup: shared_setup()))
+  var now = copy was
+  now.set_line("bo", ["type", "type", "type"], 0, Moment.epoch() + waited, [])
+  broken = broken_by_page("bo", was, now, waited: waited)
+  expect if is_allowed { broken is none } else { broken == rule }
+}
+
+test "lines are printed one at a time, and only from the queue" {
+  rule = "lines are printed one at a time, and only from the queue"
+  queued = page_with(["bo", "bo"])
+  expect broken_by_page("ann", queued, with_printed(1, queued)) is none
+  expect broken_by_page("ann", queued, with_printed(2, queued)) == rule
+  expect broken_by_page("ann", page_with([]), with_printed(1, page_with(["ann"]))) == rule
+}
+
+test "nobody but the host prints a line that has waited less than five minutes" {
+  rule = "nobody but the host prints a line that has waited less than five minutes"
+  (was, now) = (sample_page(), with_printed(2, sample_page()))
+  expect broken_by_page("ann", was, now) is none
+  expect broken_by_page("bo", was, now, waited: each(-1h, 0s, 5m - 1ms)) == rule
+  expect broken_by_page("bo", was, now, waited: 5m) is none
+  expect broken_by_page("cy", was, now, waited: 5m) is not none
+}
+
+fn shared_among(seated: Int) -> Page {
+  var page = Page(shared_setup())
+  page.start(seated)
+  page
+}
+
+test "a page's share is its lines divided among those seated as it starts" {
+  rule = "a page's share is its lines divided among those seated as it starts"
+  was = Shop { ..on_break(), next_setup: shared_setup() }
+  for seated in 1..=3 {
+    broken = broken_by_page("ann", Page(shared_setup()), shared_among(seated))
+    expect if seated == 2 { broken is none } else { broken == rule }
+    expect broken_by_shop("ann", was, turned(was, shared_among(seated))) == broken
+  }
 }
 
 test "a page that has started keeps its share and its setup, apart from the supply, and never goes back" {
@@ -234,65 +369,6 @@ test "a started page's supply changes by itself, one letter at a time, and only 
   richer.sorts[0].supply = 20
   expect broken_by_page("ann", page_with(["bo"], setup: short), page_with(["bo"], setup: richer))
     == rule
-}
-
-test "lines are printed one at a time, and only from the queue" {
-  rule = "lines are printed one at a time, and only from the queue"
-  queued = page_with(["bo", "bo"])
-  expect broken_by_page("ann", queued, with_printed(1, queued)) is none
-  expect broken_by_page("ann", queued, with_printed(2, queued)) == rule
-  expect broken_by_page("ann", page_with([]), with_printed(1, page_with(["ann"]))) == rule
-}
-
-test "lines are set one at a time, and only while the page is in play" {
-  rule = "lines are set one at a time, and only while the page is in play"
-  (empty, one_line) = (page_with([]), page_with(["ann"]))
-  expect broken_by_page("ann", empty, one_line) is none
-  expect broken_by_page("ann", empty, page_with(["ann", "ann"])) == rule
-  expect broken_by_page("ann", Page(small_setup()), one_line) == rule
-  expect broken_by_page("ann", with_time_called(empty), with_time_called(one_line)) == rule
-  expect broken_by_page("ann", empty, with_time_called(one_line)) == rule
-}
-
-fn shared_setup() -> Setup {
-  sorts = List.filled(26, Sort { width: 2, supply: 99 })
-  Setup { ..small_setup(), sorts, page_length: 5, is_shared: true }
-}
-
-fn shared_among(seated: Int) -> Page {
-  var page = Page(shared_setup())
-  page.start(seated)
-  page
-}
-
-test "a page's share is its lines divided among those seated as it starts" {
-  rule = "a page's share is its lines divided among those seated as it starts"
-  was = Shop { ..on_break(), next_setup: shared_setup() }
-  for seated in 1..=3 {
-    broken = broken_by_page("ann", Page(shared_setup()), shared_among(seated))
-    expect if seated == 2 { broken is none } else { broken == rule }
-    expect broken_by_shop("ann", was, turned(was, shared_among(seated))) == broken
-  }
-}
-
-test "nobody goes past their share while another is short, until five minutes after the last line" {
-  rule =
-    "nobody goes past their share while another is short, until five minutes after the last line"
-
-  // Bo sets a line after these printers', on a page whose share is 2.
-  (printers, waited, is_allowed) = each(
-    ("bo", 0s, true),
-    ("bo bo ann", 0s, false),
-    ("bo bo ann", 5m - 1ms, false),
-    ("bo bo ann", 5m, true),
-    ("bo bo ann ann", 0s, true),
-  )
-  printer_ids = printers.words().list()
-  was = with_printed(printer_ids.size, page_with(printer_ids, setup: shared_setup()))
-  var now = copy was
-  now.set_line("bo", ["type", "type", "type"], 0, Moment.epoch() + waited, [])
-  broken = broken_by_page("bo", was, now, waited: waited)
-  expect if is_allowed { broken is none } else { broken == rule }
 }
 
 test "a finished page never changes" {
@@ -347,80 +423,4 @@ test "in a break people can join, and the shop can't be deleted, until the match
     broken_by_edit("cy", state_with(shop), current => current.seats.put(("s", "cy"), :printer))
   expect (joining is none) == not shop.is_ended_early
   expect (broken_by_edit("ann", state_with(shop), delete_shop) is none) == shop.is_ended_early
-}
-
-fn delete_shop(edit current: State) {
-  current.shops.remove("s")
-  for user_id in ["ann", "bo"] { current.seats.remove(("s", user_id)) }
-}
-
-test "only its host can delete a shop" {
-  finished = with_printed(2, with_time_called(sample_page()))
-  expect broken_by_edit("ann", state_on(finished), delete_shop) is none
-  expect broken_by_edit("bo", state_on(finished), delete_shop) is not none
-}
-
-test "a shop isn't deleted while its match is under way" {
-  one_line = page_with(["bo"], setup: Setup { ..small_setup(), page_length: 1 })
-  for page in [
-    page_with([]),
-    with_printed(2, sample_page()),
-    with_time_called(sample_page()),
-    copy one_line,
-  ] {
-    expect broken_by_edit("ann", state_on(page), delete_shop)
-      == "a shop isn't deleted while its match is under way"
-  }
-
-  for page in [Page(small_setup()), with_time_called(page_with([])), with_printed(1, one_line)] {
-    expect broken_by_edit("ann", state_on(page), delete_shop) is none
-  }
-}
-
-fn open_shop(edit current: State, page: Page) {
-  current.save_shop("t", Shop { title: "New", code: "OTHER", latest: page })
-  current.seats.put(("t", "cy"), :host)
-}
-
-test "a new shop hasn't started" {
-  expect broken_by_edit(
-    "cy",
-    sample_state(),
-    current => open_shop(edit current, Page(small_setup())),
-  ) is none
-  expect broken_by_edit("cy", sample_state(), current => open_shop(edit current, page_with(["bo"])))
-    is not none
-  expect broken_by_edit("cy", sample_state(), current => open_shop(edit current, page_with([])))
-    is not none
-  expect broken_by_edit("cy", sample_state(), current => {
-    open_shop(edit current, Page(small_setup()))
-    current.save_shop("t", Shop { ..turned(on_break(), Page(small_setup())), code: "OTHER" })
-  }) is not none
-}
-
-test "a shop opens with its host, and its seats go when it does" {
-  (rule, page) = ("a shop opens with its host, and its seats go when it does", Page(small_setup()))
-  hostless = broken_by_edit("cy", state_on(page), current => {
-    open_shop(edit current, page)
-    current.seats.remove(("t", "cy"))
-  })
-
-  seat_left = broken_by_edit("ann", state_on(page), current => {
-    current.shops.remove("s")
-    current.seats.remove(("s", "ann"))
-  })
-
-  expect hostless == rule and seat_left == rule
-}
-
-test "nobody opens a shop that takes them past the most that one person may host" {
-  rule = "nobody opens a shop that takes them past the most that one person may host"
-
-  // Cy already has this seat in `count` other shops.
-  (count, seat, is_allowed) =
-    each((199, Seat.host, true), (200, Seat.host, false), (200, Seat.printer, true))
-  var before = State {}
-  for n in 0..count { before.seats.put(("{n}", "cy"), seat) }
-  broken = broken_by_edit("cy", before, current => open_shop(edit current, Page(small_setup())))
-  expect if is_allowed { broken is none } else { broken == rule }
 }
