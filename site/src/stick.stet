@@ -9,17 +9,14 @@ import ../../share/setup { Setup }
 import ../../share/spacing
 import ../../src/shop_view { ShopView }
 import ./lines { MetalLine }
+import ./page_lines
 import ./placing
 import ./share_status { ShareStatus, share_hold }
 import ./unsent { Pick, unsent_line }
 
-pub fn used_words(shop: ShopView) -> List<Word> {
-  (shop.printed + shop.waiting).flat_map(line => line.words)
-}
-
 pub view Stick(shop: ShopView, unsent: unsent_line) {
   live words = unsent.words
-  live used = used_words(shop)
+  live used = page_lines.used_words(shop)
   live spaces = placing.spaces_for(shop.setup, @words)
   live fits = spacing.justify(shop.setup, @words) is :fits(_)
   live score = scoring.score(@words, if @fits { @spaces } else { List<Int>() }, @used)

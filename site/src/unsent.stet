@@ -5,7 +5,8 @@ import storage
 import extra/sortable
 import ../../share/letters { Word }
 import ../../src/press
-import ../../src/shop_view { ShopView }
+import ../../src/shop_view { ShopView, ShownLine }
+import ./page_lines
 
 // The viewer's line on the shop's latest page. It's read from the tab just once, so a view that has
 // one needs the page's number as its key.
@@ -16,18 +17,19 @@ pub helper unsent_line(shop: ShopView) {
   var slot_key = key_for(shop).text()
   live slot = storage.slot(@slot_key, @old_slot.value, area: :tab)
   var line = @slot.value.on_page(shop.page)
-  live lines_on_page = shop.printed.size + shop.waiting.size
+  live accepted = page_lines.all(shop)
+  live accepted_count = @accepted.size
 
   pub live picks = @line.picks
   pub live words = @line.picks.map(pick => pick.word)
 
   // How many of this printer's lines the page has, which tells this one from their last.
-  pub live lines_set = shop.printed.count(it => it.is_mine) + shop.waiting.count(it => it.is_mine)
+  pub live lines_set = @accepted.count(it => it.is_mine)
 
   task catch_up {
-    restart on @lines_on_page
+    restart on @accepted_count
 
-    @line.catch_up(shop)
+    @line.catch_up(@accepted)
   }
 
   task keep {
@@ -44,7 +46,7 @@ pub helper unsent_line(shop: ShopView) {
 
   // `points` is what the printer was shown. This fails if the line is refused, or no answer comes.
   pub fn send(points: Int) {
-    attempt = @line.begin_attempt(shop)
+    attempt = @line.begin_attempt(@accepted_count)
     await Server.press.set_line(
       shop.id,
       shop.page,
@@ -104,8 +106,8 @@ fn UnsentLine.add(edit self, word: Word) {
   @next_id += 1
 }
 
-fn UnsentLine.begin_attempt(edit self, shop: ShopView) -> Attempt {
-  attempt = Attempt { picks: @picks, lines_before: shop.printed.size + shop.waiting.size }
+fn UnsentLine.begin_attempt(edit self, lines_before: Int) -> Attempt {
+  attempt = Attempt { picks: @picks, lines_before }
   @attempts.push(attempt)
   attempt
 }
@@ -121,16 +123,14 @@ fn UnsentLine.note_refused(edit self, attempt: Attempt) {
   if @attempts.find(attempt) is some(at) { _ = @attempts.remove(at) }
 }
 
-// Takes out the words of each attempt that the shop shows was accepted.
-fn UnsentLine.catch_up(edit self, shop: ShopView) {
-  for attempt in @attempts.filter(it => it.is_shown_in(shop)) { @note_accepted(attempt) }
+// Takes out the words of each attempt that's among the page's accepted lines.
+fn UnsentLine.catch_up(edit self, accepted: [ShownLine]) {
+  for attempt in @attempts.filter(it => it.is_among(accepted)) { @note_accepted(attempt) }
 }
 
-fn Attempt.is_shown_in(self, shop: ShopView) -> Bool {
+fn Attempt.is_among(self, accepted: [ShownLine]) -> Bool {
   words = @picks.map(pick => pick.word)
-  (shop.printed + shop.waiting).any(
-    line => line.is_mine and line.number > @lines_before and line.words == words
-  )
+  accepted.any(line => line.is_mine and line.number > @lines_before and line.words == words)
 }
 
 // Where a line is kept in `:tab`. An account's `:session` wouldn't do, since it goes when someone

@@ -4,7 +4,7 @@ import ../../share/scoring
 import ../../share/type_case
 import ../../src/shop_view { ShopView }
 import ./composing { Choice }
-import ./stick
+import ./page_lines
 
 pub view WordPanel(shop: ShopView, unsent_words: [Word], on.pick: Word, on.take_back) {
   var typed = ""
@@ -15,7 +15,7 @@ pub view WordPanel(shop: ShopView, unsent_words: [Word], on.pick: Word, on.take_
   live matching = @choices.filter(choice => choice.word.starts_with(@sought))
   live fitting = @matching.filter(choice => choice.effect is not :too_wide)
   live shown = @fitting.filter(choice => choice.is_finisher() or not @only_finishers)
-  live used = Set.of(stick.used_words(shop) + unsent_words)
+  live used = Set.of(page_lines.used_words(shop) + unsent_words)
 
   fn pick(word: Word) {
     on.pick(word)
