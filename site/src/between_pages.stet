@@ -3,8 +3,8 @@ import icons { Icon }
 import widgets/dialog
 import ../../src/press
 import ../../src/shop_view { ShopView }
-import ./lobby { Terms, WordList }
-import ./results
+import ./phrases
+import ./setup_summary { ListedWords, Terms }
 import ./sheet { Sheets }
 import ./standings_panel { StandingsPanel }
 
@@ -25,7 +25,7 @@ pub view BetweenPages(shop: ShopView) {
       <section class="panel">
         <header>
           <h2 class="page-winner">
-            <Icon name={icons.trophy}/>{results.page_outcome(shop.printers, shop.page)}
+            <Icon name={icons.trophy}/>{phrases.page_outcome(shop.printers, shop.page)}
           </h2>
           if shop.may_run {
             <div class="row">
@@ -48,7 +48,7 @@ pub view BetweenPages(shop: ShopView) {
         <h2>"Page {@next} is next"</h2>
         <Terms setup={@setup} page_count={shop.page_count}/>
       </section>
-      <WordList setup={@setup}/>
+      <ListedWords setup={@setup}/>
     </div>
   </div>
 }

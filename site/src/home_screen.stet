@@ -3,10 +3,10 @@ import icons { Icon }
 import router
 import ../../src/seats
 import ../../src/shops { ListedShop }
+import ./badges { PageBadge, StageBadge }
 import ./how_to_play { HowToPlay }
 import ./layout { Shell }
-import ./results
-import ./shop_header { PageBadge, StageBadge }
+import ./phrases
 
 view HomeScreen() at "/" in Shell {
   live my_shops = await Server.shops.mine()
@@ -81,8 +81,8 @@ fn news(shop: ListedShop) -> Text {
       "{pages} of {shop.page_length.with_noun("line", "lines")}"
     }
     :playing | :last_call => "{shop.lines_printed} of {shop.page_length} lines printed. {total}"
-    :on_break => "{results.page_outcome(shop.printers, shop.page)}. {total}"
-    :over => "{results.outcome(shop.printers)}. {total}"
+    :on_break => "{phrases.page_outcome(shop.printers, shop.page)}. {total}"
+    :over => "{phrases.match_outcome(shop.printers)}. {total}"
   }
 }
 

@@ -2,9 +2,9 @@
 // shop.
 import router
 import ../../src/seats
+import ./badges { StageBadge }
 import ./how_to_play { HowToPlay }
 import ./layout { Shell }
-import ./shop_header { StageBadge }
 
 view JoinScreen(code: Text) at "/join/{code}" in Shell {
   live invitation = await Server.seats.invitation(code)

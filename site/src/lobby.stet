@@ -1,11 +1,10 @@
 // A shop before its match starts, while the printers gather.
-import ../../share/setup { Setup }
 import ../../src/press
 import ../../src/shop_view { ShopView }
 import ./case_panel { CasePanel }
 import ./how_to_play { HowToPlay }
 import ./roster { Roster }
-import ./stick
+import ./setup_summary { ListedWords, Terms }
 
 pub view Lobby(shop: ShopView) {
   live setup = shop.setup
@@ -29,34 +28,11 @@ pub view Lobby(shop: ShopView) {
         <Terms setup={@setup} page_count={shop.page_count}/>
       </section>
       <section class="panel after-wall"><h2>"How to play"</h2><HowToPlay/></section>
-      <WordList setup={@setup}/>
+      <ListedWords setup={@setup}/>
     </div>
     <div class="wall">
       <section class="panel"><h2>"Printers"</h2><Roster shop={shop}/></section>
       <CasePanel shop={shop} unsent_words={[]}/>
     </div>
   </div>
-}
-
-pub view Terms(setup: Setup, page_count: Int) {
-  <dl class="stats">
-    <div><dt>"Line width"</dt><dd>"{setup.line_width}"</dd></div>
-    <div><dt>"Spaces"</dt><dd>{stick.space_range(setup)}</dd></div>
-    <div><dt>"Lines on the page"</dt><dd>"{setup.page_length}"</dd></div>
-    <div><dt>"Waiting lines each"</dt><dd>"{setup.allowance}"</dd></div>
-    <div><dt>"Pages"</dt><dd>"{page_count}"</dd></div>
-    <div>
-      <dt>"Lines shared out"</dt>
-      <dd>
-        {if setup.is_shared { "Yes" } else { "No" }}
-      </dd>
-    </div>
-  </dl>
-}
-
-pub view WordList(setup: Setup) {
-  <section class="panel after-wall">
-    <h2>{setup.words.size.with_noun("word", "words")}</h2>
-    <p class="word-list">{setup.words.join(" ")}</p>
-  </section>
 }

@@ -1,7 +1,7 @@
 // A shop whose match is over.
 import icons { Icon }
-import ../../share/wording
-import ../../src/shop_view { Printer, ShopView }
+import ../../src/shop_view { ShopView }
+import ./phrases
 import ./sheet { Sheets }
 import ./standings_panel { StandingsPanel }
 
@@ -15,7 +15,7 @@ pub view Results(shop: ShopView) {
     <div class="wall">
       <section class="panel winner">
         <Icon name={icons.trophy}/>
-        <h2>{outcome(shop.printers)}</h2>
+        <h2>{phrases.match_outcome(shop.printers)}</h2>
         if @best is some(line) {
           <p class="muted">
             "The best line was {line.printer}'s “{line.words.join(" ")}”, for {line.score.total()}."
@@ -29,26 +29,4 @@ pub view Results(shop: ShopView) {
       <StandingsPanel shop={shop}/>
     </div>
   </div>
-}
-
-pub fn outcome(printers: [Printer]) -> Text {
-  winners = printers.filter(printer => printer.place == 1 and printer.points > 0)
-  first = winners.first() else return "Nobody scored"
-  announce(winners, "", first.points)
-}
-
-pub fn page_outcome(printers: [Printer], page: Int) -> Text {
-  most = printers.map(printer => printer.points_by_page[page - 1]).max() else 0
-  if most == 0 { return "Nobody scored on page {page}" }
-  announce(
-    printers.filter(printer => printer.points_by_page[page - 1] == most),
-    " page {page}",
-    most,
-  )
-}
-
-fn announce(winners: [Printer], prize: Str, points: Int) -> Text {
-  names = wording.listed(winners.map(printer => printer.name))
-  verb = if winners.size == 1 { "won" } else { "tied" }
-  "{names} {verb}{prize} with {points.with_noun("point", "points")}"
 }

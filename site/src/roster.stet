@@ -7,7 +7,7 @@ import widgets/toasts
 import ../../share/names
 import ../../src/seats
 import ../../src/shop_view { Printer, ShopView }
-import ./standings_panel
+import ./phrases
 
 pub view Roster(shop: ShopView) {
   fn copy_link() {
@@ -44,7 +44,7 @@ pub view Roster(shop: ShopView) {
 view PrinterRow(shop: ShopView, printer: Printer) {
   <li>
     <Avatar name={names.bare(printer.name)}/>
-    <div class="name">{standings_panel.label(printer)}</div>
+    <div class="name">{phrases.printer_label(printer)}</div>
     if shop.may_run and not printer.is_host {
       <button
         class="ghost small"

@@ -3,12 +3,13 @@ import icons { Icon }
 import router
 import widgets/dialog
 import widgets/menus
-import ../../share/stage { Stage }
 import ../../src/press
 import ../../src/seats
 import ../../src/shop_view { ShopView }
 import ../../src/shops
+import ./badges { PageBadge, StageBadge }
 import ./how_to_play { HowToPlay }
+import ./phrases
 import ./roster { Roster }
 
 type Popup = rules | printers
@@ -44,26 +45,10 @@ pub view ShopHeader(shop: ShopView) {
   }
 }
 
-pub view StageBadge(stage: Stage) {
-  <span class="badge" class.success={stage is :playing} class.warning={stage is :last_call}>
-    {stage.label}
-  </span>
-}
-
-pub view PageBadge(page: Int, page_count: Int) {
-  if page_count > 1 { <span class="badge">"Page {page} of {page_count}"</span> }
-}
-
-// What a call of time ends.
-pub fn round_name(shop: ShopView) -> Text {
-  if shop.page_count == 1 { "game" } else { "page" }
-}
-
 view ShopMenu(shop: ShopView) {
   fn call_time() {
     page = shop.page  // Another may have begun by the time that they answer.
-    detail =
-      "Nobody can set another line. The {round_name(shop)} ends once the queue has been printed."
+    detail = "Nobody can set another line. The {phrases.page_noun(shop)} ends once the queue has been printed."
     if await dialog.confirm("Call time?", detail: detail, accept: "Call time") {
       await Server.press.call_time(shop.id, page)
     }
@@ -102,7 +87,7 @@ view ShopMenu(shop: ShopView) {
       <menus.MenuItem on.click={await leave()}>"Leave this shop"</menus.MenuItem>
     } else if shop.stage is :playing {
       <menus.MenuItem on.click={await call_time()}>
-        "End the {round_name(shop)} early"
+        "End the {phrases.page_noun(shop)} early"
       </menus.MenuItem>
     } else if shop.stage is :preparing | :over {
       <menus.MenuItem on.click={await delete()}>"Delete this shop"</menus.MenuItem>

@@ -7,6 +7,7 @@ import ./between_pages { BetweenPages }
 import ./case_panel { CasePanel, Shortages }
 import ./layout { Shell }
 import ./lobby { Lobby }
+import ./phrases
 import ./queue_panel { NextPrint, QueuePanel }
 import ./results { Results }
 import ./sheet { Sheets }
@@ -54,7 +55,7 @@ view Floor(shop: ShopView) {
         />
       } else {
         <p class="alert">
-          "No more lines can be set. The {shop_header.round_name(shop)} ends when the queue has been printed."
+          "No more lines can be set. The {phrases.page_noun(shop)} ends when the queue has been printed."
         </p>
         if @is_narrow { <AtHand shop={shop}/> }
       }

@@ -2,6 +2,7 @@
 import fields
 import extra/data_table
 import ../../src/shop_view { Printer, ShopView }
+import ./phrases
 
 data Row {
   id: Text,
@@ -67,16 +68,10 @@ fn as_row(printer: Printer) -> Row {
   Row {
     id,
     place,
-    name: label(printer),
+    name: phrases.printer_label(printer),
     lines,
     waiting: points_waiting,
     points,
     by_page: points_by_page,
   }
-}
-
-pub fn label(printer: Printer) -> Text {
-  if printer.is_me { return "{printer.name} (you)" }
-  if printer.has_left { return "{printer.name} (left)" }
-  if printer.is_host { "{printer.name} (host)" } else { printer.name }
 }

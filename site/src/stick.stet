@@ -5,11 +5,11 @@ import widgets/toasts
 import ../../share/letters { Word }
 import ../../share/readiness
 import ../../share/scoring { Score }
-import ../../share/setup { Setup }
 import ../../share/spacing
 import ../../src/shop_view { ShopView }
 import ./lines { MetalLine }
 import ./page_lines
+import ./phrases
 import ./placing
 import ./share_status { ShareStatus, share_hold }
 import ./unsent { Pick, unsent_line }
@@ -37,7 +37,9 @@ pub view Stick(shop: ShopView, unsent: unsent_line) {
   <section class="panel stick" aria-label="Your line">
     <header>
       <h2>"Your line"</h2>
-      <small>"{shop.setup.line_width} units wide, with spaces of {space_range(shop.setup)}"</small>
+      <small>
+        "{shop.setup.line_width} units wide, with spaces of {phrases.space_range(shop.setup)}"
+      </small>
     </header>
     <div class="tray">
       <MetalLine setup={shop.setup} words={@words} spaces={@spaces} in_case={copy shop.in_case}/>
@@ -91,11 +93,6 @@ pub view Stick(shop: ShopView, unsent: unsent_line) {
 
 fn is_repeat(pick: Pick, picks: [Pick], used: [Word]) -> Bool {
   used.has(pick.word) or picks.first_where(other => other.word == pick.word)?.id != pick.id
-}
-
-pub fn space_range(setup: Setup) -> Text {
-  (least, most) = (setup.min_space, setup.max_space)
-  if least == most { "{least}" } else { "{least} to {most}" }
 }
 
 fn describe_fit(spaces: [Int]) -> Text {
