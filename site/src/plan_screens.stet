@@ -1,4 +1,8 @@
 // The screens that open a shop, and change one before its match starts or in a break.
+//
+// Stet needs a <form> to be in the view that declares its draft and sends it. So each keeps its own
+// tag, and they share what's around it and inside it. An unsaved plan is found again by the form's
+// key and the name of its Autosave, so those mustn't change.
 import drafts
 import editing { Draft }
 import router
@@ -20,12 +24,10 @@ view Rematch(id: Text) at "/shops/{id}/again" in Shell {
 view OpeningForm(first: Plan) {
   var draft = Draft<Plan>.blank().preset((edit blank) => blank.set(first))
 
-  <title>"Open a shop"</title>
-  <main class="flow plan">
-    <hgroup>
-      <h1>"Open a shop"</h1>
-      <p>"This is ready to play as it is, and you can change any of it until the match starts."</p>
-    </hgroup>
+  <PlanFrame
+    title="Open a shop"
+    note="This is ready to play as it is, and you can change any of it until the match starts."
+  >
     <form
       edits={edit @draft}
       key={1}
@@ -36,20 +38,15 @@ view OpeningForm(first: Plan) {
     >
       <drafts.Autosave name="plan"/>
       <PlanFields draft={edit @draft}/>
-      <footer>
-        <button class="primary">"Open the shop"</button>
-        <button
-          type="button"
-          on.click={
-            form.reset()
-            router.push("/")
-          }
-        >
-          "Cancel"
-        </button>
-      </footer>
+      <PlanButtons
+        save_label="Open the shop"
+        on.click={
+          form.reset()
+          router.push("/")
+        }
+      />
     </form>
-  </main>
+  </PlanFrame>
 }
 
 view ChangePlan(id: Text) at "/shops/{id}/setup" in Shell {
@@ -65,14 +62,16 @@ view ChangePlan(id: Text) at "/shops/{id}/setup" in Shell {
     @draft.page_count.set(@saved.page_count)
   }
 
-  <title>"Change the setup"</title>
-  <main class="flow plan">
-    <hgroup>
-      <h1>"Change the setup"</h1>
+  <PlanFrame
+    title="Change the setup"
+    note={
       if @has_started {
-        <p>"Changes are for the pages to come, whose number is now fixed."</p>
+        "Changes are for the pages to come, whose number is now fixed."
+      } else {
+        none
       }
-    </hgroup>
+    }
+  >
     <form
       edits={edit @draft}
       key={id}
@@ -83,18 +82,32 @@ view ChangePlan(id: Text) at "/shops/{id}/setup" in Shell {
     >
       <drafts.Autosave name="plan"/>
       <PlanFields draft={edit @draft} has_started={@has_started}/>
-      <footer>
-        <button class="primary">"Save"</button>
-        <button
-          type="button"
-          on.click={
-            form.reset()
-            router.push("/shops/{id}")
-          }
-        >
-          "Cancel"
-        </button>
-      </footer>
+      <PlanButtons
+        save_label="Save"
+        on.click={
+          form.reset()
+          router.push("/shops/{id}")
+        }
+      />
     </form>
+  </PlanFrame>
+}
+
+view PlanFrame(title: Str, note: Str?, children: view()) {
+  <title>{title}</title>
+  <main class="flow plan">
+    <hgroup>
+      <h1>{title}</h1>
+      if note is some(text) { <p>{text}</p> }
+    </hgroup>
+    children()
   </main>
+}
+
+// `on.click` goes to Cancel. It can't have a name of its own, since it has to reach `form`.
+view PlanButtons(save_label: Str, ...button) {
+  <footer>
+    <button class="primary">{save_label}</button>
+    <button type="button" ...>"Cancel"</button>
+  </footer>
 }
