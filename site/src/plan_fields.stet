@@ -1,60 +1,35 @@
 // The fields in which a host plans a shop, whether it's new or being changed.
 import editing { Draft }
 import notices { Notices }
-import widgets/dialog
 import ../../share/letters { alphabet }
 import ../../share/names
 import ../../share/plan { Plan }
-import ../../share/setup { Setup, Sorts }
+import ../../share/setup { Setup }
 import ../../share/type_case
 import ./composing
-import ./founding
 import ./layout { Field }
 import ./lines { MetalLine }
 import ./placing
-import ./samples { Sample }
+import ./ready_made { ReadyMadeLists, suit_supply }
 
 pub view PlanFields(edit draft: Draft<Plan>, has_started: Bool = false) {
   // This is none while a field is wrong. Sending the form says which.
   live setup = read(@draft.value())
 
-  fn use_sample(sample: Sample) {
-    if not is_ready_made(@draft) {
-      is_agreed = await dialog.confirm(
-        "Replace your words?",
-        detail: "The supply of each letter is replaced too, to suit the new ones.",
-        accept: "Replace",
-        decline: "Keep mine",
-      )
-
-      if not is_agreed { return }
-    }
-
-    @draft.words.set(sample.text())
-    recast()
-  }
-
-  fn recast() {
-    sorts = suited_sorts(@draft) else return
-    for letter, sort in sorts { @draft.sorts[letter].supply.set(sort.supply) }
-  }
-
   <div>
     <Field label="Shop name" dir="auto" value={edit @draft.title} required autocomplete="off"/>
     <NameNotices/>
   </div>
+  <WordsSection draft={edit @draft} setup={@setup}/>
+  <PageSection draft={edit @draft} setup={@setup} has_started={has_started}/>
+  <CaseSection draft={edit @draft} is_valid={@setup is not none}/>
+}
 
+view WordsSection(edit draft: Draft<Plan>, setup: Setup?) {
   <section>
     <header>
       <h2>"The words"</h2>
-      <div class="row">
-        <span class="muted">"Use a ready-made list:"</span>
-        for sample in Sample.all {
-          <button type="button" class="small" on.click={await use_sample(sample)}>
-            {sample.label}
-          </button>
-        }
-      </div>
+      <ReadyMadeLists draft={edit @draft}/>
     </header>
     <div>
       <textarea
@@ -66,11 +41,13 @@ pub view PlanFields(edit draft: Draft<Plan>, has_started: Bool = false) {
       ></textarea>
     </div>
     <small class="muted">
-      if @setup is some(valid) { "{valid.words.size.with_noun("word", "words")}. " }
+      if setup is some(valid) { "{valid.words.size.with_noun("word", "words")}. " }
       "Type your own, or paste in a poem. Short words make lines easier to fit."
     </small>
   </section>
+}
 
+view PageSection(edit draft: Draft<Plan>, setup: Setup?, has_started: Bool) {
   <section>
     <h2>"The line and the page"</h2>
     <div class="numbers">
@@ -93,16 +70,23 @@ pub view PlanFields(edit draft: Draft<Plan>, has_started: Bool = false) {
     <small class="muted">
       "Everyone gets an equal share of each page, so that good lines count for more than haste."
     </small>
-    if @setup is some(valid) { <Trial setup={valid}/> }
+    if setup is some(valid) { <Trial setup={valid}/> }
   </section>
+}
 
+view CaseSection(edit draft: Draft<Plan>, is_valid: Bool) {
   <section>
     <header>
       <hgroup>
         <h2>"The case"</h2>
         <p>"The fewer pieces there are of a letter, the harder printers fight for it."</p>
       </hgroup>
-      <button type="button" class="small" disabled={@setup is none} on.click={recast()}>
+      <button
+        type="button"
+        class="small"
+        disabled={not is_valid}
+        on.click={suit_supply(edit @draft)}
+      >
         "Suit the supply to the words"
       </button>
     </header>
@@ -151,21 +135,6 @@ fn with_name_shown(sentence: Str) -> Text {
   after = rest.split_text("”").last() else return sentence
   name = rest.strip_suffix("”{after}") else return sentence
   "{before}“{names.shown(name)}”{after}"
-}
-
-// The case that would suit the words, or none while they or the line's width can't be read.
-fn suited_sorts(draft: Draft<Plan>) -> Sorts? {
-  words = plan.read_words(draft.words.text()) catch _ { return none }
-  widths =
-    alphabet.map(letter => draft.sorts[letter].width.value() else founding.book_widths[letter])
-  founding.cast(words, widths, try draft.line_width.value())
-}
-
-// Whether one press would bring these words and this supply back.
-fn is_ready_made(draft: Draft<Plan>) -> Bool {
-  Sample.all.any(sample => sample.text() == draft.words.text())
-    and suited_sorts(draft) is some(sorts)
-    and alphabet.all(letter => draft.sorts[letter].supply.value() == sorts[letter].supply)
 }
 
 fn read(typed: Plan?) -> Setup? {
