@@ -1,14 +1,13 @@
 // The fields in which a host plans a shop, whether it's new or being changed.
 import editing { Draft }
-import notices { Notices }
 import ../../share/letters { alphabet }
-import ../../share/names
 import ../../share/plan { Plan }
 import ../../share/setup { Setup }
 import ../../share/type_case
 import ./composing
 import ./layout { Field }
 import ./lines { MetalLine }
+import ./name_field { NameField }
 import ./placing
 import ./ready_made { ReadyMadeLists, suit_supply }
 
@@ -16,10 +15,7 @@ pub view PlanFields(edit draft: Draft<Plan>, has_started: Bool = false) {
   // This is none while a field is wrong. Sending the form says which.
   live setup = read(@draft.value())
 
-  <div>
-    <Field label="Shop name" dir="auto" value={edit @draft.title} required autocomplete="off"/>
-    <NameNotices/>
-  </div>
+  <NameField draft={edit @draft}/>
   <WordsSection draft={edit @draft} setup={@setup}/>
   <PageSection draft={edit @draft} setup={@setup} has_started={has_started}/>
   <CaseSection draft={edit @draft} is_valid={@setup is not none}/>
@@ -115,26 +111,6 @@ view CaseSection(edit draft: Draft<Plan>, is_valid: Bool) {
       }
     </div>
   </section>
-}
-
-// If the shop is renamed elsewhere meanwhile, the notice quotes the new name just as it was typed.
-view NameNotices() {
-  <Notices field="title">
-    view show(notice) {
-      <small class="field-error">
-        "{with_name_shown(notice.text)} "
-        if not notice.quote.is_empty() { <q>{names.shown(notice.quote)}</q> " " }
-        <notices.Buttons notice={notice}/>
-      </small>
-    }
-  </Notices>
-}
-
-fn with_name_shown(sentence: Str) -> Text {
-  (before, some(rest)) = sentence.cut_text("“") else return sentence
-  after = rest.split_text("”").last() else return sentence
-  name = rest.strip_suffix("”{after}") else return sentence
-  "{before}“{names.shown(name)}”{after}"
 }
 
 fn read(typed: Plan?) -> Setup? {
