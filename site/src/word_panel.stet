@@ -70,19 +70,7 @@ pub view WordPanel(shop: ShopView, unsent_words: [Word], on.pick: Word, on.take_
         </div>
       }
       <p class="muted left-out">
-        if @matching.is_empty() {
-          "No word on the list begins that way."
-        } else if @choices.all(choice => choice.effect is :too_wide) {
-          "There's no room left in your line. Take a word out to try another."
-        } else if @fitting.is_empty() and only(@matching) is some(choice) {
-          "“{choice.word}” doesn't fit, but there's still room for other words."
-        } else if @fitting.is_empty() {
-          "Every word that begins that way is too wide, but there's still room for other words."
-        } else if @only_finishers and @shown.is_empty() {
-          "No such word would finish your line."
-        } else if @fitting.size < @matching.size {
-          "There's no room in your line for {(@matching.size - @fitting.size).with_noun("word", "words")}."
-        }
+        if why_left_out(@choices, @matching, @fitting, @shown) is some(reason) { {reason} }
       </p>
     </div>
     <p class="legend" aria-hidden="true">
@@ -92,6 +80,37 @@ pub view WordPanel(shop: ShopView, unsent_words: [Word], on.pick: Word, on.take_
       <span class="word used">"used, so scores 0"</span>
     </p>
   </section>
+}
+
+// The list is narrowed in three steps: to the words that begin as typed, to those of them that fit,
+// and to the finishers if only they're wanted. Once a step leaves nothing, so do the later ones. So
+// the reasons are tried in that order, and the printer hears of the step that emptied the list.
+fn why_left_out(
+  choices: [Choice],
+  matching: [Choice],
+  fitting: [Choice],
+  shown: [Choice],
+) -> Text? {
+  if matching.is_empty() { return "No word on the list begins that way." }
+  if fitting.is_empty() { return why_none_fit(choices, matching) }
+  if shown.is_empty() { return "No such word would finish your line." }
+
+  too_wide = matching.size - fitting.size
+  if too_wide == 0 { return none }
+  "There's no room in your line for {too_wide.with_noun("word", "words")}."
+}
+
+// A full line comes first, since the other two say that there's still room.
+fn why_none_fit(choices: [Choice], matching: [Choice]) -> Text {
+  if choices.all(choice => choice.effect is :too_wide) {
+    return "There's no room left in your line. Take a word out to try another."
+  }
+
+  if only(matching) is some(choice) {
+    return "“{choice.word}” doesn't fit, but there's still room for other words."
+  }
+
+  "Every word that begins that way is too wide, but there's still room for other words."
 }
 
 fn only(choices: [Choice]) -> Choice? {
