@@ -1,13 +1,26 @@
 # Out of Sorts
 
-A word game for rival printers who share one case of metal type. A host opens a shop with a word list, a line width, and each letter's width and supply, and passes round its code. Everyone picks words until they fill a line. The app spreads the spaces, and scores long words and even spacing. An accepted line locks up its letters until it's printed, so the q that you need may be in somebody else's. The host can print the oldest line at once, and anyone in the shop can once it has waited five minutes. If the case proves too mean or too generous, the host can change a letter's supply during the page. A match has up to nine pages, whose lines can be shared out equally so that haste doesn't decide it. The highest total wins.
+Out of Sorts is a word game for rival printers who share one case of metal type. It's a web app with a server of its own, which a group of friends sign in to. Everyone picks words until they fill a line, and scores for long words and even spacing. A line locks up its letters until it's printed, so the q that you need may be in somebody else's.
 
-    stet run --watch    # serves it at http://127.0.0.1:8081
-    stet prove          # proves the claims
-    stet test           # runs the tests, and with --scripts the built server too
-    stet release        # writes a release of the server, with the page in it, to out/
+## Try it
+You need Stet, and Node 22.15 or later. A host can play alone, so one account is enough.
 
-Create an account with the code that `stet run` prints in place of an email, and press "Open a shop". The form starts with a match that's ready to play, and a host can play alone. It needs Node 22.15 or later.
+1. Start the server from this folder, and wait until it says to open its address.
+
+       stet run --watch
+
+2. Open http://127.0.0.1:8081, and press "Create an account". Enter `ann@example.com`, the name `ann` and the password `a-long-password`, and press "Join".
+3. The server prints a code in place of an email, under "Your code to join". Enter it, and press "Join" again.
+4. Press "Open a shop". The form is ready to play as it is, so press "Open the shop", and then "Start the game".
+5. Pick these words from the list, or type each with a space after it.
+
+   | Word | the | quick | fox | prints | a | pamphlet |
+   |-|-|-|-|-|-|-|
+   | Points | 9 | 25 | 9 | 36 | 1 | 64 |
+
+   Their letters take 110 of the line's 120 units, so you read "It fits, with even spaces of 2." The line is worth "216 points: 144 for words and 72 for even spacing".
+6. Press "Send to the press". Your line joins the queue, and the case says "Out of q, x".
+7. Press "Print line 1". The line appears on page 1, its letters go back to the case, and the standings give you 216 points.
 
 ## How to play
 A *shop* is where a group of printers play one *match*, which has from one to nine *pages* of lines.
@@ -41,17 +54,54 @@ A list that has such a word is refused, and the word is named. If it has a chara
 - On a phone, "How to play" opens at its end.
 - In a dark high-contrast theme, printed lines are all but invisible, and finishers aren't marked.
 
-## What's proved
-The proofs are about the server. Here a "page" is a page of type, and what the browser shows is only tested.
+## What's proved, and what's only tested
+Stet's prover checks these rules of the server for every input:
+- Every letter is in the case or in exactly one waiting line, and a line that's refused takes none.
+- An accepted line fills the width exactly, with every space inside the limits, and gets the right points. The totals and places follow from the printed lines.
+- A line, a print and each of the host's moves in a match work just when the rules allow, and a finished page never changes.
+- Someone who has no seat in a shop can't change it, except to join, and is sent none of its lines or its setup when they ask to see it.
 
-**The type and the lines** (src/game.stet, share/spacing.stet):
+Everything that the browser shows or keeps is only tested. So are reading a word list, the wording of refusals, races, lost replies and restarts. The proofs take Stet's sign-in and its store on trust, and say nothing of a call that panics or whose save fails. Several have caveats of their own, which are under [The checks in full](#the-checks-in-full).
+
+Run `stet prove --thorough` for the proofs, and `stet test --thorough --scripts` for the tests. A change has to pass both.
+
+## Where things are
+In the code, a *match* is what a shop plays, a *page* is always a page of type, and the *browser* is what shows them. Only the screen's wording says "game".
+
+- share/ has what the server and the browser both work out, such as spacing, scores, shortages and whether a line is ready.
+- src/ is the server. Start at page.stet, which is one page, and shop.stet, which is a match of them. press.stet has the moves, and refusals.stet the reasons for turning one down. access.stet says who may do what, and state.stet has the rules for every saved change.
+- site/src/ is what runs in the browser, and starts at app.stet. A match is played in shop_screen.stet, and a shop is planned in plan_screens.stet. unsent.stet follows a line until it's accepted, and phrases.stet has the wording that screens share.
+- Tests are beside the code that they test, and those that open a browser are in src/screens/, by subject. They share the helpers in src/scenes.tests and src/screens/tabs.tests, and the two plans in share/plan.tests. test/largest_match.py plays the largest match on the built server.
+
+The screens use Stet's look, icons, avatars, dialogs, menus, toasts, tooltips, relative times, list keys, drafts, sortable list and data table. They leave out the combobox, since the word list has to stay open with its marks showing while a printer types, and tabs, since the case and the queue have to be seen together, and a paper copy needs every page. The case isn't a data table, because its compartments aren't rows.
+
+## Accounts
+Anyone can join, with a code that's mailed to their address, unless share/joining.stet says otherwise. Staff can invite members and disable them. Admins also give roles, and can demote or disable each other. Neither can see into a shop that they haven't joined. A built server sends no mail until it has the settings below, or SMTP=log to print it.
+
+A person may host 200 shops at a time. Shops are kept in memory, so many accounts together could still fill a server, and no admin can delete their shops. Each move saves its whole shop, which takes about 80 ms on the last page of the largest match.
+
+## Putting it online
+`stet release` writes a release of the server, with the site in it, to out/. Stet's support for browsers is experimental, and `stet doc KNOWN.pages` lists its known bugs.
+
+For a hosting service, run `stet release --verify --target x86_64-linux-gnu` and then `stet deploy docker`, which adds a Dockerfile and out/backup. Ship everything in out/, and give it these settings. `stet doc DEPLOY BACKUPS` has the rest.
+- HOST=0.0.0.0 serves other machines, and PORT is 8080 by default. HOSTS lists the names that people call it by, separated by commas, such as notes.example.com or a router's nas.lan or nas.fritz.box. The server refuses any other, apart from an address or a local name such as localhost.
+- STET_BEHIND_PROXY=https says that a proxy in front of it handles TLS. With no proxy, as on a local network, set it to `none`. Passwords and cookies then travel unencrypted.
+- DATA is the folder that it saves in, which has to be on a disk that lasts. After the first start, set DATA_THERE=1, so that it won't start empty if that disk is missing. Back it up with `out/backup --from FOLDER --to NEW_FOLDER`, and never with cp.
+- ADMIN_EMAIL and ADMIN_PASSWORD add an admin. Use an address that's yours, since its mail can reset the password. If no admin can sign in, a new address adds another.
+- SMTP is the mail relay's HOST:PORT, and SMTP_LOGIN is user:password@HOST if it needs a login. MAIL_FROM is the sender's address, and SITE_URL is where a mail's links lead.
+
+## The checks in full
+### What's proved
+The proofs are about the server, and what the browser shows is only tested.
+
+**The type and the lines** (src/page.stet, share/spacing.stet):
 - Every letter is in the case or in exactly one waiting line, and the case never lends more than it has.
 - A line that's refused, as when it has lost a letter to a rival, changes nothing on the page.
 - An accepted line has only listed words, and fills the width exactly. Its spaces are inside the limits and within one unit of each other, and the wider ones come first.
 - No line is called too short or too long if some spacing inside the limits would make it fit. For a line that doesn't fit, the number of units that it misses by is exact.
 - No printer has more lines waiting at once than the host allows.
 
-**Scores and the end** (share/scoring.stet, src/game.stet, src/shop.stet, src/standings.stet):
+**Scores and the end** (share/scoring.stet, src/page.stet, src/shop.stet, src/standings.stet):
 - A word scores its length times itself, the first time that it's set on a page, and nothing after that. A line of three words or more whose spaces are all equal earns half as much again, rounded down.
 - A page is finished just when it's full or time is called, and its queue is printed. All its type is then back in the case, and no line can be added or printed. A break follows, unless it was the last page or the host has ended the match.
 - The host can bring any match to its end, by calling time, printing the queue and ending it in the break.
@@ -93,43 +143,22 @@ The proofs are about the server. Here a "page" is a page of type, and what the b
 
 All of this takes on trust Stet's sign-in and its store, which makes one change at a time. It says nothing of a call that panics, or whose save fails. A page that's read back from disk is checked for its letters, words and widths, but not for its scores or the order of its spaces.
 
-## What's checked at each change
+### What's checked at each change
 - Removing someone changes the shop's code. It can't be proved, since the new code is random.
 - Only staff can set someone else's name.
 
-## What's only tested
-- Whole matches through the server, with drawn moves, pauses, setups and supplies, against a plain model of the rules (src/model.tests). The model doesn't change its setup in a break, which has tests of its own.
-- Races. Any three drawn calls at once, and seventeen chosen races sent in each order, have to come out as they would one at a time (src/races.tests). These are samples of the ways that the server's tasks can interleave.
-- Lost replies, crashes and restarts.
-- That no other mutation hands out a seat without the code, since the rules can't see a call's arguments, and that no mutation's reply gives a shop away to an outsider.
-- That opening, changing, leaving and deleting a shop, and removing someone from it, work when they should, and the wording of each refusal.
-- Reading a word list.
-- That a shop keeps its latest 100 changes of supply, and that each gets its notice. It's proved only that a new change is recorded, and that the browser is sent what's recorded. Notices are counted after drawn absences (src/screens/returning.tests).
-- That a shop which was saved before there were matches opens as one unshared page.
-- All that the browser shows, that its questions stay up while the shop changes, and that it keeps an unsent line or plan. The question about ending the match goes when its break does, the form for a supply when its page stops taking lines, and an unsent line goes with its page. Its Send button, reasons and points are compared with the server's on drawn lines (src/screens/agreeing.tests).
-- That a line's words leave just when it's accepted, over drawn delays, losses and reloads (src/screens/sending.tests).
-- That unsaved words come back to whoever typed them until they sign out, and to nobody else, over drawn sign-ins on one device (src/screens/keeping.tests). Until then they're on the device unencrypted, where someone who opens the browser's tools could read them.
-- That no name disturbs the text beside it on any screen, with drawn names (src/screens/naming.tests). Those tests apply Unicode's rules to the text, and don't measure where a browser puts it.
-- What a printer is told when the word that they type can't be added, on drawn lists (src/screens/typing.tests).
-
-## Where things are
-- share/ has the sums that the server and the page both do: letters, spacing, scoring, shortages, whether a line is ready, how long a game waits for someone, and how a name is shown.
-- src/ is the server. Start at game.stet, which is one page, and shop.stet, which is a match of them. Then read state.stet and access.stet. src/screens/ has the tests that open the page.
-- site/ is the page, which starts at site/src/app.stet.
-
-The page uses Stet's look, icons, avatars, dialogs, menus, toasts, tooltips, relative times, list keys, drafts, sortable list and data table. It leaves out the combobox, since the word list has to stay open with its marks showing while a printer types, and tabs, since the case and the queue have to be seen together, and a paper copy needs every page. The case isn't a data table, because its compartments aren't rows.
-
-## Accounts
-Anyone can join, with a code that's mailed to their address, unless share/joining.stet says otherwise. Staff can invite members and disable them. Admins also give roles, and can demote or disable each other. Neither can see into a shop that they haven't joined. A built server sends no mail until it has the settings below, or SMTP=log to print it.
-
-A person may host 200 shops at a time. Shops are kept in memory, so many accounts together could still fill a server, and no admin can delete their shops. Each move saves its whole shop, which takes about 80 ms on the last page of the largest match.
-
-## Putting it online
-Stet's pages are experimental, and `stet doc KNOWN.pages` lists their known bugs.
-
-For a hosting service, run `stet release --verify --target x86_64-linux-gnu` and then `stet deploy docker`, which adds a Dockerfile and out/backup. Ship everything in out/, and give it these settings. `stet doc DEPLOY BACKUPS` has the rest.
-- HOST=0.0.0.0 serves other machines, and PORT is 8080 by default. HOSTS lists the names that people call it by, separated by commas, such as notes.example.com or a router's nas.lan or nas.fritz.box. The server refuses any other, apart from an address or a local name such as localhost.
-- STET_BEHIND_PROXY=https says that a proxy in front of it handles TLS. With no proxy, as on a local network, set it to `none`. Passwords and cookies then travel unencrypted.
-- DATA is the folder that it saves in, which has to be on a disk that lasts. After the first start, set DATA_THERE=1, so that it won't start empty if that disk is missing. Back it up with `out/backup --from FOLDER --to NEW_FOLDER`, and never with cp.
-- ADMIN_EMAIL and ADMIN_PASSWORD add an admin. Use an address that's yours, since its mail can reset the password. If no admin can sign in, a new address adds another.
-- SMTP is the mail relay's HOST:PORT, and SMTP_LOGIN is user:password@HOST if it needs a login. MAIL_FROM is the sender's address, and SITE_URL is where a mail's links lead.
+### What's only tested
+- Whole matches are played through the server, with drawn moves, pauses, setups and supplies, and compared with a plain model of the rules (src/model.tests). The model doesn't change its setup in a break, which has tests of its own.
+- Any three drawn calls at once, and seventeen chosen races sent in each order, have to come out as they would one at a time (src/races.tests). These are samples of the ways that the server's tasks can interleave.
+- Play goes on through lost replies, crashes and restarts.
+- No other mutation hands out a seat without the code, which the rules can't check since they can't see a call's arguments. No mutation's reply gives a shop away to an outsider.
+- Opening, changing, leaving and deleting a shop, and removing someone from it, work when they should. Each refusal has the right wording.
+- A word list is read as "The word list" says.
+- A shop keeps its latest 100 changes of supply, and each gets its notice. It's proved only that a new change is recorded, and that the browser is sent what's recorded. Notices are counted after drawn absences (src/screens/notifying.tests).
+- A shop that was saved before there were matches opens as one unshared page.
+- The browser shows the right things, its questions stay up while the shop changes, and it keeps an unsent line or plan. The question about ending the match goes when its break does, the form for a supply when its page stops taking lines, and an unsent line goes with its page. The Send button, its reasons and its points are compared with the server's on drawn lines (src/screens/agreeing.tests).
+- A line's words leave just when it's accepted, over drawn delays, losses and reloads (src/screens/sending.tests).
+- Unsaved words come back to whoever typed them until they sign out, and to nobody else, over drawn sign-ins on one device (src/screens/keeping.tests). Until then they're on the device unencrypted, where someone who opens the browser's tools could read them.
+- No name disturbs the text beside it on any screen, with drawn names (src/screens/naming.tests). Those tests apply Unicode's rules to the text, and don't measure where a browser puts it.
+- A printer is told why the word that they type can't be added, on drawn lists (src/screens/typing.tests).
+- The example under "Try it" plays as it's written (src/screens/arriving.tests).

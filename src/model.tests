@@ -1,5 +1,5 @@
-// A shop as NOTES.md describes it, written as plainly as can be. It calls none of the app's sums,
-// so that a mistake can't be in both. Ann hosts.
+// A shop as README.md and NOTES.md describe it, written as plainly as can be. It calls none of the
+// app's sums, so that a mistake can't be in both. Ann hosts.
 import random
 import ../share/letters { Letter, Word }
 import ../share/setup { Setup, Sort, Supply, small_setup }

@@ -18,6 +18,23 @@ test "a newcomer has no shops, and a sign-out clears every tab" {
   })
 }
 
+test "a newcomer can follow the example in README.md" {
+  play(() => {
+    tab = open_tab("/")
+    join_by_form(tab, "ann")
+    for target in ["Open a shop", "Open the shop", "Start the game"] { tab.click(target) }
+    for word in "the quick fox prints a pamphlet".words() { tab.type("Type a word", "{word} ") }
+    expect tab.is_visible("It fits, with even spaces of 2.")
+    expect tab.is_visible("216 points: 144 for words and 72 for even spacing")
+    tab.click("Send to the press")
+    expect tab.is_visible("Out of q, x")
+    tab.click("Print line 1")
+    expect tab.texts(css(".credit")) == ["ann 216"]
+      and tab.is_visible("No letter is running short.")
+    expect tab.texts(css(".standings td:last-child")) == ["216"]
+  })
+}
+
 test "a visitor follows a link, creates an account, and lands in the shop" {
   play(() => {
     Table { id, ann, .. } = three_in_lobby()
